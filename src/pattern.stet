@@ -1,0 +1,90 @@
+// A journal's publication pattern, which says how many issues each volume has. `v1-10x4,v11x12` is
+// ten volumes of four issues, and then one of twelve.
+import server/store
+import ./refusal { Refusal }
+
+// These limits have room for a daily that has run for 130 years, and for years as volume numbers.
+pub const max_issues = 50_000
+const max_volume_number = 9_999
+const max_issues_per_volume = 999
+
+// An issue's position in the whole run of its journal, from 0.
+pub type Issue = u16 where it < max_issues
+
+pub data Volume { number: u16, first: Issue, last: Issue } where first <= last
+
+pub fn Volume.size(self) -> Int { Int(@last) - @first + 1 }
+
+// The volumes' numbers rise, but may skip. Each volume's issues follow those of the one before.
+pub type Pattern { pub readonly volumes: List<Volume> }
+
+pub Pattern is store.Row, Equal
+
+pub fn Pattern.issue_count(self) -> Size {
+  if @volumes.last() is some(volume) { Int(volume.last) + 1 } else { 0 }
+}
+
+pub fn Pattern.read(text: Str) -> Pattern {
+  var pattern = Pattern { volumes: [] }
+  for place, entry in text.split(',').list() {
+    era = read_era(entry) else fail Refusal(:syntax, "entry {place + 1} should be like v1-10x4")
+    for number in era.first_volume..=era.last_volume { pattern.add_volume(number, era.issues) }
+  }
+
+  pattern
+}
+
+fn Pattern.add_volume(edit self, number: u16, issues: u16) {
+  if @volumes.last() is some(previous) and number <= previous.number {
+    fail Refusal(:syntax, "v{number} is out of order")
+  }
+
+  last = @issue_count() + issues - 1
+  if last >= max_issues {
+    fail Refusal(:limit, "a journal has at most {max_issues} issues")
+  }
+
+  @volumes.push(Volume { number, first: Issue(@issue_count()), last: Issue(last) })
+}
+
+// Volumes in a row that each have the same number of issues.
+data Era { first_volume: u16, last_volume: u16, issues: u16 }
+
+fn read_era(text: Str) -> Era? {
+  (volumes, issues) = (try text.strip_prefix("v")).cut('x')
+  (first, last) = volumes.cut('-')
+  era = Era {
+    first_volume: try read_number(first, max_volume_number),
+    last_volume: try read_number(last else first, max_volume_number),
+    issues: try read_number(try issues, max_issues_per_volume),
+  }
+
+  if era.first_volume <= era.last_volume { era } else { none }
+}
+
+fn read_number(text: Str, highest: u16) -> u16? {
+  number = try text.parse_digits(10)
+  if 1 <= number <= highest { u16(number) } else { none }
+}
+
+// Returns the shortest text that reads as this pattern.
+pub fn Pattern.write(self) -> Text {
+  var eras = List<Era>()
+  for volume in @volumes {
+    issues = u16(volume.size())
+    if edit eras.last() is some(era)
+        and era.issues == issues
+        and era.last_volume + 1 == volume.number {
+      era.last_volume = volume.number
+    } else {
+      eras.push(Era { first_volume: volume.number, last_volume: volume.number, issues })
+    }
+  }
+
+  eras.map(era => era.write()).join(",")
+}
+
+fn Era.write(self) -> Text {
+  if @first_volume == @last_volume { return "v{@first_volume}x{@issues}" }
+  "v{@first_volume}-{@last_volume}x{@issues}"
+}

@@ -1,0 +1,11 @@
+// Why a request was refused. The client gets "ERR", the reason's name and the detail.
+
+pub type Reason =
+  | unknown  // There's no such command.
+  | syntax   // An argument is missing, malformed or out of range.
+  | missing  // There's no such journal.
+  | limit    // It would pass one of the server's limits.
+
+pub data Refusal { reason: Reason, detail: Text }
+
+pub fn Refusal.new(reason: Reason, detail: Str) -> Refusal { Refusal { reason, detail } }

@@ -1,0 +1,61 @@
+// Handles one connection. A write gets its reply only once it's on disk.
+import error
+import net
+import server/listener
+import server/rules
+import ./protocol { Request }
+import ./refusal { Refusal }
+import ./state { database, State }
+
+const max_line_size = 1 << 20
+
+pub const options: listener.Options = listener.Options {
+  idle_timeout: 1h,
+  request_read_timeout: 1m,
+  shutdown_timeout: 10s,
+}
+
+pub fn handle_connection(edit connection: listener.Connection) {
+  loop {
+    connection.mark_idle()  // A shutdown doesn't wait for a connection that is between requests.
+    line = connection.read_line(max_line_size)
+    reply = respond(protocol.parse(line)) catch e {
+      match e {
+        // The client may be speaking another protocol, so its later lines mustn't run as commands.
+        Refusal(refusal) if refusal.reason is :unknown =>
+          return connection.send("{refusal_reply(refusal)}\n")
+        Refusal(refusal) => refusal_reply(refusal)
+        error.Error(failure) => {
+          Log.line("can't save a change: {failure}")
+          if failure.had_no_effect() {
+            "ERR unsaved nothing was changed"
+          } else {
+            "ERR unsure the change may have been saved"
+          }
+        }
+      }
+    }
+
+    connection.send("{reply}\n")
+  }
+}
+
+pub fn send_goodbye(socket: net.Conn, reason: listener.EndReason) {
+  match reason {
+    :full => _ = Net.write(socket, "ERR busy try again later\n")
+    :too_long => _ = Net.write(socket, "ERR limit the line is too long\n")
+    :draining | :idle | :stopped(_) | :closed | :aborted => {}
+  }
+}
+
+fn refusal_reply(refusal: Refusal) -> Text { "ERR {refusal.reason.name} {refusal.detail}" }
+
+fn respond(request: Request) -> Text {
+  match request {
+    :pattern(journal, pattern) => {
+      database.change(rules.no_caller(), (state, _) => state.set_pattern(journal, pattern))
+      "OK {pattern.issue_count()}"
+    }
+    :journal(name) => "OK {database.state().journal(name).pattern.write()}"
+  }
+}

@@ -15,6 +15,12 @@ pub data Volume { number: u16, first: Issue, last: Issue } where first <= last
 
 pub fn Volume.size(self) -> Int { Int(@last) - @first + 1 }
 
+pub fn Volume.issue(self, number: Int) -> Issue? {
+  if 1 <= number <= @size() { Issue(@first + number - 1) } else { none }
+}
+
+pub fn Volume.number_of(self, issue: Issue) -> Int { Int(issue) - @first + 1 }
+
 // The volumes' numbers rise, but may skip. Each volume's issues follow those of the one before.
 pub type Pattern { pub readonly volumes: List<Volume> }
 
@@ -23,6 +29,33 @@ pub Pattern is store.Row, Equal
 pub fn Pattern.issue_count(self) -> Size {
   if @volumes.last() is some(volume) { Int(volume.last) + 1 } else { 0 }
 }
+
+pub fn Pattern.volume(self, number: Int) -> Volume? {
+  volume = try @volumes.get(@volumes.partition_point(volume => volume.number < number))
+  if volume.number == number { volume } else { none }
+}
+
+pub fn Pattern.volume_of(self, issue: Issue) -> Volume {
+  require issue < @issue_count()
+
+  @volumes[@volumes.partition_point(volume => volume.last < issue)]
+}
+
+// Returns the volumes from the one that has the issue `first` to the one that has `last`.
+pub fn Pattern.volumes_between(self, first: Issue, last: Issue) -> [Volume] {
+  require first <= last
+
+  start = @volumes.partition_point(volume => volume.last < first)
+  @volumes[start..@volumes.partition_point(volume => volume.first <= last)]
+}
+
+// Returns a name such as "v3:7".
+pub fn Pattern.label(self, issue: Issue) -> Text {
+  volume = @volume_of(issue)
+  "v{volume.number}:{volume.number_of(issue)}"
+}
+
+// ## As text
 
 pub fn Pattern.read(text: Str) -> Pattern {
   var pattern = Pattern { volumes: [] }

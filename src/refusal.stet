@@ -4,6 +4,8 @@ pub type Reason =
   | unknown  // There's no such command.
   | syntax   // An argument is missing, malformed or out of range.
   | missing  // There's no such journal.
+  | outside  // The journal's pattern has no such volume or issue.
+  | twice    // A statement names an issue twice.
   | limit    // It would pass one of the server's limits.
 
 pub data Refusal { reason: Reason, detail: Text }

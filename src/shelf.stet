@@ -1,0 +1,90 @@
+// What one library holds of one journal, expanded to a place for each issue.
+//
+// A piece is one thing on the shelf: a loose issue, a combined issue or a bound volume.
+import ./pattern { Issue }
+
+// Issues in a row. If they're combined, the publisher printed them as one.
+pub data Run { first: Issue, last: Issue, is_combined: Bool = false } where first <= last
+
+// The runs are in order. A piece that isn't bound has just one.
+pub data Piece { is_bound: Bool, runs: List<Run> }
+
+pub fn Piece.issues(self) -> List<Issue> {
+  var issues = List<Issue>()
+  for run in @runs {
+    for issue in run.first..=run.last { issues.push(issue) }
+  }
+
+  issues
+}
+
+// Where a held issue is. A piece is known by its first issue.
+pub data Place { piece: Issue, is_bound: Bool, is_combined_with_previous: Bool }
+
+pub type Shelf { pub readonly places: List<Place?> }
+
+pub Shelf is Equal
+
+pub data HeldTwice { issue: Issue }
+
+pub fn Shelf.empty(issue_count: Size) -> Shelf { Shelf { places: List.filled(issue_count, none) } }
+
+pub fn Shelf.piece_of(self, issue: Int) -> Issue? { (try @places.get(issue))?.piece }
+
+pub fn Shelf.holds(self, issue: Int) -> Bool { @piece_of(issue) is not none }
+
+// Each issue becomes a piece of its own, unless they're combined.
+pub fn Shelf.add_loose(edit self, run: Run) {
+  for issue in run.first..=run.last {
+    @put(issue, run, piece: if run.is_combined { run.first } else { issue }, is_bound: false)
+  }
+}
+
+pub fn Shelf.add_bound(edit self, runs: [Run]) {
+  require not runs.is_empty()
+
+  piece = runs.min_by(run => run.first)?.first else panic("there's a run")
+  for run in runs {
+    for issue in run.first..=run.last { @put(issue, run, piece, is_bound: true) }
+  }
+}
+
+fn Shelf.put(edit self, issue: Issue, run: Run, piece: Issue, is_bound: Bool) {
+  if @holds(issue) { fail HeldTwice { issue } }
+  is_combined_with_previous = run.is_combined and issue > run.first
+  @places[issue] = Place { piece, is_bound, is_combined_with_previous }
+}
+
+// Returns the pieces in the order of their first issues.
+pub fn Shelf.pieces(self) -> List<Piece> {
+  var pieces = Map<Issue, Piece>()
+  for position in 0..@places.size {
+    place = @places[position] else continue
+    issue = Issue(position)
+    if place.is_combined_with_previous {
+      edit piece = pieces.get(place.piece) else panic("the previous issue is in this piece")
+      edit run = piece.runs.last() else panic("the previous issue is in a run")
+      run.last = issue
+      continue
+    }
+
+    is_combined = @places.get(position + 1) is some(some(next)) and next.is_combined_with_previous
+    edit piece = pieces.get_or_insert(place.piece, Piece { is_bound: place.is_bound, runs: [] })
+    add_run(edit piece.runs, Run { first: issue, last: issue, is_combined })
+  }
+
+  pieces.values()
+}
+
+// Adds a run to the end of a list, as part of the last one if it can.
+pub fn add_run(edit runs: List<Run>, run: Run) {
+  if edit runs.last() is some(previous) and previous.joins(run) {
+    previous.last = run.last
+  } else {
+    runs.push(run)
+  }
+}
+
+pub fn Run.joins(self, next: Run) -> Bool {
+  not @is_combined and not next.is_combined and @last + 1 == next.first
+}

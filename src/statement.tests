@@ -1,0 +1,85 @@
+// Two quarterly volumes, a year with none, and then two volumes of three issues.
+fn sample() -> Pattern { Pattern.read("v1-2x4,v4-5x3") }
+
+// Lists each piece's issues, with a "|" between pieces.
+fn expanded(text: Str) -> Text {
+  pattern = sample()
+  expand(pattern, text)
+    .pieces()
+    .map(piece => piece.issues().map(issue => pattern.label(issue)).join(" "))
+    .join("|")
+}
+
+test "a run expands to loose issues, and skips what was never published" {
+  expect expanded("none") == ""
+  expect expanded("v4") == "v4:1|v4:2|v4:3"
+  expect expanded("v4-5") == "v4:1|v4:2|v4:3|v5:1|v5:2|v5:3"
+  expect expanded("v1:4,v1:1-2") == "v1:1|v1:2|v1:4"
+  expect expanded("v2:4-v4:1") == "v2:4|v4:1"
+  expect expanded("v2:4-v4") == "v2:4|v4:1|v4:2|v4:3"
+  expect expanded("v4-v5:1") == "v4:1|v4:2|v4:3|v5:1"
+}
+
+test "a combined issue is one piece" {
+  expect expanded("v1:1/2,v1:3/4") == "v1:1 v1:2|v1:3 v1:4"
+  expect expanded("v1:2/4") == "v1:2 v1:3 v1:4"
+  expect expanded("v1:4/v2:1") == "v1:4 v2:1"
+}
+
+test "a binding is one piece, and may have gaps" {
+  expect expanded("[v4-5]") == "v4:1 v4:2 v4:3 v5:1 v5:2 v5:3"
+  expect expanded("[v2]-[v5]") == "v2:1 v2:2 v2:3 v2:4|v4:1 v4:2 v4:3|v5:1 v5:2 v5:3"
+  expect expanded("[v1:3/4+v1:1],v1:2") == "v1:1 v1:3 v1:4|v1:2"
+}
+
+test "a malformed statement is refused" {
+  text = each(
+    "",
+    "1",
+    "v",
+    "v1,",
+    "v1:",
+    "v1-",
+    "v2-1",
+    "v1:3-2",
+    "v1:2/2",
+    "v1:1-2-3",
+    "v1:1/2-3",
+    "[v1",
+    "v1]",
+    "[]",
+    "[v1+]",
+    "[[v1]]",
+    "v1+v2",
+    "[v2]-[v1]",
+    "[v1:1]-[v2]",
+    "[v1]-v2",
+    "v1,none",
+    "v99999999999999999999",
+    "vé",
+  )
+  expect expand(sample(), text) fails Refusal { reason: :syntax, .. }
+}
+
+test "an issue that was never published is refused" {
+  text = each("v0", "v3", "v6", "v1-3", "v1:0", "v4:4", "v1:4-5", "[v1]-[v6]", "v1:65537")
+  expect expand(sample(), text) fails Refusal { reason: :outside, .. }
+}
+
+test "an issue can't be counted twice" {
+  text = each("v1,v1:2", "[v1]-[v2],v1:2", "[v1:2+v1:2]", "v1:1/2,v1:2/3")
+  expect expand(sample(), text) fails Refusal { reason: :twice, detail: "v1:2 is named twice" }
+}
+
+type Scrap = volume | one | two | five | colon | dash | slash | comma | plus | open | close
+
+test "any scraps of notation are refused, or expand to pieces that hold each issue once" (
+  scraps: List<Scrap>,
+) {
+  text = scraps.map(scrap => ["v", "1", "2", "5", ":", "-", "/", ",", "+", "[", "]"][Int(scrap)])
+  shelf = expand(sample(), "v1{text.join("")}") catch _ { return }
+  issues = shelf.pieces().flat_map(piece => piece.issues())
+  for issue in 0..14 {
+    expect issues.count(listed => listed == issue) == if shelf.holds(issue) { 1 } else { 0 }
+  }
+}

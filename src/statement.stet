@@ -2,7 +2,9 @@
 // notation.
 import ./pattern { Issue, Pattern, Volume }
 import ./refusal { Refusal }
-import ./shelf { HeldTwice, Run, Shelf }
+import ./shelf { add_run, HeldTwice, Piece, Run, Shelf }
+
+// ## Reading
 
 data Malformed {}
 
@@ -83,4 +85,97 @@ fn find_volume(pattern: Pattern, digits: Str) -> Volume {
 fn find_issue(volume: Volume, digits: Str) -> Issue {
   number = digits.parse_digits(10) else fail Malformed {}
   volume.issue(number) else fail Refusal(:outside, "the pattern has no v{volume.number}:{number}")
+}
+
+// ## Writing
+
+// Returns the shelf's statement. It's expanded again first, so that a fault in the writer can't
+// lose or invent an issue.
+pub fn rewrite(pattern: Pattern, shelf: Shelf) -> Text {
+  claim expands_to(pattern, result, shelf)
+
+  text = write_pieces(pattern, shelf.pieces())
+  if not expands_to(pattern, text, shelf) { panic("a statement didn't expand to its shelf") }
+  text
+}
+
+fn expands_to(pattern: Pattern, text: Str, shelf: Shelf) -> Bool {
+  expanded = expand(pattern, text) catch _ { return false }
+  expanded == shelf
+}
+
+// Writes issues, which have to be in order, as if they were all loose.
+pub fn write_issues(pattern: Pattern, issues: [Issue]) -> Text {
+  var runs = List<Run>()
+  for issue in issues { add_run(edit runs, Run { first: issue, last: issue }) }
+  join_entries(runs.map(run => write_run(pattern, run)))
+}
+
+pub fn write_piece(pattern: Pattern, piece: Piece) -> Text {
+  entry_for(pattern, piece).write(pattern)
+}
+
+// What stands between two commas.
+type Entry =
+  | loose(Run)
+  | bound(List<Run>)
+  | bound_volumes(first: Volume, last: Volume)  // Each is whole, and bound by itself.
+
+fn write_pieces(pattern: Pattern, pieces: [Piece]) -> Text {
+  var entries = List<Entry>()
+  for piece in pieces {
+    entry = entry_for(pattern, piece)
+    if entries.last() is some(previous) and previous.merged_with(entry) is some(merged) {
+      entries[entries.size - 1] = merged
+    } else {
+      entries.push(entry)
+    }
+  }
+
+  join_entries(entries.map(entry => entry.write(pattern)))
+}
+
+fn join_entries(entries: [Text]) -> Text {
+  if entries.is_empty() { "none" } else { entries.join(",") }
+}
+
+fn entry_for(pattern: Pattern, piece: Piece) -> Entry {
+  [run] = piece.runs else return :bound(piece.runs)
+  if not piece.is_bound { return :loose(run) }
+
+  volume = pattern.volume_of(run.first)
+  is_whole_volume = run == Run { first: volume.first, last: volume.last }
+  if is_whole_volume { :bound_volumes(volume, volume) } else { :bound(piece.runs) }
+}
+
+fn Entry.merged_with(self, next: Entry) -> Entry? {
+  match (self, next) {
+    (:loose(run), :loose(more)) if run.joins(more) => :loose(Run { ..run, last: more.last })
+    (:bound_volumes(first, end), :bound_volumes(start, last)) if end.last + 1 == start.first =>
+      :bound_volumes(first, last)
+    else => none
+  }
+}
+
+fn Entry.write(self, pattern: Pattern) -> Text {
+  match self {
+    :loose(run) => write_run(pattern, run)
+    :bound(runs) => "[{runs.map(run => write_run(pattern, run)).join("+")}]"
+    :bound_volumes(first, last) if first == last => "[v{first.number}]"
+    :bound_volumes(first, last) => "[v{first.number}]-[v{last.number}]"
+  }
+}
+
+fn write_run(pattern: Pattern, run: Run) -> Text {
+  start = pattern.volume_of(run.first)
+  end = pattern.volume_of(run.last)
+  if not run.is_combined and run.first == start.first and run.last == end.last {
+    return if start == end { "v{start.number}" } else { "v{start.number}-{end.number}" }
+  }
+
+  from = pattern.label(run.first)
+  if run.first == run.last { return from }
+
+  to = if start == end { "{end.number_of(run.last)}" } else { pattern.label(run.last) }
+  if run.is_combined { "{from}/{to}" } else { "{from}-{to}" }
 }

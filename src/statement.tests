@@ -83,3 +83,57 @@ test "any scraps of notation are refused, or expand to pieces that hold each iss
     expect issues.count(listed => listed == issue) == if shelf.holds(issue) { 1 } else { 0 }
   }
 }
+
+fn rewritten(text: Str) -> Text { rewrite(sample(), expand(sample(), text)) }
+
+test "a rewritten statement is compact and in order" {
+  expect rewritten("v2,v1:3-4,v1:1,v1:2,v4") == "v1-4"
+  expect rewritten("v1:2-v2,v4:2") == "v1:2-v2:4,v4:2"
+  expect rewritten("[v4],[v1:1-4],[v2:1-2+v2:3-4]") == "[v1]-[v4]"
+  expect rewritten("[v1],[v4]") == "[v1],[v4]"
+  expect rewritten("v1:2,[v1:3/4+v1:1]") == "[v1:1+v1:3/4],v1:2"
+}
+
+test "rewriting keeps apart what only looks alike" {
+  text = each(
+    "none",
+    "[v1-2]",
+    "[v1]-[v2]",
+    "v1:1/4",
+    "[v1:1/4]",
+    "v1:1/2,v1:3/4",
+    "[v1:1],[v1:2]",
+    "v1:4/v2:1",
+  )
+  expect rewritten(text) == text
+}
+
+expect write_issues(sample(), [0, 1, 2, 3, 5, 7, 8]) == "v1,v2:2,v2:4-v4:1"
+
+// Every way to place six issues: each is missing, loose, in one of two bindings, or combined with
+// the one before. The shelves are built without the reader.
+test "every small shelf's statement expands to that shelf" {
+  pattern = Pattern.read("v1x2,v2x1,v4x3")
+  for code in 0..5.pow(6) {
+    var groups = List.filled(4, List<Run>()), group = 0
+    for position in 0..6 {
+      issue = Issue(position)
+      choice = code / 5.pow(position) % 5
+      if choice < 4 {
+        group = choice
+        groups[group].push(Run { first: issue, last: issue })
+      } else if edit groups[group].last() is some(run) {
+        run.last = issue
+        run.is_combined = true
+      }
+    }
+
+    var shelf = Shelf.empty(6)
+    for run in groups[1] { shelf.add_loose(run) }
+    for runs in groups[2..] {
+      if not runs.is_empty() { shelf.add_bound(runs) }
+    }
+
+    expect expand(pattern, rewrite(pattern, shelf)) == shelf
+  }
+}

@@ -1,7 +1,7 @@
 // What one library holds of one journal, expanded to a place for each issue.
 //
 // A piece is one thing on the shelf: a loose issue, a combined issue or a bound volume.
-import ./pattern { Issue }
+import ./pattern { Issue, max_issues }
 
 // Issues in a row. If they're combined, the publisher printed them as one.
 pub data Run { first: Issue, last: Issue, is_combined: Bool = false } where first <= last
@@ -21,7 +21,7 @@ pub fn Piece.issues(self) -> List<Issue> {
 // Where a held issue is. A piece is known by its first issue.
 pub data Place { piece: Issue, is_bound: Bool, is_combined_with_previous: Bool }
 
-pub type Shelf { pub readonly places: List<Place?> }
+pub type Shelf { pub readonly places: List<Place?> } where places.size <= max_issues
 
 pub Shelf is Equal
 
@@ -32,6 +32,36 @@ pub fn Shelf.empty(issue_count: Size) -> Shelf { Shelf { places: List.filled(iss
 pub fn Shelf.piece_of(self, issue: Int) -> Issue? { (try @places.get(issue))?.piece }
 
 pub fn Shelf.holds(self, issue: Int) -> Bool { @piece_of(issue) is not none }
+
+pub spec fn Shelf.are_together(self, issue: Issue, other: Issue) -> Bool {
+  @holds(issue) and @piece_of(issue) == @piece_of(other)
+}
+
+pub fn Shelf.place_of(self, issue: Issue) -> Place? { try @places.get(issue) }
+
+// Returns the issues that are held, in order.
+pub fn Shelf.issues(self) -> List<Issue> {
+  claim every issue: Issue { result.has(issue) == @holds(issue) }
+
+  var issues = List<Issue>()
+  for position in 0..@places.size {
+    invariant every issue: Issue { issues.has(issue) == (issue < position and @holds(issue)) }
+
+    if @holds(position) { issues.push(Issue(position)) }
+  }
+
+  issues
+}
+
+pub fn Shelf.remove(edit self, going: Set<Issue>) {
+  claim every issue: Issue {
+    @place_of(issue) == if going.has(issue) { none } else { (old self).place_of(issue) }
+  }
+
+  for position in 0..@places.size {
+    if going.has(Issue(position)) { @places[position] = none }
+  }
+}
 
 // Each issue becomes a piece of its own, unless they're combined.
 pub fn Shelf.add_loose(edit self, run: Run) {

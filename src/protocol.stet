@@ -2,13 +2,23 @@
 import ./names { Name }
 import ./pattern { Pattern }
 import ./refusal { Refusal }
+import ./stock { Copies, max_libraries }
 
-pub type Request = pattern(journal: Name, pattern: Pattern) | journal(journal: Name)
+pub type Request =
+  | pattern(journal: Name, pattern: Pattern)
+  | keep(journal: Name, copies: Copies)
+  | journal(journal: Name)
+
+// Returns the token from a connection's first line.
+pub fn parse_login(line: [u8]) -> Str? {
+  if (try line.utf8()).words().list()[..] is ["LOGIN", token] { token } else { none }
+}
 
 pub fn parse(line: [u8]) -> Request {
   text = line.utf8() else fail Refusal(:unknown, "that isn't a command")
   match text.words().list()[..] {
     ["PATTERN", journal, pattern] => :pattern(parse_name(journal), Pattern.read(pattern))
+    ["KEEP", journal, copies] => :keep(parse_name(journal), parse_copies(copies))
     ["JOURNAL", journal] => :journal(parse_name(journal))
     [command, ..] if usage(command) is some(form) => fail Refusal(:syntax, "usage: {form}")
     else => fail Refusal(:unknown, "that isn't a command")
@@ -17,10 +27,16 @@ pub fn parse(line: [u8]) -> Request {
 
 table usage(command: Str) -> Str? {
   "PATTERN" => "PATTERN journal pattern"
+  "KEEP"    => "KEEP journal copies"
   "JOURNAL" => "JOURNAL journal"
   else      => none
 }
 
 fn parse_name(word: Str) -> Name {
   Name.of(word) else fail Refusal(:syntax, "a name has 1 to 64 of a-z, 0-9 and -")
+}
+
+fn parse_copies(word: Str) -> Copies {
+  if word.parse_digits(10) is some(number) and Copies.of(number) is some(copies) { return copies }
+  fail Refusal(:syntax, "the number of copies is from 1 to {max_libraries}")
 }

@@ -4,8 +4,10 @@ import server/store
 import ./names { Name }
 import ./pattern { Pattern }
 import ./refusal { Refusal }
+import ./stock { Copies }
 
-pub data Journal { pattern: Pattern }
+// Nothing can be withdrawn until a number of copies is agreed.
+pub data Journal { pattern: Pattern, agreed: Copies? }
 
 pub type State { journals: store.Table<Name, Journal> = store.Table() }
 
@@ -22,5 +24,9 @@ pub fn State.journal(self, name: Name) -> Journal {
 }
 
 pub fn State.set_pattern(edit self, name: Name, pattern: Pattern) {
-  @journals.put(name, Journal { pattern })
+  @journals.put(name, Journal { pattern, agreed: @journals.get(name)?.agreed })
+}
+
+pub fn State.agree(edit self, name: Name, copies: Copies) {
+  @journals.put(name, Journal { ..@journal(name), agreed: copies })
 }

@@ -1,12 +1,17 @@
 // Handles one connection. A write gets its reply only once it's on disk.
 import error
 import net
+import server/auth_throttle
+import server/config
 import server/listener
 import server/rules
+import ./access
+import ./names { Name }
 import ./protocol { Request }
 import ./refusal { Refusal }
 import ./state { database, State }
 
+const max_login_size = 1_024
 const max_line_size = 1 << 20
 
 pub const options: listener.Options = listener.Options {
@@ -15,11 +20,16 @@ pub const options: listener.Options = listener.Options {
   shutdown_timeout: 10s,
 }
 
-pub fn handle_connection(edit connection: listener.Connection) {
+pub fn handle_connection(edit connection: listener.Connection, tokens: config.Tokens) {
+  caller = sign_in(edit connection, tokens) catch Refusal(refusal) {
+    return connection.send("{refusal_reply(refusal)}\n")
+  }
+
+  connection.send("OK {caller}\n")
   loop {
     connection.mark_idle()  // A shutdown doesn't wait for a connection that is between requests.
     line = connection.read_line(max_line_size)
-    reply = respond(protocol.parse(line)) catch e {
+    reply = respond(caller, protocol.parse(line)) catch e {
       match e {
         // The client may be speaking another protocol, so its later lines mustn't run as commands.
         Refusal(refusal) if refusal.reason is :unknown =>
@@ -40,6 +50,16 @@ pub fn handle_connection(edit connection: listener.Connection) {
   }
 }
 
+fn sign_in(edit connection: listener.Connection, tokens: config.Tokens) -> Name {
+  line = connection.read_line(max_login_size)
+  token = protocol.parse_login(line) else fail Refusal(:denied, "begin with LOGIN token")
+  match auth_throttle.verify_token_text(connection.socket, token, tokens) {
+    :valid(name) => Name.of(name) else panic("the names were checked at startup")
+    :invalid => fail Refusal(:denied, "that token is wrong")
+    :try_later => fail Refusal(:denied, "too many wrong tokens, so try again later")
+  }
+}
+
 pub fn send_goodbye(socket: net.Conn, reason: listener.EndReason) {
   match reason {
     :full => _ = Net.write(socket, "ERR busy try again later\n")
@@ -50,12 +70,21 @@ pub fn send_goodbye(socket: net.Conn, reason: listener.EndReason) {
 
 fn refusal_reply(refusal: Refusal) -> Text { "ERR {refusal.reason.name} {refusal.detail}" }
 
-fn respond(request: Request) -> Text {
+fn respond(caller: Name, request: Request) -> Text {
+  access.check_allowed(caller, request)
   match request {
     :pattern(journal, pattern) => {
       database.change(rules.no_caller(), (state, _) => state.set_pattern(journal, pattern))
       "OK {pattern.issue_count()}"
     }
-    :journal(name) => "OK {database.state().journal(name).pattern.write()}"
+    :keep(journal, copies) => {
+      database.change(rules.no_caller(), (state, _) => state.agree(journal, copies))
+      "OK"
+    }
+    :journal(name) => {
+      journal = database.state().journal(name)
+      agreed = if journal.agreed is some(copies) { "{copies}" } else { "none" }
+      "OK {journal.pattern.write()} {agreed}"
+    }
   }
 }

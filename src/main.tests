@@ -78,3 +78,59 @@ test "only the consortium sets the number of copies" {
     expect send("ash", "JOURNAL mind") == "OK v1x4 none"
   })
 }
+
+// Loads a quarterly of ten volumes, with the three libraries' statements.
+fn load_mind(agreed: Int, ash: Str, birch: Str, cedar: Str) {
+  expect send("ash", "PATTERN mind v1-10x4") == "OK 40"
+  expect send("consortium", "KEEP mind {agreed}") == "OK"
+  for (library, held) in [("ash", ash), ("birch", birch), ("cedar", cedar)] {
+    expect send(library, "HOLD {library} mind {held}") == "OK {held}"
+  }
+}
+
+test "a library's statement may add and bind issues, but can't drop or split any" {
+  with_server(() => {
+    load_mind(2, "[v1],v2:1/2,v2:3", "none", "none")
+    expect send("ash", "HOLD ash mind [v1],v2:1/2") == "ERR drops it leaves out v2:3"
+    expect send("ash", "HOLD ash mind none") == "ERR drops it leaves out v1:1"
+    expect send("ash", "HOLD ash mind v1,v2:1/2,v2:3") == "ERR drops it splits [v1]"
+    expect send("ash", "HOLD ash mind [v1],v2") == "ERR drops it splits v2:1/2"
+    expect send("ash", "HOLD ash mind v4,v3,[v2:1/2+v2:3-4],[v1]") == "OK [v1],[v2:1/2+v2:3-4],v3-4"
+    expect send("birch", "STATEMENT ash mind") == "OK [v1],[v2:1/2+v2:3-4],v3-4"
+    expect send("birch", "JOURNAL mind") == "OK v1-10x4 2 ash"
+  })
+}
+
+test "a library loads only its own statement, and only the consortium corrects one" {
+  with_server(() => {
+    load_mind(2, "v1-2", "v1", "none")
+    expect send("birch", "HOLD ash mind v1-3") == "ERR denied birch can't act for ash"
+    expect send("ash", "CORRECT ash mind v1") == "ERR denied only the consortium can do that"
+    expect send("consortium", "HOLD ash mind v1-3") == "OK v1-3"
+    expect send("consortium", "CORRECT ash mind v2") == "OK v2"
+    expect send("consortium", "CORRECT birch mind none") == "OK none"
+    expect send("ash", "JOURNAL mind") == "OK v1-10x4 2 ash"
+  })
+}
+
+test "only a member library can hold a copy" {
+  with_server(() => {
+    load_mind(2, "v1", "none", "none")
+    name = each("ahs", "consortium")
+    command = each("HOLD", "CORRECT")
+    expect send("consortium", "{command} {name} mind v1") == "ERR missing there's no library {name}"
+  })
+}
+
+test "a pattern can change only after the last volume that's held" {
+  with_server(() => {
+    load_mind(2, "v1", "v3:1", "none")
+    for pattern in ["v1-2x4", "v1-2x4,v3-10x6", "v2-11x4", "v1x4,v2x3,v3-10x4"] {
+      expect send("cedar", "PATTERN mind {pattern}")
+        == "ERR held holdings depend on the pattern through v3"
+    }
+
+    expect send("cedar", "PATTERN mind v1-3x4,v4-20x2") == "OK 46"
+    expect send("cedar", "STATEMENT birch mind") == "OK v3:1"
+  })
+}

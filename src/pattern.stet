@@ -49,6 +49,11 @@ pub fn Pattern.volumes_between(self, first: Issue, last: Issue) -> [Volume] {
   @volumes[start..@volumes.partition_point(volume => volume.first <= last)]
 }
 
+// Returns whether every issue up to this one means the same in both patterns.
+pub fn Pattern.agrees_through(self, other: Pattern, issue: Issue) -> Bool {
+  @volumes_between(0, issue) == other.volumes_between(0, issue)
+}
+
 // Returns a name such as "v3:7".
 pub fn Pattern.label(self, issue: Issue) -> Text {
   volume = @volume_of(issue)

@@ -8,6 +8,9 @@ pub type Request =
   | pattern(journal: Name, pattern: Pattern)
   | keep(journal: Name, copies: Copies)
   | journal(journal: Name)
+  | hold(library: Name, journal: Name, statement: Text)
+  | correct(library: Name, journal: Name, statement: Text)
+  | statement(library: Name, journal: Name)
 
 // Returns the token from a connection's first line.
 pub fn parse_login(line: [u8]) -> Str? {
@@ -20,16 +23,22 @@ pub fn parse(line: [u8]) -> Request {
     ["PATTERN", journal, pattern] => :pattern(parse_name(journal), Pattern.read(pattern))
     ["KEEP", journal, copies] => :keep(parse_name(journal), parse_copies(copies))
     ["JOURNAL", journal] => :journal(parse_name(journal))
+    ["HOLD", library, journal, held] => :hold(parse_name(library), parse_name(journal), held)
+    ["CORRECT", library, journal, held] => :correct(parse_name(library), parse_name(journal), held)
+    ["STATEMENT", library, journal] => :statement(parse_name(library), parse_name(journal))
     [command, ..] if usage(command) is some(form) => fail Refusal(:syntax, "usage: {form}")
     else => fail Refusal(:unknown, "that isn't a command")
   }
 }
 
 table usage(command: Str) -> Str? {
-  "PATTERN" => "PATTERN journal pattern"
-  "KEEP"    => "KEEP journal copies"
-  "JOURNAL" => "JOURNAL journal"
-  else      => none
+  "PATTERN"   => "PATTERN journal pattern"
+  "KEEP"      => "KEEP journal copies"
+  "JOURNAL"   => "JOURNAL journal"
+  "HOLD"      => "HOLD library journal statement"
+  "CORRECT"   => "CORRECT library journal statement"
+  "STATEMENT" => "STATEMENT library journal"
+  else        => none
 }
 
 fn parse_name(word: Str) -> Name {

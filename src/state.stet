@@ -1,15 +1,20 @@
 // The stored data, and the rules that every change to it has to follow.
 import server/saved_state
 import server/store
+import ./holding { Holding }
 import ./names { Name }
 import ./pattern { Pattern }
 import ./refusal { Refusal }
-import ./stock { Copies }
+import ./statement
+import ./stock { Copies, max_libraries }
 
 // Nothing can be withdrawn until a number of copies is agreed.
 pub data Journal { pattern: Pattern, agreed: Copies? }
 
-pub type State { journals: store.Table<Name, Journal> = store.Table() }
+pub type State {
+  journals: store.Table<Name, Journal> = store.Table(),
+  holdings: store.Table<(Name, Name), Holding> = store.Table(),  // by journal, and then library
+}
 
 pub State is store.Tables
 
@@ -19,14 +24,64 @@ pub State is saved_state.Stored {
   fn rules(_before: State, _after: State, edit _tx: saved_state.Tx) {}
 }
 
+// ## Journals
+
 pub fn State.journal(self, name: Name) -> Journal {
   @journals.get(name) else fail Refusal(:missing, "there's no journal {name}")
 }
 
+// A saved statement has to go on meaning the same issues, so only later volumes may change.
 pub fn State.set_pattern(edit self, name: Name, pattern: Pattern) {
-  @journals.put(name, Journal { pattern, agreed: @journals.get(name)?.agreed })
+  journal =
+    @journals.get(name) else return @journals.insert(name, Journal { pattern, agreed: none })
+  last_issues = @holdings_of(name).filter_map((_, holding) => holding.last_issue(journal.pattern))
+  if last_issues.max() is some(last) and not pattern.agrees_through(journal.pattern, last) {
+    volume = journal.pattern.volume_of(last)
+    fail Refusal(:held, "holdings depend on the pattern through v{volume.number}")
+  }
+
+  @journals.put(name, Journal { ..journal, pattern })
 }
 
 pub fn State.agree(edit self, name: Name, copies: Copies) {
   @journals.put(name, Journal { ..@journal(name), agreed: copies })
+}
+
+// ## Holdings
+
+pub fn State.holding(self, library: Name, journal: Name) -> Holding {
+  @holdings.get((journal, library)) else Holding()
+}
+
+// Returns each library's holding, in the order of their names.
+pub fn State.holdings_of(self, journal: Name) -> Map<Name, Holding> {
+  Map.of_pairs(@holdings.all().under(journal).map(row => (row.key().1, row.value())))
+}
+
+// Returns the rewritten statement.
+pub fn State.load(edit self, library: Name, journal: Name, text: Str) -> Text {
+  pattern = @journal(journal).pattern
+  var holding = @holding(library, journal)
+  holding.load(pattern, statement.expand(pattern, text))
+  @put_holding(library, journal, holding)
+  holding.statement
+}
+
+// Returns the rewritten statement. "none" also forgets what the library withdrew, as when it leaves
+// the consortium.
+pub fn State.correct(edit self, library: Name, journal: Name, text: Str) -> Text {
+  pattern = @journal(journal).pattern
+  var holding = if text == "none" { Holding() } else { @holding(library, journal) }
+  holding.correct(pattern, statement.expand(pattern, text))
+  @put_holding(library, journal, holding)
+  holding.statement
+}
+
+fn State.put_holding(edit self, library: Name, journal: Name, holding: Holding) {
+  if holding == Holding() { return @holdings.remove((journal, library)) }
+  if not @holdings.has((journal, library)) and @holdings.count_under(journal) >= max_libraries {
+    fail Refusal(:limit, "a journal has at most {max_libraries} libraries")
+  }
+
+  @holdings.put((journal, library), holding)
 }

@@ -4,12 +4,11 @@ import net
 import server/auth_throttle
 import server/config
 import server/listener
-import server/rules
 import ./access
+import ./commands
 import ./names { Name }
-import ./protocol { Request }
+import ./protocol
 import ./refusal { Refusal }
-import ./state { database, State }
 
 const max_login_size = 1_024
 const max_line_size = 1 << 20
@@ -29,7 +28,7 @@ pub fn handle_connection(edit connection: listener.Connection, tokens: config.To
   loop {
     connection.mark_idle()  // A shutdown doesn't wait for a connection that is between requests.
     line = connection.read_line(max_line_size)
-    reply = respond(caller, protocol.parse(line)) catch e {
+    reply = respond(tokens, caller, line) catch e {
       match e {
         // The client may be speaking another protocol, so its later lines mustn't run as commands.
         Refusal(refusal) if refusal.reason is :unknown =>
@@ -70,21 +69,8 @@ pub fn send_goodbye(socket: net.Conn, reason: listener.EndReason) {
 
 fn refusal_reply(refusal: Refusal) -> Text { "ERR {refusal.reason.name} {refusal.detail}" }
 
-fn respond(caller: Name, request: Request) -> Text {
-  access.check_allowed(caller, request)
-  match request {
-    :pattern(journal, pattern) => {
-      database.change(rules.no_caller(), (state, _) => state.set_pattern(journal, pattern))
-      "OK {pattern.issue_count()}"
-    }
-    :keep(journal, copies) => {
-      database.change(rules.no_caller(), (state, _) => state.agree(journal, copies))
-      "OK"
-    }
-    :journal(name) => {
-      journal = database.state().journal(name)
-      agreed = if journal.agreed is some(copies) { "{copies}" } else { "none" }
-      "OK {journal.pattern.write()} {agreed}"
-    }
-  }
+fn respond(tokens: config.Tokens, caller: Name, line: [u8]) -> Text {
+  request = protocol.parse(line)
+  access.check_allowed(tokens, caller, request)
+  commands.run(request)
 }

@@ -1,0 +1,42 @@
+// Carries out a request that has been allowed. A refused change is discarded whole.
+import server/rules
+import ./names { Name }
+import ./protocol { Request }
+import ./state { database, State }
+
+// Returns the reply.
+pub fn run(request: Request) -> Text {
+  match request {
+    :pattern(journal, pattern) => {
+      database.change(rules.no_caller(), (state, _) => state.set_pattern(journal, pattern))
+      "OK {pattern.issue_count()}"
+    }
+    :keep(journal, copies) => {
+      database.change(rules.no_caller(), (state, _) => state.agree(journal, copies))
+      "OK"
+    }
+    :hold(library, journal, text) =>
+      "OK " + database.change(rules.no_caller(), (state, _) => state.load(library, journal, text))
+    :correct(library, journal, text) => "OK " + database.change(rules.no_caller(), (state, tx) => {
+      tx.log_after_commit("corrected {library}'s holdings of {journal}")
+      state.correct(library, journal, text)
+    })
+    :journal(name) => describe_journal(database.state(), name)
+    :statement(library, journal) => {
+      state = database.state()
+      _ = state.journal(journal)
+      "OK {state.holding(library, journal).statement}"
+    }
+  }
+}
+
+fn describe_journal(state: State, name: Name) -> Text {
+  journal = state.journal(name)
+  agreed = if journal.agreed is some(copies) { "{copies}" } else { "none" }
+  var reply = "OK {journal.pattern.write()} {agreed}"
+  for library, holding in state.holdings_of(name) {
+    if holding.statement != "none" { reply.add(" {library}") }
+  }
+
+  reply
+}

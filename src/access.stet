@@ -18,7 +18,7 @@ pub fn read_tokens() -> config.Tokens {
 
 pub fn check_allowed(tokens: config.Tokens, caller: Name, request: Request) {
   match request {
-    :pattern(_, _) | :journal(_) | :statement(_, _) => {}
+    :pattern(_, _) | :journal(_) | :statement(_, _) | :expand(_, _, _) => {}
     :keep(_, _) => check_is_consortium(caller)
     :hold(library, _, _) => {
       check_acts_for(caller, library)

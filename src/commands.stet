@@ -1,8 +1,10 @@
 // Carries out a request that has been allowed. A refused change is discarded whole.
 import server/rules
+import ./listing { PageNumber }
 import ./names { Name }
 import ./protocol { Request }
 import ./state { database, State }
+import ./statement
 
 // Returns the reply.
 pub fn run(request: Request) -> Text {
@@ -27,6 +29,7 @@ pub fn run(request: Request) -> Text {
       _ = state.journal(journal)
       "OK {state.holding(library, journal).statement}"
     }
+    :expand(library, journal, page) => list_pieces(database.state(), library, journal, page)
   }
 }
 
@@ -39,4 +42,13 @@ fn describe_journal(state: State, name: Name) -> Text {
   }
 
   reply
+}
+
+// Each line has a piece, and then each of its issues.
+fn list_pieces(state: State, library: Name, journal: Name, page: PageNumber) -> Text {
+  pattern = state.journal(journal).pattern
+  listing.page(state.holding(library, journal).shelf(pattern).pieces(), page, piece => {
+    labels = piece.issues().map(issue => pattern.label(issue))
+    "{statement.write_piece(pattern, piece)} {labels.join(" ")}"
+  })
 }

@@ -134,3 +134,18 @@ test "a pattern can change only after the last volume that's held" {
     expect send("cedar", "STATEMENT birch mind") == "OK v3:1"
   })
 }
+
+test "a run is expanded into its pieces and their issues" {
+  with_server(() => {
+    load_mind(2, "[v1:1+v1:3-4],v2:1/2,v2:4-v3:1", "none", "none")
+    expect send("birch", "EXPAND ash mind 1") == """
+      LIST 4
+      [v1:1+v1:3-4] v1:1 v1:3 v1:4
+      v2:1/2 v2:1 v2:2
+      v2:4 v2:4
+      v3:1 v3:1
+      """
+    expect send("birch", "EXPAND ash mind 2") == "LIST 0"
+    expect send("birch", "EXPAND ash mind 0") == "ERR syntax pages are numbered from 1"
+  })
+}

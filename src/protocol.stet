@@ -1,4 +1,5 @@
 // Parses a line into a request. README.md lists the commands.
+import ./listing { PageNumber }
 import ./names { Name }
 import ./pattern { Pattern }
 import ./refusal { Refusal }
@@ -11,6 +12,7 @@ pub type Request =
   | hold(library: Name, journal: Name, statement: Text)
   | correct(library: Name, journal: Name, statement: Text)
   | statement(library: Name, journal: Name)
+  | expand(library: Name, journal: Name, page: PageNumber)
 
 // Returns the token from a connection's first line.
 pub fn parse_login(line: [u8]) -> Str? {
@@ -26,6 +28,8 @@ pub fn parse(line: [u8]) -> Request {
     ["HOLD", library, journal, held] => :hold(parse_name(library), parse_name(journal), held)
     ["CORRECT", library, journal, held] => :correct(parse_name(library), parse_name(journal), held)
     ["STATEMENT", library, journal] => :statement(parse_name(library), parse_name(journal))
+    ["EXPAND", library, journal, page] =>
+      :expand(parse_name(library), parse_name(journal), parse_page(page))
     [command, ..] if usage(command) is some(form) => fail Refusal(:syntax, "usage: {form}")
     else => fail Refusal(:unknown, "that isn't a command")
   }
@@ -38,6 +42,7 @@ table usage(command: Str) -> Str? {
   "HOLD"      => "HOLD library journal statement"
   "CORRECT"   => "CORRECT library journal statement"
   "STATEMENT" => "STATEMENT library journal"
+  "EXPAND"    => "EXPAND library journal page"
   else        => none
 }
 
@@ -48,4 +53,9 @@ fn parse_name(word: Str) -> Name {
 fn parse_copies(word: Str) -> Copies {
   if word.parse_digits(10) is some(number) and Copies.of(number) is some(copies) { return copies }
   fail Refusal(:syntax, "the number of copies is from 1 to {max_libraries}")
+}
+
+fn parse_page(word: Str) -> PageNumber {
+  if word.parse_digits(10) is some(number) and PageNumber.of(number) is some(page) { return page }
+  fail Refusal(:syntax, "pages are numbered from 1")
 }

@@ -3,11 +3,13 @@ import server/rules
 import ./listing { PageNumber }
 import ./names { Name }
 import ./protocol { Request }
+import ./review { Verdict }
+import ./session { Session }
 import ./state { database, State }
 import ./statement
 
 // Returns the reply.
-pub fn run(request: Request) -> Text {
+pub fn run(edit session: Session, request: Request) -> Text {
   match request {
     :pattern(journal, pattern) => {
       database.change(rules.no_caller(), (state, _) => state.set_pattern(journal, pattern))
@@ -30,6 +32,20 @@ pub fn run(request: Request) -> Text {
       "OK {state.holding(library, journal).statement}"
     }
     :expand(library, journal, page) => list_pieces(database.state(), library, journal, page)
+    :propose(library, journal, selection) =>
+      "OK {session.propose(database.state(), library, journal, selection)}"
+    :review => {
+      session.review_against(database.state())
+      review = session.latest_review()
+      "OK "
+        + Verdict.all.map(verdict => "{verdict.name} {review.lines_for(verdict).size}").join(" ")
+    }
+    :page(verdict, page) =>
+      listing.page(session.latest_review().lines_for(verdict), page, line => line)
+    :abort => {
+      session = Session()
+      "OK"
+    }
   }
 }
 

@@ -149,3 +149,48 @@ test "a run is expanded into its pieces and their issues" {
     expect send("birch", "EXPAND ash mind 0") == "ERR syntax pages are numbered from 1"
   })
 }
+
+test "a review says what can go, and why the rest must stay" {
+  with_server(() => {
+    load_mind(2, "[v1]-[v3],v4:1/2,v4:3-4", "v1-4", "v1:1-v2:2,v3:1-v4:3")
+    expect send("ash", "PROPOSE ash mind v1-v3:2,v4-10") == "OK 14"
+    expect send("ash", "PAGE go 1") == "ERR unreviewed send REVIEW first"
+    expect send("ash", "REVIEW") == "OK go 3 stay 3"
+    expect send("ash", "PAGE go 1") == "LIST 3\nash mind [v1]\nash mind v4:1/2\nash mind v4:3"
+    expect send("ash", "PAGE stay 1") == """
+      LIST 3
+      ash mind [v2] needed v2:3-4
+      ash mind [v3] unproposed v3:3-4
+      ash mind v4:4 needed v4:4
+      """
+    expect send("ash", "STATEMENT ash mind") == "OK [v1]-[v3],v4:1/2,v4:3-4"
+  })
+}
+
+test "within a session, the earlier proposal gets the spare copy" {
+  with_server(() => {
+    load_mind(2, "[v1]", "[v1]", "[v1]")
+    for library in ["cedar", "ash"] {
+      expect send("consortium", "PROPOSE {library} mind all") == "OK 4"
+    }
+
+    expect send("consortium", "REVIEW") == "OK go 1 stay 1"
+    expect send("consortium", "PAGE stay 1") == "LIST 1\nash mind [v1] needed v1"
+
+    expect send("consortium", "PROPOSE cedar mind none") == "OK 0"
+    expect send("consortium", "PAGE go 1") == "ERR unreviewed send REVIEW first"
+    expect send("consortium", "REVIEW") == "OK go 1 stay 0"
+    expect send("consortium", "ABORT") == "OK"
+    expect send("consortium", "REVIEW") == "OK go 0 stay 0"
+  })
+}
+
+test "a library proposes only its own copies, and only once a number is agreed" {
+  with_server(() => {
+    expect send("ash", "PATTERN mind v1x4") == "OK 4"
+    expect send("ash", "HOLD ash mind v1") == "OK v1"
+    expect send("birch", "PROPOSE ash mind all") == "ERR denied birch can't act for ash"
+    expect send("ash", "PROPOSE ash mind all")
+      == "ERR unagreed no number of copies is agreed for mind"
+  })
+}

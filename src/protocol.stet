@@ -3,6 +3,7 @@ import ./listing { PageNumber }
 import ./names { Name }
 import ./pattern { Pattern }
 import ./refusal { Refusal }
+import ./review { Verdict }
 import ./stock { Copies, max_libraries }
 
 pub type Request =
@@ -13,6 +14,10 @@ pub type Request =
   | correct(library: Name, journal: Name, statement: Text)
   | statement(library: Name, journal: Name)
   | expand(library: Name, journal: Name, page: PageNumber)
+  | propose(library: Name, journal: Name, selection: Text)
+  | review
+  | page(verdict: Verdict, page: PageNumber)
+  | abort
 
 // Returns the token from a connection's first line.
 pub fn parse_login(line: [u8]) -> Str? {
@@ -30,6 +35,12 @@ pub fn parse(line: [u8]) -> Request {
     ["STATEMENT", library, journal] => :statement(parse_name(library), parse_name(journal))
     ["EXPAND", library, journal, page] =>
       :expand(parse_name(library), parse_name(journal), parse_page(page))
+    ["PROPOSE", library, journal, selection] =>
+      :propose(parse_name(library), parse_name(journal), selection)
+    ["REVIEW"] => :review
+    ["PAGE", list, page] if Verdict.from_name(list) is some(verdict) =>
+      :page(verdict, parse_page(page))
+    ["ABORT"] => :abort
     [command, ..] if usage(command) is some(form) => fail Refusal(:syntax, "usage: {form}")
     else => fail Refusal(:unknown, "that isn't a command")
   }
@@ -43,6 +54,10 @@ table usage(command: Str) -> Str? {
   "CORRECT"   => "CORRECT library journal statement"
   "STATEMENT" => "STATEMENT library journal"
   "EXPAND"    => "EXPAND library journal page"
+  "PROPOSE"   => "PROPOSE library journal statement|all"
+  "REVIEW"    => "REVIEW"
+  "PAGE"      => "PAGE go|stay page"
+  "ABORT"     => "ABORT"
   else        => none
 }
 

@@ -1,16 +1,18 @@
 // Why a request was refused. The client gets "ERR", the reason's name and the detail.
 
 pub type Reason =
-  | unknown    // There's no such command.
-  | syntax     // An argument is missing, malformed or out of range.
-  | denied     // The caller isn't signed in, or may not do that.
-  | missing    // There's no such journal or library.
-  | outside    // The journal's pattern has no such volume or issue.
-  | twice      // A statement names an issue twice.
-  | drops      // A statement leaves out an issue that's held, or splits a piece.
-  | withdrawn  // A statement has an issue that the library withdrew.
-  | held       // A pattern changes a volume that holdings depend on.
-  | limit      // It would pass one of the server's limits.
+  | unknown     // There's no such command.
+  | syntax      // An argument is missing, malformed or out of range.
+  | denied      // The caller isn't signed in, or may not do that.
+  | missing     // There's no such journal or library.
+  | outside     // The journal's pattern has no such volume or issue.
+  | twice       // A statement names an issue twice.
+  | drops       // A statement leaves out an issue that's held, or splits a piece.
+  | withdrawn   // A statement has an issue that the library withdrew.
+  | held        // A pattern changes a volume that holdings depend on.
+  | unagreed    // The consortium hasn't set the journal's number of copies.
+  | unreviewed  // The session has no review of its current proposals.
+  | limit       // It would pass one of the server's limits.
 
 pub data Refusal { reason: Reason, detail: Text }
 

@@ -5,8 +5,9 @@ import ./holding { Holding }
 import ./names { Name }
 import ./pattern { Pattern }
 import ./refusal { Refusal }
+import ./shelf { Shelf }
 import ./statement
-import ./stock { Copies, max_libraries }
+import ./stock { Copies, max_libraries, Stock }
 
 // Nothing can be withdrawn until a number of copies is agreed.
 pub data Journal { pattern: Pattern, agreed: Copies? }
@@ -19,6 +20,8 @@ pub type State {
 pub State is store.Tables
 
 pub const database = saved_state.Database<State>.new()
+
+pub fn State.new() -> State { State {} }
 
 pub State is saved_state.Stored {
   fn rules(_before: State, _after: State, edit _tx: saved_state.Tx) {}
@@ -45,6 +48,10 @@ pub fn State.set_pattern(edit self, name: Name, pattern: Pattern) {
 
 pub fn State.agree(edit self, name: Name, copies: Copies) {
   @journals.put(name, Journal { ..@journal(name), agreed: copies })
+}
+
+pub fn State.agreed_copies(self, name: Name) -> Copies {
+  @journal(name).agreed else fail Refusal(:unagreed, "no number of copies is agreed for {name}")
 }
 
 // ## Holdings
@@ -84,4 +91,13 @@ fn State.put_holding(edit self, library: Name, journal: Name, holding: Holding) 
   }
 
   @holdings.put((journal, library), holding)
+}
+
+// ## Withdrawals
+
+pub fn State.stock(self, journal: Name) -> Stock {
+  pattern = @journal(journal).pattern
+  var shelves = Map<Name, Shelf>()
+  for library, holding in @holdings_of(journal) { shelves[library] = holding.shelf(pattern) }
+  Stock(@agreed_copies(journal), shelves)
 }

@@ -9,6 +9,7 @@ import ./commands
 import ./names { Name }
 import ./protocol
 import ./refusal { Refusal }
+import ./session { Session }
 
 const max_login_size = 1_024
 const max_line_size = 1 << 20
@@ -25,10 +26,11 @@ pub fn handle_connection(edit connection: listener.Connection, tokens: config.To
   }
 
   connection.send("OK {caller}\n")
+  var session = Session()
   loop {
     connection.mark_idle()  // A shutdown doesn't wait for a connection that is between requests.
     line = connection.read_line(max_line_size)
-    reply = respond(tokens, caller, line) catch e {
+    reply = respond(edit session, tokens, caller, line) catch e {
       match e {
         // The client may be speaking another protocol, so its later lines mustn't run as commands.
         Refusal(refusal) if refusal.reason is :unknown =>
@@ -69,8 +71,8 @@ pub fn send_goodbye(socket: net.Conn, reason: listener.EndReason) {
 
 fn refusal_reply(refusal: Refusal) -> Text { "ERR {refusal.reason.name} {refusal.detail}" }
 
-fn respond(tokens: config.Tokens, caller: Name, line: [u8]) -> Text {
+fn respond(edit session: Session, tokens: config.Tokens, caller: Name, line: [u8]) -> Text {
   request = protocol.parse(line)
   access.check_allowed(tokens, caller, request)
-  commands.run(request)
+  commands.run(edit session, request)
 }

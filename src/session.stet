@@ -1,0 +1,67 @@
+// One connection's proposals, and their latest review. A session reserves nothing, and isn't saved.
+import ./names { Name }
+import ./refusal { Refusal }
+import ./review { Proposal, Review }
+import ./state { State }
+import ./statement
+
+// These bound the time and memory that a review or a commit takes.
+const max_proposals = 1_000
+const max_session_issues = 200_000  // Each proposal counts as its journal's whole pattern.
+
+pub type Session { proposals: List<Proposal> = [], review: Review? = none }
+
+pub fn Session.new() -> Session { Session {} }
+
+// Replaces any earlier proposal for this library and journal. `selection` is a statement or "all".
+// Returns the number of its issues that the library holds.
+pub fn Session.propose(
+  edit self,
+  state: State,
+  library: Name,
+  journal: Name,
+  selection: Str,
+) -> Size {
+  _ = state.agreed_copies(journal)
+  pattern = state.journal(journal).pattern
+  var issues = state.holding(library, journal).shelf(pattern).issues()
+  if selection != "all" {
+    selected = statement.expand(pattern, selection)
+    issues.retain(issue => selected.holds(issue))
+  }
+
+  var proposals = @proposals.filter(other => other.library != library or other.journal != journal)
+  if not issues.is_empty() {
+    proposals.push(Proposal { library, journal, issues: statement.write_issues(pattern, issues) })
+    check_size(state, proposals)
+  }
+
+  self = Session { proposals }
+  issues.size
+}
+
+// Patterns can grow, so each step of a session checks this again.
+fn check_size(state: State, proposals: [Proposal]) {
+  if proposals.size > max_proposals {
+    fail Refusal(:limit, "a session has at most {max_proposals} proposals")
+  }
+
+  var issues = 0
+  for proposal in proposals {
+    issues += state.journal(proposal.journal).pattern.issue_count()
+  }
+
+  if issues > max_session_issues {
+    fail Refusal(:limit, "a session's journals have at most {max_session_issues} issues")
+  }
+}
+
+pub fn Session.review_against(edit self, state: State) {
+  @review = none
+  check_size(state, @proposals)
+  @review = Review(state, @proposals)
+}
+
+pub fn Session.latest_review(self) -> read Review {
+  @review else fail Refusal(:unreviewed, "send REVIEW first")
+}

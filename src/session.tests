@@ -1,0 +1,30 @@
+import ./pattern { Pattern }
+
+// Ash has the first issue of each of these journals, which are named by number.
+fn journals(count: Int, pattern: Str) -> State {
+  var state = State.new()
+  for number in 0..count {
+    state.set_pattern("{number}", Pattern.read(pattern))
+    state.agree("{number}", 1)
+    _ = state.load("ash", "{number}", "v1:1")
+  }
+
+  state
+}
+
+test "a session that's full refuses another proposal, and keeps the ones that it has" {
+  (room, pattern) = each((1_000, "v1x4"), (4, "v1-100x500"))
+  state = journals(room + 1, pattern)
+  var session = Session()
+  for number in 0..room { _ = session.propose(state, "ash", "{number}", "all") }
+  expect session.propose(state, "ash", "{room}", "all") fails Refusal { reason: :limit, .. }
+  session.review_against(state)
+  expect session.latest_review().lines_for(:stay).size == room
+}
+
+test "a session can't outgrow its limit through longer patterns" {
+  var state = journals(5, "v1x500"), session = Session()
+  for number in 0..5 { _ = session.propose(state, "ash", "{number}", "all") }
+  for number in 0..5 { state.set_pattern("{number}", Pattern.read("v1-100x500")) }
+  expect session.review_against(state) fails Refusal { reason: :limit, .. }
+}

@@ -19,7 +19,7 @@ pub fn read_tokens() -> config.Tokens {
 pub fn check_allowed(tokens: config.Tokens, caller: Name, request: Request) {
   match request {
     :pattern(_, _) | :journal(_) | :statement(_, _) | :expand(_, _, _) => {}
-    :review | :page(_, _) | :abort => {}  // These see only the caller's own proposals.
+    :review | :page(_, _) | :commit | :abort => {}  // Each proposal was checked as it came.
     :propose(library, _, _) => check_acts_for(caller, library)
     :keep(_, _) => check_is_consortium(caller)
     :hold(library, _, _) => {

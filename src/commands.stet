@@ -42,6 +42,12 @@ pub fn run(edit session: Session, request: Request) -> Text {
     }
     :page(verdict, page) =>
       listing.page(session.latest_review().lines_for(verdict), page, line => line)
+    :commit => {
+      // The recheck and the withdrawal are one change, so no other commit can come between them.
+      statements = database.change(rules.no_caller(), (state, _) => session.commit(edit state))
+      session = Session()
+      listing.whole(statements)
+    }
     :abort => {
       session = Session()
       "OK"

@@ -56,3 +56,9 @@ pub fn Holding.correct(edit self, pattern: Pattern, found: Shelf) {
   @withdrawn = statement.write_issues(pattern, still_withdrawn)
   @statement = statement.rewrite(pattern, found)
 }
+
+pub fn Holding.record_withdrawal(edit self, pattern: Pattern, gone: Set<Issue>, left: Shelf) {
+  withdrawn = @withdrawn_issues(pattern) + gone.keys()
+  @withdrawn = statement.write_issues(pattern, withdrawn.sorted())
+  @statement = statement.rewrite(pattern, left)
+}

@@ -1,5 +1,6 @@
 // These tests run the real main on a simulated network, disk and clock.
-import server/scenarios { close, power_loss, start, write_bytes }
+import tasks
+import server/scenarios { close, power_loss, set_disk_fault, start, write_bytes }
 
 with scenarios
 
@@ -192,5 +193,136 @@ test "a library proposes only its own copies, and only once a number is agreed" 
     expect send("birch", "PROPOSE ash mind all") == "ERR denied birch can't act for ash"
     expect send("ash", "PROPOSE ash mind all")
       == "ERR unagreed no number of copies is agreed for mind"
+  })
+}
+
+// Proposes and reviews a library's own withdrawal, and returns the review's counts.
+fn review(library: Str, selection: Str) -> Text {
+  expect send(library, "PROPOSE {library} mind {selection}").starts_with("OK")
+  send(library, "REVIEW")
+}
+
+test "a commit returns each library's rewritten statement, and ends the session" {
+  with_server(() => {
+    load_mind(1, "[v1]-[v5]", "v2-3,v4:1/2", "v3:2")
+    expect send("consortium", "PROPOSE ash mind all") == "OK 20"
+    expect send("consortium", "PROPOSE birch mind v3-4") == "OK 6"
+    expect send("consortium", "COMMIT") == "ERR unreviewed send REVIEW first"
+    expect send("consortium", "REVIEW") == "OK go 4 stay 6"
+    expect send("consortium", "COMMIT")
+      == "LIST 2\nash mind [v1],[v4]-[v5]\nbirch mind v2:1-v3:1,v3:3-4"
+    expect send("consortium", "COMMIT") == "ERR unreviewed send REVIEW first"
+  })
+}
+
+test "when three libraries commit at once, each counting on the others, only one withdraws" {
+  with_server(() => {
+    load_mind(2, "[v1]", "[v1]", "[v1]")
+    libraries = members[1..]
+    for library in libraries { expect review(library, "all") == "OK go 1 stay 0" }
+    replies = simulate(only: [], () => tasks.map(libraries, library => send(library, "COMMIT")))
+
+    expect replies.count(reply => reply.starts_with("LIST")) == 1
+    for position, library in libraries {
+      held = send(library, "STATEMENT {library} mind")
+      expect (replies[position], held) == ("LIST 1\n{library} mind none", "OK none")
+        or (replies[position], held) == ("ERR stale {library} mind v1:1 is now needed", "OK [v1]")
+    }
+  })
+}
+
+test "libraries that commit at once both withdraw, if they don't count on each other" {
+  with_server(() => {
+    load_mind(1, "[v1]-[v2]", "[v1]-[v2]", "none")
+    expect review("ash", "v1") == "OK go 1 stay 0" and review("birch", "v2") == "OK go 1 stay 0"
+    replies = simulate(only: [], () => tasks.map(members[1..3], library => send(library, "COMMIT")))
+    expect replies == ["LIST 1\nash mind [v2]", "LIST 1\nbirch mind [v1]"]
+  })
+}
+
+test "a commit is refused whole if anything that it relied on has changed" {
+  with_server(() => {
+    load_mind(1, "v1-2", "v1-2", "none")
+    expect send("ash", "PATTERN isis v1x1") == "OK 1" and send("consortium", "KEEP isis 1") == "OK"
+    for library in members[1..3] { expect send(library, "HOLD {library} isis v1") == "OK v1" }
+    expect send("ash", "PROPOSE ash isis all") == "OK 1"
+    expect review("ash", "v1") == "OK go 5 stay 0"
+
+    (change, why) = each(
+      ("KEEP mind 2", "v1:1 is now needed"),
+      ("CORRECT birch mind v1:1-3", "v1:4 is now needed"),
+      ("CORRECT ash mind v1:2-4", "v1:1 is no longer held"),
+      ("CORRECT ash mind none", "has been corrected"),
+      ("HOLD ash mind [v1-2]", "v2:1 is now bound with what would go"),
+    )
+    expect send("consortium", change).starts_with("OK")
+    expect send("ash", "COMMIT") == "ERR stale ash mind {why}"
+    expect send("ash", "STATEMENT ash isis") == "OK v1"
+  })
+}
+
+test "a commit is refused if its issues have been renumbered" {
+  with_server(() => {
+    load_mind(1, "v1", "v1", "none")
+    expect review("ash", "v1") == "OK go 4 stay 0"
+    for library in members[1..3] { _ = send("consortium", "CORRECT {library} mind none") }
+    expect send("ash", "PATTERN mind v1-2x2") == "OK 4"
+    for library in members[1..3] {
+      expect send(library, "HOLD {library} mind v1-2") == "OK v1-2"
+    }
+
+    expect send("ash", "COMMIT") == "ERR stale ash mind has been corrected"
+  })
+}
+
+test "what the review said must stay does, even if it could now be spared" {
+  with_server(() => {
+    load_mind(1, "[v1]-[v2]", "v1", "none")
+    expect review("ash", "all") == "OK go 1 stay 1"
+    expect send("cedar", "HOLD cedar mind v2") == "OK v2"
+    expect send("ash", "COMMIT") == "LIST 1\nash mind [v2]"
+  })
+}
+
+test "an old statement can't bring back a withdrawn copy, but a correction can" {
+  with_server(() => {
+    load_mind(1, "[v1]-[v2]", "v1", "none")
+    expect review("ash", "v1") == "OK go 1 stay 0"
+    expect send("ash", "COMMIT") == "LIST 1\nash mind [v2]"
+    expect send("ash", "HOLD ash mind [v1]-[v3]") == "ERR withdrawn v1:1 was withdrawn"
+    expect send("consortium", "CORRECT ash mind v1:1,[v2]") == "OK v1:1,[v2]"
+    expect send("ash", "HOLD ash mind v1:1,[v2]-[v3]") == "OK v1:1,[v2]-[v3]"
+    expect send("ash", "HOLD ash mind v1,[v2]-[v3]") == "ERR withdrawn v1:2 was withdrawn"
+  })
+}
+
+test "a commit that can't be saved can be sent again" {
+  with_server(() => {
+    load_mind(1, "[v1]", "[v1]", "none")
+    expect review("ash", "all") == "OK go 1 stay 0"
+    set_disk_fault(:full)
+    expect send("ash", "COMMIT") == "ERR unsaved nothing was changed"
+    expect send("birch", "STATEMENT ash mind") == "OK [v1]"
+    set_disk_fault(:ok)
+    expect send("ash", "COMMIT") == "LIST 1\nash mind none"
+  })
+}
+
+// This runs many times, with a crash, a power loss or a disk fault at each write and sync in turn.
+test "whatever fails, a commit happens whole or not at all, and a confirmed one is kept" {
+  with_server(() => {
+    load_mind(2, "[v1]-[v2]", "[v1]-[v2]", "[v1]-[v2]")
+    expect send("consortium", "PROPOSE ash mind v1") == "OK 4"
+    expect send("consortium", "PROPOSE birch mind v2") == "OK 4"
+    expect send("consortium", "REVIEW") == "OK go 2 stay 0"
+    reply = simulate(() => send("consortium", "COMMIT"))
+
+    reconnect("cedar")
+    held = (send("cedar", "STATEMENT ash mind"), send("cedar", "STATEMENT birch mind"))
+    was_saved = held == ("OK [v2]", "OK [v1]")
+    was_dropped = held == ("OK [v1]-[v2]", "OK [v1]-[v2]")
+    expect was_saved or was_dropped
+    if reply.starts_with("LIST") { expect was_saved }
+    if reply.starts_with("ERR unsaved") { expect was_dropped }
   })
 }

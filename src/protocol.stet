@@ -17,6 +17,7 @@ pub type Request =
   | propose(library: Name, journal: Name, selection: Text)
   | review
   | page(verdict: Verdict, page: PageNumber)
+  | commit
   | abort
 
 // Returns the token from a connection's first line.
@@ -40,6 +41,7 @@ pub fn parse(line: [u8]) -> Request {
     ["REVIEW"] => :review
     ["PAGE", list, page] if Verdict.from_name(list) is some(verdict) =>
       :page(verdict, parse_page(page))
+    ["COMMIT"] => :commit
     ["ABORT"] => :abort
     [command, ..] if usage(command) is some(form) => fail Refusal(:syntax, "usage: {form}")
     else => fail Refusal(:unknown, "that isn't a command")
@@ -57,6 +59,7 @@ table usage(command: Str) -> Str? {
   "PROPOSE"   => "PROPOSE library journal statement|all"
   "REVIEW"    => "REVIEW"
   "PAGE"      => "PAGE go|stay page"
+  "COMMIT"    => "COMMIT"
   "ABORT"     => "ABORT"
   else        => none
 }

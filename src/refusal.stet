@@ -12,6 +12,7 @@ pub type Reason =
   | held        // A pattern changes a volume that holdings depend on.
   | unagreed    // The consortium hasn't set the journal's number of copies.
   | unreviewed  // The session has no review of its current proposals.
+  | stale       // What the review said could go no longer can.
   | limit       // It would pass one of the server's limits.
 
 pub data Refusal { reason: Reason, detail: Text }

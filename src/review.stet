@@ -2,7 +2,7 @@
 import ./names { Name }
 import ./pattern { Issue, Pattern }
 import ./shelf { Piece }
-import ./state { State }
+import ./state { Plan, State }
 import ./statement
 import ./stock { Stock }
 
@@ -10,9 +10,6 @@ import ./stock { Stock }
 pub data Proposal { library: Name, journal: Name, issues: Text }
 
 pub type Verdict = go | stay
-
-// What a commit will withdraw of one journal. The issues are positions in `pattern`.
-pub data Plan { journal: Name, pattern: Pattern, going: Map<Name, Set<Issue>> }
 
 pub type Review { pub readonly plans: List<Plan> = [], lines: Map<Verdict, List<Text>> = Map() }
 

@@ -65,3 +65,16 @@ pub fn Session.review_against(edit self, state: State) {
 pub fn Session.latest_review(self) -> read Review {
   @review else fail Refusal(:unreviewed, "send REVIEW first")
 }
+
+// Withdraws all that the review said could go, and returns a line with each library's statement.
+// If this fails, discard the State.
+pub fn Session.commit(self, edit state: State) -> List<Text> {
+  plans = @latest_review().plans
+  check_size(state, @proposals)
+  for plan in plans { state.withdraw(plan) }
+
+  @proposals.map(proposal => {
+    holding = state.holding(proposal.library, proposal.journal)
+    "{proposal.library} {proposal.journal} {holding.statement}"
+  })
+}

@@ -3,11 +3,11 @@ import server/saved_state
 import server/store
 import ./holding { Holding }
 import ./names { Name }
-import ./pattern { Pattern }
+import ./pattern { Issue, Pattern }
 import ./refusal { Refusal }
 import ./shelf { Shelf }
 import ./statement
-import ./stock { Copies, max_libraries, Stock }
+import ./stock { Copies, max_libraries, Obstacle, Stock }
 
 // Nothing can be withdrawn until a number of copies is agreed.
 pub data Journal { pattern: Pattern, agreed: Copies? }
@@ -95,9 +95,41 @@ fn State.put_holding(edit self, library: Name, journal: Name, holding: Holding) 
 
 // ## Withdrawals
 
+// What each library is to withdraw of one journal. The issues are positions in `pattern`.
+pub data Plan { journal: Name, pattern: Pattern, going: Map<Name, Set<Issue>> }
+
 pub fn State.stock(self, journal: Name) -> Stock {
   pattern = @journal(journal).pattern
   var shelves = Map<Name, Shelf>()
   for library, holding in @holdings_of(journal) { shelves[library] = holding.shelf(pattern) }
   Stock(@agreed_copies(journal), shelves)
+}
+
+// Checks the plan against today's holdings and agreed copies, and carries it out. If this fails,
+// discard the State, since some of the plan's libraries may have been changed.
+pub fn State.withdraw(edit self, plan: Plan) {
+  pattern = @journal(plan.journal).pattern
+  var stock = @stock(plan.journal)
+  for library, going in plan.going {
+    last = going.keys().max() else continue
+    if not stock.shelves.has(library) or not pattern.agrees_through(plan.pattern, last) {
+      fail Refusal(:stale, "{library} {plan.journal} has been corrected")
+    }
+
+    stock.withdraw(library, going) catch obstacle {
+      fail Refusal(:stale, "{library} {plan.journal} {explain(pattern, obstacle)}")
+    }
+
+    var holding = @holding(library, plan.journal)
+    holding.record_withdrawal(pattern, going, stock.shelves[library])
+    @put_holding(library, plan.journal, holding)
+  }
+}
+
+fn explain(pattern: Pattern, obstacle: Obstacle) -> Text {
+  match obstacle {
+    :not_held(issue) => "{pattern.label(issue)} is no longer held"
+    :needed(issue) => "{pattern.label(issue)} is now needed"
+    :split(issue) => "{pattern.label(issue)} is now bound with what would go"
+  }
 }

@@ -15,6 +15,7 @@ pub data Journal { pattern: Pattern, agreed: Copies? }
 pub type State {
   journals: store.Table<Name, Journal> = store.Table(),
   holdings: store.Table<(Name, Name), Holding> = store.Table(),  // by journal, and then library
+  corrections: Int = 0,  // Lets the rules tell a correction from other changes.
 }
 
 pub State is store.Tables
@@ -24,7 +25,36 @@ pub const database = saved_state.Database<State>.new()
 pub fn State.new() -> State { State {} }
 
 pub State is saved_state.Stored {
-  fn rules(_before: State, _after: State, edit _tx: saved_state.Tx) {}
+  // This runs after every change, and nothing is saved if a rule is broken. It reads the statements
+  // that are about to be saved, so it doesn't depend on the code that made them.
+  fn rules(before: State, after: State, edit tx: saved_state.Tx) {
+    // A correction records a loss that has already happened.
+    if after.corrections != before.corrections { return }
+
+    is_safe = after.holdings.all_changes(before.holdings, ((journal, library), _, _) => {
+      loses_only_spare_pieces(before, after, library, journal)
+    })
+
+    tx.guard_rule("only whole pieces go, and the agreed copies of their issues remain", is_safe)
+  }
+}
+
+fn loses_only_spare_pieces(before: State, after: State, library: Name, name: Name) -> Bool {
+  journal = after.journal(name) catch _ { return false }
+  had = before.holding(library, name).shelf(journal.pattern)
+  has = after.holding(library, name).shelf(journal.pattern)
+  var lost = List<Issue>()
+  for piece in had.pieces() {
+    issues = piece.issues()
+    if issues.all(issue => has.holds(issue)) { continue }
+    if issues.any(issue => has.holds(issue)) { return false }
+    lost.extend(issues)
+  }
+
+  if lost.is_empty() { return true }
+  agreed = journal.agreed else return false
+  shelves = after.holdings_of(name).map((_, holding) => holding.shelf(journal.pattern))
+  lost.all(issue => shelves.count(shelf => shelf.holds(issue)) >= agreed)
 }
 
 // ## Journals
@@ -80,6 +110,7 @@ pub fn State.correct(edit self, library: Name, journal: Name, text: Str) -> Text
   pattern = @journal(journal).pattern
   var holding = if text == "none" { Holding() } else { @holding(library, journal) }
   holding.correct(pattern, statement.expand(pattern, text))
+  @corrections += 1
   @put_holding(library, journal, holding)
   holding.statement
 }

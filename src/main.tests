@@ -156,7 +156,7 @@ test "a review says what can go, and why the rest must stay" {
     load_mind(2, "[v1]-[v3],v4:1/2,v4:3-4", "v1-4", "v1:1-v2:2,v3:1-v4:3")
     expect send("ash", "PROPOSE ash mind v1-v3:2,v4-10") == "OK 14"
     expect send("ash", "PAGE go 1") == "ERR unreviewed send REVIEW first"
-    expect send("ash", "REVIEW") == "OK go 3 stay 3"
+    expect send("ash", "REVIEW") == "OK go 3 stay 3 fill 0"
     expect send("ash", "PAGE go 1") == "LIST 3\nash mind [v1]\nash mind v4:1/2\nash mind v4:3"
     expect send("ash", "PAGE stay 1") == """
       LIST 3
@@ -175,14 +175,14 @@ test "within a session, the earlier proposal gets the spare copy" {
       expect send("consortium", "PROPOSE {library} mind all") == "OK 4"
     }
 
-    expect send("consortium", "REVIEW") == "OK go 1 stay 1"
+    expect send("consortium", "REVIEW") == "OK go 1 stay 1 fill 0"
     expect send("consortium", "PAGE stay 1") == "LIST 1\nash mind [v1] needed v1"
 
     expect send("consortium", "PROPOSE cedar mind none") == "OK 0"
     expect send("consortium", "PAGE go 1") == "ERR unreviewed send REVIEW first"
-    expect send("consortium", "REVIEW") == "OK go 1 stay 0"
+    expect send("consortium", "REVIEW") == "OK go 1 stay 0 fill 0"
     expect send("consortium", "ABORT") == "OK"
-    expect send("consortium", "REVIEW") == "OK go 0 stay 0"
+    expect send("consortium", "REVIEW") == "OK go 0 stay 0 fill 0"
   })
 }
 
@@ -208,7 +208,7 @@ test "a commit returns each library's rewritten statement, and ends the session"
     expect send("consortium", "PROPOSE ash mind all") == "OK 20"
     expect send("consortium", "PROPOSE birch mind v3-4") == "OK 6"
     expect send("consortium", "COMMIT") == "ERR unreviewed send REVIEW first"
-    expect send("consortium", "REVIEW") == "OK go 4 stay 6"
+    expect send("consortium", "REVIEW") == "OK go 4 stay 6 fill 0"
     expect send("consortium", "COMMIT")
       == "LIST 2\nash mind [v1],[v4]-[v5]\nbirch mind v2:1-v3:1,v3:3-4"
     expect send("consortium", "COMMIT") == "ERR unreviewed send REVIEW first"
@@ -219,7 +219,7 @@ test "when three libraries commit at once, each counting on the others, only one
   with_server(() => {
     load_mind(2, "[v1]", "[v1]", "[v1]")
     libraries = members[1..]
-    for library in libraries { expect review(library, "all") == "OK go 1 stay 0" }
+    for library in libraries { expect review(library, "all") == "OK go 1 stay 0 fill 0" }
     replies = simulate(only: [], () => tasks.map(libraries, library => send(library, "COMMIT")))
 
     expect replies.count(reply => reply.starts_with("LIST")) == 1
@@ -234,7 +234,8 @@ test "when three libraries commit at once, each counting on the others, only one
 test "libraries that commit at once both withdraw, if they don't count on each other" {
   with_server(() => {
     load_mind(1, "[v1]-[v2]", "[v1]-[v2]", "none")
-    expect review("ash", "v1") == "OK go 1 stay 0" and review("birch", "v2") == "OK go 1 stay 0"
+    expect review("ash", "v1") == "OK go 1 stay 0 fill 0"
+      and review("birch", "v2") == "OK go 1 stay 0 fill 0"
     replies = simulate(only: [], () => tasks.map(members[1..3], library => send(library, "COMMIT")))
     expect replies == ["LIST 1\nash mind [v2]", "LIST 1\nbirch mind [v1]"]
   })
@@ -246,7 +247,7 @@ test "a commit is refused whole if anything that it relied on has changed" {
     expect send("ash", "PATTERN isis v1x1") == "OK 1" and send("consortium", "KEEP isis 1") == "OK"
     for library in members[1..3] { expect send(library, "HOLD {library} isis v1") == "OK v1" }
     expect send("ash", "PROPOSE ash isis all") == "OK 1"
-    expect review("ash", "v1") == "OK go 5 stay 0"
+    expect review("ash", "v1") == "OK go 5 stay 0 fill 0"
 
     (change, why) = each(
       ("KEEP mind 2", "v1:1 is now needed"),
@@ -264,7 +265,7 @@ test "a commit is refused whole if anything that it relied on has changed" {
 test "a commit is refused if its issues have been renumbered" {
   with_server(() => {
     load_mind(1, "v1", "v1", "none")
-    expect review("ash", "v1") == "OK go 4 stay 0"
+    expect review("ash", "v1") == "OK go 4 stay 0 fill 0"
     for library in members[1..3] { _ = send("consortium", "CORRECT {library} mind none") }
     expect send("ash", "PATTERN mind v1-2x2") == "OK 4"
     for library in members[1..3] {
@@ -278,7 +279,7 @@ test "a commit is refused if its issues have been renumbered" {
 test "what the review said must stay does, even if it could now be spared" {
   with_server(() => {
     load_mind(1, "[v1]-[v2]", "v1", "none")
-    expect review("ash", "all") == "OK go 1 stay 1"
+    expect review("ash", "all") == "OK go 1 stay 1 fill 0"
     expect send("cedar", "HOLD cedar mind v2") == "OK v2"
     expect send("ash", "COMMIT") == "LIST 1\nash mind [v2]"
   })
@@ -287,7 +288,7 @@ test "what the review said must stay does, even if it could now be spared" {
 test "an old statement can't bring back a withdrawn copy, but a correction can" {
   with_server(() => {
     load_mind(1, "[v1]-[v2]", "v1", "none")
-    expect review("ash", "v1") == "OK go 1 stay 0"
+    expect review("ash", "v1") == "OK go 1 stay 0 fill 0"
     expect send("ash", "COMMIT") == "LIST 1\nash mind [v2]"
     expect send("ash", "HOLD ash mind [v1]-[v3]") == "ERR withdrawn v1:1 was withdrawn"
     expect send("consortium", "CORRECT ash mind v1:1,[v2]") == "OK v1:1,[v2]"
@@ -299,7 +300,7 @@ test "an old statement can't bring back a withdrawn copy, but a correction can" 
 test "a commit that can't be saved can be sent again" {
   with_server(() => {
     load_mind(1, "[v1]", "[v1]", "none")
-    expect review("ash", "all") == "OK go 1 stay 0"
+    expect review("ash", "all") == "OK go 1 stay 0 fill 0"
     set_disk_fault(:full)
     expect send("ash", "COMMIT") == "ERR unsaved nothing was changed"
     expect send("birch", "STATEMENT ash mind") == "OK [v1]"
@@ -314,7 +315,7 @@ test "whatever fails, a commit happens whole or not at all, and a confirmed one 
     load_mind(2, "[v1]-[v2]", "[v1]-[v2]", "[v1]-[v2]")
     expect send("consortium", "PROPOSE ash mind v1") == "OK 4"
     expect send("consortium", "PROPOSE birch mind v2") == "OK 4"
-    expect send("consortium", "REVIEW") == "OK go 2 stay 0"
+    expect send("consortium", "REVIEW") == "OK go 2 stay 0 fill 0"
     reply = simulate(() => send("consortium", "COMMIT"))
 
     reconnect("cedar")
@@ -324,5 +325,18 @@ test "whatever fails, a commit happens whole or not at all, and a confirmed one 
     expect was_saved or was_dropped
     if reply.starts_with("LIST") { expect was_saved }
     if reply.starts_with("ERR unsaved") { expect was_dropped }
+  })
+}
+
+test "a spare piece that would fill a gap is offered, withdrawn, and loaded by the partner" {
+  with_server(() => {
+    load_mind(1, "[v1]-[v4]", "v1:1-v2:3,v3", "v1,v3")
+    expect review("ash", "all") == "OK go 2 stay 2 fill 0"  // Only ash has all of v2.
+
+    expect send("birch", "HOLD birch mind v1-4") == "OK v1-4"
+    expect send("ash", "REVIEW") == "OK go 3 stay 0 fill 1"
+    expect send("ash", "PAGE fill 1") == "LIST 1\nash mind [v2] cedar v2"
+    expect send("ash", "COMMIT") == "LIST 1\nash mind none"
+    expect send("cedar", "HOLD cedar mind v1,[v2],v3") == "OK v1,[v2],v3"
   })
 }

@@ -58,7 +58,7 @@ table usage(command: Str) -> Str? {
   "EXPAND"    => "EXPAND library journal page"
   "PROPOSE"   => "PROPOSE library journal statement|all"
   "REVIEW"    => "REVIEW"
-  "PAGE"      => "PAGE go|stay page"
+  "PAGE"      => "PAGE go|stay|fill page"
   "COMMIT"    => "COMMIT"
   "ABORT"     => "ABORT"
   else        => none

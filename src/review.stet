@@ -1,4 +1,6 @@
-// Sorts the pieces that a session proposes into what can go and what must stay. It changes nothing.
+// Sorts the pieces that a session proposes into what can go, what must stay and what would fill a
+// partner's gap. It changes nothing.
+import ./gaps { Gaps }
 import ./names { Name }
 import ./pattern { Issue, Pattern }
 import ./shelf { Piece }
@@ -9,7 +11,8 @@ import ./stock { Stock }
 // `issues` is a statement of what the library would like to withdraw.
 pub data Proposal { library: Name, journal: Name, issues: Text }
 
-pub type Verdict = go | stay
+// A commit withdraws both what can go and what would fill a gap.
+pub type Verdict = go | stay | fill
 
 pub type Review { pub readonly plans: List<Plan> = [], lines: Map<Verdict, List<Text>> = Map() }
 
@@ -28,9 +31,13 @@ pub fn Review.lines_for(self, verdict: Verdict) -> [Text] {
   if @lines.get(verdict) is some(lines) { lines[..] } else { [] }
 }
 
+// A piece that can be withdrawn.
+data Spare { library: Name, piece: Piece }
+
 fn Review.add_journal(edit self, state: State, journal: Name, proposals: [Proposal]) {
   pattern = state.journal(journal).pattern
   var stock = state.stock(journal), plan = Plan { journal, pattern, going: Map() }
+  var spares = List<Spare>()
   for proposal in proposals {
     library = proposal.library
     if not stock.shelves.has(library) { continue }  // Its record has since been struck off.
@@ -38,12 +45,11 @@ fn Review.add_journal(edit self, state: State, journal: Name, proposals: [Propos
     going = stock.spare_issues(library, proposed)
     for piece in stock.shelves[library].pieces() {
       issues = piece.issues()
-      if not issues.any(issue => proposed.has(issue)) { continue }
-      line = "{library} {journal} {statement.write_piece(pattern, piece)}"
       if going.has(issues[0]) {
-        @add_line(:go, line)
-      } else {
-        @add_line(:stay, "{line} {why_it_stays(pattern, stock, piece, proposed)}")
+        spares.push(Spare { library, piece })
+      } else if issues.any(issue => proposed.has(issue)) {
+        why = why_it_stays(pattern, stock, piece, proposed)
+        @add_line(:stay, "{library} {journal} {statement.write_piece(pattern, piece)} {why}")
       }
     }
 
@@ -52,7 +58,19 @@ fn Review.add_journal(edit self, state: State, journal: Name, proposals: [Propos
     plan.going[library] = going
   }
 
+  var gaps = Gaps()
+  for library, holding in state.holdings_of(journal) {
+    gaps.add_partner(library, pattern, holding, kept: stock.shelves[library])
+  }
+
+  for spare in spares { @add_spare(journal, pattern, spare, edit gaps) }
   @plans.push(plan)
+}
+
+fn Review.add_spare(edit self, journal: Name, pattern: Pattern, spare: Spare, edit gaps: Gaps) {
+  line = "{spare.library} {journal} {statement.write_piece(pattern, spare.piece)}"
+  offer = gaps.offer(spare.piece.issues()) else return @add_line(:go, line)
+  @add_line(:fill, "{line} {offer.partner} {statement.write_issues(pattern, offer.issues)}")
 }
 
 fn Review.add_line(edit self, verdict: Verdict, take line: Text) {

@@ -1,0 +1,46 @@
+// One copy of a quarterly is agreed, and elm has it all.
+fn consortium(holdings: [(Str, Str)]) -> State {
+  var state = State.new()
+  state.set_pattern("mind", Pattern.read("v1-5x4"))
+  state.agree("mind", 1)
+  _ = state.load("elm", "mind", "v1-5")
+  for (library, held) in holdings { _ = state.load(library, "mind", held) }
+  state
+}
+
+fn review_of(state: State, proposals: [(Str, Str)]) -> Review {
+  Review(state, proposals.map(((library, issues)) => Proposal { library, journal: "mind", issues }))
+}
+
+fn offers(state: State, proposals: [(Str, Str)]) -> Text {
+  review_of(state, proposals).lines_for(:fill).join("; ")
+}
+
+test "what's before or after a partner's run isn't a gap" {
+  state = consortium([("ash", "[v1]-[v5]"), ("birch", "v2,v3:2,v4")])
+  expect offers(state, [("ash", "v1-5")]) == "ash mind [v3] birch v3:1,v3:3-4"
+}
+
+test "a piece goes to the partner that lacks most of it, and a second copy to the next" {
+  state =
+    consortium([("ash", "[v2]"), ("birch", "[v2]"), ("cedar", "v1-v2:3,v3"), ("fir", "v1,v3")])
+  expect offers(state, [("ash", "v2"), ("birch", "v2")])
+    == "ash mind [v2] fir v2; birch mind [v2] cedar v2:4"
+}
+
+test "of partners that tie, the first by name gets the offer" {
+  state = consortium([("ash", "[v2]"), ("fir", "v1,v3"), ("cedar", "v1,v3")])
+  expect offers(state, [("ash", "v2")]) == "ash mind [v2] cedar v2"
+}
+
+test "a partner isn't offered what it's withdrawing, or has withdrawn" {
+  var state = consortium([("ash", "[v2]"), ("birch", "v1-3")])
+  expect offers(state, [("birch", "v2"), ("ash", "v2")]) == ""
+  state.withdraw(review_of(state, [("birch", "v2")]).plans[0])
+  expect offers(state, [("ash", "v2")]) == ""
+}
+
+test "a gap ends when the partner withdraws all that's on one side of it" {
+  state = consortium([("ash", "[v2]"), ("birch", "v1,v3")])
+  expect offers(state, [("ash", "v2"), ("birch", "v1")]) == ""
+}

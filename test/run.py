@@ -1,0 +1,154 @@
+#!/usr/bin/env python3
+"""Runs the built server, whose path is in PROGRAM, on PORT: a race of real clients, a kill, and the
+largest journal. With the argument "largest", it also runs the largest session that's allowed."""
+import os
+import random
+import re
+import socket
+import subprocess
+import sys
+import tempfile
+import threading
+import time
+from concurrent.futures import ThreadPoolExecutor
+
+PORT = int(os.environ["PORT"])
+LIBRARIES = [f"library-{number}" for number in range(200)]
+
+
+def token(name):
+    return f"the-secret-token-of-{name}"
+
+
+def start(folder):
+    tokens = ",".join(f"{name}:{token(name)}" for name in LIBRARIES + ["consortium"])
+    server = subprocess.Popen(
+        [os.environ["PROGRAM"], "--listen", f"127.0.0.1:{PORT}", "--data", folder],
+        env={**os.environ, "TOKENS": tokens},
+        stdout=subprocess.PIPE,
+    )
+    assert server.stdout.readline().startswith(b"listening"), "the server didn't start"
+    return server
+
+
+class Client:
+    def __init__(self, name):
+        self.stream = socket.create_connection(("127.0.0.1", PORT), timeout=300).makefile("rw")
+        self.ok(f"LOGIN {token(name)}")
+
+    def ask(self, request):
+        """Returns the reply's first line, and the lines of a listing."""
+        self.stream.write(request + "\n")
+        self.stream.flush()
+        head = self.stream.readline().rstrip("\n")
+        count = int(head.split()[1]) if head.startswith("LIST") else 0
+        return head, [self.stream.readline().rstrip("\n") for _ in range(count)]
+
+    def ok(self, request):
+        head, _ = self.ask(request)
+        assert head.startswith("OK"), (request[:80], head)
+        return head[3:]
+
+    def pages(self, request):
+        lines, number, head = [], 0, "more"
+        while head.endswith("more"):
+            number += 1
+            head, page = self.ask(f"{request} {number}")
+            assert head.startswith("LIST"), head
+            lines += page
+        return lines
+
+
+def bound_volumes(statement):
+    """Reads a statement of whole bound volumes, without the server's help."""
+    volumes = set()
+    for entry in statement.split(",") if statement != "none" else []:
+        first, last = re.fullmatch(r"\[v(\d+)\](?:-\[v(\d+)\])?", entry).groups()
+        volumes.update(range(int(first), int(last or first) + 1))
+    return volumes
+
+
+def race():
+    """Twenty libraries try to discard a whole run at once. Returns what each says it has left."""
+    libraries = LIBRARIES[:20]
+    office = Client("consortium")
+    office.ok("PATTERN mind v1-60x4")
+    office.ok("KEEP mind 3")
+    for name in libraries:
+        office.ok(f"HOLD {name} mind [v1]-[v60]")
+    together = threading.Barrier(len(libraries), timeout=120)
+
+    def discard(name):
+        client, held = Client(name), set(range(1, 61))
+        order = random.Random(name).sample(range(1, 61), 60)
+        for batch in range(0, 60, 5):
+            client.ok(f"PROPOSE {name} mind " + ",".join(f"v{v}" for v in order[batch : batch + 5]))
+            together.wait()
+            head = "ERR stale"
+            while head.startswith("ERR stale"):
+                client.ok("REVIEW")
+                for_the_bin = client.pages("PAGE go") + client.pages("PAGE fill")
+                head, lines = client.ask("COMMIT")
+            assert head == "LIST 1", head
+            for line in for_the_bin:
+                held -= bound_volumes(line.split()[2])
+            assert bound_volumes(lines[0].split()[2]) == held
+        return held
+
+    with ThreadPoolExecutor(len(libraries)) as pool:
+        left = dict(zip(libraries, pool.map(discard, libraries)))
+    for volume in range(1, 61):
+        assert sum(volume in held for held in left.values()) == 3, volume
+    return left
+
+
+def largest(journal_count, long_statements):
+    """Withdraws journals of 50,000 issues that 200 libraries hold. The first `long_statements` of
+    those bind each issue by itself, which makes the longest statement that there can be."""
+    office = Client("consortium")
+    longest = ",".join(f"[v{v}:{n}]" for v in range(9900, 9950) for n in range(1, 1000))
+    longest += "," + ",".join(f"[v9950:{n}]" for n in range(1, 51))
+
+    def timed(request):
+        began = time.monotonic()
+        reply = office.ask(request)
+        print(f"{time.monotonic() - began:6.2f} s  {request[:40]}", flush=True)
+        return reply
+
+    journals = [f"daily-{number}" for number in range(journal_count)]
+    for journal in journals:
+        assert office.ok(f"PATTERN {journal} v9900-9949x999,v9950x50") == "50000"
+        office.ok(f"KEEP {journal} 2")
+        for number, name in enumerate(LIBRARIES):
+            held = longest if number < long_statements else "v9900-9950"
+            assert office.ok(f"HOLD {name} {journal} {held}") == held
+        assert timed(f"PROPOSE library-0 {journal} all")[0] == "OK 50000"
+
+    assert timed("PATTERN daily-0 v9900-9949x999,v9950x50")[0] == "OK 50000"
+    assert timed(f"HOLD library-0 daily-0 {longest}")[0] == f"OK {longest}"
+    assert timed("EXPAND library-0 daily-0 500")[1][-1] == "[v9950:50] v9950:50"
+    assert len(timed("JOURNAL daily-0")[0].split()) == 203
+    assert timed("REVIEW")[0] == f"OK go {50_000 * journal_count} stay 0 fill 0"
+    assert len(set(office.pages("PAGE go"))) == 50_000 * journal_count
+    assert timed("COMMIT")[1] == [f"library-0 {journal} none" for journal in journals]
+
+
+with tempfile.TemporaryDirectory() as folder:
+    server = start(folder)
+    try:
+        left = race()
+        server.kill()
+        server.wait()
+        server = start(folder)
+        reader = Client("library-0")
+        for name, held in left.items():
+            assert bound_volumes(reader.ok(f"STATEMENT {name} mind")) == held
+
+        if sys.argv[1:] == ["largest"]:
+            largest(journal_count=4, long_statements=200)
+        else:
+            largest(journal_count=1, long_statements=5)
+        server.terminate()
+        assert server.wait(30) == 0, "the server didn't stop cleanly"
+    finally:
+        server.kill()

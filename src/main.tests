@@ -1,6 +1,6 @@
 // These tests run the real main on a simulated network, disk and clock.
 import tasks
-import server/scenarios { close, power_loss, set_disk_fault, start, write_bytes }
+import server/scenarios { close, power_loss, set_disk_fault, start, wait, write_bytes }
 
 with scenarios
 
@@ -338,5 +338,23 @@ test "a spare piece that would fill a gap is offered, withdrawn, and loaded by t
     expect send("ash", "PAGE fill 1") == "LIST 1\nash mind [v2] cedar v2"
     expect send("ash", "COMMIT") == "LIST 1\nash mind none"
     expect send("cedar", "HOLD cedar mind v1,[v2],v3") == "OK v1,[v2],v3"
+  })
+}
+
+test "a silent stranger is dropped, while a librarian has time to read a review" {
+  with_server(() => {
+    load_mind(1, "[v1]", "[v1]", "none")
+    expect review("ash", "all") == "OK go 1 stay 0 fill 0"
+    expect not write_bytes("stranger", "", 1s).is_closed()
+    wait(50m, jumps: 10)
+    expect write_bytes("stranger", "", 1s).is_closed()
+    expect send("ash", "COMMIT") == "LIST 1\nash mind none"
+  })
+}
+
+test "a line that's too long closes the connection" {
+  with_server(() => {
+    reply = write_bytes("ash", "HOLD ash mind {"v1,".repeat(400_000)}v1\n", 10s)
+    expect reply.bytes() == "ERR limit the line is too long\n"
   })
 }

@@ -13,6 +13,7 @@ pub type Reason =
   | unagreed    // The consortium hasn't set the journal's number of copies.
   | unreviewed  // The session has no review of its current proposals.
   | stale       // What the review said could go no longer can.
+  | busy        // The server is overloaded, or shutting down.
   | limit       // It would pass one of the server's limits.
 
 pub data Refusal { reason: Reason, detail: Text }

@@ -1,4 +1,5 @@
 // One connection's proposals, and their latest review. A session reserves nothing, and isn't saved.
+import cores
 import ./names { Name }
 import ./refusal { Refusal }
 import ./review { Proposal, Review }
@@ -59,7 +60,10 @@ fn check_size(state: State, proposals: [Proposal]) {
 pub fn Session.review_against(edit self, state: State) {
   @review = none
   check_size(state, @proposals)
-  @review = Review(state, @proposals)
+
+  // The largest review takes seconds, and other connections have to be served meanwhile.
+  @review =
+    cores.compute(() => Review(state, @proposals)) else fail Refusal(:busy, "try again later")
 }
 
 pub fn Session.latest_review(self) -> read Review {

@@ -1,6 +1,7 @@
 // Handles one connection. A write gets its reply only once it's on disk.
 import error
 import net
+import tasks
 import server/auth_throttle
 import server/config
 import server/listener
@@ -12,12 +13,14 @@ import ./refusal { Refusal }
 import ./session { Session }
 
 const max_login_size = 1_024
-const max_line_size = 1 << 20
+const max_line_size = 1 << 20  // The longest statement that the server can write is 600 KB.
 
 pub const options: listener.Options = listener.Options {
-  idle_timeout: 1h,
+  idle_timeout: 1h,  // A librarian may be reading a review.
   request_read_timeout: 1m,
   shutdown_timeout: 10s,
+  memory_per_connection: 2 * max_line_size,  // Few sessions come near the limit below.
+  limits: tasks.Limits { cpu: :per_slice(1m), memory: 512 << 20 },
 }
 
 pub fn handle_connection(edit connection: listener.Connection, tokens: config.Tokens) {
@@ -52,7 +55,8 @@ pub fn handle_connection(edit connection: listener.Connection, tokens: config.To
 }
 
 fn sign_in(edit connection: listener.Connection, tokens: config.Tokens) -> Name {
-  line = connection.read_line(max_login_size)
+  // The listener would give a stranger the whole idle timeout.
+  line = tasks.limit_waits(1m, () => connection.read_line(max_login_size))
   token = protocol.parse_login(line) else fail Refusal(:denied, "begin with LOGIN token")
   match auth_throttle.verify_token_text(connection.socket, token, tokens) {
     :valid(name) => Name.of(name) else panic("the names were checked at startup")

@@ -1,6 +1,6 @@
 #!/usr/bin/env python3
 """Runs the built server, whose path is in PROGRAM, on PORT: a race of real clients, a kill, and the
-largest journal. With the argument "largest", it also runs the largest session that's allowed."""
+largest journal and session. The argument "largest" makes every statement as long as it can be."""
 import os
 import random
 import re
@@ -133,6 +133,22 @@ def largest(journal_count, long_statements):
     assert timed("COMMIT")[1] == [f"library-0 {journal} none" for journal in journals]
 
 
+def widest():
+    """Runs a session of 1,000 proposals, in which each of 200 libraries gives up five journals."""
+    office = Client("consortium")
+    journals = [f"{number}-{'x' * 62}" for number in range(5)]
+    for journal in journals:
+        office.ok(f"PATTERN {journal} v1-50x4")
+        office.ok(f"KEEP {journal} 3")
+        for name in LIBRARIES:
+            office.ok(f"HOLD {name} {journal} v1-50")
+            office.ok(f"PROPOSE {name} {journal} all")
+
+    assert office.ok("REVIEW") == "go 197000 stay 3000 fill 0"
+    statements = [line.split()[2] for line in office.ask("COMMIT")[1]]
+    assert statements == (["none"] * 197 + ["v1-50"] * 3) * 5
+
+
 with tempfile.TemporaryDirectory() as folder:
     server = start(folder)
     try:
@@ -144,6 +160,7 @@ with tempfile.TemporaryDirectory() as folder:
         for name, held in left.items():
             assert bound_volumes(reader.ok(f"STATEMENT {name} mind")) == held
 
+        widest()
         if sys.argv[1:] == ["largest"]:
             largest(journal_count=4, long_statements=200)
         else:

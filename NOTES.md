@@ -13,3 +13,15 @@
 4. A commit withdraws just what its review said could go, or else nothing. Once it's confirmed, a crash doesn't undo it.
 5. Loading a statement is no way round a withdrawal: it can't drop an issue, or bring back one that was withdrawn. Only the consortium can correct the record.
 6. No library can change another's holdings.
+
+## Other rules
+- If two proposals in a session want the same spare copy, the earlier one gets it. A proposal that's sent again goes to the back.
+- PROPOSE drops the session's review, and covers only the issues that the library holds at that moment. Proposing `none` takes a proposal back.
+- A commit leaves what the review said must stay, even if it could be spared by then.
+- A gap is an issue that a partner lacks, between the first and the last that it will keep after this session. What it withdrew isn't a gap.
+- A piece is offered to one partner: the one that lacks most of its issues, or the first by name in a tie. A review offers each gap one piece, but other sessions don't know of its offers.
+- A pattern can change only after the last volume that any library holds or has withdrawn, so that every statement keeps its meaning.
+- Raising the agreed number brings nothing back. An issue that's short of it just can't be withdrawn.
+- A library's copies still count after its token is removed, until the consortium corrects its statement to `none`. That also forgets what it withdrew.
+- HOLD and CORRECT give copies only to a library in TOKENS. STATEMENT, EXPAND and PROPOSE treat any other name as holding nothing.
+- The server closes a connection after a failed LOGIN, a line that isn't a command or is too long, a minute without signing in, or an idle hour. Its session is then lost.

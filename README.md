@@ -1,2 +1,91 @@
 # Last Copy Journal Withdrawals
-A shared holdings server for a consortium of libraries that discard journals which partners still hold.
+A shared holdings server for libraries that free shelf space by discarding journals which their partners still hold. It expands each library's holdings statement into issues, says which pieces can go, and stops two libraries from each discarding the copy that the other counted on.
+
+    export TOKENS=consortium:office-secret-0001,ash:ash-secret-000002,birch:birch-secret-0003,cedar:cedar-secret-0004
+    stet run -- --listen 127.0.0.1:7000 --data data
+
+TOKENS lists the members. `consortium` is the consortium's office, and each other name is a library. Make real tokens from 16 random bytes. They travel in the clear, so put a TLS tunnel in front of any address that others can reach.
+
+## An example
+Connect over TCP, as with `nc 127.0.0.1 7000`, and send the lines that are marked `>`.
+
+    > LOGIN office-secret-0001
+    OK consortium
+    > PATTERN mind v1-5x4
+    OK 20
+    > KEEP mind 1
+    OK
+    > HOLD ash mind [v1]-[v4],v5:1/2
+    OK [v1]-[v4],v5:1/2
+    > HOLD birch mind v1-v4:3
+    OK v1:1-v4:3
+    > HOLD cedar mind v1,v3
+    OK v1,v3
+    > PROPOSE ash mind v1-4
+    OK 16
+    > REVIEW
+    OK go 2 stay 1 fill 1
+    > PAGE go 1
+    LIST 2
+    ash mind [v1]
+    ash mind [v3]
+    > PAGE stay 1
+    LIST 1
+    ash mind [v4] needed v4:4
+    > PAGE fill 1
+    LIST 1
+    ash mind [v2] cedar v2
+    > COMMIT
+    LIST 1
+    ash mind [v4],v5:1/2
+
+## Patterns and statements
+A pattern gives each volume's number of issues. `v1-10x4,v12x6` is ten quarterly volumes, no volume 11, and a volume of six. Issues are numbered from 1 in each volume.
+
+A statement is `none`, or entries with commas between them and no spaces. A *piece* is one thing on the shelf: a loose issue, a combined issue or a binding.
+
+| Entry | Means |
+|-|-|
+| `v3`, `v3-7` | Whole volumes, as loose issues |
+| `v3:2`, `v3:2-4`, `v3:2-v5:1` | Loose issues. A gap is just left out, as in `v3:1,v3:4` |
+| `v3:1/2`, `v3:4/v4:1` | One combined issue, from the first number to the last |
+| `[v3]`, `[v3-4]`, `[v3:1/2+v3:4]` | One binding, with `+` between its parts |
+| `[v3]-[v7]` | Whole volumes, each bound by itself |
+
+## The protocol
+A request is one line of words, and the first is `LOGIN token`. Names have 1 to 64 of a-z, 0-9 and `-`. The reply is one of these:
+- `OK …`
+- `LIST n` and then n lines. A page has 100, pages count from 1, and it's `LIST n more` if another follows.
+- `ERR reason detail`, and nothing has changed. src/refusal.stet explains the reasons. There are also `unsaved`, when the change couldn't be stored, and `unsure`. After `ERR unsure` or no reply, the change may have been saved, so ask STATEMENT before discarding anything.
+
+| Request | Who | What it does |
+|-|-|-|
+| `PATTERN journal pattern` | any member | Adds a journal or changes its pattern, and returns its number of issues |
+| `KEEP journal copies` | consortium | Sets the agreed number of copies of each issue |
+| `HOLD library journal statement` | that library, or consortium | Loads the library's whole statement, and returns it rewritten. It can add issues and bind them, but not drop an issue, split a piece or bring back a withdrawn issue |
+| `CORRECT library journal statement` | consortium | Replaces a statement without those checks, to record a loss or a mistake. This can leave fewer copies than agreed |
+| `JOURNAL journal` | any member | Returns the pattern, the agreed copies or `none`, and the libraries that hold any of it |
+| `STATEMENT library journal` | any member | Returns the library's statement |
+| `EXPAND library journal page` | any member | Lists each piece, followed by its issues |
+| `PROPOSE library journal statement` | that library, or consortium | Proposes those issues, or `all`, in place of any earlier proposal for that library and journal. Returns how many of them are held |
+| `REVIEW` | any member | Sorts the proposed pieces into three lists, and returns their sizes |
+| `PAGE go page` | | Lists `library journal piece` for what can go |
+| `PAGE stay page` | | The same, and then `needed` or `unproposed` with the issues that keep the piece |
+| `PAGE fill page` | | The same, and then a partner with the issues that it lacks. These can go too |
+| `COMMIT` | | Rechecks and withdraws the `go` and `fill` pieces, and lists `library journal statement` for each proposal. After `ERR stale`, nothing has gone, so REVIEW again |
+| `ABORT` | | Forgets the proposals |
+
+A session belongs to its connection, and reserves nothing. Discard only after COMMIT has answered.
+
+A journal can have 50,000 issues and 200 libraries, volume numbers go up to 9999, and a volume can have 999 issues. A session can have 1,000 proposals, whose journals have 200,000 issues in all. A line can have 1 MiB. With everything at its limit, a commit holds up other writes for about five seconds.
+
+## What's proved
+These are about the functions in src/stock.stet that reviews and commits use, on shelves that have already been expanded.
+- A withdrawal never takes an issue below the agreed number of copies, takes no copy of one that's already short, and never takes a last copy.
+- A binding or a combined issue stays or goes whole.
+- A withdrawal goes ahead exactly when it's of whole pieces that are held and can be spared. It then takes just those issues from just that library, and otherwise it changes nothing.
+- An issue is found to be spare exactly when all of its piece is proposed, and each issue in that piece has more copies than agreed.
+
+Two things are checked as the server runs. A library's statement is expanded again before it's saved, and has to give exactly the library's pieces. Every change but a correction is checked for the agreed copies and for whole pieces, from the statements that are about to be saved.
+
+The rest is only tested. That includes that a statement is read as this page describes, that commits which arrive together take turns, that a commit is whole and survives a crash, the review's lists and offers, what HOLD refuses, and who may do what.

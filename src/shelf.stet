@@ -31,13 +31,18 @@ pub fn Shelf.empty(issue_count: Size) -> Shelf { Shelf { places: List.filled(iss
 
 pub fn Shelf.piece_of(self, issue: Int) -> Issue? { (try @places.get(issue))?.piece }
 
-pub fn Shelf.holds(self, issue: Int) -> Bool { @piece_of(issue) is not none }
+pub fn Shelf.holds(self, issue: Int) -> Bool {
+  claim result == (@place_of(issue) is not none)
 
-pub spec fn Shelf.are_together(self, issue: Issue, other: Issue) -> Bool {
-  @holds(issue) and @piece_of(issue) == @piece_of(other)
+  @piece_of(issue) is not none
 }
 
-pub fn Shelf.place_of(self, issue: Issue) -> Place? { try @places.get(issue) }
+// Claims read the places through these two, and not through the helpers that the code uses.
+pub spec fn Shelf.are_together(self, issue: Issue, other: Issue) -> Bool {
+  @place_of(issue) is some(place) and @place_of(other)?.piece == some(place.piece)
+}
+
+pub spec fn Shelf.place_of(self, issue: Int) -> Place? { try @places.get(issue) }
 
 // Returns the issues that are held, in order.
 pub fn Shelf.issues(self) -> List<Issue> {

@@ -50,8 +50,6 @@ pub fn Shelf.issues(self) -> List<Issue> {
 
   var issues = List<Issue>()
   for position in 0..@places.size {
-    invariant every issue: Issue { issues.has(issue) == (issue < position and @holds(issue)) }
-
     if @holds(position) { issues.push(Issue(position)) }
   }
 

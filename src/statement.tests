@@ -1,3 +1,6 @@
+import ./plain_reader
+import ./shelf { Place }
+
 // Two quarterly volumes, a year with none, and then two volumes of three issues.
 fn sample() -> Pattern { Pattern.read("v1-2x4,v4-5x3") }
 
@@ -113,7 +116,7 @@ expect write_issues(sample(), [0, 1, 2, 3, 5, 7, 8]) == "v1,v2:2,v2:4-v4:1"
 // Every way to place six issues: each is missing, loose, in one of two bindings, or combined with
 // the one before. The shelves are built without the reader.
 test "every small shelf's statement expands to that shelf" {
-  pattern = Pattern.read("v1x2,v2x1,v4x3")
+  (pattern, labels) = journal([(1, 2), (2, 1), (4, 3)])
   for code in 0..5.pow(6) {
     var groups = List.filled(4, List<Run>()), group = 0
     for position in 0..6 {
@@ -135,5 +138,83 @@ test "every small shelf's statement expands to that shelf" {
     }
 
     expect expand(pattern, rewrite(pattern, shelf)) == shelf
+    check_written(pattern, labels, shelf)
+  }
+}
+
+// ## Against a second reader
+
+// Takes each volume's number and size.
+fn journal(volumes: [(Int, Int)]) -> (Pattern, List<plain_reader.Label>) {
+  text = volumes.map(((number, size)) => "v{number}x{size}").join(",")
+  (Pattern.read(text), plain_reader.published(volumes))
+}
+
+// Checks all three writers: of a shelf, of each of its pieces, and of its issues.
+fn check_written(pattern: Pattern, labels: [plain_reader.Label], shelf: Shelf) {
+  expect plain_reader.places(labels, rewrite(pattern, shelf)) == shelf.places
+
+  for piece in shelf.pieces() {
+    alone =
+      shelf.places.map(place => if place?.piece == piece.runs[0].first { place } else { none })
+    expect plain_reader.places(labels, write_piece(pattern, piece)) == alone
+  }
+
+  loose = List<Place?>.filled_by(labels.size, at => if shelf.places[at] is not none {
+    Place { piece: Issue(at), is_bound: false, is_combined_with_previous: false }
+  } else {
+    none
+  })
+
+  expect plain_reader.places(labels, write_issues(pattern, shelf.issues())) == loose
+}
+
+// Returns whether the statement was accepted.
+fn check_read(pattern: Pattern, labels: [plain_reader.Label], text: Str) -> Bool {
+  expected = plain_reader.places(labels, text)
+  shelf = expand(pattern, text) catch _ {
+    expect expected is none
+    return false
+  }
+
+  expect expected == shelf.places
+  check_written(pattern, labels, shelf)
+  true
+}
+
+test "every form of entry, between any two points, means what README.md says" {
+  (pattern, labels) = journal([(1, 2), (2, 1), (9, 11), (10, 3), (1999, 2)])
+  numbers = "0 1 2 3 9 10 11 12 1999"
+  volumes = "v0 v1 v2 v3 v9 v10 v1999"
+  issues = "v1:1 v1:2 v1:3 v2:1 v9:0 v9:1 v9:2 v9:10 v9:11 v10:1 v10:3 v1999:2"
+  points = "{numbers} {volumes} {issues}"
+  (before, between, after) = each(
+    ("", "-", ""),
+    ("", "/", ""),
+    ("", ",", ""),
+    ("[", "-", "]"),
+    ("[", "/", "]"),
+    ("[", "+", "]"),
+    ("[", "]-[", "]"),
+    ("[", "],[", "]"),
+    ("[v1999:1+", "/", "],v1:1"),
+  )
+  var accepted = 0
+  for from in points.words() {
+    for to in points.words() {
+      if check_read(pattern, labels, "{before}{from}{between}{to}{after}") { accepted += 1 }
+    }
+  }
+
+  expect accepted >= 15
+}
+
+test "both readers refuse the same scraps of notation" (scraps: List<Scrap>) {
+  (pattern, labels) = journal([(1, 5), (2, 2), (5, 12), (12, 1)])
+  text = scraps.map(scrap => ["v", "1", "2", "5", ":", "-", "/", ",", "+", "[", "]"][Int(scrap)])
+  for start in ["", "v1", "[v1", "[v1]"] {
+    for size in 0..=min(text.size, 12) {
+      _ = check_read(pattern, labels, "{start}{text[..size].join("")}")
+    }
   }
 }

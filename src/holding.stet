@@ -53,12 +53,12 @@ pub fn Holding.load(edit self, pattern: Pattern, loaded: Shelf) {
 // Takes the consortium's word for what's on the shelf.
 pub fn Holding.correct(edit self, pattern: Pattern, found: Shelf) {
   still_withdrawn = @withdrawn_issues(pattern).filter(issue => not found.holds(issue))
-  @withdrawn = statement.write_issues(pattern, still_withdrawn)
+  @withdrawn = statement.record_issues(pattern, still_withdrawn)
   @statement = statement.rewrite(pattern, found)
 }
 
 pub fn Holding.record_withdrawal(edit self, pattern: Pattern, gone: Set<Issue>, left: Shelf) {
   withdrawn = @withdrawn_issues(pattern) + gone.keys()
-  @withdrawn = statement.write_issues(pattern, withdrawn.sorted())
+  @withdrawn = statement.record_issues(pattern, withdrawn.sorted())
   @statement = statement.rewrite(pattern, left)
 }

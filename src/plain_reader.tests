@@ -66,7 +66,12 @@ fn prints(labels: [Label], run: Str) -> List<List<Int>>? {
   last = ends[ends.size - 1]
 
   // A bare number stands in for the last number of the run's start.
-  to = if last.parse_digits(10) is some(n) { from[..from.size - 1] + [n] } else { try numbers(last) }
+  to = if last.parse_digits(10) is some(n) {
+    from[..from.size - 1] + [n]
+  } else {
+    try numbers(last)
+  }
+
   start = try labels.find_where(label => [label.0, label.1][..from.size] == from)
   end = try labels.find_last_where(label => [label.0, label.1][..to.size] == to)
   if end < start { return none }

@@ -33,7 +33,7 @@ pub fn Session.propose(
 
   var proposals = @proposals.filter(other => other.library != library or other.journal != journal)
   if not issues.is_empty() {
-    proposals.push(Proposal { library, journal, issues: statement.write_issues(pattern, issues) })
+    proposals.push(Proposal { library, journal, issues: statement.record_issues(pattern, issues) })
     check_size(state, proposals)
   }
 

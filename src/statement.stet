@@ -4,6 +4,12 @@ import ./pattern { Issue, Pattern, Volume }
 import ./refusal { Refusal }
 import ./shelf { add_run, HeldTwice, Piece, Run, Shelf }
 
+// What stands between two commas.
+type Entry =
+  | loose(Run)
+  | bound(List<Run>)
+  | bound_volumes(first: Volume, last: Volume)  // Each is whole, and bound by itself.
+
 // ## Reading
 
 data Malformed {}
@@ -13,7 +19,7 @@ pub fn expand(pattern: Pattern, text: Str) -> Shelf fails Refusal {
   if text == "none" { return shelf }
 
   for position, entry in text.split(',').list() {
-    add_entry(edit shelf, pattern, entry) catch e {
+    add_entry(edit shelf, pattern, read_entry(pattern, entry)) catch e {
       fail match e {
         Malformed(_) => Refusal(:syntax, "entry {position + 1} is malformed")
         HeldTwice(held) => Refusal(:twice, "{pattern.label(held.issue)} is named twice")
@@ -25,21 +31,29 @@ pub fn expand(pattern: Pattern, text: Str) -> Shelf fails Refusal {
   shelf
 }
 
-fn add_entry(edit shelf: Shelf, pattern: Pattern, entry: Str) {
-  opened = entry.strip_prefix("[") else return shelf.add_loose(read_run(pattern, entry))
+fn add_entry(edit shelf: Shelf, pattern: Pattern, entry: Entry) {
+  match entry {
+    :loose(run) => shelf.add_loose(run)
+    :bound(runs) => shelf.add_bound(runs)
+    :bound_volumes(first, last) => for volume in pattern.volumes_between(first.first, last.last) {
+      shelf.add_bound([Run { first: volume.first, last: volume.last }])
+    }
+  }
+}
+
+fn read_entry(pattern: Pattern, text: Str) -> Entry {
+  opened = text.strip_prefix("[") else return :loose(read_run(pattern, text))
   inside = opened.strip_suffix("]") else fail Malformed {}
   if inside.cut_text("]-[") is (from, some(to)) {
     first = read_volume(pattern, from)
     last = read_volume(pattern, to)
     if first.number > last.number { fail Malformed {} }
-    for volume in pattern.volumes_between(first.first, last.last) {
-      shelf.add_bound([Run { first: volume.first, last: volume.last }])
-    }
-  } else {
-    var runs = List<Run>()
-    for run in inside.split('+') { runs.push(read_run(pattern, run)) }
-    shelf.add_bound(runs)
+    return :bound_volumes(first, last)
   }
+
+  var runs = List<Run>()
+  for run in inside.split('+') { runs.push(read_run(pattern, run)) }
+  :bound(runs)
 }
 
 // A whole volume, or one of its issues.
@@ -111,15 +125,32 @@ pub fn write_issues(pattern: Pattern, issues: [Issue]) -> Text {
   join_entries(runs.map(run => write_run(pattern, run)))
 }
 
-pub fn write_piece(pattern: Pattern, piece: Piece) -> Text {
-  entry_for(pattern, piece).write(pattern)
+// The same, for text that will be kept and read later. Checking it takes as long as the whole
+// pattern does, which is too slow for each line of a review.
+pub fn record_issues(pattern: Pattern, issues: [Issue]) -> Text {
+  text = write_issues(pattern, issues)
+  expanded = expand(pattern, text) catch _ { panic("a record of issues couldn't be read") }
+  if expanded.issues() != issues { panic("a record of issues didn't expand to them") }
+  text
 }
 
-// What stands between two commas.
-type Entry =
-  | loose(Run)
-  | bound(List<Run>)
-  | bound_volumes(first: Volume, last: Volume)  // Each is whole, and bound by itself.
+// Librarians discard what this names, so it's read back too.
+pub fn write_piece(pattern: Pattern, piece: Piece) -> Text {
+  text = entry_for(pattern, piece).write(pattern)
+  entry = read_entry(pattern, text) catch _ { panic("a piece's name couldn't be read") }
+  if not entry.is_just(piece) { panic("a piece's name didn't read as that piece") }
+  text
+}
+
+fn Entry.is_just(self, piece: Piece) -> Bool {
+  match self {
+    :loose(run) => not piece.is_bound and piece.runs == [run]
+    :bound(runs) => piece.is_bound and piece.runs == runs
+    :bound_volumes(first, last) => piece.is_bound
+      and first == last
+      and piece.runs == [Run { first: first.first, last: last.last }]
+  }
+}
 
 fn write_pieces(pattern: Pattern, pieces: [Piece]) -> Text {
   var entries = List<Entry>()

@@ -1,3 +1,5 @@
+import sim
+import tasks
 import ./plain_reader
 import ./shelf { Place }
 
@@ -217,4 +219,10 @@ test "both readers refuse the same scraps of notation" (scraps: List<Scrap>) {
       _ = check_read(pattern, labels, "{start}{text[..size].join("")}")
     }
   }
+}
+
+test "issues that are out of order aren't recorded" {
+  expect record_issues(sample(), [0, 1, 2, 3, 5]) == "v1,v2:2"
+  sim.allow_panics(1)
+  expect tasks.isolated(() => record_issues(sample(), [5, 0])) fails tasks.StopReport { .. }
 }

@@ -1,4 +1,6 @@
-// The stored data, and the rules that every change to it has to follow.
+// The stored data, and the changes that can be made to it.
+part state_rules
+
 import server/saved_state
 import server/store
 import ./holding { Holding }
@@ -16,6 +18,7 @@ pub type State {
   journals: store.Table<Name, Journal> = store.Table(),
   holdings: store.Table<(Name, Name), Holding> = store.Table(),  // by journal, and then library
   corrections: Int = 0,  // Lets the rules tell a correction from other changes.
+  last_corrected: (Name, Name)? = none,  // the key of the holding that the latest one replaced
 }
 
 pub State is store.Tables
@@ -23,39 +26,6 @@ pub State is store.Tables
 pub const database = saved_state.Database<State>.new()
 
 pub fn State.new() -> State { State {} }
-
-pub State is saved_state.Stored {
-  // This runs after every change, and nothing is saved if a rule is broken. It reads the statements
-  // that are about to be saved, so it doesn't depend on the code that made them.
-  fn rules(before: State, after: State, edit tx: saved_state.Tx) {
-    // A correction records a loss that has already happened.
-    if after.corrections != before.corrections { return }
-
-    is_safe = after.holdings.all_changes(before.holdings, ((journal, library), _, _) => {
-      loses_only_spare_pieces(before, after, library, journal)
-    })
-
-    tx.guard_rule("only whole pieces go, and the agreed copies of their issues remain", is_safe)
-  }
-}
-
-fn loses_only_spare_pieces(before: State, after: State, library: Name, name: Name) -> Bool {
-  journal = after.journal(name) catch _ { return false }
-  had = before.holding(library, name).shelf(journal.pattern)
-  has = after.holding(library, name).shelf(journal.pattern)
-  var lost = List<Issue>()
-  for piece in had.pieces() {
-    issues = piece.issues()
-    if issues.all(issue => has.holds(issue)) { continue }
-    if issues.any(issue => has.holds(issue)) { return false }
-    lost.extend(issues)
-  }
-
-  if lost.is_empty() { return true }
-  agreed = journal.agreed else return false
-  shelves = after.holdings_of(name).map((_, holding) => holding.shelf(journal.pattern))
-  lost.all(issue => shelves.count(shelf => shelf.holds(issue)) >= agreed)
-}
 
 // ## Journals
 
@@ -111,6 +81,7 @@ pub fn State.correct(edit self, library: Name, journal: Name, text: Str) -> Text
   var holding = if text == "none" { Holding() } else { @holding(library, journal) }
   holding.correct(pattern, statement.expand(pattern, text))
   @corrections += 1
+  @last_corrected = (journal, library)
   @put_holding(library, journal, holding)
   holding.statement
 }

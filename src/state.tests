@@ -13,13 +13,15 @@ test "journals whose names begin alike don't share holdings" {
   expect state.holdings_of("mind").is_empty()
 }
 
-// Returns whether the rules allow this edit, when two copies are agreed and v1 has three.
+// Returns whether the rules allow this edit, when two copies are agreed and v1 has three. Fir has
+// withdrawn v3, and nobody holds v4.
 fn is_allowed(make_edit: fn(edit State) fails Refusal) -> Bool {
   var before = State {}
-  before.set_pattern("mind", Pattern.read("v1-2x4"))
+  before.set_pattern("mind", Pattern.read("v1-4x4"))
   before.agree("mind", 2)
   for library in ["ash", "birch"] { _ = before.load(library, "mind", "[v1]-[v2]") }
-  _ = before.load("cedar", "mind", "v1")
+  _ = before.correct("cedar", "mind", "v1")
+  overwrite(edit before, "fir", "none", withdrawn: "v3")
 
   var after = copy before, tx = saved_state.fake_tx("", Moment.epoch())
   make_edit(edit after)
@@ -27,28 +29,83 @@ fn is_allowed(make_edit: fn(edit State) fails Refusal) -> Bool {
   tx.broken_rule is none
 }
 
-// Saves a statement with none of the commands' checks.
-fn overwrite(edit state: State, library: Name, text: Str) {
+// Saves a holding with none of the commands' checks.
+fn overwrite(edit state: State, library: Name, text: Str, withdrawn: Str) {
   pattern = state.journal("mind").pattern
+  gone = Set.of(statement.expand(pattern, withdrawn).issues())
   var holding = Holding()
-  holding.load(pattern, statement.expand(pattern, text))
+  holding.record_withdrawal(pattern, gone, left: statement.expand(pattern, text))
   state.put_holding(library, "mind", holding)
 }
 
 test "the store refuses a change that leaves too few copies" {
-  expect is_allowed(state => overwrite(edit state, "ash", "[v2]"))
-  expect not is_allowed(state => overwrite(edit state, "ash", "[v1]"))
-  expect not is_allowed(state => overwrite(edit state, "ash", "none"))
+  expect is_allowed(state => overwrite(edit state, "ash", "[v2]", withdrawn: "v1"))
+  expect not is_allowed(state => overwrite(edit state, "ash", "[v1]", withdrawn: "v2"))
+  expect not is_allowed(state => overwrite(edit state, "ash", "none", withdrawn: "v1-2"))
   expect not is_allowed(state => {
-    for library in ["ash", "birch"] { overwrite(edit state, library, "[v2]") }
+    for library in ["ash", "birch"] { overwrite(edit state, library, "[v2]", withdrawn: "v1") }
   })
 }
 
-test "the store refuses a change that takes part of a binding" {
-  expect is_allowed(state => overwrite(edit state, "cedar", "v1:1-3"))
-  expect not is_allowed(state => overwrite(edit state, "ash", "[v1:1-3],[v2]"))
+test "a change can't make a copy spare by lowering the agreed number itself" {
+  expect is_allowed(state => state.agree("mind", 1))
+  expect not is_allowed(state => {
+    state.agree("mind", 1)
+    overwrite(edit state, "ash", "[v1]", withdrawn: "v2")
+  })
 }
 
-test "a correction can record a loss that leaves too few copies" {
+test "the store refuses a change that takes part of a binding, or splits one" {
+  expect is_allowed(state => overwrite(edit state, "cedar", "v1:1-3", withdrawn: "v1:4"))
+  expect not is_allowed(state => overwrite(edit state, "ash", "[v1:1-3],[v2]", withdrawn: "v1:4"))
+  expect is_allowed(state => overwrite(edit state, "ash", "[v1-2]", withdrawn: "none"))
+  expect not is_allowed(state => overwrite(edit state, "ash", "v1,[v2]", withdrawn: "none"))
+}
+
+test "the store refuses a change that brings back a withdrawn issue, or misrecords one" {
+  expect is_allowed(state => overwrite(edit state, "fir", "v4", withdrawn: "v3"))
+  (library, held, withdrawn) = each(
+    ("fir", "v3:1", "v3"),
+    ("fir", "v3:1", "v3:2-4"),
+    ("fir", "none", "none"),
+    ("fir", "none", "v3-4"),
+    ("ash", "[v2]", "none"),
+  )
+  expect not is_allowed(state => overwrite(edit state, library, held, withdrawn))
+}
+
+fn overwrite_pattern(edit state: State, text: Str) {
+  state.journals.put("mind", Journal { pattern: Pattern.read(text), agreed: 2 })
+}
+
+test "the store refuses a pattern that changes what's held or was withdrawn" {
+  for text in ["v1-9x4", "v1-3x4", "v1-3x4,v5x6"] {
+    expect is_allowed(state => overwrite_pattern(edit state, text))
+  }
+
+  for text in ["v1-2x4", "v1-2x4,v3-4x6", "v1-2x4,v4x4", "v2-5x4", "v1x2,v2x6,v3-4x4"] {
+    expect not is_allowed(state => overwrite_pattern(edit state, text))
+  }
+
+  expect not is_allowed(state => state.journals.remove("mind"))
+}
+
+test "a correction can record a loss that leaves too few copies, or a withdrawal that wasn't" {
   expect is_allowed(state => { _ = state.correct("ash", "mind", "none") })
+  expect is_allowed(state => { _ = state.correct("fir", "mind", "v3") })
+}
+
+test "a correction excuses nothing but the holding that it corrects" {
+  expect not is_allowed(state => {
+    _ = state.correct("cedar", "mind", "v1")
+    overwrite(edit state, "ash", "[v1]", withdrawn: "v2")
+  })
+
+  expect not is_allowed(state => {
+    _ = state.correct("cedar", "mind", "v1")
+    overwrite_pattern(edit state, "v2-5x4")
+  })
+
+  // Cedar's was the latest correction, but that was an earlier change.
+  expect not is_allowed(state => overwrite(edit state, "cedar", "none", withdrawn: "none"))
 }

@@ -1,0 +1,68 @@
+// The rules that every saved change has to follow.
+part of state
+
+pub State is saved_state.Stored {
+  // This runs after every change, and nothing is saved if a rule is broken. It reads the statements
+  // that are about to be saved, so it doesn't depend on the code that made them.
+  fn rules(before: State, after: State, edit tx: saved_state.Tx) {
+    keeps_meanings = after.journals.all_changes(before.journals, (name, was, now) => {
+      was is not some(journal) or keeps_volumes_in_use(before, name, journal.pattern, now?.pattern)
+    })
+
+    tx.guard_rule("a pattern changes only after what's held or was withdrawn", keeps_meanings)
+    if not keeps_meanings { return }  // The statements may no longer be readable.
+
+    // A correction records a loss or a mistake that has already happened.
+    corrected = corrected_by(before, after)
+    is_safe = after.holdings.all_changes(before.holdings, ((journal, library), _, _) => {
+      corrected == (journal, library) or changes_fairly(before, after, library, journal)
+    })
+
+    tx.guard_rule("only whole spare pieces go, and they never come back", is_safe)
+  }
+}
+
+// Returns the key of the holding that this change corrected, if any.
+fn corrected_by(before: State, after: State) -> (Name, Name)? {
+  if after.corrections != before.corrections { after.last_corrected } else { none }
+}
+
+fn keeps_volumes_in_use(before: State, name: Name, was: Pattern, now: Pattern?) -> Bool {
+  volumes = now?.volumes else return false
+  for position, volume in was.volumes {
+    if volumes.get(position) == volume { continue }
+    return before.holdings_of(name).all((_, holding) => {
+      holding.last_issue(was) is not some(last) or last < volume.first
+    })
+  }
+
+  true
+}
+
+fn changes_fairly(before: State, after: State, library: Name, name: Name) -> Bool {
+  journal = after.journal(name) catch _ { return false }
+  pattern = journal.pattern
+  (was, now) = (before.holding(library, name), after.holding(library, name))
+  (had, has) = (was.shelf(pattern), now.shelf(pattern))
+  lost = had.issues().filter(issue => not has.holds(issue))
+  withdrawn = now.withdrawn_issues(pattern)
+  if not keeps_pieces_whole(had, has)
+      or withdrawn != (was.withdrawn_issues(pattern) + lost).sorted()
+      or withdrawn.any(issue => has.holds(issue)) {
+    return false
+  }
+
+  if lost.is_empty() { return true }
+  agreed_before = before.journals.get(name)?.agreed else return false
+  agreed = max(agreed_before, journal.agreed else return false)
+  shelves = after.holdings_of(name).map((_, holding) => holding.shelf(pattern))
+  lost.all(issue => shelves.count(shelf => shelf.holds(issue)) >= agreed)
+}
+
+// Returns whether each piece has either gone, or is still all in one piece.
+fn keeps_pieces_whole(had: Shelf, has: Shelf) -> Bool {
+  had.pieces().all(piece => {
+    issues = piece.issues()
+    issues.all(issue => has.piece_of(issue) == has.piece_of(issues[0]))
+  })
+}

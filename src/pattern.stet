@@ -23,14 +23,54 @@ pub fn Volume.number_of(self, issue: Issue) -> Int { Int(issue) - @first + 1 }
 
 // The volumes' numbers rise, but may skip. Each volume's issues follow those of the one before.
 pub type Pattern { pub readonly volumes: List<Volume> }
+  claim @volumes.is_empty() or @volumes[0].first == 0
+  claim every i in 1..@volumes.size {
+    @volumes[i - 1].number < @volumes[i].number and @volumes[i - 1].last + 1 == @volumes[i].first
+  }
 
 pub Pattern is store.Row, Equal
+
+// The type claims this only of neighbors, since its claims are tested whenever it's loaded.
+pub proof fn Pattern.is_in_order(self) {
+  claim every j in 0..@volumes.size {
+    every i in 0..j {
+      @volumes[i].number < @volumes[j].number and @volumes[i].last < @volumes[j].first
+    }
+  }
+}
+
+pub spec fn Pattern.numbered(self, number: Int) -> Volume? {
+  @volumes.first_where(volume => volume.number == number)
+}
+
+pub spec fn Pattern.containing(self, issue: Int) -> Volume? {
+  @volumes.first_where(volume => volume.first <= issue <= volume.last)
+}
+
+// Whether each volume up to the one that has this issue is in the other pattern too.
+pub spec fn Pattern.is_kept_through(self, other: Pattern, issue: Int) -> Bool {
+  every volume in @volumes {
+    if volume.first <= issue { other.volumes.has(volume) }
+  }
+}
+
+pub proof fn Pattern.finds(self, volume: Volume) {
+  require @volumes.has(volume)
+
+  claim @numbered(volume.number) == volume
+  claim every issue in volume.first..=volume.last { @containing(issue) == volume }
+
+  @is_in_order()
+}
 
 pub fn Pattern.issue_count(self) -> Size {
   if @volumes.last() is some(volume) { Int(volume.last) + 1 } else { 0 }
 }
 
 pub fn Pattern.volume(self, number: Int) -> Volume? {
+  claim result == @numbered(number)
+
+  proof @is_in_order()
   volume = try @volumes.get(@volumes.partition_point(volume => volume.number < number))
   if volume.number == number { volume } else { none }
 }
@@ -38,6 +78,9 @@ pub fn Pattern.volume(self, number: Int) -> Volume? {
 pub fn Pattern.volume_of(self, issue: Issue) -> Volume {
   require issue < @issue_count()
 
+  claim @containing(issue) == result
+
+  proof @is_in_order()
   @volumes[@volumes.partition_point(volume => volume.last < issue)]
 }
 
@@ -45,12 +88,25 @@ pub fn Pattern.volume_of(self, issue: Issue) -> Volume {
 pub fn Pattern.volumes_between(self, first: Issue, last: Issue) -> [Volume] {
   require first <= last
 
+  claim every volume in result {
+    @volumes.has(volume) and volume.last >= first and volume.first <= last
+  }
+
+  claim every volume in @volumes {
+    if volume.last >= first and volume.first <= last { result.has(volume) }
+  }
+
+  proof @is_in_order()
   start = @volumes.partition_point(volume => volume.last < first)
   @volumes[start..@volumes.partition_point(volume => volume.first <= last)]
 }
 
 // Returns whether every issue up to this one means the same in both patterns.
 pub fn Pattern.agrees_through(self, other: Pattern, issue: Issue) -> Bool {
+  claim if result {
+    @is_kept_through(other, issue) and other.is_kept_through(self, issue)
+  }
+
   @volumes_between(0, issue) == other.volumes_between(0, issue)
 }
 

@@ -9,7 +9,15 @@ pub data Run { first: Issue, last: Issue, is_combined: Bool = false } where firs
 // The runs are in order. A piece that isn't bound has just one.
 pub data Piece { is_bound: Bool, runs: List<Run> }
 
+pub spec fn Run.has(self, issue: Int) -> Bool { @first <= issue <= @last }
+
+pub spec fn Piece.has(self, issue: Int) -> Bool {
+  any run in @runs { run.has(issue) }
+}
+
 pub fn Piece.issues(self) -> List<Issue> {
+  claim every issue: Issue { result.has(issue) == @has(issue) }
+
   var issues = List<Issue>()
   for run in @runs {
     for issue in run.first..=run.last { issues.push(issue) }
@@ -27,7 +35,11 @@ pub Shelf is Equal
 
 pub data HeldTwice { issue: Issue }
 
-pub fn Shelf.empty(issue_count: Size) -> Shelf { Shelf { places: List.filled(issue_count, none) } }
+pub fn Shelf.empty(issue_count: Size) -> Shelf {
+  claim every issue: Issue { result.place_of(issue) is none }
+
+  Shelf { places: List.filled(issue_count, none) }
+}
 
 pub fn Shelf.piece_of(self, issue: Int) -> Issue? { (try @places.get(issue))?.piece }
 
@@ -66,37 +78,110 @@ pub fn Shelf.remove(edit self, going: Set<Issue>) {
   }
 }
 
+spec fn Run.place_of(self, issue: Issue, piece: Issue, is_bound: Bool) -> Place? {
+  if not @has(issue) { return none }
+  Place { piece, is_bound, is_combined_with_previous: @is_combined and issue != @first }
+}
+
+spec fn place_in_runs(runs: [Run], issue: Issue, piece: Issue, is_bound: Bool) -> Place? {
+  (try runs.first_where(run => run.has(issue))).place_of(issue, piece, is_bound)
+}
+
+pub spec fn loose_place(run: Run, issue: Issue) -> Place? {
+  run.place_of(issue, piece: if run.is_combined { run.first } else { issue }, is_bound: false)
+}
+
+pub spec fn bound_place(runs: [Run], issue: Issue) -> Place? {
+  place_in_runs(runs, issue, piece: try runs.map(run => run.first).min(), is_bound: true)
+}
+
+// Whether the issue has been given this place, and wasn't held before. With none, it's unchanged.
+pub spec fn Shelf.has_gained(self, was: Shelf, issue: Issue, place: Place?) -> Bool {
+  if place is none {
+    @place_of(issue) == was.place_of(issue)
+  } else {
+    @place_of(issue) == place and was.place_of(issue) is none
+  }
+}
+
 // Each issue becomes a piece of its own, unless they're combined.
 pub fn Shelf.add_loose(edit self, run: Run) {
+  claim if succeeds {
+    every issue: Issue { @has_gained(old self, issue, loose_place(run, issue)) }
+  }
+
+  if run.is_combined { return @put(run, piece: run.first, is_bound: false) }
   for issue in run.first..=run.last {
-    @put(issue, run, piece: if run.is_combined { run.first } else { issue }, is_bound: false)
+    @put(Run { first: issue, last: issue }, piece: issue, is_bound: false)
   }
 }
 
 pub fn Shelf.add_bound(edit self, runs: [Run]) {
   require not runs.is_empty()
 
+  claim if succeeds {
+    every issue: Issue { @has_gained(old self, issue, bound_place(runs, issue)) }
+  }
+
   piece = runs.min_by(run => run.first)?.first else panic("there's a run")
-  for run in runs {
-    for issue in run.first..=run.last { @put(issue, run, piece, is_bound: true) }
+  prove runs.map(each => each.first).min() == piece
+  for done, run in runs {
+    invariant every issue: Issue {
+      @has_gained(old self, issue, place_in_runs(runs[..done], issue, piece, is_bound: true))
+    }
+
+    @put(run, piece, is_bound: true)
   }
 }
 
-fn Shelf.put(edit self, issue: Issue, run: Run, piece: Issue, is_bound: Bool) {
-  if @holds(issue) { fail HeldTwice { issue } }
-  is_combined_with_previous = run.is_combined and issue > run.first
-  @places[issue] = Place { piece, is_bound, is_combined_with_previous }
+// Adds the run to the piece that's known by that issue.
+fn Shelf.put(edit self, run: Run, piece: Issue, is_bound: Bool) {
+  claim if succeeds {
+    every issue: Issue {
+      @has_gained(old self, issue, run.place_of(issue, piece, is_bound))
+    }
+  }
+
+  for issue in run.first..=run.last {
+    if @holds(issue) { fail HeldTwice { issue } }
+    is_combined_with_previous = run.is_combined and issue > run.first
+    @places[issue] = Place { piece, is_bound, is_combined_with_previous }
+  }
+}
+
+// Whether these are all the issues of one piece on the shelf.
+pub spec fn Shelf.has_piece(self, piece: Piece) -> Bool {
+  piece.runs.first() is some(run)
+    and every issue: Issue { piece.has(issue) == @are_together(run.first, issue) }
 }
 
 // Returns the pieces in the order of their first issues.
 pub fn Shelf.pieces(self) -> List<Piece> {
+  claim every piece in result { @has_piece(piece) }
+  claim every issue: Issue {
+    if @place_of(issue) is not none {
+      any piece in result { piece.has(issue) }
+    }
+  }
+
   var pieces = Map<Issue, Piece>()
   for position in 0..@places.size {
+    invariant every key, piece in pieces {
+      not piece.runs.is_empty() and every issue: Issue {
+        piece.has(issue) == (issue < position and @place_of(issue)?.piece == key)
+      }
+    }
+
+    invariant every issue in 0..position {
+      if @place_of(issue) is some(place) { pieces.has(place.piece) }
+    }
+
     place = @places[position] else continue
     issue = Issue(position)
     if place.is_combined_with_previous {
       edit piece = pieces.get(place.piece) else panic("the previous issue is in this piece")
       edit run = piece.runs.last() else panic("the previous issue is in a run")
+      if run.last + 1 != issue { panic("the previous issue ends that run") }
       run.last = issue
       continue
     }
@@ -111,6 +196,11 @@ pub fn Shelf.pieces(self) -> List<Piece> {
 
 // Adds a run to the end of a list, as part of the last one if it can.
 pub fn add_run(edit runs: List<Run>, run: Run) {
+  claim not runs.is_empty()
+  claim every issue: Issue {
+    runs.any(each => each.has(issue)) == (run.has(issue) or (old runs).any(each => each.has(issue)))
+  }
+
   if edit runs.last() is some(previous) and previous.joins(run) {
     previous.last = run.last
   } else {

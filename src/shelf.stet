@@ -92,7 +92,17 @@ pub spec fn loose_place(run: Run, issue: Issue) -> Place? {
 }
 
 pub spec fn bound_place(runs: [Run], issue: Issue) -> Place? {
-  place_in_runs(runs, issue, piece: try runs.map(run => run.first).min(), is_bound: true)
+  place_in_runs(runs, issue, piece: try first_issue(runs), is_bound: true)
+}
+
+spec fn first_issue(runs: [Run]) -> Issue? {
+  claim (result is none) == runs.is_empty()
+  claim if result is some(issue) {
+    runs.any(run => run.first == issue) and runs.all(run => issue <= run.first)
+  }
+
+  last = try runs.last()
+  min(last.first, first_issue(runs[..runs.size - 1]) else last.first)
 }
 
 // Whether the issue has been given this place, and wasn't held before. With none, it's unchanged.
@@ -124,7 +134,7 @@ pub fn Shelf.add_bound(edit self, runs: [Run]) {
   }
 
   piece = runs.min_by(run => run.first)?.first else panic("there's a run")
-  prove runs.map(each => each.first).min() == piece
+  prove first_issue(runs) == piece
   for done, run in runs {
     invariant every issue: Issue {
       @has_gained(old self, issue, place_in_runs(runs[..done], issue, piece, is_bound: true))

@@ -1,8 +1,9 @@
 // Holdings statements, such as `[v1]-[v9],[v10:1-2+v10:4],v11:1/2,v11:3-v14`. README.md has the
 // notation.
+import ./notation { Point }
 import ./pattern { Issue, Pattern, Volume }
 import ./refusal { Refusal }
-import ./shelf { add_run, HeldTwice, Piece, Run, Shelf }
+import ./shelf { add_run, bound_place, HeldTwice, loose_place, Piece, Place, Run, Shelf }
 
 // What stands between two commas.
 type Entry =
@@ -10,15 +11,36 @@ type Entry =
   | bound(List<Run>)
   | bound_volumes(first: Volume, last: Volume)  // Each is whole, and bound by itself.
 
+spec fn Entry.place_of(self, pattern: Pattern, issue: Issue) -> Place? {
+  match self {
+    :loose(run) => loose_place(run, issue)
+    :bound(runs) => bound_place(runs, issue)
+    :bound_volumes(first, last) => notation.place_in_volumes(pattern, first, last, issue)
+  }
+}
+
 // ## Reading
 
 data Malformed {}
 
 pub fn expand(pattern: Pattern, text: Str) -> Shelf fails Refusal {
+  claim if succeeds { notation.is_statement(pattern, text) }
+  claim if succeeds {
+    every issue: Issue {
+      result.place_of(issue) == notation.place_in(pattern, text, issue)
+    }
+  }
+
   var shelf = Shelf.empty(pattern.issue_count())
   if text == "none" { return shelf }
 
   for position, entry in text.split(',').list() {
+    invariant every done in text.bytes.parts(',')[..position] { notation.is_entry(pattern, done) }
+    invariant every issue: Issue {
+      shelf.place_of(issue)
+        == notation.place_among(pattern, text.bytes.parts(',')[..position], issue)
+    }
+
     add_entry(edit shelf, pattern, read_entry(pattern, entry)) catch e {
       fail match e {
         Malformed(_) => Refusal(:syntax, "entry {position + 1} is malformed")
@@ -32,16 +54,59 @@ pub fn expand(pattern: Pattern, text: Str) -> Shelf fails Refusal {
 }
 
 fn add_entry(edit shelf: Shelf, pattern: Pattern, entry: Entry) {
+  proved require if entry is :bound_volumes(first, last) {
+    pattern.volumes.has(first) and pattern.volumes.has(last)
+  }
+
+  claim if succeeds {
+    every issue: Issue {
+      shelf.has_gained(old shelf, issue, entry.place_of(pattern, issue))
+    }
+  }
+
   match entry {
     :loose(run) => shelf.add_loose(run)
     :bound(runs) => shelf.add_bound(runs)
-    :bound_volumes(first, last) => for volume in pattern.volumes_between(first.first, last.last) {
-      shelf.add_bound([Run { first: volume.first, last: volume.last }])
+    :bound_volumes(first, last) => add_bound_volumes(edit shelf, pattern, first, last)
+  }
+}
+
+fn add_bound_volumes(edit shelf: Shelf, pattern: Pattern, first: Volume, last: Volume) {
+  proved require pattern.volumes.has(first) and pattern.volumes.has(last)
+
+  claim if succeeds {
+    every issue: Issue {
+      shelf.has_gained(old shelf, issue, notation.place_in_volumes(pattern, first, last, issue))
     }
+  }
+
+  proof pattern.is_in_order()
+  volumes = pattern.volumes_between(first.first, last.last)
+  prove every volume in volumes { first.first <= volume.first and volume.last <= last.last }
+  for done, volume in volumes {
+    invariant every issue: Issue {
+      place = notation.place_in_volumes(pattern, first, last, issue)
+      is_done = volumes[..done].any(each => each.first <= issue <= each.last)
+      shelf.has_gained(old shelf, issue, if is_done { place } else { none })
+    }
+
+    proof pattern.finds(volume)
+    shelf.add_bound([Run { first: volume.first, last: volume.last }])
   }
 }
 
 fn read_entry(pattern: Pattern, text: Str) -> Entry {
+  claim if succeeds { notation.is_entry(pattern, text) }
+  claim if succeeds {
+    every issue: Issue {
+      result.place_of(pattern, issue) == notation.place_in_entry(pattern, text, issue)
+    }
+  }
+
+  claim if succeeds and result is :bound_volumes(first, last) {
+    pattern.volumes.has(first) and pattern.volumes.has(last)
+  }
+
   opened = text.strip_prefix("[") else return :loose(read_run(pattern, text))
   inside = opened.strip_suffix("]") else fail Malformed {}
   if inside.cut_text("]-[") is (from, some(to)) {
@@ -52,14 +117,20 @@ fn read_entry(pattern: Pattern, text: Str) -> Entry {
   }
 
   var runs = List<Run>()
-  for run in inside.split('+') { runs.push(read_run(pattern, run)) }
+  spec written = inside.bytes.parts('+')
+  for done, run in inside.split('+').list() {
+    invariant every each in written[..done] { notation.run_named(pattern, each) is not none }
+    invariant runs == written[..done].filter_map(each => notation.run_named(pattern, each))
+
+    runs.push(read_run(pattern, run))
+  }
+
   :bound(runs)
 }
 
-// A whole volume, or one of its issues.
-data Point { volume: Volume, issue: Issue? }
-
 fn read_run(pattern: Pattern, text: Str) -> Run {
+  claim notation.run_named(pattern, text) == if succeeds { result } else { none }
+
   is_combined = text.has('/')
   (from, to) = text.cut(if is_combined { '/' } else { '-' })
   start = read_point(pattern, from)
@@ -72,6 +143,8 @@ fn read_run(pattern: Pattern, text: Str) -> Run {
 
 // A bare number is a volume after a volume, as in v1-3, and an issue after an issue, as in v1:1-3.
 fn read_end(pattern: Pattern, start: Point, text: Str) -> Point {
+  claim notation.end_named(pattern, start, text) == if succeeds { result } else { none }
+
   if text.starts_with("v") { return read_point(pattern, text) }
   if start.issue is none {
     return Point { volume: find_volume(pattern, text), issue: none }
@@ -81,6 +154,8 @@ fn read_end(pattern: Pattern, start: Point, text: Str) -> Point {
 }
 
 fn read_point(pattern: Pattern, text: Str) -> Point {
+  claim notation.point_named(pattern, text) == if succeeds { result } else { none }
+
   (volume_text, issue_text) = text.cut(':')
   volume = read_volume(pattern, volume_text)
   number = issue_text else return Point { volume, issue: none }
@@ -88,15 +163,21 @@ fn read_point(pattern: Pattern, text: Str) -> Point {
 }
 
 fn read_volume(pattern: Pattern, text: Str) -> Volume {
+  claim notation.volume_named(pattern, text) == if succeeds { result } else { none }
+
   find_volume(pattern, text.strip_prefix("v") else fail Malformed {})
 }
 
 fn find_volume(pattern: Pattern, digits: Str) -> Volume {
+  claim notation.volume_numbered(pattern, digits) == if succeeds { result } else { none }
+
   number = digits.parse_digits(10) else fail Malformed {}
   pattern.volume(number) else fail Refusal(:outside, "the pattern has no v{number}")
 }
 
 fn find_issue(volume: Volume, digits: Str) -> Issue {
+  claim notation.issue_numbered(volume, digits) == if succeeds { result } else { none }
+
   number = digits.parse_digits(10) else fail Malformed {}
   volume.issue(number) else fail Refusal(:outside, "the pattern has no v{volume.number}:{number}")
 }
@@ -107,6 +188,10 @@ fn find_issue(volume: Volume, digits: Str) -> Issue {
 // lose or invent an issue.
 pub fn rewrite(pattern: Pattern, shelf: Shelf) -> Text {
   claim expands_to(pattern, result, shelf)
+  claim notation.is_statement(pattern, result)
+  claim every issue: Issue {
+    notation.place_in(pattern, result, issue) == shelf.place_of(issue)
+  }
 
   text = write_pieces(pattern, shelf.pieces())
   if not expands_to(pattern, text, shelf) { panic("a statement didn't expand to its shelf") }
@@ -128,6 +213,9 @@ pub fn write_issues(pattern: Pattern, issues: [Issue]) -> Text {
 // The same, for text that will be kept and read later. Checking it takes as long as the whole
 // pattern does, which is too slow for each line of a review.
 pub fn record_issues(pattern: Pattern, issues: [Issue]) -> Text {
+  claim notation.is_statement(pattern, result)
+  claim every issue: Issue { notation.names(pattern, result, issue) == issues.has(issue) }
+
   text = write_issues(pattern, issues)
   expanded = expand(pattern, text) catch _ { panic("a record of issues couldn't be read") }
   if expanded.issues() != issues { panic("a record of issues didn't expand to them") }
@@ -136,8 +224,14 @@ pub fn record_issues(pattern: Pattern, issues: [Issue]) -> Text {
 
 // Librarians discard what this names, so it's read back too.
 pub fn write_piece(pattern: Pattern, piece: Piece) -> Text {
+  claim notation.names_just(pattern, result, piece)
+
   text = entry_for(pattern, piece).write(pattern)
   entry = read_entry(pattern, text) catch _ { panic("a piece's name couldn't be read") }
+  if entry is :bound_volumes(first, _) {
+    proof pattern.finds(first)
+  }
+
   if not entry.is_just(piece) { panic("a piece's name didn't read as that piece") }
   text
 }

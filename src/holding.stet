@@ -1,8 +1,9 @@
 // What's saved of one library's run of one journal, and how a new statement may change it.
 import server/store
+import ./notation
 import ./pattern { Issue, Pattern }
 import ./refusal { Refusal }
-import ./shelf { Shelf }
+import ./shelf { Piece, Place, Shelf }
 import ./statement
 
 // Both fields are statements, which take far less room than their shelves would.
@@ -15,9 +16,29 @@ pub Holding is store.Row, Equal
 
 pub fn Holding.new() -> Holding { Holding {} }
 
-pub fn Holding.shelf(self, pattern: Pattern) -> Shelf { expand_saved(pattern, @statement) }
+pub spec fn Holding.place_of(self, pattern: Pattern, issue: Issue) -> Place? {
+  notation.place_in(pattern, @statement, issue)
+}
+
+pub spec fn Holding.are_together(self, pattern: Pattern, issue: Issue, other: Issue) -> Bool {
+  @place_of(pattern, issue) is some(place) and @place_of(pattern, other)?.piece == some(place.piece)
+}
+
+pub spec fn Holding.has_withdrawn(self, pattern: Pattern, issue: Issue) -> Bool {
+  notation.names(pattern, @withdrawn, issue)
+}
+
+pub fn Holding.shelf(self, pattern: Pattern) -> Shelf {
+  claim every issue: Issue { result.place_of(issue) == @place_of(pattern, issue) }
+  claim notation.is_statement(pattern, @statement)
+
+  expand_saved(pattern, @statement)
+}
 
 pub fn Holding.withdrawn_issues(self, pattern: Pattern) -> List<Issue> {
+  claim every issue: Issue { result.has(issue) == @has_withdrawn(pattern, issue) }
+  claim notation.is_statement(pattern, @withdrawn)
+
   expand_saved(pattern, @withdrawn).issues()
 }
 
@@ -27,21 +48,40 @@ fn expand_saved(pattern: Pattern, text: Str) -> Shelf {
 
 // Returns the latest issue that's held or was withdrawn.
 pub fn Holding.last_issue(self, pattern: Pattern) -> Issue? {
+  claim every issue: Issue {
+    if @place_of(pattern, issue) is not none or @has_withdrawn(pattern, issue) {
+      result is some(last) and issue <= last
+    }
+  }
+
+  claim notation.is_statement(pattern, @statement) and notation.is_statement(pattern, @withdrawn)
+
   (@shelf(pattern).issues() + @withdrawn_issues(pattern)).max()
 }
 
 // Takes a library's own statement, which may add issues and bind them. If it could drop an issue
 // or split a piece, it would be a withdrawal that nobody had checked.
 pub fn Holding.load(edit self, pattern: Pattern, loaded: Shelf) {
-  for piece in @shelf(pattern).pieces() {
-    issues = piece.issues()
-    for issue in issues {
-      if not loaded.holds(issue) { fail Refusal(:drops, "it leaves out {pattern.label(issue)}") }
-      if loaded.piece_of(issue) != loaded.piece_of(issues[0]) {
-        fail Refusal(:drops, "it splits {statement.write_piece(pattern, piece)}")
-      }
+  // It's taken exactly when each piece is still in one piece, and nothing withdrawn is back.
+  spec keeps_pieces = every issue: Issue {
+    every other: Issue {
+      if (old self).are_together(pattern, issue, other) { loaded.are_together(issue, other) }
     }
   }
+
+  spec brings_none_back = every issue: Issue {
+    if (old self).has_withdrawn(pattern, issue) { loaded.place_of(issue) is none }
+  }
+
+  claim succeeds == (keeps_pieces and brings_none_back)
+  claim if succeeds {
+    every issue: Issue { @place_of(pattern, issue) == loaded.place_of(issue) }
+  }
+
+  claim @withdrawn == old @withdrawn
+
+  shelf = @shelf(pattern)
+  for piece in shelf.pieces() { check_kept(pattern, piece, loaded) }
 
   if @withdrawn_issues(pattern).first_where(issue => loaded.holds(issue)) is some(issue) {
     fail Refusal(:withdrawn, "{pattern.label(issue)} was withdrawn")
@@ -50,14 +90,41 @@ pub fn Holding.load(edit self, pattern: Pattern, loaded: Shelf) {
   @statement = statement.rewrite(pattern, loaded)
 }
 
+fn check_kept(pattern: Pattern, piece: Piece, loaded: Shelf) {
+  claim succeeds == every issue: Issue {
+    every other: Issue {
+      if piece.has(issue) and piece.has(other) { loaded.are_together(issue, other) }
+    }
+  }
+
+  issues = piece.issues()
+  for issue in issues {
+    if not loaded.holds(issue) { fail Refusal(:drops, "it leaves out {pattern.label(issue)}") }
+    if loaded.piece_of(issue) != loaded.piece_of(issues[0]) {
+      fail Refusal(:drops, "it splits {statement.write_piece(pattern, piece)}")
+    }
+  }
+}
+
 // Takes the consortium's word for what's on the shelf.
 pub fn Holding.correct(edit self, pattern: Pattern, found: Shelf) {
+  claim every issue: Issue { @place_of(pattern, issue) == found.place_of(issue) }
+  claim every issue: Issue {
+    @has_withdrawn(pattern, issue)
+      == ((old self).has_withdrawn(pattern, issue) and found.place_of(issue) is none)
+  }
+
   still_withdrawn = @withdrawn_issues(pattern).filter(issue => not found.holds(issue))
   @withdrawn = statement.record_issues(pattern, still_withdrawn)
   @statement = statement.rewrite(pattern, found)
 }
 
 pub fn Holding.record_withdrawal(edit self, pattern: Pattern, gone: Set<Issue>, left: Shelf) {
+  claim every issue: Issue { @place_of(pattern, issue) == left.place_of(issue) }
+  claim every issue: Issue {
+    @has_withdrawn(pattern, issue) == ((old self).has_withdrawn(pattern, issue) or gone.has(issue))
+  }
+
   withdrawn = @withdrawn_issues(pattern) + gone.keys()
   @withdrawn = statement.record_issues(pattern, withdrawn.sorted())
   @statement = statement.rewrite(pattern, left)

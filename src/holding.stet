@@ -16,6 +16,12 @@ pub Holding is store.Row, Equal
 
 pub fn Holding.new() -> Holding { Holding {} }
 
+pub proof fn new_holding_is_empty(pattern: Pattern) {
+  claim every issue: Issue {
+    Holding().place_of(pattern, issue) is none and not Holding().has_withdrawn(pattern, issue)
+  }
+}
+
 pub spec fn Holding.place_of(self, pattern: Pattern, issue: Issue) -> Place? {
   notation.place_in(pattern, @statement, issue)
 }
@@ -46,15 +52,20 @@ fn expand_saved(pattern: Pattern, text: Str) -> Shelf {
   statement.expand(pattern, text) catch _ { panic("a saved statement fits its journal's pattern") }
 }
 
+// Whether both statements fit the pattern, and name no issue after this one.
+pub spec fn Holding.ends_by(self, pattern: Pattern, last: Issue?) -> Bool {
+  notation.is_statement(pattern, @statement)
+    and notation.is_statement(pattern, @withdrawn)
+    and every issue: Issue {
+      if @place_of(pattern, issue) is not none or @has_withdrawn(pattern, issue) {
+        last is some(end) and issue <= end
+      }
+    }
+}
+
 // Returns the latest issue that's held or was withdrawn.
 pub fn Holding.last_issue(self, pattern: Pattern) -> Issue? {
-  claim every issue: Issue {
-    if @place_of(pattern, issue) is not none or @has_withdrawn(pattern, issue) {
-      result is some(last) and issue <= last
-    }
-  }
-
-  claim notation.is_statement(pattern, @statement) and notation.is_statement(pattern, @withdrawn)
+  claim @ends_by(pattern, result)
 
   (@shelf(pattern).issues() + @withdrawn_issues(pattern)).max()
 }

@@ -63,6 +63,16 @@ pub proof fn Pattern.finds(self, volume: Volume) {
   @is_in_order()
 }
 
+pub proof fn Pattern.keeps_volumes(self, other: Pattern, last: Int) {
+  require @is_kept_through(other, last), other.is_kept_through(self, last)
+
+  claim every issue in 0..=last { other.containing(issue) == @containing(issue) }
+
+  prove every issue in 0..=last { other.containing(issue) == @containing(issue) } by {
+    if @containing(issue) is some(volume) { other.finds(volume) }
+  }
+}
+
 pub fn Pattern.issue_count(self) -> Size {
   if @volumes.last() is some(volume) { Int(volume.last) + 1 } else { 0 }
 }

@@ -1,13 +1,14 @@
 // The stored data, and the changes that can be made to it.
-part state_rules
+part state_rules, state_terms
 
 import server/saved_state
 import server/store
-import ./holding { Holding }
+import ./holding { Holding, new_holding_is_empty }
 import ./names { Name }
-import ./pattern { Issue, Pattern }
+import ./notation
+import ./pattern { Issue, Pattern, Volume }
 import ./refusal { Refusal }
-import ./shelf { Shelf }
+import ./shelf { Place, Shelf }
 import ./statement
 import ./stock { Copies, max_libraries, Obstacle, Stock }
 
@@ -35,15 +36,58 @@ pub fn State.journal(self, name: Name) -> Journal {
 
 // A saved statement has to go on meaning the same issues, so only later volumes may change.
 pub fn State.set_pattern(edit self, name: Name, pattern: Pattern) {
+  // Every statement names the same issues of the same volumes as it did.
+  claim if (old @journals).row(name) is not none {
+    every library: Name { @keeps_holding(old self, name, library) }
+  }
+
+  claim every library: Name {
+    every issue: Issue {
+      if (old self).holds(name, library, issue) or (old self).has_withdrawn(name, library, issue) {
+        @volume_of(name, issue) == (old self).volume_of(name, issue)
+      }
+    }
+  }
+
+  claim if succeeds { @journals.row(name)?.pattern == pattern }
+
   journal =
     @journals.get(name) else return @journals.insert(name, Journal { pattern, agreed: none })
-  last_issues = @holdings_of(name).filter_map((_, holding) => holding.last_issue(journal.pattern))
-  if last_issues.max() is some(last) and not pattern.agrees_through(journal.pattern, last) {
-    volume = journal.pattern.volume_of(last)
+  last = @last_issue(name, journal.pattern)
+  if last is some(issue) and not pattern.agrees_through(journal.pattern, issue) {
+    volume = journal.pattern.volume_of(issue)
     fail Refusal(:held, "holdings depend on the pattern through v{volume.number}")
   }
 
   @journals.put(name, Journal { ..journal, pattern })
+  prove every library: Name { @keeps_holding(old self, name, library) } by {
+    if @holdings.row((name, library)) is some(holding) {
+      notation.keeps_meaning(journal.pattern, pattern, holding.statement, last)
+      notation.keeps_meaning(journal.pattern, pattern, holding.withdrawn, last)
+    }
+  }
+
+  prove every issue: Issue {
+    if last is some(end) and issue <= end {
+      pattern.containing(issue) == journal.pattern.containing(issue)
+    }
+  } by {
+    if last is some(end) { journal.pattern.keeps_volumes(pattern, end) }
+  }
+}
+
+// Returns the latest issue that any library holds or has withdrawn.
+fn State.last_issue(self, journal: Name, pattern: Pattern) -> Issue? {
+  claim every library: Name {
+    if @holdings.row((journal, library)) is some(holding) { holding.ends_by(pattern, result) }
+  }
+
+  var last: Issue? = none
+  for _, holding in @holdings_of(journal) {
+    if holding.last_issue(pattern) is some(issue) { last = max(issue, last else issue) }
+  }
+
+  last
 }
 
 pub fn State.agree(edit self, name: Name, copies: Copies) {
@@ -57,16 +101,39 @@ pub fn State.agreed_copies(self, name: Name) -> Copies {
 // ## Holdings
 
 pub fn State.holding(self, library: Name, journal: Name) -> Holding {
+  claim if @journals.row(journal)?.pattern is some(pattern) {
+    every issue: Issue {
+      result.place_of(pattern, issue) == @place_of(journal, library, issue)
+        and result.has_withdrawn(pattern, issue) == @has_withdrawn(journal, library, issue)
+    }
+  }
+
   @holdings.get((journal, library)) else Holding()
 }
 
 // Returns each library's holding, in the order of their names.
 pub fn State.holdings_of(self, journal: Name) -> Map<Name, Holding> {
-  Map.of_pairs(@holdings.all().under(journal).map(row => (row.key().1, row.value())))
+  claim every library: Name {
+    identical(result.get(library), @holdings.row((journal, library)))
+  }
+
+  Map.of_pairs(@holdings.all().under(journal).to_list().map(row => (row.0.1, row.1)))
 }
 
 // Returns the rewritten statement.
 pub fn State.load(edit self, library: Name, journal: Name, text: Str) -> Text {
+  claim @differs_only_at(old self, journal, library) and @has_no_correction_since(old self)
+  claim if succeeds {
+    @is_stated_by(journal, library, text) and @is_stated_by(journal, library, result)
+  }
+
+  claim @keeps_rules(old self, journal, library)
+
+  // Nothing is dropped.
+  claim every issue: Issue {
+    if (old self).holds(journal, library, issue) { @holds(journal, library, issue) }
+  }
+
   pattern = @journal(journal).pattern
   var holding = @holding(library, journal)
   holding.load(pattern, statement.expand(pattern, text))
@@ -77,6 +144,11 @@ pub fn State.load(edit self, library: Name, journal: Name, text: Str) -> Text {
 // Returns the rewritten statement. "none" also forgets what the library withdrew, as when it leaves
 // the consortium.
 pub fn State.correct(edit self, library: Name, journal: Name, text: Str) -> Text {
+  claim @differs_only_at(old self, journal, library)
+  claim if succeeds {
+    @is_stated_by(journal, library, text) and @is_stated_by(journal, library, result)
+  }
+
   pattern = @journal(journal).pattern
   var holding = if text == "none" { Holding() } else { @holding(library, journal) }
   holding.correct(pattern, statement.expand(pattern, text))
@@ -87,6 +159,16 @@ pub fn State.correct(edit self, library: Name, journal: Name, text: Str) -> Text
 }
 
 fn State.put_holding(edit self, library: Name, journal: Name, holding: Holding) {
+  claim @differs_only_at(old self, journal, library)
+  claim if succeeds and @journals.row(journal)?.pattern is some(pattern) {
+    every issue: Issue {
+      @place_of(journal, library, issue) == holding.place_of(pattern, issue)
+        and @has_withdrawn(journal, library, issue) == holding.has_withdrawn(pattern, issue)
+    }
+  }
+
+  claim if fails { identical(self, old self) }
+
   if holding == Holding() { return @holdings.remove((journal, library)) }
   if not @holdings.has((journal, library)) and @holdings.count_under(journal) >= max_libraries {
     fail Refusal(:limit, "a journal has at most {max_libraries} libraries")

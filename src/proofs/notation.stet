@@ -89,9 +89,7 @@ proof fn entry_keeps_meaning(was: Pattern, now: Pattern, entry: [u8], end: Int) 
       prove place_in_entry(was, entry, last.last) is not none
       now.finds(first)
       now.finds(last)
-      prove every issue in 0..=end { now.containing(issue) == was.containing(issue) } by {
-        if was.containing(issue) is some(volume) { now.finds(volume) }
-      }
+      was.keeps_volumes(now, end)
     }
   }
 }

@@ -1,0 +1,108 @@
+// The words that claims use for what's saved. They read the stored statements by notation.stet, and
+// not through the code.
+part of state
+
+pub spec fn State.place_of(self, journal: Name, library: Name, issue: Issue) -> Place? {
+  pattern = try @journals.row(journal)?.pattern
+  (try @holdings.row((journal, library))).place_of(pattern, issue)
+}
+
+pub spec fn State.holds(self, journal: Name, library: Name, issue: Issue) -> Bool {
+  @place_of(journal, library, issue) is not none
+}
+
+pub spec fn State.has_withdrawn(self, journal: Name, library: Name, issue: Issue) -> Bool {
+  @journals.row(journal)?.pattern is some(pattern)
+    and @holdings.row((journal, library)) is some(holding)
+    and holding.has_withdrawn(pattern, issue)
+}
+
+pub spec fn State.are_together(
+  self,
+  journal: Name,
+  library: Name,
+  issue: Issue,
+  other: Issue,
+) -> Bool {
+  @place_of(journal, library, issue) is some(place)
+    and @place_of(journal, library, other)?.piece == some(place.piece)
+}
+
+// Whether this statement names just what the library holds, in the same pieces.
+pub spec fn State.is_stated_by(self, journal: Name, library: Name, statement: [u8]) -> Bool {
+  @journals.row(journal)?.pattern is some(pattern) and every issue: Issue {
+    notation.place_in(pattern, statement, issue) == @place_of(journal, library, issue)
+  }
+}
+
+// Which issue of which volume this is.
+pub spec fn State.volume_of(self, journal: Name, issue: Issue) -> Volume? {
+  (try @journals.row(journal)?.pattern).containing(issue)
+}
+
+// The number of libraries whose statements name this issue.
+pub spec fn State.copies(self, journal: Name, issue: Issue) -> Int {
+  opaque
+  @holdings.entries().count(row => row.0.0 == journal and @holds(journal, row.0.1, issue))
+}
+
+pub spec fn State.has_agreed_copies(self, journal: Name, issue: Issue) -> Bool {
+  @journals.row(journal)?.agreed is some(agreed) and @copies(journal, issue) >= agreed
+}
+
+// Whether the library holds and has withdrawn the same issues as in `was`.
+pub spec fn State.keeps_holding(self, was: State, journal: Name, library: Name) -> Bool {
+  every issue: Issue {
+    @place_of(journal, library, issue) == was.place_of(journal, library, issue)
+      and @has_withdrawn(journal, library, issue) == was.has_withdrawn(journal, library, issue)
+  }
+}
+
+// Whether nothing but this one holding differs from `was`.
+pub spec fn State.differs_only_at(self, was: State, journal: Name, library: Name) -> Bool {
+  identical(@journals, was.journals) and every key: (Name, Name) {
+    key == (journal, library) or identical(@holdings.row(key), was.holdings.row(key))
+  }
+}
+
+pub spec fn State.has_no_correction_since(self, was: State) -> Bool {
+  @corrections == was.corrections
+}
+
+// ## The rules for one holding, between an earlier State and this one
+
+pub spec fn State.keeps_rules(self, was: State, journal: Name, library: Name) -> Bool {
+  @keeps_agreed_copies(was, journal, library)
+    and @keeps_pieces_whole(was, journal, library)
+    and @remembers_withdrawals(was, journal, library)
+}
+
+// Whatever the library has given up still has the agreed number of copies.
+pub spec fn State.keeps_agreed_copies(self, was: State, journal: Name, library: Name) -> Bool {
+  every issue: Issue {
+    if was.holds(journal, library, issue) and not @holds(journal, library, issue) {
+      @has_agreed_copies(journal, issue)
+    }
+  }
+}
+
+// Issues that were in one piece still are, or else have both gone.
+pub spec fn State.keeps_pieces_whole(self, was: State, journal: Name, library: Name) -> Bool {
+  every issue: Issue {
+    every other: Issue {
+      if was.are_together(journal, library, issue, other) and @holds(journal, library, issue) {
+        @are_together(journal, library, issue, other)
+      }
+    }
+  }
+}
+
+// Just what goes is added to the record of withdrawals, and nothing in that record comes back.
+pub spec fn State.remembers_withdrawals(self, was: State, journal: Name, library: Name) -> Bool {
+  every issue: Issue {
+    (had, has) = (was.holds(journal, library, issue), @holds(journal, library, issue))
+    was_withdrawn = was.has_withdrawn(journal, library, issue)
+    @has_withdrawn(journal, library, issue) == (was_withdrawn or (had and not has))
+      and not (was_withdrawn and has and not had)
+  }
+}

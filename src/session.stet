@@ -3,7 +3,7 @@ import cores
 import ./names { Name }
 import ./refusal { Refusal }
 import ./review { Proposal, Review }
-import ./state { State }
+import ./state { State, withdrawals_add_up }
 import ./statement
 
 // These bound the time and memory that a review or a commit takes.
@@ -43,6 +43,10 @@ pub fn Session.propose(
 
 // Patterns can grow, so each step of a session checks this again.
 fn check_size(state: State, proposals: [Proposal]) {
+  claim if succeeds {
+    every proposal in proposals { state.has_journal(proposal.journal) }
+  }
+
   if proposals.size > max_proposals {
     fail Refusal(:limit, "a session has at most {max_proposals} proposals")
   }
@@ -73,9 +77,30 @@ pub fn Session.latest_review(self) -> read Review {
 // Withdraws all that the review said could go, and returns a line with each library's statement.
 // If this fails, discard the State.
 pub fn Session.commit(self, edit state: State) -> List<Text> {
+  claim if succeeds { state.is_withdrawn_from(old state) }
+
+  // Just what the review planned goes.
+  claim if succeeds {
+    @review is some(review) and state.has_lost_just(old state, review.plans)
+  }
+
+  // Each line names just what its library still holds.
+  claim if succeeds {
+    result.size == @proposals.size and every i, proposal in @proposals {
+      result[i].bytes.strip_prefix("{proposal.library} {proposal.journal} ") is some(statement)
+        and state.is_stated_by(proposal.journal, proposal.library, statement)
+    }
+  }
+
   plans = @latest_review().plans
   check_size(state, @proposals)
-  for plan in plans { state.withdraw(plan) }
+  for done, plan in plans {
+    invariant state.is_withdrawn_from(old state) and state.has_lost_just(old state, plans[..done])
+
+    spec before = state
+    state.withdraw(plan)
+    proof withdrawals_add_up(old state, before, state)
+  }
 
   @proposals.map(proposal => {
     holding = state.holding(proposal.library, proposal.journal)

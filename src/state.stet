@@ -1,5 +1,5 @@
 // The stored data, and the changes that can be made to it.
-part state_rules, state_terms
+part state_rules, state_terms, proofs/state
 
 import server/saved_state
 import server/store
@@ -183,30 +183,105 @@ fn State.put_holding(edit self, library: Name, journal: Name, holding: Holding) 
 pub data Plan { journal: Name, pattern: Pattern, going: Map<Name, Set<Issue>> }
 
 pub fn State.stock(self, journal: Name) -> Stock {
+  claim if succeeds { @is_expanded_in(journal, result) }
+
   pattern = @journal(journal).pattern
   var shelves = Map<Name, Shelf>()
-  for library, holding in @holdings_of(journal) { shelves[library] = holding.shelf(pattern) }
+  holdings = @holdings_of(journal)
+  for library, holding in holdings {
+    invariant every other: Name {
+      every issue: Issue {
+        shelves.get(other)?.place_of(issue)
+          == if _rest.has(other) { none } else { @place_of(journal, other, issue) }
+      }
+    }
+
+    shelves[library] = holding.shelf(pattern)
+  }
+
   Stock(@agreed_copies(journal), shelves)
 }
 
 // Checks the plan against today's holdings and agreed copies, and carries it out. If this fails,
 // discard the State, since some of the plan's libraries may have been changed.
 pub fn State.withdraw(edit self, plan: Plan) {
+  claim if succeeds { @is_withdrawn_from(old self) }
+  claim if succeeds { @has_lost_just(old self, [plan]) }
+
   pattern = @journal(plan.journal).pattern
   var stock = @stock(plan.journal)
   for library, going in plan.going {
+    invariant @is_withdrawn_from(old self) and @is_expanded_in(plan.journal, stock)
+    invariant every journal: Name {
+      every other: Name {
+        every issue: Issue {
+          @has_lost(old self, journal, other, issue)
+            == (plan.takes(journal, other, issue) and not _rest.has(other))
+        }
+      }
+    }
+
+    invariant every other, issues in plan.going {
+      _rest.has(other)
+        or every issue in issues { pattern.containing(issue) == plan.pattern.containing(issue) }
+    }
+
     last = going.keys().max() else continue
     if not stock.shelves.has(library) or not pattern.agrees_through(plan.pattern, last) {
       fail Refusal(:stale, "{library} {plan.journal} has been corrected")
     }
 
-    stock.withdraw(library, going) catch obstacle {
-      fail Refusal(:stale, "{library} {plan.journal} {explain(pattern, obstacle)}")
-    }
+    proof pattern.keeps_volumes(plan.pattern, last)
+    spec before = self
+    @withdraw_from(edit stock, library, plan.journal, going)
+    proof withdrawals_add_up(old self, before, self)
+  }
+}
 
-    var holding = @holding(library, plan.journal)
-    holding.record_withdrawal(pattern, going, stock.shelves[library])
-    @put_holding(library, plan.journal, holding)
+// Takes the issues from both the Stock and the saved statement.
+fn State.withdraw_from(
+  edit self,
+  edit stock: Stock,
+  library: Name,
+  journal: Name,
+  going: Set<Issue>,
+) {
+  proved require @is_expanded_in(journal, stock) and stock.shelves.has(library)
+
+  claim if succeeds {
+    @is_withdrawn_from(old self) and @is_expanded_in(journal, stock)
+  }
+
+  claim @differs_only_at(old self, journal, library)
+  claim if succeeds {
+    every issue: Issue {
+      @has_lost(old self, journal, library, issue) == going.has(issue)
+    }
+  }
+
+  pattern = @journal(journal).pattern
+  stock.withdraw(library, going) catch obstacle {
+    fail Refusal(:stale, "{library} {journal} {explain(pattern, obstacle)}")
+  }
+
+  var holding = @holding(library, journal)
+  holding.record_withdrawal(pattern, going, stock.shelves[library])
+  @put_holding(library, journal, holding)
+  prove @is_expanded_in(journal, stock)
+  prove every issue: Issue {
+    @copies(journal, issue) == stock.holder_count(issue)
+      and (old self).copies(journal, issue) == (old stock).holder_count(issue)
+  } by {
+    counts_agree(self, journal, stock, issue)
+    counts_agree(old self, journal, old stock, issue)
+  }
+
+  prove every other: Name {
+    every issue: Issue {
+      if other != journal { @copies(other, issue) == (old self).copies(other, issue) }
+    }
+  } by {
+    same_holders(old self, self, other)
   }
 }
 

@@ -2,6 +2,8 @@
 // not through the code.
 part of state
 
+pub spec fn State.has_journal(self, journal: Name) -> Bool { @journals.row(journal) is not none }
+
 pub spec fn State.place_of(self, journal: Name, library: Name, issue: Issue) -> Place? {
   pattern = try @journals.row(journal)?.pattern
   (try @holdings.row((journal, library))).place_of(pattern, issue)
@@ -80,9 +82,7 @@ pub spec fn State.keeps_rules(self, was: State, journal: Name, library: Name) ->
 // Whatever the library has given up still has the agreed number of copies.
 pub spec fn State.keeps_agreed_copies(self, was: State, journal: Name, library: Name) -> Bool {
   every issue: Issue {
-    if was.holds(journal, library, issue) and not @holds(journal, library, issue) {
-      @has_agreed_copies(journal, issue)
-    }
+    if @has_lost(was, journal, library, issue) { @has_agreed_copies(journal, issue) }
   }
 }
 
@@ -104,5 +104,58 @@ pub spec fn State.remembers_withdrawals(self, was: State, journal: Name, library
     was_withdrawn = was.has_withdrawn(journal, library, issue)
     @has_withdrawn(journal, library, issue) == (was_withdrawn or (had and not has))
       and not (was_withdrawn and has and not had)
+  }
+}
+
+// ## Withdrawals
+
+pub spec fn Plan.takes(self, journal: Name, library: Name, issue: Issue) -> Bool {
+  @journal == journal and @going.get(library) is some(going) and going.has(issue)
+}
+
+// Whether `was` could have become this State by withdrawals alone, all within the rules.
+pub spec fn State.is_withdrawn_from(self, was: State) -> Bool {
+  identical(@journals, was.journals) and @has_no_correction_since(was) and every journal: Name {
+    (every library: Name { @keeps_rules(was, journal, library) })
+      and (every library: Name {
+        every issue: Issue {
+          not @holds(journal, library, issue)
+            or @place_of(journal, library, issue) == was.place_of(journal, library, issue)
+        }
+      })
+      and every issue: Issue {
+        if was.has_agreed_copies(journal, issue) { @has_agreed_copies(journal, issue) }
+      }
+  }
+}
+
+// Whether the library held this issue in `was`, and no longer does.
+pub spec fn State.has_lost(self, was: State, journal: Name, library: Name, issue: Issue) -> Bool {
+  was.holds(journal, library, issue) and not @holds(journal, library, issue)
+}
+
+// Whether just the plans' issues have gone, and are numbered as they were when it was planned.
+pub spec fn State.has_lost_just(self, was: State, plans: [Plan]) -> Bool {
+  every journal: Name {
+    every library: Name {
+      every issue: Issue {
+        @has_lost(was, journal, library, issue)
+            == plans.any(plan => plan.takes(journal, library, issue))
+          and every plan in plans {
+            if plan.takes(journal, library, issue) {
+              @volume_of(journal, issue) == plan.pattern.containing(issue)
+            }
+          }
+      }
+    }
+  }
+}
+
+// Whether the Stock has the journal's agreed number, and each library's shelf.
+pub spec fn State.is_expanded_in(self, journal: Name, stock: Stock) -> Bool {
+  @journals.row(journal)?.agreed == some(stock.agreed) and every library: Name {
+    every issue: Issue {
+      stock.shelves.get(library)?.place_of(issue) == @place_of(journal, library, issue)
+    }
   }
 }

@@ -20,7 +20,7 @@ pub fn Stock.copies(self, issue: Issue) -> Int {
   @shelves.count((_, shelf) => shelf.holds(issue))
 }
 
-spec fn Stock.holder_count(self, issue: Issue) -> Int {
+pub spec fn Stock.holder_count(self, issue: Issue) -> Int {
   @shelves.values().count(shelf => shelf.place_of(issue) is not none)
 }
 

@@ -41,14 +41,7 @@ pub fn State.set_pattern(edit self, name: Name, pattern: Pattern) {
     every library: Name { @keeps_holding(old self, name, library) }
   }
 
-  claim every library: Name {
-    every issue: Issue {
-      if (old self).holds(name, library, issue) or (old self).has_withdrawn(name, library, issue) {
-        @volume_of(name, issue) == (old self).volume_of(name, issue)
-      }
-    }
-  }
-
+  claim every library: Name { @keeps_numbering(old self, name, library) }
   claim if succeeds { @journals.row(name)?.pattern == pattern }
 
   journal =

@@ -2,9 +2,14 @@
 part of state
 
 pub State is saved_state.Stored {
-  // This runs after every change, and nothing is saved if a rule is broken. It reads the statements
-  // that are about to be saved, so it doesn't depend on the code that made them.
   fn rules(before: State, after: State, edit tx: saved_state.Tx) {
+    // This is proved of every change, including any that's added later. Only tests skip it.
+    if not tx.skips_proof {
+      proved require is_fair_change(before, after)
+    }
+
+    // The rest runs after every change, and nothing is saved if a rule is broken. It reads the
+    // statements that are about to be saved, so it doesn't depend on the code that made them.
     keeps_meanings = after.journals.all_changes(before.journals, (name, was, now) => {
       was is not some(journal) or keeps_volumes_in_use(before, name, journal.pattern, now?.pattern)
     })
@@ -19,6 +24,19 @@ pub State is saved_state.Stored {
     })
 
     tx.guard_rule("only whole spare pieces go, and they never come back", is_safe)
+  }
+}
+
+spec fn is_fair_change(before: State, after: State) -> Bool {
+  every journal: Name {
+    every library: Name {
+      is_corrected =
+        after.corrections != before.corrections and after.last_corrected == (journal, library)
+      if before.has_journal(journal) and not is_corrected {
+        after.keeps_rules(before, journal, library)
+          and after.keeps_numbering(before, journal, library)
+      }
+    }
   }
 }
 

@@ -60,6 +60,15 @@ pub spec fn State.keeps_holding(self, was: State, journal: Name, library: Name) 
   }
 }
 
+// Whether each issue that the library held or had withdrawn is the same issue of the same volume.
+pub spec fn State.keeps_numbering(self, was: State, journal: Name, library: Name) -> Bool {
+  every issue: Issue {
+    if was.holds(journal, library, issue) or was.has_withdrawn(journal, library, issue) {
+      @volume_of(journal, issue) == was.volume_of(journal, issue)
+    }
+  }
+}
+
 // Whether nothing but this one holding differs from `was`.
 pub spec fn State.differs_only_at(self, was: State, journal: Name, library: Name) -> Bool {
   identical(@journals, was.journals) and every key: (Name, Name) {

@@ -17,6 +17,7 @@
 ## Other rules
 - If two proposals in a session want the same spare copy, the earlier one gets it. A proposal that's sent again goes to the back.
 - PROPOSE drops the session's review, and covers only the issues that the library holds at that moment. Proposing `none` takes a proposal back.
+- If a correction lets a pattern change the volumes of a proposal, REVIEW is refused as `stale` until that proposal is sent again or taken back.
 - A commit leaves what the review said must stay, even if it could be spared by then.
 - A gap is an issue that a partner lacks, between the first and the last that it will keep after this session. What it withdrew isn't a gap.
 - A piece is offered to one partner: the one that lacks most of its issues, or the first by name in a tie. A review offers each gap one piece, but other sessions don't know of its offers.

@@ -276,6 +276,30 @@ test "a commit is refused if its issues have been renumbered" {
   })
 }
 
+test "a proposal doesn't grow to cover issues that a new pattern adds to its volumes" {
+  with_server(() => {
+    load_mind(1, "v1", "none", "none")
+    expect send("ash", "PROPOSE ash mind v1") == "OK 4"
+    expect send("consortium", "CORRECT ash mind none") == "OK none"
+    expect send("ash", "PATTERN mind v1x6") == "OK 6"
+    for library in members[1..3] { expect send(library, "HOLD {library} mind v1") == "OK v1" }
+
+    expect send("ash", "REVIEW") == "ERR stale ash mind has been corrected"
+    expect review("ash", "v1") == "OK go 6 stay 0 fill 0"
+  })
+}
+
+test "a pattern can grow between a proposal, its review and its commit" {
+  with_server(() => {
+    load_mind(1, "[v1]", "v1", "none")
+    expect send("ash", "PROPOSE ash mind v1") == "OK 4"
+    expect send("birch", "PATTERN mind v1x4,v2x6") == "OK 10"
+    expect send("ash", "REVIEW") == "OK go 1 stay 0 fill 0"
+    expect send("birch", "PATTERN mind v1-20x4") == "OK 80"
+    expect send("ash", "COMMIT") == "LIST 1\nash mind none"
+  })
+}
+
 test "what the review said must stay does, even if it could now be spared" {
   with_server(() => {
     load_mind(1, "[v1]-[v2]", "v1", "none")

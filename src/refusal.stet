@@ -12,7 +12,7 @@ pub type Reason =
   | held        // A pattern changes a volume that holdings depend on.
   | unagreed    // The consortium hasn't set the journal's number of copies.
   | unreviewed  // The session has no review of its current proposals.
-  | stale       // What the review said could go no longer can.
+  | stale       // What was proposed or reviewed can no longer go as it stands.
   | busy        // The server is overloaded, or shutting down.
   | limit       // It would pass one of the server's limits.
 

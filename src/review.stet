@@ -3,13 +3,24 @@
 import ./gaps { Gaps }
 import ./names { Name }
 import ./pattern { Issue, Pattern }
+import ./refusal { Refusal }
 import ./shelf { Piece }
 import ./state { Plan, State }
 import ./statement
 import ./stock { Stock }
 
-// `issues` is a statement of what the library would like to withdraw.
-pub data Proposal { library: Name, journal: Name, issues: Text }
+// `issues` is a statement of what the library would like to withdraw, which is read by `pattern`.
+pub data Proposal { library: Name, journal: Name, pattern: Pattern, issues: Text }
+
+// Returns the issues, unless today's pattern numbers them another way.
+fn Proposal.issues_in(self, pattern: Pattern) -> Set<Issue> {
+  issues = statement.expand(@pattern, @issues).issues()
+  if issues.max() is some(last) and not pattern.agrees_through(@pattern, last) {
+    fail Refusal(:stale, "{@library} {@journal} has been corrected")
+  }
+
+  Set.of(issues)
+}
 
 // A commit withdraws both what can go and what would fill a gap.
 pub type Verdict = go | stay | fill
@@ -41,7 +52,7 @@ fn Review.add_journal(edit self, state: State, journal: Name, proposals: [Propos
   for proposal in proposals {
     library = proposal.library
     if not stock.shelves.has(library) { continue }  // Its record has since been struck off.
-    proposed = Set.of(statement.expand(pattern, proposal.issues).issues())
+    proposed = proposal.issues_in(pattern)
     going = stock.spare_issues(library, proposed)
     for piece in stock.shelves[library].pieces() {
       issues = piece.issues()

@@ -9,7 +9,13 @@ fn consortium(holdings: [(Str, Str)]) -> State {
 }
 
 fn review_of(state: State, proposals: [(Str, Str)]) -> Review {
-  Review(state, proposals.map(((library, issues)) => Proposal { library, journal: "mind", issues }))
+  pattern = state.journal("mind").pattern
+  Review(state, proposals.map(((library, issues)) => Proposal {
+    library,
+    journal: "mind",
+    pattern,
+    issues,
+  }))
 }
 
 fn offers(state: State, proposals: [(Str, Str)]) -> Text {

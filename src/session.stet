@@ -33,7 +33,8 @@ pub fn Session.propose(
 
   var proposals = @proposals.filter(other => other.library != library or other.journal != journal)
   if not issues.is_empty() {
-    proposals.push(Proposal { library, journal, issues: statement.record_issues(pattern, issues) })
+    text = statement.record_issues(pattern, issues)
+    proposals.push(Proposal { library, journal, pattern, issues: text })
     check_size(state, proposals)
   }
 

@@ -41,7 +41,7 @@ pub fn run(edit session: Session, request: Request) -> Text {
         + Verdict.all.map(verdict => "{verdict.name} {review.lines_for(verdict).size}").join(" ")
     }
     :page(verdict, page) =>
-      listing.page(session.latest_review().lines_for(verdict), page, line => line)
+      listing.page(session.latest_review().lines_for(verdict), page, line => line.text())
     :commit => {
       // The recheck and the withdrawal are one change, so no other commit can come between them.
       statements = database.change(rules.no_caller(), (state, _) => session.commit(edit state))

@@ -2,6 +2,7 @@
 // partner's gap. It changes nothing.
 import ./gaps { Gaps }
 import ./names { Name }
+import ./notation
 import ./pattern { Issue, Pattern }
 import ./refusal { Refusal }
 import ./shelf { Piece }
@@ -12,8 +13,16 @@ import ./stock { Stock }
 // `issues` is a statement of what the library would like to withdraw, which is read by `pattern`.
 pub data Proposal { library: Name, journal: Name, pattern: Pattern, issues: Text }
 
+pub spec fn Proposal.names(self, journal: Name, library: Name, issue: Issue) -> Bool {
+  @journal == journal and @library == library and notation.names(@pattern, @issues, issue)
+}
+
 // Returns the issues, unless today's pattern numbers them another way.
 fn Proposal.issues_in(self, pattern: Pattern) -> Set<Issue> {
+  claim if succeeds {
+    every issue: Issue { result.has(issue) == @names(@journal, @library, issue) }
+  }
+
   issues = statement.expand(@pattern, @issues).issues()
   if issues.max() is some(last) and not pattern.agrees_through(@pattern, last) {
     fail Refusal(:stale, "{@library} {@journal} has been corrected")
@@ -25,48 +34,137 @@ fn Proposal.issues_in(self, pattern: Pattern) -> Set<Issue> {
 // A commit withdraws both what can go and what would fill a gap.
 pub type Verdict = go | stay | fill
 
-pub type Review { pub readonly plans: List<Plan> = [], lines: Map<Verdict, List<Text>> = Map() }
+// One line of a page. `piece` is an entry of a statement.
+pub data Line { library: Name, journal: Name, piece: Text, note: Text? = none }
+
+pub fn Line.text(self) -> Text {
+  subject = "{@library} {@journal} {@piece}"
+  if @note is some(note) { "{subject} {note}" } else { subject }
+}
+
+spec fn Line.names(self, plan: Plan, library: Name, issue: Issue) -> Bool {
+  @library == library
+    and @journal == plan.journal
+    and notation.place_in_entry(plan.pattern, @piece, issue) is not none
+}
+
+// Whether the plan takes every issue that the line names.
+spec fn Line.is_planned_in(self, plan: Plan) -> Bool {
+  @journal == plan.journal and every issue: Issue {
+    if @names(plan, @library, issue) { plan.takes(@journal, @library, issue) }
+  }
+}
+
+// Whether every issue that the plan takes is named by one of the lines.
+spec fn is_listed(plan: Plan, lines: [Line]) -> Bool {
+  every library: Name {
+    every issue: Issue {
+      if plan.takes(plan.journal, library, issue) {
+        any line in lines { line.names(plan, library, issue) }
+      }
+    }
+  }
+}
+
+pub type Review {
+  pub readonly plans: List<Plan> = [],
+  go: List<Line> = [],
+  stay: List<Line> = [],
+  fill: List<Line> = [],
+}
+  // Librarians discard from the go and fill pages, which name just what a commit would withdraw.
+  claim every line in @go + @fill {
+    any plan in @plans { line.is_planned_in(plan) }
+  }
+  claim every plan in @plans { is_listed(plan, @go + @fill) }
+
+// Whether every issue that the plan takes was proposed for that library.
+pub spec fn is_proposed(plan: Plan, proposals: [Proposal]) -> Bool {
+  every library: Name {
+    every issue: Issue {
+      if plan.takes(plan.journal, library, issue) {
+        any proposal in proposals { proposal.names(plan.journal, library, issue) }
+      }
+    }
+  }
+}
 
 // If two libraries propose the same spare copy, the earlier proposal gets it.
 pub fn Review.new(state: State, proposals: [Proposal]) -> Review {
+  claim if succeeds {
+    every plan in result.plans { is_proposed(plan, proposals) }
+  }
+
   var review = Review {}
   for journal, group in proposals.group_by(proposal => proposal.journal) {
-    review.add_journal(state, journal, group)
+    invariant every plan in review.plans { is_proposed(plan, proposals) }
+
+    review.append(review_journal(state, journal, group))
   }
 
   review
 }
 
+fn Review.append(edit self, take more: Review) {
+  claim identical(@plans, old @plans + (old more).plans)
+
+  Review { plans, go, stay, fill } = take more
+  @plans.append(plans)
+  @go.append(go)
+  @stay.append(stay)
+  @fill.append(fill)
+}
+
 // Returns a line for each piece that got this verdict.
-pub fn Review.lines_for(self, verdict: Verdict) -> [Text] {
-  if @lines.get(verdict) is some(lines) { lines[..] } else { [] }
+pub fn Review.lines_for(self, verdict: Verdict) -> [Line] {
+  match verdict {
+    :go => @go[..]
+    :stay => @stay[..]
+    :fill => @fill[..]
+  }
 }
 
 // A piece that can be withdrawn.
 data Spare { library: Name, piece: Piece }
 
-fn Review.add_journal(edit self, state: State, journal: Name, proposals: [Proposal]) {
+spec fn has_issue(spares: [Spare], library: Name, issue: Issue) -> Bool {
+  any spare in spares { spare.library == library and spare.piece.has(issue) }
+}
+
+spec fn are_planned(spares: [Spare], plan: Plan) -> Bool {
+  every library: Name {
+    every issue: Issue {
+      plan.takes(plan.journal, library, issue) == has_issue(spares, library, issue)
+    }
+  }
+}
+
+fn review_journal(state: State, journal: Name, proposals: [Proposal]) -> Review {
+  proved require every proposal in proposals { proposal.journal == journal }
+
+  claim if succeeds {
+    every plan in result.plans { is_proposed(plan, proposals) }
+  }
+
   pattern = state.journal(journal).pattern
   var stock = state.stock(journal), plan = Plan { journal, pattern, going: Map() }
-  var spares = List<Spare>()
+  var spares = List<Spare>(), stay = List<Line>()
   for proposal in proposals {
+    invariant plan.journal == journal and are_planned(spares, plan) and is_proposed(plan, proposals)
+
     library = proposal.library
     if not stock.shelves.has(library) { continue }  // Its record has since been struck off.
     proposed = proposal.issues_in(pattern)
-    going = stock.spare_issues(library, proposed)
+    (going, pieces) = set_aside(edit stock, library, proposed)
     for piece in stock.shelves[library].pieces() {
-      issues = piece.issues()
-      if going.has(issues[0]) {
-        spares.push(Spare { library, piece })
-      } else if issues.any(issue => proposed.has(issue)) {
-        why = why_it_stays(pattern, stock, piece, proposed)
-        @add_line(:stay, "{library} {journal} {statement.write_piece(pattern, piece)} {why}")
+      if piece.issues().any(issue => proposed.has(issue)) {
+        note = why_it_stays(pattern, stock, piece, proposed)
+        stay.push(Line { library, journal, piece: statement.write_piece(pattern, piece), note })
       }
     }
 
-    // Later proposals mustn't count on these copies.
-    stock.withdraw(library, going) catch _ { panic("spare issues can be withdrawn") }
-    plan.going[library] = going
+    plan.going.get_or_insert(library, Set()).add_all(going)
+    spares.append(pieces)
   }
 
   var gaps = Gaps()
@@ -74,18 +172,58 @@ fn Review.add_journal(edit self, state: State, journal: Name, proposals: [Propos
     gaps.add_partner(library, pattern, holding, kept: stock.shelves[library])
   }
 
-  for spare in spares { @add_spare(journal, pattern, spare, edit gaps) }
-  @plans.push(plan)
+  (go, fill) = offer_spares(plan, spares, edit gaps)
+  Review { plans: [plan], go, stay, fill }
 }
 
-fn Review.add_spare(edit self, journal: Name, pattern: Pattern, spare: Spare, edit gaps: Gaps) {
-  line = "{spare.library} {journal} {statement.write_piece(pattern, spare.piece)}"
-  offer = gaps.offer(spare.piece.issues()) else return @add_line(:go, line)
-  @add_line(:fill, "{line} {offer.partner} {statement.write_issues(pattern, offer.issues)}")
+// Withdraws what can be spared, so that later proposals don't count on those copies. Returns the
+// issues and their pieces.
+fn set_aside(edit stock: Stock, library: Name, proposed: Set<Issue>) -> (Set<Issue>, List<Spare>) {
+  require stock.shelves.has(library)
+
+  claim Stock.withdraw never failed
+  claim every issue in result.0 { proposed.has(issue) }
+  claim every other: Name {
+    every issue: Issue {
+      has_issue(result.1, other, issue) == (other == library and result.0.has(issue))
+    }
+  }
+
+  going = stock.spare_issues(library, proposed)
+  pieces = stock.shelves[library].pieces().filter(piece => going.has(piece.runs[0].first))
+  stock.withdraw(library, going) catch _ { panic("spare issues can be withdrawn") }
+  (going, pieces.map(piece => Spare { library, piece }))
 }
 
-fn Review.add_line(edit self, verdict: Verdict, take line: Text) {
-  @lines.get_or_insert(verdict, []).push(line)
+// Returns the lines for the spares that just go, and for those that would fill a gap.
+fn offer_spares(plan: Plan, spares: [Spare], edit gaps: Gaps) -> (List<Line>, List<Line>) {
+  proved require are_planned(spares, plan)
+
+  claim every line in result.0 + result.1 { line.is_planned_in(plan) }
+  claim is_listed(plan, result.0 + result.1)
+
+  var go = List<Line>(), fill = List<Line>()
+  for done, spare in spares {
+    invariant every line in go + fill { line.is_planned_in(plan) }
+    invariant every library: Name {
+      every issue: Issue {
+        if has_issue(spares[..done], library, issue) {
+          any line in go + fill { line.names(plan, library, issue) }
+        }
+      }
+    }
+
+    piece = statement.write_piece(plan.pattern, spare.piece)
+    line = Line { library: spare.library, journal: plan.journal, piece }
+    if gaps.offer(spare.piece.issues()) is some(offer) {
+      note = "{offer.partner} {statement.write_issues(plan.pattern, offer.issues)}"
+      fill.push(Line { ..line, note })
+    } else {
+      go.push(line)
+    }
+  }
+
+  (go, fill)
 }
 
 fn why_it_stays(pattern: Pattern, stock: Stock, piece: Piece, proposed: Set<Issue>) -> Text {

@@ -19,7 +19,7 @@ fn review_of(state: State, proposals: [(Str, Str)]) -> Review {
 }
 
 fn offers(state: State, proposals: [(Str, Str)]) -> Text {
-  review_of(state, proposals).lines_for(:fill).join("; ")
+  review_of(state, proposals).lines_for(:fill).map(line => line.text()).join("; ")
 }
 
 test "what's before or after a partner's run isn't a gap" {

@@ -3,6 +3,7 @@ import server/config
 import ./names { Name }
 import ./protocol { Request }
 import ./refusal { Refusal }
+import ./state { State }
 
 // The name in TOKENS that belongs to the consortium's office. Each other name is a library's.
 const consortium = "consortium"
@@ -16,17 +17,32 @@ pub fn read_tokens() -> config.Tokens {
   tokens
 }
 
-pub fn check_allowed(tokens: config.Tokens, caller: Name, request: Request) {
+pub spec fn acts_for(caller: Name, library: Name) -> Bool {
+  caller == library or caller == consortium
+}
+
+pub spec fn is_allowed(caller: Name, request: Request) -> Bool {
   match request {
-    :pattern(_, _) | :journal(_) | :statement(_, _) | :expand(_, _, _) => {}
-    :review | :page(_, _) | :commit | :abort => {}  // Each proposal was checked as it came.
+    :change(:hold(library, _, _)) | :propose(library, _, _) => acts_for(caller, library)
+    :change(:keep(_, _) | :correct(_, _, _)) => caller == consortium
+    else => true
+  }
+}
+
+pub fn check_allowed(tokens: config.Tokens, caller: Name, request: Request) {
+  claim if succeeds { is_allowed(caller, request) }
+
+  match request {
+    :change(:pattern(_, _)) | :journal(_) | :statement(_, _) | :expand(_, _, _) => {}
+    // Each proposal was checked as it came.
+    :review | :page(_, _) | :change(:commit) | :abort => {}
     :propose(library, _, _) => check_acts_for(caller, library)
-    :keep(_, _) => check_is_consortium(caller)
-    :hold(library, _, _) => {
+    :change(:keep(_, _)) => check_is_consortium(caller)
+    :change(:hold(library, _, _)) => {
       check_acts_for(caller, library)
       check_is_member(tokens, library)
     }
-    :correct(library, _, statement) => {
+    :change(:correct(library, _, statement)) => {
       check_is_consortium(caller)
 
       // A library that has left has no token, and its copies still have to be struck off.
@@ -49,5 +65,18 @@ fn check_acts_for(caller: Name, library: Name) {
 fn check_is_member(tokens: config.Tokens, library: Name) {
   if library == consortium or not tokens.has(library) {
     fail Refusal(:missing, "there's no library {library}")
+  }
+}
+
+// A library can't change what another holds or has withdrawn, make a correction, or set the agreed
+// number of copies.
+pub spec fn may_change(caller: Name, before: State, after: State) -> Bool {
+  if caller == consortium { return true }
+  after.has_no_correction_since(before) and every journal: Name {
+    after.agreed(journal) == before.agreed(journal) and every library: Name {
+      if before.has_journal(journal) and library != caller {
+        after.keeps_holding(before, journal, library)
+      }
+    }
   }
 }

@@ -1,30 +1,27 @@
 // Carries out a request that has been allowed. A refused change is discarded whole.
 import server/rules
+import server/saved_state
+import ./access
 import ./listing { PageNumber }
 import ./names { Name }
-import ./protocol { Request }
+import ./protocol { Change, Request }
 import ./review { Verdict }
 import ./session { Session }
 import ./state { database, State }
 import ./statement
 
 // Returns the reply.
-pub fn run(edit session: Session, request: Request) -> Text {
+pub fn run(edit session: Session, caller: Name, request: Request) -> Text {
+  proved require access.is_allowed(caller, request) and session.is_for(caller)
+
+  claim session.is_for(caller)
+
   match request {
-    :pattern(journal, pattern) => {
-      database.change(rules.no_caller(), (state, _) => state.set_pattern(journal, pattern))
-      "OK {pattern.issue_count()}"
+    :change(change) => {
+      reply = save(session, caller, change)
+      if change is :commit { session = Session() }
+      reply
     }
-    :keep(journal, copies) => {
-      database.change(rules.no_caller(), (state, _) => state.agree(journal, copies))
-      "OK"
-    }
-    :hold(library, journal, text) =>
-      "OK " + database.change(rules.no_caller(), (state, _) => state.load(library, journal, text))
-    :correct(library, journal, text) => "OK " + database.change(rules.no_caller(), (state, tx) => {
-      tx.log_after_commit("corrected {library}'s holdings of {journal}")
-      state.correct(library, journal, text)
-    })
     :journal(name) => describe_journal(database.state(), name)
     :statement(library, journal) => {
       state = database.state()
@@ -42,16 +39,50 @@ pub fn run(edit session: Session, request: Request) -> Text {
     }
     :page(verdict, page) =>
       listing.page(session.latest_review().lines_for(verdict), page, line => line.text())
-    :commit => {
-      // The recheck and the withdrawal are one change, so no other commit can come between them.
-      statements = database.change(rules.no_caller(), (state, _) => session.commit(edit state))
-      session = Session()
-      listing.whole(statements)
-    }
     :abort => {
       session = Session()
       "OK"
     }
+  }
+}
+
+// Changes take turns, so no other commit can come between a commit's recheck and its withdrawal.
+fn save(session: Session, caller: Name, change: Change) -> Text {
+  proved require access.is_allowed(caller, :change(change)) and session.is_for(caller)
+
+  database.change(
+    rules.no_caller(),
+    (state, tx) => apply(edit state, edit tx, session, caller, change),
+  )
+}
+
+fn apply(
+  edit state: State,
+  edit tx: saved_state.Tx,
+  session: Session,
+  caller: Name,
+  change: Change,
+) -> Text {
+  // `save` requires this condition.
+  claim if succeeds and access.is_allowed(caller, :change(change)) and session.is_for(caller) {
+    access.may_change(caller, old state, state)
+  }
+
+  match change {
+    :pattern(journal, pattern) => {
+      state.set_pattern(journal, pattern)
+      "OK {pattern.issue_count()}"
+    }
+    :keep(journal, copies) => {
+      state.agree(journal, copies)
+      "OK"
+    }
+    :hold(library, journal, text) => "OK {state.load(library, journal, text)}"
+    :correct(library, journal, text) => {
+      tx.log_after_commit("corrected {library}'s holdings of {journal}")
+      "OK {state.correct(library, journal, text)}"
+    }
+    :commit => listing.whole(session.commit(edit state))
   }
 }
 

@@ -11,6 +11,14 @@ import server/saved_state
 import ./access
 import ./state { database }
 import ./talk
+import ./commands
+
+// Every change goes through one function, and is made for whoever signed in on that connection.
+claim never uses saved_state.Database.change except [commands.save]
+
+claim before commands.save(_, caller, _) inside talk.handle_connection {
+  talk.sign_in returned caller
+}
 
 data Options is cli.Cli {
   listen: net.Address,  // where clients connect

@@ -6,18 +6,22 @@ import ./refusal { Refusal }
 import ./review { Verdict }
 import ./stock { Copies, max_libraries }
 
-pub type Request =
+// The requests that edit what's saved.
+pub type Change =
   | pattern(journal: Name, pattern: Pattern)
   | keep(journal: Name, copies: Copies)
-  | journal(journal: Name)
   | hold(library: Name, journal: Name, statement: Text)
   | correct(library: Name, journal: Name, statement: Text)
+  | commit
+
+pub type Request =
+  | change(Change)
+  | journal(journal: Name)
   | statement(library: Name, journal: Name)
   | expand(library: Name, journal: Name, page: PageNumber)
   | propose(library: Name, journal: Name, selection: Text)
   | review
   | page(verdict: Verdict, page: PageNumber)
-  | commit
   | abort
 
 // Returns the token from a connection's first line.
@@ -28,11 +32,13 @@ pub fn parse_login(line: [u8]) -> Str? {
 pub fn parse(line: [u8]) -> Request {
   text = line.utf8() else fail Refusal(:unknown, "that isn't a command")
   match text.words().list()[..] {
-    ["PATTERN", journal, pattern] => :pattern(parse_name(journal), Pattern.read(pattern))
-    ["KEEP", journal, copies] => :keep(parse_name(journal), parse_copies(copies))
+    ["PATTERN", journal, pattern] => :change(:pattern(parse_name(journal), Pattern.read(pattern)))
+    ["KEEP", journal, copies] => :change(:keep(parse_name(journal), parse_copies(copies)))
     ["JOURNAL", journal] => :journal(parse_name(journal))
-    ["HOLD", library, journal, held] => :hold(parse_name(library), parse_name(journal), held)
-    ["CORRECT", library, journal, held] => :correct(parse_name(library), parse_name(journal), held)
+    ["HOLD", library, journal, held] =>
+      :change(:hold(parse_name(library), parse_name(journal), held))
+    ["CORRECT", library, journal, held] =>
+      :change(:correct(parse_name(library), parse_name(journal), held))
     ["STATEMENT", library, journal] => :statement(parse_name(library), parse_name(journal))
     ["EXPAND", library, journal, page] =>
       :expand(parse_name(library), parse_name(journal), parse_page(page))
@@ -41,7 +47,7 @@ pub fn parse(line: [u8]) -> Request {
     ["REVIEW"] => :review
     ["PAGE", list, page] if Verdict.from_name(list) is some(verdict) =>
       :page(verdict, parse_page(page))
-    ["COMMIT"] => :commit
+    ["COMMIT"] => :change(:commit)
     ["ABORT"] => :abort
     [command, ..] if usage(command) is some(form) => fail Refusal(:syntax, "usage: {form}")
     else => fail Refusal(:unknown, "that isn't a command")

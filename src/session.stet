@@ -1,8 +1,10 @@
 // One connection's proposals, and their latest review. A session reserves nothing, and isn't saved.
 import cores
+import ./access
 import ./names { Name }
+import ./pattern { Issue }
 import ./refusal { Refusal }
-import ./review { Proposal, Review }
+import ./review { is_proposed, Proposal, Review }
 import ./state { State, withdrawals_add_up }
 import ./statement
 
@@ -11,8 +13,17 @@ const max_proposals = 1_000
 const max_session_issues = 200_000  // Each proposal counts as its journal's whole pattern.
 
 pub type Session { proposals: List<Proposal> = [], review: Review? = none }
+  // A commit can only take what's proposed.
+  claim if @review is some(review) {
+    every plan in review.plans { is_proposed(plan, @proposals) }
+  }
 
 pub fn Session.new() -> Session { Session {} }
+
+// Whether this member may act for every library in the session.
+pub spec fn Session.is_for(self, caller: Name) -> Bool {
+  every proposal in @proposals { access.acts_for(caller, proposal.library) }
+}
 
 // Replaces any earlier proposal for this library and journal. `selection` is a statement or "all".
 // Returns the number of its issues that the library holds.
@@ -23,6 +34,14 @@ pub fn Session.propose(
   journal: Name,
   selection: Str,
 ) -> Size {
+  // The other proposals are left alone, and this one covers only what the library holds.
+  claim every proposal in @proposals {
+    (old @proposals).has(proposal)
+      or (proposal.library == library and proposal.journal == journal and every issue: Issue {
+        if proposal.names(journal, library, issue) { state.holds(journal, library, issue) }
+      })
+  }
+
   _ = state.agreed_copies(journal)
   pattern = state.journal(journal).pattern
   var issues = state.holding(library, journal).shelf(pattern).issues()
@@ -83,6 +102,17 @@ pub fn Session.commit(self, edit state: State) -> List<Text> {
   // Just what the review planned goes.
   claim if succeeds {
     @review is some(review) and state.has_lost_just(old state, review.plans)
+  }
+
+  // A holding that has no proposal, and so gets no line, is left alone.
+  claim if succeeds {
+    every journal: Name {
+      every library: Name {
+        state.keeps_holding(old state, journal, library) or any proposal in @proposals {
+          proposal.journal == journal and proposal.library == library
+        }
+      }
+    }
   }
 
   // Each line names just what its library still holds.

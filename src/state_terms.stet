@@ -48,8 +48,10 @@ pub spec fn State.copies(self, journal: Name, issue: Issue) -> Int {
   @holdings.entries().count(row => row.0.0 == journal and @holds(journal, row.0.1, issue))
 }
 
+pub spec fn State.agreed(self, journal: Name) -> Copies? { (try @journals.row(journal)).agreed }
+
 pub spec fn State.has_agreed_copies(self, journal: Name, issue: Issue) -> Bool {
-  @journals.row(journal)?.agreed is some(agreed) and @copies(journal, issue) >= agreed
+  @agreed(journal) is some(agreed) and @copies(journal, issue) >= agreed
 }
 
 // Whether the library holds and has withdrawn the same issues as in `was`.
@@ -162,7 +164,7 @@ pub spec fn State.has_lost_just(self, was: State, plans: [Plan]) -> Bool {
 
 // Whether the Stock has the journal's agreed number, and each library's shelf.
 pub spec fn State.is_expanded_in(self, journal: Name, stock: Stock) -> Bool {
-  @journals.row(journal)?.agreed == some(stock.agreed) and every library: Name {
+  @agreed(journal) == stock.agreed and every library: Name {
     every issue: Issue {
       stock.shelves.get(library)?.place_of(issue) == @place_of(journal, library, issue)
     }

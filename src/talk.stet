@@ -31,6 +31,8 @@ pub fn handle_connection(edit connection: listener.Connection, tokens: config.To
   connection.send("OK {caller}\n")
   var session = Session()
   loop {
+    invariant session.is_for(caller)
+
     connection.mark_idle()  // A shutdown doesn't wait for a connection that is between requests.
     line = connection.read_line(max_line_size)
     reply = respond(edit session, tokens, caller, line) catch e {
@@ -76,7 +78,11 @@ pub fn send_goodbye(socket: net.Conn, reason: listener.EndReason) {
 fn refusal_reply(refusal: Refusal) -> Text { "ERR {refusal.reason.name} {refusal.detail}" }
 
 fn respond(edit session: Session, tokens: config.Tokens, caller: Name, line: [u8]) -> Text {
+  proved require session.is_for(caller)
+
+  claim session.is_for(caller)
+
   request = protocol.parse(line)
   access.check_allowed(tokens, caller, request)
-  commands.run(edit session, request)
+  commands.run(edit session, caller, request)
 }

@@ -33,6 +33,13 @@ proof fn counts_agree(state: State, journal: Name, stock: Stock, issue: Issue) {
     .filter(entry => entry.value.place_of(issue) is not none)
     .map(entry => entry.key)
   prove holders.size == stock.holder_count(issue)
+
+  // Both lists have just the libraries whose shelves hold the issue.
+  prove every library in holders { state.holds(journal, library, issue) }
+  prove every library: Name {
+    if stock.shelves.get(library)?.place_of(issue) is not none { holders.has(library) }
+  }
+
   same_size(state.holders(journal, issue), holders)
 }
 

@@ -1,6 +1,6 @@
 // Compares sessions with a plain model, which is written from the spec and calls none of the code.
 import ./pattern { Pattern }
-import ./refusal { Refusal }
+import ./plain_reader
 
 const libraries: List<Name> = ["ash", "birch", "cedar"]
 
@@ -16,6 +16,8 @@ type Step =
   | propose(SessionNumber, Library, Position, Position)
   | commit(SessionNumber)
   | agree(Agreed)
+  | hold(Library, [Form; 3])
+  | correct(Library, [Form; 3])
 
 data ModelPiece { library: Int, issues: List<Int> }
 data ModelProposal { library: Int, issues: List<Int> }
@@ -36,6 +38,22 @@ fn model_volume(volume: Int, form: Form) -> (List<Text>, List<List<Int>>) {
   }
 }
 
+// Returns a library's statement, and its pieces.
+fn model_holding(library: Int, forms: [Form]) -> (Text, List<ModelPiece>) {
+  var entries = List<Text>(), pieces = List<ModelPiece>()
+  for volume, form in forms {
+    (written, held) = model_volume(volume, form)
+    entries.extend(written)
+    for issues in held { pieces.push(ModelPiece { library, issues }) }
+  }
+
+  (if entries.is_empty() { "none" } else { entries.join(",") }, pieces)
+}
+
+fn issues_of(pieces: [ModelPiece], library: Int) -> List<Int> {
+  pieces.filter(piece => piece.library == library).flat_map(piece => piece.issues).sorted()
+}
+
 // Removes the piece if it's there, and if enough copies would be left.
 fn model_withdraw(edit pieces: List<ModelPiece>, piece: ModelPiece, agreed: Int) -> Bool {
   rest = pieces.filter(other => other != piece)
@@ -45,20 +63,20 @@ fn model_withdraw(edit pieces: List<ModelPiece>, piece: ModelPiece, agreed: Int)
   true
 }
 
-// Returns the pieces that can go, and the number that must stay.
+// Returns the pieces that can go, and those that must stay.
 fn model_review(
   pieces: [ModelPiece],
   proposals: [ModelProposal],
   agreed: Int,
-) -> (List<ModelPiece>, Int) {
-  var left = copy pieces, going = List<ModelPiece>(), staying = 0
+) -> (List<ModelPiece>, List<ModelPiece>) {
+  var left = copy pieces, going = List<ModelPiece>(), staying = List<ModelPiece>()
   for proposal in proposals {
     for piece in pieces.filter(piece => piece.library == proposal.library) {
       proposed = piece.issues.count(issue => proposal.issues.has(issue))
       if proposed == piece.issues.size and model_withdraw(edit left, piece, agreed) {
         going.push(piece)
       } else if proposed > 0 {
-        staying += 1
+        staying.push(piece)
       }
     }
   }
@@ -71,35 +89,88 @@ fn listed_pieces(state: State, library: Name) -> List<Text> {
   list_pieces(state, library, "mind", 1).lines()[1..].map(line => "{line.cut(' ').1 else ""}")
 }
 
+// Reads the pieces from lines that begin "library mind statement", without the server's help.
+fn named_pieces(lines: [Text]) -> List<ModelPiece> {
+  var pieces = List<ModelPiece>()
+  for line in lines {
+    [name, "mind", text, ..] = line.words().list()[..] else panic("the line is malformed")
+    library = libraries.find_where(each => each == name) else panic("there's no such library")
+    labels = plain_reader.published([(1, 2), (2, 2), (3, 2)])
+    var groups = Map<Int, List<Int>>()
+    for issue, place in plain_reader.places(labels, text) else panic("the statement is malformed") {
+      if place is some(held) { groups.get_or_insert(held.piece, []).push(issue) }
+    }
+
+    for _, issues in groups { pieces.push(ModelPiece { library, issues }) }
+  }
+
+  in_order(pieces)
+}
+
+fn in_order(pieces: [ModelPiece]) -> List<ModelPiece> {
+  pieces.sorted_by(piece => (piece.library, piece.issues[0]))
+}
+
+// Makes a change as the store would, and checks that its rules allow it. Returns the reply, or
+// "ERR" and the reason.
+fn attempt(edit state: State, session: Session, change: Change) -> Text {
+  var draft = copy state, tx = saved_state.fake_tx("", Moment.epoch())
+  reply = apply(edit draft, edit tx, session, "consortium", change) catch refusal {
+    return "ERR {refusal.reason.name}"
+  }
+
+  saved_state.run_rules(state, draft, edit tx)
+  expect tx.broken_rule is none
+  state = draft
+  reply
+}
+
 test "two sessions that overlap agree with the model" (forms: [[Form; 3]; 3], steps: List<Step>) {
   var state = State.new(), pieces = List<ModelPiece>(), agreed = 1
+  var withdrawn = List.filled(3, List<Int>())
   state.set_pattern("mind", Pattern.read("v1-3x2"))
   state.agree("mind", 1)
   for library, name in libraries {
-    var entries = List<Text>()
-    for volume, form in forms[library] {
-      (written, held) = model_volume(volume, form)
-      entries.extend(written)
-      for issues in held { pieces.push(ModelPiece { library, issues }) }
-    }
-
-    if not entries.is_empty() { _ = state.load(name, "mind", entries.join(",")) }
+    (text, held) = model_holding(library, forms[library])
+    _ = state.load(name, "mind", text)
+    pieces.append(held)
   }
 
   var sessions = [Session(), Session()], models = [ModelSession {}, ModelSession {}]
   for step in steps {
     match step {
       :agree(copies) => {
-        state.agree("mind", copies)
+        expect attempt(edit state, Session(), :keep("mind", copies)) == "OK"
         agreed = copies
+      }
+      :hold(library, volumes) => {
+        (text, held) = model_holding(library, volumes)
+        reply = attempt(edit state, Session(), :hold(libraries[library], "mind", text))
+        is_kept = pieces
+          .filter(piece => piece.library == library)
+          .all(piece => held.any(now => piece.issues.all(issue => now.issues.has(issue))))
+        if not is_kept {
+          expect reply == "ERR drops"
+        } else if issues_of(held, library).any(issue => withdrawn[library].has(issue)) {
+          expect reply == "ERR withdrawn"
+        } else {
+          expect named_pieces([reply.replace("OK", "{libraries[library]} mind")]) == held
+          pieces = pieces.filter(piece => piece.library != library) + held
+        }
+      }
+      :correct(library, volumes) => {
+        (text, held) = model_holding(library, volumes)
+        reply = attempt(edit state, Session(), :correct(libraries[library], "mind", text))
+        expect named_pieces([reply.replace("OK", "{libraries[library]} mind")]) == held
+        pieces = pieces.filter(piece => piece.library != library) + held
+        withdrawn[library].retain(
+          issue => text != "none" and not issues_of(held, library).has(issue)
+        )
       }
       :propose(number, library, a, b) => {
         (first, last) = (min(a, b), max(a, b))
         edit model = models[number]
-        issues = pieces
-          .filter(piece => piece.library == library)
-          .flat_map(piece => piece.issues)
-          .filter(issue => first <= issue <= last)
+        issues = issues_of(pieces, library).filter(issue => first <= issue <= last)
         model.proposals.retain(proposal => proposal.library != library)
         model.proposals.push(ModelProposal { library, issues })
         (going, staying) = model_review(pieces, model.proposals, agreed)
@@ -109,25 +180,40 @@ test "two sessions that overlap agree with the model" (forms: [[Form; 3]; 3], st
         expect sessions[number].propose(state, libraries[library], "mind", selection) == issues.size
         sessions[number].review_against(state)
         review = sessions[number].latest_review()
-        expect review.lines_for(:go).size + review.lines_for(:fill).size == model.going.size
-        expect review.lines_for(:stay).size == staying
+        lines = (review.lines_for(:go) + review.lines_for(:fill)).map(line => line.text())
+        expect named_pieces(lines) == in_order(model.going)
+        expect named_pieces(review.lines_for(:stay).map(line => line.text())) == in_order(staying)
       }
       :commit(number) => {
-        var left = copy pieces, is_safe = true, draft = copy state
-        for piece in models[number].going {
+        // The reviewed issues may have been bound or split since, but have to be whole pieces.
+        model = models[number]
+        going =
+          pieces.filter(piece => { issues_of(model.going, piece.library).has(piece.issues[0]) })
+
+        var left = copy pieces, is_safe = true
+        for library in 0..3 {
+          if issues_of(going, library) != issues_of(model.going, library) { is_safe = false }
+        }
+
+        for piece in going {
           if not model_withdraw(edit left, piece, agreed) { is_safe = false }
         }
 
-        if models[number].proposals.is_empty() {
-          expect sessions[number].commit(edit draft) fails Refusal { reason: :unreviewed, .. }
+        reply = attempt(edit state, sessions[number], :commit)
+        if model.proposals.is_empty() {
+          expect reply == "ERR unreviewed"
         } else if is_safe {
-          _ = sessions[number].commit(edit draft)
-          state = draft
+          proposers =
+            model.proposals.filter(each => not each.issues.is_empty()).map(each => each.library)
+          expect reply.lines()[0] == "LIST {proposers.size}"
+          expect named_pieces(reply.lines()[1..].map(line => "{line}"))
+            == in_order(left.filter(piece => proposers.has(piece.library)))
+          for piece in going { withdrawn[piece.library].extend(piece.issues) }
           pieces = left
           sessions[number] = Session()
           models[number] = ModelSession {}
         } else {
-          expect sessions[number].commit(edit draft) fails Refusal { reason: :stale, .. }
+          expect reply == "ERR stale"
         }
       }
     }

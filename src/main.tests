@@ -321,6 +321,20 @@ test "an old statement can't bring back a withdrawn copy, but a correction can" 
   })
 }
 
+test "an old statement that's loaded during a commit doesn't undo it" {
+  with_server(() => {
+    load_mind(1, "[v1]-[v2]", "v1", "none")
+    expect review("ash", "v1") == "OK go 1 stay 0 fill 0"
+    requests = [("ash", "COMMIT"), ("consortium", "HOLD ash mind [v1]-[v3]")]
+    replies = simulate(only: [], () => tasks.map(requests, ((name, line)) => send(name, line)))
+
+    held = send("birch", "STATEMENT ash mind")
+    expect (replies == ["LIST 1\nash mind [v2]-[v3]", "OK [v1]-[v3]"] and held == "OK [v2]-[v3]")
+      or (replies == ["LIST 1\nash mind [v2]", "ERR withdrawn v1:1 was withdrawn"]
+        and held == "OK [v2]")
+  })
+}
+
 test "a commit that can't be saved can be sent again" {
   with_server(() => {
     load_mind(1, "[v1]", "[v1]", "none")

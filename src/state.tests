@@ -55,6 +55,13 @@ test "a change can't make a copy spare by lowering the agreed number itself" {
   })
 }
 
+test "the store lets nothing go while no number of copies is agreed" {
+  expect not is_allowed(state => {
+    state.journals.put("mind", Journal { ..state.journal("mind"), agreed: none })
+    overwrite(edit state, "ash", "[v2]", withdrawn: "v1")
+  })
+}
+
 test "the store refuses a change that takes part of a binding, or splits one" {
   expect is_allowed(state => overwrite(edit state, "cedar", "v1:1-3", withdrawn: "v1:4"))
   expect not is_allowed(state => overwrite(edit state, "ash", "[v1:1-3],[v2]", withdrawn: "v1:4"))

@@ -110,7 +110,20 @@ pub fn State.holdings_of(self, journal: Name) -> Map<Name, Holding> {
     identical(result.get(library), @holdings.row((journal, library)))
   }
 
-  Map.of_pairs(@holdings.all().under(journal).to_list().map(row => (row.0.1, row.1)))
+  var holdings = Map<Name, Holding>()
+  for row in @holdings.all().under(journal) {
+    invariant every library: Name {
+      is_done = _rest.rows_left().get((journal, library)) is none
+      identical(
+        holdings.get(library),
+        if is_done { @holdings.row((journal, library)) } else { none },
+      )
+    }
+
+    holdings[row.key().1] = row.value()
+  }
+
+  holdings
 }
 
 // Returns the rewritten statement.

@@ -118,9 +118,10 @@ fn read_entry(pattern: Pattern, text: Str) -> Entry {
 
   var runs = List<Run>()
   spec written = inside.bytes.parts('+')
-  for done, run in inside.split('+').list() {
-    invariant every each in written[..done] { notation.run_named(pattern, each) is not none }
-    invariant runs == written[..done].filter_map(each => notation.run_named(pattern, each))
+  for run in inside.split('+') {
+    invariant runs.size <= written.size and _rest.remaining() == written[runs.size..]
+    invariant every each in written[..runs.size] { notation.run_named(pattern, each) is not none }
+    invariant runs == written[..runs.size].filter_map(each => notation.run_named(pattern, each))
 
     runs.push(read_run(pattern, run))
   }

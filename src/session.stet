@@ -2,6 +2,7 @@
 import cores
 import ./access
 import ./names { Name }
+import ./notation
 import ./pattern { Issue }
 import ./refusal { Refusal }
 import ./review { is_proposed, Proposal, Review }
@@ -34,12 +35,12 @@ pub fn Session.propose(
   journal: Name,
   selection: Str,
 ) -> Size {
-  // The other proposals are left alone, and this one covers only what the library holds.
+  // It proposes nothing but what was selected and is held.
   claim every proposal in @proposals {
     (old @proposals).has(proposal)
-      or (proposal.library == library and proposal.journal == journal and every issue: Issue {
-        if proposal.names(journal, library, issue) { state.holds(journal, library, issue) }
-      })
+      or (proposal.library == library
+        and proposal.journal == journal
+        and is_selected(proposal, state, selection))
   }
 
   _ = state.agreed_copies(journal)
@@ -59,6 +60,15 @@ pub fn Session.propose(
 
   self = Session { proposals }
   issues.size
+}
+
+spec fn is_selected(proposal: Proposal, state: State, selection: Str) -> Bool {
+  every issue: Issue {
+    if proposal.names(proposal.journal, proposal.library, issue) {
+      state.holds(proposal.journal, proposal.library, issue)
+        and (selection == "all" or notation.names(proposal.pattern, selection, issue))
+    }
+  }
 }
 
 // Patterns can grow, so each step of a session checks this again.

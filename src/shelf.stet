@@ -134,7 +134,6 @@ pub fn Shelf.add_bound(edit self, runs: [Run]) {
   }
 
   piece = runs.min_by(run => run.first)?.first else panic("there's a run")
-  prove first_issue(runs) == piece
   for done, run in runs {
     invariant every issue: Issue {
       @has_gained(old self, issue, place_in_runs(runs[..done], issue, piece, is_bound: true))

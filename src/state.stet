@@ -274,6 +274,8 @@ fn State.withdraw_from(
   holding.record_withdrawal(pattern, going, stock.shelves[library])
   @put_holding(library, journal, holding)
   prove @is_expanded_in(journal, stock)
+
+  // The Stock counts the saved copies, before and after, so its claims are true of them too.
   prove every issue: Issue {
     @copies(journal, issue) == stock.holder_count(issue)
       and (old self).copies(journal, issue) == (old stock).holder_count(issue)

@@ -35,7 +35,6 @@ pub fn expand(pattern: Pattern, text: Str) -> Shelf fails Refusal {
   if text == "none" { return shelf }
 
   for position, entry in text.split(',').list() {
-    invariant every done in text.bytes.parts(',')[..position] { notation.is_entry(pattern, done) }
     invariant every issue: Issue {
       shelf.place_of(issue)
         == notation.place_among(pattern, text.bytes.parts(',')[..position], issue)

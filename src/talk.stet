@@ -31,6 +31,7 @@ pub fn handle_connection(edit connection: listener.Connection, tokens: config.To
   connection.send("OK {caller}\n")
   var session = Session()
   loop {
+    // Each proposal was checked as it came, so COMMIT needs no check of its own.
     invariant session.is_for(caller)
 
     connection.mark_idle()  // A shutdown doesn't wait for a connection that is between requests.

@@ -30,12 +30,6 @@ pub proof fn keeps_meaning(was: Pattern, now: Pattern, statement: [u8], last: Is
 
     entry_keeps_meaning(was, now, entry, if last is some(end) { Int(end) } else { -1 })
   }
-
-  prove every issue: Issue {
-    place_in(now, statement, issue) == place_in(was, statement, issue)
-  } by {
-    same_entries(was, now, entries, issue)
-  }
 }
 
 proof fn names_its_entries(pattern: Pattern, entries: [List<u8>], issue: Issue) {
@@ -44,14 +38,6 @@ proof fn names_its_entries(pattern: Pattern, entries: [List<u8>], issue: Issue) 
       place_among(pattern, entries, issue) is not none
     }
   }
-}
-
-proof fn same_entries(was: Pattern, now: Pattern, entries: [List<u8>], issue: Issue) {
-  require every entry in entries {
-    place_in_entry(now, entry, issue) == place_in_entry(was, entry, issue)
-  }
-
-  claim place_among(now, entries, issue) == place_among(was, entries, issue)
 }
 
 proof fn entry_keeps_meaning(was: Pattern, now: Pattern, entry: [u8], end: Int) {

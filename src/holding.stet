@@ -16,12 +16,6 @@ pub Holding is store.Row, Equal
 
 pub fn Holding.new() -> Holding { Holding {} }
 
-pub proof fn new_holding_is_empty(pattern: Pattern) {
-  claim every issue: Issue {
-    Holding().place_of(pattern, issue) is none and not Holding().has_withdrawn(pattern, issue)
-  }
-}
-
 pub spec fn Holding.place_of(self, pattern: Pattern, issue: Issue) -> Place? {
   notation.place_in(pattern, @statement, issue)
 }

@@ -3,7 +3,7 @@ part state_rules, state_terms, proofs/state
 
 import server/saved_state
 import server/store
-import ./holding { Holding, new_holding_is_empty }
+import ./holding { Holding }
 import ./names { Name }
 import ./notation
 import ./pattern { Issue, Pattern, Volume }

@@ -11,7 +11,7 @@
 2. A bound volume, or a combined issue, stays or goes whole.
 3. Expanding a rewritten statement gives exactly the issues that the library still holds.
 4. A commit withdraws just what its review said could go, or else nothing. Once it's confirmed, a crash doesn't undo it.
-5. Loading a statement is no way round a withdrawal: it can't drop an issue, or bring back one that was withdrawn. Only the consortium can correct the record.
+5. Loading a statement is no way round a withdrawal: it can't drop an issue, or bring back one that was withdrawn. Only the consortium can correct the record, and a correction changes just the holding that it names.
 6. No library can change another's holdings.
 
 ## Other rules

@@ -80,12 +80,34 @@ A session belongs to its connection, and reserves nothing. Discard only after CO
 A journal can have 50,000 issues and 200 libraries, volume numbers go up to 9999, and a volume can have 999 issues. A session can have 1,000 proposals, whose journals have 200,000 issues in all. A line can have 1 MiB. With everything at its limit, a commit holds up other writes for about five seconds.
 
 ## What's proved
-These are about the functions in src/stock.stet that reviews and commits use, on shelves that have already been expanded.
-- A withdrawal never takes an issue below the agreed number of copies, takes no copy of one that's already short, and never takes a last copy.
-- A binding or a combined issue stays or goes whole.
-- A withdrawal goes ahead exactly when it's of whole pieces that are held and can be spared. It then takes just those issues from just that library, and otherwise it changes nothing.
+The claims read the saved statements by src/notation.stet, which defines the notation above. They take the store's word for its tables, and are about calls that return, so they don't rule out a panic. A change that panics saves nothing.
+
+**Of every saved change,** including any that's added later, for each holding but the one that a CORRECT replaces (src/state_rules.stet):
+- Whatever a library gives up still has the agreed number of copies, counted from the saved statements. Nothing goes while no number is agreed.
+- A binding or a combined issue stays in one piece, or goes whole.
+- Just what goes is recorded as withdrawn. It stays in that record, and doesn't come back.
+- Each issue that's held or was withdrawn keeps its volume and number.
+
+**Of each request:**
+- A change is made for whoever signed in on that connection. A library can't change what another holds or has withdrawn, make a correction, or set the agreed copies.
+- A statement that's accepted is expanded to just the issues and pieces that it names.
+- PATTERN leaves every library holding the same issues, in the same pieces.
+- HOLD and CORRECT leave that library with just what its statement names, and touch no other holding. HOLD drops nothing.
+- The pieces in a review's `go` and `fill` lists have just the issues that its commit would withdraw. Each of those was selected by a PROPOSE, and was held at that time.
+- A COMMIT that succeeds withdraws just those issues, and returns a line for each library and journal that it changed.
+
+**Of one library's expanded shelf** (src/stock.stet, src/holding.stet):
 - An issue is found to be spare exactly when all of its piece is proposed, and each issue in that piece has more copies than agreed.
+- A withdrawal goes ahead exactly when it's of whole pieces that are held and can be spared. So the one that a review tries out can't fail.
+- A loaded shelf is taken exactly when it keeps each piece together and has nothing that was withdrawn.
 
-Two things are checked as the server runs. A library's statement is expanded again before it's saved, and has to give exactly the library's pieces. Every change but a correction is checked for the agreed copies and for whole pieces, from the statements that are about to be saved.
+## What's checked as it runs
+- **The writer isn't proved.** Each rewritten statement, proposal, record of withdrawn issues and name of a piece is read back by the proved reader, and the server panics if it doesn't name just what it should. The proofs above rest on those checks, as does the claim that the statements in the replies to HOLD, CORRECT and COMMIT name just what the library holds.
+- The four rules for every saved change are also checked, by separate code, before the change is saved.
 
-The rest is only tested. That includes that a statement is read as this page describes, that commits which arrive together take turns, that a commit is whole and survives a crash, the review's lists and offers, what HOLD refuses, and who may do what.
+## What's only tested
+- That src/notation.stet says what this page does. A second reader, written from this page, is compared with the server's reader and writers.
+- That a valid request is accepted: that a well-formed statement is read, that a review lists all that can go, and that a commit isn't refused without cause. A plain model checks the last two.
+- That commits which arrive together take turns, and that a commit is whole and survives a crash.
+- Checking tokens, parsing requests and patterns, and that only a library in TOKENS is given copies.
+- Putting a review's lists into pages, the `stay` list and its reasons, the offers to partners, and the replies to JOURNAL, STATEMENT and EXPAND.

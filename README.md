@@ -109,5 +109,5 @@ The claims read the saved statements by src/notation.stet, which defines the not
 - That src/notation.stet says what this page does. A second reader, written from this page, is compared with the server's reader and writers.
 - That a valid request is accepted: that a well-formed statement is read, that a review lists all that can go, and that a commit isn't refused without cause. A plain model checks the last two.
 - That commits which arrive together take turns, and that a commit is whole and survives a crash.
-- Checking tokens, parsing requests and patterns, and that only a library in TOKENS is given copies.
+- Checking tokens, parsing requests and patterns, handing each request to its proved function, and that only a library in TOKENS is given copies.
 - Putting a review's lists into pages, the `stay` list and its reasons, the offers to partners, and the replies to JOURNAL, STATEMENT and EXPAND.

@@ -321,6 +321,18 @@ test "an old statement can't bring back a withdrawn copy, but a correction can" 
   })
 }
 
+test "an old statement can't bring back a withdrawn copy once the rest has been lost" {
+  with_server(() => {
+    load_mind(1, "[v1]-[v2]", "[v1]", "none")
+    expect review("ash", "v1") == "OK go 1 stay 0 fill 0"
+    expect send("ash", "COMMIT") == "LIST 1\nash mind [v2]"
+    expect send("consortium", "CORRECT ash mind none") == "OK none"
+
+    expect send("ash", "HOLD ash mind [v1]-[v2]") == "ERR withdrawn v1:1 was withdrawn"
+    expect review("birch", "all") == "OK go 0 stay 1 fill 0"  // Birch has the last copy.
+  })
+}
+
 test "an old statement that's loaded during a commit doesn't undo it" {
   with_server(() => {
     load_mind(1, "[v1]-[v2]", "v1", "none")

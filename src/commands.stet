@@ -68,6 +68,13 @@ fn apply(
     access.may_change(caller, old state, state)
   }
 
+  // If a withdrawal were forgotten, an old statement could pass that copy off as a spare.
+  claim if succeeds {
+    every journal: Name {
+      every library: Name { state.forgets_nothing(old state, journal, library) }
+    }
+  }
+
   match change {
     :pattern(journal, pattern) => {
       state.set_pattern(journal, pattern)

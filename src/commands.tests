@@ -163,9 +163,7 @@ test "two sessions that overlap agree with the model" (forms: [[Form; 3]; 3], st
         reply = attempt(edit state, Session(), :correct(libraries[library], "mind", text))
         expect named_pieces([reply.replace("OK", "{libraries[library]} mind")]) == held
         pieces = pieces.filter(piece => piece.library != library) + held
-        withdrawn[library].retain(
-          issue => text != "none" and not issues_of(held, library).has(issue)
-        )
+        withdrawn[library].retain(issue => not issues_of(held, library).has(issue))
       }
       :propose(number, library, a, b) => {
         (first, last) = (min(a, b), max(a, b))

@@ -118,6 +118,16 @@ pub spec fn State.remembers_withdrawals(self, was: State, journal: Name, library
   }
 }
 
+// Whatever had been withdrawn is still on record, unless it's now known to be on the shelf. Even a
+// correction keeps to this.
+pub spec fn State.forgets_nothing(self, was: State, journal: Name, library: Name) -> Bool {
+  every issue: Issue {
+    if was.has_withdrawn(journal, library, issue) {
+      @has_withdrawn(journal, library, issue) or @holds(journal, library, issue)
+    }
+  }
+}
+
 // ## Withdrawals
 
 pub spec fn Plan.takes(self, journal: Name, library: Name, issue: Issue) -> Bool {

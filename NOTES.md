@@ -23,6 +23,6 @@
 - A piece is offered to one partner: the one that lacks most of its issues, or the first by name in a tie. A review offers each gap one piece, but other sessions don't know of its offers.
 - A pattern can change only after the last volume that any library holds or has withdrawn, so that every statement keeps its meaning.
 - Raising the agreed number brings nothing back. An issue that's short of it just can't be withdrawn.
-- A library's copies still count after its token is removed, until the consortium corrects its statement to `none`. That also forgets what it withdrew.
+- A library's copies still count after its token is removed, until the consortium corrects its statement to `none`.
 - HOLD and CORRECT give copies only to a library in TOKENS. STATEMENT, EXPAND and PROPOSE treat any other name as holding nothing.
 - The server closes a connection after a failed LOGIN, a line that isn't a command or is too long, a minute without signing in, or an idle hour. Its session is then lost.

@@ -147,16 +147,16 @@ pub fn State.load(edit self, library: Name, journal: Name, text: Str) -> Text {
   holding.statement
 }
 
-// Returns the rewritten statement. "none" also forgets what the library withdrew, as when it leaves
-// the consortium.
+// Returns the rewritten statement.
 pub fn State.correct(edit self, library: Name, journal: Name, text: Str) -> Text {
   claim @differs_only_at(old self, journal, library)
+    and @forgets_nothing(old self, journal, library)
   claim if succeeds {
     @is_stated_by(journal, library, text) and @is_stated_by(journal, library, result)
   }
 
   pattern = @journal(journal).pattern
-  var holding = if text == "none" { Holding() } else { @holding(library, journal) }
+  var holding = @holding(library, journal)
   holding.correct(pattern, statement.expand(pattern, text))
   @corrections += 1
   @last_corrected = (journal, library)

@@ -11,7 +11,7 @@
 2. A bound volume, or a combined issue, stays or goes whole.
 3. Expanding a rewritten statement gives exactly the issues that the library still holds.
 4. A commit withdraws just what its review said could go, or else nothing. Once it's confirmed, a crash doesn't undo it.
-5. Loading a statement is no way round a withdrawal: it can't drop an issue, or bring back one that was withdrawn. Only the consortium can correct the record, and a correction changes just the holding that it names.
+5. Loading a statement is no way round a withdrawal: it can't drop an issue, or bring back one that was withdrawn. Only the consortium can correct the record, and a correction changes just the holding that it names. No withdrawal is forgotten unless the consortium asks for that.
 6. No library can change another's holdings.
 
 ## Other rules
@@ -23,6 +23,6 @@
 - A piece is offered to one partner: the one that lacks most of its issues, or the first by name in a tie. A review offers each gap one piece, but other sessions don't know of its offers.
 - A pattern can change only after the last volume that any library holds or has withdrawn, so that every statement keeps its meaning.
 - Raising the agreed number brings nothing back. An issue that's short of it just can't be withdrawn.
-- A library's copies still count after its token is removed, until the consortium corrects its statement to `none`.
+- A library's copies still count after its token is removed, until the consortium corrects its statement to `none`. It takes one of a journal's 200 places for as long as it holds any of it, or has withdrawals on record.
 - HOLD and CORRECT give copies only to a library in TOKENS. STATEMENT, EXPAND and PROPOSE treat any other name as holding nothing.
 - The server closes a connection after a failed LOGIN, a line that isn't a command or is too long, a minute without signing in, or an idle hour. Its session is then lost.

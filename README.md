@@ -63,7 +63,8 @@ A request is one line of words, and the first is `LOGIN token`. Names have 1 to 
 | `PATTERN journal pattern` | any member | Adds a journal or changes its pattern, and returns its number of issues |
 | `KEEP journal copies` | consortium | Sets the agreed number of copies of each issue |
 | `HOLD library journal statement` | that library, or consortium | Loads the library's whole statement, and returns it rewritten. It can add issues and bind them, but not drop an issue, split a piece or bring back a withdrawn issue |
-| `CORRECT library journal statement` | consortium | Replaces a statement without those checks, to record a loss or a mistake. This can leave fewer copies than agreed |
+| `CORRECT library journal statement` | consortium | Replaces a statement without those checks, to record a loss or a mistake. This can leave fewer copies than agreed. A withdrawn issue stays on record unless the statement names it |
+| `FORGET library journal` | consortium | Erases the record of what the library withdrew, to mend a pattern or make room for another library. An old statement can then bring those issues back as copies |
 | `JOURNAL journal` | any member | Returns the pattern, the agreed copies or `none`, and the libraries that hold any of it |
 | `STATEMENT library journal` | any member | Returns the library's statement |
 | `EXPAND library journal page` | any member | Lists each piece, followed by its issues |
@@ -82,7 +83,7 @@ A journal can have 50,000 issues and 200 libraries, volume numbers go up to 9999
 ## What's proved
 The claims read the saved statements by src/notation.stet, which defines the notation above. They take the store's word for its tables, and are about calls that return, so they don't rule out a panic. A change that panics saves nothing.
 
-**Of every saved change,** including any that's added later, for each holding but the one that a CORRECT replaces (src/state_rules.stet):
+**Of every saved change,** including any that's added later, for each holding but the one that a CORRECT or a FORGET names (src/state_rules.stet):
 - Whatever a library gives up still has the agreed number of copies, counted from the saved statements. Nothing goes while no number is agreed.
 - A binding or a combined issue stays in one piece, or goes whole.
 - Just what goes is recorded as withdrawn. It stays in that record, and doesn't come back.
@@ -93,6 +94,7 @@ The claims read the saved statements by src/notation.stet, which defines the not
 - A statement that's accepted is expanded to just the issues and pieces that it names.
 - PATTERN leaves every library holding the same issues, in the same pieces.
 - HOLD and CORRECT leave that library with just what its statement names, and touch no other holding. HOLD drops nothing.
+- A withdrawn issue stays on record until a CORRECT says that it's held, or a FORGET names that library and journal. FORGET changes no statement.
 - The pieces in a review's `go` and `fill` lists have just the issues that its commit would withdraw. Each of those was selected by a PROPOSE, and was held at that time.
 - A COMMIT that succeeds withdraws just those issues, and returns a line for each library and journal that it changed.
 

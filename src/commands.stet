@@ -68,10 +68,13 @@ fn apply(
     access.may_change(caller, old state, state)
   }
 
-  // If a withdrawal were forgotten, an old statement could pass that copy off as a spare.
+  // If a withdrawal were forgotten, an old statement could pass that copy off as a spare. So
+  // only the FORGET that names a holding can do that.
   claim if succeeds {
     every journal: Name {
-      every library: Name { state.forgets_nothing(old state, journal, library) }
+      every library: Name {
+        change == :forget(library, journal) or state.forgets_nothing(old state, journal, library)
+      }
     }
   }
 
@@ -88,6 +91,11 @@ fn apply(
     :correct(library, journal, text) => {
       tx.log_after_commit("corrected {library}'s holdings of {journal}")
       "OK {state.correct(library, journal, text)}"
+    }
+    :forget(library, journal) => {
+      tx.log_after_commit("forgot what {library} withdrew of {journal}")
+      state.forget_withdrawn(library, journal)
+      "OK"
     }
     :commit => listing.whole(session.commit(edit state))
   }

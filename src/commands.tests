@@ -18,6 +18,7 @@ type Step =
   | agree(Agreed)
   | hold(Library, [Form; 3])
   | correct(Library, [Form; 3])
+  | forget(Library)
 
 data ModelPiece { library: Int, issues: List<Int> }
 data ModelProposal { library: Int, issues: List<Int> }
@@ -164,6 +165,11 @@ test "two sessions that overlap agree with the model" (forms: [[Form; 3]; 3], st
         expect named_pieces([reply.replace("OK", "{libraries[library]} mind")]) == held
         pieces = pieces.filter(piece => piece.library != library) + held
         withdrawn[library].retain(issue => not issues_of(held, library).has(issue))
+      }
+      :forget(library) => {
+        reply = attempt(edit state, Session(), :forget(libraries[library], "mind"))
+        expect reply == if withdrawn[library].is_empty() { "ERR missing" } else { "OK" }
+        withdrawn[library].clear()
       }
       :propose(number, library, a, b) => {
         (first, last) = (min(a, b), max(a, b))

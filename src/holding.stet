@@ -124,6 +124,8 @@ pub fn Holding.correct(edit self, pattern: Pattern, found: Shelf) {
   @statement = statement.rewrite(pattern, found)
 }
 
+pub fn Holding.forget_withdrawn(edit self) { @withdrawn = "none" }
+
 pub fn Holding.record_withdrawal(edit self, pattern: Pattern, gone: Set<Issue>, left: Shelf) {
   claim every issue: Issue { @place_of(pattern, issue) == left.place_of(issue) }
   claim every issue: Issue {

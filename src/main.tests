@@ -333,6 +333,28 @@ test "an old statement can't bring back a withdrawn copy once the rest has been 
   })
 }
 
+test "the consortium can forget one library's withdrawals, so that a wrong pattern can be mended" {
+  with_server(() => {
+    load_mind(1, "[v1]-[v2]", "[v1]-[v2]", "[v1]-[v2]")
+    for library in members[1..3] {
+      expect review(library, "v2") == "OK go 1 stay 0 fill 0"
+      expect send(library, "COMMIT") == "LIST 1\n{library} mind [v1]"
+    }
+
+    expect send("consortium", "CORRECT cedar mind [v1]") == "OK [v1]"
+    expect send("ash", "FORGET ash mind") == "ERR denied only the consortium can do that"
+    expect send("consortium", "FORGET ahs mind") == "ERR missing ahs has withdrawn nothing of mind"
+    for library in members[1..3] {
+      expect send("consortium", "PATTERN mind v1x4,v2x6")
+        == "ERR held holdings depend on the pattern through v2"
+      expect send("consortium", "FORGET {library} mind") == "OK"
+      expect send(library, "STATEMENT {library} mind") == "OK [v1]"
+    }
+
+    expect send("consortium", "PATTERN mind v1x4,v2x6") == "OK 10"
+  })
+}
+
 test "an old statement that's loaded during a commit doesn't undo it" {
   with_server(() => {
     load_mind(1, "[v1]-[v2]", "v1", "none")

@@ -12,6 +12,7 @@ pub type Change =
   | keep(journal: Name, copies: Copies)
   | hold(library: Name, journal: Name, statement: Text)
   | correct(library: Name, journal: Name, statement: Text)
+  | forget(library: Name, journal: Name)
   | commit
 
 pub type Request =
@@ -39,6 +40,7 @@ pub fn parse(line: [u8]) -> Request {
       :change(:hold(parse_name(library), parse_name(journal), held))
     ["CORRECT", library, journal, held] =>
       :change(:correct(parse_name(library), parse_name(journal), held))
+    ["FORGET", library, journal] => :change(:forget(parse_name(library), parse_name(journal)))
     ["STATEMENT", library, journal] => :statement(parse_name(library), parse_name(journal))
     ["EXPAND", library, journal, page] =>
       :expand(parse_name(library), parse_name(journal), parse_page(page))
@@ -60,6 +62,7 @@ table usage(command: Str) -> Str? {
   "JOURNAL"   => "JOURNAL journal"
   "HOLD"      => "HOLD library journal statement"
   "CORRECT"   => "CORRECT library journal statement"
+  "FORGET"    => "FORGET library journal"
   "STATEMENT" => "STATEMENT library journal"
   "EXPAND"    => "EXPAND library journal page"
   "PROPOSE"   => "PROPOSE library journal statement|all"

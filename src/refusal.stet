@@ -4,7 +4,7 @@ pub type Reason =
   | unknown     // There's no such command.
   | syntax      // An argument is missing, malformed or out of range.
   | denied      // The caller isn't signed in, or may not do that.
-  | missing     // There's no such journal or library.
+  | missing     // There's no such journal, library or record.
   | outside     // The journal's pattern has no such volume or issue.
   | twice       // A statement names an issue twice.
   | drops       // A statement leaves out an issue that's held, or splits a piece.

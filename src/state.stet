@@ -158,10 +158,31 @@ pub fn State.correct(edit self, library: Name, journal: Name, text: Str) -> Text
   pattern = @journal(journal).pattern
   var holding = @holding(library, journal)
   holding.correct(pattern, statement.expand(pattern, text))
+  @put_correction(library, journal, holding)
+  holding.statement
+}
+
+// The withdrawn issues then no longer fix the pattern, or keep the library's place in the journal.
+pub fn State.forget_withdrawn(edit self, library: Name, journal: Name) {
+  claim @differs_only_at(old self, journal, library)
+  claim every issue: Issue {
+    @place_of(journal, library, issue) == (old self).place_of(journal, library, issue)
+  }
+
+  _ = @journal(journal)
+  var holding = @holding(library, journal)
+  if holding.withdrawn == "none" {
+    fail Refusal(:missing, "{library} has withdrawn nothing of {journal}")
+  }
+
+  holding.forget_withdrawn()
+  @put_correction(library, journal, holding)
+}
+
+fn State.put_correction(edit self, library: Name, journal: Name, holding: Holding) {
   @corrections += 1
   @last_corrected = (journal, library)
   @put_holding(library, journal, holding)
-  holding.statement
 }
 
 fn State.put_holding(edit self, library: Name, journal: Name, holding: Holding) {

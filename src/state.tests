@@ -6,6 +6,16 @@ test "a journal has room for 200 libraries, who can go on loading when it's full
   expect state.load("library-0", "mind", "v1-2") == "v1-2"
 }
 
+test "a library that holds nothing keeps its place until its withdrawals are forgotten" {
+  var state = State {}
+  state.set_pattern("mind", Pattern.read("v1-2x4"))
+  for number in 0..199 { _ = state.load("library-{number}", "mind", "v1") }
+  overwrite(edit state, "fir", "none", withdrawn: "v1")
+  expect state.load("one-more", "mind", "v1") fails Refusal { reason: :limit, .. }
+  state.forget_withdrawn("fir", "mind")
+  expect state.load("one-more", "mind", "v1") == "v1"
+}
+
 test "journals whose names begin alike don't share holdings" {
   var state = State {}
   for journal in ["mind", "mind-2"] { state.set_pattern(journal, Pattern.read("v1-2x4")) }

@@ -23,9 +23,17 @@ fn Proposal.issues_in(self, pattern: Pattern) -> Set<Issue> {
     every issue: Issue { result.has(issue) == @names(@journal, @library, issue) }
   }
 
+  claim if succeeds {
+    every issue in result { pattern.containing(issue) == @pattern.containing(issue) }
+  }
+
   issues = statement.expand(@pattern, @issues).issues()
-  if issues.max() is some(last) and not pattern.agrees_through(@pattern, last) {
-    fail Refusal(:stale, "{@library} {@journal} has been corrected")
+  if issues.max() is some(last) {
+    if not pattern.agrees_through(@pattern, last) {
+      fail Refusal(:stale, "{@library} {@journal} has been corrected")
+    }
+
+    proof pattern.keeps_volumes(@pattern, last)
   }
 
   Set.of(issues)
@@ -78,12 +86,16 @@ pub type Review {
   }
   claim every plan in @plans { is_listed(plan, @go + @fill) }
 
-// Whether every issue that the plan takes was proposed for that library.
+// Whether every issue that the plan takes was proposed for that library, under the same volume and
+// number.
 pub spec fn is_proposed(plan: Plan, proposals: [Proposal]) -> Bool {
   every library: Name {
     every issue: Issue {
       if plan.takes(plan.journal, library, issue) {
-        any proposal in proposals { proposal.names(plan.journal, library, issue) }
+        any proposal in proposals {
+          proposal.names(plan.journal, library, issue)
+            and proposal.pattern.containing(issue) == plan.pattern.containing(issue)
+        }
       }
     }
   }

@@ -66,6 +66,7 @@ spec fn is_selected(proposal: Proposal, state: State, selection: Str) -> Bool {
   every issue: Issue {
     if proposal.names(proposal.journal, proposal.library, issue) {
       state.holds(proposal.journal, proposal.library, issue)
+        and state.volume_of(proposal.journal, issue) == proposal.pattern.containing(issue)
         and (selection == "all" or notation.names(proposal.pattern, selection, issue))
     }
   }

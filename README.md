@@ -90,7 +90,7 @@ The claims read the saved statements by src/notation.stet, which defines the not
 - Each issue that's held or was withdrawn keeps its volume and number.
 
 **Of each request:**
-- A change is made for whoever signed in on that connection. A library can't change what another holds or has withdrawn, make a correction, or set the agreed copies. The one line of `commands.save` that passes the checked request on is only tested.
+- A change is made for whoever signed in on that connection. A library can't change what another holds or has withdrawn, make a correction, or set the agreed copies.
 - A statement that's accepted is expanded to just the issues and pieces that it names.
 - PATTERN leaves every library holding the same issues, in the same pieces.
 - HOLD and CORRECT leave that library with just what its statement names, and touch no other holding. HOLD drops nothing.

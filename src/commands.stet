@@ -50,6 +50,11 @@ pub fn run(edit session: Session, caller: Name, request: Request) -> Text {
 fn save(session: Session, caller: Name, change: Change) -> Text {
   proved require access.is_allowed(caller, :change(change)) and session.is_for(caller)
 
+  // What's applied is the request that was checked.
+  claim before apply(_, _, used, author, applied) {
+    identical(used, session) and author == caller and identical(applied, change)
+  }
+
   database.change(
     rules.no_caller(),
     (state, tx) => apply(edit state, edit tx, session, caller, change),

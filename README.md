@@ -78,7 +78,7 @@ A request is one line of words, and the first is `LOGIN token`. Names have 1 to 
 
 A session belongs to its connection, and reserves nothing. Discard only after COMMIT has answered.
 
-A journal can have 50,000 issues and 200 libraries, volume numbers go up to 9999, and a volume can have 999 issues. A session can have 1,000 proposals, whose journals have 200,000 issues in all. A line can have 1 MiB. With everything at its limit, a commit holds up other writes for about five seconds.
+A journal can have 50,000 issues and 200 libraries, volume numbers go up to 9999, and a volume can have 999 issues. A session can have 1,000 proposals, whose journals have 200,000 issues in all, counting the whole journal again for each proposal. A line can have 1 MiB. With everything at its limit, a commit holds up other writes for 5 to 12 seconds.
 
 ## What's proved
 The claims read the saved statements by src/notation.stet, which defines the notation above. They take the store's word for its tables, and are about calls that return, so they don't rule out a panic. A change that panics saves nothing.

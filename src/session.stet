@@ -112,7 +112,7 @@ pub fn Session.commit(self, edit state: State) -> List<Text> {
 
   // Just what the review planned goes.
   claim if succeeds {
-    @review is some(review) and state.has_lost_just(old state, review.plans)
+    @review is some(review) and state.has_given_up_just(old state, review.plans)
   }
 
   // A holding that has no proposal, and so gets no line, is left alone.
@@ -137,7 +137,8 @@ pub fn Session.commit(self, edit state: State) -> List<Text> {
   plans = @latest_review().plans
   check_size(state, @proposals)
   for done, plan in plans {
-    invariant state.is_withdrawn_from(old state) and state.has_lost_just(old state, plans[..done])
+    invariant state.is_withdrawn_from(old state)
+      and state.has_given_up_just(old state, plans[..done])
 
     spec before = state
     state.withdraw(plan)

@@ -233,7 +233,7 @@ pub fn State.stock(self, journal: Name) -> Stock {
 // discard the State, since some of the plan's libraries may have been changed.
 pub fn State.withdraw(edit self, plan: Plan) {
   claim if succeeds { @is_withdrawn_from(old self) }
-  claim if succeeds { @has_lost_just(old self, [plan]) }
+  claim if succeeds { @has_given_up_just(old self, [plan]) }
 
   pattern = @journal(plan.journal).pattern
   var stock = @stock(plan.journal)
@@ -242,7 +242,7 @@ pub fn State.withdraw(edit self, plan: Plan) {
     invariant every journal: Name {
       every other: Name {
         every issue: Issue {
-          @has_lost(old self, journal, other, issue)
+          @has_given_up(old self, journal, other, issue)
             == (plan.takes(journal, other, issue) and not _rest.has(other))
         }
       }
@@ -282,7 +282,7 @@ fn State.withdraw_from(
   claim @differs_only_at(old self, journal, library)
   claim if succeeds {
     every issue: Issue {
-      @has_lost(old self, journal, library, issue) == going.has(issue)
+      @has_given_up(old self, journal, library, issue) == going.has(issue)
     }
   }
 

@@ -62,19 +62,19 @@ fn changes_fairly(before: State, after: State, library: Name, name: Name) -> Boo
   pattern = journal.pattern
   (was, now) = (before.holding(library, name), after.holding(library, name))
   (had, has) = (was.shelf(pattern), now.shelf(pattern))
-  lost = had.issues().filter(issue => not has.holds(issue))
+  gone = had.issues().filter(issue => not has.holds(issue))
   withdrawn = now.withdrawn_issues(pattern)
   if not keeps_pieces_whole(had, has)
-      or withdrawn != (was.withdrawn_issues(pattern) + lost).sorted()
+      or withdrawn != (was.withdrawn_issues(pattern) + gone).sorted()
       or withdrawn.any(issue => has.holds(issue)) {
     return false
   }
 
-  if lost.is_empty() { return true }
+  if gone.is_empty() { return true }
   agreed_before = before.journals.get(name)?.agreed else return false
   agreed = max(agreed_before, journal.agreed else return false)
   shelves = after.holdings_of(name).map((_, holding) => holding.shelf(pattern))
-  lost.all(issue => shelves.count(shelf => shelf.holds(issue)) >= agreed)
+  gone.all(issue => shelves.count(shelf => shelf.holds(issue)) >= agreed)
 }
 
 // Returns whether each piece has either gone, or is still all in one piece.

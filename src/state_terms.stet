@@ -93,7 +93,7 @@ pub spec fn State.keeps_rules(self, was: State, journal: Name, library: Name) ->
 // Whatever the library has given up still has the agreed number of copies.
 pub spec fn State.keeps_agreed_copies(self, was: State, journal: Name, library: Name) -> Bool {
   every issue: Issue {
-    if @has_lost(was, journal, library, issue) { @has_agreed_copies(journal, issue) }
+    if @has_given_up(was, journal, library, issue) { @has_agreed_copies(journal, issue) }
   }
 }
 
@@ -151,16 +151,22 @@ pub spec fn State.is_withdrawn_from(self, was: State) -> Bool {
 }
 
 // Whether the library held this issue in `was`, and no longer does.
-pub spec fn State.has_lost(self, was: State, journal: Name, library: Name, issue: Issue) -> Bool {
+pub spec fn State.has_given_up(
+  self,
+  was: State,
+  journal: Name,
+  library: Name,
+  issue: Issue,
+) -> Bool {
   was.holds(journal, library, issue) and not @holds(journal, library, issue)
 }
 
 // Whether just the plans' issues have gone, and are numbered as they were when it was planned.
-pub spec fn State.has_lost_just(self, was: State, plans: [Plan]) -> Bool {
+pub spec fn State.has_given_up_just(self, was: State, plans: [Plan]) -> Bool {
   every journal: Name {
     every library: Name {
       every issue: Issue {
-        @has_lost(was, journal, library, issue)
+        @has_given_up(was, journal, library, issue)
             == plans.any(plan => plan.takes(journal, library, issue))
           and every plan in plans {
             if plan.takes(journal, library, issue) {

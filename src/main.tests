@@ -8,11 +8,14 @@ const members: List<Text> = ["consortium", "ash", "birch", "cedar"]
 
 // Starts the server, and signs each member in on a connection of that name.
 fn with_server(scenario: fn()) {
-  tokens = members.map(name => "{name}:{token_of(name)}").join(",")
-  scenarios.run(main, settings: ["--listen", "127.0.0.1:8090", "TOKENS={tokens}"], () => {
+  scenarios.run(main, settings: ["--listen", "127.0.0.1:8090", tokens_setting(members)], () => {
     for name in members { sign_in(name) }
     scenario()
   })
+}
+
+fn tokens_setting(names: [Text]) -> Text {
+  "TOKENS=" + names.map(name => "{name}:{token_of(name)}").join(",")
 }
 
 fn token_of(name: Str) -> Text { "the-secret-token-of-{name}" }
@@ -80,9 +83,9 @@ test "only the consortium sets the number of copies" {
   })
 }
 
-// Loads a quarterly of ten volumes, with the three libraries' statements.
-fn load_mind(agreed: Int, ash: Str, birch: Str, cedar: Str) {
-  expect send("ash", "PATTERN mind v1-10x4") == "OK 40"
+// Loads a quarterly, with the three libraries' statements.
+fn load_mind(agreed: Int, ash: Str, birch: Str, cedar: Str, volumes: Int = 10) {
+  expect send("ash", "PATTERN mind v1-{volumes}x4") == "OK {4 * volumes}"
   expect send("consortium", "KEEP mind {agreed}") == "OK"
   for (library, held) in [("ash", ash), ("birch", birch), ("cedar", cedar)] {
     expect send(library, "HOLD {library} mind {held}") == "OK {held}"
@@ -428,5 +431,30 @@ test "a line that's too long closes the connection" {
   with_server(() => {
     reply = write_bytes("ash", "HOLD ash mind {"v1,".repeat(400_000)}v1\n", 10s)
     expect reply.bytes() == "ERR limit the line is too long\n"
+  })
+}
+
+// ## Losses
+
+// Starts from a quarterly of five volumes and one agreed copy.
+fn with_mind(ash: Str, birch: Str, cedar: Str, scenario: fn()) {
+  with_server(() => {
+    load_mind(1, ash, birch, cedar, volumes: 5)
+    scenario()
+  })
+}
+
+// Starts the server again with just these members' tokens, and signs them in.
+fn restart_with(names: [Text]) {
+  start([tokens_setting(names)])
+  for name in names { reconnect(name) }
+}
+
+test "an old statement can't bring back a lost volume, even after a restart" {
+  with_mind("v1-3", "v1-3", "none", () => {
+    expect send("consortium", "CORRECT ash mind v1,v3") == "OK v1,v3"
+    restart_with(members)
+    expect send("ash", "HOLD ash mind v1-3") == "ERR lost v2:1 was lost"
+    expect review("birch", "v2") == "OK go 0 stay 4 fill 0"
   })
 }

@@ -73,6 +73,13 @@ fn apply(
     access.may_change(caller, old state, state)
   }
 
+  // If a copy went without a record, an old statement could pass it off as a spare.
+  claim if succeeds {
+    every journal: Name {
+      every library: Name { state.records_what_goes(old state, journal, library) }
+    }
+  }
+
   // If a withdrawal were forgotten, an old statement could pass that copy off as a spare. So
   // only the FORGET that names a holding can do that.
   claim if succeeds {

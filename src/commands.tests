@@ -128,7 +128,7 @@ fn attempt(edit state: State, session: Session, change: Change) -> Text {
 
 test "two sessions that overlap agree with the model" (forms: [[Form; 3]; 3], steps: List<Step>) {
   var state = State.new(), pieces = List<ModelPiece>(), agreed = 1
-  var withdrawn = List.filled(3, List<Int>())
+  var withdrawn = List.filled(3, List<Int>()), lost = List.filled(3, List<Int>())
   state.set_pattern("mind", Pattern.read("v1-3x2"))
   state.agree("mind", 1)
   for library, name in libraries {
@@ -154,6 +154,8 @@ test "two sessions that overlap agree with the model" (forms: [[Form; 3]; 3], st
           expect reply == "ERR drops"
         } else if issues_of(held, library).any(issue => withdrawn[library].has(issue)) {
           expect reply == "ERR withdrawn"
+        } else if issues_of(held, library).any(issue => lost[library].has(issue)) {
+          expect reply == "ERR lost"
         } else {
           expect named_pieces([reply.replace("OK", "{libraries[library]} mind")]) == held
           pieces = pieces.filter(piece => piece.library != library) + held
@@ -163,8 +165,10 @@ test "two sessions that overlap agree with the model" (forms: [[Form; 3]; 3], st
         (text, held) = model_holding(library, volumes)
         reply = attempt(edit state, Session(), :correct(libraries[library], "mind", text))
         expect named_pieces([reply.replace("OK", "{libraries[library]} mind")]) == held
+        lost[library].extend(issues_of(pieces, library))
         pieces = pieces.filter(piece => piece.library != library) + held
         withdrawn[library].retain(issue => not issues_of(held, library).has(issue))
+        lost[library].retain(issue => not issues_of(held, library).has(issue))
       }
       :forget(library) => {
         reply = attempt(edit state, Session(), :forget(libraries[library], "mind"))

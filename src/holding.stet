@@ -6,10 +6,11 @@ import ./refusal { Refusal }
 import ./shelf { Piece, Place, Shelf }
 import ./statement
 
-// Both fields are statements, which take far less room than their shelves would.
+// The fields are statements, which take far less room than their shelves would.
 pub type Holding {
   pub readonly statement: Text = "none",
   pub readonly withdrawn: Text = "none",  // so that an old statement can't bring these back
+  pub readonly lost: Text = "none",       // the same, for what a correction struck off
 }
 
 pub Holding is store.Row, Equal
@@ -26,6 +27,10 @@ pub spec fn Holding.are_together(self, pattern: Pattern, issue: Issue, other: Is
 
 pub spec fn Holding.has_withdrawn(self, pattern: Pattern, issue: Issue) -> Bool {
   notation.names(pattern, @withdrawn, issue)
+}
+
+pub spec fn Holding.has_lost(self, pattern: Pattern, issue: Issue) -> Bool {
+  notation.names(pattern, @lost, issue)
 }
 
 pub fn Holding.shelf(self, pattern: Pattern) -> Shelf {

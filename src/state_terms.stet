@@ -19,6 +19,12 @@ pub spec fn State.has_withdrawn(self, journal: Name, library: Name, issue: Issue
     and holding.has_withdrawn(pattern, issue)
 }
 
+pub spec fn State.has_lost(self, journal: Name, library: Name, issue: Issue) -> Bool {
+  @journals.row(journal)?.pattern is some(pattern)
+    and @holdings.row((journal, library)) is some(holding)
+    and holding.has_lost(pattern, issue)
+}
+
 pub spec fn State.are_together(
   self,
   journal: Name,
@@ -124,6 +130,15 @@ pub spec fn State.forgets_nothing(self, was: State, journal: Name, library: Name
   every issue: Issue {
     if was.has_withdrawn(journal, library, issue) {
       @has_withdrawn(journal, library, issue) or @holds(journal, library, issue)
+    }
+  }
+}
+
+// Whatever has left the library's statement is on record, as withdrawn or as lost.
+pub spec fn State.records_what_goes(self, was: State, journal: Name, library: Name) -> Bool {
+  every issue: Issue {
+    if @has_given_up(was, journal, library, issue) {
+      @has_withdrawn(journal, library, issue) or @has_lost(journal, library, issue)
     }
   }
 }

@@ -5,7 +5,6 @@
 - **Who agrees the number of copies?** Here the consortium sets it for each journal, and nothing of a journal can be withdrawn until it has.
 - **Does a piece that would fill a partner's gap go at commit?** Here it does, so it's only offered if it can be spared. It counts as the partner's copy once the partner loads it.
 - **What if only some of a session fails the recheck?** Here the whole commit is refused, so what's withdrawn is always just what was reviewed.
-- **Should a library be able to load again what a correction struck off?** Here it can, since the entry may have been a mistake, or the issue may be replaced. But an old statement then puts a lost copy back on record, and a partner can discard the last real one. The alternative is to refuse it, like a withdrawn issue, until the consortium corrects it back in.
 - **Should copies count once their library's token is removed?** Here they do, until the consortium corrects each of its statements to `none`, and its gaps still get offers. Until then a member can discard the consortium's last copy. The alternative is to count only the libraries in TOKENS, so that a slip in that setting would stop withdrawals.
 - **Who may add a journal or change its pattern?** Here any member may, without limit, and no journal can be removed. So one library can change the volumes that another is about to load, or fill the server's memory, after which changes that add data get `ERR unsaved`. Each PATTERN can add 60 KB. The alternatives are a quota, or leaving PATTERN to the consortium.
 - **May a volume that's already held gain an issue?** Here it can't, because `v3` would then name an issue that nobody had seen. To mend such a pattern, the consortium has to CORRECT away what's held from that volume on, and FORGET the withdrawals of each library that has any there. The alternative is to rewrite every statement for the new pattern.
@@ -17,6 +16,7 @@
 4. A commit withdraws just what its review said could go, or else nothing. Once it's confirmed, a crash doesn't undo it.
 5. Loading a statement is no way round a withdrawal: it can't drop an issue, or bring back one that was withdrawn. Only the consortium can correct the record, and a correction changes just the holding that it names. No withdrawal is forgotten unless the consortium asks for that.
 6. No library can change another's holdings.
+7. No library can put a lost issue back on record, and no loss is forgotten unless the consortium asks for that.
 
 ## Other rules
 - If two proposals in a session want the same spare copy, the earlier one gets it. A proposal that's sent again goes to the back.
@@ -24,11 +24,13 @@
 - If a correction lets a pattern change the volumes of a proposal, REVIEW is refused as `stale` until that proposal is sent again or taken back.
 - A REVIEW that's refused still drops the earlier review.
 - A commit leaves what the review said must stay, even if it could be spared by then.
-- A gap is an issue that a partner lacks, between the first and the last that it will keep after this session. What it withdrew isn't a gap.
+- A gap is an issue that a partner lacks, between the first and the last that it will keep after this session. What it withdrew isn't a gap, but what it lost can be.
 - A piece is offered to one partner: the one that lacks most of its issues, or the first by name in a tie. A review offers each gap one piece, but other sessions don't know of its offers.
 - An offered piece may also have issues that the partner holds or has withdrawn. If HOLD refuses it whole for that reason, the partner can load just the issues that the offer names.
-- A pattern can change only after the last volume that any library holds or has withdrawn, so that every statement keeps its meaning.
+- An issue that replaces a lost one goes on record by the consortium's CORRECT, even if it came by an offer. HOLD refuses it, whoever sends that.
+- HOLD gives `ERR lost` only if it has no other refusal, and names the earliest lost issue in the statement, by the pattern's order.
+- A pattern can change only after the last volume that any library holds, withdrew or lost, so that every statement keeps its meaning.
 - Raising the agreed number brings nothing back. An issue that's short of it just can't be withdrawn.
-- A library takes one of a journal's 200 places for as long as it holds any of it, or has withdrawals on record.
+- A library takes one of a journal's 200 places for as long as it holds any of it, or has withdrawals or losses on record.
 - HOLD and CORRECT give copies only to a library in TOKENS. STATEMENT, EXPAND and PROPOSE treat any other name as holding nothing.
 - The server closes a connection after a failed LOGIN, a line that isn't a command or is too long, a minute without signing in, or an idle hour. Its session is then lost.

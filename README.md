@@ -62,9 +62,10 @@ A request is one line of words, and the first is `LOGIN token`. Names have 1 to 
 |-|-|-|
 | `PATTERN journal pattern` | any member | Adds a journal or changes its pattern, and returns its number of issues |
 | `KEEP journal copies` | consortium | Sets the agreed number of copies of each issue |
-| `HOLD library journal statement` | that library, or consortium | Loads the library's whole statement, and returns it rewritten. It can add issues and bind them, but not drop an issue, split a piece or bring back a withdrawn issue |
-| `CORRECT library journal statement` | consortium | Replaces a statement without those checks, to record a loss or a mistake. This can leave fewer copies than agreed. A withdrawn issue stays on record unless the statement names it |
+| `HOLD library journal statement` | that library, or consortium | Loads the library's whole statement, and returns it rewritten. It can add issues and bind them, but not drop an issue, split a piece or bring back a withdrawn or lost issue |
+| `CORRECT library journal statement` | consortium | Replaces a statement without those checks, to record a loss or a mistake. This can leave fewer copies than agreed. What it strikes off goes on record as *lost*. A withdrawn or lost issue stays on record unless the statement names it |
 | `FORGET library journal` | consortium | Erases the record of what the library withdrew, to mend a pattern or make room for another library. An old statement can then bring those issues back as copies |
+| `FORGET library journal lost` | consortium | The same, for the record of what the library lost. Each FORGET leaves the other record alone, and gets `ERR missing` if its own is empty |
 | `JOURNAL journal` | any member | Returns the pattern, the agreed copies or `none`, and the libraries that hold any of it |
 | `STATEMENT library journal` | any member | Returns the library's statement |
 | `EXPAND library journal page` | any member | Lists each piece, followed by its issues |

@@ -24,7 +24,8 @@ pub spec fn acts_for(caller: Name, library: Name) -> Bool {
 pub spec fn is_allowed(caller: Name, request: Request) -> Bool {
   match request {
     :change(:hold(library, _, _)) | :propose(library, _, _) => acts_for(caller, library)
-    :change(:keep(_, _) | :correct(_, _, _) | :forget(_, _)) => caller == consortium
+    :change(:keep(_, _) | :correct(_, _, _) | :forget(_, _) | :forget_lost(_, _)) =>
+      caller == consortium
     else => true
   }
 }
@@ -37,7 +38,7 @@ pub fn check_allowed(tokens: config.Tokens, caller: Name, request: Request) {
     // Each proposal was checked as it came.
     :review | :page(_, _) | :change(:commit) | :abort => {}
     :propose(library, _, _) => check_acts_for(caller, library)
-    :change(:keep(_, _) | :forget(_, _)) => check_is_consortium(caller)
+    :change(:keep(_, _) | :forget(_, _) | :forget_lost(_, _)) => check_is_consortium(caller)
     :change(:hold(library, _, _)) => {
       check_acts_for(caller, library)
       check_is_member(tokens, library)
@@ -68,7 +69,7 @@ fn check_is_member(tokens: config.Tokens, library: Name) {
   }
 }
 
-// A library can't change what another holds or has withdrawn, make a correction, or set the agreed
+// A library can't change what another holds, withdrew or lost, make a correction, or set the agreed
 // number of copies.
 pub spec fn may_change(caller: Name, before: State, after: State) -> Bool {
   if caller == consortium { return true }

@@ -80,12 +80,14 @@ fn apply(
     }
   }
 
-  // If a withdrawal were forgotten, an old statement could pass that copy off as a spare. So
-  // only the FORGET that names a holding can do that.
+  // For the same reason, a record is erased only by the FORGET that names it.
   claim if succeeds {
     every journal: Name {
       every library: Name {
-        change == :forget(library, journal) or state.forgets_nothing(old state, journal, library)
+        (change == :forget(library, journal)
+            or state.forgets_no_withdrawal(old state, journal, library))
+          and (change == :forget_lost(library, journal)
+            or state.forgets_no_loss(old state, journal, library))
       }
     }
   }
@@ -107,6 +109,11 @@ fn apply(
     :forget(library, journal) => {
       tx.log_after_commit("forgot what {library} withdrew of {journal}")
       state.forget_withdrawn(library, journal)
+      "OK"
+    }
+    :forget_lost(library, journal) => {
+      tx.log_after_commit("forgot what {library} lost of {journal}")
+      state.forget_lost(library, journal)
       "OK"
     }
     :commit => listing.whole(session.commit(edit state))

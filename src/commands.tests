@@ -19,6 +19,7 @@ type Step =
   | hold(Library, [Form; 3])
   | correct(Library, [Form; 3])
   | forget(Library)
+  | forget_lost(Library)
 
 data ModelPiece { library: Int, issues: List<Int> }
 data ModelProposal { library: Int, issues: List<Int> }
@@ -174,6 +175,11 @@ test "two sessions that overlap agree with the model" (forms: [[Form; 3]; 3], st
         reply = attempt(edit state, Session(), :forget(libraries[library], "mind"))
         expect reply == if withdrawn[library].is_empty() { "ERR missing" } else { "OK" }
         withdrawn[library].clear()
+      }
+      :forget_lost(library) => {
+        reply = attempt(edit state, Session(), :forget_lost(libraries[library], "mind"))
+        expect reply == if lost[library].is_empty() { "ERR missing" } else { "OK" }
+        lost[library].clear()
       }
       :propose(number, library, a, b) => {
         (first, last) = (min(a, b), max(a, b))

@@ -1,7 +1,7 @@
 // The gaps in the libraries' runs of one journal, and which of them a withdrawn piece would fill.
 //
 // A gap is an issue that a library lacks, between the first and the last that it keeps. What it
-// chose to withdraw isn't a gap.
+// chose to withdraw isn't a gap, but what it lost can be.
 import ./holding { Holding }
 import ./names { Name }
 import ./pattern { Issue, Pattern }

@@ -47,32 +47,46 @@ pub fn Holding.withdrawn_issues(self, pattern: Pattern) -> List<Issue> {
   expand_saved(pattern, @withdrawn).issues()
 }
 
+pub fn Holding.lost_issues(self, pattern: Pattern) -> List<Issue> {
+  claim every issue: Issue { result.has(issue) == @has_lost(pattern, issue) }
+  claim notation.is_statement(pattern, @lost)
+
+  expand_saved(pattern, @lost).issues()
+}
+
 fn expand_saved(pattern: Pattern, text: Str) -> Shelf {
   statement.expand(pattern, text) catch _ { panic("a saved statement fits its journal's pattern") }
 }
 
-// Whether both statements fit the pattern, and name no issue after this one.
+// Whether all three statements fit the pattern, and name no issue after this one.
 pub spec fn Holding.ends_by(self, pattern: Pattern, last: Issue?) -> Bool {
   notation.is_statement(pattern, @statement)
     and notation.is_statement(pattern, @withdrawn)
+    and notation.is_statement(pattern, @lost)
     and every issue: Issue {
-      if @place_of(pattern, issue) is not none or @has_withdrawn(pattern, issue) {
+      if @place_of(pattern, issue) is not none
+          or @has_withdrawn(pattern, issue)
+          or @has_lost(pattern, issue) {
         last is some(end) and issue <= end
       }
     }
 }
 
-// Returns the latest issue that's held or was withdrawn.
+// Returns the latest issue that's held, withdrawn or lost.
 pub fn Holding.last_issue(self, pattern: Pattern) -> Issue? {
   claim @ends_by(pattern, result)
 
-  (@shelf(pattern).issues() + @withdrawn_issues(pattern)).max()
+  (@shelf(pattern).issues() + @withdrawn_issues(pattern) + @lost_issues(pattern)).max()
 }
+
+// Returns whether nothing is on record but losses.
+pub fn Holding.is_struck_off(self) -> Bool { @statement == "none" and @withdrawn == "none" }
 
 // Takes a library's own statement, which may add issues and bind them. If it could drop an issue
 // or split a piece, it would be a withdrawal that nobody had checked.
 pub fn Holding.load(edit self, pattern: Pattern, loaded: Shelf) {
-  // It's taken exactly when each piece is still in one piece, and nothing withdrawn is back.
+  // It's taken exactly when each piece is still in one piece, and nothing withdrawn or lost is
+  // back.
   spec keeps_pieces = every issue: Issue {
     every other: Issue {
       if (old self).are_together(pattern, issue, other) { loaded.are_together(issue, other) }
@@ -80,7 +94,9 @@ pub fn Holding.load(edit self, pattern: Pattern, loaded: Shelf) {
   }
 
   spec brings_none_back = every issue: Issue {
-    if (old self).has_withdrawn(pattern, issue) { loaded.place_of(issue) is none }
+    if (old self).has_withdrawn(pattern, issue) or (old self).has_lost(pattern, issue) {
+      loaded.place_of(issue) is none
+    }
   }
 
   claim succeeds == (keeps_pieces and brings_none_back)
@@ -88,13 +104,17 @@ pub fn Holding.load(edit self, pattern: Pattern, loaded: Shelf) {
     every issue: Issue { @place_of(pattern, issue) == loaded.place_of(issue) }
   }
 
-  claim @withdrawn == old @withdrawn
+  claim @withdrawn == old @withdrawn and @lost == old @lost
 
   shelf = @shelf(pattern)
   for piece in shelf.pieces() { check_kept(pattern, piece, loaded) }
 
   if @withdrawn_issues(pattern).first_where(issue => loaded.holds(issue)) is some(issue) {
     fail Refusal(:withdrawn, "{pattern.label(issue)} was withdrawn")
+  }
+
+  if @lost_issues(pattern).first_where(issue => loaded.holds(issue)) is some(issue) {
+    fail Refusal(:lost, "{pattern.label(issue)} was lost")
   }
 
   @statement = statement.rewrite(pattern, loaded)
@@ -116,7 +136,7 @@ fn check_kept(pattern: Pattern, piece: Piece, loaded: Shelf) {
   }
 }
 
-// Takes the consortium's word for what's on the shelf.
+// Takes the consortium's word for what's on the shelf. What it strikes off is lost.
 pub fn Holding.correct(edit self, pattern: Pattern, found: Shelf) {
   claim every issue: Issue { @place_of(pattern, issue) == found.place_of(issue) }
   claim every issue: Issue {
@@ -124,12 +144,22 @@ pub fn Holding.correct(edit self, pattern: Pattern, found: Shelf) {
       == ((old self).has_withdrawn(pattern, issue) and found.place_of(issue) is none)
   }
 
+  claim every issue: Issue {
+    was_held = (old self).place_of(pattern, issue) is not none
+    @has_lost(pattern, issue)
+      == ((was_held or (old self).has_lost(pattern, issue)) and found.place_of(issue) is none)
+  }
+
+  lost = (@lost_issues(pattern) + @shelf(pattern).issues()).filter(issue => not found.holds(issue))
+  @lost = statement.record_issues(pattern, lost.sorted())
   still_withdrawn = @withdrawn_issues(pattern).filter(issue => not found.holds(issue))
   @withdrawn = statement.record_issues(pattern, still_withdrawn)
   @statement = statement.rewrite(pattern, found)
 }
 
 pub fn Holding.forget_withdrawn(edit self) { @withdrawn = "none" }
+
+pub fn Holding.forget_lost(edit self) { @lost = "none" }
 
 pub fn Holding.record_withdrawal(edit self, pattern: Pattern, gone: Set<Issue>, left: Shelf) {
   claim every issue: Issue { @place_of(pattern, issue) == left.place_of(issue) }

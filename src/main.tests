@@ -265,11 +265,17 @@ test "a commit is refused whole if anything that it relied on has changed" {
   })
 }
 
+// Strikes off all that the library holds, and leaves no loss on record to fix the pattern.
+fn erase_holding(library: Str) {
+  expect send("consortium", "CORRECT {library} mind none") == "OK none"
+  expect send("consortium", "FORGET {library} mind lost") == "OK"
+}
+
 test "a commit is refused if its issues have been renumbered" {
   with_server(() => {
     load_mind(1, "v1", "v1", "none")
     expect review("ash", "v1") == "OK go 4 stay 0 fill 0"
-    for library in members[1..3] { _ = send("consortium", "CORRECT {library} mind none") }
+    for library in members[1..3] { erase_holding(library) }
     expect send("ash", "PATTERN mind v1-2x2") == "OK 4"
     for library in members[1..3] {
       expect send(library, "HOLD {library} mind v1-2") == "OK v1-2"
@@ -283,7 +289,7 @@ test "a proposal doesn't grow to cover issues that a new pattern adds to its vol
   with_server(() => {
     load_mind(1, "v1", "none", "none")
     expect send("ash", "PROPOSE ash mind v1") == "OK 4"
-    expect send("consortium", "CORRECT ash mind none") == "OK none"
+    erase_holding("ash")
     expect send("ash", "PATTERN mind v1x6") == "OK 6"
     for library in members[1..3] { expect send(library, "HOLD {library} mind v1") == "OK v1" }
 
@@ -345,6 +351,7 @@ test "the consortium can forget one library's withdrawals, so that a wrong patte
     }
 
     expect send("consortium", "CORRECT cedar mind [v1]") == "OK [v1]"
+    expect send("consortium", "FORGET cedar mind lost") == "OK"
     expect send("ash", "FORGET ash mind") == "ERR denied only the consortium can do that"
     expect send("consortium", "FORGET ahs mind") == "ERR missing ahs has withdrawn nothing of mind"
     for library in members[1..3] {
@@ -456,5 +463,66 @@ test "an old statement can't bring back a lost volume, even after a restart" {
     restart_with(members)
     expect send("ash", "HOLD ash mind v1-3") == "ERR lost v2:1 was lost"
     expect review("birch", "v2") == "OK go 0 stay 4 fill 0"
+  })
+}
+
+test "a correction that names a lost issue takes it off the record of losses" {
+  with_mind("v1-3", "v1-3", "none", () => {
+    expect send("consortium", "CORRECT ash mind v1,v3") == "OK v1,v3"
+    expect send("consortium", "CORRECT ash mind v1-3") == "OK v1-3"
+    expect send("ash", "HOLD ash mind v1-4") == "OK v1-4"
+    expect send("consortium", "FORGET ash mind lost") == "ERR missing ash has lost nothing of mind"
+  })
+}
+
+test "losses add up, and HOLD names the earliest unless it has another refusal" {
+  with_mind("[v1]-[v3]", "none", "none", () => {
+    expect send("consortium", "CORRECT ash mind [v1]-[v2]") == "OK [v1]-[v2]"
+    expect send("consortium", "CORRECT ash mind [v1],v2:1-2") == "OK [v1],v2:1-2"
+    expect send("consortium", "FORGET ash mind") == "ERR missing ash has withdrawn nothing of mind"
+    expect send("consortium", "FORGET ash mind all")
+      == "ERR syntax usage: FORGET library journal [lost]"
+    for caller in ["ash", "consortium"] {
+      expect send(caller, "HOLD ash mind v3,v2,[v1]") == "ERR lost v2:3 was lost"
+    }
+
+    expect send("ash", "HOLD ash mind [v1],v2:1-2,v3:4") == "ERR lost v3:4 was lost"
+    expect send("ash", "HOLD ash mind v1-3") == "ERR drops it splits [v1]"
+    expect send("birch", "HOLD birch mind v1-3") == "OK v1-3"
+  })
+}
+
+test "a lost volume is a gap, and the consortium records the piece that fills it" {
+  with_mind("v1-3", "v1-3", "[v2]", () => {
+    expect send("consortium", "CORRECT ash mind v1,v3") == "OK v1,v3"
+    expect review("cedar", "all") == "OK go 0 stay 0 fill 1"
+    expect send("cedar", "PAGE fill 1") == "LIST 1\ncedar mind [v2] ash v2"
+    expect send("cedar", "COMMIT") == "LIST 1\ncedar mind none"
+    expect send("ash", "HOLD ash mind v1,[v2],v3") == "ERR lost v2:1 was lost"
+    expect send("consortium", "CORRECT ash mind v1,[v2],v3") == "OK v1,[v2],v3"
+  })
+}
+
+test "a loss fixes the pattern until it's forgotten, which leaves the withdrawals on record" {
+  with_mind("v1-3", "v1", "none", () => {
+    expect review("ash", "v1") == "OK go 4 stay 0 fill 0"
+    expect send("ash", "COMMIT") == "LIST 1\nash mind v2-3"
+    expect send("consortium", "CORRECT ash mind v2") == "OK v2"
+    expect send("ash", "HOLD ash mind v1-3") == "ERR withdrawn v1:1 was withdrawn"
+    expect send("consortium", "PATTERN mind v1-2x4,v3-5x6")
+      == "ERR held holdings depend on the pattern through v3"
+    expect send("ash", "FORGET ash mind lost") == "ERR denied only the consortium can do that"
+    expect send("consortium", "FORGET ash mind lost") == "OK"
+    expect send("consortium", "PATTERN mind v1-2x4,v3-5x6") == "OK 26"
+    expect send("ash", "HOLD ash mind v1-3") == "ERR withdrawn v1:1 was withdrawn"
+    expect send("ash", "HOLD ash mind v2-3") == "OK v2-3"
+  })
+}
+
+test "an old statement that's loaded during a correction doesn't undo it" {
+  with_mind("v1-3", "v1-3", "none", () => {
+    requests = [("consortium", "CORRECT ash mind v1,v3"), ("ash", "HOLD ash mind v1-3")]
+    _ = simulate(only: [], () => tasks.map(requests, ((name, line)) => send(name, line)))
+    expect send("birch", "STATEMENT ash mind") == "OK v1,v3"
   })
 }

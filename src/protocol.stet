@@ -13,6 +13,7 @@ pub type Change =
   | hold(library: Name, journal: Name, statement: Text)
   | correct(library: Name, journal: Name, statement: Text)
   | forget(library: Name, journal: Name)
+  | forget_lost(library: Name, journal: Name)
   | commit
 
 pub type Request =
@@ -41,6 +42,8 @@ pub fn parse(line: [u8]) -> Request {
     ["CORRECT", library, journal, held] =>
       :change(:correct(parse_name(library), parse_name(journal), held))
     ["FORGET", library, journal] => :change(:forget(parse_name(library), parse_name(journal)))
+    ["FORGET", library, journal, "lost"] =>
+      :change(:forget_lost(parse_name(library), parse_name(journal)))
     ["STATEMENT", library, journal] => :statement(parse_name(library), parse_name(journal))
     ["EXPAND", library, journal, page] =>
       :expand(parse_name(library), parse_name(journal), parse_page(page))
@@ -62,7 +65,7 @@ table usage(command: Str) -> Str? {
   "JOURNAL"   => "JOURNAL journal"
   "HOLD"      => "HOLD library journal statement"
   "CORRECT"   => "CORRECT library journal statement"
-  "FORGET"    => "FORGET library journal"
+  "FORGET"    => "FORGET library journal [lost]"
   "STATEMENT" => "STATEMENT library journal"
   "EXPAND"    => "EXPAND library journal page"
   "PROPOSE"   => "PROPOSE library journal statement|all"

@@ -9,6 +9,7 @@ pub type Reason =
   | twice       // A statement names an issue twice.
   | drops       // A statement leaves out an issue that's held, or splits a piece.
   | withdrawn   // A statement has an issue that the library withdrew.
+  | lost        // A statement has an issue that the library lost.
   | held        // A pattern changes a volume that holdings depend on.
   | unagreed    // The consortium hasn't set the journal's number of copies.
   | unreviewed  // The session has no review of its current proposals.

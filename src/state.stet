@@ -57,6 +57,7 @@ pub fn State.set_pattern(edit self, name: Name, pattern: Pattern) {
     if @holdings.row((name, library)) is some(holding) {
       notation.keeps_meaning(journal.pattern, pattern, holding.statement, last)
       notation.keeps_meaning(journal.pattern, pattern, holding.withdrawn, last)
+      notation.keeps_meaning(journal.pattern, pattern, holding.lost, last)
     }
   }
 
@@ -69,7 +70,7 @@ pub fn State.set_pattern(edit self, name: Name, pattern: Pattern) {
   }
 }
 
-// Returns the latest issue that any library holds or has withdrawn.
+// Returns the latest issue that any library holds, withdrew or lost.
 fn State.last_issue(self, journal: Name, pattern: Pattern) -> Issue? {
   claim every library: Name {
     if @holdings.row((journal, library)) is some(holding) { holding.ends_by(pattern, result) }
@@ -98,6 +99,7 @@ pub fn State.holding(self, library: Name, journal: Name) -> Holding {
     every issue: Issue {
       result.place_of(pattern, issue) == @place_of(journal, library, issue)
         and result.has_withdrawn(pattern, issue) == @has_withdrawn(journal, library, issue)
+        and result.has_lost(pattern, issue) == @has_lost(journal, library, issue)
     }
   }
 
@@ -150,7 +152,9 @@ pub fn State.load(edit self, library: Name, journal: Name, text: Str) -> Text {
 // Returns the rewritten statement.
 pub fn State.correct(edit self, library: Name, journal: Name, text: Str) -> Text {
   claim @differs_only_at(old self, journal, library)
-    and @forgets_nothing(old self, journal, library)
+    and @forgets_no_withdrawal(old self, journal, library)
+    and @forgets_no_loss(old self, journal, library)
+    and @records_what_goes(old self, journal, library)
   claim if succeeds {
     @is_stated_by(journal, library, text) and @is_stated_by(journal, library, result)
   }
@@ -179,6 +183,25 @@ pub fn State.forget_withdrawn(edit self, library: Name, journal: Name) {
   @put_correction(library, journal, holding)
 }
 
+// The same for the lost issues, which the library can then load again.
+pub fn State.forget_lost(edit self, library: Name, journal: Name) {
+  claim @differs_only_at(old self, journal, library)
+  claim every issue: Issue {
+    @place_of(journal, library, issue) == (old self).place_of(journal, library, issue)
+      and @has_withdrawn(journal, library, issue)
+        == (old self).has_withdrawn(journal, library, issue)
+  }
+
+  _ = @journal(journal)
+  var holding = @holding(library, journal)
+  if holding.lost == "none" {
+    fail Refusal(:missing, "{library} has lost nothing of {journal}")
+  }
+
+  holding.forget_lost()
+  @put_correction(library, journal, holding)
+}
+
 fn State.put_correction(edit self, library: Name, journal: Name, holding: Holding) {
   @corrections += 1
   @last_corrected = (journal, library)
@@ -191,6 +214,7 @@ fn State.put_holding(edit self, library: Name, journal: Name, holding: Holding) 
     every issue: Issue {
       @place_of(journal, library, issue) == holding.place_of(pattern, issue)
         and @has_withdrawn(journal, library, issue) == holding.has_withdrawn(pattern, issue)
+        and @has_lost(journal, library, issue) == holding.has_lost(pattern, issue)
     }
   }
 
@@ -254,7 +278,9 @@ pub fn State.withdraw(edit self, plan: Plan) {
     }
 
     last = going.keys().max() else continue
-    if not stock.shelves.has(library) or not pattern.agrees_through(plan.pattern, last) {
+    if not stock.shelves.has(library)
+        or @holding(library, plan.journal).is_struck_off()
+        or not pattern.agrees_through(plan.pattern, last) {
       fail Refusal(:stale, "{library} {plan.journal} has been corrected")
     }
 

@@ -16,6 +16,16 @@ test "a library that holds nothing keeps its place until its withdrawals are for
   expect state.load("one-more", "mind", "v1") == "v1"
 }
 
+test "a library that holds nothing keeps its place until its losses are forgotten" {
+  var state = State {}
+  state.set_pattern("mind", Pattern.read("v1-2x4"))
+  for number in 0..200 { _ = state.load("library-{number}", "mind", "v1") }
+  _ = state.correct("library-0", "mind", "none")
+  expect state.load("one-more", "mind", "v1") fails Refusal { reason: :limit, .. }
+  state.forget_lost("library-0", "mind")
+  expect state.load("one-more", "mind", "v1") == "v1"
+}
+
 test "journals whose names begin alike don't share holdings" {
   var state = State {}
   for journal in ["mind", "mind-2"] { state.set_pattern(journal, Pattern.read("v1-2x4")) }
@@ -24,12 +34,13 @@ test "journals whose names begin alike don't share holdings" {
 }
 
 // Returns whether the rules allow this edit, when two copies are agreed and v1 has three. Fir has
-// withdrawn v3, and nobody holds v4.
+// withdrawn v3, gum has lost v2, and nobody holds v4.
 fn is_allowed(make_edit: fn(edit State) fails Refusal) -> Bool {
   var before = State {}
   before.set_pattern("mind", Pattern.read("v1-4x4"))
   before.agree("mind", 2)
   for library in ["ash", "birch"] { _ = before.load(library, "mind", "[v1]-[v2]") }
+  for found in ["v2", "none"] { _ = before.correct("gum", "mind", found) }
   _ = before.correct("cedar", "mind", "v1")
   overwrite(edit before, "fir", "none", withdrawn: "v3")
 
@@ -89,6 +100,17 @@ test "the store refuses a change that brings back a withdrawn issue, or misrecor
     ("ash", "[v2]", "none"),
   )
   expect not is_allowed(state => overwrite(edit state, library, held, withdrawn))
+}
+
+test "the store refuses a change that brings back a lost issue, or forgets one" {
+  expect not is_allowed(state => overwrite(edit state, "gum", "none", withdrawn: "none"))
+  (held, is_fair) = each(("v1", true), ("v2:1", false))
+  expect is_fair == is_allowed(state => {
+    pattern = state.journal("mind").pattern
+    var holding = state.holding("gum", "mind")
+    holding.record_withdrawal(pattern, Set(), left: statement.expand(pattern, held))
+    state.put_holding("gum", "mind", holding)
+  })
 }
 
 fn overwrite_pattern(edit state: State, text: Str) {

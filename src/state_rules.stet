@@ -14,7 +14,7 @@ pub State is saved_state.Stored {
       was is not some(journal) or keeps_volumes_in_use(before, name, journal.pattern, now?.pattern)
     })
 
-    tx.guard_rule("a pattern changes only after what's held or was withdrawn", keeps_meanings)
+    tx.guard_rule("a pattern changes only after what's held, withdrawn or lost", keeps_meanings)
     if not keeps_meanings { return }  // The statements may no longer be readable.
 
     // A correction records a loss or a mistake that has already happened.
@@ -23,7 +23,7 @@ pub State is saved_state.Stored {
       corrected == (journal, library) or changes_fairly(before, after, library, journal)
     })
 
-    tx.guard_rule("only whole spare pieces go, and they never come back", is_safe)
+    tx.guard_rule("only whole spare pieces go, and nothing withdrawn or lost comes back", is_safe)
   }
 }
 
@@ -66,7 +66,8 @@ fn changes_fairly(before: State, after: State, library: Name, name: Name) -> Boo
   withdrawn = now.withdrawn_issues(pattern)
   if not keeps_pieces_whole(had, has)
       or withdrawn != (was.withdrawn_issues(pattern) + gone).sorted()
-      or withdrawn.any(issue => has.holds(issue)) {
+      or now.lost != was.lost
+      or (withdrawn + now.lost_issues(pattern)).any(issue => has.holds(issue)) {
     return false
   }
 

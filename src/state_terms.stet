@@ -60,18 +60,21 @@ pub spec fn State.has_agreed_copies(self, journal: Name, issue: Issue) -> Bool {
   @agreed(journal) is some(agreed) and @copies(journal, issue) >= agreed
 }
 
-// Whether the library holds and has withdrawn the same issues as in `was`.
+// Whether the library holds, has withdrawn and has lost the same issues as in `was`.
 pub spec fn State.keeps_holding(self, was: State, journal: Name, library: Name) -> Bool {
   every issue: Issue {
     @place_of(journal, library, issue) == was.place_of(journal, library, issue)
       and @has_withdrawn(journal, library, issue) == was.has_withdrawn(journal, library, issue)
+      and @has_lost(journal, library, issue) == was.has_lost(journal, library, issue)
   }
 }
 
-// Whether each issue that the library held or had withdrawn is the same issue of the same volume.
+// Whether each issue that the library held, withdrew or lost is the same issue of the same volume.
 pub spec fn State.keeps_numbering(self, was: State, journal: Name, library: Name) -> Bool {
   every issue: Issue {
-    if was.holds(journal, library, issue) or was.has_withdrawn(journal, library, issue) {
+    if was.holds(journal, library, issue)
+        or was.has_withdrawn(journal, library, issue)
+        or was.has_lost(journal, library, issue) {
       @volume_of(journal, issue) == was.volume_of(journal, issue)
     }
   }
@@ -94,6 +97,7 @@ pub spec fn State.keeps_rules(self, was: State, journal: Name, library: Name) ->
   @keeps_agreed_copies(was, journal, library)
     and @keeps_pieces_whole(was, journal, library)
     and @remembers_withdrawals(was, journal, library)
+    and @remembers_losses(was, journal, library)
 }
 
 // Whatever the library has given up still has the agreed number of copies.
@@ -124,12 +128,30 @@ pub spec fn State.remembers_withdrawals(self, was: State, journal: Name, library
   }
 }
 
+// The record of losses is the same, and nothing in it comes back.
+pub spec fn State.remembers_losses(self, was: State, journal: Name, library: Name) -> Bool {
+  every issue: Issue {
+    (had, has) = (was.holds(journal, library, issue), @holds(journal, library, issue))
+    was_lost = was.has_lost(journal, library, issue)
+    @has_lost(journal, library, issue) == was_lost and not (was_lost and has and not had)
+  }
+}
+
 // Whatever had been withdrawn is still on record, unless it's now known to be on the shelf. Even a
 // correction keeps to this.
-pub spec fn State.forgets_nothing(self, was: State, journal: Name, library: Name) -> Bool {
+pub spec fn State.forgets_no_withdrawal(self, was: State, journal: Name, library: Name) -> Bool {
   every issue: Issue {
     if was.has_withdrawn(journal, library, issue) {
       @has_withdrawn(journal, library, issue) or @holds(journal, library, issue)
+    }
+  }
+}
+
+// The same, for whatever had been lost.
+pub spec fn State.forgets_no_loss(self, was: State, journal: Name, library: Name) -> Bool {
+  every issue: Issue {
+    if was.has_lost(journal, library, issue) {
+      @has_lost(journal, library, issue) or @holds(journal, library, issue)
     }
   }
 }

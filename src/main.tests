@@ -526,3 +526,20 @@ test "an old statement that's loaded during a correction doesn't undo it" {
     expect send("birch", "STATEMENT ash mind") == "OK v1,v3"
   })
 }
+
+// ## Libraries that have left
+
+const all_but_birch: List<Text> = ["consortium", "ash", "cedar"]
+
+test "a library's copies count only while it has a token" {
+  with_mind("[v1]", "[v1]", "none", () => {
+    restart_with(all_but_birch)
+    expect review("ash", "all") == "OK go 0 stay 1 fill 0"
+    expect send("ash", "PAGE stay 1") == "LIST 1\nash mind [v1] needed v1"
+    expect send("ash", "STATEMENT birch mind") == "OK [v1]"
+    expect send("consortium", "PROPOSE birch mind all") == "OK 0"
+
+    restart_with(members)
+    expect review("ash", "all") == "OK go 1 stay 0 fill 0"
+  })
+}

@@ -1,6 +1,6 @@
 // Who may do what.
 import server/config
-import ./names { Name }
+import ./names { Members, Name }
 import ./protocol { Request }
 import ./refusal { Refusal }
 import ./state { State }
@@ -17,6 +17,10 @@ pub fn read_tokens() -> config.Tokens {
   tokens
 }
 
+pub fn members_in(tokens: config.Tokens) -> Members {
+  Set.of(tokens.names().filter(name => name != consortium).map(name => Name(name)))
+}
+
 pub spec fn acts_for(caller: Name, library: Name) -> Bool {
   caller == library or caller == consortium
 }
@@ -30,7 +34,7 @@ pub spec fn is_allowed(caller: Name, request: Request) -> Bool {
   }
 }
 
-pub fn check_allowed(tokens: config.Tokens, caller: Name, request: Request) {
+pub fn check_allowed(members: Members, caller: Name, request: Request) {
   claim if succeeds { is_allowed(caller, request) }
 
   match request {
@@ -41,13 +45,13 @@ pub fn check_allowed(tokens: config.Tokens, caller: Name, request: Request) {
     :change(:keep(_, _) | :forget(_, _) | :forget_lost(_, _)) => check_is_consortium(caller)
     :change(:hold(library, _, _)) => {
       check_acts_for(caller, library)
-      check_is_member(tokens, library)
+      check_is_member(members, library)
     }
     :change(:correct(library, _, statement)) => {
       check_is_consortium(caller)
 
       // A library that has left has no token, and its copies still have to be struck off.
-      if statement != "none" { check_is_member(tokens, library) }
+      if statement != "none" { check_is_member(members, library) }
     }
   }
 }
@@ -63,10 +67,8 @@ fn check_acts_for(caller: Name, library: Name) {
 }
 
 // Holdings under a misspelled name would count as a copy that nobody has.
-fn check_is_member(tokens: config.Tokens, library: Name) {
-  if library == consortium or not tokens.has(library) {
-    fail Refusal(:missing, "there's no library {library}")
-  }
+fn check_is_member(members: Members, library: Name) {
+  if not members.has(library) { fail Refusal(:missing, "there's no library {library}") }
 }
 
 // A library can't change what another holds, withdrew or lost, make a correction, or set the agreed

@@ -3,7 +3,7 @@ import server/rules
 import server/saved_state
 import ./access
 import ./listing { PageNumber }
-import ./names { Name }
+import ./names { Members, Name }
 import ./protocol { Change, Request }
 import ./review { Verdict }
 import ./session { Session }
@@ -11,14 +11,14 @@ import ./state { database, State }
 import ./statement
 
 // Returns the reply.
-pub fn run(edit session: Session, caller: Name, request: Request) -> Text {
+pub fn run(edit session: Session, members: Members, caller: Name, request: Request) -> Text {
   proved require access.is_allowed(caller, request) and session.is_for(caller)
 
   claim session.is_for(caller)
 
   match request {
     :change(change) => {
-      reply = save(session, caller, change)
+      reply = save(session, members, caller, change)
       if change is :commit { session = Session() }
       reply
     }
@@ -47,17 +47,20 @@ pub fn run(edit session: Session, caller: Name, request: Request) -> Text {
 }
 
 // Changes take turns, so no other commit can come between a commit's recheck and its withdrawal.
-fn save(session: Session, caller: Name, change: Change) -> Text {
+fn save(session: Session, members: Members, caller: Name, change: Change) -> Text {
   proved require access.is_allowed(caller, :change(change)) and session.is_for(caller)
 
-  // What's applied is the request that was checked.
-  claim before apply(_, _, used, author, applied) {
-    identical(used, session) and author == caller and identical(applied, change)
+  // What's applied is the request that was checked, with today's members.
+  claim before apply(_, _, used, counted, author, applied) {
+    identical(used, session)
+      and identical(counted, members)
+      and author == caller
+      and identical(applied, change)
   }
 
   database.change(
     rules.no_caller(),
-    (state, tx) => apply(edit state, edit tx, session, caller, change),
+    (state, tx) => apply(edit state, edit tx, session, members, caller, change),
   )
 }
 
@@ -65,12 +68,22 @@ fn apply(
   edit state: State,
   edit tx: saved_state.Tx,
   session: Session,
+  members: Members,
   caller: Name,
   change: Change,
 ) -> Text {
   // `save` requires this condition.
   claim if succeeds and access.is_allowed(caller, :change(change)) and session.is_for(caller) {
     access.may_change(caller, old state, state)
+  }
+
+  // Whatever a library withdraws still has the agreed number of copies among today's members.
+  claim if succeeds and change is not :correct(_, _, _) {
+    every journal: Name {
+      every library: Name {
+        state.keeps_agreed_copies_among(members, old state, journal, library)
+      }
+    }
   }
 
   // If a copy went without a record, an old statement could pass it off as a spare.

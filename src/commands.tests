@@ -20,6 +20,7 @@ type Step =
   | correct(Library, [Form; 3])
   | forget(Library)
   | forget_lost(Library)
+  | leave_or_return(Library)
 
 data ModelPiece { library: Int, issues: List<Int> }
 data ModelProposal { library: Int, issues: List<Int> }
@@ -115,9 +116,9 @@ fn in_order(pieces: [ModelPiece]) -> List<ModelPiece> {
 
 // Makes a change as the store would, and checks that its rules allow it. Returns the reply, or
 // "ERR" and the reason.
-fn attempt(edit state: State, session: Session, change: Change) -> Text {
+fn attempt(edit state: State, session: Session, members: Members, change: Change) -> Text {
   var draft = copy state, tx = saved_state.fake_tx("", Moment.epoch())
-  reply = apply(edit draft, edit tx, session, "consortium", change) catch refusal {
+  reply = apply(edit draft, edit tx, session, members, "consortium", change) catch refusal {
     return "ERR {refusal.reason.name}"
   }
 
@@ -128,7 +129,7 @@ fn attempt(edit state: State, session: Session, change: Change) -> Text {
 }
 
 test "two sessions that overlap agree with the model" (forms: [[Form; 3]; 3], steps: List<Step>) {
-  var state = State.new(), pieces = List<ModelPiece>(), agreed = 1
+  var state = State.new(), pieces = List<ModelPiece>(), agreed = 1, members = Set.of(libraries)
   var withdrawn = List.filled(3, List<Int>()), lost = List.filled(3, List<Int>())
   state.set_pattern("mind", Pattern.read("v1-3x2"))
   state.agree("mind", 1)
@@ -140,14 +141,15 @@ test "two sessions that overlap agree with the model" (forms: [[Form; 3]; 3], st
 
   var sessions = [Session(), Session()], models = [ModelSession {}, ModelSession {}]
   for step in steps {
+    counted = pieces.filter(piece => members.has(libraries[piece.library]))
     match step {
       :agree(copies) => {
-        expect attempt(edit state, Session(), :keep("mind", copies)) == "OK"
+        expect attempt(edit state, Session(), members, :keep("mind", copies)) == "OK"
         agreed = copies
       }
       :hold(library, volumes) => {
         (text, held) = model_holding(library, volumes)
-        reply = attempt(edit state, Session(), :hold(libraries[library], "mind", text))
+        reply = attempt(edit state, Session(), members, :hold(libraries[library], "mind", text))
         is_kept = pieces
           .filter(piece => piece.library == library)
           .all(piece => held.any(now => piece.issues.all(issue => now.issues.has(issue))))
@@ -164,7 +166,7 @@ test "two sessions that overlap agree with the model" (forms: [[Form; 3]; 3], st
       }
       :correct(library, volumes) => {
         (text, held) = model_holding(library, volumes)
-        reply = attempt(edit state, Session(), :correct(libraries[library], "mind", text))
+        reply = attempt(edit state, Session(), members, :correct(libraries[library], "mind", text))
         expect named_pieces([reply.replace("OK", "{libraries[library]} mind")]) == held
         lost[library].extend(issues_of(pieces, library))
         pieces = pieces.filter(piece => piece.library != library) + held
@@ -172,22 +174,26 @@ test "two sessions that overlap agree with the model" (forms: [[Form; 3]; 3], st
         lost[library].retain(issue => not issues_of(held, library).has(issue))
       }
       :forget(library) => {
-        reply = attempt(edit state, Session(), :forget(libraries[library], "mind"))
+        reply = attempt(edit state, Session(), members, :forget(libraries[library], "mind"))
         expect reply == if withdrawn[library].is_empty() { "ERR missing" } else { "OK" }
         withdrawn[library].clear()
       }
       :forget_lost(library) => {
-        reply = attempt(edit state, Session(), :forget_lost(libraries[library], "mind"))
+        reply = attempt(edit state, Session(), members, :forget_lost(libraries[library], "mind"))
         expect reply == if lost[library].is_empty() { "ERR missing" } else { "OK" }
         lost[library].clear()
+      }
+      :leave_or_return(library) => {
+        // This takes a restart, which ends the sessions. They go on here, to try the recheck too.
+        if not members.swap_remove(libraries[library]) { members.add(libraries[library]) }
       }
       :propose(number, library, a, b) => {
         (first, last) = (min(a, b), max(a, b))
         edit model = models[number]
-        issues = issues_of(pieces, library).filter(issue => first <= issue <= last)
+        issues = issues_of(counted, library).filter(issue => first <= issue <= last)
         model.proposals.retain(proposal => proposal.library != library)
         model.proposals.push(ModelProposal { library, issues })
-        (going, staying) = model_review(pieces, model.proposals, agreed)
+        (going, staying) = model_review(counted, model.proposals, agreed)
         model.going = going
 
         selection = "{model_label(first)}-{model_label(last)}"
@@ -202,9 +208,9 @@ test "two sessions that overlap agree with the model" (forms: [[Form; 3]; 3], st
         // The reviewed issues may have been bound or split since, but have to be whole pieces.
         model = models[number]
         going =
-          pieces.filter(piece => { issues_of(model.going, piece.library).has(piece.issues[0]) })
+          counted.filter(piece => { issues_of(model.going, piece.library).has(piece.issues[0]) })
 
-        var left = copy pieces, is_safe = true
+        var left = copy counted, is_safe = true
         for library in 0..3 {
           if issues_of(going, library) != issues_of(model.going, library) { is_safe = false }
         }
@@ -213,7 +219,8 @@ test "two sessions that overlap agree with the model" (forms: [[Form; 3]; 3], st
           if not model_withdraw(edit left, piece, agreed) { is_safe = false }
         }
 
-        reply = attempt(edit state, sessions[number], :commit)
+        left.extend(pieces.filter(piece => not counted.has(piece)))
+        reply = attempt(edit state, sessions[number], members, :commit)
         if model.proposals.is_empty() {
           expect reply == "ERR unreviewed"
         } else if is_safe {

@@ -16,7 +16,7 @@ import ./commands
 // Every change goes through one function, and is made for whoever signed in on that connection.
 claim never uses saved_state.Database.change except [commands.save]
 
-claim before commands.save(_, caller, _) inside talk.handle_connection {
+claim before commands.save(_, _, caller, _) inside talk.handle_connection {
   talk.sign_in returned caller
 }
 

@@ -5,3 +5,6 @@ pub type Name = Text where is_name(it)
 fn is_name(text: Str) -> Bool {
   1 <= text.size <= 64 and text.bytes.all(c => c is 'a'..='z' | '0'..='9' | '-')
 }
+
+// The libraries that are in TOKENS now. What's saved may also name others, which have left.
+pub type Members = Set<Name>

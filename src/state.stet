@@ -4,7 +4,7 @@ part state_rules, state_terms, proofs/state
 import server/saved_state
 import server/store
 import ./holding { Holding }
-import ./names { Name }
+import ./names { Members, Name }
 import ./notation
 import ./pattern { Issue, Pattern, Volume }
 import ./refusal { Refusal }

@@ -54,6 +54,12 @@ pub spec fn State.copies(self, journal: Name, issue: Issue) -> Int {
   @holdings.entries().count(row => row.0.0 == journal and @holds(journal, row.0.1, issue))
 }
 
+// The number of members whose statements name this issue.
+pub spec fn State.copies_among(self, members: Members, journal: Name, issue: Issue) -> Int {
+  opaque
+  members.keys().count(library => @holds(journal, library, issue))
+}
+
 pub spec fn State.agreed(self, journal: Name) -> Copies? { (try @journals.row(journal)).agreed }
 
 pub spec fn State.has_agreed_copies(self, journal: Name, issue: Issue) -> Bool {
@@ -104,6 +110,21 @@ pub spec fn State.keeps_rules(self, was: State, journal: Name, library: Name) ->
 pub spec fn State.keeps_agreed_copies(self, was: State, journal: Name, library: Name) -> Bool {
   every issue: Issue {
     if @has_given_up(was, journal, library, issue) { @has_agreed_copies(journal, issue) }
+  }
+}
+
+// The same, counting only the members' copies.
+pub spec fn State.keeps_agreed_copies_among(
+  self,
+  members: Members,
+  was: State,
+  journal: Name,
+  library: Name,
+) -> Bool {
+  every issue: Issue {
+    if @has_given_up(was, journal, library, issue) {
+      @agreed(journal) is some(agreed) and @copies_among(members, journal, issue) >= agreed
+    }
   }
 }
 

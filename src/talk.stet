@@ -7,7 +7,7 @@ import server/config
 import server/listener
 import ./access
 import ./commands
-import ./names { Name }
+import ./names { Members, Name }
 import ./protocol
 import ./refusal { Refusal }
 import ./session { Session }
@@ -29,6 +29,7 @@ pub fn handle_connection(edit connection: listener.Connection, tokens: config.To
   }
 
   connection.send("OK {caller}\n")
+  members = access.members_in(tokens)
   var session = Session()
   loop {
     // Each proposal was checked as it came, so COMMIT needs no check of its own.
@@ -36,7 +37,7 @@ pub fn handle_connection(edit connection: listener.Connection, tokens: config.To
 
     connection.mark_idle()  // A shutdown doesn't wait for a connection that is between requests.
     line = connection.read_line(max_line_size)
-    reply = respond(edit session, tokens, caller, line) catch e {
+    reply = respond(edit session, members, caller, line) catch e {
       match e {
         // The client may be speaking another protocol, so its later lines mustn't run as commands.
         Refusal(refusal) if refusal.reason is :unknown =>
@@ -78,12 +79,12 @@ pub fn send_goodbye(socket: net.Conn, reason: listener.EndReason) {
 
 fn refusal_reply(refusal: Refusal) -> Text { "ERR {refusal.reason.name} {refusal.detail}" }
 
-fn respond(edit session: Session, tokens: config.Tokens, caller: Name, line: [u8]) -> Text {
+fn respond(edit session: Session, members: Members, caller: Name, line: [u8]) -> Text {
   proved require session.is_for(caller)
 
   claim session.is_for(caller)
 
   request = protocol.parse(line)
-  access.check_allowed(tokens, caller, request)
-  commands.run(edit session, caller, request)
+  access.check_allowed(members, caller, request)
+  commands.run(edit session, members, caller, request)
 }

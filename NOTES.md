@@ -5,12 +5,11 @@
 - **Who agrees the number of copies?** Here the consortium sets it for each journal, and nothing of a journal can be withdrawn until it has.
 - **Does a piece that would fill a partner's gap go at commit?** Here it does, so it's only offered if it can be spared. It counts as the partner's copy once the partner loads it.
 - **What if only some of a session fails the recheck?** Here the whole commit is refused, so what's withdrawn is always just what was reviewed.
-- **Should copies count once their library's token is removed?** Here they do, until the consortium corrects each of its statements to `none`, and its gaps still get offers. Until then a member can discard the consortium's last copy. The alternative is to count only the libraries in TOKENS, so that a slip in that setting would stop withdrawals.
 - **Who may add a journal or change its pattern?** Here any member may, without limit, and no journal can be removed. So one library can change the volumes that another is about to load, or fill the server's memory, after which changes that add data get `ERR unsaved`. Each PATTERN can add 60 KB. The alternatives are a quota, or leaving PATTERN to the consortium.
 - **May a volume that's already held gain an issue?** Here it can't, because `v3` would then name an issue that nobody had seen. To mend such a pattern, the consortium has to CORRECT away what's held from that volume on, and FORGET the withdrawals of each library that has any there. The alternative is to rewrite every statement for the new pattern.
 
 ## Rules that must always hold
-1. No withdrawal takes an issue below the agreed number of copies, even when sessions commit together.
+1. No withdrawal takes an issue below the agreed number of copies, even when sessions commit together. The copies are counted among the libraries that are members at that commit.
 2. A bound volume, or a combined issue, stays or goes whole.
 3. Expanding a rewritten statement gives exactly the issues that the library still holds.
 4. A commit withdraws just what its review said could go, or else nothing. Once it's confirmed, a crash doesn't undo it.
@@ -32,5 +31,6 @@
 - A pattern can change only after the last volume that any library holds, withdrew or lost, so that every statement keeps its meaning.
 - Raising the agreed number brings nothing back. An issue that's short of it just can't be withdrawn.
 - A library takes one of a journal's 200 places for as long as it holds any of it, or has withdrawals or losses on record.
-- HOLD and CORRECT give copies only to a library in TOKENS. STATEMENT, EXPAND and PROPOSE treat any other name as holding nothing.
+- HOLD and CORRECT give copies only to a library in TOKENS. So one that has left can only be struck off whole, by correcting it to `none`, and what it held is then on record as lost.
+- STATEMENT and EXPAND treat a name with no record as holding nothing.
 - The server closes a connection after a failed LOGIN, a line that isn't a command or is too long, a minute without signing in, or an idle hour. Its session is then lost.

@@ -6,6 +6,8 @@ A shared holdings server for libraries that free shelf space by discarding journ
 
 TOKENS lists the members. `consortium` is the consortium's office, and each other name is a library. Make real tokens from 16 random bytes. They travel in the clear, so put a TLS tunnel in front of any address that others can reach.
 
+Only the libraries now in TOKENS count as copies or get offers, and PROPOSE treats any other as holding nothing. If the server restarts without a library's token, its record is kept, and counts again when the token returns. Meanwhile JOURNAL, STATEMENT and EXPAND still show it, and it still fixes the pattern.
+
 ## An example
 Connect over TCP, as with `nc 127.0.0.1 7000`, and send the lines that are marked `>`.
 

@@ -30,9 +30,9 @@ pub fn run(edit session: Session, members: Members, caller: Name, request: Reque
     }
     :expand(library, journal, page) => list_pieces(database.state(), library, journal, page)
     :propose(library, journal, selection) =>
-      "OK {session.propose(database.state(), library, journal, selection)}"
+      "OK {session.propose(database.state(), members, library, journal, selection)}"
     :review => {
-      session.review_against(database.state())
+      session.review_against(database.state(), members)
       review = session.latest_review()
       "OK "
         + Verdict.all.map(verdict => "{verdict.name} {review.lines_for(verdict).size}").join(" ")
@@ -81,7 +81,7 @@ fn apply(
   claim if succeeds and change is not :correct(_, _, _) {
     every journal: Name {
       every library: Name {
-        state.keeps_agreed_copies_among(members, old state, journal, library)
+        state.keeps_agreed_copies(old state, members, journal, library)
       }
     }
   }
@@ -129,7 +129,7 @@ fn apply(
       state.forget_lost(library, journal)
       "OK"
     }
-    :commit => listing.whole(session.commit(edit state))
+    :commit => listing.whole(session.commit(edit state, members))
   }
 }
 

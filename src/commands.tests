@@ -197,8 +197,9 @@ test "two sessions that overlap agree with the model" (forms: [[Form; 3]; 3], st
         model.going = going
 
         selection = "{model_label(first)}-{model_label(last)}"
-        expect sessions[number].propose(state, libraries[library], "mind", selection) == issues.size
-        sessions[number].review_against(state)
+        expect sessions[number].propose(state, members, libraries[library], "mind", selection)
+          == issues.size
+        sessions[number].review_against(state, members)
         review = sessions[number].latest_review()
         lines = (review.lines_for(:go) + review.lines_for(:fill)).map(line => line.text())
         expect named_pieces(lines) == in_order(model.going)

@@ -1,7 +1,7 @@
 // Sorts the pieces that a session proposes into what can go, what must stay and what would fill a
 // partner's gap. It changes nothing.
 import ./gaps { Gaps }
-import ./names { Name }
+import ./names { Members, Name }
 import ./notation
 import ./pattern { Issue, Pattern }
 import ./refusal { Refusal }
@@ -102,7 +102,7 @@ pub spec fn is_proposed(plan: Plan, proposals: [Proposal]) -> Bool {
 }
 
 // If two libraries propose the same spare copy, the earlier proposal gets it.
-pub fn Review.new(state: State, proposals: [Proposal]) -> Review {
+pub fn Review.new(state: State, members: Members, proposals: [Proposal]) -> Review {
   claim if succeeds {
     every plan in result.plans { is_proposed(plan, proposals) }
   }
@@ -111,7 +111,7 @@ pub fn Review.new(state: State, proposals: [Proposal]) -> Review {
   for journal, group in proposals.group_by(proposal => proposal.journal) {
     invariant every plan in review.plans { is_proposed(plan, proposals) }
 
-    review.append(review_journal(state, journal, group))
+    review.append(review_journal(state, members, journal, group))
   }
 
   review
@@ -151,7 +151,7 @@ spec fn are_planned(spares: [Spare], plan: Plan) -> Bool {
   }
 }
 
-fn review_journal(state: State, journal: Name, proposals: [Proposal]) -> Review {
+fn review_journal(state: State, members: Members, journal: Name, proposals: [Proposal]) -> Review {
   proved require every proposal in proposals { proposal.journal == journal }
 
   claim if succeeds {
@@ -159,7 +159,7 @@ fn review_journal(state: State, journal: Name, proposals: [Proposal]) -> Review 
   }
 
   pattern = state.journal(journal).pattern
-  var stock = state.stock(journal), plan = Plan { journal, pattern, going: Map() }
+  var stock = state.stock(members, journal), plan = Plan { journal, pattern, going: Map() }
   var spares = List<Spare>(), stay = List<Line>()
   for proposal in proposals {
     invariant plan.journal == journal and are_planned(spares, plan) and is_proposed(plan, proposals)
@@ -180,8 +180,8 @@ fn review_journal(state: State, journal: Name, proposals: [Proposal]) -> Review 
   }
 
   var gaps = Gaps()
-  for library, holding in state.holdings_of(journal) {
-    gaps.add_partner(library, pattern, holding, kept: stock.shelves[library])
+  for library, kept in stock.shelves {
+    gaps.add_partner(library, pattern, state.holding(library, journal), kept)
   }
 
   (go, fill) = offer_spares(plan, spares, edit gaps)

@@ -1,3 +1,6 @@
+// These aren't in order, since a tie goes by name and not by TOKENS.
+const everyone: Members = Set.of(["fir", "elm", "cedar", "birch", "ash"])
+
 // One copy of a quarterly is agreed, and elm has it all.
 fn consortium(holdings: [(Str, Str)]) -> State {
   var state = State.new()
@@ -10,7 +13,7 @@ fn consortium(holdings: [(Str, Str)]) -> State {
 
 fn review_of(state: State, proposals: [(Str, Str)]) -> Review {
   pattern = state.journal("mind").pattern
-  Review(state, proposals.map(((library, issues)) => Proposal {
+  Review(state, everyone, proposals.map(((library, issues)) => Proposal {
     library,
     journal: "mind",
     pattern,
@@ -42,7 +45,7 @@ test "of partners that tie, the first by name gets the offer" {
 test "a partner isn't offered what it's withdrawing, or has withdrawn" {
   var state = consortium([("ash", "[v2]"), ("birch", "v1-3")])
   expect offers(state, [("birch", "v2"), ("ash", "v2")]) == ""
-  state.withdraw(review_of(state, [("birch", "v2")]).plans[0])
+  state.withdraw(everyone, review_of(state, [("birch", "v2")]).plans[0])
   expect offers(state, [("ash", "v2")]) == ""
 }
 

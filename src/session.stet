@@ -1,7 +1,7 @@
 // One connection's proposals, and their latest review. A session reserves nothing, and isn't saved.
 import cores
 import ./access
-import ./names { Name }
+import ./names { Members, Name }
 import ./notation
 import ./pattern { Issue }
 import ./refusal { Refusal }
@@ -27,10 +27,11 @@ pub spec fn Session.is_for(self, caller: Name) -> Bool {
 }
 
 // Replaces any earlier proposal for this library and journal. `selection` is a statement or "all".
-// Returns the number of its issues that the library holds.
+// Returns the number of its issues that the library holds. One that isn't a member holds none.
 pub fn Session.propose(
   edit self,
   state: State,
+  members: Members,
   library: Name,
   journal: Name,
   selection: Str,
@@ -46,6 +47,7 @@ pub fn Session.propose(
   _ = state.agreed_copies(journal)
   pattern = state.journal(journal).pattern
   var issues = state.holding(library, journal).shelf(pattern).issues()
+  if not members.has(library) { issues.clear() }
   if selection != "all" {
     selected = statement.expand(pattern, selection)
     issues.retain(issue => selected.holds(issue))
@@ -92,13 +94,13 @@ fn check_size(state: State, proposals: [Proposal]) {
   }
 }
 
-pub fn Session.review_against(edit self, state: State) {
+pub fn Session.review_against(edit self, state: State, members: Members) {
   @review = none
   check_size(state, @proposals)
 
   // The largest review takes seconds, and other connections have to be served meanwhile.
-  @review =
-    cores.compute(() => Review(state, @proposals)) else fail Refusal(:busy, "try again later")
+  @review = cores.compute(() => Review(state, members, @proposals))
+    else fail Refusal(:busy, "try again later")
 }
 
 pub fn Session.latest_review(self) -> read Review {
@@ -107,8 +109,8 @@ pub fn Session.latest_review(self) -> read Review {
 
 // Withdraws all that the review said could go, and returns a line with each library's statement.
 // If this fails, discard the State.
-pub fn Session.commit(self, edit state: State) -> List<Text> {
-  claim if succeeds { state.is_withdrawn_from(old state) }
+pub fn Session.commit(self, edit state: State, members: Members) -> List<Text> {
+  claim if succeeds { state.is_withdrawn_from(old state, members) }
 
   // Just what the review planned goes.
   claim if succeeds {
@@ -137,12 +139,12 @@ pub fn Session.commit(self, edit state: State) -> List<Text> {
   plans = @latest_review().plans
   check_size(state, @proposals)
   for done, plan in plans {
-    invariant state.is_withdrawn_from(old state)
+    invariant state.is_withdrawn_from(old state, members)
       and state.has_given_up_just(old state, plans[..done])
 
     spec before = state
-    state.withdraw(plan)
-    proof withdrawals_add_up(old state, before, state)
+    state.withdraw(members, plan)
+    proof withdrawals_add_up(old state, before, state, members)
   }
 
   @proposals.map(proposal => {

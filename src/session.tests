@@ -1,5 +1,7 @@
 import ./pattern { Pattern }
 
+const just_ash: Members = Set.of(["ash"])
+
 // Ash has the first issue of each of these journals, which are named by number.
 fn journals(count: Int, pattern: Str) -> State {
   var state = State.new()
@@ -16,15 +18,25 @@ test "a session that's full refuses another proposal, and keeps the ones that it
   (room, pattern) = each((1_000, "v1x4"), (4, "v1-100x500"))
   state = journals(room + 1, pattern)
   var session = Session()
-  for number in 0..room { _ = session.propose(state, "ash", "{number}", "all") }
-  expect session.propose(state, "ash", "{room}", "all") fails Refusal { reason: :limit, .. }
-  session.review_against(state)
+  for number in 0..room {
+    _ = session.propose(state, just_ash, "ash", "{number}", "all")
+  }
+
+  expect session.propose(state, just_ash, "ash", "{room}", "all") fails Refusal {
+    reason: :limit,
+    ..,
+  }
+
+  session.review_against(state, just_ash)
   expect session.latest_review().lines_for(:stay).size == room
 }
 
 test "a session can't outgrow its limit through longer patterns" {
   var state = journals(5, "v1x500"), session = Session()
-  for number in 0..5 { _ = session.propose(state, "ash", "{number}", "all") }
+  for number in 0..5 {
+    _ = session.propose(state, just_ash, "ash", "{number}", "all")
+  }
+
   for number in 0..5 { state.set_pattern("{number}", Pattern.read("v1-100x500")) }
-  expect session.review_against(state) fails Refusal { reason: :limit, .. }
+  expect session.review_against(state, just_ash) fails Refusal { reason: :limit, .. }
 }

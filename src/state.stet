@@ -233,8 +233,9 @@ fn State.put_holding(edit self, library: Name, journal: Name, holding: Holding) 
 // What each library is to withdraw of one journal. The issues are positions in `pattern`.
 pub data Plan { journal: Name, pattern: Pattern, going: Map<Name, Set<Issue>> }
 
-pub fn State.stock(self, journal: Name) -> Stock {
-  claim if succeeds { @is_expanded_in(journal, result) }
+// A library that has left keeps its record, but its copies don't count.
+pub fn State.stock(self, members: Members, journal: Name) -> Stock {
+  claim if succeeds { @is_expanded_in(members, journal, result) }
 
   pattern = @journal(journal).pattern
   var shelves = Map<Name, Shelf>()
@@ -243,26 +244,31 @@ pub fn State.stock(self, journal: Name) -> Stock {
     invariant every other: Name {
       every issue: Issue {
         shelves.get(other)?.place_of(issue)
-          == if _rest.has(other) { none } else { @place_of(journal, other, issue) }
+          == if _rest.has(other) or not members.has(other) {
+            none
+          } else {
+            @place_of(journal, other, issue)
+          }
       }
     }
 
-    shelves[library] = holding.shelf(pattern)
+    if members.has(library) { shelves[library] = holding.shelf(pattern) }
   }
 
   Stock(@agreed_copies(journal), shelves)
 }
 
-// Checks the plan against today's holdings and agreed copies, and carries it out. If this fails,
-// discard the State, since some of the plan's libraries may have been changed.
-pub fn State.withdraw(edit self, plan: Plan) {
-  claim if succeeds { @is_withdrawn_from(old self) }
+// Checks the plan against today's members, holdings and agreed copies, and carries it out. If this
+// fails, discard the State, since some of the plan's libraries may have been changed.
+pub fn State.withdraw(edit self, members: Members, plan: Plan) {
+  claim if succeeds { @is_withdrawn_from(old self, members) }
   claim if succeeds { @has_given_up_just(old self, [plan]) }
 
   pattern = @journal(plan.journal).pattern
-  var stock = @stock(plan.journal)
+  var stock = @stock(members, plan.journal)
   for library, going in plan.going {
-    invariant @is_withdrawn_from(old self) and @is_expanded_in(plan.journal, stock)
+    invariant @is_withdrawn_from(old self, members)
+      and @is_expanded_in(members, plan.journal, stock)
     invariant every journal: Name {
       every other: Name {
         every issue: Issue {
@@ -286,8 +292,8 @@ pub fn State.withdraw(edit self, plan: Plan) {
 
     proof pattern.keeps_volumes(plan.pattern, last)
     spec before = self
-    @withdraw_from(edit stock, library, plan.journal, going)
-    proof withdrawals_add_up(old self, before, self)
+    @withdraw_from(edit stock, members, library, plan.journal, going)
+    proof withdrawals_add_up(old self, before, self, members)
   }
 }
 
@@ -295,14 +301,15 @@ pub fn State.withdraw(edit self, plan: Plan) {
 fn State.withdraw_from(
   edit self,
   edit stock: Stock,
+  members: Members,
   library: Name,
   journal: Name,
   going: Set<Issue>,
 ) {
-  proved require @is_expanded_in(journal, stock) and stock.shelves.has(library)
+  proved require @is_expanded_in(members, journal, stock) and stock.shelves.has(library)
 
   claim if succeeds {
-    @is_withdrawn_from(old self) and @is_expanded_in(journal, stock)
+    @is_withdrawn_from(old self, members) and @is_expanded_in(members, journal, stock)
   }
 
   claim @differs_only_at(old self, journal, library)
@@ -320,23 +327,25 @@ fn State.withdraw_from(
   var holding = @holding(library, journal)
   holding.record_withdrawal(pattern, going, stock.shelves[library])
   @put_holding(library, journal, holding)
-  prove @is_expanded_in(journal, stock)
+  prove @is_expanded_in(members, journal, stock)
 
   // The Stock counts the saved copies, before and after, so its claims are true of them too.
   prove every issue: Issue {
-    @copies(journal, issue) == stock.holder_count(issue)
-      and (old self).copies(journal, issue) == (old stock).holder_count(issue)
+    @copies(members, journal, issue) == stock.holder_count(issue)
+      and (old self).copies(members, journal, issue) == (old stock).holder_count(issue)
   } by {
-    counts_agree(self, journal, stock, issue)
-    counts_agree(old self, journal, old stock, issue)
+    counts_agree(self, members, journal, stock, issue)
+    counts_agree(old self, members, journal, old stock, issue)
   }
 
   prove every other: Name {
     every issue: Issue {
-      if other != journal { @copies(other, issue) == (old self).copies(other, issue) }
+      if other != journal {
+        @copies(members, other, issue) == (old self).copies(members, other, issue)
+      }
     }
   } by {
-    same_holders(old self, self, other)
+    same_holders(old self, self, members, other)
   }
 }
 

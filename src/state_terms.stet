@@ -48,22 +48,16 @@ pub spec fn State.volume_of(self, journal: Name, issue: Issue) -> Volume? {
   (try @journals.row(journal)?.pattern).containing(issue)
 }
 
-// The number of libraries whose statements name this issue.
-pub spec fn State.copies(self, journal: Name, issue: Issue) -> Int {
-  opaque
-  @holdings.entries().count(row => row.0.0 == journal and @holds(journal, row.0.1, issue))
-}
-
 // The number of members whose statements name this issue.
-pub spec fn State.copies_among(self, members: Members, journal: Name, issue: Issue) -> Int {
+pub spec fn State.copies(self, members: Members, journal: Name, issue: Issue) -> Int {
   opaque
   members.keys().count(library => @holds(journal, library, issue))
 }
 
 pub spec fn State.agreed(self, journal: Name) -> Copies? { (try @journals.row(journal)).agreed }
 
-pub spec fn State.has_agreed_copies(self, journal: Name, issue: Issue) -> Bool {
-  @agreed(journal) is some(agreed) and @copies(journal, issue) >= agreed
+pub spec fn State.has_agreed_copies(self, members: Members, journal: Name, issue: Issue) -> Bool {
+  @agreed(journal) is some(agreed) and @copies(members, journal, issue) >= agreed
 }
 
 // Whether the library holds, has withdrawn and has lost the same issues as in `was`.
@@ -100,30 +94,30 @@ pub spec fn State.has_no_correction_since(self, was: State) -> Bool {
 // ## The rules for one holding, between an earlier State and this one
 
 pub spec fn State.keeps_rules(self, was: State, journal: Name, library: Name) -> Bool {
-  @keeps_agreed_copies(was, journal, library)
+  @keeps_copies_on_record(was, journal, library)
     and @keeps_pieces_whole(was, journal, library)
     and @remembers_withdrawals(was, journal, library)
     and @remembers_losses(was, journal, library)
 }
 
-// Whatever the library has given up still has the agreed number of copies.
-pub spec fn State.keeps_agreed_copies(self, was: State, journal: Name, library: Name) -> Bool {
-  every issue: Issue {
-    if @has_given_up(was, journal, library, issue) { @has_agreed_copies(journal, issue) }
-  }
-}
-
-// The same, counting only the members' copies.
-pub spec fn State.keeps_agreed_copies_among(
+// Whatever the library has given up still has the agreed number of copies among these members.
+pub spec fn State.keeps_agreed_copies(
   self,
-  members: Members,
   was: State,
+  members: Members,
   journal: Name,
   library: Name,
 ) -> Bool {
   every issue: Issue {
+    if @has_given_up(was, journal, library, issue) { @has_agreed_copies(members, journal, issue) }
+  }
+}
+
+// The same, among any libraries. This is for the store, which doesn't know who the members are.
+pub spec fn State.keeps_copies_on_record(self, was: State, journal: Name, library: Name) -> Bool {
+  every issue: Issue {
     if @has_given_up(was, journal, library, issue) {
-      @agreed(journal) is some(agreed) and @copies_among(members, journal, issue) >= agreed
+      any libraries: Members { @has_agreed_copies(libraries, journal, issue) }
     }
   }
 }
@@ -193,9 +187,11 @@ pub spec fn Plan.takes(self, journal: Name, library: Name, issue: Issue) -> Bool
 }
 
 // Whether `was` could have become this State by withdrawals alone, all within the rules.
-pub spec fn State.is_withdrawn_from(self, was: State) -> Bool {
+pub spec fn State.is_withdrawn_from(self, was: State, members: Members) -> Bool {
   identical(@journals, was.journals) and @has_no_correction_since(was) and every journal: Name {
-    (every library: Name { @keeps_rules(was, journal, library) })
+    (every library: Name {
+      @keeps_rules(was, journal, library) and @keeps_agreed_copies(was, members, journal, library)
+    })
       and (every library: Name {
         every issue: Issue {
           not @holds(journal, library, issue)
@@ -203,7 +199,9 @@ pub spec fn State.is_withdrawn_from(self, was: State) -> Bool {
         }
       })
       and every issue: Issue {
-        if was.has_agreed_copies(journal, issue) { @has_agreed_copies(journal, issue) }
+        if was.has_agreed_copies(members, journal, issue) {
+          @has_agreed_copies(members, journal, issue)
+        }
       }
   }
 }
@@ -236,11 +234,15 @@ pub spec fn State.has_given_up_just(self, was: State, plans: [Plan]) -> Bool {
   }
 }
 
-// Whether the Stock has the journal's agreed number, and each library's shelf.
-pub spec fn State.is_expanded_in(self, journal: Name, stock: Stock) -> Bool {
+// Whether the Stock has the journal's agreed number, and just the members' shelves.
+pub spec fn State.is_expanded_in(self, members: Members, journal: Name, stock: Stock) -> Bool {
   @agreed(journal) == stock.agreed and every library: Name {
-    every issue: Issue {
-      stock.shelves.get(library)?.place_of(issue) == @place_of(journal, library, issue)
+    if members.has(library) {
+      every issue: Issue {
+        stock.shelves.get(library)?.place_of(issue) == @place_of(journal, library, issue)
+      }
+    } else {
+      not stock.shelves.has(library)
     }
   }
 }

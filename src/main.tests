@@ -572,3 +572,13 @@ test "a library that has left is still shown, fixes the pattern and can be struc
     expect send("consortium", "PATTERN mind v1-5x6") == "OK 30"
   })
 }
+
+// ## Who may change a pattern
+
+test "a library can't change the volume that another is about to load" {
+  with_mind("none", "none", "none", () => {
+    _ = send("ash", "PATTERN mind v1-5x6")
+    expect send("birch", "HOLD birch mind [v1]") == "OK [v1]"
+    expect send("birch", "EXPAND birch mind 1") == "LIST 1\n[v1] v1:1 v1:2 v1:3 v1:4"
+  })
+}

@@ -71,15 +71,17 @@ fn check_is_member(members: Members, library: Name) {
   if not members.has(library) { fail Refusal(:missing, "there's no library {library}") }
 }
 
-// A library can't change what another holds, withdrew or lost, make a correction, or set the agreed
-// number of copies.
+// A library can't change what another holds, withdrew or lost, make a correction, set the agreed
+// number of copies, or change or remove a volume.
 pub spec fn may_change(caller: Name, before: State, after: State) -> Bool {
   if caller == consortium { return true }
   after.has_no_correction_since(before) and every journal: Name {
-    after.agreed(journal) == before.agreed(journal) and every library: Name {
-      if before.has_journal(journal) and library != caller {
-        after.keeps_holding(before, journal, library)
+    after.agreed(journal) == before.agreed(journal)
+      and after.keeps_volumes(before, journal)
+      and every library: Name {
+        if before.has_journal(journal) and library != caller {
+          after.keeps_holding(before, journal, library)
+        }
       }
-    }
   }
 }

@@ -80,6 +80,14 @@ pub spec fn State.keeps_numbering(self, was: State, journal: Name, library: Name
   }
 }
 
+// Whether the pattern still has each volume that it had, with the same issues at the same
+// positions.
+pub spec fn State.keeps_volumes(self, was: State, journal: Name) -> Bool {
+  earlier = was.journals.row(journal)?.pattern else return true
+  @journals.row(journal)?.pattern is some(pattern)
+    and every volume in earlier.volumes { pattern.volumes.has(volume) }
+}
+
 // Whether nothing but this one holding differs from `was`.
 pub spec fn State.differs_only_at(self, was: State, journal: Name, library: Name) -> Bool {
   identical(@journals, was.journals) and every key: (Name, Name) {

@@ -5,7 +5,6 @@
 - **Who agrees the number of copies?** Here the consortium sets it for each journal, and nothing of a journal can be withdrawn until it has.
 - **Does a piece that would fill a partner's gap go at commit?** Here it does, so it's only offered if it can be spared. It counts as the partner's copy once the partner loads it.
 - **What if only some of a session fails the recheck?** Here the whole commit is refused, so what's withdrawn is always just what was reviewed.
-- **Who may add a journal or change its pattern?** Here any member may, without limit, and no journal can be removed. So one library can change the volumes that another is about to load, or fill the server's memory, after which changes that add data get `ERR unsaved`. Each PATTERN can add 60 KB. The alternatives are a quota, or leaving PATTERN to the consortium.
 - **May a volume that's already held gain an issue?** Here it can't, because `v3` would then name an issue that nobody had seen. To mend such a pattern, the consortium has to CORRECT away what's held from that volume on, and FORGET the withdrawals of each library that has any there. The alternative is to rewrite every statement for the new pattern.
 
 ## Rules that must always hold
@@ -16,6 +15,7 @@
 5. Loading a statement is no way round a withdrawal: it can't drop an issue, or bring back one that was withdrawn. Only the consortium can correct the record, and a correction changes just the holding that it names. No withdrawal is forgotten unless the consortium asks for that.
 6. No library can change another's holdings.
 7. No library can put a lost issue back on record, and no loss is forgotten unless the consortium asks for that.
+8. No library can change or remove a volume that a pattern already has.
 
 ## Other rules
 - If two proposals in a session want the same spare copy, the earlier one gets it. A proposal that's sent again goes to the back.

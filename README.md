@@ -62,7 +62,7 @@ A request is one line of words, and the first is `LOGIN token`. Names have 1 to 
 
 | Request | Who | What it does |
 |-|-|-|
-| `PATTERN journal pattern` | any member | Adds a journal or changes its pattern, and returns its number of issues |
+| `PATTERN journal pattern` | any member | Adds a journal or changes its pattern, and returns its number of issues. A library can only add a journal, repeat its volumes and issues, or add volumes after the last. Any other change is the consortium's, and a library gets `ERR denied` |
 | `KEEP journal copies` | consortium | Sets the agreed number of copies of each issue |
 | `HOLD library journal statement` | that library, or consortium | Loads the library's whole statement, and returns it rewritten. It can add issues and bind them, but not drop an issue, split a piece or bring back a withdrawn or lost issue |
 | `CORRECT library journal statement` | consortium | Replaces a statement without those checks, to record a loss or a mistake. This can leave fewer copies than agreed. What it strikes off goes on record as *lost*. A withdrawn or lost issue stays on record unless the statement names it |

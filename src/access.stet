@@ -1,6 +1,7 @@
 // Who may do what.
 import server/config
 import ./names { Members, Name }
+import ./pattern { Pattern }
 import ./protocol { Request }
 import ./refusal { Refusal }
 import ./state { State }
@@ -38,7 +39,8 @@ pub fn check_allowed(members: Members, caller: Name, request: Request) {
   claim if succeeds { is_allowed(caller, request) }
 
   match request {
-    :change(:pattern(_, _)) | :journal(_) | :statement(_, _) | :expand(_, _, _) => {}
+    :journal(_) | :statement(_, _) | :expand(_, _, _) => {}
+    :change(:pattern(_, _)) => {}  // This is left to `check_may_set_pattern`.
     // Each proposal was checked as it came.
     :review | :page(_, _) | :change(:commit) | :abort => {}
     :propose(library, _, _) => check_acts_for(caller, library)
@@ -53,6 +55,14 @@ pub fn check_allowed(members: Members, caller: Name, request: Request) {
       // A library that has left has no token, and its copies still have to be struck off.
       if statement != "none" { check_is_member(members, library) }
     }
+  }
+}
+
+// This has to be part of the change, or another library could add a volume after the check.
+pub fn check_may_set_pattern(state: State, caller: Name, journal: Name, pattern: Pattern) {
+  current = state.pattern_of(journal) else return
+  if caller != consortium and not pattern.extends(current) {
+    fail Refusal(:denied, "a library can only add volumes after the last")
   }
 }
 

@@ -107,6 +107,7 @@ fn apply(
 
   match change {
     :pattern(journal, pattern) => {
+      access.check_may_set_pattern(state, caller, journal, pattern)
       state.set_pattern(journal, pattern)
       "OK {pattern.issue_count()}"
     }

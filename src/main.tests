@@ -126,15 +126,18 @@ test "only a member library can hold a copy" {
   })
 }
 
+const pattern_denied = "ERR denied a library can only add volumes after the last"
+
 test "a pattern can change only after the last volume that's held" {
   with_server(() => {
     load_mind(2, "v1", "v3:1", "none")
     for pattern in ["v1-2x4", "v1-2x4,v3-10x6", "v2-11x4", "v1x4,v2x3,v3-10x4"] {
-      expect send("cedar", "PATTERN mind {pattern}")
+      expect send("cedar", "PATTERN mind {pattern}") == pattern_denied
+      expect send("consortium", "PATTERN mind {pattern}")
         == "ERR held holdings depend on the pattern through v3"
     }
 
-    expect send("cedar", "PATTERN mind v1-3x4,v4-20x2") == "OK 46"
+    expect send("consortium", "PATTERN mind v1-3x4,v4-20x2") == "OK 46"
     expect send("cedar", "STATEMENT birch mind") == "OK v3:1"
   })
 }
@@ -276,7 +279,7 @@ test "a commit is refused if its issues have been renumbered" {
     load_mind(1, "v1", "v1", "none")
     expect review("ash", "v1") == "OK go 4 stay 0 fill 0"
     for library in members[1..3] { erase_holding(library) }
-    expect send("ash", "PATTERN mind v1-2x2") == "OK 4"
+    expect send("consortium", "PATTERN mind v1-2x2") == "OK 4"
     for library in members[1..3] {
       expect send(library, "HOLD {library} mind v1-2") == "OK v1-2"
     }
@@ -290,7 +293,7 @@ test "a proposal doesn't grow to cover issues that a new pattern adds to its vol
     load_mind(1, "v1", "none", "none")
     expect send("ash", "PROPOSE ash mind v1") == "OK 4"
     erase_holding("ash")
-    expect send("ash", "PATTERN mind v1x6") == "OK 6"
+    expect send("consortium", "PATTERN mind v1x6") == "OK 6"
     for library in members[1..3] { expect send(library, "HOLD {library} mind v1") == "OK v1" }
 
     expect send("ash", "REVIEW") == "ERR stale ash mind has been corrected"
@@ -302,9 +305,10 @@ test "a pattern can grow between a proposal, its review and its commit" {
   with_server(() => {
     load_mind(1, "[v1]", "v1", "none")
     expect send("ash", "PROPOSE ash mind v1") == "OK 4"
-    expect send("birch", "PATTERN mind v1x4,v2x6") == "OK 10"
+    expect send("consortium", "PATTERN mind v1x4,v2x6") == "OK 10"
     expect send("ash", "REVIEW") == "OK go 1 stay 0 fill 0"
-    expect send("birch", "PATTERN mind v1-20x4") == "OK 80"
+    expect send("consortium", "PATTERN mind v1-20x4") == "OK 80"
+    expect send("birch", "PATTERN mind v1-21x4") == "OK 84"
     expect send("ash", "COMMIT") == "LIST 1\nash mind none"
   })
 }
@@ -577,8 +581,33 @@ test "a library that has left is still shown, fixes the pattern and can be struc
 
 test "a library can't change the volume that another is about to load" {
   with_mind("none", "none", "none", () => {
-    _ = send("ash", "PATTERN mind v1-5x6")
+    expect send("ash", "PATTERN mind v1-5x6") == pattern_denied
     expect send("birch", "HOLD birch mind [v1]") == "OK [v1]"
     expect send("birch", "EXPAND birch mind 1") == "LIST 1\n[v1] v1:1 v1:2 v1:3 v1:4"
+  })
+}
+
+test "a library may add a journal, repeat a pattern or add volumes after the last, and no more" {
+  with_mind("none", "none", "none", () => {
+    for pattern in ["v1-5x6", "v1-4x4", "v1-4x4,v5x5", "v1-4x4,v6x4"] {
+      expect send("ash", "PATTERN mind {pattern}") == pattern_denied
+    }
+
+    expect send("ash", "PATTERN mind v1-2x4,v3-5x4") == "OK 20"
+    expect send("ash", "PATTERN mind v1-5x4,v7x6") == "OK 26"
+    expect send("ash", "PATTERN nous v1x2") == "OK 2"
+    expect send("ash", "PATTERN mind v1-6x4,v7x6") == pattern_denied
+    expect send("consortium", "PATTERN mind v1-6x4,v7x6") == "OK 30"
+  })
+}
+
+test "when two libraries add the same volume at once, one can't replace the other's" {
+  with_mind("none", "none", "none", () => {
+    requests = [("ash", "PATTERN mind v1-6x4"), ("birch", "PATTERN mind v1-5x4,v6x6")]
+    replies = simulate(only: [], () => tasks.map(requests, ((name, line)) => send(name, line)))
+
+    journal = send("cedar", "JOURNAL mind")
+    expect (replies == ["OK 24", pattern_denied] and journal == "OK v1-6x4 1")
+      or (replies == [pattern_denied, "OK 26"] and journal == "OK v1-5x4,v6x6 1")
   })
 }

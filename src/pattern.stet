@@ -120,6 +120,11 @@ pub fn Pattern.agrees_through(self, other: Pattern, issue: Issue) -> Bool {
   @volumes_between(0, issue) == other.volumes_between(0, issue)
 }
 
+// Returns whether this has the earlier pattern's volumes, and any others come after them.
+pub fn Pattern.extends(self, earlier: Pattern) -> Bool {
+  @volumes.first_items(earlier.volumes.size) == earlier.volumes
+}
+
 // Returns a name such as "v3:7".
 pub fn Pattern.label(self, issue: Issue) -> Text {
   volume = @volume_of(issue)

@@ -34,6 +34,8 @@ pub fn State.journal(self, name: Name) -> Journal {
   @journals.get(name) else fail Refusal(:missing, "there's no journal {name}")
 }
 
+pub fn State.pattern_of(self, name: Name) -> Pattern? { @journals.get(name)?.pattern }
+
 // A saved statement has to go on meaning the same issues, so only later volumes may change.
 pub fn State.set_pattern(edit self, name: Name, pattern: Pattern) {
   // Every statement names the same issues of the same volumes as it did.

@@ -1,11 +1,7 @@
 # Notes
 
 ## Open questions
-- **Do two copies in one library count as two?** Here a library holds an issue once, and a statement that names it twice is refused. A slip of the pen then can't pass for a spare copy.
-- **Who agrees the number of copies?** Here the consortium sets it for each journal, and nothing of a journal can be withdrawn until it has.
-- **Does a piece that would fill a partner's gap go at commit?** Here it does, so it's only offered if it can be spared. It counts as the partner's copy once the partner loads it.
-- **What if only some of a session fails the recheck?** Here the whole commit is refused, so what's withdrawn is always just what was reviewed.
-- **May a volume that's already held gain an issue?** Here it can't, because `v3` would then name an issue that nobody had seen. To mend such a pattern, the consortium has to CORRECT away what's held from that volume on, and FORGET the withdrawals of each library that has any there. The alternative is to rewrite every statement for the new pattern.
+None.
 
 ## Rules that must always hold
 1. No withdrawal takes an issue below the agreed number of copies, even when sessions commit together. The copies are counted among the libraries that are members at that commit.
@@ -18,6 +14,12 @@
 8. No library can change or remove a volume that a pattern already has.
 
 ## Other rules
+- A library holds an issue once, and a statement that names it twice is refused.
+- The consortium sets each journal's number of copies, and nothing of a journal can be withdrawn until it has.
+- A piece that would fill a partner's gap goes at commit, so it's only offered if it can be spared. It counts as the partner's copy once it's in the partner's statement.
+- A stale commit is refused whole, even if only some of it fails the recheck.
+- A volume that's held can't gain an issue, because `v3` would then name an issue that nobody had seen. README.md has the steps for mending such a pattern.
+- There's no quota on journals or open reviews, and no journal can be removed.
 - If two proposals in a session want the same spare copy, the earlier one gets it. A proposal that's sent again goes to the back.
 - PROPOSE drops the session's review, and covers only the issues that the library holds at that moment. Proposing `none` takes a proposal back.
 - If a correction lets a pattern change the volumes of a proposal, REVIEW is refused as `stale` until that proposal is sent again or taken back.

@@ -83,36 +83,53 @@ A session belongs to its connection, and reserves nothing. Discard only after CO
 
 A journal can have 50,000 issues and 200 libraries, volume numbers go up to 9999, and a volume can have 999 issues. A session can have 1,000 proposals, whose journals have 200,000 issues in all, counting the whole journal again for each proposal. A line can have 1 MiB. With everything at its limit, a commit holds up other writes for 5 to 12 seconds.
 
+There's no quota. Members are trusted not to fill the server's memory with journals or open reviews.
+
+## Mending a pattern
+A pattern is fixed through the last volume that any library holds, withdrew or lost, so a held volume can't gain an issue. If v3 turns out to have five issues and not four, the consortium does this:
+
+1. Note the agreed copies and the libraries that JOURNAL returns, and each one's STATEMENT. Send `KEEP journal 200`, so that nothing can be withdrawn meanwhile.
+2. CORRECT each statement to leave out v3 and every later volume. A library that has left can only be corrected to `none`, and can't be given its copies back until its token returns.
+3. Send `FORGET library journal lost` for each library that has lost anything from v3 on, which includes those of step 2. Send `FORGET library journal` for each that has withdrawn anything from v3 on.
+4. Send the new PATTERN. `ERR held` means that a library was missed, perhaps one that holds nothing now.
+5. CORRECT each statement back to what's on the shelf. `[v3]` now names five issues, so write `[v3:1-4]` for a binding that has just the four.
+6. Step 3 erased whole records, for the earlier volumes too, so an old statement could bring those issues back. To prevent that, CORRECT the library's statement to include all that it's known to have withdrawn or lost, and then back again. Those issues are then on record as lost.
+7. Send KEEP with the agreed copies.
+
 ## What's proved
 The claims read the saved statements by src/notation.stet, which defines the notation above. They take the store's word for its tables, and are about calls that return, so they don't rule out a panic. A change that panics saves nothing.
 
 **Of every saved change,** including any that's added later, for each holding but the one that a CORRECT or a FORGET names (src/state_rules.stet):
-- Whatever a library gives up still has the agreed number of copies, counted from the saved statements. Nothing goes while no number is agreed.
+- Whatever a library gives up still has the agreed number of copies, counted from all the saved statements. Nothing goes while no number is agreed.
 - A binding or a combined issue stays in one piece, or goes whole.
 - Just what goes is recorded as withdrawn. It stays in that record, and doesn't come back.
-- Each issue that's held or was withdrawn keeps its volume and number.
+- The record of losses stays as it was, and nothing in it comes back.
+- Each issue that's held, withdrawn or lost keeps its volume and number.
 
 **Of each request:**
-- A change is made for whoever signed in on that connection. A library can't change what another holds or has withdrawn, make a correction, or set the agreed copies.
+- Whatever a library withdraws still has the agreed number of copies among the libraries that are members at that commit. Getting their names from TOKENS is only tested.
+- A change is made for whoever signed in on that connection. A library can't change what another holds, withdrew or lost, make a correction, set the agreed copies, or change or remove a volume that a pattern has.
 - A statement that's accepted is expanded to just the issues and pieces that it names.
 - PATTERN leaves every library holding the same issues, in the same pieces.
 - HOLD and CORRECT leave that library with just what its statement names, and touch no other holding. HOLD drops nothing.
-- A withdrawn issue stays on record until a CORRECT says that it's held, or a FORGET names that library and journal. FORGET changes no statement.
+- Whatever leaves a statement goes on record, as withdrawn or as lost. It stays there until a CORRECT says that it's held, or a FORGET names that library, journal and record. FORGET changes no statement.
 - The pieces in a review's `go` and `fill` lists have just the issues that its commit would withdraw. Each of those was selected by a PROPOSE, and was held at that time.
 - A COMMIT that succeeds withdraws just those issues, and returns a line for each library and journal that it changed.
 
 **Of one library's expanded shelf** (src/stock.stet, src/holding.stet):
 - An issue is found to be spare exactly when all of its piece is proposed, and each issue in that piece has more copies than agreed.
 - A withdrawal goes ahead exactly when it's of whole pieces that are held and can be spared. So the one that a review tries out can't fail.
-- A loaded shelf is taken exactly when it keeps each piece together and has nothing that was withdrawn.
+- A loaded shelf is taken exactly when it keeps each piece together and has nothing that was withdrawn or lost.
+- A correction adds to the losses just what it strikes off, and takes from them just what it names.
 
 ## What's checked as it runs
 - **The writer isn't proved.** Each rewritten statement, proposal, record of withdrawn issues and name of a piece is read back by the proved reader, and the server panics if it doesn't name just what it should. The proofs above rest on those checks, as does the claim that the statements in the replies to HOLD, CORRECT and COMMIT name just what the library holds.
-- The four rules for every saved change are also checked, by separate code, before the change is saved.
+- The five rules for every saved change are also checked, by separate code, before the change is saved. That code doesn't know the members, so it counts every library's copies.
 
 ## What's only tested
 - That src/notation.stet says what this page does. A second reader, written from this page, is compared with the server's reader and writers.
 - That a valid request is accepted: that a well-formed statement is read, that a review lists all that can go, and that a commit isn't refused without cause. A plain model checks the last two.
 - That commits which arrive together take turns, and that a commit is whole and survives a crash.
-- Checking tokens, parsing requests and patterns, handing each request to its proved function, and that only a library in TOKENS is given copies.
+- Checking tokens, parsing requests and patterns, handing each request to its proved function, and that only a library in TOKENS is given copies or has any to propose.
+- That FORGET does erase its record, which patterns a library may still send, and which refusal wins when several apply.
 - Putting a review's lists into pages, the `stay` list and its reasons, the offers to partners, and the replies to JOURNAL, STATEMENT and EXPAND.

@@ -611,3 +611,30 @@ test "when two libraries add the same volume at once, one can't replace the othe
       or (replies == [pattern_denied, "OK 26"] and journal == "OK v1-5x4,v6x6 1")
   })
 }
+
+test "the README's steps give a held volume another issue, and no discarded copy can come back" {
+  with_mind("[v1]-[v4]", "[v1]-[v4]", "none", () => {
+    expect review("ash", "v4") == "OK go 1 stay 0 fill 0"
+    expect send("ash", "COMMIT") == "LIST 1\nash mind [v1]-[v3]"
+    steps = [
+      "KEEP mind 200",
+      "CORRECT ash mind [v1]-[v2]",
+      "CORRECT birch mind [v1]-[v2]",
+      "FORGET ash mind lost",
+      "FORGET birch mind lost",
+      "FORGET ash mind",
+      "PATTERN mind v1-2x4,v3x5,v4-5x4",
+      "CORRECT ash mind [v1]-[v2],[v3:1-4]",
+      "CORRECT birch mind [v1]-[v4]",
+      "CORRECT ash mind [v1]-[v2],[v3:1-4],v4",
+      "CORRECT ash mind [v1]-[v2],[v3:1-4]",
+      "KEEP mind 1",
+    ]
+    for step in steps { expect send("consortium", step).starts_with("OK") }
+
+    expect send("ash", "HOLD ash mind [v1]-[v4]") == "ERR lost v4:1 was lost"
+    expect review("birch", "v3-4") == "OK go 0 stay 2 fill 0"
+    expect send("birch", "PAGE stay 1")
+      == "LIST 2\nbirch mind [v3] needed v3:5\nbirch mind [v4] needed v4"
+  })
+}

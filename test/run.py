@@ -132,6 +132,13 @@ def largest(journal_count, long_statements):
     assert len(set(office.pages("PAGE go"))) == 50_000 * journal_count
     assert timed("COMMIT")[1] == [f"library-0 {journal} none" for journal in journals]
 
+    # Losing every other issue makes the longest record of losses.
+    alternate = ",".join(longest.split(",")[::2])
+    assert timed(f"CORRECT library-1 daily-0 {alternate}")[0] == f"OK {alternate}"
+    assert timed(f"HOLD library-1 daily-0 {longest}")[0] == "ERR lost v9900:2 was lost"
+    assert timed("FORGET library-1 daily-0 lost")[0] == "OK"
+    assert timed(f"HOLD library-1 daily-0 {longest}")[0] == f"OK {longest}"
+
 
 def widest():
     """Runs a session of 1,000 proposals, in which each of 200 libraries gives up five journals."""

@@ -165,7 +165,7 @@ fn review_journal(state: State, members: Members, journal: Name, proposals: [Pro
     invariant plan.journal == journal and are_planned(spares, plan) and is_proposed(plan, proposals)
 
     library = proposal.library
-    if not stock.shelves.has(library) { continue }  // Its record has since been struck off.
+    if not stock.shelves.has(library) { continue }  // Its record has since been erased.
     proposed = proposal.issues_in(pattern)
     (going, pieces) = set_aside(edit stock, library, proposed)
     for piece in stock.shelves[library].pieces() {

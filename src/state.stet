@@ -241,19 +241,7 @@ pub fn State.stock(self, members: Members, journal: Name) -> Stock {
 
   pattern = @journal(journal).pattern
   var shelves = Map<Name, Shelf>()
-  holdings = @holdings_of(journal)
-  for library, holding in holdings {
-    invariant every other: Name {
-      every issue: Issue {
-        shelves.get(other)?.place_of(issue)
-          == if _rest.has(other) or not members.has(other) {
-            none
-          } else {
-            @place_of(journal, other, issue)
-          }
-      }
-    }
-
+  for library, holding in @holdings_of(journal) {
     if members.has(library) { shelves[library] = holding.shelf(pattern) }
   }
 
@@ -336,8 +324,8 @@ fn State.withdraw_from(
     @copies(members, journal, issue) == stock.holder_count(issue)
       and (old self).copies(members, journal, issue) == (old stock).holder_count(issue)
   } by {
-    counts_agree(self, members, journal, stock, issue)
-    counts_agree(old self, members, journal, old stock, issue)
+    counts_agree(old self, members, journal, old stock, issue)  // before
+    counts_agree(self, members, journal, stock, issue)          // after
   }
 
   prove every other: Name {

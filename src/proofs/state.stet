@@ -52,8 +52,6 @@ proof fn same_holders(was: State, now: State, members: Members, journal: Name) {
     } {
       now.copies(members, journal, issue) == was.copies(members, journal, issue)
     }
-  } by {
-    same_size(was.holders(members, journal, issue), now.holders(members, journal, issue))
   }
 }
 

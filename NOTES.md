@@ -1,7 +1,8 @@
 # Notes
 
 ## Open questions
-None.
+- Should COMMIT be stale if the giver has bound a fill's issues another way since the review? The ticket doesn't list that, so the commit goes ahead as it always has, so long as whole pieces go, and the offers are the pieces as reviewed. Two offers can then be parts of one binding, and the giver has to DECLINE what it can't ship.
+- Should a piece also have to fit the partner's other pending offers? The ticket's fit looks only at what the partner holds and withdrew. So a partner can be offered two bindings that overlap, for different gaps, and once it has received one, RECEIVE of the other can get `ERR drops`.
 
 ## Rules that must always hold
 1. No withdrawal takes an issue below the agreed number of copies, even when sessions commit together. The copies are counted among the libraries that are members at that commit.
@@ -10,8 +11,11 @@ None.
 4. A commit withdraws just what its review said could go, or else nothing. Once it's confirmed, a crash doesn't undo it.
 5. Loading a statement is no way round a withdrawal: it can't drop an issue, or bring back one that was withdrawn. Only the consortium can correct the record, and a correction changes just the holding that it names. No withdrawal is forgotten unless the consortium asks for that.
 6. No library can change another's holdings.
-7. No library can put a lost issue back on record, and no loss is forgotten unless the consortium asks for that.
+7. No library can put a lost issue back on record, and no loss is forgotten unless the consortium asks for that. The one exception is RECEIVE, for the issues of the piece that's received.
 8. No library can change or remove a volume that a pattern already has.
+9. An offer adds no copy until it's received. It's received at most once, whole, and changes only its partner's holding, which drops no issue and splits no piece.
+10. No two pending offers name the same issue as lacking for the same partner, even when sessions commit together.
+11. A commit saves its withdrawals and exactly its reviewed fills as offers, or else nothing.
 
 ## Other rules
 - A library holds an issue once, and a statement that names it twice is refused.
@@ -25,14 +29,15 @@ None.
 - If a correction lets a pattern change the volumes of a proposal, REVIEW is refused as `stale` until that proposal is sent again or taken back.
 - A REVIEW that's refused still drops the earlier review.
 - A commit leaves what the review said must stay, even if it could be spared by then.
-- A gap is an issue that a partner lacks, between the first and the last that it will keep after this session. What it withdrew isn't a gap, but what it lost can be.
-- A piece is offered to one partner: the one that lacks most of its issues, or the first by name in a tie. A review offers each gap one piece, but other sessions don't know of its offers.
-- An offered piece may also have issues that the partner holds or has withdrawn. If HOLD refuses it whole for that reason, the partner can load just the issues that the offer names.
-- An issue that replaces a lost one goes on record by the consortium's CORRECT, even if it came by an offer. HOLD refuses it, whoever sends that.
+- A gap is an issue that a partner lacks, between the first and the last that it will keep after this session. What it withdrew isn't a gap, and nor is what a pending offer names as lacking. What it lost can be.
+- A piece is offered to one partner: of those that it will fit once the session has committed, the one with most gaps among its issues, or the first by name in a tie. A review offers each gap one piece, and other sessions learn of that at its commit.
+- An offer stays pending until it's answered, even if the partner gets those issues another way or leaves. No offer is ever removed.
+- Offer number 0 gets `ERR syntax`, as page 0 does. OFFERS treats a name with no offers as having none, and lists those of a library that has left.
+- An issue that replaces a lost one goes on record by RECEIVE, or by the consortium's CORRECT. HOLD refuses it, whoever sends that.
 - HOLD gives `ERR lost` only if it has no other refusal, and names the earliest lost issue in the statement, by the pattern's order.
-- A pattern can change only after the last volume that any library holds, withdrew or lost, so that every statement keeps its meaning.
+- A pattern can change only after the last volume that any library holds, withdrew or lost, or that a pending offer's piece has, so that every statement keeps its meaning.
 - Raising the agreed number brings nothing back. An issue that's short of it just can't be withdrawn.
-- A library takes one of a journal's 200 places for as long as it holds any of it, or has withdrawals or losses on record.
+- A library takes one of a journal's 200 places for as long as it holds any of it, or has withdrawals or losses on record. An offer keeps no place, so if the partner's record has been erased and the journal is full, RECEIVE gets `ERR limit`.
 - HOLD and CORRECT give copies only to a library in TOKENS. So one that has left can only be struck off whole, by correcting it to `none`, and what it held is then on record as lost.
 - STATEMENT and EXPAND treat a name with no record as holding nothing.
 - The server closes a connection after a failed LOGIN, a line that isn't a command or is too long, a minute without signing in, or an idle hour. Its session is then lost.

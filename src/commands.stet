@@ -4,6 +4,7 @@ import server/saved_state
 import ./access
 import ./listing { PageNumber }
 import ./names { Members, Name }
+import ./offer { Status }
 import ./protocol { Change, Request }
 import ./review { Verdict }
 import ./session { Session }
@@ -43,6 +44,7 @@ pub fn run(edit session: Session, members: Members, caller: Name, request: Reque
       session = Session()
       "OK"
     }
+    :offers(library, status, page) => list_offers(database.state(), library, status, page)
   }
 }
 
@@ -151,5 +153,12 @@ fn list_pieces(state: State, library: Name, journal: Name, page: PageNumber) -> 
   listing.page(state.holding(library, journal).shelf(pattern).pieces(), page, piece => {
     labels = piece.issues().map(issue => pattern.label(issue))
     "{statement.write_piece(pattern, piece)} {labels.join(" ")}"
+  })
+}
+
+fn list_offers(state: State, library: Name, status: Status, page: PageNumber) -> Text {
+  listing.page(state.offer_numbers(library, status), page, number => {
+    offer = state.offer(number) catch _ { panic("a listed offer exists") }
+    "{number} {offer.fill.line}"
   })
 }

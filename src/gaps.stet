@@ -11,7 +11,7 @@ data Partner { name: Name, lacks: List<Bool> }  // for each issue
 
 pub type Gaps { partners: List<Partner> = [] }
 
-pub data Offer { partner: Name, issues: List<Issue> }
+pub data Taker { partner: Name, lacking: List<Issue> }
 
 pub fn Gaps.new() -> Gaps { Gaps {} }
 
@@ -29,12 +29,12 @@ pub fn Gaps.add_partner(edit self, name: Name, pattern: Pattern, holding: Holdin
 
 // Offers a piece to the partner that lacks most of its issues, or the first of several that tie.
 // Those gaps then count as filled, so that a second copy is offered to someone else.
-pub fn Gaps.offer(edit self, issues: [Issue]) -> Offer? {
+pub fn Gaps.offer(edit self, issues: [Issue]) -> Taker? {
   best = try @partners.find_min_by(partner => -issues.count(issue => partner.lacks[issue]))
   edit partner = @partners[best]
   filled = issues.filter(issue => partner.lacks[issue])
   if filled.is_empty() { return none }
 
   for issue in filled { partner.lacks[issue] = false }
-  Offer { partner: partner.name, issues: filled }
+  Taker { partner: partner.name, lacking: filled }
 }

@@ -7,9 +7,11 @@ with scenarios
 const members: List<Text> = ["consortium", "ash", "birch", "cedar"]
 
 // Starts the server, and signs each member in on a connection of that name.
-fn with_server(scenario: fn()) {
-  scenarios.run(main, settings: ["--listen", "127.0.0.1:8090", tokens_setting(members)], () => {
-    for name in members { sign_in(name) }
+fn with_server(scenario: fn()) { with_members(members, scenario) }
+
+fn with_members(names: [Text], scenario: fn()) {
+  scenarios.run(main, settings: ["--listen", "127.0.0.1:8090", tokens_setting(names)], () => {
+    for name in names { sign_in(name) }
     scenario()
   })
 }
@@ -636,5 +638,99 @@ test "the README's steps give a held volume another issue, and no discarded copy
     expect review("birch", "v3-4") == "OK go 0 stay 2 fill 0"
     expect send("birch", "PAGE stay 1")
       == "LIST 2\nbirch mind [v3] needed v3:5\nbirch mind [v4] needed v4"
+  })
+}
+
+// ## Offers
+
+const five_members: List<Text> = ["consortium", "ash", "birch", "cedar", "dale"]
+
+// Like `with_mind`, with a fourth library.
+fn with_partners(ash: Str, birch: Str, cedar: Str, dale: Str, scenario: fn()) {
+  with_members(five_members, () => {
+    load_mind(1, ash, birch, cedar, volumes: 5)
+    expect send("dale", "HOLD dale mind {dale}") == "OK {dale}"
+    scenario()
+  })
+}
+
+// Withdraws all that the library can spare.
+fn clear(library: Str) {
+  expect review(library, "all").starts_with("OK")
+  expect send(library, "COMMIT").starts_with("LIST 1\n")
+}
+
+// Returns the first page of a library's offers, as the consortium sees it.
+fn offers(library: Str, status: Str) -> Text { send("consortium", "OFFERS {library} {status} 1") }
+
+const first_offer = "LIST 1\n1 ash mind [v2] birch v2"
+
+test "a commit saves its fill as an offer, which any member can list by giver or partner" {
+  with_partners("[v2]", "v1,v3", "[v2]", "none", () => {
+    expect review("ash", "all") == "OK go 0 stay 0 fill 1"
+    expect offers("ash", "open") == "LIST 0"
+    expect send("ash", "COMMIT") == "LIST 1\nash mind none"
+    power_loss()
+    restart_with(five_members)
+    for library in ["ash", "birch"] {
+      expect send("dale", "OFFERS {library} open 1") == first_offer
+    }
+
+    for library in ["cedar", "nobody"] { expect offers(library, "open") == "LIST 0" }
+    expect offers("ash", "accepted") == "LIST 0"
+    expect send("ash", "OFFERS ash open 2") == "LIST 0"
+    expect send("ash", "OFFERS ash open 0") == "ERR syntax pages are numbered from 1"
+    expect offers("ash", "pending")
+      == "ERR syntax usage: OFFERS library open|accepted|received|declined page"
+  })
+}
+
+test "offers are numbered across journals and restarts in the fill list's order, and are paged" {
+  with_partners("[v2],[v4]", "v1,v3,v5", "[v2],[v4]", "none", () => {
+    for line in [
+      "PATTERN isis v1x102",
+      "KEEP isis 1",
+      "HOLD ash isis v1:1,v1:102",
+      "HOLD birch isis v1:2-101",
+      "HOLD cedar isis v1",
+    ] {
+      expect send("consortium", line).starts_with("OK")
+    }
+
+    expect send("consortium", "PROPOSE birch isis all") == "OK 100"
+    expect send("consortium", "PROPOSE ash mind v4") == "OK 4"
+    expect send("consortium", "REVIEW") == "OK go 0 stay 0 fill 101"
+    expect send("consortium", "COMMIT").starts_with("LIST 2\n")
+    restart_with(five_members)
+    clear("ash")
+
+    lines = List.filled_by(100, at => "{at + 1} birch isis v1:{at + 2} ash v1:{at + 2}")
+    expect offers("ash", "open") == "LIST 100 more\n{lines.join("\n")}"
+    expect send("ash", "OFFERS ash open 2")
+      == "LIST 2\n101 ash mind [v4] birch v4\n102 ash mind [v2] birch v2"
+  })
+}
+
+test "a piece that was reviewed as go isn't offered, even if it would now fill a gap" {
+  with_partners("[v2]", "v1", "[v2]", "none", () => {
+    expect review("ash", "all") == "OK go 1 stay 0 fill 0"
+    expect send("birch", "HOLD birch mind v1,v3") == "OK v1,v3"
+    expect send("ash", "COMMIT") == "LIST 1\nash mind none"
+    expect offers("ash", "open") == "LIST 0"
+  })
+}
+
+test "whatever fails, a commit's offers are saved just when its withdrawals are" {
+  with_partners("[v2],[v4]", "v1,v3,v5", "[v2],[v4]", "none", () => {
+    expect review("ash", "all") == "OK go 0 stay 0 fill 2"
+    reply = simulate(() => send("ash", "COMMIT"))
+
+    reconnect("consortium")
+    saved = (send("consortium", "STATEMENT ash mind"), offers("birch", "open"))
+    was_saved = saved == ("OK none", "LIST 2\n1 ash mind [v2] birch v2\n2 ash mind [v4] birch v4")
+    was_dropped = saved == ("OK [v2],[v4]", "LIST 0")
+    expect was_saved or was_dropped
+    if reply.starts_with("LIST") { expect was_saved }
+    if reply.starts_with("ERR unsaved") { expect was_dropped }
   })
 }

@@ -1,6 +1,7 @@
 // Parses a line into a request. README.md lists the commands.
 import ./listing { PageNumber }
 import ./names { Name }
+import ./offer { Status }
 import ./pattern { Pattern }
 import ./refusal { Refusal }
 import ./review { Verdict }
@@ -25,6 +26,7 @@ pub type Request =
   | review
   | page(verdict: Verdict, page: PageNumber)
   | abort
+  | offers(library: Name, status: Status, page: PageNumber)
 
 // Returns the token from a connection's first line.
 pub fn parse_login(line: [u8]) -> Str? {
@@ -54,6 +56,8 @@ pub fn parse(line: [u8]) -> Request {
       :page(verdict, parse_page(page))
     ["COMMIT"] => :change(:commit)
     ["ABORT"] => :abort
+    ["OFFERS", library, list, page] if Status.from_name(list) is some(status) =>
+      :offers(parse_name(library), status, parse_page(page))
     [command, ..] if usage(command) is some(form) => fail Refusal(:syntax, "usage: {form}")
     else => fail Refusal(:unknown, "that isn't a command")
   }
@@ -73,6 +77,7 @@ table usage(command: Str) -> Str? {
   "PAGE"      => "PAGE go|stay|fill page"
   "COMMIT"    => "COMMIT"
   "ABORT"     => "ABORT"
+  "OFFERS"    => "OFFERS library open|accepted|received|declined page"
   else        => none
 }
 

@@ -1,8 +1,9 @@
 // Sorts the pieces that a session proposes into what can go, what must stay and what would fill a
 // partner's gap. It changes nothing.
-import ./gaps { Gaps }
+import ./gaps { Gaps, Taker }
 import ./names { Members, Name }
 import ./notation
+import ./offer { Fill }
 import ./pattern { Issue, Pattern }
 import ./refusal { Refusal }
 import ./shelf { Piece }
@@ -76,6 +77,7 @@ spec fn is_listed(plan: Plan, lines: [Line]) -> Bool {
 
 pub type Review {
   pub readonly plans: List<Plan> = [],
+  pub readonly fills: List<Fill> = [],  // one for each line of `fill`
   go: List<Line> = [],
   stay: List<Line> = [],
   fill: List<Line> = [],
@@ -120,8 +122,9 @@ pub fn Review.new(state: State, members: Members, proposals: [Proposal]) -> Revi
 fn Review.append(edit self, take more: Review) {
   claim identical(@plans, old @plans + (old more).plans)
 
-  Review { plans, go, stay, fill } = take more
+  Review { plans, fills, go, stay, fill } = take more
   @plans.append(plans)
+  @fills.append(fills)
   @go.append(go)
   @stay.append(stay)
   @fill.append(fill)
@@ -184,8 +187,8 @@ fn review_journal(state: State, members: Members, journal: Name, proposals: [Pro
     gaps.add_partner(library, pattern, state.holding(library, journal), kept)
   }
 
-  (go, fill) = offer_spares(plan, spares, edit gaps)
-  Review { plans: [plan], go, stay, fill }
+  (go, fill, fills) = offer_spares(plan, spares, edit gaps)
+  Review { plans: [plan], fills, go, stay, fill }
 }
 
 // Withdraws what can be spared, so that later proposals don't count on those copies. Returns the
@@ -207,14 +210,19 @@ fn set_aside(edit stock: Stock, library: Name, proposed: Set<Issue>) -> (Set<Iss
   (going, pieces.map(piece => Spare { library, piece }))
 }
 
-// Returns the lines for the spares that just go, and for those that would fill a gap.
-fn offer_spares(plan: Plan, spares: [Spare], edit gaps: Gaps) -> (List<Line>, List<Line>) {
+// Returns the lines for the spares that just go, the lines for those that would fill a gap, and
+// those fills.
+fn offer_spares(
+  plan: Plan,
+  spares: [Spare],
+  edit gaps: Gaps,
+) -> (List<Line>, List<Line>, List<Fill>) {
   proved require are_planned(spares, plan)
 
   claim every line in result.0 + result.1 { line.is_planned_in(plan) }
   claim is_listed(plan, result.0 + result.1)
 
-  var go = List<Line>(), fill = List<Line>()
+  var go = List<Line>(), fill = List<Line>(), fills = List<Fill>()
   for done, spare in spares {
     invariant every line in go + fill { line.is_planned_in(plan) }
     invariant every library: Name {
@@ -227,15 +235,24 @@ fn offer_spares(plan: Plan, spares: [Spare], edit gaps: Gaps) -> (List<Line>, Li
 
     piece = statement.write_piece(plan.pattern, spare.piece)
     line = Line { library: spare.library, journal: plan.journal, piece }
-    if gaps.offer(spare.piece.issues()) is some(offer) {
-      note = "{offer.partner} {statement.write_issues(plan.pattern, offer.issues)}"
-      fill.push(Line { ..line, note })
+    if gaps.offer(spare.piece.issues()) is some(Taker { partner, lacking }) {
+      noted = Line { ..line, note: "{partner} {statement.write_issues(plan.pattern, lacking)}" }
+      fills.push(Fill {
+        giver: spare.library,
+        journal: plan.journal,
+        piece: spare.piece,
+        partner,
+        lacking,
+        line: noted.text(),
+      })
+
+      fill.push(noted)
     } else {
       go.push(line)
     }
   }
 
-  (go, fill)
+  (go, fill, fills)
 }
 
 fn why_it_stays(pattern: Pattern, stock: Stock, piece: Piece, proposed: Set<Issue>) -> Text {

@@ -107,8 +107,8 @@ pub fn Session.latest_review(self) -> read Review {
   @review else fail Refusal(:unreviewed, "send REVIEW first")
 }
 
-// Withdraws all that the review said could go, and returns a line with each library's statement.
-// If this fails, discard the State.
+// Withdraws all that the review said could go, saves its fills as offers, and returns a line with
+// each library's statement. If this fails, discard the State.
 pub fn Session.commit(self, edit state: State, members: Members) -> List<Text> {
   claim if succeeds { state.is_withdrawn_from(old state, members) }
 
@@ -147,6 +147,7 @@ pub fn Session.commit(self, edit state: State, members: Members) -> List<Text> {
     proof withdrawals_add_up(old state, before, state, members)
   }
 
+  state.make_offers(@latest_review().fills)
   @proposals.map(proposal => {
     holding = state.holding(proposal.library, proposal.journal)
     "{proposal.library} {proposal.journal} {holding.statement}"

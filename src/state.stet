@@ -1,11 +1,12 @@
 // The stored data, and the changes that can be made to it.
-part state_rules, state_terms, proofs/state
+part state_offers, state_rules, state_terms, proofs/state
 
 import server/saved_state
 import server/store
 import ./holding { Holding }
 import ./names { Members, Name }
 import ./notation
+import ./offer { Fill, Offer, OfferNumber, Status }
 import ./pattern { Issue, Pattern, Volume }
 import ./refusal { Refusal }
 import ./shelf { Place, Shelf }
@@ -20,6 +21,7 @@ pub type State {
   holdings: store.Table<(Name, Name), Holding> = store.Table(),  // by journal, and then library
   corrections: Int = 0,  // Lets the rules tell a correction from other changes.
   last_corrected: (Name, Name)? = none,  // the key of the holding that the latest one replaced
+  offers: store.Table<OfferNumber, Offer, store.InMemory, OfferIndexes> = store.Table(),
 }
 
 pub State is store.Tables

@@ -1,0 +1,26 @@
+// The offers that commits have made. None is ever removed, so they're only found through indexes.
+part of state
+
+data OfferIndexes { party: store.Index<(Name, Text)> }  // by giver or partner, and status
+
+OfferIndexes is store.Indexes<OfferNumber, Offer> {
+  fn add_keys(edit self, _number: OfferNumber, offer: Offer) {
+    @party.add((offer.fill.giver, offer.status.name))
+    @party.add((offer.fill.partner, offer.status.name))
+  }
+}
+
+pub fn State.offer(self, number: OfferNumber) -> Offer {
+  @offers.get(number) else fail Refusal(:missing, "there's no offer {number}")
+}
+
+// Returns the numbers of the offers from or to the library, in order.
+pub fn State.offer_numbers(self, library: Name, status: Status) -> List<OfferNumber> {
+  @offers.all_with_key(it => it.party, (library, status.name)).keys()
+}
+
+pub fn State.make_offers(edit self, fills: [Fill]) {
+  for fill in fills {
+    @offers.insert(@offers.size() + 1, Offer { fill, status: :open })
+  }
+}

@@ -1,6 +1,7 @@
 // Who may do what.
 import server/config
 import ./names { Members, Name }
+import ./offer { Answer, OfferNumber }
 import ./pattern { Pattern }
 import ./protocol { Request }
 import ./refusal { Refusal }
@@ -41,6 +42,7 @@ pub fn check_allowed(members: Members, caller: Name, request: Request) {
   match request {
     :journal(_) | :statement(_, _) | :expand(_, _, _) | :offers(_, _, _) => {}
     :change(:pattern(_, _)) => {}  // This is left to `check_may_set_pattern`.
+    :change(:answer(_, _)) => {}   // This is left to `check_may_answer`.
     // Each proposal was checked as it came.
     :review | :page(_, _) | :change(:commit) | :abort => {}
     :propose(library, _, _) => check_acts_for(caller, library)
@@ -64,6 +66,12 @@ pub fn check_may_set_pattern(state: State, caller: Name, journal: Name, pattern:
   if caller != consortium and not pattern.extends(current) {
     fail Refusal(:denied, "a library can only add volumes after the last")
   }
+}
+
+// An offer is the partner's to answer, but the giver may decline it too.
+pub fn check_may_answer(state: State, caller: Name, number: OfferNumber, answer: Answer) {
+  fill = state.offer(number).fill
+  if answer != :decline or caller != fill.giver { check_acts_for(caller, fill.partner) }
 }
 
 fn check_is_consortium(caller: Name) {

@@ -133,6 +133,11 @@ fn apply(
       "OK"
     }
     :commit => listing.whole(session.commit(edit state, members))
+    :answer(number, answer) => {
+      access.check_may_answer(state, caller, number, answer)
+      state.answer(members, number, answer)
+      "OK"
+    }
   }
 }
 

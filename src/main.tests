@@ -734,3 +734,55 @@ test "whatever fails, a commit's offers are saved just when its withdrawals are"
     if reply.starts_with("ERR unsaved") { expect was_dropped }
   })
 }
+
+// Starts with `first_offer` open, and cedar holding the last copy of v2.
+fn with_offer(scenario: fn()) {
+  with_partners("[v2]", "v1,v3", "[v2]", "none", () => {
+    clear("ash")
+    scenario()
+  })
+}
+
+test "the partner accepts an offer, and either side can decline it, before or after that" {
+  with_offer(() => {
+    if each(false, true) {
+      expect send(each("birch", "consortium"), "ACCEPT 1") == "OK"
+      expect offers("ash", "accepted") == first_offer and offers("birch", "open") == "LIST 0"
+      expect send("birch", "ACCEPT 1") == "ERR state the offer is accepted"
+    }
+
+    expect send(each("ash", "birch", "consortium"), "DECLINE 1") == "OK"
+    expect offers("birch", "declined") == first_offer and offers("ash", "accepted") == "LIST 0"
+    for command in ["ACCEPT", "DECLINE"] {
+      expect send("birch", "{command} 1") == "ERR state the offer is declined"
+    }
+  })
+}
+
+test "an answer is refused for its syntax, a missing offer, its sender or the state, in that order" {
+  with_offer(() => {
+    command = each("ACCEPT", "DECLINE")
+    expect send("cedar", command) == "ERR syntax usage: {command} number"
+    for number in ["0", "-1", "one", "99999999999999999999"] {
+      expect send("cedar", "{command} {number}") == "ERR syntax offers are numbered from 1"
+    }
+
+    expect send("cedar", "{command} 2") == "ERR missing there's no offer 2"
+    expect send("ash", "ACCEPT 1") == "ERR denied ash can't act for birch"
+    expect send("cedar", "{command} 1") == "ERR denied cedar can't act for birch"
+    expect send("birch", "DECLINE 1") == "OK"
+    expect send("cedar", "{command} 1") == "ERR denied cedar can't act for birch"
+
+    restart_with(all_but_birch)
+    expect send("consortium", "{command} 1") == "ERR state the offer is declined"
+  })
+}
+
+test "an offer to a library that has left can be declined, but not accepted" {
+  with_offer(() => {
+    restart_with(all_but_birch)
+    expect send("consortium", "ACCEPT 1") == "ERR missing there's no library birch"
+    expect offers("birch", "open") == first_offer
+    expect send("ash", "DECLINE 1") == "OK"
+  })
+}

@@ -1,6 +1,7 @@
 // A withdrawn piece on its way to a partner's shelf.
 import ./names { Name }
 import ./pattern { Issue }
+import ./refusal { Refusal }
 import ./shelf { Piece }
 
 // A piece that would fill a partner's gaps, which are the issues in `lacking`.
@@ -19,3 +20,18 @@ pub type Status = open | accepted | received | declined
 
 // A fill that has been committed.
 pub data Offer { fill: Fill, status: Status }
+
+pub fn Offer.is_pending(self) -> Bool { @status is :open | :accepted }
+
+pub type Answer = accept | decline
+
+// Returns none if an offer can't be given that answer any more, or yet.
+table next_status(answer: Answer, status: Status) -> Status? {
+  :accept  | :open              => :accepted
+  :decline | :open or :accepted => :declined
+  _        | _                  => none
+}
+
+pub fn Offer.answer(edit self, answer: Answer) {
+  @status = next_status(answer, @status) else fail Refusal(:state, "the offer is {@status.name}")
+}

@@ -1,7 +1,7 @@
 // Parses a line into a request. README.md lists the commands.
 import ./listing { PageNumber }
 import ./names { Name }
-import ./offer { Status }
+import ./offer { Answer, OfferNumber, Status }
 import ./pattern { Pattern }
 import ./refusal { Refusal }
 import ./review { Verdict }
@@ -16,6 +16,7 @@ pub type Change =
   | forget(library: Name, journal: Name)
   | forget_lost(library: Name, journal: Name)
   | commit
+  | answer(number: OfferNumber, answer: Answer)
 
 pub type Request =
   | change(Change)
@@ -58,6 +59,8 @@ pub fn parse(line: [u8]) -> Request {
     ["ABORT"] => :abort
     ["OFFERS", library, list, page] if Status.from_name(list) is some(status) =>
       :offers(parse_name(library), status, parse_page(page))
+    ["ACCEPT", number] => :change(:answer(parse_offer_number(number), :accept))
+    ["DECLINE", number] => :change(:answer(parse_offer_number(number), :decline))
     [command, ..] if usage(command) is some(form) => fail Refusal(:syntax, "usage: {form}")
     else => fail Refusal(:unknown, "that isn't a command")
   }
@@ -78,6 +81,8 @@ table usage(command: Str) -> Str? {
   "COMMIT"    => "COMMIT"
   "ABORT"     => "ABORT"
   "OFFERS"    => "OFFERS library open|accepted|received|declined page"
+  "ACCEPT"    => "ACCEPT number"
+  "DECLINE"   => "DECLINE number"
   else        => none
 }
 
@@ -93,4 +98,12 @@ fn parse_copies(word: Str) -> Copies {
 fn parse_page(word: Str) -> PageNumber {
   if word.parse_digits(10) is some(number) and PageNumber.of(number) is some(page) { return page }
   fail Refusal(:syntax, "pages are numbered from 1")
+}
+
+fn parse_offer_number(word: Str) -> OfferNumber {
+  if word.parse_digits(10) is some(digits) and OfferNumber.of(digits) is some(number) {
+    return number
+  }
+
+  fail Refusal(:syntax, "offers are numbered from 1")
 }

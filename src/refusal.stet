@@ -4,7 +4,7 @@ pub type Reason =
   | unknown     // There's no such command.
   | syntax      // An argument is missing, malformed or out of range.
   | denied      // The caller isn't signed in, or may not do that.
-  | missing     // There's no such journal, library or record.
+  | missing     // There's no such journal, library, record or offer.
   | outside     // The journal's pattern has no such volume or issue.
   | twice       // A statement names an issue twice.
   | drops       // A statement leaves out an issue that's held, or splits a piece.
@@ -14,6 +14,7 @@ pub type Reason =
   | unagreed    // The consortium hasn't set the journal's number of copies.
   | unreviewed  // The session has no review of its current proposals.
   | stale       // What was proposed or reviewed can no longer go as it stands.
+  | state       // An offer can't be given that answer in the state that it's in.
   | busy        // The server is overloaded, or shutting down.
   | limit       // It would pass one of the server's limits.
 

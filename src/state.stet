@@ -6,7 +6,7 @@ import server/store
 import ./holding { Holding }
 import ./names { Members, Name }
 import ./notation
-import ./offer { Fill, Offer, OfferNumber, Status }
+import ./offer { Answer, Fill, Offer, OfferNumber, Status }
 import ./pattern { Issue, Pattern, Volume }
 import ./refusal { Refusal }
 import ./shelf { Place, Shelf }

@@ -24,3 +24,14 @@ pub fn State.make_offers(edit self, fills: [Fill]) {
     @offers.insert(@offers.size() + 1, Offer { fill, status: :open })
   }
 }
+
+// An offer to a library that has left can only be declined.
+pub fn State.answer(edit self, members: Members, number: OfferNumber, answer: Answer) {
+  var offer = @offer(number)
+  offer.answer(answer)
+  if answer != :decline and not members.has(offer.fill.partner) {
+    fail Refusal(:missing, "there's no library {offer.fill.partner}")
+  }
+
+  @offers.put(number, offer)
+}

@@ -786,3 +786,21 @@ test "an offer to a library that has left can be declined, but not accepted" {
     expect send("ash", "DECLINE 1") == "OK"
   })
 }
+
+test "a pending offer fixes the pattern through its piece, even after FORGET" {
+  with_offer(() => {
+    if each(false, true) { expect send("birch", "ACCEPT 1") == "OK" }
+    for library in ["birch", "cedar"] { erase_holding(library) }
+    expect send("consortium", "FORGET ash mind") == "OK"
+    expect send("consortium", "PATTERN mind v1x4,v2-5x6")
+      == "ERR held holdings depend on the pattern through v2"
+    expect send("consortium", "PATTERN mind v1-2x4,v3-5x6") == "OK 26"
+    for pattern in ["v1-5x4", "v1x20"] {
+      expect send("consortium", "PATTERN mind-2 {pattern}") == "OK 20"
+    }
+
+    expect send("consortium", "DECLINE 1") == "OK"
+    expect send("consortium", "PATTERN mind v7x2") == "OK 2"
+    expect offers("ash", "declined") == first_offer
+  })
+}

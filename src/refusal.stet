@@ -10,7 +10,7 @@ pub type Reason =
   | drops       // A statement leaves out an issue that's held, or splits a piece.
   | withdrawn   // A statement has an issue that the library withdrew.
   | lost        // A statement has an issue that the library lost.
-  | held        // A pattern changes a volume that holdings depend on.
+  | held        // A pattern changes a volume that holdings or pending offers depend on.
   | unagreed    // The consortium hasn't set the journal's number of copies.
   | unreviewed  // The session has no review of its current proposals.
   | stale       // What was proposed or reviewed can no longer go as it stands.

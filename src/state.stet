@@ -38,7 +38,8 @@ pub fn State.journal(self, name: Name) -> Journal {
 
 pub fn State.pattern_of(self, name: Name) -> Pattern? { @journals.get(name)?.pattern }
 
-// A saved statement has to go on meaning the same issues, so only later volumes may change.
+// A saved statement or a pending offer has to go on meaning the same issues, so only later volumes
+// may change.
 pub fn State.set_pattern(edit self, name: Name, pattern: Pattern) {
   // Every statement names the same issues of the same volumes as it did.
   claim if (old @journals).row(name) is not none {
@@ -74,13 +75,13 @@ pub fn State.set_pattern(edit self, name: Name, pattern: Pattern) {
   }
 }
 
-// Returns the latest issue that any library holds, withdrew or lost.
+// Returns the latest issue that any library holds, withdrew or lost, or is being offered.
 fn State.last_issue(self, journal: Name, pattern: Pattern) -> Issue? {
   claim every library: Name {
     if @holdings.row((journal, library)) is some(holding) { holding.ends_by(pattern, result) }
   }
 
-  var last: Issue? = none
+  var last = @last_offered(journal)
   for _, holding in @holdings_of(journal) {
     if holding.last_issue(pattern) is some(issue) { last = max(issue, last else issue) }
   }

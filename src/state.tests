@@ -36,6 +36,14 @@ test "journals whose names begin alike don't share holdings" {
 // Returns whether the rules allow this edit, when two copies are agreed and v1 has three. Fir has
 // withdrawn v3, gum has lost v2, and nobody holds v4.
 fn is_allowed(make_edit: fn(edit State) fails Refusal) -> Bool {
+  is_allowed_after(_ => {}, make_edit)
+}
+
+// The same, once an earlier change has been made.
+fn is_allowed_after(
+  prepare: fn(edit State) fails Refusal,
+  make_edit: fn(edit State) fails Refusal,
+) -> Bool {
   var before = State {}
   before.set_pattern("mind", Pattern.read("v1-4x4"))
   before.agree("mind", 2)
@@ -43,6 +51,7 @@ fn is_allowed(make_edit: fn(edit State) fails Refusal) -> Bool {
   for found in ["v2", "none"] { _ = before.correct("gum", "mind", found) }
   _ = before.correct("cedar", "mind", "v1")
   overwrite(edit before, "fir", "none", withdrawn: "v3")
+  prepare(edit before)
 
   var after = copy before, tx = saved_state.fake_tx("", Moment.epoch())
   make_edit(edit after)
@@ -127,6 +136,31 @@ test "the store refuses a pattern that changes what's held or was withdrawn" {
   }
 
   expect not is_allowed(state => state.journals.remove("mind"))
+}
+
+// Saves offer 1, of a piece from fir to gum, with none of the commands' checks.
+fn overwrite_offer(edit state: State, text: Str, status: Status) {
+  piece = statement.expand(state.journal("mind").pattern, text).pieces()[0]
+  fill = Fill {
+    giver: "fir",
+    journal: "mind",
+    piece,
+    partner: "gum",
+    lacking: piece.issues(),
+    line: text,
+  }
+
+  state.offers.put(1, Offer { fill, status })
+}
+
+test "the store refuses a pattern that changes the piece of a pending offer" {
+  status = each(Status.all)
+  for (text, is_later) in [("v1-3x4,v4x6", false), ("v1-4x4,v5x6", true)] {
+    expect (is_later or status is :received | :declined) == is_allowed_after(
+      state => overwrite_offer(edit state, "[v4]", status),
+      state => overwrite_pattern(edit state, text),
+    )
+  }
 }
 
 test "a correction can record a loss that leaves too few copies, or a withdrawal that wasn't" {

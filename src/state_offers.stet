@@ -1,12 +1,16 @@
 // The offers that commits have made. None is ever removed, so they're only found through indexes.
 part of state
 
-data OfferIndexes { party: store.Index<(Name, Text)> }  // by giver or partner, and status
+data OfferIndexes {
+  party: store.Index<(Name, Text)>,    // by giver or partner, and status
+  pending: store.Index<(Name, Name)>,  // by journal and partner
+}
 
 OfferIndexes is store.Indexes<OfferNumber, Offer> {
   fn add_keys(edit self, _number: OfferNumber, offer: Offer) {
     @party.add((offer.fill.giver, offer.status.name))
     @party.add((offer.fill.partner, offer.status.name))
+    if offer.is_pending() { @pending.add((offer.fill.journal, offer.fill.partner)) }
   }
 }
 
@@ -17,6 +21,16 @@ pub fn State.offer(self, number: OfferNumber) -> Offer {
 // Returns the numbers of the offers from or to the library, in order.
 pub fn State.offer_numbers(self, library: Name, status: Status) -> List<OfferNumber> {
   @offers.all_with_key(it => it.party, (library, status.name)).keys()
+}
+
+// Returns the latest issue in the piece of any pending offer.
+fn State.last_offered(self, journal: Name) -> Issue? {
+  var last: Issue? = none
+  for row in @offers.all_by(it => it.pending).under(journal) {
+    if row.value().fill.piece.issues().max() is some(issue) { last = max(issue, last else issue) }
+  }
+
+  last
 }
 
 pub fn State.make_offers(edit self, fills: [Fill]) {

@@ -14,7 +14,10 @@ pub State is saved_state.Stored {
       was is not some(journal) or keeps_volumes_in_use(before, name, journal.pattern, now?.pattern)
     })
 
-    tx.guard_rule("a pattern changes only after what's held, withdrawn or lost", keeps_meanings)
+    tx.guard_rule(
+      "a pattern changes only after what's held, withdrawn, lost or on offer",
+      keeps_meanings,
+    )
     if not keeps_meanings { return }  // The statements may no longer be readable.
 
     // A correction records a loss or a mistake that has already happened.
@@ -49,6 +52,7 @@ fn keeps_volumes_in_use(before: State, name: Name, was: Pattern, now: Pattern?) 
   volumes = now?.volumes else return false
   for position, volume in was.volumes {
     if volumes.get(position) == volume { continue }
+    if before.last_offered(name) is some(last) and last >= volume.first { return false }
     return before.holdings_of(name).all((_, holding) => {
       holding.last_issue(was) is not some(last) or last < volume.first
     })

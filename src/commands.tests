@@ -1,4 +1,5 @@
 // Compares sessions with a plain model, which is written from the spec and calls none of the code.
+import ./offer { Answer }
 import ./pattern { Pattern }
 import ./plain_reader
 
@@ -21,10 +22,20 @@ type Step =
   | forget(Library)
   | forget_lost(Library)
   | leave_or_return(Library)
+  | answer(Position, Answer)  // to one of the offers so far
 
 data ModelPiece { library: Int, issues: List<Int> }
 data ModelProposal { library: Int, issues: List<Int> }
-data ModelSession { proposals: List<ModelProposal> = [], going: List<ModelPiece> = [] }
+data ModelOffer { piece: ModelPiece, partner: Int, lacking: List<Int>, status: Status = :open }
+
+data ModelSession {
+  proposals: List<ModelProposal> = [],
+  going: List<ModelPiece> = [],
+  fills: List<ModelOffer> = [],
+}
+
+// The members' pieces and each library's withdrawals once a session has committed, and the offers.
+data Outlook { pieces: List<ModelPiece>, withdrawn: List<List<Int>>, offers: List<ModelOffer> }
 
 fn model_label(issue: Int) -> Text { "v{issue / 2 + 1}:{issue % 2 + 1}" }
 
@@ -87,6 +98,68 @@ fn model_review(
   (going, staying)
 }
 
+fn outlook_after(
+  going: [ModelPiece],
+  pieces: [ModelPiece],
+  withdrawn: [List<Int>],
+  offers: [ModelOffer],
+) -> Outlook {
+  Outlook {
+    pieces: pieces.filter(piece => not going.has(piece)),
+    withdrawn: List.filled_by(3, library => withdrawn[library] + issues_of(going, library)),
+    offers,
+  }
+}
+
+fn Outlook.is_gap(self, library: Int, issue: Int) -> Bool {
+  kept = issues_of(@pieces, library)
+  is_promised = @offers.any(
+    offer => offer.status is :open | :accepted
+      and offer.partner == library
+      and offer.lacking.has(issue)
+  )
+  kept.any(other => other < issue)
+    and kept.any(other => other > issue)
+    and not kept.has(issue)
+    and not @withdrawn[library].has(issue)
+    and not is_promised
+}
+
+fn model_fills(take outlook: Outlook, going: [ModelPiece]) -> List<ModelOffer> {
+  var fills = List<ModelOffer>()
+  for piece in going {
+    var best: ModelOffer? = none
+    for partner in 0..3 {
+      lacking = piece.issues.filter(issue => outlook.is_gap(partner, issue))
+      if lacking.size > (best?.lacking.size else 0) {
+        best = ModelOffer { piece, partner, lacking }
+      }
+    }
+
+    fill = best else continue
+    fills.push(fill)
+    outlook.offers.push(fill)
+  }
+
+  fills
+}
+
+// Reads a line of "giver mind piece partner lacking", without the server's help.
+fn named_fill(line: Str, status: Status) -> ModelOffer {
+  [_, _, _, partner, lacking] = line.words().list()[..] else panic("the line is malformed")
+  [piece] = named_pieces([line]) else panic("the line doesn't name one piece")
+  gaps = named_pieces(["{partner} mind {lacking}"])
+  ModelOffer { piece, partner: gaps[0].library, lacking: gaps.flat_map(gap => gap.issues), status }
+}
+
+// Returns the offers from or to a library as a client sees them, with their numbers.
+fn listed_offers(state: State, library: Name, status: Status) -> List<(Int?, ModelOffer)> {
+  list_offers(state, library, status, 1).lines()[1..].map(line => {
+    (number, fill) = line.cut(' ')
+    (number.to_int(), named_fill(fill else "", status))
+  })
+}
+
 // Returns a library's pieces as a client sees them.
 fn listed_pieces(state: State, library: Name) -> List<Text> {
   list_pieces(state, library, "mind", 1).lines()[1..].map(line => "{line.cut(' ').1 else ""}")
@@ -140,6 +213,7 @@ test "two sessions that overlap agree with the model" (forms: [[Form; 3]; 3], st
   }
 
   var sessions = [Session(), Session()], models = [ModelSession {}, ModelSession {}]
+  var offers = List<ModelOffer>()
   for step in steps {
     counted = pieces.filter(piece => members.has(libraries[piece.library]))
     match step {
@@ -195,6 +269,7 @@ test "two sessions that overlap agree with the model" (forms: [[Form; 3]; 3], st
         model.proposals.push(ModelProposal { library, issues })
         (going, staying) = model_review(counted, model.proposals, agreed)
         model.going = going
+        model.fills = model_fills(outlook_after(going, counted, withdrawn, offers), going)
 
         selection = "{model_label(first)}-{model_label(last)}"
         expect sessions[number].propose(state, members, libraries[library], "mind", selection)
@@ -204,6 +279,7 @@ test "two sessions that overlap agree with the model" (forms: [[Form; 3]; 3], st
         lines = (review.lines_for(:go) + review.lines_for(:fill)).map(line => line.text())
         expect named_pieces(lines) == in_order(model.going)
         expect named_pieces(review.lines_for(:stay).map(line => line.text())) == in_order(staying)
+        expect review.lines_for(:fill).map(line => named_fill(line.text(), :open)) == model.fills
       }
       :commit(number) => {
         // The reviewed issues may have been bound or split since, but have to be whole pieces.
@@ -220,6 +296,11 @@ test "two sessions that overlap agree with the model" (forms: [[Form; 3]; 3], st
           if not model_withdraw(edit left, piece, agreed) { is_safe = false }
         }
 
+        outlook = outlook_after(going, counted, withdrawn, offers)
+        for fill in model.fills {
+          if not fill.lacking.all(issue => outlook.is_gap(fill.partner, issue)) { is_safe = false }
+        }
+
         left.extend(pieces.filter(piece => not counted.has(piece)))
         reply = attempt(edit state, sessions[number], members, :commit)
         if model.proposals.is_empty() {
@@ -232,10 +313,33 @@ test "two sessions that overlap agree with the model" (forms: [[Form; 3]; 3], st
             == in_order(left.filter(piece => proposers.has(piece.library)))
           for piece in going { withdrawn[piece.library].extend(piece.issues) }
           pieces = left
+          offers.extend(model.fills)
           sessions[number] = Session()
           models[number] = ModelSession {}
         } else {
           expect reply == "ERR stale"
+        }
+      }
+      :answer(position, answer) => {
+        at = position % max(offers.size, 1)
+        reply = attempt(edit state, Session(), members, :answer(at + 1, answer))
+        edit offer = offers.get(at) else {
+          expect reply == "ERR missing"
+          continue
+        }
+
+        (is_due, next) = match answer {
+          :accept => (offer.status is :open, Status.accepted)
+          :decline => (offer.status is :open | :accepted, Status.declined)
+        }
+
+        if not is_due {
+          expect reply == "ERR state"
+        } else if answer is not :decline and not members.has(libraries[offer.partner]) {
+          expect reply == "ERR missing"
+        } else {
+          expect reply == "OK"
+          offer.status = next
         }
       }
     }
@@ -244,6 +348,15 @@ test "two sessions that overlap agree with the model" (forms: [[Form; 3]; 3], st
       held = pieces.filter(piece => piece.library == library)
       expect listed_pieces(state, name)
         == held.map(piece => piece.issues.map(model_label).join(" "))
+      for status in Status.all {
+        expect listed_offers(state, name, status)
+          == List
+            .filled_by(offers.size, at => (some(at + 1), offers[at]))
+            .filter(
+              ((_, offer)) => offer.status == status
+                and [offer.piece.library, offer.partner].has(library)
+            )
+      }
     }
   }
 }

@@ -804,3 +804,46 @@ test "a pending offer fixes the pattern through its piece, even after FORGET" {
     expect offers("ash", "declined") == first_offer
   })
 }
+
+test "a gap that has been offered a piece gets no other, until that offer is declined" {
+  with_partners("[v2]", "v1,v3", "[v2]", "[v2]", () => {
+    for library in ["ash", "cedar"] { expect review(library, "all") == "OK go 0 stay 0 fill 1" }
+    expect send("ash", "COMMIT") == "LIST 1\nash mind none"
+    if each(false, true) { expect send("birch", "ACCEPT 1") == "OK" }
+    expect send("cedar", "COMMIT") == "ERR stale birch mind v2:1 is no longer a gap"
+    expect send("cedar", "REVIEW") == "OK go 1 stay 0 fill 0"
+    expect send("birch", "DECLINE 1") == "OK"
+    expect send("cedar", "REVIEW") == "OK go 0 stay 0 fill 1"
+    expect send("cedar", "COMMIT") == "LIST 1\ncedar mind none"
+    expect offers("birch", "open") == "LIST 1\n2 cedar mind [v2] birch v2"
+  })
+}
+
+test "when two libraries commit a fill for the same gap at once, only one withdraws" {
+  with_partners("[v2]", "v1,v3", "[v2]", "[v2]", () => {
+    givers = ["ash", "cedar"]
+    for library in givers { expect review(library, "all") == "OK go 0 stay 0 fill 1" }
+    replies = simulate(only: [], () => tasks.map(givers, library => send(library, "COMMIT")))
+
+    (first, second) = if replies[0].starts_with("LIST") { (0, 1) } else { (1, 0) }
+    expect replies[first] == "LIST 1\n{givers[first]} mind none"
+    expect replies[second] == "ERR stale birch mind v2:1 is no longer a gap"
+    expect send("dale", "STATEMENT {givers[second]} mind") == "OK [v2]"
+    expect offers("birch", "open") == "LIST 1\n1 {givers[first]} mind [v2] birch v2"
+  })
+}
+
+test "a commit saves nothing if its last fill's gap has closed, and uses up no number" {
+  with_partners("[v2],[v4]", "v1,v3,v5", "[v2],[v4]", "none", () => {
+    expect review("ash", "all") == "OK go 0 stay 0 fill 2"
+    (change, issue) =
+      each(("HOLD birch mind v1,v3,v4:4,v5", "v4:4"), ("CORRECT birch mind v1,v3", "v4:1"))
+    expect send("consortium", change).starts_with("OK")
+    expect send("ash", "COMMIT") == "ERR stale birch mind {issue} is no longer a gap"
+    expect send("ash", "STATEMENT ash mind") == "OK [v2],[v4]" and offers("ash", "open") == "LIST 0"
+
+    expect review("ash", "v2") == "OK go 0 stay 0 fill 1"
+    expect send("ash", "COMMIT") == "LIST 1\nash mind [v4]"
+    expect offers("ash", "open") == first_offer
+  })
+}

@@ -184,7 +184,8 @@ fn review_journal(state: State, members: Members, journal: Name, proposals: [Pro
 
   var gaps = Gaps()
   for library, kept in stock.shelves {
-    gaps.add_partner(library, pattern, state.holding(library, journal), kept)
+    going = plan.going.get(library)?.keys() else []
+    gaps.add_partner(state.partner(journal, library, kept, going))
   }
 
   (go, fill, fills) = offer_spares(plan, spares, edit gaps)

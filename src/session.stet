@@ -147,7 +147,7 @@ pub fn Session.commit(self, edit state: State, members: Members) -> List<Text> {
     proof withdrawals_add_up(old state, before, state, members)
   }
 
-  state.make_offers(@latest_review().fills)
+  state.make_offers(members, @latest_review().fills)
   @proposals.map(proposal => {
     holding = state.holding(proposal.library, proposal.journal)
     "{proposal.library} {proposal.journal} {holding.statement}"

@@ -3,6 +3,7 @@ part state_offers, state_rules, state_terms, proofs/state
 
 import server/saved_state
 import server/store
+import ./gaps { Partner }
 import ./holding { Holding }
 import ./names { Members, Name }
 import ./notation

@@ -33,8 +33,44 @@ fn State.last_offered(self, journal: Name) -> Issue? {
   last
 }
 
-pub fn State.make_offers(edit self, fills: [Fill]) {
-  for fill in fills {
+// Returns the issues that pending offers name as lacking for this library.
+fn State.promised(self, journal: Name, library: Name) -> List<Issue> {
+  var issues = List<Issue>()
+  for row in @offers.all_with_key(it => it.pending, (journal, library)) {
+    issues.append(row.value().fill.lacking)
+  }
+
+  issues
+}
+
+// `kept` is what will be left of the library's shelf, once it has withdrawn what's `going`.
+pub fn State.partner(self, journal: Name, library: Name, kept: Shelf, going: [Issue]) -> Partner {
+  withdrawn = @holding(library, journal).withdrawn_issues(@journal(journal).pattern)
+  Partner(library, kept, withdrawn + going, @promised(journal, library))
+}
+
+// Rechecks a commit's fills once its withdrawals have been made, and saves each as an offer. If
+// this fails, discard the State.
+pub fn State.make_offers(edit self, members: Members, fills: [Fill]) {
+  var partners = Map<(Name, Name), Partner>()
+  for done, fill in fills {
+    (journal, library) = (fill.journal, fill.partner)
+
+    // A journal's fills come together, so only its partners have to be in memory.
+    if done > 0 and fills[done - 1].journal != journal { partners.clear() }
+    if not partners.has((journal, library)) {
+      if not members.has(library) { fail Refusal(:stale, "{library} has left") }
+      shelf = @holding(library, journal).shelf(@journal(journal).pattern)
+      partners[(journal, library)] = @partner(journal, library, shelf, going: [])
+    }
+
+    edit partner = partners[(journal, library)]
+    if fill.lacking.first_where(issue => not partner.has_gap(issue)) is some(issue) {
+      label = @journal(journal).pattern.label(issue)
+      fail Refusal(:stale, "{library} {journal} {label} is no longer a gap")
+    }
+
+    partner.promise(fill.lacking)
     @offers.insert(@offers.size() + 1, Offer { fill, status: :open })
   }
 }

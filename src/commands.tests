@@ -125,13 +125,25 @@ fn Outlook.is_gap(self, library: Int, issue: Int) -> Bool {
     and not is_promised
 }
 
+fn Outlook.fits(self, library: Int, issues: [Int]) -> Bool {
+  not issues.any(issue => @withdrawn[library].has(issue))
+    and not would_split(@pieces, library, issues)
+}
+
+fn would_split(pieces: [ModelPiece], library: Int, issues: [Int]) -> Bool {
+  pieces.any(
+    piece => piece.library == library
+      and 0 < piece.issues.count(issue => issues.has(issue)) < piece.issues.size
+  )
+}
+
 fn model_fills(take outlook: Outlook, going: [ModelPiece]) -> List<ModelOffer> {
   var fills = List<ModelOffer>()
   for piece in going {
     var best: ModelOffer? = none
     for partner in 0..3 {
       lacking = piece.issues.filter(issue => outlook.is_gap(partner, issue))
-      if lacking.size > (best?.lacking.size else 0) {
+      if outlook.fits(partner, piece.issues) and lacking.size > (best?.lacking.size else 0) {
         best = ModelOffer { piece, partner, lacking }
       }
     }
@@ -298,6 +310,7 @@ test "two sessions that overlap agree with the model" (forms: [[Form; 3]; 3], st
 
         outlook = outlook_after(going, counted, withdrawn, offers)
         for fill in model.fills {
+          if not outlook.fits(fill.partner, fill.piece.issues) { is_safe = false }
           if not fill.lacking.all(issue => outlook.is_gap(fill.partner, issue)) { is_safe = false }
         }
 

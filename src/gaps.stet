@@ -7,8 +7,14 @@ import ./names { Name }
 import ./pattern { Issue }
 import ./shelf { Shelf }
 
-// One library's run, as it will be once a session has committed.
-pub type Partner { name: Name, lacks: List<Bool> }  // for each issue
+// One library's run, as it will be once a session has committed. Each list has an item for each
+// issue.
+pub type Partner {
+  name: Name,
+  lacks: List<Bool>,
+  has_withdrawn: List<Bool>,
+  next_in_piece: List<Issue>,  // A piece's issues form a ring. An issue that isn't held is its own.
+}
 
 pub fn Partner.new(name: Name, kept: Shelf, withdrawn: [Issue], promised: [Issue]) -> Partner {
   var lacks = List.filled(kept.places.size, false)
@@ -18,10 +24,29 @@ pub fn Partner.new(name: Name, kept: Shelf, withdrawn: [Issue], promised: [Issue
   }
 
   for issue in withdrawn + promised { lacks[issue] = false }
-  Partner { name, lacks }
+  var has_withdrawn = List.filled(lacks.size, false)
+  for issue in withdrawn { has_withdrawn[issue] = true }
+
+  // The swap puts an issue in the ring of its piece's first issue.
+  var next_in_piece = List.filled_by(lacks.size, at => Issue(at))
+  for issue, place in kept.places {
+    if place is some(held) { next_in_piece.swap(issue, held.piece) }
+  }
+
+  Partner { name, lacks, has_withdrawn, next_in_piece }
 }
 
 pub fn Partner.has_gap(self, issue: Issue) -> Bool { @lacks[issue] }
+
+// A piece fits if it has nothing that the partner withdrew, and takes in the whole of each piece
+// that it overlaps. Its issues have to be in order.
+pub fn Partner.fits(self, issues: [Issue]) -> Bool {
+  issues.all(issue => {
+    next = @next_in_piece[issue]
+    not @has_withdrawn[issue]
+      and (next == issue or issues.get(issues.partition_point(other => other < next)) == next)
+  })
+}
 
 // These gaps then count as filled, so that a second copy is offered to someone else.
 pub fn Partner.promise(edit self, issues: [Issue]) {
@@ -36,13 +61,17 @@ pub fn Gaps.new() -> Gaps { Gaps {} }
 
 pub fn Gaps.add_partner(edit self, take partner: Partner) { @partners.push(partner) }
 
-// Offers a piece to the partner that lacks most of its issues, or the first of several that tie.
+// Of the partners that a piece fits, offers it to the one that lacks most of its issues, or the
+// first of several that tie.
 pub fn Gaps.offer(edit self, issues: [Issue]) -> Taker? {
-  best = try @partners.find_min_by(partner => -issues.count(issue => partner.has_gap(issue)))
-  edit partner = @partners[best]
-  lacking = issues.filter(issue => partner.has_gap(issue))
-  if lacking.is_empty() { return none }
+  var best: Int? = none, most = 0
+  for position, partner in @partners {
+    count = issues.count(issue => partner.has_gap(issue))
+    if count > most and partner.fits(issues) { (best, most) = (position, count) }
+  }
 
+  edit partner = @partners[try best]
+  lacking = issues.filter(issue => partner.has_gap(issue))
   partner.promise(lacking)
   Taker { partner: partner.name, lacking }
 }

@@ -847,3 +847,28 @@ test "a commit saves nothing if its last fill's gap has closed, and uses up no n
     expect offers("ash", "open") == first_offer
   })
 }
+
+test "a piece goes to a partner that it fits, and its commit is stale once it doesn't" {
+  with_partners("[v2]", "none", "v1:1-v2:3,v3", "[v2]", () => {
+    expect send("birch", "HOLD birch mind [v1+v2:1],v3") == "OK [v1:1-v2:1],v3"
+    expect review("ash", "all") == "OK go 0 stay 0 fill 1"
+    expect send("ash", "PAGE fill 1") == "LIST 1\nash mind [v2] cedar v2:4"
+    if each(true, false) {
+      expect review("cedar", "v2:1") == "OK go 1 stay 0 fill 0"
+      expect send("cedar", "COMMIT") == "LIST 1\ncedar mind v1,v2:2-3,v3"
+    } else {
+      expect send("cedar", "HOLD cedar mind v1,v2:1-2,[v2:3+v3]").starts_with("OK")
+    }
+
+    expect send("ash", "COMMIT") == "ERR stale ash mind [v2] no longer fits cedar"
+    expect send("ash", "STATEMENT ash mind") == "OK [v2]" and offers("ash", "open") == "LIST 0"
+    expect send("ash", "REVIEW") == "OK go 1 stay 0 fill 0"
+  })
+}
+
+test "a piece fits a partner whose own pieces lie inside it" {
+  with_partners("[v2]", "v1,v2:1/2,[v2:3],v3", "[v2]", "none", () => {
+    clear("ash")
+    expect offers("birch", "open") == "LIST 1\n1 ash mind [v2] birch v2:4"
+  })
+}

@@ -70,6 +70,11 @@ pub fn State.make_offers(edit self, members: Members, fills: [Fill]) {
       fail Refusal(:stale, "{library} {journal} {label} is no longer a gap")
     }
 
+    if not partner.fits(fill.piece.issues()) {
+      piece = statement.write_piece(@journal(journal).pattern, fill.piece)
+      fail Refusal(:stale, "{fill.giver} {journal} {piece} no longer fits {library}")
+    }
+
     partner.promise(fill.lacking)
     @offers.insert(@offers.size() + 1, Offer { fill, status: :open })
   }

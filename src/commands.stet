@@ -135,8 +135,7 @@ fn apply(
     :commit => listing.whole(session.commit(edit state, members))
     :answer(number, answer) => {
       access.check_may_answer(state, caller, number, answer)
-      state.answer(members, number, answer)
-      "OK"
+      if state.answer(members, number, answer) is some(rewritten) { "OK {rewritten}" } else { "OK" }
     }
   }
 }

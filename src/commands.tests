@@ -343,15 +343,28 @@ test "two sessions that overlap agree with the model" (forms: [[Form; 3]; 3], st
 
         (is_due, next) = match answer {
           :accept => (offer.status is :open, Status.accepted)
+          :receive => (offer.status is :accepted, Status.received)
           :decline => (offer.status is :open | :accepted, Status.declined)
         }
 
+        (library, issues) = (offer.partner, offer.piece.issues)
         if not is_due {
           expect reply == "ERR state"
-        } else if answer is not :decline and not members.has(libraries[offer.partner]) {
+        } else if answer is not :decline and not members.has(libraries[library]) {
           expect reply == "ERR missing"
-        } else {
+        } else if answer is not :receive {
           expect reply == "OK"
+          offer.status = next
+        } else if would_split(pieces, library, issues) {
+          expect reply == "ERR drops"
+        } else if issues.any(issue => withdrawn[library].has(issue)) {
+          expect reply == "ERR withdrawn"
+        } else {
+          pieces.retain(piece => piece.library != library or not issues.has(piece.issues[0]))
+          pieces = in_order(pieces + [ModelPiece { library, issues }])
+          expect named_pieces([reply.replace("OK", "{libraries[library]} mind")])
+            == pieces.filter(piece => piece.library == library)
+          lost[library].retain(issue => not issues.has(issue))
           offer.status = next
         }
       }

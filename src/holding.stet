@@ -5,6 +5,7 @@ import ./pattern { Issue, Pattern }
 import ./refusal { Refusal }
 import ./shelf { Piece, Place, Shelf }
 import ./statement
+import ./stock { left_behind }
 
 // The fields are statements, which take far less room than their shelves would.
 pub type Holding {
@@ -134,6 +135,28 @@ fn check_kept(pattern: Pattern, piece: Piece, loaded: Shelf) {
       fail Refusal(:drops, "it splits {statement.write_piece(pattern, piece)}")
     }
   }
+}
+
+// Shelves a partner's piece if it fits, in place of any pieces inside it. It makes good any losses
+// among its issues.
+pub fn Holding.receive(edit self, pattern: Pattern, piece: Piece) {
+  var shelf = @shelf(pattern)
+  arriving = Set.of(piece.issues())
+  if left_behind(shelf, arriving) is some(issue) {
+    split =
+      shelf.pieces().first_where(held => held.issues().has(issue)) else panic("it's in a piece")
+    fail Refusal(:drops, "it splits {statement.write_piece(pattern, split)}")
+  }
+
+  if @withdrawn_issues(pattern).first_where(issue => arriving.has(issue)) is some(issue) {
+    fail Refusal(:withdrawn, "{pattern.label(issue)} was withdrawn")
+  }
+
+  shelf.remove(arriving)
+  shelf.add_piece(piece) catch _ { panic("a piece has each issue once") }
+  still_lost = @lost_issues(pattern).filter(issue => not arriving.has(issue))
+  @lost = statement.record_issues(pattern, still_lost)
+  @statement = statement.rewrite(pattern, shelf)
 }
 
 // Takes the consortium's word for what's on the shelf. What it strikes off is lost.

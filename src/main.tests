@@ -753,7 +753,7 @@ test "the partner accepts an offer, and either side can decline it, before or af
 
     expect send(each("ash", "birch", "consortium"), "DECLINE 1") == "OK"
     expect offers("birch", "declined") == first_offer and offers("ash", "accepted") == "LIST 0"
-    for command in ["ACCEPT", "DECLINE"] {
+    for command in ["ACCEPT", "RECEIVE", "DECLINE"] {
       expect send("birch", "{command} 1") == "ERR state the offer is declined"
     }
   })
@@ -761,7 +761,7 @@ test "the partner accepts an offer, and either side can decline it, before or af
 
 test "an answer is refused for its syntax, a missing offer, its sender or the state, in that order" {
   with_offer(() => {
-    command = each("ACCEPT", "DECLINE")
+    command = each("ACCEPT", "RECEIVE", "DECLINE")
     expect send("cedar", command) == "ERR syntax usage: {command} number"
     for number in ["0", "-1", "one", "99999999999999999999"] {
       expect send("cedar", "{command} {number}") == "ERR syntax offers are numbered from 1"
@@ -870,5 +870,141 @@ test "a piece fits a partner whose own pieces lie inside it" {
   with_partners("[v2]", "v1,v2:1/2,[v2:3],v3", "[v2]", "none", () => {
     clear("ash")
     expect offers("birch", "open") == "LIST 1\n1 ash mind [v2] birch v2:4"
+  })
+}
+
+// ## Receiving
+
+test "an offer is accepted and then received, once, and by its partner" {
+  with_offer(() => {
+    restart_with(five_members)
+    expect offers("ash", "open") == first_offer and offers("birch", "open") == first_offer
+    expect offers("cedar", "open") == "LIST 0"
+    expect send("ash", "ACCEPT 1") == "ERR denied ash can't act for birch"
+    expect send("cedar", "DECLINE 1") == "ERR denied cedar can't act for birch"
+    expect send("birch", "ACCEPT 2") == "ERR missing there's no offer 2"
+    expect send("birch", "RECEIVE 1") == "ERR state the offer is open"
+    expect send("birch", "ACCEPT 1") == "OK"
+    expect send("ash", "RECEIVE 1") == "ERR denied ash can't act for birch"
+    expect send(each("birch", "consortium"), "RECEIVE 1") == "OK v1,[v2],v3"
+    for command in ["ACCEPT", "RECEIVE", "DECLINE"] {
+      expect send("birch", "{command} 1") == "ERR state the offer is received"
+    }
+
+    expect offers("ash", "received") == first_offer
+  })
+}
+
+test "an offer is no copy until it's received" {
+  with_offer(() => {
+    expect send("birch", "ACCEPT 1") == "OK"
+    expect send("birch", "STATEMENT birch mind") == "OK v1,v3"
+    expect review("cedar", "all") == "OK go 0 stay 1 fill 0"
+    expect send("birch", "RECEIVE 1") == "OK v1,[v2],v3"
+    expect send("cedar", "REVIEW") == "OK go 1 stay 0 fill 0"
+  })
+}
+
+test "a received piece replaces those inside it, and makes good a loss that HOLD can't" {
+  with_partners("[v2]", "v1-3", "[v2]", "none", () => {
+    expect send("consortium", "CORRECT birch mind v1,[v2:1-2],v2:4,v3").starts_with("OK")
+    clear("ash")
+    expect offers("ash", "open") == "LIST 1\n1 ash mind [v2] birch v2:3"
+    expect send("birch", "ACCEPT 1") == "OK"
+    expect send("birch", "HOLD birch mind v1,[v2],v3") == "ERR lost v2:3 was lost"
+    expect send("birch", "RECEIVE 1") == "OK v1,[v2],v3"
+    expect send("consortium", "FORGET birch mind lost")
+      == "ERR missing birch has lost nothing of mind"
+    expect send("ash", "HOLD ash mind [v2]") == "ERR withdrawn v2:1 was withdrawn"
+  })
+}
+
+test "a loose or combined issue arrives as it was, and other losses stay on record" {
+  with_partners("v2:1/2,v2:3", "v1-3", "[v2]", "none", () => {
+    expect send("consortium", "CORRECT birch mind v1,v2:1,v3").starts_with("OK")
+    clear("ash")
+    for number in 1..=2 { expect send("birch", "ACCEPT {number}") == "OK" }
+    expect send("birch", "RECEIVE 1") == "OK v1,v2:1/2,v3"
+    expect send("birch", "RECEIVE 2") == "OK v1,v2:1/2,v2:3,v3"
+    expect send("birch", "HOLD birch mind v1,v2:1/2,v2:3-v3") == "ERR lost v2:4 was lost"
+  })
+}
+
+test "a piece that no longer fits isn't received, and its offer stays accepted" {
+  with_partners("[v2]", "v1:1-v2:2,v3", "[v2]", "none", () => {
+    clear("ash")
+    expect send("birch", "ACCEPT 1") == "OK"
+    expect review("birch", "v2:2") == "OK go 1 stay 0 fill 0"
+    expect send("birch", "COMMIT") == "LIST 1\nbirch mind v1:1-v2:1,v3"
+    expect send("birch", "HOLD birch mind v1,[v2:1+v3]") == "OK v1,[v2:1+v3]"
+    expect send("birch", "RECEIVE 1") == "ERR drops it splits [v2:1+v3]"  // This comes first.
+    expect send("birch", "STATEMENT birch mind") == "OK v1,[v2:1+v3]"
+    expect offers("birch", "accepted") == "LIST 1\n1 ash mind [v2] birch v2:3-4"
+  })
+}
+
+test "the giver can decline a piece that would split a binding, or that the partner withdrew from" {
+  with_partners("[v2]", "v1:1-v2:1,v3", "[v2]", "none", () => {
+    clear("ash")
+    expect send("birch", "ACCEPT 1") == "OK"
+    if each(true, false) {
+      expect send("birch", "HOLD birch mind [v1+v2:1],v3") == "OK [v1:1-v2:1],v3"
+      expect send("birch", "RECEIVE 1") == "ERR drops it splits [v1:1-v2:1]"
+    } else {
+      expect review("birch", "v2:1") == "OK go 1 stay 0 fill 0"
+      expect send("birch", "COMMIT") == "LIST 1\nbirch mind v1,v3"
+      expect send("birch", "RECEIVE 1") == "ERR withdrawn v2:1 was withdrawn"
+    }
+
+    expect offers("birch", "accepted") == "LIST 1\n1 ash mind [v2] birch v2:2-4"
+    expect send("ash", "DECLINE 1") == "OK"
+  })
+}
+
+test "a piece can be received once its giver has left, but not while its partner is away" {
+  held = "[v2:1/2+v2:3-4],[v4]"
+  with_partners(held, "v1,v3,v5", held, "none", () => {
+    clear("ash")
+    expect send("birch", "ACCEPT 1") == "OK"
+    restart_with(five_members.filter(name => name != "birch"))
+    for request in ["RECEIVE 1", "ACCEPT 2"] {
+      expect send("consortium", request) == "ERR missing there's no library birch"
+    }
+
+    expect send("consortium", "DECLINE 2") == "OK"
+    restart_with(five_members.filter(name => name != "ash"))
+    expect send("birch", "RECEIVE 1") == "OK v1,[v2:1/2+v2:3-4],v3,v5"
+  })
+}
+
+test "of several answers that arrive at once, just one settles the offer" {
+  with_offer(() => {
+    expect send("birch", "ACCEPT 1") == "OK"
+    requests = [("birch", "RECEIVE 1"), ("consortium", "RECEIVE 1"), ("ash", "DECLINE 1")]
+    replies = simulate(only: [], () => tasks.map(requests, ((name, line)) => send(name, line)))
+
+    (status, reply, held) = if replies[2] == "OK" {
+      ("declined", "OK", "OK v1,v3")
+    } else {
+      ("received", "OK v1,[v2],v3", "OK v1,[v2],v3")
+    }
+
+    expect replies.filter(each => each != "ERR state the offer is {status}") == [reply]
+    expect send("cedar", "STATEMENT birch mind") == held and offers("birch", status) == first_offer
+  })
+}
+
+test "whatever fails, a piece is on its partner's shelf just when its offer is received" {
+  with_offer(() => {
+    expect send("birch", "ACCEPT 1") == "OK"
+    reply = simulate(() => send("birch", "RECEIVE 1"))
+
+    reconnect("consortium")
+    held = send("consortium", "STATEMENT birch mind")
+    was_saved = held == "OK v1,[v2],v3" and offers("birch", "received") == first_offer
+    was_dropped = held == "OK v1,v3" and offers("birch", "accepted") == first_offer
+    expect was_saved or was_dropped
+    if reply.starts_with("OK") { expect was_saved }
+    if reply.starts_with("ERR unsaved") { expect was_dropped }
   })
 }

@@ -23,11 +23,12 @@ pub data Offer { fill: Fill, status: Status }
 
 pub fn Offer.is_pending(self) -> Bool { @status is :open | :accepted }
 
-pub type Answer = accept | decline
+pub type Answer = accept | receive | decline
 
 // Returns none if an offer can't be given that answer any more, or yet.
 table next_status(answer: Answer, status: Status) -> Status? {
   :accept  | :open              => :accepted
+  :receive | :accepted          => :received
   :decline | :open or :accepted => :declined
   _        | _                  => none
 }

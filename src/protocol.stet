@@ -60,6 +60,7 @@ pub fn parse(line: [u8]) -> Request {
     ["OFFERS", library, list, page] if Status.from_name(list) is some(status) =>
       :offers(parse_name(library), status, parse_page(page))
     ["ACCEPT", number] => :change(:answer(parse_offer_number(number), :accept))
+    ["RECEIVE", number] => :change(:answer(parse_offer_number(number), :receive))
     ["DECLINE", number] => :change(:answer(parse_offer_number(number), :decline))
     [command, ..] if usage(command) is some(form) => fail Refusal(:syntax, "usage: {form}")
     else => fail Refusal(:unknown, "that isn't a command")
@@ -82,6 +83,7 @@ table usage(command: Str) -> Str? {
   "ABORT"     => "ABORT"
   "OFFERS"    => "OFFERS library open|accepted|received|declined page"
   "ACCEPT"    => "ACCEPT number"
+  "RECEIVE"   => "RECEIVE number"
   "DECLINE"   => "DECLINE number"
   else        => none
 }

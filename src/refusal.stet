@@ -7,8 +7,8 @@ pub type Reason =
   | missing     // There's no such journal, library, record or offer.
   | outside     // The journal's pattern has no such volume or issue.
   | twice       // A statement names an issue twice.
-  | drops       // A statement leaves out an issue that's held, or splits a piece.
-  | withdrawn   // A statement has an issue that the library withdrew.
+  | drops       // A statement leaves out an issue that's held, or it or an offer splits a piece.
+  | withdrawn   // A statement or an offer has an issue that the library withdrew.
   | lost        // A statement has an issue that the library lost.
   | held        // A pattern changes a volume that holdings or pending offers depend on.
   | unagreed    // The consortium hasn't set the journal's number of copies.

@@ -143,6 +143,14 @@ pub fn Shelf.add_bound(edit self, runs: [Run]) {
   }
 }
 
+pub fn Shelf.add_piece(edit self, piece: Piece) {
+  require not piece.runs.is_empty()
+
+  if piece.is_bound { return @add_bound(piece.runs) }
+  [run] = piece.runs else panic("a piece that isn't bound has one run")
+  @put(run, piece: run.first, is_bound: false)
+}
+
 // Adds the run to the piece that's known by that issue.
 fn Shelf.put(edit self, run: Run, piece: Issue, is_bound: Bool) {
   claim if succeeds {

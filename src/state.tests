@@ -153,6 +153,44 @@ fn overwrite_offer(edit state: State, text: Str, status: Status) {
   state.offers.put(1, Offer { fill, status })
 }
 
+test "the store lets an offer start open, and take one answer at a time" {
+  (was, now) = (each(Status.all), each(Status.all))
+  expect is_allowed(state => overwrite_offer(edit state, "[v4]", now)) == (now is :open)
+
+  steps = ["open accepted", "open declined", "accepted received", "accepted declined"]
+  expect (was == now or steps.has("{was.name} {now.name}")) == is_allowed_after(
+    state => overwrite_offer(edit state, "[v4]", was),
+    state => overwrite_offer(edit state, "[v4]", now),
+  )
+}
+
+test "the store refuses a change that removes an offer, or changes its piece" {
+  expect not is_allowed_after(
+    state => overwrite_offer(edit state, "[v4]", :declined),
+    state => state.offers.remove(1),
+  )
+  expect not is_allowed_after(
+    state => overwrite_offer(edit state, "[v4]", :open),
+    state => overwrite_offer(edit state, "[v3]", :accepted),
+  )
+}
+
+test "the store lets a lost issue come back only in the piece that's received" {
+  (shelved, status, is_fair) = each(
+    ("[v2:1-2]", Status.received, true),
+    ("[v2:1-2]", Status.accepted, false),
+    ("[v2]", Status.received, false),
+  )
+  expect is_fair == is_allowed_after(
+    state => overwrite_offer(edit state, "[v2:1-2]", :accepted),
+    state => {
+      overwrite_offer(edit state, shelved, status)
+      _ = state.receive(state.offer(1).fill)
+      overwrite_offer(edit state, "[v2:1-2]", status)
+    },
+  )
+}
+
 test "the store refuses a pattern that changes the piece of a pending offer" {
   status = each(Status.all)
   for (text, is_later) in [("v1-3x4,v4x6", false), ("v1-4x4,v5x6", true)] {

@@ -80,13 +80,24 @@ pub fn State.make_offers(edit self, members: Members, fills: [Fill]) {
   }
 }
 
-// An offer to a library that has left can only be declined.
-pub fn State.answer(edit self, members: Members, number: OfferNumber, answer: Answer) {
+// Returns the partner's rewritten statement, if it has received the piece. An offer to a library
+// that has left can only be declined.
+pub fn State.answer(edit self, members: Members, number: OfferNumber, answer: Answer) -> Text? {
   var offer = @offer(number)
   offer.answer(answer)
   if answer != :decline and not members.has(offer.fill.partner) {
     fail Refusal(:missing, "there's no library {offer.fill.partner}")
   }
 
+  rewritten = if answer is :receive { some(@receive(offer.fill)) } else { none }
   @offers.put(number, offer)
+  rewritten
+}
+
+// Returns the partner's rewritten statement.
+fn State.receive(edit self, fill: Fill) -> Text {
+  var holding = @holding(fill.partner, fill.journal)
+  holding.receive(@journal(fill.journal).pattern, fill.piece)
+  @put_holding(fill.partner, fill.journal, holding)
+  holding.statement
 }

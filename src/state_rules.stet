@@ -20,10 +20,15 @@ pub State is saved_state.Stored {
     )
     if not keeps_meanings { return }  // The statements may no longer be readable.
 
+    keeps_offers = after.offers.all_changes(before.offers, (_, was, now) => moves_forward(was, now))
+    tx.guard_rule("an offer starts open, and only its status changes, by an answer", keeps_offers)
+
     // A correction records a loss or a mistake that has already happened.
     corrected = corrected_by(before, after)
+    received = received_by(before, after)
     is_safe = after.holdings.all_changes(before.holdings, ((journal, library), _, _) => {
-      corrected == (journal, library) or changes_fairly(before, after, library, journal)
+      arrived = received.get((journal, library)) else Set()
+      corrected == (journal, library) or changes_fairly(before, after, library, journal, arrived)
     })
 
     tx.guard_rule("only whole spare pieces go, and nothing withdrawn or lost comes back", is_safe)
@@ -48,6 +53,28 @@ fn corrected_by(before: State, after: State) -> (Name, Name)? {
   if after.corrections != before.corrections { after.last_corrected } else { none }
 }
 
+fn moves_forward(was: Offer?, now: Offer?) -> Bool {
+  later = now else return false
+  earlier = was else return later.status is :open
+  later.fill == earlier.fill
+    and (earlier.status, later.status) is (:open, :accepted | :declined)
+      | (:accepted, :received | :declined)
+}
+
+// Returns the issues of the offers that this change received, by the key of the partner's holding.
+fn received_by(before: State, after: State) -> Map<(Name, Name), Set<Issue>> {
+  var received = Map<(Name, Name), Set<Issue>>()
+  _ = after.offers.all_changes(before.offers, (_, _, now) => {
+    if now is some(Offer { fill, status: :received }) {
+      received.get_or_insert((fill.journal, fill.partner), Set()).extend(fill.piece.issues())
+    }
+
+    true
+  })
+
+  received
+}
+
 fn keeps_volumes_in_use(before: State, name: Name, was: Pattern, now: Pattern?) -> Bool {
   volumes = now?.volumes else return false
   for position, volume in was.volumes {
@@ -61,17 +88,24 @@ fn keeps_volumes_in_use(before: State, name: Name, was: Pattern, now: Pattern?) 
   true
 }
 
-fn changes_fairly(before: State, after: State, library: Name, name: Name) -> Bool {
+fn changes_fairly(
+  before: State,
+  after: State,
+  library: Name,
+  name: Name,
+  received: Set<Issue>,
+) -> Bool {
   journal = after.journal(name) catch _ { return false }
   pattern = journal.pattern
   (was, now) = (before.holding(library, name), after.holding(library, name))
   (had, has) = (was.shelf(pattern), now.shelf(pattern))
   gone = had.issues().filter(issue => not has.holds(issue))
   withdrawn = now.withdrawn_issues(pattern)
+  lost = now.lost_issues(pattern)
   if not keeps_pieces_whole(had, has)
       or withdrawn != (was.withdrawn_issues(pattern) + gone).sorted()
-      or now.lost != was.lost
-      or (withdrawn + now.lost_issues(pattern)).any(issue => has.holds(issue)) {
+      or lost != was.lost_issues(pattern).filter(issue => not received.has(issue))
+      or (withdrawn + lost).any(issue => has.holds(issue)) {
     return false
   }
 

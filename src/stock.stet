@@ -88,7 +88,7 @@ pub fn Stock.withdraw(edit self, library: Name, going: Set<Issue>) fails Obstacl
   @shelves[library].remove(going)
 }
 
-spec fn is_whole(shelf: Shelf, going: Set<Issue>) -> Bool {
+pub spec fn is_whole(shelf: Shelf, going: Set<Issue>) -> Bool {
   every issue: Issue {
     every other: Issue {
       if shelf.are_together(issue, other) and going.has(issue) { going.has(other) }
@@ -97,7 +97,7 @@ spec fn is_whole(shelf: Shelf, going: Set<Issue>) -> Bool {
 }
 
 // Finds an issue that would stay while some of its piece goes.
-fn left_behind(shelf: Shelf, going: Set<Issue>) -> Issue? {
+pub fn left_behind(shelf: Shelf, going: Set<Issue>) -> Issue? {
   claim (result is none) == is_whole(shelf, going)
 
   pieces = pieces_with(shelf, issue => going.has(issue))

@@ -42,7 +42,11 @@ fn main() {
   options = cli.read<Options>("lastcopy")
   tokens = access.read_tokens()
   folder: Path = options.data?.path() else "data"
-  with saved_state.Store = database.open_in(folder, saved_state.Options {}) {
+
+  // A commit's offers can pass the store's usual limit on one change. A session's limits bound
+  // them.
+  store_options = saved_state.Options { max_change_bytes: system.no_limit }
+  with saved_state.Store = database.open_in(folder, store_options) {
     database.upkeep().run(() => serve(options.listen, tokens))
   }
 }

@@ -1,6 +1,7 @@
 #!/usr/bin/env python3
 """Runs the built server, whose path is in PROGRAM, on PORT: a race of real clients, a kill, and the
-largest journal and session. The argument "largest" makes every statement as long as it can be."""
+largest journal, session and list of offers. The argument "largest" makes every statement as long
+as it can be."""
 import os
 import random
 import re
@@ -14,6 +15,8 @@ from concurrent.futures import ThreadPoolExecutor
 
 PORT = int(os.environ["PORT"])
 LIBRARIES = [f"library-{number}" for number in range(200)]
+GIVER, PARTNER = "g" * 64, "h" * 64  # the longest names, which sort before the others
+DAILY = "v9900-9949x999,v9950x50"  # the longest pattern
 
 
 def token(name):
@@ -21,7 +24,8 @@ def token(name):
 
 
 def start(folder):
-    tokens = ",".join(f"{name}:{token(name)}" for name in LIBRARIES + ["consortium"])
+    members = LIBRARIES + [GIVER, PARTNER, "consortium"]
+    tokens = ",".join(f"{name}:{token(name)}" for name in members)
     server = subprocess.Popen(
         [os.environ["PROGRAM"], "--listen", f"127.0.0.1:{PORT}", "--data", folder],
         env={**os.environ, "TOKENS": tokens},
@@ -48,6 +52,12 @@ class Client:
         head, _ = self.ask(request)
         assert head.startswith("OK"), (request[:80], head)
         return head[3:]
+
+    def timed(self, request):
+        began = time.monotonic()
+        reply = self.ask(request)
+        print(f"{time.monotonic() - began:6.2f} s  {request[:40]}", flush=True)
+        return reply
 
     def pages(self, request):
         lines, number, head = [], 0, "more"
@@ -108,23 +118,18 @@ def largest(journal_count, long_statements):
     office = Client("consortium")
     longest = ",".join(f"[v{v}:{n}]" for v in range(9900, 9950) for n in range(1, 1000))
     longest += "," + ",".join(f"[v9950:{n}]" for n in range(1, 51))
-
-    def timed(request):
-        began = time.monotonic()
-        reply = office.ask(request)
-        print(f"{time.monotonic() - began:6.2f} s  {request[:40]}", flush=True)
-        return reply
+    timed = office.timed
 
     journals = [f"daily-{number}" for number in range(journal_count)]
     for journal in journals:
-        assert office.ok(f"PATTERN {journal} v9900-9949x999,v9950x50") == "50000"
+        assert office.ok(f"PATTERN {journal} {DAILY}") == "50000"
         office.ok(f"KEEP {journal} 2")
         for number, name in enumerate(LIBRARIES):
             held = longest if number < long_statements else "v9900-9950"
             assert office.ok(f"HOLD {name} {journal} {held}") == held
         assert timed(f"PROPOSE library-0 {journal} all")[0] == "OK 50000"
 
-    assert timed("PATTERN daily-0 v9900-9949x999,v9950x50")[0] == "OK 50000"
+    assert timed(f"PATTERN daily-0 {DAILY}")[0] == "OK 50000"
     assert timed(f"HOLD library-0 daily-0 {longest}")[0] == f"OK {longest}"
     assert timed("EXPAND library-0 daily-0 500")[1][-1] == "[v9950:50] v9950:50"
     assert len(timed("JOURNAL daily-0")[0].split()) == 203
@@ -156,6 +161,41 @@ def widest():
     assert statements == (["none"] * 197 + ["v1-50"] * 3) * 5
 
 
+def most_offers(partner_count):
+    """Commits a fill for nearly every issue that a session can have, under the longest names, and
+    returns their lines. Each partner holds just the first and last issue of each journal."""
+    office = Client("consortium")
+    journals = [f"{number}-{'y' * 62}" for number in range(4)]
+    gaps = [f"v{v}:{n}" for v in range(9900, 9951) for n in range(1, 1000)][1:49_999]
+    for journal in journals:
+        office.ok(f"PATTERN {journal} {DAILY}")
+        office.ok(f"KEEP {journal} 1")
+        for name in [GIVER, LIBRARIES[0]]:
+            office.ok(f"HOLD {name} {journal} v9900-9950")
+        office.ok(f"HOLD {PARTNER} {journal} v9900:1,v9950:50")
+        for name in LIBRARIES[1:partner_count]:
+            office.ok(f"HOLD {name} {journal} v9900:1,v9950:50")
+        office.ok(f"PROPOSE {GIVER} {journal} all")
+
+    assert office.timed("REVIEW")[0] == "OK go 8 stay 0 fill 199992"
+    assert office.timed("COMMIT")[1] == [f"{GIVER} {journal} none" for journal in journals]
+    assert office.timed(f"PATTERN {journals[0]} {DAILY}")[0] == "OK 50000"
+    return [f"{GIVER} {journal} {gap} {PARTNER} {gap}" for journal in journals for gap in gaps]
+
+
+def answer_offers(fills):
+    """Reads those offers back, and answers some."""
+    office = Client("consortium")
+    assert office.timed(f"OFFERS {GIVER} open 2000")[0] == "LIST 92"
+    began = time.monotonic()
+    listed = office.pages(f"OFFERS {PARTNER} open")
+    print(f"{time.monotonic() - began:6.2f} s  every page of OFFERS", flush=True)
+    assert listed == [f"{number} {fill}" for number, fill in enumerate(fills, 1)]
+    assert office.timed("ACCEPT 199992")[0] == "OK"
+    assert office.timed("RECEIVE 199992")[0] == "OK v9900:1,v9950:49-50"
+    assert office.timed("DECLINE 1")[0] == "OK"
+
+
 with tempfile.TemporaryDirectory() as folder:
     server = start(folder)
     try:
@@ -170,8 +210,14 @@ with tempfile.TemporaryDirectory() as folder:
         widest()
         if sys.argv[1:] == ["largest"]:
             largest(journal_count=4, long_statements=200)
+            fills = most_offers(partner_count=198)
         else:
             largest(journal_count=1, long_statements=5)
+            fills = most_offers(partner_count=2)
+        server.kill()
+        server.wait()
+        server = start(folder)
+        answer_offers(fills)
         server.terminate()
         assert server.wait(30) == 0, "the server didn't stop cleanly"
     finally:

@@ -161,8 +161,8 @@ fn list_pieces(state: State, library: Name, journal: Name, page: PageNumber) -> 
 }
 
 fn list_offers(state: State, library: Name, status: Status, page: PageNumber) -> Text {
-  listing.page(state.offer_numbers(library, status), page, number => {
-    offer = state.offer(number) catch _ { panic("a listed offer exists") }
-    "{number} {offer.fill.line}"
+  listing.page_among(state.count_offers(library, status), page, (skipped, limit) => {
+    state.offers_of(library, status, skipped, limit)
+      .map(((number, offer)) => "{number} {offer.fill.line}")
   })
 }

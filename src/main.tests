@@ -708,6 +708,9 @@ test "offers are numbered across journals and restarts in the fill list's order,
     expect offers("ash", "open") == "LIST 100 more\n{lines.join("\n")}"
     expect send("ash", "OFFERS ash open 2")
       == "LIST 2\n101 ash mind [v4] birch v4\n102 ash mind [v2] birch v2"
+
+    for number in [1, 101] { expect send("ash", "DECLINE {number}") == "OK" }
+    expect offers("ash", "open") == "LIST 100\n{lines[1..].join("\n")}\n102 ash mind [v2] birch v2"
   })
 }
 

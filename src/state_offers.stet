@@ -18,9 +18,32 @@ pub fn State.offer(self, number: OfferNumber) -> Offer {
   @offers.get(number) else fail Refusal(:missing, "there's no offer {number}")
 }
 
-// Returns the numbers of the offers from or to the library, in order.
-pub fn State.offer_numbers(self, library: Name, status: Status) -> List<OfferNumber> {
-  @offers.all_with_key(it => it.party, (library, status.name)).keys()
+// Counts the offers from or to the library.
+pub fn State.count_offers(self, library: Name, status: Status) -> Size {
+  @offers.count_by(it => it.party, (library, status.name))
+}
+
+// Returns some of those offers, in order. An index counts without walking, so bisecting finds a
+// late page as quickly as an early one.
+pub fn State.offers_of(
+  self,
+  library: Name,
+  status: Status,
+  skipped: Int,
+  limit: Int,
+) -> List<(OfferNumber, Offer)> {
+  key = (library, status.name)
+  var low = 1, high = @offers.size()
+  while low < high {
+    middle = (low + high) / 2
+    if @offers.all_with_key(it => it.party, key).through(middle).count() <= skipped {
+      low = middle + 1
+    } else {
+      high = middle
+    }
+  }
+
+  @offers.all_with_key(it => it.party, key).from(low).limit(limit).to_list()
 }
 
 // Returns the latest issue in the piece of any pending offer.

@@ -20,7 +20,7 @@ pub const options: listener.Options = listener.Options {
   request_read_timeout: 1m,
   shutdown_timeout: 10s,
   memory_per_connection: 2 * max_line_size,  // Few sessions come near the limit below.
-  limits: tasks.Limits { cpu: :per_slice(1m), memory: 512 << 20 },
+  limits: tasks.Limits { cpu: :per_slice(1m), memory: 1 << 30 },  // for the largest commit
 }
 
 pub fn handle_connection(edit connection: listener.Connection, tokens: config.Tokens) {

@@ -15,7 +15,7 @@ from concurrent.futures import ThreadPoolExecutor
 
 PORT = int(os.environ["PORT"])
 LIBRARIES = [f"library-{number}" for number in range(200)]
-GIVER, PARTNER = "g" * 64, "h" * 64  # the longest names, which sort before the others
+GIVER, PARTNER = "g" * 64, "h" * 64  # the longest names
 DAILY = "v9900-9949x999,v9950x50"  # the longest pattern
 
 
@@ -112,14 +112,20 @@ def race():
     return left
 
 
+def daily_issues():
+    return [f"v{v}:{n}" for v in range(9900, 9951) for n in range(1, 1000)][:50_000]
+
+
+def longest_statement():
+    """Binds each issue by itself."""
+    return ",".join(f"[{issue}]" for issue in daily_issues())
+
+
 def largest(journal_count, long_statements):
     """Withdraws journals of 50,000 issues that 200 libraries hold. The first `long_statements` of
-    those bind each issue by itself, which makes the longest statement that there can be."""
+    those have the longest statement that there can be."""
     office = Client("consortium")
-    longest = ",".join(f"[v{v}:{n}]" for v in range(9900, 9950) for n in range(1, 1000))
-    longest += "," + ",".join(f"[v9950:{n}]" for n in range(1, 51))
-    timed = office.timed
-
+    longest, timed = longest_statement(), office.timed
     journals = [f"daily-{number}" for number in range(journal_count)]
     for journal in journals:
         assert office.ok(f"PATTERN {journal} {DAILY}") == "50000"
@@ -161,26 +167,24 @@ def widest():
     assert statements == (["none"] * 197 + ["v1-50"] * 3) * 5
 
 
-def most_offers(partner_count):
+def most_offers(long_statements):
     """Commits a fill for nearly every issue that a session can have, under the longest names, and
-    returns their lines. Each partner holds just the first and last issue of each journal."""
+    returns their lines. The partner holds just the first and last issue of each journal."""
     office = Client("consortium")
     journals = [f"{number}-{'y' * 62}" for number in range(4)]
-    gaps = [f"v{v}:{n}" for v in range(9900, 9951) for n in range(1, 1000)][1:49_999]
+    gaps, longest = daily_issues()[1:-1], longest_statement()
     for journal in journals:
         office.ok(f"PATTERN {journal} {DAILY}")
         office.ok(f"KEEP {journal} 1")
-        for name in [GIVER, LIBRARIES[0]]:
-            office.ok(f"HOLD {name} {journal} v9900-9950")
+        for name in [GIVER] + LIBRARIES[:long_statements]:
+            office.ok(f"HOLD {name} {journal} {longest}")
         office.ok(f"HOLD {PARTNER} {journal} v9900:1,v9950:50")
-        for name in LIBRARIES[1:partner_count]:
-            office.ok(f"HOLD {name} {journal} v9900:1,v9950:50")
         office.ok(f"PROPOSE {GIVER} {journal} all")
 
     assert office.timed("REVIEW")[0] == "OK go 8 stay 0 fill 199992"
     assert office.timed("COMMIT")[1] == [f"{GIVER} {journal} none" for journal in journals]
     assert office.timed(f"PATTERN {journals[0]} {DAILY}")[0] == "OK 50000"
-    return [f"{GIVER} {journal} {gap} {PARTNER} {gap}" for journal in journals for gap in gaps]
+    return [f"{GIVER} {journal} [{gap}] {PARTNER} {gap}" for journal in journals for gap in gaps]
 
 
 def answer_offers(fills):
@@ -192,7 +196,7 @@ def answer_offers(fills):
     print(f"{time.monotonic() - began:6.2f} s  every page of OFFERS", flush=True)
     assert listed == [f"{number} {fill}" for number, fill in enumerate(fills, 1)]
     assert office.timed("ACCEPT 199992")[0] == "OK"
-    assert office.timed("RECEIVE 199992")[0] == "OK v9900:1,v9950:49-50"
+    assert office.timed("RECEIVE 199992")[0] == "OK v9900:1,[v9950:49],v9950:50"
     assert office.timed("DECLINE 1")[0] == "OK"
 
 
@@ -210,10 +214,10 @@ with tempfile.TemporaryDirectory() as folder:
         widest()
         if sys.argv[1:] == ["largest"]:
             largest(journal_count=4, long_statements=200)
-            fills = most_offers(partner_count=198)
+            fills = most_offers(long_statements=198)
         else:
             largest(journal_count=1, long_statements=5)
-            fills = most_offers(partner_count=2)
+            fills = most_offers(long_statements=1)
         server.kill()
         server.wait()
         server = start(folder)

@@ -90,16 +90,27 @@ fn check_is_member(members: Members, library: Name) {
 }
 
 // A library can't change what another holds, withdrew or lost, make a correction, set the agreed
-// number of copies, or change or remove a volume.
+// number of copies, change or remove a volume, or answer another's offer.
 pub spec fn may_change(caller: Name, before: State, after: State) -> Bool {
   if caller == consortium { return true }
-  after.has_no_correction_since(before) and every journal: Name {
-    after.agreed(journal) == before.agreed(journal)
-      and after.keeps_volumes(before, journal)
-      and every library: Name {
-        if before.has_journal(journal) and library != caller {
-          after.keeps_holding(before, journal, library)
+  answers_only_own_offers(caller, before, after)
+    and after.has_no_correction_since(before)
+    and every journal: Name {
+      after.agreed(journal) == before.agreed(journal)
+        and after.keeps_volumes(before, journal)
+        and every library: Name {
+          if before.has_journal(journal) and library != caller {
+            after.keeps_holding(before, journal, library)
+          }
         }
-      }
+    }
+}
+
+spec fn answers_only_own_offers(caller: Name, before: State, after: State) -> Bool {
+  every number: OfferNumber {
+    if before.offer_at(number) is some(was) and after.offer_at(number)?.status != was.status {
+      caller == was.fill.partner
+        or (caller == was.fill.giver and after.offer_at(number)?.status == :declined)
+    }
   }
 }

@@ -5,6 +5,7 @@ import ./access
 import ./listing { PageNumber }
 import ./names { Members, Name }
 import ./offer { Status }
+import ./pattern { Issue }
 import ./protocol { Change, Request }
 import ./review { Verdict }
 import ./session { Session }
@@ -84,6 +85,17 @@ fn apply(
     every journal: Name {
       every library: Name {
         state.keeps_agreed_copies(old state, members, journal, library)
+      }
+    }
+  }
+
+  // An offer is no copy until it's received.
+  claim if succeeds and change is :commit | :answer(_, :accept | :decline) {
+    every journal: Name {
+      every library: Name {
+        every issue: Issue {
+          if state.holds(journal, library, issue) { (old state).holds(journal, library, issue) }
+        }
       }
     }
   }

@@ -16,7 +16,11 @@ pub type Partner {
   next_in_piece: List<Issue>,  // A piece's issues form a ring. An issue that isn't held is its own.
 }
 
+pub spec fn Partner.is_lacking(self, issue: Issue) -> Bool { @lacks.get(issue) == true }
+
 pub fn Partner.new(name: Name, kept: Shelf, withdrawn: [Issue], promised: [Issue]) -> Partner {
+  claim every issue in promised { not result.is_lacking(issue) }
+
   var lacks = List.filled(kept.places.size, false)
   kept_issues = kept.issues()
   if kept_issues.first() is some(first) and kept_issues.last() is some(last) {
@@ -50,6 +54,10 @@ pub fn Partner.fits(self, issues: [Issue]) -> Bool {
 
 // These gaps then count as filled, so that a second copy is offered to someone else.
 pub fn Partner.promise(edit self, issues: [Issue]) {
+  claim every issue: Issue {
+    @is_lacking(issue) == ((old self).is_lacking(issue) and not issues.has(issue))
+  }
+
   for issue in issues { @lacks[issue] = false }
 }
 

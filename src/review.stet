@@ -75,6 +75,16 @@ spec fn is_listed(plan: Plan, lines: [Line]) -> Bool {
   }
 }
 
+spec fn are_listed(fills: [Fill], lines: [Line]) -> Bool {
+  fills.size == lines.size and every i, fill in fills { fill.line == lines[i].text() }
+}
+
+spec fn is_given_up_in(fill: Fill, plan: Plan) -> Bool {
+  every issue: Issue {
+    if fill.piece.has(issue) { plan.takes(fill.journal, fill.giver, issue) }
+  }
+}
+
 pub type Review {
   pub readonly plans: List<Plan> = [],
   pub readonly fills: List<Fill> = [],  // one for each line of `fill`
@@ -87,6 +97,12 @@ pub type Review {
     any plan in @plans { line.is_planned_in(plan) }
   }
   claim every plan in @plans { is_listed(plan, @go + @fill) }
+  // The offers that a commit would save have the fill page's lines, and pieces that it would
+  // withdraw.
+  claim are_listed(@fills, @fill)
+  claim every each in @fills {
+    any plan in @plans { is_given_up_in(each, plan) }
+  }
 
 // Whether every issue that the plan takes was proposed for that library, under the same volume and
 // number.
@@ -222,10 +238,12 @@ fn offer_spares(
 
   claim every line in result.0 + result.1 { line.is_planned_in(plan) }
   claim is_listed(plan, result.0 + result.1)
+  claim are_listed(result.2, result.1) and every each in result.2 { is_given_up_in(each, plan) }
 
   var go = List<Line>(), fill = List<Line>(), fills = List<Fill>()
   for done, spare in spares {
     invariant every line in go + fill { line.is_planned_in(plan) }
+    invariant are_listed(fills, fill) and every each in fills { is_given_up_in(each, plan) }
     invariant every library: Name {
       every issue: Issue {
         if has_issue(spares[..done], library, issue) {

@@ -6,7 +6,7 @@ import ./notation
 import ./pattern { Issue }
 import ./refusal { Refusal }
 import ./review { is_proposed, Proposal, Review }
-import ./state { State, withdrawals_add_up }
+import ./state { offers_are_no_copies, State, withdrawals_add_up }
 import ./statement
 
 // These bound the time and memory that a review or a commit takes.
@@ -117,6 +117,21 @@ pub fn Session.commit(self, edit state: State, members: Members) -> List<Text> {
     @review is some(review) and state.has_given_up_just(old state, review.plans)
   }
 
+  // Just the review's fills become offers, and each is of a piece that its giver has just given up.
+  claim if succeeds {
+    @review is some(review)
+      and state.has_offered_just(old state, review.fills)
+      and every fill in review.fills {
+        every issue: Issue {
+          if fill.piece.has(issue) {
+            state.has_given_up(old state, fill.journal, fill.giver, issue)
+          }
+        }
+      }
+  }
+
+  claim if succeeds and (old state).promises_each_gap_once() { state.promises_each_gap_once() }
+
   // A holding that has no proposal, and so gets no line, is left alone.
   claim if succeeds {
     every journal: Name {
@@ -147,7 +162,9 @@ pub fn Session.commit(self, edit state: State, members: Members) -> List<Text> {
     proof withdrawals_add_up(old state, before, state, members)
   }
 
+  spec withdrawn = state
   state.make_offers(members, @latest_review().fills)
+  proof offers_are_no_copies(old state, withdrawn, state, members)
   @proposals.map(proposal => {
     holding = state.holding(proposal.library, proposal.journal)
     "{proposal.library} {proposal.journal} {holding.statement}"

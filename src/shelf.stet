@@ -143,8 +143,30 @@ pub fn Shelf.add_bound(edit self, runs: [Run]) {
   }
 }
 
+// Where an issue is on a shelf that has this piece.
+pub spec fn Piece.place_of(self, issue: Issue) -> Place? {
+  if @is_bound { return bound_place(@runs, issue) }
+  run = try @runs.first()
+  run.place_of(issue, piece: run.first, is_bound: false)
+}
+
 pub fn Shelf.add_piece(edit self, piece: Piece) {
   require not piece.runs.is_empty()
+
+  claim if succeeds {
+    every issue: Issue {
+      @place_of(issue)
+        == if piece.has(issue) { piece.place_of(issue) } else { (old self).place_of(issue) }
+    }
+  }
+
+  claim if succeeds {
+    every issue: Issue {
+      every other: Issue {
+        if piece.has(issue) and piece.has(other) { @are_together(issue, other) }
+      }
+    }
+  }
 
   if piece.is_bound { return @add_bound(piece.runs) }
   [run] = piece.runs else panic("a piece that isn't bound has one run")

@@ -48,6 +48,7 @@ pub fn State.set_pattern(edit self, name: Name, pattern: Pattern) {
   }
 
   claim every library: Name { @keeps_numbering(old self, name, library) }
+  claim every number: OfferNumber { @keeps_offer_numbering(old self, number) }
   claim if succeeds { @journals.row(name)?.pattern == pattern }
 
   journal =
@@ -81,6 +82,8 @@ fn State.last_issue(self, journal: Name, pattern: Pattern) -> Issue? {
   claim every library: Name {
     if @holdings.row((journal, library)) is some(holding) { holding.ends_by(pattern, result) }
   }
+
+  claim @offers_end_by(journal, result)
 
   var last = @last_offered(journal)
   for _, holding in @holdings_of(journal) {

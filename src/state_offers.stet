@@ -48,9 +48,25 @@ pub fn State.offers_of(
 
 // Returns the latest issue in the piece of any pending offer.
 fn State.last_offered(self, journal: Name) -> Issue? {
+  claim @offers_end_by(journal, result)
+
   var last: Issue? = none
-  for row in @offers.all_by(it => it.pending).under(journal) {
-    if row.value().fill.piece.issues().max() is some(issue) { last = max(issue, last else issue) }
+  numbers = @offers.all_by(it => it.pending).under(journal).keys()
+  prove every number: OfferNumber {
+    if @pending_fill(number)?.journal == journal { numbers.has(number) }
+  }
+
+  for done, number in numbers {
+    invariant every earlier in numbers[..done] {
+      every issue: Issue {
+        if @pending_fill(earlier) is some(fill) and fill.piece.has(issue) {
+          last is some(end) and issue <= end
+        }
+      }
+    }
+
+    offer = @offers.get(number) else panic("an index has only saved offers")
+    if offer.fill.piece.issues().max() is some(issue) { last = max(issue, last else issue) }
   }
 
   last
@@ -58,6 +74,12 @@ fn State.last_offered(self, journal: Name) -> Issue? {
 
 // Returns the issues that pending offers name as lacking for this library.
 fn State.promised(self, journal: Name, library: Name) -> List<Issue> {
+  claim every number: OfferNumber {
+    every issue: Issue {
+      if @promises(number, journal, library, issue) { result.has(issue) }
+    }
+  }
+
   var issues = List<Issue>()
   for row in @offers.all_with_key(it => it.pending, (journal, library)) {
     issues.append(row.value().fill.lacking)
@@ -75,8 +97,22 @@ pub fn State.partner(self, journal: Name, library: Name, kept: Shelf, going: [Is
 // Rechecks a commit's fills once its withdrawals have been made, and saves each as an offer. If
 // this fails, discard the State.
 pub fn State.make_offers(edit self, members: Members, fills: [Fill]) {
+  claim if succeeds { @has_offered_just(old self, fills) }
+  claim if succeeds and (old self).promises_each_gap_once() { @promises_each_gap_once() }
+
   var partners = Map<(Name, Name), Partner>()
   for done, fill in fills {
+    invariant @has_offered_just(old self, fills[..done])
+      and @offers.size() == (old @offers).size() + done
+    invariant if (old self).promises_each_gap_once() { @promises_each_gap_once() }
+    invariant every key, partner in partners {
+      every number: OfferNumber {
+        every issue: Issue {
+          if @promises(number, key.0, key.1, issue) { not partner.is_lacking(issue) }
+        }
+      }
+    }
+
     (journal, library) = (fill.journal, fill.partner)
 
     // A journal's fills come together, so only its partners have to be in memory.
@@ -119,6 +155,10 @@ pub fn State.answer(edit self, members: Members, number: OfferNumber, answer: An
 
 // Returns the partner's rewritten statement.
 fn State.receive(edit self, fill: Fill) -> Text {
+  claim if succeeds {
+    @has_shelved(old self, fill) and @is_stated_by(fill.journal, fill.partner, result)
+  }
+
   var holding = @holding(fill.partner, fill.journal)
   holding.receive(@journal(fill.journal).pattern, fill.piece)
   @put_holding(fill.partner, fill.journal, holding)

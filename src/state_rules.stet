@@ -6,6 +6,8 @@ pub State is saved_state.Stored {
     // This is proved of every change, including any that's added later. Only tests skip it.
     if not tx.skips_proof {
       proved require is_fair_change(before, after)
+      proved require is_fair_to_offers(before, after)
+      proved require if before.promises_each_gap_once() { after.promises_each_gap_once() }
     }
 
     // The rest runs after every change, and nothing is saved if a rule is broken. It reads the
@@ -41,11 +43,36 @@ spec fn is_fair_change(before: State, after: State) -> Bool {
       is_corrected =
         after.corrections != before.corrections and after.last_corrected == (journal, library)
       if before.has_journal(journal) and not is_corrected {
-        after.keeps_rules(before, journal, library)
+        (after.keeps_rules(before, journal, library)
+            or is_receiver(before, after, journal, library))
           and after.keeps_numbering(before, journal, library)
       }
     }
   }
+}
+
+// `is_fair_to_offers` says what becomes of such a library's holding.
+spec fn is_receiver(before: State, after: State, journal: Name, library: Name) -> Bool {
+  any number: OfferNumber {
+    after.received_since(before, number) is some(fill)
+      and fill.journal == journal
+      and fill.partner == library
+  }
+}
+
+spec fn is_fair_to_offers(before: State, after: State) -> Bool {
+  every number: OfferNumber {
+    after.moves_offer_forward(before, number)
+      and after.keeps_offer_numbering(before, number)
+      and if after.received_since(before, number) is some(fill) { after.has_shelved(before, fill) }
+  }
+}
+
+// New data has no offers, and nor has any from before there were offers.
+pub proof fn starts_with_each_gap_once(state: State) {
+  require every number: OfferNumber { state.offer_at(number) is none }
+
+  claim state.promises_each_gap_once()
 }
 
 // Returns the key of the holding that this change corrected, if any.

@@ -254,3 +254,123 @@ pub spec fn State.is_expanded_in(self, members: Members, journal: Name, stock: S
     }
   }
 }
+
+// ## Offers
+
+pub spec fn State.offer_at(self, number: OfferNumber) -> Offer? { @offers.row(number) }
+
+pub spec fn State.differs_only_in_offers(self, was: State) -> Bool {
+  identical(self, State { ..was, offers: @offers })
+}
+
+// Returns the offer's fill, if it's open or accepted.
+spec fn State.pending_fill(self, number: OfferNumber) -> Fill? {
+  offer = try @offers.row(number)
+  if offer.status is :open | :accepted { offer.fill } else { none }
+}
+
+// Whether this offer is pending, and names the issue as lacking for the library.
+spec fn State.promises(
+  self,
+  number: OfferNumber,
+  journal: Name,
+  library: Name,
+  issue: Issue,
+) -> Bool {
+  @pending_fill(number) is some(fill)
+    and fill.journal == journal
+    and fill.partner == library
+    and fill.lacking.has(issue)
+}
+
+pub spec fn State.promises_each_gap_once(self) -> Bool {
+  every number: OfferNumber {
+    every other: OfferNumber {
+      every issue: Issue {
+        if @pending_fill(number) is some(fill)
+            and fill.lacking.has(issue)
+            and @promises(other, fill.journal, fill.partner, issue) {
+          other == number
+        }
+      }
+    }
+  }
+}
+
+// Whether the only change to the offers is that these fills follow the earlier ones, as open
+// offers.
+pub spec fn State.has_offered_just(self, was: State, fills: [Fill]) -> Bool {
+  every number: OfferNumber {
+    if fills.get(number - was.offers.size() - 1) is some(fill) {
+      was.offers.row(number) is none
+        and @offers.row(number) is some(offer)
+        and offer.status is :open
+        and identical(offer.fill, fill)
+    } else {
+      identical(@offers.row(number), was.offers.row(number))
+    }
+  }
+}
+
+// An offer starts open, keeps its fill and never goes back, so it's received at most once.
+pub spec fn State.moves_offer_forward(self, was: State, number: OfferNumber) -> Bool {
+  now = @offers.row(number) else return was.offers.row(number) is none
+  earlier = was.offers.row(number) else return now.status is :open
+  identical(now.fill, earlier.fill)
+    and (now.status == earlier.status or match earlier.status {
+      :open => now.status is :accepted | :declined
+      :accepted => now.status is :received | :declined
+      :received | :declined => false
+    })
+}
+
+// Returns the offer's fill, if it has become received since `was`.
+pub spec fn State.received_since(self, was: State, number: OfferNumber) -> Fill? {
+  offer = try @offers.row(number)
+  if offer.status is :received and was.offers.row(number)?.status != :received {
+    offer.fill
+  } else {
+    none
+  }
+}
+
+// Whether the only change to any holding is that the partner has shelved this piece as it was, and
+// no longer counts its issues as lost.
+pub spec fn State.has_shelved(self, was: State, fill: Fill) -> Bool {
+  (journal, library, piece) = (fill.journal, fill.partner, fill.piece)
+  @differs_only_at(was, journal, library)
+    and @keeps_pieces_whole(was, journal, library)
+    and every issue: Issue {
+      @has_withdrawn(journal, library, issue) == was.has_withdrawn(journal, library, issue)
+        and if piece.has(issue) {
+          @holds(journal, library, issue)
+            and @place_of(journal, library, issue) == piece.place_of(issue)
+            and not @has_withdrawn(journal, library, issue)
+            and not @has_lost(journal, library, issue)
+        } else {
+          @place_of(journal, library, issue) == was.place_of(journal, library, issue)
+            and @has_lost(journal, library, issue) == was.has_lost(journal, library, issue)
+        }
+    }
+}
+
+// Whether each issue of a piece that was on offer is the same issue of the same volume.
+pub spec fn State.keeps_offer_numbering(self, was: State, number: OfferNumber) -> Bool {
+  fill = was.pending_fill(number) else return true
+  every issue: Issue {
+    if was.has_journal(fill.journal) and fill.piece.has(issue) {
+      @volume_of(fill.journal, issue) == was.volume_of(fill.journal, issue)
+    }
+  }
+}
+
+// Whether each pending offer of the journal has no issue after this one.
+spec fn State.offers_end_by(self, journal: Name, last: Issue?) -> Bool {
+  every number: OfferNumber {
+    every issue: Issue {
+      if @pending_fill(number) is some(fill) and fill.journal == journal and fill.piece.has(issue) {
+        last is some(end) and issue <= end
+      }
+    }
+  }
+}

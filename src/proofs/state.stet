@@ -60,3 +60,17 @@ pub proof fn withdrawals_add_up(first: State, second: State, third: State, membe
 
   claim third.is_withdrawn_from(first, members)
 }
+
+pub proof fn offers_are_no_copies(first: State, second: State, third: State, members: Members) {
+  require second.is_withdrawn_from(first, members), third.differs_only_in_offers(second)
+
+  claim third.is_withdrawn_from(first, members)
+
+  prove every journal: Name {
+    every issue: Issue {
+      third.copies(members, journal, issue) == second.copies(members, journal, issue)
+    }
+  } by {
+    same_holders(second, third, members, journal)
+  }
+}

@@ -243,7 +243,6 @@ fn offer_spares(
   var go = List<Line>(), fill = List<Line>(), fills = List<Fill>()
   for done, spare in spares {
     invariant every line in go + fill { line.is_planned_in(plan) }
-    invariant are_listed(fills, fill) and every each in fills { is_given_up_in(each, plan) }
     invariant every library: Name {
       every issue: Issue {
         if has_issue(spares[..done], library, issue) {

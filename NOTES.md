@@ -23,7 +23,7 @@
 - A piece that would fill a partner's gap goes at commit, so it's only offered if it can be spared. It counts as the partner's copy once it's in the partner's statement.
 - A stale commit is refused whole, even if only some of it fails the recheck.
 - A volume that's held can't gain an issue, because `v3` would then name an issue that nobody had seen. README.md has the steps for mending such a pattern.
-- There's no quota on journals or open reviews, and no journal can be removed.
+- There's no quota on journals, open reviews or offers, and no journal can be removed.
 - If two proposals in a session want the same spare copy, the earlier one gets it. A proposal that's sent again goes to the back.
 - PROPOSE drops the session's review, and covers only the issues that the library holds at that moment. Proposing `none` takes a proposal back.
 - If a correction lets a pattern change the volumes of a proposal, REVIEW is refused as `stale` until that proposal is sent again or taken back.

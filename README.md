@@ -6,7 +6,7 @@ A shared holdings server for libraries that free shelf space by discarding journ
 
 TOKENS lists the members. `consortium` is the consortium's office, and each other name is a library. Make real tokens from 16 random bytes. They travel in the clear, so put a TLS tunnel in front of any address that others can reach.
 
-Only the libraries now in TOKENS count as copies or get offers, and PROPOSE treats any other as holding nothing. If the server restarts without a library's token, its record is kept, and counts again when the token returns. Meanwhile JOURNAL, STATEMENT and EXPAND still show it, and it still fixes the pattern.
+Only the libraries now in TOKENS count as copies or get offers, and PROPOSE treats any other as holding nothing. If the server restarts without a library's token, its record is kept, and counts again when the token returns. Meanwhile JOURNAL, STATEMENT and EXPAND still show it, and it still fixes the pattern. An offer to it can only be declined, but one from it can still be received.
 
 ## An example
 Connect over TCP, as with `nc 127.0.0.1 7000`, and send the lines that are marked `>`.
@@ -40,6 +40,15 @@ Connect over TCP, as with `nc 127.0.0.1 7000`, and send the lines that are marke
     > COMMIT
     LIST 1
     ash mind [v4],v5:1/2
+    > OFFERS cedar open 1
+    LIST 1
+    1 ash mind [v2] cedar v2
+    > ACCEPT 1
+    OK
+    > RECEIVE 1
+    OK v1,[v2],v3
+
+Ash discards v1 and v3 after COMMIT, and ships v2 after ACCEPT. Cedar sends RECEIVE when it arrives.
 
 ## Patterns and statements
 A pattern gives each volume's number of issues. `v1-10x4,v12x6` is ten quarterly volumes, no volume 11, and a volume of six. Issues are numbered from 1 in each volume.
@@ -75,23 +84,36 @@ A request is one line of words, and the first is `LOGIN token`. Names have 1 to 
 | `REVIEW` | any member | Sorts the proposed pieces into three lists, and returns their sizes |
 | `PAGE go page` | | Lists `library journal piece` for what can go |
 | `PAGE stay page` | | The same, and then `needed` or `unproposed` with the issues that keep the piece |
-| `PAGE fill page` | | The same, and then a partner with the issues that it lacks. These can go too |
-| `COMMIT` | | Rechecks and withdraws the `go` and `fill` pieces, and lists `library journal statement` for each proposal. After `ERR stale`, nothing has gone, so REVIEW again |
+| `PAGE fill page` | | The same, and then a partner with the issues that it lacks. These go too, as offers |
+| `COMMIT` | | Rechecks and withdraws the `go` and `fill` pieces, saves each fill as an offer, and lists `library journal statement` for each proposal. After `ERR stale`, nothing has gone, so REVIEW again |
 | `ABORT` | | Forgets the proposals |
+| `OFFERS library state page` | any member | Lists the offers from or to that library that are `open`, `accepted`, `received` or `declined`, by number. A line is the number and then the fill line as it was reviewed |
+| `ACCEPT number` | the partner, or consortium | Makes an open offer `accepted`, which tells the giver to ship it |
+| `RECEIVE number` | the partner, or consortium | Makes an accepted offer `received`, adds its piece to the partner's statement, and returns that rewritten |
+| `DECLINE number` | the partner, the giver, or consortium | Makes an open or accepted offer `declined`, which tells the giver to discard it |
 
-A session belongs to its connection, and reserves nothing. Discard only after COMMIT has answered.
+A session belongs to its connection, and reserves nothing. Discard a `go` piece only after COMMIT has answered, and keep a `fill` piece until its offer is accepted or declined.
 
-A journal can have 50,000 issues and 200 libraries, volume numbers go up to 9999, and a volume can have 999 issues. A session can have 1,000 proposals, whose journals have 200,000 issues in all, counting the whole journal again for each proposal. A line can have 1 MiB. With everything at its limit, a commit holds up other writes for 5 to 12 seconds.
+A journal can have 50,000 issues and 200 libraries, volume numbers go up to 9999, and a volume can have 999 issues. A session can have 1,000 proposals, whose journals have 200,000 issues in all, counting the whole journal again for each proposal. A line can have 1 MiB. With everything at its limit, a commit holds up other writes for 5 to 15 seconds.
 
-There's no quota. Members are trusted not to fill the server's memory with journals or open reviews.
+There's no quota. Members are trusted not to fill the server's memory with journals, open reviews or offers, which are kept for good.
+
+## Offers
+Offers are numbered from 1 across the server, in the order of the fill list. An offer starts `open`, and is *pending* while it's open or accepted. It's no copy until it's received. What a pending offer names as lacking isn't that partner's gap, so it gets no second piece.
+
+A piece *fits* a partner if it has no issue that the partner withdrew, and each of the partner's pieces that shares an issue with it lies wholly inside it. REVIEW offers a piece only to a partner that it will fit, or else lists it under `go`. COMMIT gets `ERR stale` if a fill no longer fits, or names an issue that's no longer a gap.
+
+RECEIVE adds the whole piece, bound and combined as it was, in place of any pieces inside it, and its issues are no longer on record as lost. If it no longer fits, the offer stays accepted, and RECEIVE gets `ERR drops` for a piece that it would split, or else `ERR withdrawn`.
+
+An answer's other refusals come first, in this order: `syntax`, `missing` for no such offer, `denied`, `state`, and `missing` for ACCEPT or RECEIVE when the partner isn't in TOKENS.
 
 ## Mending a pattern
-A pattern is fixed through the last volume that any library holds, withdrew or lost, so a held volume can't gain an issue. If v3 turns out to have five issues and not four, the consortium does this:
+A pattern is fixed through the last volume that any library holds, withdrew or lost, or that a pending offer's piece has, so a held volume can't gain an issue. If v3 turns out to have five issues and not four, the consortium does this:
 
-1. Note the agreed copies and the libraries that JOURNAL returns, and each one's STATEMENT. Send `KEEP journal 200`, so that nothing can be withdrawn meanwhile.
+1. Note the agreed copies and the libraries that JOURNAL returns. Send `KEEP journal 200`, so that nothing can be withdrawn meanwhile. Have each pending offer with anything from v3 on received or declined, and then note each library's STATEMENT.
 2. CORRECT each statement to leave out v3 and every later volume. A library that has left can only be corrected to `none`, and can't be given its copies back until its token returns.
 3. Send `FORGET library journal lost` for each library that has lost anything from v3 on, which includes those of step 2. Send `FORGET library journal` for each that has withdrawn anything from v3 on.
-4. Send the new PATTERN. `ERR held` means that a library was missed, perhaps one that holds nothing now.
+4. Send the new PATTERN. `ERR held` means that an offer or a library was missed, perhaps one that holds nothing now.
 5. CORRECT each statement back to what's on the shelf. `[v3]` now names five issues, so write `[v3:1-4]` for a binding that has just the four.
 6. Step 3 erased whole records, for the earlier volumes too, so an old statement could bring those issues back. To prevent that, CORRECT the library's statement to include all that it's known to have withdrawn or lost, and then back again. Those issues are then on record as lost.
 7. Send KEEP with the agreed copies.
@@ -103,33 +125,42 @@ The claims read the saved statements by src/notation.stet, which defines the not
 - Whatever a library gives up still has the agreed number of copies, counted from all the saved statements. Nothing goes while no number is agreed.
 - A binding or a combined issue stays in one piece, or goes whole.
 - Just what goes is recorded as withdrawn. It stays in that record, and doesn't come back.
-- The record of losses stays as it was, and nothing in it comes back.
+- The record of losses stays as it was, and nothing in it comes back, except for the issues of a piece that's received.
 - Each issue that's held, withdrawn or lost keeps its volume and number.
+
+**Of the offers in every saved change:**
+- An offer starts open, is never removed, and changes only its state, by the steps above. So it's received at most once.
+- When an offer becomes received, its partner's statement gains the whole piece, bound and combined as the offer has it, and those issues are no longer lost. None of them was withdrawn by the partner, nothing is dropped or split, and no other holding changes.
+- No two pending offers have the same issue as lacking for the same partner.
+- Each issue in a pending offer's piece keeps its volume and number.
 
 **Of each request:**
 - Whatever a library withdraws still has the agreed number of copies among the libraries that are members at that commit. Getting their names from TOKENS is only tested.
-- A change is made for whoever signed in on that connection. A library can't change what another holds, withdrew or lost, make a correction, set the agreed copies, or change or remove a volume that a pattern has.
+- A change is made for whoever signed in on that connection. A library can't change what another holds, withdrew or lost, make a correction, set the agreed copies, or change or remove a volume that a pattern has. It can only answer an offer to itself, or decline one from itself.
 - A statement that's accepted is expanded to just the issues and pieces that it names.
 - PATTERN leaves every library holding the same issues, in the same pieces.
 - HOLD and CORRECT leave that library with just what its statement names, and touch no other holding. HOLD drops nothing.
-- Whatever leaves a statement goes on record, as withdrawn or as lost. It stays there until a CORRECT says that it's held, or a FORGET names that library, journal and record. FORGET changes no statement.
+- Whatever leaves a statement goes on record, as withdrawn or as lost. It stays there until a CORRECT or a RECEIVE puts it in the statement, or a FORGET names that library, journal and record. FORGET changes no statement.
 - The pieces in a review's `go` and `fill` lists have just the issues that its commit would withdraw. Each of those was selected by a PROPOSE, and was held at that time.
-- A COMMIT that succeeds withdraws just those issues, and returns a line for each library and journal that it changed.
+- A COMMIT that succeeds withdraws just those issues, and returns a line for each library and journal that it changed. It saves one offer for each line of the `fill` list, with that line and in that order, and no others. The giver has just given up every issue in each offer's piece.
+- COMMIT, ACCEPT and DECLINE add nothing to any statement.
 
 **Of one library's expanded shelf** (src/stock.stet, src/holding.stet):
 - An issue is found to be spare exactly when all of its piece is proposed, and each issue in that piece has more copies than agreed.
 - A withdrawal goes ahead exactly when it's of whole pieces that are held and can be spared. So the one that a review tries out can't fail.
 - A loaded shelf is taken exactly when it keeps each piece together and has nothing that was withdrawn or lost.
+- A piece can be received exactly when it fits.
 - A correction adds to the losses just what it strikes off, and takes from them just what it names.
 
 ## What's checked as it runs
-- **The writer isn't proved.** Each rewritten statement, proposal, record of withdrawn issues and name of a piece is read back by the proved reader, and the server panics if it doesn't name just what it should. The proofs above rest on those checks, as does the claim that the statements in the replies to HOLD, CORRECT and COMMIT name just what the library holds.
-- The five rules for every saved change are also checked, by separate code, before the change is saved. That code doesn't know the members, so it counts every library's copies.
+- **The writer isn't proved.** Each rewritten statement, proposal, record of withdrawn issues and name of a piece is read back by the proved reader, and the server panics if it doesn't name just what it should. The proofs above rest on those checks, as does the claim that the statements in the replies to HOLD, CORRECT, COMMIT and RECEIVE name just what the library holds.
+- The five rules for every saved change are also checked, by separate code, before the change is saved. That code doesn't know the members, so it counts every library's copies. It also checks the steps that offers take, and that a pattern keeps the volumes of pending ones.
 
 ## What's only tested
 - That src/notation.stet says what this page does. A second reader, written from this page, is compared with the server's reader and writers.
 - That a valid request is accepted: that a well-formed statement is read, that a review lists all that can go, and that a commit isn't refused without cause. A plain model checks the last two.
-- That commits which arrive together take turns, and that a commit is whole and survives a crash.
+- That commits and answers which arrive together take turns, and that each is whole and survives a crash.
 - Checking tokens, parsing requests and patterns, handing each request to its proved function, and that only a library in TOKENS is given copies or has any to propose.
 - That FORGET does erase its record, which patterns a library may still send, and which refusal wins when several apply.
-- Putting a review's lists into pages, the `stay` list and its reasons, the offers to partners, and the replies to JOURNAL, STATEMENT and EXPAND.
+- Putting a review's lists into pages, the `stay` list and its reasons, and the replies to JOURNAL, STATEMENT, EXPAND and OFFERS.
+- Finding gaps, choosing a partner that a piece fits, and a commit's recheck of both. That an offer has the piece, partner and lacking issues that its line names, and that each answer leads to the state above. The plain model checks these too.

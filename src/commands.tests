@@ -214,6 +214,25 @@ fn attempt(edit state: State, session: Session, members: Members, change: Change
 }
 
 test "two sessions that overlap agree with the model" (forms: [[Form; 3]; 3], steps: List<Step>) {
+  compare_with_model(forms, steps)
+}
+
+// Generated steps seldom get this far.
+test "the model agrees when a partner withdraws part of a piece that it has accepted" {
+  compare_with_model(
+    [[:absent, :bound, :absent], [:loose, :first_only, :loose], [:absent, :bound, :absent]],
+    [
+      :propose(0, 0, 2, 3),
+      :commit(0),
+      :answer(0, :accept),
+      :propose(0, 1, 2, 2),
+      :commit(0),
+      :answer(0, :receive),
+    ],
+  )
+}
+
+fn compare_with_model(forms: [[Form; 3]; 3], steps: [Step]) {
   var state = State.new(), pieces = List<ModelPiece>(), agreed = 1, members = Set.of(libraries)
   var withdrawn = List.filled(3, List<Int>()), lost = List.filled(3, List<Int>())
   state.set_pattern("mind", Pattern.read("v1-3x2"))

@@ -1,8 +1,8 @@
 # Notes
 
 ## Open questions
-- Should COMMIT be stale if the giver has bound a fill's issues another way since the review? The ticket doesn't list that, so the commit goes ahead as it always has, so long as whole pieces go, and the offers are the pieces as reviewed. Two offers can then be parts of one binding, and the giver has to DECLINE what it can't ship.
-- Should a piece also have to fit the partner's other pending offers? The ticket's fit looks only at what the partner holds and withdrew. So a partner can be offered two bindings that overlap, for different gaps, and once it has received one, RECEIVE of the other can get `ERR drops`.
+- What should REOPEN do if another pending offer now names one of the same issues as lacking for that partner? The ticket lists no refusal for it, but rule 10 forbids two such offers. So it gets `ERR stale` until the other is declined or received.
+- What should REOPEN do if the pattern has changed so that the offer's line no longer names just the issues of its piece, as when v2 gains an issue after `[v2]` was declined? Receiving it would record a copy that the giver never had, against rule 1, or a piece other than its line's. So it gets `ERR stale`, and the partner can put the piece on record by HOLD, or the consortium by CORRECT.
 
 ## Rules that must always hold
 1. No withdrawal takes an issue below the agreed number of copies, even when sessions commit together. The copies are counted among the libraries that are members at that commit.
@@ -16,6 +16,9 @@
 9. An offer adds no copy until it's received. It's received at most once, whole, and changes only its partner's holding, which drops no issue and splits no piece.
 10. No two pending offers name the same issue as lacking for the same partner, even when sessions commit together.
 11. A commit saves its withdrawals and exactly its reviewed fills as offers, or else nothing.
+12. Each offer that a commit saves is exactly one piece that its giver had on the shelf.
+13. REOPEN changes nothing that any library holds, withdrew or lost.
+14. Only the giver or the consortium can reopen an offer, and nobody can reopen one that was received.
 
 ## Other rules
 - A library holds an issue once, and a statement that names it twice is refused.
@@ -31,6 +34,8 @@
 - A commit leaves what the review said must stay, even if it could be spared by then.
 - A gap is an issue that a partner lacks, between the first and the last that it will keep after this session. What it withdrew isn't a gap, and nor is what a pending offer names as lacking. What it lost can be.
 - A piece is offered to one partner: of those that it will fit once the session has committed, the one with most gaps among its issues, or the first by name in a tie. A review offers each gap one piece, and other sessions learn of that at its commit.
+- Fit ignores the partner's other pending offers. So it can be offered two bindings that overlap, and can accept both until it has received one.
+- A commit is stale if a fill has been rebound since its review. Pieces listed under `go` may have been rebound, so long as whole pieces go.
 - An offer stays pending until it's answered, even if the partner gets those issues another way or leaves. No offer is ever removed.
 - Offer number 0 gets `ERR syntax`, as page 0 does. OFFERS treats a name with no offers as having none, and lists those of a library that has left.
 - An issue that replaces a lost one goes on record by RECEIVE, or by the consortium's CORRECT. HOLD refuses it, whoever sends that.

@@ -232,6 +232,13 @@ test "the model agrees when a partner withdraws part of a piece that it has acce
   )
 }
 
+test "the model agrees when a partner withdraws part of a piece before accepting it" {
+  compare_with_model(
+    [[:absent, :bound, :absent], [:loose, :first_only, :loose], [:absent, :bound, :absent]],
+    [:propose(0, 0, 2, 3), :commit(0), :propose(0, 1, 2, 2), :commit(0), :answer(0, :accept)],
+  )
+}
+
 fn compare_with_model(forms: [[Form; 3]; 3], steps: [Step]) {
   var state = State.new(), pieces = List<ModelPiece>(), agreed = 1, members = Set.of(libraries)
   var withdrawn = List.filled(3, List<Int>()), lost = List.filled(3, List<Int>())
@@ -371,13 +378,16 @@ fn compare_with_model(forms: [[Form; 3]; 3], steps: [Step]) {
           expect reply == "ERR state"
         } else if answer is not :decline and not members.has(libraries[library]) {
           expect reply == "ERR missing"
-        } else if answer is not :receive {
+        } else if answer is :decline {
           expect reply == "OK"
           offer.status = next
         } else if would_split(pieces, library, issues) {
           expect reply == "ERR drops"
         } else if issues.any(issue => withdrawn[library].has(issue)) {
           expect reply == "ERR withdrawn"
+        } else if answer is :accept {
+          expect reply == "OK"
+          offer.status = next
         } else {
           pieces.retain(piece => piece.library != library or not issues.has(piece.issues[0]))
           pieces = in_order(pieces + [ModelPiece { library, issues }])

@@ -148,6 +148,22 @@ spec fn Holding.has_room_for(self, pattern: Pattern, piece: Piece) -> Bool {
   }
 }
 
+pub fn Holding.check_fit(self, pattern: Pattern, piece: Piece) {
+  claim succeeds == @has_room_for(pattern, piece)
+
+  shelf = @shelf(pattern)
+  arriving = Set.of(piece.issues())
+  if left_behind(shelf, arriving) is some(issue) {
+    split =
+      shelf.pieces().first_where(held => held.issues().has(issue)) else panic("it's in a piece")
+    fail Refusal(:drops, "it splits {statement.write_piece(pattern, split)}")
+  }
+
+  if @withdrawn_issues(pattern).first_where(issue => arriving.has(issue)) is some(issue) {
+    fail Refusal(:withdrawn, "{pattern.label(issue)} was withdrawn")
+  }
+}
+
 // Shelves a partner's piece if it fits, in place of any pieces inside it. It makes good any losses
 // among its issues.
 pub fn Holding.receive(edit self, pattern: Pattern, piece: Piece) {
@@ -179,18 +195,9 @@ pub fn Holding.receive(edit self, pattern: Pattern, piece: Piece) {
     }
   }
 
+  @check_fit(pattern, piece)
   var shelf = @shelf(pattern)
   arriving = Set.of(piece.issues())
-  if left_behind(shelf, arriving) is some(issue) {
-    split =
-      shelf.pieces().first_where(held => held.issues().has(issue)) else panic("it's in a piece")
-    fail Refusal(:drops, "it splits {statement.write_piece(pattern, split)}")
-  }
-
-  if @withdrawn_issues(pattern).first_where(issue => arriving.has(issue)) is some(issue) {
-    fail Refusal(:withdrawn, "{pattern.label(issue)} was withdrawn")
-  }
-
   shelf.remove(arriving)
   shelf.add_piece(piece) catch _ { panic("a piece has each issue once") }
   still_lost = @lost_issues(pattern).filter(issue => not arriving.has(issue))

@@ -876,6 +876,43 @@ test "a piece fits a partner whose own pieces lie inside it" {
   })
 }
 
+test "a piece that no longer fits isn't accepted, and its offer stays open" {
+  with_partners("[v2]", "v1:1-v2:1,v3", "[v2]", "none", () => {
+    clear("ash")
+    if each(true, false) {
+      expect review("birch", "v2:1") == "OK go 1 stay 0 fill 0"
+      expect send("birch", "COMMIT") == "LIST 1\nbirch mind v1,v3"
+      expect send("birch", "ACCEPT 1") == "ERR withdrawn v2:1 was withdrawn"
+    } else {
+      expect send("birch", "HOLD birch mind [v1+v2:1],v3") == "OK [v1:1-v2:1],v3"
+      expect send("birch", "ACCEPT 1") == "ERR drops it splits [v1:1-v2:1]"
+    }
+
+    expect offers("birch", "open") == "LIST 1\n1 ash mind [v2] birch v2:2-4"
+
+    // The other refusals come first.
+    expect send("ash", "ACCEPT 1") == "ERR denied ash can't act for birch"
+    restart_with(all_but_birch)
+    expect send("consortium", "ACCEPT 1") == "ERR missing there's no library birch"
+    restart_with(five_members)
+    expect send("ash", "DECLINE 1") == "OK"
+    expect send("birch", "ACCEPT 1") == "ERR state the offer is declined"
+  })
+}
+
+test "a partner can accept bindings that overlap, until it has received one" {
+  with_partners("[v2:1-2]", "v1,v2:2,v2:4-v3:4", "[v2:2-3]", "v2", () => {
+    for giver in ["ash", "cedar"] { clear(giver) }
+    expect send("birch", "ACCEPT 1") == "OK"
+    if each(true, false) {
+      expect send("birch", "ACCEPT 2") == "OK"
+    } else {
+      expect send("birch", "RECEIVE 1") == "OK v1,[v2:1-2],v2:4-v3:4"
+      expect send("birch", "ACCEPT 2") == "ERR drops it splits [v2:1-2]"
+    }
+  })
+}
+
 // ## Receiving
 
 test "an offer is accepted and then received, once, and by its partner" {

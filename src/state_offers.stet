@@ -148,9 +148,14 @@ pub fn State.answer(edit self, members: Members, number: OfferNumber, answer: An
     fail Refusal(:missing, "there's no library {offer.fill.partner}")
   }
 
+  if answer is :accept { @check_fit(offer.fill) }
   rewritten = if answer is :receive { some(@receive(offer.fill)) } else { none }
   @offers.put(number, offer)
   rewritten
+}
+
+fn State.check_fit(self, fill: Fill) {
+  @holding(fill.partner, fill.journal).check_fit(@journal(fill.journal).pattern, fill.piece)
 }
 
 // Returns the partner's rewritten statement.

@@ -24,7 +24,9 @@ type Step =
   | leave_or_return(Library)
   | answer(Position, Answer)  // to one of the offers so far
 
-data ModelPiece { library: Int, issues: List<Int> }
+// A piece of two issues that isn't bound is a combined issue.
+data ModelPiece { library: Int, issues: List<Int>, is_bound: Bool }
+
 data ModelProposal { library: Int, issues: List<Int> }
 data ModelOffer { piece: ModelPiece, partner: Int, lacking: List<Int>, status: Status = :open }
 
@@ -58,7 +60,9 @@ fn model_holding(library: Int, forms: [Form]) -> (Text, List<ModelPiece>) {
   for volume, form in forms {
     (written, held) = model_volume(volume, form)
     entries.extend(written)
-    for issues in held { pieces.push(ModelPiece { library, issues }) }
+    for issues in held {
+      pieces.push(ModelPiece { library, issues, is_bound: form is :bound })
+    }
   }
 
   (if entries.is_empty() { "none" } else { entries.join(",") }, pieces)
@@ -184,12 +188,14 @@ fn named_pieces(lines: [Text]) -> List<ModelPiece> {
     [name, "mind", text, ..] = line.words().list()[..] else panic("the line is malformed")
     library = libraries.find_where(each => each == name) else panic("there's no such library")
     labels = plain_reader.published([(1, 2), (2, 2), (3, 2)])
-    var groups = Map<Int, List<Int>>()
+    var groups = Map<(Int, Bool), List<Int>>()
     for issue, place in plain_reader.places(labels, text) else panic("the statement is malformed") {
-      if place is some(held) { groups.get_or_insert(held.piece, []).push(issue) }
+      if place is some(held) {
+        groups.get_or_insert((held.piece, held.is_bound), []).push(issue)
+      }
     }
 
-    for _, issues in groups { pieces.push(ModelPiece { library, issues }) }
+    for (_, is_bound), issues in groups { pieces.push(ModelPiece { library, issues, is_bound }) }
   }
 
   in_order(pieces)
@@ -236,6 +242,14 @@ test "the model agrees when a partner withdraws part of a piece before accepting
   compare_with_model(
     [[:absent, :bound, :absent], [:loose, :first_only, :loose], [:absent, :bound, :absent]],
     [:propose(0, 0, 2, 3), :commit(0), :propose(0, 1, 2, 2), :commit(0), :answer(0, :accept)],
+  )
+}
+
+test "the model agrees however a giver's volume changes between its review and its commit" {
+  (reviewed, now) = (each(Form.all), each(Form.all))
+  compare_with_model(
+    [[:absent, reviewed, :absent], [:loose, each(Form.all), :loose], [:absent, :bound, :absent]],
+    [:propose(0, 0, 2, 3), :correct(0, [:absent, now, :absent]), :commit(0)],
   )
 }
 
@@ -320,7 +334,7 @@ fn compare_with_model(forms: [[Form; 3]; 3], steps: [Step]) {
         expect review.lines_for(:fill).map(line => named_fill(line.text(), :open)) == model.fills
       }
       :commit(number) => {
-        // The reviewed issues may have been bound or split since, but have to be whole pieces.
+        // What just goes may have been bound or split since, but has to be whole pieces.
         model = models[number]
         going =
           counted.filter(piece => { issues_of(model.going, piece.library).has(piece.issues[0]) })
@@ -336,6 +350,7 @@ fn compare_with_model(forms: [[Form; 3]; 3], steps: [Step]) {
 
         outlook = outlook_after(going, counted, withdrawn, offers)
         for fill in model.fills {
+          if not counted.has(fill.piece) { is_safe = false }
           if not outlook.fits(fill.partner, fill.piece.issues) { is_safe = false }
           if not fill.lacking.all(issue => outlook.is_gap(fill.partner, issue)) { is_safe = false }
         }
@@ -390,7 +405,7 @@ fn compare_with_model(forms: [[Form; 3]; 3], steps: [Step]) {
           offer.status = next
         } else {
           pieces.retain(piece => piece.library != library or not issues.has(piece.issues[0]))
-          pieces = in_order(pieces + [ModelPiece { library, issues }])
+          pieces = in_order(pieces + [ModelPiece { ..offer.piece, library }])
           expect named_pieces([reply.replace("OK", "{libraries[library]} mind")])
             == pieces.filter(piece => piece.library == library)
           lost[library].retain(issue => not issues.has(issue))

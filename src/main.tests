@@ -913,6 +913,63 @@ test "a partner can accept bindings that overlap, until it has received one" {
   })
 }
 
+test "a commit is stale if its fills have been bound together since the review" {
+  with_partners("v2:1-2", "v1,v2:2-v3:4", "v1:1-v2:1,v2:3-v3:4", "none", () => {
+    expect review("ash", "all") == "OK go 0 stay 0 fill 2"
+    expect send("ash", "HOLD ash mind [v2:1-2]") == "OK [v2:1-2]"
+    expect send("ash", "COMMIT") == "ERR stale ash mind v2:1 has been rebound"
+    expect send("ash", "STATEMENT ash mind") == "OK [v2:1-2]" and offers("ash", "open") == "LIST 0"
+    expect send("ash", "REVIEW") == "OK go 0 stay 0 fill 1"
+    expect send("ash", "COMMIT") == "LIST 1\nash mind none"
+    expect offers("ash", "open") == "LIST 1\n1 ash mind [v2:1-2] birch v2:1"
+  })
+}
+
+test "a commit is stale if a fill is bound or combined in any other way than was reviewed" {
+  forms = [
+    "v2:1-3",
+    "[v2:1],v2:2-3",
+    "v2:1/2,v2:3",
+    "[v2:1-2],v2:3",
+    "[v2:1/2],v2:3",
+    "[v2:1+v2:3],v2:2",
+    "[v2:1/2+v2:3]",
+    "[v2:1+v2:2/3]",
+  ]
+  (reviewed, now) = (each(forms), each(forms))
+  with_partners(reviewed, "v1,v3", "[v2]", "none", () => {
+    expect review("ash", "all").starts_with("OK go 0 stay 0")
+    expect send("consortium", "CORRECT ash mind {now}") == "OK {now}"
+    reply = send("ash", "COMMIT")
+    if now == reviewed {
+      expect reply == "LIST 1\nash mind none"
+    } else {
+      expect reply.starts_with("ERR stale") and reply.ends_with("has been rebound")
+      expect send("ash", "STATEMENT ash mind") == "OK {now}" and offers("ash", "open") == "LIST 0"
+    }
+  })
+}
+
+test "pieces that just go may be bound after the review" {
+  with_partners("v2", "v2", "none", "none", () => {
+    expect review("ash", "all") == "OK go 4 stay 0 fill 0"
+    expect send("ash", "HOLD ash mind [v2]") == "OK [v2]"
+    expect send("ash", "COMMIT") == "LIST 1\nash mind none"
+  })
+}
+
+test "pieces that just go may be bound beside a fill, but not with it" {
+  with_partners("[v2:1],v2:2-4", "v1,v2:2-v3:4", "v2", "none", () => {
+    expect review("ash", "all") == "OK go 3 stay 0 fill 1"
+    (held, reply) = each(
+      ("[v2:1],[v2:2-4]", "LIST 1\nash mind none"),
+      ("[v2]", "ERR stale ash mind [v2:1] has been rebound"),
+    )
+    expect send("ash", "HOLD ash mind {held}") == "OK {held}"
+    expect send("ash", "COMMIT") == reply
+  })
+}
+
 // ## Receiving
 
 test "an offer is accepted and then received, once, and by its partner" {

@@ -153,6 +153,7 @@ pub fn Session.commit(self, edit state: State, members: Members) -> List<Text> {
 
   plans = @latest_review().plans
   check_size(state, @proposals)
+  at_start = copy state
   for done, plan in plans {
     invariant state.is_withdrawn_from(old state, members)
       and state.has_given_up_just(old state, plans[..done])
@@ -165,6 +166,9 @@ pub fn Session.commit(self, edit state: State, members: Members) -> List<Text> {
   spec withdrawn = state
   state.make_offers(members, @latest_review().fills)
   proof offers_are_no_copies(old state, withdrawn, state, members)
+
+  // This has to follow the withdrawals, which refuse issues that have gone or been renumbered.
+  at_start.check_not_rebound(@latest_review().fills)
   @proposals.map(proposal => {
     holding = state.holding(proposal.library, proposal.journal)
     "{proposal.library} {proposal.journal} {holding.statement}"

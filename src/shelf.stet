@@ -233,6 +233,12 @@ pub fn Shelf.pieces(self) -> List<Piece> {
   pieces.values()
 }
 
+// Returns the first of these that isn't one piece on the shelf, bound and combined the same way.
+pub fn Shelf.first_missing(self, pieces: [Piece]) -> Piece? {
+  held = Map.of(@pieces(), piece => (piece.runs[0].first, piece))
+  pieces.first_where(piece => held.get(piece.runs[0].first) != piece)
+}
+
 // Adds a run to the end of a list, as part of the last one if it can.
 pub fn add_run(edit runs: List<Run>, run: Run) {
   claim not runs.is_empty()

@@ -10,7 +10,7 @@ import ./notation
 import ./offer { Answer, Fill, Offer, OfferNumber, Status }
 import ./pattern { Issue, Pattern, Volume }
 import ./refusal { Refusal }
-import ./shelf { Place, Shelf }
+import ./shelf { Piece, Place, Shelf }
 import ./statement
 import ./stock { Copies, max_libraries, Obstacle, Stock }
 

@@ -94,6 +94,22 @@ pub fn State.partner(self, journal: Name, library: Name, kept: Shelf, going: [Is
   Partner(library, kept, withdrawn + going, @promised(journal, library))
 }
 
+// Fails unless each fill is still one piece on its giver's shelf, bound and combined as reviewed.
+pub fn State.check_not_rebound(self, fills: [Fill]) {
+  var offered = Map<(Name, Name), List<Piece>>()
+  for fill in fills {
+    offered.get_or_insert((fill.journal, fill.giver), []).push(fill.piece)
+  }
+
+  for (journal, giver), pieces in offered {
+    pattern = @journal(journal).pattern
+    if @holding(giver, journal).shelf(pattern).first_missing(pieces) is some(piece) {
+      name = statement.write_piece(pattern, piece)
+      fail Refusal(:stale, "{giver} {journal} {name} has been rebound")
+    }
+  }
+}
+
 // Rechecks a commit's fills once its withdrawals have been made, and saves each as an offer. If
 // this fails, discard the State.
 pub fn State.make_offers(edit self, members: Members, fills: [Fill]) {

@@ -68,9 +68,10 @@ pub fn check_may_set_pattern(state: State, caller: Name, journal: Name, pattern:
   }
 }
 
-// An offer is the partner's to answer, but the giver may decline it too.
+// An offer is the partner's to answer, but the giver may decline it too, and alone may reopen it.
 pub fn check_may_answer(state: State, caller: Name, number: OfferNumber, answer: Answer) {
   fill = state.offer(number).fill
+  if answer is :reopen { return check_acts_for(caller, fill.giver) }
   if answer != :decline or caller != fill.giver { check_acts_for(caller, fill.partner) }
 }
 

@@ -253,6 +253,25 @@ test "the model agrees however a giver's volume changes between its review and i
   )
 }
 
+test "the model agrees on any answers to two offers for one volume" (
+  second: Form,
+  partner: Form,
+  answers: List<(Position, Answer)>,
+) {
+  steps: List<Step> = [
+    :propose(0, 0, 2, 3),
+    :commit(0),
+    :answer(0, :decline),
+    :correct(0, [:absent, second, :absent]),
+    :propose(0, 0, 2, 3),
+    :commit(0),
+  ]
+  compare_with_model(
+    [[:absent, :bound, :absent], [:loose, partner, :loose], [:absent, :bound, :absent]],
+    steps + answers.map(((position, answer)) => Step.answer(position, answer)),
+  )
+}
+
 fn compare_with_model(forms: [[Form; 3]; 3], steps: [Step]) {
   var state = State.new(), pieces = List<ModelPiece>(), agreed = 1, members = Set.of(libraries)
   var withdrawn = List.filled(3, List<Int>()), lost = List.filled(3, List<Int>())
@@ -377,6 +396,7 @@ fn compare_with_model(forms: [[Form; 3]; 3], steps: [Step]) {
       :answer(position, answer) => {
         at = position % max(offers.size, 1)
         reply = attempt(edit state, Session(), members, :answer(at + 1, answer))
+        pending = offers.filter(offer => offer.status is :open | :accepted)
         edit offer = offers.get(at) else {
           expect reply == "ERR missing"
           continue
@@ -386,14 +406,20 @@ fn compare_with_model(forms: [[Form; 3]; 3], steps: [Step]) {
           :accept => (offer.status is :open, Status.accepted)
           :receive => (offer.status is :accepted, Status.received)
           :decline => (offer.status is :open | :accepted, Status.declined)
+          :reopen => (offer.status is :declined, Status.open)
         }
 
         (library, issues) = (offer.partner, offer.piece.issues)
+        has_rival = pending.any(
+          other => other.partner == library and other.lacking.any(issue => offer.lacking.has(issue))
+        )
         if not is_due {
           expect reply == "ERR state"
         } else if answer is not :decline and not members.has(libraries[library]) {
           expect reply == "ERR missing"
-        } else if answer is :decline {
+        } else if answer is :reopen and has_rival {
+          expect reply == "ERR stale"
+        } else if answer is :decline | :reopen {
           expect reply == "OK"
           offer.status = next
         } else if would_split(pieces, library, issues) {

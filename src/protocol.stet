@@ -62,6 +62,7 @@ pub fn parse(line: [u8]) -> Request {
     ["ACCEPT", number] => :change(:answer(parse_offer_number(number), :accept))
     ["RECEIVE", number] => :change(:answer(parse_offer_number(number), :receive))
     ["DECLINE", number] => :change(:answer(parse_offer_number(number), :decline))
+    ["REOPEN", number] => :change(:answer(parse_offer_number(number), :reopen))
     [command, ..] if usage(command) is some(form) => fail Refusal(:syntax, "usage: {form}")
     else => fail Refusal(:unknown, "that isn't a command")
   }
@@ -85,6 +86,7 @@ table usage(command: Str) -> Str? {
   "ACCEPT"    => "ACCEPT number"
   "RECEIVE"   => "RECEIVE number"
   "DECLINE"   => "DECLINE number"
+  "REOPEN"    => "REOPEN number"
   else        => none
 }
 

@@ -13,7 +13,7 @@ pub type Reason =
   | held        // A pattern changes a volume that holdings or pending offers depend on.
   | unagreed    // The consortium hasn't set the journal's number of copies.
   | unreviewed  // The session has no review of its current proposals.
-  | stale       // What was proposed or reviewed can no longer go as it stands.
+  | stale       // What was proposed, reviewed or offered can no longer go as it stands.
   | state       // An offer can't be given that answer in the state that it's in.
   | busy        // The server is overloaded, or shutting down.
   | limit       // It would pass one of the server's limits.

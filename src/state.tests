@@ -157,7 +157,9 @@ test "the store lets an offer start open, and take one answer at a time" {
   (was, now) = (each(Status.all), each(Status.all))
   expect is_allowed(state => overwrite_offer(edit state, "[v4]", now)) == (now is :open)
 
-  steps = ["open accepted", "open declined", "accepted received", "accepted declined"]
+  steps = [
+    "open accepted", "open declined", "accepted received", "accepted declined", "declined open",
+  ]
   expect (was == now or steps.has("{was.name} {now.name}")) == is_allowed_after(
     state => overwrite_offer(edit state, "[v4]", was),
     state => overwrite_offer(edit state, "[v4]", now),

@@ -165,6 +165,7 @@ pub fn State.answer(edit self, members: Members, number: OfferNumber, answer: An
   }
 
   if answer is :accept { @check_fit(offer.fill) }
+  if answer is :reopen { @check_reopens(offer.fill) }
   rewritten = if answer is :receive { some(@receive(offer.fill)) } else { none }
   @offers.put(number, offer)
   rewritten
@@ -172,6 +173,20 @@ pub fn State.answer(edit self, members: Members, number: OfferNumber, answer: An
 
 fn State.check_fit(self, fill: Fill) {
   @holding(fill.partner, fill.journal).check_fit(@journal(fill.journal).pattern, fill.piece)
+}
+
+// A declined offer neither fixes the pattern nor keeps other offers from its gaps.
+fn State.check_reopens(self, fill: Fill) {
+  pattern = @journal(fill.journal).pattern
+  if fill.reread(pattern) != fill {
+    fail Refusal(:stale, "the pattern has changed the offer's issues")
+  }
+
+  lacking = Set.of(fill.lacking)
+  promised = @promised(fill.journal, fill.partner)
+  if promised.first_where(issue => lacking.has(issue)) is some(issue) {
+    fail Refusal(:stale, "{fill.partner} {fill.journal} {pattern.label(issue)} has another offer")
+  }
 }
 
 // Returns the partner's rewritten statement.

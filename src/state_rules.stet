@@ -22,7 +22,7 @@ pub State is saved_state.Stored {
     )
     if not keeps_meanings { return }  // The statements may no longer be readable.
 
-    keeps_offers = after.offers.all_changes(before.offers, (_, was, now) => moves_forward(was, now))
+    keeps_offers = after.offers.all_changes(before.offers, (_, was, now) => is_one_step(was, now))
     tx.guard_rule("an offer starts open, and only its status changes, by an answer", keeps_offers)
 
     // A correction records a loss or a mistake that has already happened.
@@ -80,12 +80,13 @@ fn corrected_by(before: State, after: State) -> (Name, Name)? {
   if after.corrections != before.corrections { after.last_corrected } else { none }
 }
 
-fn moves_forward(was: Offer?, now: Offer?) -> Bool {
+fn is_one_step(was: Offer?, now: Offer?) -> Bool {
   later = now else return false
   earlier = was else return later.status is :open
   later.fill == earlier.fill
     and (earlier.status, later.status) is (:open, :accepted | :declined)
       | (:accepted, :received | :declined)
+      | (:declined, :open)
 }
 
 // Returns the issues of the offers that this change received, by the key of the partner's holding.

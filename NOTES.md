@@ -37,6 +37,7 @@
 - Fit ignores the partner's other pending offers. So it can be offered two bindings that overlap, and can accept both until it has received one.
 - A commit is stale if a fill has been rebound since its review. Pieces listed under `go` may have been rebound, so long as whole pieces go.
 - An offer stays pending until it's answered, even if the partner gets those issues another way or leaves. No offer is ever removed.
+- An offer can be reopened after a pattern is mended, so long as its line names the same issues. One that was declined before REOPEN existed has no record of their volumes and numbers, so its line has to name the same positions in the journal's run instead.
 - Offer number 0 gets `ERR syntax`, as page 0 does. OFFERS treats a name with no offers as having none, and lists those of a library that has left.
 - An issue that replaces a lost one goes on record by RECEIVE, or by the consortium's CORRECT. HOLD refuses it, whoever sends that.
 - HOLD gives `ERR lost` only if it has no other refusal, and names the earliest lost issue in the statement, by the pattern's order.

@@ -1257,6 +1257,7 @@ test "an offer isn't reopened while its line names other issues than its piece h
     ("[v2]", "v1x4,v2x3"),
     ("v2:4", "v1x4,v2x3,v3x4"),
     ("v2:4/v3:1", "v1x4,v2x5,v3x4"),
+    ("[v2-3]", "v1x4,v2x3,v3x5"),  // This has the same positions.
   )
   with_partners(piece, "v1,v5", piece, "none", () => {
     decline_and_mend(pattern)
@@ -1267,8 +1268,14 @@ test "an offer isn't reopened while its line names other issues than its piece h
 }
 
 test "an offer is reopened under any pattern that leaves it the same issues, and then fixes that" {
-  (piece, pattern) =
-    each(("[v2]", "v1-2x4,v3-5x6"), ("[v3]", "v1x2,v2x6,v3x4"), ("v2:1/2", "v1x4,v2x6"))
+  (piece, pattern) = each(
+    ("[v2]", "v1-2x4,v3-5x6"),
+    ("[v3]", "v1x2,v2x6,v3x4"),
+    ("v2:1/2", "v1x4,v2x6"),
+    ("[v2]", "v1x5,v2-5x4"),
+    ("[v2]", "v2x4"),
+    ("[v2:1/2+v4]", "v1-2x4,v3x5,v4x4"),
+  )
   with_partners(piece, "v1,v5", piece, "none", () => {
     decline_and_mend(pattern)
     listed = offers("birch", "declined")
@@ -1291,5 +1298,22 @@ test "an offer of an annual's volume isn't reopened once that volume has two iss
 
     decline_and_mend("v1x1,v2x2")
     expect send("ash", "REOPEN 1") == pattern_changed
+  })
+}
+
+test "an offer whose issues a pattern has moved competes for the same gaps as before" {
+  with_partners("[v2]", "v1,v3", "[v2]", "none", () => {
+    decline_and_mend("v1x9,v2-5x4")
+    (held, reply) = each(
+      ("v1,v3", "ERR stale birch mind v2:1 has another offer"),
+      ("v1:1,v2-3", "OK"),  // These gaps are where v2 used to be.
+    )
+    for line in ["HOLD birch mind {held}", "HOLD cedar mind v1-2", "HOLD dale mind v1-2"] {
+      expect send("consortium", line).starts_with("OK")
+    }
+
+    clear("cedar")
+    restart_with(five_members)
+    expect send("ash", "REOPEN 1") == reply
   })
 }

@@ -16,7 +16,7 @@ pub data Fill {
 }
 
 // Returns the fill that the line names under this pattern, if any.
-pub fn Fill.reread(self, pattern: Pattern) -> Fill? {
+fn Fill.reread(self, pattern: Pattern) -> Fill? {
   [_, _, piece, _, lacking] = @line.words().list()[..] else panic("a fill's line has five words")
   offered = statement.expand(pattern, piece) catch _ { return none }
   gaps = statement.expand(pattern, lacking) catch _ { return none }
@@ -26,12 +26,35 @@ pub fn Fill.reread(self, pattern: Pattern) -> Fill? {
   Fill { ..self, piece: whole, lacking: gaps.issues() }
 }
 
+// A fill's issues by labels such as "v3:7", which mean the same under any pattern.
+pub data Contents {
+  is_bound: Bool,
+  issues: List<Text>,
+  combined: List<(Text, Text)>,  // the first and last of each combined issue
+  lacking: List<Text>,
+}
+
+pub fn Fill.contents(self, pattern: Pattern) -> Contents {
+  Contents {
+    is_bound: @piece.is_bound,
+    issues: @piece.issues().map(issue => pattern.label(issue)),
+    combined: @piece.runs
+      .filter(run => run.is_combined)
+      .map(run => (pattern.label(run.first), pattern.label(run.last))),
+    lacking: @lacking.map(issue => pattern.label(issue)),
+  }
+}
+
 pub type OfferNumber = Int where it >= 1
 
 pub type Status = open | accepted | received | declined
 
 // A fill that has been committed.
-pub data Offer { fill: Fill, status: Status }
+pub data Offer {
+  fill: Fill,
+  status: Status,
+  declined_as: Contents? = none,  // Offers that were declined before REOPEN existed have none.
+}
 
 pub fn Offer.is_pending(self) -> Bool { @status is :open | :accepted }
 
@@ -48,4 +71,20 @@ table next_status(answer: Answer, status: Status) -> Status? {
 
 pub fn Offer.answer(edit self, answer: Answer) {
   @status = next_status(answer, @status) else fail Refusal(:state, "the offer is {@status.name}")
+}
+
+// Finds a declined offer's issues in today's pattern, which may have moved them. With no record of
+// its contents, they have to be where they were.
+pub fn Offer.relocate(edit self, pattern: Pattern) {
+  changed = Refusal(:stale, "the pattern has changed the offer's issues")
+  fill = @fill.reread(pattern) else fail changed
+  is_same = if @declined_as is some(contents) {
+    fill.contents(pattern) == contents
+  } else {
+    fill == @fill
+  }
+
+  if not is_same { fail changed }
+  @fill = fill
+  @declined_as = none
 }

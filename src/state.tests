@@ -177,6 +177,41 @@ test "the store refuses a change that removes an offer, or changes its piece" {
   )
 }
 
+test "the store refuses a change that reopens an offer as another piece" {
+  (piece, has_contents) = (each("[v4]", "[v3]", "v4:1/4", "[v4:1/4]"), each(true, false))
+  expect (piece == "[v4]") == is_allowed_after(
+    state => {
+      overwrite_offer(edit state, "[v4]", if has_contents { :open } else { :declined })
+      if has_contents { _ = state.answer(Set(), 1, :decline) }
+    },
+    state => {
+      overwrite_offer(edit state, piece, :open)
+      state.offers.put(1, Offer {
+        fill: Fill { ..state.offer(1).fill, line: "[v4]" },
+        status: :open,
+      })
+    },
+  )
+}
+
+test "an offer that was declined with no record of its contents is reopened unless its issues moved" {
+  var state = State {}
+  state.set_pattern("mind", Pattern.read("v1-4x4"))
+  overwrite_offer(edit state, "[v2]", :declined)
+  fill = Fill { ..state.offer(1).fill, line: "fir mind [v2] gum v2" }
+  state.offers.put(1, Offer { fill, status: :declined })
+
+  members: Members = Set.of(["gum"])
+  for pattern in ["v1x4", "v1x4,v2x5", "v1x5,v2x4"] {
+    state.set_pattern("mind", Pattern.read(pattern))
+    expect state.answer(members, 1, :reopen) fails Refusal { reason: :stale, .. }
+  }
+
+  state.set_pattern("mind", Pattern.read("v1-2x4,v3x6"))
+  _ = state.answer(members, 1, :reopen)
+  expect state.offer(1) == Offer { fill, status: :open }
+}
+
 test "the store lets a lost issue come back only in the piece that's received" {
   (shelved, status, is_fair) = each(
     ("[v2:1-2]", Status.received, true),

@@ -164,24 +164,24 @@ pub fn State.answer(edit self, members: Members, number: OfferNumber, answer: An
     fail Refusal(:missing, "there's no library {offer.fill.partner}")
   }
 
-  if answer is :accept { @check_fit(offer.fill) }
-  if answer is :reopen { @check_reopens(offer.fill) }
-  rewritten = if answer is :receive { some(@receive(offer.fill)) } else { none }
+  pattern = @journal(offer.fill.journal).pattern
+  var rewritten: Text? = none
+  match answer {
+    :accept => @holding(offer.fill.partner, offer.fill.journal).check_fit(pattern, offer.fill.piece)
+    :receive => rewritten = @receive(offer.fill)
+    :decline => offer.declined_as = offer.fill.contents(pattern)
+    :reopen => {
+      offer.relocate(pattern)
+      @check_not_promised(pattern, offer.fill)
+    }
+  }
+
   @offers.put(number, offer)
   rewritten
 }
 
-fn State.check_fit(self, fill: Fill) {
-  @holding(fill.partner, fill.journal).check_fit(@journal(fill.journal).pattern, fill.piece)
-}
-
-// A declined offer neither fixes the pattern nor keeps other offers from its gaps.
-fn State.check_reopens(self, fill: Fill) {
-  pattern = @journal(fill.journal).pattern
-  if fill.reread(pattern) != fill {
-    fail Refusal(:stale, "the pattern has changed the offer's issues")
-  }
-
+// A declined offer's gaps may since have been offered another piece.
+fn State.check_not_promised(self, pattern: Pattern, fill: Fill) {
   lacking = Set.of(fill.lacking)
   promised = @promised(fill.journal, fill.partner)
   if promised.first_where(issue => lacking.has(issue)) is some(issue) {

@@ -22,7 +22,8 @@ pub State is saved_state.Stored {
     )
     if not keeps_meanings { return }  // The statements may no longer be readable.
 
-    keeps_offers = after.offers.all_changes(before.offers, (_, was, now) => is_one_step(was, now))
+    keeps_offers =
+      after.offers.all_changes(before.offers, (_, was, now) => is_one_step(after, was, now))
     tx.guard_rule("an offer starts open, and only its status changes, by an answer", keeps_offers)
 
     // A correction records a loss or a mistake that has already happened.
@@ -80,20 +81,27 @@ fn corrected_by(before: State, after: State) -> (Name, Name)? {
   if after.corrections != before.corrections { after.last_corrected } else { none }
 }
 
-fn is_one_step(was: Offer?, now: Offer?) -> Bool {
+fn is_one_step(after: State, was: Offer?, now: Offer?) -> Bool {
   later = now else return false
   earlier = was else return later.status is :open
-  later.fill == earlier.fill
-    and (earlier.status, later.status) is (:open, :accepted | :declined)
-      | (:accepted, :received | :declined)
-      | (:declined, :open)
+  match (earlier.status, later.status) {
+    (:open, :accepted | :declined) | (:accepted, :received | :declined) =>
+      later.fill == earlier.fill
+    (:declined, :open) => {
+      contents = earlier.declined_as else return later.fill == earlier.fill
+      pattern = after.pattern_of(later.fill.journal) else return false
+      later.fill == Fill { ..earlier.fill, piece: later.fill.piece, lacking: later.fill.lacking }
+        and later.fill.contents(pattern) == contents
+    }
+    else => false
+  }
 }
 
 // Returns the issues of the offers that this change received, by the key of the partner's holding.
 fn received_by(before: State, after: State) -> Map<(Name, Name), Set<Issue>> {
   var received = Map<(Name, Name), Set<Issue>>()
   _ = after.offers.all_changes(before.offers, (_, _, now) => {
-    if now is some(Offer { fill, status: :received }) {
+    if now is some(Offer { fill, status: :received, declined_as: _ }) {
       received.get_or_insert((fill.journal, fill.partner), Set()).extend(fill.piece.issues())
     }
 

@@ -198,6 +198,24 @@ def answer_offers(fills):
     assert office.timed("ACCEPT 199992")[0] == "OK"
     assert office.timed("RECEIVE 199992")[0] == "OK v9900:1,[v9950:49],v9950:50"
     assert office.timed("DECLINE 1")[0] == "OK"
+    assert office.timed("REOPEN 1")[0] == "OK"
+
+
+def largest_piece(number):
+    """Takes a binding of 24,999 combined issues through every answer, as the offer of this number."""
+    office, inner = Client("consortium"), daily_issues()[1:-1]
+    parts = "+".join(f"{first}/{last}" for first, last in zip(inner[::2], inner[1::2]))
+    office.ok(f"PATTERN tome {DAILY}")
+    office.ok("KEEP tome 1")
+    office.ok("HOLD library-0 tome v9900-9950")
+    office.ok(f"HOLD {PARTNER} tome v9900:1,v9950:50")
+    piece = office.ok(f"HOLD {GIVER} tome [{parts}]")
+    office.ok(f"PROPOSE {GIVER} tome all")
+    assert office.ok("REVIEW") == "go 0 stay 0 fill 1"
+    assert office.timed("COMMIT")[1] == [f"{GIVER} tome none"]
+    for answer in ["DECLINE", "REOPEN", "ACCEPT"]:
+        assert office.timed(f"{answer} {number}")[0] == "OK"
+    assert office.timed(f"RECEIVE {number}")[0] == f"OK v9900:1,{piece},v9950:50"
 
 
 with tempfile.TemporaryDirectory() as folder:
@@ -222,6 +240,7 @@ with tempfile.TemporaryDirectory() as folder:
         server.wait()
         server = start(folder)
         answer_offers(fills)
+        largest_piece(len(fills) + 1)
         server.terminate()
         assert server.wait(30) == 0, "the server didn't stop cleanly"
     finally:

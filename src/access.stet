@@ -91,7 +91,7 @@ fn check_is_member(members: Members, library: Name) {
 }
 
 // A library can't change what another holds, withdrew or lost, make a correction, set the agreed
-// number of copies, change or remove a volume, or answer another's offer.
+// number of copies, change or remove a volume, or answer or reopen another's offer.
 pub spec fn may_change(caller: Name, before: State, after: State) -> Bool {
   if caller == consortium { return true }
   answers_only_own_offers(caller, before, after)
@@ -110,8 +110,12 @@ pub spec fn may_change(caller: Name, before: State, after: State) -> Bool {
 spec fn answers_only_own_offers(caller: Name, before: State, after: State) -> Bool {
   every number: OfferNumber {
     if before.offer_at(number) is some(was) and after.offer_at(number)?.status != was.status {
-      caller == was.fill.partner
-        or (caller == was.fill.giver and after.offer_at(number)?.status == :declined)
+      if was.status is :declined {
+        caller == was.fill.giver
+      } else {
+        caller == was.fill.partner
+          or (caller == was.fill.giver and after.offer_at(number)?.status == :declined)
+      }
     }
   }
 }

@@ -100,6 +100,9 @@ fn apply(
     }
   }
 
+  // REOPEN changes nothing that any library holds, withdrew or lost.
+  claim if change is :answer(_, :reopen) { state.differs_only_in_offers(old state) }
+
   // If a copy went without a record, an old statement could pass it off as a spare.
   claim if succeeds {
     every journal: Name {

@@ -130,6 +130,11 @@ pub fn Session.commit(self, edit state: State, members: Members) -> List<Text> {
       }
   }
 
+  // Each was exactly one piece on its giver's shelf.
+  claim if succeeds {
+    @review is some(review) and every fill in review.fills { (old state).has_on_shelf(fill) }
+  }
+
   claim if succeeds and (old state).promises_each_gap_once() { state.promises_each_gap_once() }
 
   // A holding that has no proposal, and so gets no line, is left alone.

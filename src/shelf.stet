@@ -194,9 +194,24 @@ pub spec fn Shelf.has_piece(self, piece: Piece) -> Bool {
     and every issue: Issue { piece.has(issue) == @are_together(run.first, issue) }
 }
 
+// If the run has this issue, whether the place combines it with the previous one just as the run
+// does.
+pub spec fn Run.combines_as(self, issue: Issue, place: Place?) -> Bool {
+  not @has(issue) or place?.is_combined_with_previous == (@is_combined and issue != @first)
+}
+
+// Whether the shelf has the piece's issues bound and combined as the piece does.
+pub spec fn Shelf.has_form_of(self, piece: Piece) -> Bool {
+  piece.runs.first() is some(start)
+    and @place_of(start.first)?.is_bound == piece.is_bound
+    and every run in piece.runs {
+      every issue: Issue { run.combines_as(issue, @place_of(issue)) }
+    }
+}
+
 // Returns the pieces in the order of their first issues.
 pub fn Shelf.pieces(self) -> List<Piece> {
-  claim every piece in result { @has_piece(piece) }
+  claim every piece in result { @has_piece(piece) and @has_form_of(piece) }
   claim every issue: Issue {
     if @place_of(issue) is not none {
       any piece in result { piece.has(issue) }
@@ -213,6 +228,13 @@ pub fn Shelf.pieces(self) -> List<Piece> {
 
     invariant every issue in 0..position {
       if @place_of(issue) is some(place) { pieces.has(place.piece) }
+    }
+
+    invariant every _, piece in pieces { @has_form_of(piece) }
+    invariant every _, piece in pieces {
+      every run in piece.runs {
+        if @place_of(run.last + 1)?.is_combined_with_previous == true { run.is_combined }
+      }
     }
 
     place = @places[position] else continue
@@ -235,6 +257,10 @@ pub fn Shelf.pieces(self) -> List<Piece> {
 
 // Returns the first of these that isn't one piece on the shelf, bound and combined the same way.
 pub fn Shelf.first_missing(self, pieces: [Piece]) -> Piece? {
+  claim if result is none {
+    every piece in pieces { @has_piece(piece) and @has_form_of(piece) }
+  }
+
   held = Map.of(@pieces(), piece => (piece.runs[0].first, piece))
   pieces.first_where(piece => held.get(piece.runs[0].first) != piece)
 }

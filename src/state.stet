@@ -7,7 +7,7 @@ import ./gaps { Partner }
 import ./holding { Holding }
 import ./names { Members, Name }
 import ./notation
-import ./offer { Answer, Fill, Offer, OfferNumber, Status }
+import ./offer { Answer, Contents, Fill, Offer, OfferNumber, Status }
 import ./pattern { Issue, Pattern, Volume }
 import ./refusal { Refusal }
 import ./shelf { Piece, Place, Shelf }

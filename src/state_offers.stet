@@ -96,12 +96,22 @@ pub fn State.partner(self, journal: Name, library: Name, kept: Shelf, going: [Is
 
 // Fails unless each fill is still one piece on its giver's shelf, bound and combined as reviewed.
 pub fn State.check_not_rebound(self, fills: [Fill]) {
+  claim if succeeds {
+    every fill in fills { @has_on_shelf(fill) }
+  }
+
   var offered = Map<(Name, Name), List<Piece>>()
-  for fill in fills {
+  for done, fill in fills {
+    invariant every earlier in fills[..done] {
+      offered.get((earlier.journal, earlier.giver)) is some(pieces) and pieces.has(earlier.piece)
+    }
+
     offered.get_or_insert((fill.journal, fill.giver), []).push(fill.piece)
   }
 
   for (journal, giver), pieces in offered {
+    invariant every fill in fills { _rest.has((fill.journal, fill.giver)) or @has_on_shelf(fill) }
+
     pattern = @journal(journal).pattern
     if @holding(giver, journal).shelf(pattern).first_missing(pieces) is some(piece) {
       name = statement.write_piece(pattern, piece)
@@ -158,6 +168,8 @@ pub fn State.make_offers(edit self, members: Members, fills: [Fill]) {
 // Returns the partner's rewritten statement, if it has received the piece. An offer to a library
 // that has left can only be declined.
 pub fn State.answer(edit self, members: Members, number: OfferNumber, answer: Answer) -> Text? {
+  claim if succeeds { is_fair_change(old self, self) }
+
   var offer = @offer(number)
   offer.answer(answer)
   if answer != :decline and not members.has(offer.fill.partner) {

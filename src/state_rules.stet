@@ -63,7 +63,8 @@ spec fn is_receiver(before: State, after: State, journal: Name, library: Name) -
 
 spec fn is_fair_to_offers(before: State, after: State) -> Bool {
   every number: OfferNumber {
-    after.moves_offer_forward(before, number)
+    after.moves_offer_one_step(before, number)
+      and after.keeps_fill(before, number)
       and after.keeps_offer_numbering(before, number)
       and if after.received_since(before, number) is some(fill) { after.has_shelved(before, fill) }
   }

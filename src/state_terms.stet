@@ -312,16 +312,49 @@ pub spec fn State.has_offered_just(self, was: State, fills: [Fill]) -> Bool {
   }
 }
 
-// An offer starts open, keeps its fill and never goes back, so it's received at most once.
-pub spec fn State.moves_offer_forward(self, was: State, number: OfferNumber) -> Bool {
+// Whether the fill is exactly one of its giver's pieces, bound and combined the same way.
+pub spec fn State.has_on_shelf(self, fill: Fill) -> Bool {
+  (journal, giver, piece) = (fill.journal, fill.giver, fill.piece)
+  piece.runs.first() is some(start)
+    and @place_of(journal, giver, start.first)?.is_bound == piece.is_bound
+    and every issue: Issue {
+      piece.has(issue) == @are_together(journal, giver, start.first, issue)
+        and every run in piece.runs { run.combines_as(issue, @place_of(journal, giver, issue)) }
+    }
+}
+
+// An offer starts open, and stays received once it is, so it's received at most once.
+pub spec fn State.moves_offer_one_step(self, was: State, number: OfferNumber) -> Bool {
   now = @offers.row(number) else return was.offers.row(number) is none
   earlier = was.offers.row(number) else return now.status is :open
-  identical(now.fill, earlier.fill)
-    and (now.status == earlier.status or match earlier.status {
-      :open => now.status is :accepted | :declined
-      :accepted => now.status is :received | :declined
-      :received | :declined => false
-    })
+  now.status == earlier.status or match earlier.status {
+    :open => now.status is :accepted | :declined
+    :accepted => now.status is :received | :declined
+    :declined => now.status is :open
+    :received => false
+  }
+}
+
+// An offer keeps its fill. When it's reopened, the same contents may be at other positions.
+pub spec fn State.keeps_fill(self, was: State, number: OfferNumber) -> Bool {
+  earlier = was.offers.row(number) else return true
+  now = @offers.row(number) else return false
+  match (earlier.status, now.status, earlier.declined_as) {
+    (:declined, :declined, _) => identical(now, earlier)
+    (:declined, :open, some(contents)) => identical(now.fill, Fill {
+      ..earlier.fill,
+      piece: now.fill.piece,
+      lacking: now.fill.lacking,
+    }) and @has_contents(now.fill, contents)
+    (_, :declined, _) => identical(now.fill, earlier.fill)
+      and now.declined_as is some(contents)
+      and was.has_contents(earlier.fill, contents)
+    else => identical(now.fill, earlier.fill)
+  }
+}
+
+spec fn State.has_contents(self, fill: Fill, contents: Contents) -> Bool {
+  @journals.row(fill.journal)?.pattern is some(pattern) and fill.contents(pattern) == contents
 }
 
 // Returns the offer's fill, if it has become received since `was`.

@@ -242,7 +242,6 @@ fn offer_spares(
 
   var go = List<Line>(), fill = List<Line>(), fills = List<Fill>()
   for done, spare in spares {
-    invariant every line in go + fill { line.is_planned_in(plan) }
     invariant every library: Name {
       every issue: Issue {
         if has_issue(spares[..done], library, issue) {

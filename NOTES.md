@@ -3,6 +3,7 @@
 ## Open questions
 - What should REOPEN do if another pending offer now names one of the same issues as lacking for that partner? The ticket lists no refusal for it, but rule 10 forbids two such offers. So it gets `ERR stale` until the other is declined or received.
 - What should REOPEN do if the pattern has changed so that the offer's line no longer names just the issues of its piece, as when v2 gains an issue after `[v2]` was declined? Receiving it would record a copy that the giver never had, against rule 1, or a piece other than its line's. So it gets `ERR stale`, and the partner can put the piece on record by HOLD, or the consortium by CORRECT.
+- Should REOPEN be refused if a CORRECT has put the piece back in the giver's statement? The ticket doesn't list that, so it goes ahead, just as a pending offer outlasts such a correction. Once the piece is received it counts as two copies, until the consortium corrects the giver again.
 
 ## Rules that must always hold
 1. No withdrawal takes an issue below the agreed number of copies, even when sessions commit together. The copies are counted among the libraries that are members at that commit.

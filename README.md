@@ -88,9 +88,10 @@ A request is one line of words, and the first is `LOGIN token`. Names have 1 to 
 | `COMMIT` | | Rechecks and withdraws the `go` and `fill` pieces, saves each fill as an offer, and lists `library journal statement` for each proposal. After `ERR stale`, nothing has gone, so REVIEW again |
 | `ABORT` | | Forgets the proposals |
 | `OFFERS library state page` | any member | Lists the offers from or to that library that are `open`, `accepted`, `received` or `declined`, by number. A line is the number and then the fill line as it was reviewed |
-| `ACCEPT number` | the partner, or consortium | Makes an open offer `accepted`, which tells the giver to ship it |
+| `ACCEPT number` | the partner, or consortium | Makes an open offer `accepted` if its piece still fits, which tells the giver to ship it |
 | `RECEIVE number` | the partner, or consortium | Makes an accepted offer `received`, adds its piece to the partner's statement, and returns that rewritten |
 | `DECLINE number` | the partner, the giver, or consortium | Makes an open or accepted offer `declined`, which tells the giver to discard it |
+| `REOPEN number` | the giver, or consortium | Makes a declined offer `open` again, with the same number and line. Send it only if the giver still has the piece |
 
 A session belongs to its connection, and reserves nothing. Discard a `go` piece only after COMMIT has answered, and keep a `fill` piece until its offer is accepted or declined.
 
@@ -101,11 +102,13 @@ There's no quota. Members are trusted not to fill the server's memory with journ
 ## Offers
 Offers are numbered from 1 across the server, in the order of the fill list. An offer starts `open`, and is *pending* while it's open or accepted. It's no copy until it's received. What a pending offer names as lacking isn't that partner's gap, so it gets no second piece.
 
-A piece *fits* a partner if it has no issue that the partner withdrew, and each of the partner's pieces that shares an issue with it lies wholly inside it. REVIEW offers a piece only to a partner that it will fit, or else lists it under `go`. COMMIT gets `ERR stale` if a fill no longer fits, or names an issue that's no longer a gap.
+A piece *fits* a partner if it has no issue that the partner withdrew, and each of the partner's pieces that shares an issue with it lies wholly inside it. REVIEW offers a piece only to a partner that it will fit, or else lists it under `go`. COMMIT gets `ERR stale` if a fill no longer fits, names an issue that's no longer a gap, or is no longer one piece on its giver's shelf, bound and combined as reviewed.
 
-RECEIVE adds the whole piece, bound and combined as it was, in place of any pieces inside it, and its issues are no longer on record as lost. If it no longer fits, the offer stays accepted, and RECEIVE gets `ERR drops` for a piece that it would split, or else `ERR withdrawn`.
+RECEIVE adds the whole piece, bound and combined as it was, in place of any pieces inside it, and its issues are no longer on record as lost. If it no longer fits, the offer stays as it was, and ACCEPT or RECEIVE gets `ERR drops` for a piece that it would split, or else `ERR withdrawn`.
 
-An answer's other refusals come first, in this order: `syntax`, `missing` for no such offer, `denied`, `state`, and `missing` for ACCEPT or RECEIVE when the partner isn't in TOKENS.
+A reopened offer is like any other open one, and has to be accepted again. REOPEN ignores what the partner has shelved or withdrawn since. But it gets `ERR stale` while another pending offer names any of the same issues as lacking for that partner, or if the pattern has changed so that the offer's line no longer names the same issues.
+
+An answer's other refusals come first, in this order: `syntax`, `missing` for no such offer, `denied`, `state`, and `missing` for ACCEPT, RECEIVE or REOPEN when the partner isn't in TOKENS.
 
 ## Mending a pattern
 A pattern is fixed through the last volume that any library holds, withdrew or lost, or that a pending offer's piece has, so a held volume can't gain an issue. If v3 turns out to have five issues and not four, the consortium does this:
@@ -116,7 +119,7 @@ A pattern is fixed through the last volume that any library holds, withdrew or l
 4. Send the new PATTERN. `ERR held` means that an offer or a library was missed, perhaps one that holds nothing now.
 5. CORRECT each statement back to what's on the shelf. `[v3]` now names five issues, so write `[v3:1-4]` for a binding that has just the four.
 6. Step 3 erased whole records, for the earlier volumes too, so an old statement could bring those issues back. To prevent that, CORRECT the library's statement to include all that it's known to have withdrawn or lost, and then back again. Those issues are then on record as lost.
-7. Send KEEP with the agreed copies.
+7. Send KEEP with the agreed copies, and REOPEN the offers that step 1 declined. One of `[v3]` is refused, since that now names five issues.
 
 ## What's proved
 The claims read the saved statements by src/notation.stet, which defines the notation above. They take the store's word for its tables, and are about calls that return, so they don't rule out a panic. A change that panics saves nothing.
@@ -129,27 +132,28 @@ The claims read the saved statements by src/notation.stet, which defines the not
 - Each issue that's held, withdrawn or lost keeps its volume and number.
 
 **Of the offers in every saved change:**
-- An offer starts open, is never removed, and changes only its state, by the steps above. So it's received at most once.
+- An offer starts open, is never removed, and changes only its state, by the steps above. So it's received at most once, and nobody can reopen it after that.
+- A reopened offer has the same line, giver and partner, and the same issues by volume and number, bound, combined and lacking as when it was declined. Listing those issues is only tested. For an offer that was declined before REOPEN existed, it's only proved that they have the same positions in the journal's run.
 - When an offer becomes received, its partner's statement gains the whole piece, bound and combined as the offer has it, and those issues are no longer lost. None of them was withdrawn by the partner, nothing is dropped or split, and no other holding changes.
 - No two pending offers have the same issue as lacking for the same partner.
 - Each issue in a pending offer's piece keeps its volume and number.
 
 **Of each request:**
 - Whatever a library withdraws still has the agreed number of copies among the libraries that are members at that commit. Getting their names from TOKENS is only tested.
-- A change is made for whoever signed in on that connection. A library can't change what another holds, withdrew or lost, make a correction, set the agreed copies, or change or remove a volume that a pattern has. It can only answer an offer to itself, or decline one from itself.
+- A change is made for whoever signed in on that connection. A library can't change what another holds, withdrew or lost, make a correction, set the agreed copies, or change or remove a volume that a pattern has. It can only accept, receive or decline an offer to itself, and decline or reopen one from itself.
 - A statement that's accepted is expanded to just the issues and pieces that it names.
 - PATTERN leaves every library holding the same issues, in the same pieces.
 - HOLD and CORRECT leave that library with just what its statement names, and touch no other holding. HOLD drops nothing.
 - Whatever leaves a statement goes on record, as withdrawn or as lost. It stays there until a CORRECT or a RECEIVE puts it in the statement, or a FORGET names that library, journal and record. FORGET changes no statement.
 - The pieces in a review's `go` and `fill` lists have just the issues that its commit would withdraw. Each of those was selected by a PROPOSE, and was held at that time.
-- A COMMIT that succeeds withdraws just those issues, and returns a line for each library and journal that it changed. It saves one offer for each line of the `fill` list, with that line and in that order, and no others. The giver has just given up every issue in each offer's piece.
-- COMMIT, ACCEPT and DECLINE add nothing to any statement.
+- A COMMIT that succeeds withdraws just those issues, and returns a line for each library and journal that it changed. It saves one offer for each line of the `fill` list, with that line and in that order, and no others. Each offer is exactly one piece that its giver had on the shelf, bound and combined the same way, and has just given up.
+- COMMIT, ACCEPT and DECLINE add nothing to any statement. REOPEN changes nothing that any library holds, withdrew or lost.
 
 **Of one library's expanded shelf** (src/stock.stet, src/holding.stet):
 - An issue is found to be spare exactly when all of its piece is proposed, and each issue in that piece has more copies than agreed.
 - A withdrawal goes ahead exactly when it's of whole pieces that are held and can be spared. So the one that a review tries out can't fail.
 - A loaded shelf is taken exactly when it keeps each piece together and has nothing that was withdrawn or lost.
-- A piece can be received exactly when it fits.
+- A piece passes the check that ACCEPT makes, and can be received, exactly when it fits.
 - A correction adds to the losses just what it strikes off, and takes from them just what it names.
 
 ## What's checked as it runs
@@ -164,3 +168,4 @@ The claims read the saved statements by src/notation.stet, which defines the not
 - That FORGET does erase its record, which patterns a library may still send, and which refusal wins when several apply.
 - Putting a review's lists into pages, the `stay` list and its reasons, and the replies to JOURNAL, STATEMENT, EXPAND and OFFERS.
 - Finding gaps, choosing a partner that a piece fits, and a commit's recheck of both. That an offer has the piece, partner and lacking issues that its line names, and that each answer leads to the state above. The plain model checks these too.
+- That REOPEN isn't refused without cause, and that an offer's line still names its piece after a change of pattern.

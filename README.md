@@ -122,42 +122,45 @@ A pattern is fixed through the last volume that any library holds, withdrew or l
 7. Send KEEP with the agreed copies, and REOPEN the offers that step 1 declined. One of `[v3]` is refused, since that now names five issues.
 
 ## What's proved
-The claims read the saved statements by src/notation.stet, which defines the notation above. They take the store's word for its tables, and are about calls that return, so they don't rule out a panic. A change that panics saves nothing.
+The proofs are about the record, and not the real shelves. A copy is an issue in a saved statement, so a piece that's in two statements counts twice.
 
-**Of every saved change,** including any that's added later, for each holding but the one that a CORRECT or a FORGET names (src/state_rules.stet):
+The proofs assume that the store gives back what was saved, and they don't rule out a panic, though a change that panics saves nothing. The next two sections say what else they rely on.
+
+**Of every saved change** (src/state_rules.stet), except to the one holding that a CORRECT or a FORGET names:
 - Whatever a library gives up still has the agreed number of copies, counted from all the saved statements. Nothing goes while no number is agreed.
 - A binding or a combined issue stays in one piece, or goes whole.
 - Just what goes is recorded as withdrawn. It stays in that record, and doesn't come back.
 - The record of losses stays as it was, and nothing in it comes back, except for the issues of a piece that's received.
 - Each issue that's held, withdrawn or lost keeps its volume and number.
 
-**Of the offers in every saved change:**
+**Of offers.** These rules are about the piece, libraries and lacking issues that are saved with an offer. That they match its line, which is what staff see, is only tested.
 - An offer starts open, is never removed, and changes only its state, by the steps above. So it's received at most once, and nobody can reopen it after that.
-- A reopened offer has the same line, giver and partner, and the same issues by volume and number, bound, combined and lacking as when it was declined. Listing those issues is only tested. For an offer that was declined before REOPEN existed, it's only proved that they have the same positions in the journal's run.
+- A reopened offer has the same line, giver and partner. Its piece and lacking issues match the list of volumes and numbers that DECLINE saved. Making that list is only tested. An offer that was declined before REOPEN existed has no list, so it can have other issues after a pattern is mended.
 - When an offer becomes received, its partner's statement gains the whole piece, bound and combined as the offer has it, and those issues are no longer lost. None of them was withdrawn by the partner, nothing is dropped or split, and no other holding changes.
 - No two pending offers have the same issue as lacking for the same partner.
 - Each issue in a pending offer's piece keeps its volume and number.
 
 **Of each request:**
-- Whatever a library withdraws still has the agreed number of copies among the libraries that are members at that commit. Getting their names from TOKENS is only tested.
+- Whatever a library withdraws still has the agreed number of copies among the libraries that are members at that commit. Getting their names from TOKENS, and saving the number that KEEP was given, are only tested.
 - A change is made for whoever signed in on that connection. A library can't change what another holds, withdrew or lost, make a correction, set the agreed copies, or change or remove a volume that a pattern has. It can only accept, receive or decline an offer to itself, and decline or reopen one from itself.
 - A statement that's accepted is expanded to just the issues and pieces that it names.
 - PATTERN leaves every library holding the same issues, in the same pieces.
 - HOLD and CORRECT leave that library with just what its statement names, and touch no other holding. HOLD drops nothing.
 - Whatever leaves a statement goes on record, as withdrawn or as lost. It stays there until a CORRECT or a RECEIVE puts it in the statement, or a FORGET names that library, journal and record. FORGET changes no statement.
-- The pieces in a review's `go` and `fill` lists have just the issues that its commit would withdraw. Each of those was selected by a PROPOSE, and was held at that time.
-- A COMMIT that succeeds withdraws just those issues, and returns a line for each library and journal that it changed. It saves one offer for each line of the `fill` list, with that line and in that order, and no others. Each offer is exactly one piece that its giver had on the shelf, bound and combined the same way, and has just given up.
+- The pieces in a review's `go` and `fill` lists have just the issues that its commit would withdraw. Each of those was selected by a PROPOSE, and was held at that time. That a later PROPOSE or an ABORT takes a proposal back is only tested.
+- A COMMIT that succeeds withdraws just those issues, and returns a line for each library and journal that it changed.
+- A COMMIT saves one offer for each line of the `fill` list, with that line and in that order, and no others. Each offer is exactly one piece that its giver had on the shelf, bound and combined the same way, and has just given up.
 - COMMIT, ACCEPT and DECLINE add nothing to any statement. REOPEN changes nothing that any library holds, withdrew or lost.
 
-**Of one library's expanded shelf** (src/stock.stet, src/holding.stet):
+**Of the checks on one library's shelf** (src/stock.stet, src/holding.stet). A request that passes its check can still be refused for another reason, such as a limit.
 - An issue is found to be spare exactly when all of its piece is proposed, and each issue in that piece has more copies than agreed.
-- A withdrawal goes ahead exactly when it's of whole pieces that are held and can be spared. So the one that a review tries out can't fail.
-- A loaded shelf is taken exactly when it keeps each piece together and has nothing that was withdrawn or lost.
-- A piece passes the check that ACCEPT makes, and can be received, exactly when it fits.
+- A withdrawal passes exactly when it's of whole pieces that are held and can be spared.
+- HOLD's statement passes exactly when it drops no issue, splits no piece and has nothing that was withdrawn or lost.
+- A piece passes RECEIVE's check exactly when it fits. That ACCEPT makes the same check is only tested.
 - A correction adds to the losses just what it strikes off, and takes from them just what it names.
 
 ## What's checked as it runs
-- **The writer isn't proved.** Each rewritten statement, proposal, record of withdrawn issues and name of a piece is read back by the proved reader, and the server panics if it doesn't name just what it should. The proofs above rest on those checks, as does the claim that the statements in the replies to HOLD, CORRECT, COMMIT and RECEIVE name just what the library holds.
+- **The writer isn't proved.** Each rewritten statement, proposal, record of withdrawn or lost issues and name of a piece is read back by the proved reader, and the server panics if it doesn't name just what it should. The proofs above rest on those checks, as does the claim that the statements in the replies to HOLD, CORRECT, COMMIT and RECEIVE name just what the library holds.
 - The five rules for every saved change are also checked, by separate code, before the change is saved. That code doesn't know the members, so it counts every library's copies. It also checks the steps that offers take, and that a pattern keeps the volumes of pending ones.
 
 ## What's only tested
@@ -167,5 +170,5 @@ The claims read the saved statements by src/notation.stet, which defines the not
 - Checking tokens, parsing requests and patterns, handing each request to its proved function, and that only a library in TOKENS is given copies or has any to propose.
 - That FORGET does erase its record, which patterns a library may still send, and which refusal wins when several apply.
 - Putting a review's lists into pages, the `stay` list and its reasons, and the replies to JOURNAL, STATEMENT, EXPAND and OFFERS.
-- Finding gaps, choosing a partner that a piece fits, and a commit's recheck of both. That an offer has the piece, partner and lacking issues that its line names, and that each answer leads to the state above. The plain model checks these too.
+- Finding gaps, choosing a partner that a piece fits, and a commit's recheck of both. That an offer matches its line, and that ACCEPT, RECEIVE, DECLINE and REOPEN each lead to the right state. The plain model checks these too.
 - That REOPEN isn't refused without cause, and that an offer's line still names its piece after a change of pattern.

@@ -1317,3 +1317,37 @@ test "an offer whose issues a pattern has moved competes for the same gaps as be
     expect send("ash", "REOPEN 1") == reply
   })
 }
+
+// ## Restoring
+
+// Starts with ash having withdrawn v1, so that birch has the last copy.
+fn with_withdrawal(scenario: fn()) {
+  with_partners("[v1]-[v5]", "[v1]-[v5]", "none", "none", () => {
+    expect review("ash", "v1") == "OK go 1 stay 0 fill 0"
+    expect send("ash", "COMMIT") == "LIST 1\nash mind [v2]-[v5]"
+    scenario()
+  })
+}
+
+test "a correction that's written from an old statement undoes no withdrawal or loss" {
+  with_withdrawal(() => {
+    expect send("consortium", "CORRECT ash mind [v1]-[v4]") == "ERR withdrawn v1:1 was withdrawn"
+    expect send("ash", "STATEMENT ash mind") == "OK [v2]-[v5]"
+    expect review("birch", "v1") == "OK go 0 stay 1 fill 0"
+    expect send("consortium", "CORRECT ash mind [v2]-[v4]") == "OK [v2]-[v4]"
+    expect send("consortium", "CORRECT ash mind [v2]-[v5]") == "ERR lost v5:1 was lost"
+  })
+}
+
+test "a correction that arrives during a commit doesn't undo it" {
+  with_mind("[v1]-[v5]", "[v1]-[v5]", "none", () => {
+    expect review("ash", "v1") == "OK go 1 stay 0 fill 0"
+    requests = [("ash", "COMMIT"), ("consortium", "CORRECT ash mind [v1]-[v4]")]
+    replies = simulate(only: [], () => tasks.map(requests, ((name, line)) => send(name, line)))
+
+    held = send("birch", "STATEMENT ash mind")
+    expect (replies == ["LIST 1\nash mind [v2]-[v4]", "OK [v1]-[v4]"] and held == "OK [v2]-[v4]")
+      or (replies == ["LIST 1\nash mind [v2]-[v5]", "ERR withdrawn v1:1 was withdrawn"]
+        and held == "OK [v2]-[v5]")
+  })
+}

@@ -30,7 +30,7 @@ pub spec fn acts_for(caller: Name, library: Name) -> Bool {
 pub spec fn is_allowed(caller: Name, request: Request) -> Bool {
   match request {
     :change(:hold(library, _, _)) | :propose(library, _, _) => acts_for(caller, library)
-    :change(:keep(_, _) | :correct(_, _, _) | :forget(_, _) | :forget_lost(_, _)) =>
+    :change(:keep(_, _) | :correct(_, _, _, _) | :forget(_, _) | :forget_lost(_, _)) =>
       caller == consortium
     else => true
   }
@@ -51,7 +51,7 @@ pub fn check_allowed(members: Members, caller: Name, request: Request) {
       check_acts_for(caller, library)
       check_is_member(members, library)
     }
-    :change(:correct(library, _, statement)) => {
+    :change(:correct(library, _, statement, _)) => {
       check_is_consortium(caller)
 
       // A library that has left has no token, and its copies still have to be struck off.

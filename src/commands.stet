@@ -81,7 +81,7 @@ fn apply(
   }
 
   // Whatever a library withdraws still has the agreed number of copies among today's members.
-  claim if succeeds and change is not :correct(_, _, _) {
+  claim if succeeds and change is not :correct(_, _, _, _) {
     every journal: Name {
       every library: Name {
         state.keeps_agreed_copies(old state, members, journal, library)
@@ -122,6 +122,19 @@ fn apply(
     }
   }
 
+  // Nothing that's on record comes back as a copy, unless the request asks for just that.
+  claim if succeeds {
+    every journal: Name {
+      every library: Name {
+        every issue: Issue {
+          if state.has_brought_back(old state, journal, library, issue) {
+            asks_back(change, old state, journal, library, issue)
+          }
+        }
+      }
+    }
+  }
+
   match change {
     :pattern(journal, pattern) => {
       access.check_may_set_pattern(state, caller, journal, pattern)
@@ -133,7 +146,7 @@ fn apply(
       "OK"
     }
     :hold(library, journal, text) => "OK {state.load(library, journal, text)}"
-    :correct(library, journal, text) => {
+    :correct(library, journal, text, _) => {
       tx.log_after_commit("corrected {library}'s holdings of {journal}")
       "OK {state.correct(library, journal, text)}"
     }
@@ -152,6 +165,24 @@ fn apply(
       access.check_may_answer(state, caller, number, answer)
       if state.answer(members, number, answer) is some(rewritten) { "OK {rewritten}" } else { "OK" }
     }
+  }
+}
+
+spec fn asks_back(
+  change: Change,
+  state: State,
+  journal: Name,
+  library: Name,
+  issue: Issue,
+) -> Bool {
+  match change {
+    :correct(holder, title, _, restoring) =>
+      holder == library and title == journal and state.is_named_by(journal, restoring, issue)
+    :answer(number, :receive) => state.offer_at(number)?.fill is some(fill)
+      and fill.partner == library
+      and fill.journal == journal
+      and fill.piece.has(issue)
+    else => false
   }
 }
 

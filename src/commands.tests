@@ -311,7 +311,12 @@ fn compare_with_model(forms: [[Form; 3]; 3], steps: [Step]) {
       }
       :correct(library, volumes) => {
         (text, held) = model_holding(library, volumes)
-        reply = attempt(edit state, Session(), members, :correct(libraries[library], "mind", text))
+        reply = attempt(
+          edit state,
+          Session(),
+          members,
+          :correct(libraries[library], "mind", text, "none"),
+        )
         expect named_pieces([reply.replace("OK", "{libraries[library]} mind")]) == held
         lost[library].extend(issues_of(pieces, library))
         pieces = pieces.filter(piece => piece.library != library) + held

@@ -12,7 +12,7 @@ pub type Change =
   | pattern(journal: Name, pattern: Pattern)
   | keep(journal: Name, copies: Copies)
   | hold(library: Name, journal: Name, statement: Text)
-  | correct(library: Name, journal: Name, statement: Text)
+  | correct(library: Name, journal: Name, statement: Text, restoring: Text)
   | forget(library: Name, journal: Name)
   | forget_lost(library: Name, journal: Name)
   | commit
@@ -43,7 +43,7 @@ pub fn parse(line: [u8]) -> Request {
     ["HOLD", library, journal, held] =>
       :change(:hold(parse_name(library), parse_name(journal), held))
     ["CORRECT", library, journal, held] =>
-      :change(:correct(parse_name(library), parse_name(journal), held))
+      :change(:correct(parse_name(library), parse_name(journal), held, "none"))
     ["FORGET", library, journal] => :change(:forget(parse_name(library), parse_name(journal)))
     ["FORGET", library, journal, "lost"] =>
       :change(:forget_lost(parse_name(library), parse_name(journal)))

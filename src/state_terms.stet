@@ -43,6 +43,10 @@ pub spec fn State.is_stated_by(self, journal: Name, library: Name, statement: [u
   }
 }
 
+pub spec fn State.is_named_by(self, journal: Name, statement: [u8], issue: Issue) -> Bool {
+  @journals.row(journal)?.pattern is some(pattern) and notation.names(pattern, statement, issue)
+}
+
 // Which issue of which volume this is.
 pub spec fn State.volume_of(self, journal: Name, issue: Issue) -> Volume? {
   (try @journals.row(journal)?.pattern).containing(issue)
@@ -186,6 +190,19 @@ pub spec fn State.records_what_goes(self, was: State, journal: Name, library: Na
       @has_withdrawn(journal, library, issue) or @has_lost(journal, library, issue)
     }
   }
+}
+
+// Whether the library has gained an issue that it had withdrawn or lost in `was`.
+pub spec fn State.has_brought_back(
+  self,
+  was: State,
+  journal: Name,
+  library: Name,
+  issue: Issue,
+) -> Bool {
+  (was.has_withdrawn(journal, library, issue) or was.has_lost(journal, library, issue))
+    and not was.holds(journal, library, issue)
+    and @holds(journal, library, issue)
 }
 
 // ## Withdrawals

@@ -20,6 +20,7 @@
 12. Each offer that a commit saves is exactly one piece that its giver had on the shelf.
 13. REOPEN changes nothing that any library holds, withdrew or lost.
 14. Only the giver or the consortium can reopen an offer, and nobody can reopen one that was received.
+15. A correction brings back a withdrawn or lost issue only if it names that issue after `restoring`.
 
 ## Other rules
 - A library holds an issue once, and a statement that names it twice is refused.
@@ -40,8 +41,9 @@
 - An offer stays pending until it's answered, even if the partner gets those issues another way or leaves. No offer is ever removed.
 - An offer can be reopened after a pattern is mended, so long as its line names the same issues. One that was declined before REOPEN existed has no record of their volumes and numbers, so its line has to name the same positions in the journal's run instead.
 - Offer number 0 gets `ERR syntax`, as page 0 does. OFFERS treats a name with no offers as having none, and lists those of a library that has left.
-- An issue that replaces a lost one goes on record by RECEIVE, or by the consortium's CORRECT. HOLD refuses it, whoever sends that.
+- An issue that replaces a lost one goes on record by RECEIVE, or by the consortium's CORRECT with `restoring`. HOLD refuses it, whoever sends that.
 - HOLD gives `ERR lost` only if it has no other refusal, and names the earliest lost issue in the statement, by the pattern's order.
+- CORRECT reads its statement before the issues after `restoring`, so if both are at fault, the refusal is the statement's.
 - A pattern can change only after the last volume that any library holds, withdrew or lost, or that a pending offer's piece has, so that every statement keeps its meaning.
 - Raising the agreed number brings nothing back. An issue that's short of it just can't be withdrawn.
 - A library takes one of a journal's 200 places for as long as it holds any of it, or has withdrawals or losses on record. An offer keeps no place, so if the partner's record has been erased and the journal is full, RECEIVE gets `ERR limit`.

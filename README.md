@@ -74,7 +74,8 @@ A request is one line of words, and the first is `LOGIN token`. Names have 1 to 
 | `PATTERN journal pattern` | any member | Adds a journal or changes its pattern, and returns its number of issues. A library can only add a journal, repeat its volumes and issues, or add volumes after the last. Any other change is the consortium's, and a library gets `ERR denied` |
 | `KEEP journal copies` | consortium | Sets the agreed number of copies of each issue |
 | `HOLD library journal statement` | that library, or consortium | Loads the library's whole statement, and returns it rewritten. It can add issues and bind them, but not drop an issue, split a piece or bring back a withdrawn or lost issue |
-| `CORRECT library journal statement` | consortium | Replaces a statement without those checks, to record a loss or a mistake. This can leave fewer copies than agreed. What it strikes off goes on record as *lost*. A withdrawn or lost issue stays on record unless the statement names it |
+| `CORRECT library journal statement` | consortium | Replaces a statement, to record a loss or a mistake. It can drop issues and split pieces, and so leave fewer copies than agreed. What it strikes off goes on record as *lost*. After its other refusals, it gets `ERR withdrawn`, or else `ERR lost`, naming the earliest such issue that it would bring back |
+| `CORRECT library journal statement restoring issues` | consortium | The same, but the withdrawn or lost issues that `issues` names may come back, and then leave those records. `issues` is read like any statement. It may name more than come back, and adds nothing by itself |
 | `FORGET library journal` | consortium | Erases the record of what the library withdrew, to mend a pattern or make room for another library. An old statement can then bring those issues back as copies |
 | `FORGET library journal lost` | consortium | The same, for the record of what the library lost. Each FORGET leaves the other record alone, and gets `ERR missing` if its own is empty |
 | `JOURNAL journal` | any member | Returns the pattern, the agreed copies or `none`, and the libraries that hold any of it |
@@ -147,6 +148,7 @@ The proofs assume that the store gives back what was saved, and they don't rule 
 - PATTERN leaves every library holding the same issues, in the same pieces.
 - HOLD and CORRECT leave that library with just what its statement names, and touch no other holding. HOLD drops nothing.
 - Whatever leaves a statement goes on record, as withdrawn or as lost. It stays there until a CORRECT or a RECEIVE puts it in the statement, or a FORGET names that library, journal and record. FORGET changes no statement.
+- A withdrawn or lost issue comes back only by a CORRECT that names it after `restoring`, or in the piece of a RECEIVE.
 - The pieces in a review's `go` and `fill` lists have just the issues that its commit would withdraw. Each of those was selected by a PROPOSE, and was held at that time. That a later PROPOSE or an ABORT takes a proposal back is only tested.
 - A COMMIT that succeeds withdraws just those issues, and returns a line for each library and journal that it changed.
 - A COMMIT saves one offer for each line of the `fill` list, with that line and in that order, and no others. Each offer is exactly one piece that its giver had on the shelf, bound and combined the same way, and has just given up.
@@ -157,7 +159,7 @@ The proofs assume that the store gives back what was saved, and they don't rule 
 - A withdrawal passes exactly when it's of whole pieces that are held and can be spared.
 - HOLD's statement passes exactly when it drops no issue, splits no piece and has nothing that was withdrawn or lost.
 - A piece passes RECEIVE's check exactly when it fits. That ACCEPT makes the same check is only tested.
-- A correction adds to the losses just what it strikes off, and takes from them just what it names.
+- A correction passes exactly when `restoring` names each withdrawn or lost issue in its statement. It adds to the losses just what it strikes off, and takes from them just what its statement names.
 
 ## What's checked as it runs
 - **The writer isn't proved.** Each rewritten statement, proposal, record of withdrawn or lost issues and name of a piece is read back by the proved reader, and the server panics if it doesn't name just what it should. The proofs above rest on those checks, as does the claim that the statements in the replies to HOLD, CORRECT, COMMIT and RECEIVE name just what the library holds.

@@ -146,9 +146,9 @@ fn apply(
       "OK"
     }
     :hold(library, journal, text) => "OK {state.load(library, journal, text)}"
-    :correct(library, journal, text, _) => {
+    :correct(library, journal, text, restoring) => {
       tx.log_after_commit("corrected {library}'s holdings of {journal}")
-      "OK {state.correct(library, journal, text)}"
+      "OK {state.correct(library, journal, text, restoring)}"
     }
     :forget(library, journal) => {
       tx.log_after_commit("forgot what {library} withdrew of {journal}")

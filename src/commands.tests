@@ -18,7 +18,7 @@ type Step =
   | commit(SessionNumber)
   | agree(Agreed)
   | hold(Library, [Form; 3])
-  | correct(Library, [Form; 3])
+  | correct(Library, [Form; 3], restoring: [Form; 3])
   | forget(Library)
   | forget_lost(Library)
   | leave_or_return(Library)
@@ -249,7 +249,19 @@ test "the model agrees however a giver's volume changes between its review and i
   (reviewed, now) = (each(Form.all), each(Form.all))
   compare_with_model(
     [[:absent, reviewed, :absent], [:loose, each(Form.all), :loose], [:absent, :bound, :absent]],
-    [:propose(0, 0, 2, 3), :correct(0, [:absent, now, :absent]), :commit(0)],
+    [:propose(0, 0, 2, 3), :correct(0, [:absent, now, :absent], [:absent; 3]), :commit(0)],
+  )
+}
+
+test "the model agrees on any correction of a volume that's partly withdrawn and partly lost" {
+  compare_with_model(
+    [[:absent, :loose, :absent], [:absent, :loose, :absent], [:absent; 3]],
+    [
+      :propose(0, 0, 3, 3),
+      :commit(0),
+      :correct(0, [:absent; 3], [:absent; 3]),
+      :correct(0, [:absent, each(Form.all), :absent], [:loose, each(Form.all), :absent]),
+    ],
   )
 }
 
@@ -262,7 +274,7 @@ test "the model agrees on any answers to two offers for one volume" (
     :propose(0, 0, 2, 3),
     :commit(0),
     :answer(0, :decline),
-    :correct(0, [:absent, second, :absent]),
+    :correct(0, [:absent, second, :absent], [:loose; 3]),
     :propose(0, 0, 2, 3),
     :commit(0),
   ]
@@ -309,19 +321,24 @@ fn compare_with_model(forms: [[Form; 3]; 3], steps: [Step]) {
           pieces = pieces.filter(piece => piece.library != library) + held
         }
       }
-      :correct(library, volumes) => {
+      :correct(library, volumes, restoring) => {
         (text, held) = model_holding(library, volumes)
-        reply = attempt(
-          edit state,
-          Session(),
-          members,
-          :correct(libraries[library], "mind", text, "none"),
-        )
-        expect named_pieces([reply.replace("OK", "{libraries[library]} mind")]) == held
-        lost[library].extend(issues_of(pieces, library))
-        pieces = pieces.filter(piece => piece.library != library) + held
-        withdrawn[library].retain(issue => not issues_of(held, library).has(issue))
-        lost[library].retain(issue => not issues_of(held, library).has(issue))
+        (named, excused) = model_holding(library, restoring)
+        change = Change.correct(libraries[library], "mind", text, named)
+        reply = attempt(edit state, Session(), members, change)
+        checked =
+          issues_of(held, library).filter(issue => not issues_of(excused, library).has(issue))
+        if checked.any(issue => withdrawn[library].has(issue)) {
+          expect reply == "ERR withdrawn"
+        } else if checked.any(issue => lost[library].has(issue)) {
+          expect reply == "ERR lost"
+        } else {
+          expect named_pieces([reply.replace("OK", "{libraries[library]} mind")]) == held
+          lost[library].extend(issues_of(pieces, library))
+          pieces = pieces.filter(piece => piece.library != library) + held
+          withdrawn[library].retain(issue => not issues_of(held, library).has(issue))
+          lost[library].retain(issue => not issues_of(held, library).has(issue))
+        }
       }
       :forget(library) => {
         reply = attempt(edit state, Session(), members, :forget(libraries[library], "mind"))

@@ -109,16 +109,19 @@ pub fn Holding.load(edit self, pattern: Pattern, loaded: Shelf) {
 
   shelf = @shelf(pattern)
   for piece in shelf.pieces() { check_kept(pattern, piece, loaded) }
+  @check_none_back(pattern, issue => loaded.holds(issue))
+  @statement = statement.rewrite(pattern, loaded)
+}
 
-  if @withdrawn_issues(pattern).first_where(issue => loaded.holds(issue)) is some(issue) {
+// Fails for the earliest withdrawn issue that would come back, or else the earliest lost one.
+fn Holding.check_none_back(self, pattern: Pattern, comes_back: pure fn(Issue) -> Bool) {
+  if @withdrawn_issues(pattern).first_where(comes_back) is some(issue) {
     fail Refusal(:withdrawn, "{pattern.label(issue)} was withdrawn")
   }
 
-  if @lost_issues(pattern).first_where(issue => loaded.holds(issue)) is some(issue) {
+  if @lost_issues(pattern).first_where(comes_back) is some(issue) {
     fail Refusal(:lost, "{pattern.label(issue)} was lost")
   }
-
-  @statement = statement.rewrite(pattern, loaded)
 }
 
 fn check_kept(pattern: Pattern, piece: Piece, loaded: Shelf) {
@@ -205,20 +208,35 @@ pub fn Holding.receive(edit self, pattern: Pattern, piece: Piece) {
   @statement = statement.rewrite(pattern, shelf)
 }
 
-// Takes the consortium's word for what's on the shelf. What it strikes off is lost.
-pub fn Holding.correct(edit self, pattern: Pattern, found: Shelf) {
-  claim every issue: Issue { @place_of(pattern, issue) == found.place_of(issue) }
-  claim every issue: Issue {
-    @has_withdrawn(pattern, issue)
-      == ((old self).has_withdrawn(pattern, issue) and found.place_of(issue) is none)
+// Takes the consortium's word for what's on the shelf. What it strikes off is lost. It may not have
+// seen the latest withdrawal or loss, so only what it's `restoring` can come back.
+pub fn Holding.correct(edit self, pattern: Pattern, found: Shelf, restoring: Shelf) {
+  claim succeeds == every issue: Issue {
+    if (old self).has_withdrawn(pattern, issue) or (old self).has_lost(pattern, issue) {
+      found.place_of(issue) is none or restoring.place_of(issue) is not none
+    }
   }
 
-  claim every issue: Issue {
-    was_held = (old self).place_of(pattern, issue) is not none
-    @has_lost(pattern, issue)
-      == ((was_held or (old self).has_lost(pattern, issue)) and found.place_of(issue) is none)
+  claim if succeeds {
+    every issue: Issue { @place_of(pattern, issue) == found.place_of(issue) }
   }
 
+  claim if succeeds {
+    every issue: Issue {
+      @has_withdrawn(pattern, issue)
+        == ((old self).has_withdrawn(pattern, issue) and found.place_of(issue) is none)
+    }
+  }
+
+  claim if succeeds {
+    every issue: Issue {
+      was_held = (old self).place_of(pattern, issue) is not none
+      @has_lost(pattern, issue)
+        == ((was_held or (old self).has_lost(pattern, issue)) and found.place_of(issue) is none)
+    }
+  }
+
+  @check_none_back(pattern, issue => found.holds(issue) and not restoring.holds(issue))
   lost = (@lost_issues(pattern) + @shelf(pattern).issues()).filter(issue => not found.holds(issue))
   @lost = statement.record_issues(pattern, lost.sorted())
   still_withdrawn = @withdrawn_issues(pattern).filter(issue => not found.holds(issue))

@@ -330,7 +330,7 @@ test "an old statement can't bring back a withdrawn copy, but a correction can" 
     expect review("ash", "v1") == "OK go 1 stay 0 fill 0"
     expect send("ash", "COMMIT") == "LIST 1\nash mind [v2]"
     expect send("ash", "HOLD ash mind [v1]-[v3]") == "ERR withdrawn v1:1 was withdrawn"
-    expect send("consortium", "CORRECT ash mind v1:1,[v2]") == "OK v1:1,[v2]"
+    expect send("consortium", "CORRECT ash mind v1:1,[v2] restoring v1") == "OK v1:1,[v2]"
     expect send("ash", "HOLD ash mind v1:1,[v2]-[v3]") == "OK v1:1,[v2]-[v3]"
     expect send("ash", "HOLD ash mind v1,[v2]-[v3]") == "ERR withdrawn v1:2 was withdrawn"
   })
@@ -472,10 +472,10 @@ test "an old statement can't bring back a lost volume, even after a restart" {
   })
 }
 
-test "a correction that names a lost issue takes it off the record of losses" {
+test "a correction that restores a lost issue takes it off the record of losses" {
   with_mind("v1-3", "v1-3", "none", () => {
     expect send("consortium", "CORRECT ash mind v1,v3") == "OK v1,v3"
-    expect send("consortium", "CORRECT ash mind v1-3") == "OK v1-3"
+    expect send("consortium", "CORRECT ash mind v1-3 restoring v2") == "OK v1-3"
     expect send("ash", "HOLD ash mind v1-4") == "OK v1-4"
     expect send("consortium", "FORGET ash mind lost") == "ERR missing ash has lost nothing of mind"
   })
@@ -505,7 +505,7 @@ test "a lost volume is a gap, and the consortium records the piece that fills it
     expect send("cedar", "PAGE fill 1") == "LIST 1\ncedar mind [v2] ash v2"
     expect send("cedar", "COMMIT") == "LIST 1\ncedar mind none"
     expect send("ash", "HOLD ash mind v1,[v2],v3") == "ERR lost v2:1 was lost"
-    expect send("consortium", "CORRECT ash mind v1,[v2],v3") == "OK v1,[v2],v3"
+    expect send("consortium", "CORRECT ash mind v1,[v2],v3 restoring v2") == "OK v1,[v2],v3"
   })
 }
 
@@ -1349,5 +1349,43 @@ test "a correction that arrives during a commit doesn't undo it" {
     expect (replies == ["LIST 1\nash mind [v2]-[v4]", "OK [v1]-[v4]"] and held == "OK [v2]-[v4]")
       or (replies == ["LIST 1\nash mind [v2]-[v5]", "ERR withdrawn v1:1 was withdrawn"]
         and held == "OK [v2]-[v5]")
+  })
+}
+
+test "a correction brings back just the issues that it names after restoring" {
+  with_withdrawal(() => {
+    expect send("consortium", "CORRECT ash mind [v2]-[v4]") == "OK [v2]-[v4]"
+    for (issues, reply) in [
+      ("v5", "ERR withdrawn v1:1 was withdrawn"),
+      ("none", "ERR withdrawn v1:1 was withdrawn"),
+      ("v1,v5:1", "ERR lost v5:2 was lost"),
+      ("v9", "ERR outside the pattern has no v9"),
+      ("all", "ERR syntax entry 1 is malformed"),
+      ("v1-5,v1", "ERR twice v1:1 is named twice"),
+    ] {
+      expect send("consortium", "CORRECT ash mind [v1]-[v5] restoring {issues}") == reply
+    }
+
+    expect send("ash", "CORRECT ash mind [v1]-[v5] restoring v1-5")
+      == "ERR denied only the consortium can do that"
+    expect send("consortium", "CORRECT ash mind [v1]-[v4] restoring v1-5") == "OK [v1]-[v4]"
+    expect send("ash", "HOLD ash mind [v1]-[v5]") == "ERR lost v5:1 was lost"
+  })
+}
+
+test "a correction's other refusals come first, and restoring adds nothing by itself" {
+  with_withdrawal(() => {
+    for words in ["v1 restoring", "v1 v1", "v1 keeping v1", "v1 restoring v1 v2"] {
+      expect send("consortium", "CORRECT ash mind {words}")
+        == "ERR syntax usage: CORRECT library journal statement [restoring issues]"
+    }
+
+    expect send("consortium", "CORRECT ash mind v1,v9") == "ERR outside the pattern has no v9"
+    expect send("consortium", "CORRECT ash mind [v2]-[v5] restoring [v1]") == "OK [v2]-[v5]"
+    expect send("ash", "HOLD ash mind [v1]-[v5]") == "ERR withdrawn v1:1 was withdrawn"
+
+    restart_with(five_members.filter(name => name != "ash"))
+    expect send("consortium", "CORRECT ash mind v1") == "ERR missing there's no library ash"
+    expect send("consortium", "CORRECT ash mind none restoring v1") == "OK none"
   })
 }

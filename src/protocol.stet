@@ -44,6 +44,8 @@ pub fn parse(line: [u8]) -> Request {
       :change(:hold(parse_name(library), parse_name(journal), held))
     ["CORRECT", library, journal, held] =>
       :change(:correct(parse_name(library), parse_name(journal), held, "none"))
+    ["CORRECT", library, journal, held, "restoring", issues] =>
+      :change(:correct(parse_name(library), parse_name(journal), held, issues))
     ["FORGET", library, journal] => :change(:forget(parse_name(library), parse_name(journal)))
     ["FORGET", library, journal, "lost"] =>
       :change(:forget_lost(parse_name(library), parse_name(journal)))
@@ -73,7 +75,7 @@ table usage(command: Str) -> Str? {
   "KEEP"      => "KEEP journal copies"
   "JOURNAL"   => "JOURNAL journal"
   "HOLD"      => "HOLD library journal statement"
-  "CORRECT"   => "CORRECT library journal statement"
+  "CORRECT"   => "CORRECT library journal statement [restoring issues]"
   "FORGET"    => "FORGET library journal [lost]"
   "STATEMENT" => "STATEMENT library journal"
   "EXPAND"    => "EXPAND library journal page"

@@ -159,7 +159,13 @@ pub fn State.load(edit self, library: Name, journal: Name, text: Str) -> Text {
 }
 
 // Returns the rewritten statement.
-pub fn State.correct(edit self, library: Name, journal: Name, text: Str) -> Text {
+pub fn State.correct(
+  edit self,
+  library: Name,
+  journal: Name,
+  text: Str,
+  restoring: Str = "none",
+) -> Text {
   claim @differs_only_at(old self, journal, library)
     and @forgets_no_withdrawal(old self, journal, library)
     and @forgets_no_loss(old self, journal, library)
@@ -168,9 +174,15 @@ pub fn State.correct(edit self, library: Name, journal: Name, text: Str) -> Text
     @is_stated_by(journal, library, text) and @is_stated_by(journal, library, result)
   }
 
+  claim every issue: Issue {
+    if @has_brought_back(old self, journal, library, issue) {
+      @is_named_by(journal, restoring, issue)
+    }
+  }
+
   pattern = @journal(journal).pattern
   var holding = @holding(library, journal)
-  holding.correct(pattern, statement.expand(pattern, text))
+  holding.correct(pattern, statement.expand(pattern, text), statement.expand(pattern, restoring))
   @put_correction(library, journal, holding)
   holding.statement
 }

@@ -240,7 +240,7 @@ test "the store refuses a pattern that changes the piece of a pending offer" {
 
 test "a correction can record a loss that leaves too few copies, or a withdrawal that wasn't" {
   expect is_allowed(state => { _ = state.correct("ash", "mind", "none") })
-  expect is_allowed(state => { _ = state.correct("fir", "mind", "v3") })
+  expect is_allowed(state => { _ = state.correct("fir", "mind", "v3", restoring: "v3") })
 }
 
 test "a correction excuses nothing but the holding that it corrects" {

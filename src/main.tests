@@ -1389,3 +1389,43 @@ test "a correction's other refusals come first, and restoring adds nothing by it
     expect send("consortium", "CORRECT ash mind none restoring v1") == "OK none"
   })
 }
+
+// ## A piece that's back in its giver's statement
+
+// Replaces ash's statement, which may then have the volume that it offered.
+fn restore_to_ash(held: Str) {
+  expect send("consortium", "CORRECT ash mind {held} restoring v2") == "OK {held}"
+}
+
+fn still_held(issue: Str) -> Text { "ERR stale ash mind {issue} is in the giver's statement" }
+
+test "an offer isn't reopened while its giver has the piece, even if the giver has left" {
+  with_offer(() => {
+    expect send("birch", "DECLINE 1") == "OK"
+    restore_to_ash("[v2]")
+    expect send("birch", "REOPEN 1") == "ERR denied birch can't act for ash"
+    expect send("ash", "REOPEN 1") == still_held("v2:1")
+    restart_with(five_members.filter(name => name != "ash"))
+    expect send("consortium", "REOPEN 1") == still_held("v2:1")
+    expect offers("birch", "declined") == first_offer
+    expect send("consortium", "CORRECT ash mind none") == "OK none"
+    expect send("consortium", "REOPEN 1") == "OK"
+  })
+}
+
+test "an offer isn't accepted or received while its giver has any issue of the piece" {
+  with_offer(() => {
+    restore_to_ash("[v2]")
+    expect send("birch", "ACCEPT 1") == still_held("v2:1")
+    expect send("consortium", "CORRECT ash mind none") == "OK none"
+    expect send("birch", "ACCEPT 1") == "OK"
+    restore_to_ash("v2:4")
+    expect send("birch", "RECEIVE 1") == still_held("v2:4")
+    expect offers("birch", "accepted") == first_offer
+    expect send("birch", "STATEMENT birch mind") == "OK v1,v3"
+    expect send("consortium", "CORRECT ash mind none") == "OK none"
+    expect send("birch", "RECEIVE 1") == "OK v1,[v2],v3"
+
+    restore_to_ash("[v2]")  // This is README.md's way to keep a second copy on record.
+  })
+}

@@ -284,6 +284,25 @@ test "the model agrees on any answers to two offers for one volume" (
   )
 }
 
+test "the model agrees on each answer, whatever its giver and partner have by then" {
+  earlier: List<Answer> = each([], [:accept], [:decline])
+  changes: List<Step> =
+    each([], [:propose(0, 1, 2, 2), :commit(0)], [:leave_or_return(0)], [:leave_or_return(1)])
+  given_back = each(
+    [Form.loose, :absent, :loose],
+    [:absent, :bound, :absent],
+    [:absent, :second_only, :absent],
+  )
+  compare_with_model(
+    [[:absent, :bound, :absent], [:loose, :first_only, :loose], [:absent, :bound, :absent]],
+    [Step.propose(0, 0, 2, 3), Step.commit(0)]
+      + earlier.map(answer => Step.answer(0, answer))
+      + [Step.correct(0, given_back, [:loose; 3])]
+      + changes
+      + [Step.answer(0, each(Answer.all))],
+  )
+}
+
 fn compare_with_model(forms: [[Form; 3]; 3], steps: [Step]) {
   var state = State.new(), pieces = List<ModelPiece>(), agreed = 1, members = Set.of(libraries)
   var withdrawn = List.filled(3, List<Int>()), lost = List.filled(3, List<Int>())
@@ -435,20 +454,21 @@ fn compare_with_model(forms: [[Form; 3]; 3], steps: [Step]) {
         has_rival = pending.any(
           other => other.partner == library and other.lacking.any(issue => offer.lacking.has(issue))
         )
+        is_with_giver = issues.any(issue => issues_of(pieces, offer.piece.library).has(issue))
+        needs_fit = answer is :accept | :receive
         if not is_due {
           expect reply == "ERR state"
         } else if answer is not :decline and not members.has(libraries[library]) {
           expect reply == "ERR missing"
         } else if answer is :reopen and has_rival {
           expect reply == "ERR stale"
-        } else if answer is :decline | :reopen {
-          expect reply == "OK"
-          offer.status = next
-        } else if would_split(pieces, library, issues) {
+        } else if needs_fit and would_split(pieces, library, issues) {
           expect reply == "ERR drops"
-        } else if issues.any(issue => withdrawn[library].has(issue)) {
+        } else if needs_fit and issues.any(issue => withdrawn[library].has(issue)) {
           expect reply == "ERR withdrawn"
-        } else if answer is :accept {
+        } else if answer is not :decline and is_with_giver {
+          expect reply == "ERR stale"
+        } else if answer is not :receive {
           expect reply == "OK"
           offer.status = next
         } else {

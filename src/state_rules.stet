@@ -8,6 +8,7 @@ pub State is saved_state.Stored {
       proved require is_fair_change(before, after)
       proved require is_fair_to_offers(before, after)
       proved require if before.promises_each_gap_once() { after.promises_each_gap_once() }
+      proved require every number: OfferNumber { after.counts_piece_once(before, number) }
     }
 
     // The rest runs after every change, and nothing is saved if a rule is broken. It reads the

@@ -374,6 +374,16 @@ spec fn State.has_contents(self, fill: Fill, contents: Contents) -> Bool {
   @journals.row(fill.journal)?.pattern is some(pattern) and fill.contents(pattern) == contents
 }
 
+// An offer is made, reopened, accepted or received only if that leaves no issue of its piece in the
+// giver's statement. Otherwise one piece could end up as a copy at both libraries.
+pub spec fn State.counts_piece_once(self, was: State, number: OfferNumber) -> Bool {
+  now = @offers.row(number) else return true
+  if now.status is :declined or was.offers.row(number)?.status == now.status { return true }
+  every issue: Issue {
+    if now.fill.piece.has(issue) { not @holds(now.fill.journal, now.fill.giver, issue) }
+  }
+}
+
 // Returns the offer's fill, if it has become received since `was`.
 pub spec fn State.received_since(self, was: State, number: OfferNumber) -> Fill? {
   offer = try @offers.row(number)

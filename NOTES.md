@@ -1,9 +1,7 @@
 # Notes
 
 ## Open questions
-- What should REOPEN do if another pending offer now names one of the same issues as lacking for that partner? The ticket lists no refusal for it, but rule 10 forbids two such offers. So it gets `ERR stale` until the other is declined or received.
-- What should REOPEN do if the pattern has changed so that the offer's line no longer names just the issues of its piece, as when v2 gains an issue after `[v2]` was declined? Receiving it would record a copy that the giver never had, against rule 1, or a piece other than its line's. So it gets `ERR stale`, and the partner can put the piece on record by HOLD, or the consortium by CORRECT.
-- Should REOPEN be refused if a CORRECT has put the piece back in the giver's statement? The ticket doesn't list that, so it goes ahead, just as a pending offer outlasts such a correction. Once the piece is received it counts as two copies, until the consortium corrects the giver again.
+None.
 
 ## Rules that must always hold
 1. No withdrawal takes an issue below the agreed number of copies, even when sessions commit together. The copies are counted among the libraries that are members at that commit.
@@ -21,6 +19,7 @@
 13. REOPEN changes nothing that any library holds, withdrew or lost.
 14. Only the giver or the consortium can reopen an offer, and nobody can reopen one that was received.
 15. A correction brings back a withdrawn or lost issue only if it names that issue after `restoring`.
+16. No offer is reopened, accepted or received while its giver's statement has an issue of its piece.
 
 ## Other rules
 - A library holds an issue once, and a statement that names it twice is refused.
@@ -38,7 +37,7 @@
 - A piece is offered to one partner: of those that it will fit once the session has committed, the one with most gaps among its issues, or the first by name in a tie. A review offers each gap one piece, and other sessions learn of that at its commit.
 - Fit ignores the partner's other pending offers. So it can be offered two bindings that overlap, and can accept both until it has received one.
 - A commit is stale if a fill has been rebound since its review. Pieces listed under `go` may have been rebound, so long as whole pieces go.
-- An offer stays pending until it's answered, even if the partner gets those issues another way or leaves. No offer is ever removed.
+- An offer stays pending until it's answered, even if the partner gets those issues another way or leaves, or a correction puts the piece back in the giver's statement. No offer is ever removed.
 - An offer can be reopened after a pattern is mended, so long as its line names the same issues. One that was declined before REOPEN existed has no record of their volumes and numbers, so its line has to name the same positions in the journal's run instead.
 - Offer number 0 gets `ERR syntax`, as page 0 does. OFFERS treats a name with no offers as having none, and lists those of a library that has left.
 - An issue that replaces a lost one goes on record by RECEIVE, or by the consortium's CORRECT with `restoring`. HOLD refuses it, whoever sends that.

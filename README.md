@@ -111,6 +111,10 @@ A reopened offer is like any other open one, and has to be accepted again. REOPE
 
 An answer's other refusals come first, in this order: `syntax`, `missing` for no such offer, `denied`, `state`, and `missing` for ACCEPT, RECEIVE or REOPEN when the partner isn't in TOKENS.
 
+After all their other refusals, REOPEN, ACCEPT and RECEIVE get `ERR stale` while the giver's statement has any issue of the piece, even if the giver has left, since one piece would then count as two copies. If the piece is to go after all, the consortium CORRECTs it out of the giver's statement.
+
+**A giver's second copy blocks its offer too,** since the server can't tell it from the piece. The way round is for the consortium to CORRECT the giver's statement to leave that copy out, and once the offer is received, to CORRECT it back with `restoring`. Meanwhile the copy is on record as lost, and doesn't count. A giver that has left can only be corrected to `none`, and gets its copies back when its token returns, by the same CORRECT.
+
 ## Mending a pattern
 A pattern is fixed through the last volume that any library holds, withdrew or lost, or that a pending offer's piece has, so a held volume can't gain an issue. If v3 turns out to have five issues and not four, the consortium does this:
 
@@ -138,6 +142,7 @@ The proofs assume that the store gives back what was saved, and they don't rule 
 - An offer starts open, is never removed, and changes only its state, by the steps above. So it's received at most once, and nobody can reopen it after that.
 - A reopened offer has the same line, giver and partner. Its piece and lacking issues match the list of volumes and numbers that DECLINE saved. Making that list is only tested. An offer that was declined before REOPEN existed has no list, so it can have other issues after a pattern is mended.
 - When an offer becomes received, its partner's statement gains the whole piece, bound and combined as the offer has it, and those issues are no longer lost. None of them was withdrawn by the partner, nothing is dropped or split, and no other holding changes.
+- No offer is made, reopened, accepted or received in a way that leaves an issue of its piece in its giver's statement.
 - No two pending offers have the same issue as lacking for the same partner.
 - Each issue in a pending offer's piece keeps its volume and number.
 

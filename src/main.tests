@@ -1429,3 +1429,12 @@ test "an offer isn't accepted or received while its giver has any issue of the p
     restore_to_ash("[v2]")  // This is README.md's way to keep a second copy on record.
   })
 }
+
+test "the giver's statement is checked where a mended pattern has put the piece" {
+  with_partners("[v2]", "v1,v3", "[v2]", "none", () => {
+    decline_and_mend("v1x9,v2-5x4")
+    (held, reply) = each(("v2:3", still_held("v2:3")), ("v1", "OK"))  // v1 is where v2 used to be.
+    expect send("ash", "HOLD ash mind {held}") == "OK {held}"
+    expect send("ash", "REOPEN 1") == reply
+  })
+}

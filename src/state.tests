@@ -212,6 +212,15 @@ test "an offer that was declined with no record of its contents is reopened unle
   expect state.offer(1) == Offer { fill, status: :open }
 }
 
+test "a full journal refuses a piece before its giver's statement does" {
+  var state = State {}
+  state.set_pattern("mind", Pattern.read("v1-4x4"))
+  for number in 0..199 { _ = state.load("library-{number}", "mind", "v1") }
+  _ = state.load("fir", "mind", "[v2]")
+  overwrite_offer(edit state, "[v2]", :accepted)
+  expect state.answer(Set.of(["gum"]), 1, :receive) fails Refusal { reason: :limit, .. }
+}
+
 test "the store lets a lost issue come back only in the piece that's received" {
   (shelved, status, is_fair) = each(
     ("[v2:1-2]", Status.received, true),

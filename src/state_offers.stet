@@ -166,7 +166,7 @@ pub fn State.make_offers(edit self, members: Members, fills: [Fill]) {
 }
 
 // Returns the partner's rewritten statement, if it has received the piece. An offer to a library
-// that has left can only be declined.
+// that has left can only be declined. If this fails, discard the State.
 pub fn State.answer(edit self, members: Members, number: OfferNumber, answer: Answer) -> Text? {
   claim if succeeds { is_fair_change(old self, self) }
 
@@ -188,8 +188,19 @@ pub fn State.answer(edit self, members: Members, number: OfferNumber, answer: An
     }
   }
 
+  // This comes last, since every other refusal wins over it.
+  if answer != :decline { @check_given_up(pattern, offer.fill) }
   @offers.put(number, offer)
   rewritten
+}
+
+// A correction may have put the piece back in its giver's statement, where it already counts.
+fn State.check_given_up(self, pattern: Pattern, fill: Fill) {
+  shelf = @holding(fill.giver, fill.journal).shelf(pattern)
+  if fill.piece.issues().first_where(issue => shelf.holds(issue)) is some(issue) {
+    label = pattern.label(issue)
+    fail Refusal(:stale, "{fill.giver} {fill.journal} {label} is in the giver's statement")
+  }
 }
 
 // A declined offer's gaps may since have been offered another piece.

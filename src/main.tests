@@ -1438,3 +1438,33 @@ test "the giver's statement is checked where a mended pattern has put the piece"
     expect send("ash", "REOPEN 1") == reply
   })
 }
+
+// ## Declining a piece that's needed
+
+test "neither library can decline a piece while any of its issues is short of copies" {
+  with_offer(() => {
+    expect send("consortium", "CORRECT cedar mind v2:1-2") == "OK v2:1-2"
+    for library in ["birch", "ash"] {
+      expect send(library, "DECLINE 1") == "ERR needed v2:3 has fewer copies than agreed"
+    }
+
+    expect send("dale", "DECLINE 1") == "ERR denied dale can't act for birch"
+    expect send("birch", "ACCEPT 1") == "OK"
+    expect send("birch", "DECLINE 1") == "ERR needed v2:3 has fewer copies than agreed"
+    expect offers("birch", "accepted") == first_offer
+    expect send("dale", "HOLD dale mind v2:3-4") == "OK v2:3-4"
+    expect send("birch", "DECLINE 1") == "OK"
+  })
+}
+
+test "a decline goes by today's agreed number and members, and the consortium's isn't checked" {
+  with_offer(() => {
+    expect send("consortium", "KEEP mind 2") == "OK"
+    expect send("birch", "DECLINE 1") == "ERR needed v2:1 has fewer copies than agreed"
+    expect send("consortium", "KEEP mind 1") == "OK"
+    restart_with(five_members.filter(name => name != "cedar"))
+    expect send("birch", "DECLINE 1") == "ERR needed v2:1 has fewer copies than agreed"
+    expect send("consortium", "DECLINE 1") == "OK"
+    expect send("birch", "DECLINE 1") == "ERR state the offer is declined"
+  })
+}

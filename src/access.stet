@@ -8,7 +8,7 @@ import ./refusal { Refusal }
 import ./state { State }
 
 // The name in TOKENS that belongs to the consortium's office. Each other name is a library's.
-const consortium = "consortium"
+pub const consortium = "consortium"
 
 pub fn read_tokens() -> config.Tokens {
   tokens = config.tokens_from_env("TOKENS")

@@ -4,7 +4,7 @@ import server/saved_state
 import ./access
 import ./listing { PageNumber }
 import ./names { Members, Name }
-import ./offer { Status }
+import ./offer { OfferNumber, Status }
 import ./pattern { Issue }
 import ./protocol { Change, Request }
 import ./review { Verdict }
@@ -87,6 +87,11 @@ fn apply(
         state.keeps_agreed_copies(old state, members, journal, library)
       }
     }
+  }
+
+  // A declined piece is discarded too, so only the consortium can decline one that's needed.
+  claim if succeeds and caller != access.consortium {
+    every number: OfferNumber { state.can_spare_if_declined(old state, members, number) }
   }
 
   // An offer is no copy until it's received.

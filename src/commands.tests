@@ -22,7 +22,8 @@ type Step =
   | forget(Library)
   | forget_lost(Library)
   | leave_or_return(Library)
-  | answer(Position, Answer)  // to one of the offers so far
+  | answer(Position, Answer)  // to one of the offers so far, from the consortium
+  | decline_as(Library, Position)
 
 // A piece of two issues that isn't bound is a combined issue.
 data ModelPiece { library: Int, issues: List<Int>, is_bound: Bool }
@@ -207,9 +208,15 @@ fn in_order(pieces: [ModelPiece]) -> List<ModelPiece> {
 
 // Makes a change as the store would, and checks that its rules allow it. Returns the reply, or
 // "ERR" and the reason.
-fn attempt(edit state: State, session: Session, members: Members, change: Change) -> Text {
+fn attempt(
+  edit state: State,
+  session: Session,
+  members: Members,
+  change: Change,
+  caller: Name = "consortium",
+) -> Text {
   var draft = copy state, tx = saved_state.fake_tx("", Moment.epoch())
-  reply = apply(edit draft, edit tx, session, members, "consortium", change) catch refusal {
+  reply = apply(edit draft, edit tx, session, members, caller, change) catch refusal {
     return "ERR {refusal.reason.name}"
   }
 
@@ -300,6 +307,23 @@ test "the model agrees on each answer, whatever its giver and partner have by th
       + [Step.correct(0, given_back, [:loose; 3])]
       + changes
       + [Step.answer(0, each(Answer.all))],
+  )
+}
+
+test "the model agrees on a library's decline, whatever has become of the other copies" {
+  change: Step = each(
+    :correct(each(0, 2), [:absent, each(Form.all), :absent], [:loose; 3]),
+    :agree(2),
+    :leave_or_return(2),
+    :answer(0, :accept),
+  )
+  compare_with_model(
+    [
+      [:absent, :bound, :absent],
+      [:loose, each(:absent, :first_only), :loose],
+      [:absent, :bound, :absent],
+    ],
+    [:propose(0, 0, 2, 3), :commit(0), change, :decline_as(each(0, 1, 2), 0), :decline_as(1, 0)],
   )
 }
 
@@ -432,6 +456,28 @@ fn compare_with_model(forms: [[Form; 3]; 3], steps: [Step]) {
           models[number] = ModelSession {}
         } else {
           expect reply == "ERR stale"
+        }
+      }
+      :decline_as(library, position) => {
+        at = position % max(offers.size, 1)
+        change = Change.answer(at + 1, :decline)
+        reply = attempt(edit state, Session(), members, change, libraries[library])
+        edit offer = offers.get(at) else {
+          expect reply == "ERR missing"
+          continue
+        }
+
+        is_needed =
+          offer.piece.issues.any(issue => counted.count(piece => piece.issues.has(issue)) < agreed)
+        if library != offer.partner and library != offer.piece.library {
+          expect reply == "ERR denied"
+        } else if offer.status is :received | :declined {
+          expect reply == "ERR state"
+        } else if is_needed {
+          expect reply == "ERR needed"
+        } else {
+          expect reply == "OK"
+          offer.status = :declined
         }
       }
       :answer(position, answer) => {

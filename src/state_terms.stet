@@ -384,6 +384,21 @@ pub spec fn State.counts_piece_once(self, was: State, number: OfferNumber) -> Bo
   }
 }
 
+// If the offer has become declined since `was`, whether each issue of its piece has the agreed
+// number of copies among these members.
+pub spec fn State.can_spare_if_declined(
+  self,
+  was: State,
+  members: Members,
+  number: OfferNumber,
+) -> Bool {
+  now = @offers.row(number) else return true
+  if now.status is not :declined or was.offers.row(number)?.status == :declined { return true }
+  every issue: Issue {
+    if now.fill.piece.has(issue) { @has_agreed_copies(members, now.fill.journal, issue) }
+  }
+}
+
 // Returns the offer's fill, if it has become received since `was`.
 pub spec fn State.received_since(self, was: State, number: OfferNumber) -> Fill? {
   offer = try @offers.row(number)

@@ -1,7 +1,7 @@
 # Notes
 
 ## Open questions
-None.
+- Should a library's DECLINE count the giver's own statement? It counts as COMMIT does, as asked, so it does. But if the consortium has put the offered piece back in that statement, it may be the only copy, and a giver that discards it on `declined` loses that. README.md tells the giver to keep such a piece.
 
 ## Rules that must always hold
 1. No withdrawal takes an issue below the agreed number of copies, even when sessions commit together. The copies are counted among the libraries that are members at that commit.
@@ -20,6 +20,7 @@ None.
 14. Only the giver or the consortium can reopen an offer, and nobody can reopen one that was received.
 15. A correction brings back a withdrawn or lost issue only if it names that issue after `restoring`.
 16. No offer is reopened, accepted or received while its giver's statement has an issue of its piece.
+17. No library can decline a piece that has an issue with fewer copies than agreed.
 
 ## Other rules
 - A library holds an issue once, and a statement that names it twice is refused.

@@ -91,7 +91,7 @@ A request is one line of words, and the first is `LOGIN token`. Names have 1 to 
 | `OFFERS library state page` | any member | Lists the offers from or to that library that are `open`, `accepted`, `received` or `declined`, by number. A line is the number and then the fill line as it was reviewed |
 | `ACCEPT number` | the partner, or consortium | Makes an open offer `accepted` if its piece still fits, which tells the giver to ship it |
 | `RECEIVE number` | the partner, or consortium | Makes an accepted offer `received`, adds its piece to the partner's statement, and returns that rewritten |
-| `DECLINE number` | the partner, the giver, or consortium | Makes an open or accepted offer `declined`, which tells the giver to discard it |
+| `DECLINE number` | the partner, the giver, or consortium | Makes an open or accepted offer `declined`, which tells the giver to discard it. A library can't decline a piece that's needed |
 | `REOPEN number` | the giver, or consortium | Makes a declined offer `open` again, with the same number and line. Send it only if the giver still has the piece |
 
 A session belongs to its connection, and reserves nothing. Discard a `go` piece only after COMMIT has answered, and keep a `fill` piece until its offer is accepted or declined.
@@ -110,6 +110,8 @@ RECEIVE adds the whole piece, bound and combined as it was, in place of any piec
 A reopened offer is like any other open one, and has to be accepted again. REOPEN ignores what the partner has shelved or withdrawn since. But it gets `ERR stale` while another pending offer names any of the same issues as lacking for that partner, or if the pattern has changed so that the offer's line no longer names the same issues.
 
 An answer's other refusals come first, in this order: `syntax`, `missing` for no such offer, `denied`, `state`, and `missing` for ACCEPT, RECEIVE or REOPEN when the partner isn't in TOKENS.
+
+After its other refusals, a library's DECLINE gets `ERR needed`, naming the earliest issue of the piece that has fewer copies than are now agreed. As at COMMIT, only the statements of libraries in TOKENS count, and no offers. The consortium can still decline, as it must when a piece is lost in the post or can't be received, so it should tell the giver if the piece is to be kept. A giver also keeps a declined piece that has been put back in its statement, since that counts as a copy.
 
 After all their other refusals, REOPEN, ACCEPT and RECEIVE get `ERR stale` while the giver's statement has any issue of the piece, even if the giver has left, since one piece would then count as two copies. If the piece is to go after all, the consortium CORRECTs it out of the giver's statement.
 
@@ -148,6 +150,7 @@ The proofs assume that the store gives back what was saved, and they don't rule 
 
 **Of each request:**
 - Whatever a library withdraws still has the agreed number of copies among the libraries that are members at that commit. Getting their names from TOKENS, and saving the number that KEEP was given, are only tested.
+- A library can decline a piece only if each of its issues has the agreed number of copies among the members. A piece that's back in its giver's statement counts as one of them.
 - A change is made for whoever signed in on that connection. A library can't change what another holds, withdrew or lost, make a correction, set the agreed copies, or change or remove a volume that a pattern has. It can only accept, receive or decline an offer to itself, and decline or reopen one from itself.
 - A statement that's accepted is expanded to just the issues and pieces that it names.
 - PATTERN leaves every library holding the same issues, in the same pieces.

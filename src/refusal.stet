@@ -15,6 +15,7 @@ pub type Reason =
   | unreviewed  // The session has no review of its current proposals.
   | stale       // What was proposed, reviewed or offered can no longer go as it stands.
   | state       // An offer can't be given that answer in the state that it's in.
+  | needed      // A library declines a piece that has an issue with fewer copies than agreed.
   | busy        // The server is overloaded, or shutting down.
   | limit       // It would pass one of the server's limits.
 

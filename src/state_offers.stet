@@ -203,6 +203,27 @@ fn State.check_given_up(self, pattern: Pattern, fill: Fill) {
   }
 }
 
+// The piece could be spared at its commit, but the copies that it counted on may since have gone.
+pub fn State.check_not_needed(self, members: Members, fill: Fill) {
+  claim if succeeds {
+    every issue: Issue {
+      if fill.piece.has(issue) { @has_agreed_copies(members, fill.journal, issue) }
+    }
+  }
+
+  stock = @stock(members, fill.journal)
+  prove every issue: Issue {
+    @copies(members, fill.journal, issue) == stock.holder_count(issue)
+  } by {
+    counts_agree(self, members, fill.journal, stock, issue)
+  }
+
+  if fill.piece.issues().first_where(issue => stock.copies(issue) < stock.agreed) is some(issue) {
+    label = @journal(fill.journal).pattern.label(issue)
+    fail Refusal(:needed, "{label} has fewer copies than agreed")
+  }
+}
+
 // A declined offer's gaps may since have been offered another piece.
 fn State.check_not_promised(self, pattern: Pattern, fill: Fill) {
   lacking = Set.of(fill.lacking)

@@ -144,6 +144,24 @@ test "a pattern can change only after the last volume that's held" {
   })
 }
 
+test "a combined issue needs an issue number at both ends, wherever a statement is read" {
+  with_mind("none", "none", "none", () => {
+    requests = [
+      "HOLD ash mind",
+      "CORRECT ash mind",
+      "CORRECT ash mind v1 restoring",
+      "PROPOSE ash mind",
+    ]
+    for request in requests {
+      for text in ["v1/3", "v1/v3", "v1:3/v2", "v1/v2:1", "[v1/2+v4]"] {
+        expect send("consortium", "{request} {text}") == "ERR syntax entry 1 is malformed"
+      }
+    }
+
+    expect send("ash", "HOLD ash mind v1:3,v2:1/2,v3:4/v4:1") == "OK v1:3,v2:1/2,v3:4/v4:1"
+  })
+}
+
 test "a run is expanded into its pieces and their issues" {
   with_server(() => {
     load_mind(2, "[v1:1+v1:3-4],v2:1/2,v2:4-v3:1", "none", "none")

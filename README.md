@@ -59,7 +59,7 @@ A statement is `none`, or entries with commas between them and no spaces. A *pie
 |-|-|
 | `v3`, `v3-7` | Whole volumes, as loose issues |
 | `v3:2`, `v3:2-4`, `v3:2-v5:1` | Loose issues. A gap is just left out, as in `v3:1,v3:4` |
-| `v3:1/2`, `v3:4/v4:1` | One combined issue, from the first number to the last |
+| `v3:1/2`, `v3:4/v4:1` | One combined issue, from the first number to the last. Both ends need an issue number, so `v3/4` gets `ERR syntax` |
 | `[v3]`, `[v3-4]`, `[v3:1/2+v3:4]` | One binding, with `+` between its parts |
 | `[v3]-[v7]` | Whole volumes, each bound by itself |
 

@@ -48,6 +48,7 @@ pub spec fn run_named(pattern: Pattern, text: [u8]) -> Run? {
   (from, to) = text.cut(if is_combined { '/' } else { '-' })
   start = try point_named(pattern, from)
   end = if to is some(rest) { try end_named(pattern, start, rest) } else { start }
+  if is_combined and (start.issue is none or end.issue is none) { return none }
   (first, last) = (start.issue else start.volume.first, end.issue else end.volume.last)
   if first < last or (first == last and not is_combined) {
     Run { first, last, is_combined }

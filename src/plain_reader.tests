@@ -78,7 +78,7 @@ fn prints(labels: [Label], run: Str) -> List<List<Int>>? {
 
   positions = List.filled_by(end - start + 1, at => start + at)
   if not run.has('/') { return positions.map(position => List.filled(1, position)) }
-  if positions.size > 1 { [positions] } else { none }
+  if from.size == 2 and to.size == 2 and positions.size > 1 { [positions] } else { none }
 }
 
 // Reads "v3" or "v3:2".

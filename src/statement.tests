@@ -48,6 +48,8 @@ test "a malformed statement is refused" {
     "v2-1",
     "v1:3-2",
     "v1:2/2",
+    "v9/10",
+    "v1:3/v9",
     "v1:1-2-3",
     "v1:1/2-3",
     "[v1",
@@ -64,6 +66,26 @@ test "a malformed statement is refused" {
     "vé",
   )
   expect expand(sample(), text) fails Refusal { reason: :syntax, .. }
+}
+
+// An issue's number is often no volume's, and `ERR outside` would then hide the slip.
+test "a slash that's typed for any colon is refused as malformed" {
+  (a, b) = (each(1, 2, 4), each(1, 2, 3, 4, 9))
+  for text in [
+    "v{a}:{b}",
+    "v{a}:{b}-4",
+    "v{a}:{b}/4",
+    "v{a}:{b}-v5:1",
+    "v{a}:{b}/v5:1",
+    "[v{a}:{b}]",
+    "[v1:1+v{a}:{b}]",
+    "v1:1,v{a}:{b}",
+  ] {
+    for at, byte in text.bytes {
+      if byte != ':' { continue }
+      expect expand(sample(), "{text[..at]}/{text[at + 1..]}") fails Refusal { reason: :syntax, .. }
+    }
+  }
 }
 
 test "an issue that was never published is refused" {

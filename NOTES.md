@@ -24,6 +24,7 @@
 
 ## Other rules
 - A library holds an issue once, and a statement that names it twice is refused.
+- A combined issue without both issue numbers gets `ERR syntax` even if its numbers are outside the pattern too.
 - The consortium sets each journal's number of copies, and nothing of a journal can be withdrawn until it has.
 - A piece that would fill a partner's gap goes at commit, so it's only offered if it can be spared. It counts as the partner's copy once it's in the partner's statement.
 - A stale commit is refused whole, even if only some of it fails the recheck.

@@ -133,12 +133,19 @@ fn read_run(pattern: Pattern, text: Str) -> Run {
 
   is_combined = text.has('/')
   (from, to) = text.cut(if is_combined { '/' } else { '-' })
+  if is_combined and not are_issues(from, to) { fail Malformed {} }
   start = read_point(pattern, from)
   end = if to is some(written) { read_end(pattern, start, written) } else { start }
   first = start.issue else start.volume.first
   last = end.issue else end.volume.last
   if first > last or (is_combined and first == last) { fail Malformed {} }
   Run { first, last, is_combined }
+}
+
+// Whether both ends of a run have an issue number. This goes by the text alone, so that v1/9, typed
+// for v1:9, is malformed whether or not there's a v9.
+fn are_issues(from: Str, to: Str?) -> Bool {
+  from.has(':') and to is some(end) and (end.has(':') or not end.starts_with("v"))
 }
 
 // A bare number is a volume after a volume, as in v1-3, and an issue after an issue, as in v1:1-3.

@@ -1387,6 +1387,8 @@ test "a correction brings back just the issues that it names after restoring" {
     expect send("ash", "CORRECT ash mind [v1]-[v5] restoring v1-5")
       == "ERR denied only the consortium can do that"
     expect send("consortium", "CORRECT ash mind [v1]-[v4] restoring v1-5") == "OK [v1]-[v4]"
+    expect send("ash", "STATEMENT ash mind withdrawn") == "OK none"
+    expect send("ash", "STATEMENT ash mind lost") == "OK v5"
     expect send("ash", "HOLD ash mind [v1]-[v5]") == "ERR lost v5:1 was lost"
   })
 }
@@ -1484,5 +1486,37 @@ test "a decline goes by today's agreed number and members, and the consortium's 
     expect send("birch", "DECLINE 1") == "ERR needed v2:1 has fewer copies than agreed"
     expect send("consortium", "DECLINE 1") == "OK"
     expect send("birch", "DECLINE 1") == "ERR state the offer is declined"
+  })
+}
+
+// ## Reading the records
+
+test "any member can read what a library withdrew or lost, until it's forgotten" {
+  with_partners("v1-5", "none", "none", "[v1],[v3]", () => {
+    clear("dale")
+    expect send("consortium", "CORRECT ash mind v1:1-v5:2") == "OK v1:1-v5:2"
+    restart_with(five_members)
+    for (words, reply) in [
+      ("dale mind withdrawn", "OK v1,v3"),
+      ("ash mind lost", "OK v5:3-4"),
+      ("dale mind lost", "OK none"),
+      ("cedar mind withdrawn", "OK none"),
+      ("nobody mind lost", "OK none"),
+      ("dale mind gone", "ERR syntax usage: STATEMENT library journal [withdrawn|lost]"),
+      ("dale mind held", "ERR syntax usage: STATEMENT library journal [withdrawn|lost]"),
+      ("dale nature lost", "ERR missing there's no journal nature"),
+    ] {
+      expect send("birch", "STATEMENT {words}") == reply
+    }
+
+    expect send("consortium", "FORGET dale mind") == "OK"
+    expect send("birch", "STATEMENT dale mind withdrawn") == "OK none"
+  })
+}
+
+test "the withdrawn record has pieces that are on offer, and outlasts the library's token" {
+  with_offer(() => {
+    restart_with(five_members.filter(name => name != "ash"))
+    expect send("birch", "STATEMENT ash mind withdrawn") == "OK v2"
   })
 }

@@ -1,6 +1,7 @@
 // These tests run the real main on a simulated network, disk and clock.
 import tasks
 import server/scenarios { close, power_loss, set_disk_fault, start, wait, write_bytes }
+import ./plain_reader
 
 with scenarios
 
@@ -1518,5 +1519,105 @@ test "the withdrawn record has pieces that are on offer, and outlasts the librar
   with_offer(() => {
     restart_with(five_members.filter(name => name != "ash"))
     expect send("birch", "STATEMENT ash mind withdrawn") == "OK v2"
+  })
+}
+
+// Sends a request of the consortium's that has to succeed, and returns what follows the OK.
+fn ask_as_office(request: Str) -> Text {
+  reply = send("consortium", request)
+  expect reply.starts_with("OK")
+  reply.trim_prefix("OK").trim()
+}
+
+// Writes a statement of five quarterly volumes issue by issue, so that a new pattern can't add any.
+fn spelled_out(statement: Str) -> List<Text> {
+  labels = plain_reader.published(List.filled_by(5, at => (at + 1, 4)))
+  var pieces = Map<(Int, Bool), List<Text>>()
+  for at, place in plain_reader.places(labels, statement) else panic("the reply is malformed") {
+    held = place else continue
+    pieces.get_or_insert((held.piece, held.is_bound), []).push("v{labels[at].0}:{labels[at].1}")
+  }
+
+  pieces.map(((_, is_bound), issues) => if is_bound { "[{issues.join("+")}]" } else { issues[0] })
+}
+
+fn is_from_v3_on(entry: Str) -> Bool { ["v3:", "v4:", "v5:"].any(name => entry.contains(name)) }
+
+fn joined(entries: [Text]) -> Text {
+  if entries.is_empty() { "none" } else { entries.join(",") }
+}
+
+// Gives v3 a fifth issue by README.md's steps, knowing only the libraries' names and the replies.
+fn mend_v3(names: [Text], in_tokens: [Text]) {
+  [_, agreed, ..] = ask_as_office("JOURNAL mind").words().list()[..] else panic("it has copies")
+  _ = ask_as_office("KEEP mind 200")
+  if in_tokens != names { restart_with(names) }
+
+  var noted = List<(Text, List<Text>, List<Text>)>()
+  for library in names[1..] {
+    held = spelled_out(ask_as_office("STATEMENT {library} mind"))
+    withdrawn = spelled_out(ask_as_office("STATEMENT {library} mind withdrawn"))
+    lost = spelled_out(ask_as_office("STATEMENT {library} mind lost"))
+    earlier = held.filter(entry => not is_from_v3_on(entry))
+    _ = ask_as_office("CORRECT {library} mind {joined(earlier)}")
+
+    var erased = List<Text>()
+    if (held + lost).any(entry => is_from_v3_on(entry)) {
+      _ = ask_as_office("FORGET {library} mind lost")
+      erased.extend(lost)
+    }
+
+    if withdrawn.any(entry => is_from_v3_on(entry)) {
+      _ = ask_as_office("FORGET {library} mind")
+      erased.extend(withdrawn)
+    }
+
+    noted.push((library, held, erased))
+  }
+
+  _ = ask_as_office("PATTERN mind v1-2x4,v3x5,v4-5x4")
+  for (library, held, erased) in noted {
+    for entries in [held + erased, held] {
+      _ = ask_as_office("CORRECT {library} mind {joined(entries)}")
+    }
+  }
+
+  if in_tokens != names { restart_with(in_tokens) }
+  _ = ask_as_office("KEEP mind {agreed}")
+}
+
+type Fate = kept | withdrawn | lost
+
+test "mending a pattern from the replies alone keeps each copy, and lets none that's gone return" {
+  volumes = [(1, each(Fate.all)), (3, each(Fate.all)), (5, each(Fate.all))]
+  has_left = each(false, true)
+  with_partners("v1-5", "none", "none", "[v1],[v3],[v5]", () => {
+    withdrawn = volumes.filter(((_, fate)) => fate is :withdrawn).map(((volume, _)) => "v{volume}")
+    expect review("dale", joined(withdrawn)).starts_with("OK")
+    expect send("dale", "COMMIT").starts_with("LIST")
+    kept = volumes.filter(((_, fate)) => fate is :kept).map(((volume, _)) => "[v{volume}:1-4]")
+    _ = ask_as_office("CORRECT dale mind {joined(kept)}")
+
+    in_tokens = five_members.filter(name => name != "dale" or not has_left)
+    if has_left { restart_with(in_tokens) }
+    mend_v3(five_members, in_tokens)
+    if has_left { restart_with(five_members) }
+
+    expect send("ash", "STATEMENT ash mind") == "OK v1:1-v3:4,v4-5"
+    expect send("ash", "STATEMENT dale mind")
+      == "OK {joined(kept).replace("v1:1-4", "v1").replace("v5:1-4", "v5")}"
+    for (volume, fate) in volumes {
+      if fate is :kept { continue }
+
+      // Withdrawals that had to be erased are put back as losses.
+      reason = if withdrawn == ["v1"] { fate.name } else { "lost" }
+      for number in 1..=4 {
+        issue = "v{volume}:{number}"
+        expect send("dale", "HOLD dale mind {joined(kept + [issue])}")
+          == "ERR {reason} {issue} was {reason}"
+      }
+    }
+
+    expect review("ash", "all") == "OK go {4 * kept.size} stay {20 - 4 * kept.size} fill 0"
   })
 }

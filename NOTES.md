@@ -2,6 +2,7 @@
 
 ## Open questions
 - Should a library's DECLINE count the giver's own statement? It counts as COMMIT does, as asked, so it does. But if the consortium has put the offered piece back in that statement, it may be the only copy, and a giver that discards it on `declined` loses that. README.md tells the giver to keep such a piece.
+- Should a reply name the libraries that have only withdrawals or losses on record? JOURNAL lists those that hold something, and `ERR held` names none, and the ticket changes neither. So besides the server's replies, mending a pattern takes the names that are or were in TOKENS. If one is missed, PATTERN is refused, and nothing of that library's is erased.
 
 ## Rules that must always hold
 1. No withdrawal takes an issue below the agreed number of copies, even when sessions commit together. The copies are counted among the libraries that are members at that commit.
@@ -49,5 +50,5 @@
 - Raising the agreed number brings nothing back. An issue that's short of it just can't be withdrawn.
 - A library takes one of a journal's 200 places for as long as it holds any of it, or has withdrawals or losses on record. An offer keeps no place, so if the partner's record has been erased and the journal is full, RECEIVE gets `ERR limit`.
 - HOLD and CORRECT give copies only to a library in TOKENS. So one that has left can only be struck off whole, by correcting it to `none`, and what it held is then on record as lost.
-- STATEMENT and EXPAND treat a name with no record as holding nothing.
+- STATEMENT and EXPAND treat a name with no record as having held, withdrawn and lost nothing.
 - The server closes a connection after a failed LOGIN, a line that isn't a command or is too long, a minute without signing in, or an idle hour. Its session is then lost.

@@ -80,6 +80,8 @@ A request is one line of words, and the first is `LOGIN token`. Names have 1 to 
 | `FORGET library journal lost` | consortium | The same, for the record of what the library lost. Each FORGET leaves the other record alone, and gets `ERR missing` if its own is empty |
 | `JOURNAL journal` | any member | Returns the pattern, the agreed copies or `none`, and the libraries that hold any of it |
 | `STATEMENT library journal` | any member | Returns the library's statement |
+| `STATEMENT library journal withdrawn` | any member | Returns the record of what the library withdrew, as a statement of loose issues, or `none`. It includes pieces that are on offer, so **it's no list to discard from** |
+| `STATEMENT library journal lost` | any member | The same, for the record of what the library lost |
 | `EXPAND library journal page` | any member | Lists each piece, followed by its issues |
 | `PROPOSE library journal statement` | that library, or consortium | Proposes those issues, or `all`, in place of any earlier proposal for that library and journal. Returns how many of them are held |
 | `REVIEW` | any member | Sorts the proposed pieces into three lists, and returns their sizes |
@@ -120,13 +122,15 @@ After all their other refusals, REOPEN, ACCEPT and RECEIVE get `ERR stale` while
 ## Mending a pattern
 A pattern is fixed through the last volume that any library holds, withdrew or lost, or that a pending offer's piece has, so a held volume can't gain an issue. If v3 turns out to have five issues and not four, the consortium does this:
 
-1. Note the agreed copies and the libraries that JOURNAL returns. Send `KEEP journal 200`, so that nothing can be withdrawn meanwhile. Have each pending offer with anything from v3 on received or declined, and then note each library's STATEMENT.
-2. CORRECT each statement to leave out v3 and every later volume. A library that has left can only be corrected to `none`, and can't be given its copies back until its token returns.
-3. Send `FORGET library journal lost` for each library that has lost anything from v3 on, which includes those of step 2. Send `FORGET library journal` for each that has withdrawn anything from v3 on.
-4. Send the new PATTERN. `ERR held` means that an offer or a library was missed, perhaps one that holds nothing now.
-5. CORRECT each statement back to what's on the shelf. `[v3]` now names five issues, so write `[v3:1-4]` for a binding that has just the four.
-6. Step 3 erased whole records, for the earlier volumes too, so an old statement could bring those issues back. To prevent that, CORRECT the library's statement to include all that it's known to have withdrawn or lost, and then back again. Those issues are then on record as lost.
-7. Send KEEP with the agreed copies, and REOPEN the offers that step 1 declined. One of `[v3]` is refused, since that now names five issues.
+1. Note the agreed copies that JOURNAL returns. Send `KEEP journal 200`, so that nothing can be withdrawn meanwhile. Ask the libraries to hold back their own changes, since step 8 would strike off what they add.
+2. For every library that is or was in TOKENS, send STATEMENT in all three forms, and `OFFERS` for `open` and `accepted`. Don't go by JOURNAL's list, which leaves out a library that holds nothing now. If one that has left holds, withdrew or lost anything from v3 on, restart with a new token for it, since it couldn't otherwise be given its records back.
+3. Have each pending offer with anything from v3 on received, or else tell its giver to keep the piece and DECLINE it. A library can't, because of step 1. Then note each library's three statements as they now stand. The withdrawn one includes pieces on offer, so it's no list to discard from.
+4. CORRECT each statement that has anything from v3 on, to leave out those pieces.
+5. Send `FORGET library journal lost` for each library that has lost anything from v3 on, which includes those of step 4. Send `FORGET library journal` for each that has withdrawn anything from v3 on. Each erases a whole record, for the earlier volumes too.
+6. Send the new PATTERN. `ERR held` means that an offer or a library was missed.
+7. Reword the noted statements so that they name the same issues as before. `v3` now names five, so `[v3]` becomes `[v3:1-4]`, and `v1-5` becomes `v1:1-v3:4,v4-5`. A library that has the fifth issue can add it later by HOLD.
+8. For each library in step 5, CORRECT its statement to what it held together with each noted record that was erased, joined by commas and leaving out any `none`. Then CORRECT it to just what it held. That puts the erased issues on record again, all as lost, so an old statement can't bring them back. Neither CORRECT needs `restoring`.
+9. Restart without any token that step 2 added. Then send KEEP with the agreed copies, and REOPEN the offers that step 3 declined. One of `[v3]` is refused, since that now names five issues, so have its giver keep the piece, and put that in its statement by CORRECT with `restoring`.
 
 ## What's proved
 The proofs are about the record, and not the real shelves. A copy is an issue in a saved statement, so a piece that's in two statements counts twice.

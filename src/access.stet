@@ -40,7 +40,7 @@ pub fn check_allowed(members: Members, caller: Name, request: Request) {
   claim if succeeds { is_allowed(caller, request) }
 
   match request {
-    :journal(_) | :statement(_, _) | :expand(_, _, _) | :offers(_, _, _) => {}
+    :journal(_) | :statement(_, _, _) | :expand(_, _, _) | :offers(_, _, _) => {}
     :change(:pattern(_, _)) => {}  // This is left to `check_may_set_pattern`.
     :change(:answer(_, _)) => {}   // This is left to `check_may_answer`.
     // Each proposal was checked as it came.

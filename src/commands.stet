@@ -25,10 +25,10 @@ pub fn run(edit session: Session, members: Members, caller: Name, request: Reque
       reply
     }
     :journal(name) => describe_journal(database.state(), name)
-    :statement(library, journal) => {
+    :statement(library, journal, record) => {
       state = database.state()
       _ = state.journal(journal)
-      "OK {state.holding(library, journal).statement}"
+      "OK {state.holding(library, journal).statement_of(record)}"
     }
     :expand(library, journal, page) => list_pieces(database.state(), library, journal, page)
     :propose(library, journal, selection) =>

@@ -1,4 +1,5 @@
 // Compares sessions with a plain model, which is written from the spec and calls none of the code.
+import ./holding { Record }
 import ./offer { Answer }
 import ./pattern { Pattern }
 import ./plain_reader
@@ -532,6 +533,15 @@ fn compare_with_model(forms: [[Form; 3]; 3], steps: [Step]) {
       held = pieces.filter(piece => piece.library == library)
       expect listed_pieces(state, name)
         == held.map(piece => piece.issues.map(model_label).join(" "))
+      for (record, issues) in [
+        (Record.withdrawn, withdrawn[library]),
+        (Record.lost, lost[library]),
+      ] {
+        text = state.holding(name, "mind").statement_of(record)
+        expect named_pieces(["{name} mind {text}"])
+          == issues.sorted().map(issue => ModelPiece { library, issues: [issue], is_bound: false })
+      }
+
       for status in Status.all {
         expect listed_offers(state, name, status)
           == List

@@ -18,6 +18,17 @@ pub Holding is store.Row, Equal
 
 pub fn Holding.new() -> Holding { Holding {} }
 
+pub type Record = held | withdrawn | lost
+
+// What was withdrawn or lost is always saved as loose issues, in order.
+pub fn Holding.statement_of(self, record: Record) -> Str {
+  match record {
+    :held => @statement
+    :withdrawn => @withdrawn
+    :lost => @lost
+  }
+}
+
 pub spec fn Holding.place_of(self, pattern: Pattern, issue: Issue) -> Place? {
   notation.place_in(pattern, @statement, issue)
 }

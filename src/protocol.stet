@@ -1,4 +1,5 @@
 // Parses a line into a request. README.md lists the commands.
+import ./holding { Record }
 import ./listing { PageNumber }
 import ./names { Name }
 import ./offer { Answer, OfferNumber, Status }
@@ -21,7 +22,7 @@ pub type Change =
 pub type Request =
   | change(Change)
   | journal(journal: Name)
-  | statement(library: Name, journal: Name)
+  | statement(library: Name, journal: Name, record: Record)
   | expand(library: Name, journal: Name, page: PageNumber)
   | propose(library: Name, journal: Name, selection: Text)
   | review
@@ -49,7 +50,11 @@ pub fn parse(line: [u8]) -> Request {
     ["FORGET", library, journal] => :change(:forget(parse_name(library), parse_name(journal)))
     ["FORGET", library, journal, "lost"] =>
       :change(:forget_lost(parse_name(library), parse_name(journal)))
-    ["STATEMENT", library, journal] => :statement(parse_name(library), parse_name(journal))
+    ["STATEMENT", library, journal] => :statement(parse_name(library), parse_name(journal), :held)
+    ["STATEMENT", library, journal, "withdrawn"] =>
+      :statement(parse_name(library), parse_name(journal), :withdrawn)
+    ["STATEMENT", library, journal, "lost"] =>
+      :statement(parse_name(library), parse_name(journal), :lost)
     ["EXPAND", library, journal, page] =>
       :expand(parse_name(library), parse_name(journal), parse_page(page))
     ["PROPOSE", library, journal, selection] =>
@@ -77,7 +82,7 @@ table usage(command: Str) -> Str? {
   "HOLD"      => "HOLD library journal statement"
   "CORRECT"   => "CORRECT library journal statement [restoring issues]"
   "FORGET"    => "FORGET library journal [lost]"
-  "STATEMENT" => "STATEMENT library journal"
+  "STATEMENT" => "STATEMENT library journal [withdrawn|lost]"
   "EXPAND"    => "EXPAND library journal page"
   "PROPOSE"   => "PROPOSE library journal statement|all"
   "REVIEW"    => "REVIEW"

@@ -98,7 +98,7 @@ A request is one line of words, and the first is `LOGIN token`. Names have 1 to 
 
 A session belongs to its connection, and reserves nothing. Discard a `go` piece only after COMMIT has answered, and keep a `fill` piece until its offer is accepted or declined.
 
-A journal can have 50,000 issues and 200 libraries, volume numbers go up to 9999, and a volume can have 999 issues. A session can have 1,000 proposals, whose journals have 200,000 issues in all, counting the whole journal again for each proposal. A line can have 1 MiB. With everything at its limit, a commit holds up other writes for 5 to 15 seconds.
+A journal can have 50,000 issues and 200 libraries, volume numbers go up to 9999, and a volume can have 999 issues. A session can have 1,000 proposals, whose journals have 200,000 issues in all, counting the whole journal again for each proposal. A line can have 1 MiB. With everything at its limit, a commit holds up other writes for 5 to 15 seconds, and a library's DECLINE, which counts the copies too, for 1 or 2.
 
 There's no quota. Members are trusted not to fill the server's memory with journals, open reviews or offers, which are kept for good.
 

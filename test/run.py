@@ -147,6 +147,12 @@ def largest(journal_count, long_statements):
     alternate = ",".join(longest.split(",")[::2])
     assert timed(f"CORRECT library-1 daily-0 {alternate}")[0] == f"OK {alternate}"
     assert timed(f"HOLD library-1 daily-0 {longest}")[0] == "ERR lost v9900:2 was lost"
+    assert timed(f"CORRECT library-1 daily-0 {longest}")[0] == "ERR lost v9900:2 was lost"
+    lost = ",".join(daily_issues()[1::2])
+    assert timed("STATEMENT library-1 daily-0 lost")[0] == f"OK {lost}"
+    assert timed("STATEMENT library-0 daily-0 withdrawn")[0] == "OK v9900-9950"
+    assert timed(f"CORRECT library-1 daily-0 {longest} restoring {lost}")[0] == f"OK {longest}"
+    assert timed(f"CORRECT library-1 daily-0 {alternate}")[0] == f"OK {alternate}"
     assert timed("FORGET library-1 daily-0 lost")[0] == "OK"
     assert timed(f"HOLD library-1 daily-0 {longest}")[0] == f"OK {longest}"
 
@@ -197,8 +203,9 @@ def answer_offers(fills):
     assert listed == [f"{number} {fill}" for number, fill in enumerate(fills, 1)]
     assert office.timed("ACCEPT 199992")[0] == "OK"
     assert office.timed("RECEIVE 199992")[0] == "OK v9900:1,[v9950:49],v9950:50"
-    assert office.timed("DECLINE 1")[0] == "OK"
-    assert office.timed("REOPEN 1")[0] == "OK"
+    for client in [office, Client(PARTNER)]:
+        assert client.timed("DECLINE 1")[0] == "OK"
+        assert office.timed("REOPEN 1")[0] == "OK"
 
 
 def largest_piece(number):
@@ -213,6 +220,13 @@ def largest_piece(number):
     office.ok(f"PROPOSE {GIVER} tome all")
     assert office.ok("REVIEW") == "go 0 stay 0 fill 1"
     assert office.timed("COMMIT")[1] == [f"{GIVER} tome none"]
+    partner, last = Client(PARTNER), inner[-1]
+    office.ok("CORRECT library-0 tome v9900:1-v9950:48")
+    assert partner.timed(f"DECLINE {number}")[0] == f"ERR needed {last} has fewer copies than agreed"
+    office.ok(f"CORRECT {GIVER} tome {last} restoring {last}")
+    refusal = f"ERR stale {GIVER} tome {last} is in the giver's statement"
+    assert partner.timed(f"ACCEPT {number}")[0] == refusal
+    office.ok(f"CORRECT {GIVER} tome none")
     for answer in ["DECLINE", "REOPEN", "ACCEPT"]:
         assert office.timed(f"{answer} {number}")[0] == "OK"
     assert office.timed(f"RECEIVE {number}")[0] == f"OK v9900:1,{piece},v9950:50"

@@ -9,7 +9,7 @@ import ./pattern { Issue }
 import ./protocol { Change, Request }
 import ./review { Verdict }
 import ./session { Session }
-import ./state { database, State }
+import ./state { database, is_fair_change, State }
 import ./statement
 
 // Returns the reply.
@@ -79,6 +79,9 @@ fn apply(
   claim if succeeds and access.is_allowed(caller, :change(change)) and session.is_for(caller) {
     access.may_change(caller, old state, state)
   }
+
+  // The store requires this of every change.
+  claim if succeeds { is_fair_change(old state, state) }
 
   // Whatever a library withdraws still has the agreed number of copies among today's members.
   claim if succeeds and change is not :correct(_, _, _, _) {

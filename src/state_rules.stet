@@ -39,7 +39,7 @@ pub State is saved_state.Stored {
   }
 }
 
-spec fn is_fair_change(before: State, after: State) -> Bool {
+pub spec fn is_fair_change(before: State, after: State) -> Bool {
   every journal: Name {
     every library: Name {
       is_corrected =

@@ -160,7 +160,7 @@ The proofs assume that the store gives back what was saved, and they don't rule 
 - PATTERN leaves every library holding the same issues, in the same pieces.
 - HOLD and CORRECT leave that library with just what its statement names, and touch no other holding. HOLD drops nothing.
 - Whatever leaves a statement goes on record, as withdrawn or as lost. It stays there until a CORRECT or a RECEIVE puts it in the statement, or a FORGET names that library, journal and record. FORGET changes no statement.
-- A withdrawn or lost issue comes back only by a CORRECT that names it after `restoring`, or in the piece of a RECEIVE.
+- An issue that's on record as withdrawn or lost comes back only by a CORRECT that names it after `restoring`, or in the piece of a RECEIVE.
 - The pieces in a review's `go` and `fill` lists have just the issues that its commit would withdraw. Each of those was selected by a PROPOSE, and was held at that time. That a later PROPOSE or an ABORT takes a proposal back is only tested.
 - A COMMIT that succeeds withdraws just those issues, and returns a line for each library and journal that it changed.
 - A COMMIT saves one offer for each line of the `fill` list, with that line and in that order, and no others. Each offer is exactly one piece that its giver had on the shelf, bound and combined the same way, and has just given up.
@@ -185,4 +185,5 @@ The proofs assume that the store gives back what was saved, and they don't rule 
 - That FORGET does erase its record, which patterns a library may still send, and which refusal wins when several apply.
 - Putting a review's lists into pages, the `stay` list and its reasons, and the replies to JOURNAL, STATEMENT, EXPAND and OFFERS.
 - Finding gaps, choosing a partner that a piece fits, and a commit's recheck of both. That an offer matches its line, and that ACCEPT, RECEIVE, DECLINE and REOPEN each lead to the right state. The plain model checks these too.
-- That REOPEN isn't refused without cause, and that an offer's line still names its piece after a change of pattern.
+- That no answer to an offer is refused without cause, which issue a refusal names, and that an offer's line still names its piece after a change of pattern.
+- The steps for mending a pattern, which a test follows from the server's replies.

@@ -60,9 +60,8 @@ proof fn entry_keeps_meaning(was: Pattern, now: Pattern, entry: [u8], end: Int) 
       runs = texts.filter_map(text => run_named(was, text))
       prove every text in texts { run_named(now, text) == run_named(was, text) } by {
         if run_named(was, text) is some(run) {
-          prove runs.has(run)
           prove place_in_entry(was, entry, run.last) is not none
-          run_keeps_meaning(was, now, text, end)
+          run_keeps_meaning(was, now, text, end)  // A binding keeps its meaning run by run.
         }
       }
 

@@ -1621,3 +1621,108 @@ test "mending a pattern from the replies alone keeps each copy, and lets none th
     expect review("ash", "all") == "OK go {4 * kept.size} stay {20 - 4 * kept.size} fill 0"
   })
 }
+
+// ## Answers that tidying has to keep
+
+test "FORGET takes no record's name but lost, needs a journal, and leaves the other record alone" {
+  with_partners("[v1]-[v3]", "v1", "none", "none", () => {
+    expect review("ash", "v1") == "OK go 1 stay 0 fill 0"
+    expect send("ash", "COMMIT") == "LIST 1\nash mind [v2]-[v3]"
+    expect send("consortium", "CORRECT ash mind [v2]") == "OK [v2]"
+    for (words, reply) in [
+      ("ash mind withdrawn", "ERR syntax usage: FORGET library journal [lost]"),
+      ("ash mind held", "ERR syntax usage: FORGET library journal [lost]"),
+      ("ash nature", "ERR missing there's no journal nature"),
+      ("ash nature lost", "ERR missing there's no journal nature"),
+      ("ash mind", "OK"),
+    ] {
+      expect send("consortium", "FORGET {words}") == reply
+    }
+
+    expect send("ash", "STATEMENT ash mind lost") == "OK v3"
+  })
+}
+
+test "a correction checks its library, its journal, its statement and then what it's restoring" {
+  with_partners("v1", "none", "none", "none", () => {
+    for (words, reply) in [
+      ("ash mind v9 restoring v1,v1", "ERR outside the pattern has no v9"),
+      ("ash mind v1,v1 restoring v9", "ERR twice v1:1 is named twice"),
+      ("nobody nature v1", "ERR missing there's no library nobody"),
+      ("nobody nature none", "ERR missing there's no journal nature"),
+      ("nobody mind none", "OK none"),
+    ] {
+      expect send("consortium", "CORRECT {words}") == reply
+    }
+  })
+}
+
+test "a review passes over the proposal of a library whose whole record has been erased" {
+  with_partners("[v2]", "none", "none", "none", () => {
+    expect send("ash", "PROPOSE ash mind all") == "OK 4"
+    erase_holding("ash")
+    expect send("consortium", "PATTERN mind v1-5x3") == "OK 15"
+    expect send("ash", "REVIEW") == "OK go 0 stay 0 fill 0"
+    expect send("ash", "HOLD ash mind [v2]") == "OK [v2]"
+    expect send("ash", "COMMIT") == "LIST 1\nash mind [v2]"
+  })
+}
+
+test "a review that's refused as stale drops the earlier one" {
+  with_partners("[v2]", "[v2]", "none", "none", () => {
+    expect review("ash", "all") == "OK go 1 stay 0 fill 0"
+    expect send("consortium", "CORRECT ash mind v1") == "OK v1"
+    expect send("consortium", "FORGET ash mind lost") == "OK"
+    erase_holding("birch")
+    expect send("consortium", "PATTERN mind v1x4,v2-5x3") == "OK 16"
+    expect send("ash", "REVIEW") == "ERR stale ash mind has been corrected"
+    for request in ["PAGE go 1", "COMMIT"] {
+      expect send("ash", request) == "ERR unreviewed send REVIEW first"
+    }
+  })
+}
+
+test "a proposal that's sent again goes to the back" {
+  with_partners("[v1]", "[v1]", "none", "none", () => {
+    for library in ["ash", "birch", "ash"] {
+      expect send("consortium", "PROPOSE {library} mind all") == "OK 4"
+    }
+
+    expect send("consortium", "REVIEW") == "OK go 1 stay 1 fill 0"
+    expect send("consortium", "PAGE go 1") == "LIST 1\nbirch mind [v1]"
+    expect send("consortium", "COMMIT") == "LIST 2\nbirch mind none\nash mind [v1]"
+    expect send("consortium", "JOURNAL mind") == "OK v1-5x4 1 ash"
+  })
+}
+
+test "a decline counts the piece as a copy once it's back in its giver's statement" {
+  with_offer(() => {
+    expect send("consortium", "CORRECT cedar mind none") == "OK none"
+    expect send("birch", "DECLINE 1") == "ERR needed v2:1 has fewer copies than agreed"
+    restore_to_ash("[v2]")
+    expect send("birch", "DECLINE 1") == "OK"
+    expect review("ash", "all") == "OK go 0 stay 1 fill 0"
+  })
+}
+
+test "RECEIVE checks fit before the giver's statement, and when it's refused makes good no loss" {
+  with_offer(() => {
+    expect send("birch", "ACCEPT 1") == "OK"
+    expect send("birch", "HOLD birch mind v1,[v2:1+v3]") == "OK v1,[v2:1+v3]"
+    restore_to_ash("[v2]")
+    expect send("birch", "RECEIVE 1") == "ERR drops it splits [v2:1+v3]"
+    expect send("consortium", "CORRECT birch mind v1,v3") == "OK v1,v3"
+    expect send("birch", "RECEIVE 1") == still_held("v2:1")
+    expect send("birch", "STATEMENT birch mind lost") == "OK v2:1"
+  })
+}
+
+test "a blank line or a second LOGIN isn't a command, and closes the connection" {
+  with_partners("none", "none", "none", "none", () => {
+    for line in ["", "LOGIN {token_of("consortium")}"] {
+      reply = write_bytes("ash", "{line}\n", 1s)
+      expect reply.bytes() == "ERR unknown that isn't a command\n" and reply.is_closed()
+      reconnect("ash")
+    }
+  })
+}

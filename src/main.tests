@@ -5,16 +5,42 @@ import ./plain_reader
 
 with scenarios
 
-const members: List<Text> = ["consortium", "ash", "birch", "cedar"]
+const members: List<Text> = ["consortium", "ash", "birch", "cedar", "dale"]
 
 // Starts the server, and signs each member in on a connection of that name.
-fn with_server(scenario: fn()) { with_members(members, scenario) }
-
-fn with_members(names: [Text], scenario: fn()) {
-  scenarios.run(main, settings: ["--listen", "127.0.0.1:8090", tokens_setting(names)], () => {
-    for name in names { sign_in(name) }
+fn with_server(scenario: fn()) {
+  scenarios.run(main, settings: ["--listen", "127.0.0.1:8090", tokens_setting(members)], () => {
+    for name in members { sign_in(name) }
     scenario()
   })
+}
+
+// The same, with a quarterly called mind and each library's statement of it.
+fn with_mind(
+  ash: Str = "none",
+  birch: Str = "none",
+  cedar: Str = "none",
+  dale: Str = "none",
+  agreed: Int = 1,
+  volumes: Int = 5,
+  scenario: fn(),
+) {
+  with_server(() => {
+    expect send("ash", "PATTERN mind v1-{volumes}x4") == "OK {4 * volumes}"
+    expect send("consortium", "KEEP mind {agreed}") == "OK"
+    for (library, held) in [("ash", ash), ("birch", birch), ("cedar", cedar), ("dale", dale)] {
+      expect send(library, "HOLD {library} mind {held}") == "OK {held}"
+    }
+
+    scenario()
+  })
+}
+
+// Starts the server again with every member's token, or all but one, and signs those members in.
+fn restart(without: Str? = none) {
+  names = members.filter(name => name != without)
+  start([tokens_setting(names)])
+  for name in names { reconnect(name) }
 }
 
 fn tokens_setting(names: [Text]) -> Text {
@@ -44,8 +70,7 @@ test "a journal's pattern and agreed copies survive a power failure" {
     expect send("consortium", "KEEP mind 2") == "OK"
     expect send("ash", "PATTERN mind v1-2x4,v3x4") == "OK 12"
     power_loss()
-    start([])
-    reconnect("birch")
+    restart()
     expect send("birch", "JOURNAL mind") == "OK v1-3x4 2"
   })
 }
@@ -86,18 +111,8 @@ test "only the consortium sets the number of copies" {
   })
 }
 
-// Loads a quarterly, with the three libraries' statements.
-fn load_mind(agreed: Int, ash: Str, birch: Str, cedar: Str, volumes: Int = 10) {
-  expect send("ash", "PATTERN mind v1-{volumes}x4") == "OK {4 * volumes}"
-  expect send("consortium", "KEEP mind {agreed}") == "OK"
-  for (library, held) in [("ash", ash), ("birch", birch), ("cedar", cedar)] {
-    expect send(library, "HOLD {library} mind {held}") == "OK {held}"
-  }
-}
-
 test "a library's statement may add and bind issues, but can't drop or split any" {
-  with_server(() => {
-    load_mind(2, "[v1],v2:1/2,v2:3", "none", "none")
+  with_mind(ash: "[v1],v2:1/2,v2:3", agreed: 2, volumes: 10, () => {
     expect send("ash", "HOLD ash mind [v1],v2:1/2") == "ERR drops it leaves out v2:3"
     expect send("ash", "HOLD ash mind none") == "ERR drops it leaves out v1:1"
     expect send("ash", "HOLD ash mind v1,v2:1/2,v2:3") == "ERR drops it splits [v1]"
@@ -109,8 +124,7 @@ test "a library's statement may add and bind issues, but can't drop or split any
 }
 
 test "a library loads only its own statement, and only the consortium corrects one" {
-  with_server(() => {
-    load_mind(2, "v1-2", "v1", "none")
+  with_mind(ash: "v1-2", birch: "v1", agreed: 2, volumes: 10, () => {
     expect send("birch", "HOLD ash mind v1-3") == "ERR denied birch can't act for ash"
     expect send("ash", "CORRECT ash mind v1") == "ERR denied only the consortium can do that"
     expect send("consortium", "HOLD ash mind v1-3") == "OK v1-3"
@@ -121,8 +135,7 @@ test "a library loads only its own statement, and only the consortium corrects o
 }
 
 test "only a member library can hold a copy" {
-  with_server(() => {
-    load_mind(2, "v1", "none", "none")
+  with_mind(ash: "v1", agreed: 2, () => {
     name = each("ahs", "consortium")
     command = each("HOLD", "CORRECT")
     expect send("consortium", "{command} {name} mind v1") == "ERR missing there's no library {name}"
@@ -132,8 +145,7 @@ test "only a member library can hold a copy" {
 const pattern_denied = "ERR denied a library can only add volumes after the last"
 
 test "a pattern can change only after the last volume that's held" {
-  with_server(() => {
-    load_mind(2, "v1", "v3:1", "none")
+  with_mind(ash: "v1", birch: "v3:1", agreed: 2, volumes: 10, () => {
     for pattern in ["v1-2x4", "v1-2x4,v3-10x6", "v2-11x4", "v1x4,v2x3,v3-10x4"] {
       expect send("cedar", "PATTERN mind {pattern}") == pattern_denied
       expect send("consortium", "PATTERN mind {pattern}")
@@ -146,7 +158,7 @@ test "a pattern can change only after the last volume that's held" {
 }
 
 test "a combined issue needs an issue number at both ends, wherever a statement is read" {
-  with_mind("none", "none", "none", () => {
+  with_mind(() => {
     requests = [
       "HOLD ash mind",
       "CORRECT ash mind",
@@ -164,8 +176,7 @@ test "a combined issue needs an issue number at both ends, wherever a statement 
 }
 
 test "a run is expanded into its pieces and their issues" {
-  with_server(() => {
-    load_mind(2, "[v1:1+v1:3-4],v2:1/2,v2:4-v3:1", "none", "none")
+  with_mind(ash: "[v1:1+v1:3-4],v2:1/2,v2:4-v3:1", agreed: 2, () => {
     expect send("birch", "EXPAND ash mind 1") == """
       LIST 4
       [v1:1+v1:3-4] v1:1 v1:3 v1:4
@@ -179,8 +190,8 @@ test "a run is expanded into its pieces and their issues" {
 }
 
 test "a review says what can go, and why the rest must stay" {
-  with_server(() => {
-    load_mind(2, "[v1]-[v3],v4:1/2,v4:3-4", "v1-4", "v1:1-v2:2,v3:1-v4:3")
+  (ash, birch, cedar) = ("[v1]-[v3],v4:1/2,v4:3-4", "v1-4", "v1:1-v2:2,v3:1-v4:3")
+  with_mind(ash, birch, cedar, agreed: 2, volumes: 10, () => {
     expect send("ash", "PROPOSE ash mind v1-v3:2,v4-10") == "OK 14"
     expect send("ash", "PAGE go 1") == "ERR unreviewed send REVIEW first"
     expect send("ash", "REVIEW") == "OK go 3 stay 3 fill 0"
@@ -196,8 +207,7 @@ test "a review says what can go, and why the rest must stay" {
 }
 
 test "within a session, the earlier proposal gets the spare copy" {
-  with_server(() => {
-    load_mind(2, "[v1]", "[v1]", "[v1]")
+  with_mind(ash: "[v1]", birch: "[v1]", cedar: "[v1]", agreed: 2, () => {
     for library in ["cedar", "ash"] {
       expect send("consortium", "PROPOSE {library} mind all") == "OK 4"
     }
@@ -230,8 +240,7 @@ fn review(library: Str, selection: Str) -> Text {
 }
 
 test "a commit returns each library's rewritten statement, and ends the session" {
-  with_server(() => {
-    load_mind(1, "[v1]-[v5]", "v2-3,v4:1/2", "v3:2")
+  with_mind(ash: "[v1]-[v5]", birch: "v2-3,v4:1/2", cedar: "v3:2", () => {
     expect send("consortium", "PROPOSE ash mind all") == "OK 20"
     expect send("consortium", "PROPOSE birch mind v3-4") == "OK 6"
     expect send("consortium", "COMMIT") == "ERR unreviewed send REVIEW first"
@@ -243,9 +252,8 @@ test "a commit returns each library's rewritten statement, and ends the session"
 }
 
 test "when three libraries commit at once, each counting on the others, only one withdraws" {
-  with_server(() => {
-    load_mind(2, "[v1]", "[v1]", "[v1]")
-    libraries = members[1..]
+  with_mind(ash: "[v1]", birch: "[v1]", cedar: "[v1]", agreed: 2, () => {
+    libraries = ["ash", "birch", "cedar"]
     for library in libraries { expect review(library, "all") == "OK go 1 stay 0 fill 0" }
     replies = simulate(only: [], () => tasks.map(libraries, library => send(library, "COMMIT")))
 
@@ -259,20 +267,19 @@ test "when three libraries commit at once, each counting on the others, only one
 }
 
 test "libraries that commit at once both withdraw, if they don't count on each other" {
-  with_server(() => {
-    load_mind(1, "[v1]-[v2]", "[v1]-[v2]", "none")
+  with_mind(ash: "[v1]-[v2]", birch: "[v1]-[v2]", () => {
     expect review("ash", "v1") == "OK go 1 stay 0 fill 0"
       and review("birch", "v2") == "OK go 1 stay 0 fill 0"
-    replies = simulate(only: [], () => tasks.map(members[1..3], library => send(library, "COMMIT")))
+    replies =
+      simulate(only: [], () => tasks.map(["ash", "birch"], library => send(library, "COMMIT")))
     expect replies == ["LIST 1\nash mind [v2]", "LIST 1\nbirch mind [v1]"]
   })
 }
 
 test "a commit is refused whole if anything that it relied on has changed" {
-  with_server(() => {
-    load_mind(1, "v1-2", "v1-2", "none")
+  with_mind(ash: "v1-2", birch: "v1-2", () => {
     expect send("ash", "PATTERN isis v1x1") == "OK 1" and send("consortium", "KEEP isis 1") == "OK"
-    for library in members[1..3] { expect send(library, "HOLD {library} isis v1") == "OK v1" }
+    for library in ["ash", "birch"] { expect send(library, "HOLD {library} isis v1") == "OK v1" }
     expect send("ash", "PROPOSE ash isis all") == "OK 1"
     expect review("ash", "v1") == "OK go 5 stay 0 fill 0"
 
@@ -296,12 +303,11 @@ fn erase_holding(library: Str) {
 }
 
 test "a commit is refused if its issues have been renumbered" {
-  with_server(() => {
-    load_mind(1, "v1", "v1", "none")
+  with_mind(ash: "v1", birch: "v1", () => {
     expect review("ash", "v1") == "OK go 4 stay 0 fill 0"
-    for library in members[1..3] { erase_holding(library) }
+    for library in ["ash", "birch"] { erase_holding(library) }
     expect send("consortium", "PATTERN mind v1-2x2") == "OK 4"
-    for library in members[1..3] {
+    for library in ["ash", "birch"] {
       expect send(library, "HOLD {library} mind v1-2") == "OK v1-2"
     }
 
@@ -310,12 +316,11 @@ test "a commit is refused if its issues have been renumbered" {
 }
 
 test "a proposal doesn't grow to cover issues that a new pattern adds to its volumes" {
-  with_server(() => {
-    load_mind(1, "v1", "none", "none")
+  with_mind(ash: "v1", () => {
     expect send("ash", "PROPOSE ash mind v1") == "OK 4"
     erase_holding("ash")
     expect send("consortium", "PATTERN mind v1x6") == "OK 6"
-    for library in members[1..3] { expect send(library, "HOLD {library} mind v1") == "OK v1" }
+    for library in ["ash", "birch"] { expect send(library, "HOLD {library} mind v1") == "OK v1" }
 
     expect send("ash", "REVIEW") == "ERR stale ash mind has been corrected"
     expect review("ash", "v1") == "OK go 6 stay 0 fill 0"
@@ -323,8 +328,7 @@ test "a proposal doesn't grow to cover issues that a new pattern adds to its vol
 }
 
 test "a pattern can grow between a proposal, its review and its commit" {
-  with_server(() => {
-    load_mind(1, "[v1]", "v1", "none")
+  with_mind(ash: "[v1]", birch: "v1", () => {
     expect send("ash", "PROPOSE ash mind v1") == "OK 4"
     expect send("consortium", "PATTERN mind v1x4,v2x6") == "OK 10"
     expect send("ash", "REVIEW") == "OK go 1 stay 0 fill 0"
@@ -335,8 +339,7 @@ test "a pattern can grow between a proposal, its review and its commit" {
 }
 
 test "what the review said must stay does, even if it could now be spared" {
-  with_server(() => {
-    load_mind(1, "[v1]-[v2]", "v1", "none")
+  with_mind(ash: "[v1]-[v2]", birch: "v1", () => {
     expect review("ash", "all") == "OK go 1 stay 1 fill 0"
     expect send("cedar", "HOLD cedar mind v2") == "OK v2"
     expect send("ash", "COMMIT") == "LIST 1\nash mind [v2]"
@@ -344,8 +347,7 @@ test "what the review said must stay does, even if it could now be spared" {
 }
 
 test "an old statement can't bring back a withdrawn copy, but a correction can" {
-  with_server(() => {
-    load_mind(1, "[v1]-[v2]", "v1", "none")
+  with_mind(ash: "[v1]-[v2]", birch: "v1", () => {
     expect review("ash", "v1") == "OK go 1 stay 0 fill 0"
     expect send("ash", "COMMIT") == "LIST 1\nash mind [v2]"
     expect send("ash", "HOLD ash mind [v1]-[v3]") == "ERR withdrawn v1:1 was withdrawn"
@@ -356,8 +358,7 @@ test "an old statement can't bring back a withdrawn copy, but a correction can" 
 }
 
 test "an old statement can't bring back a withdrawn copy once the rest has been lost" {
-  with_server(() => {
-    load_mind(1, "[v1]-[v2]", "[v1]", "none")
+  with_mind(ash: "[v1]-[v2]", birch: "[v1]", () => {
     expect review("ash", "v1") == "OK go 1 stay 0 fill 0"
     expect send("ash", "COMMIT") == "LIST 1\nash mind [v2]"
     expect send("consortium", "CORRECT ash mind none") == "OK none"
@@ -368,9 +369,8 @@ test "an old statement can't bring back a withdrawn copy once the rest has been 
 }
 
 test "the consortium can forget one library's withdrawals, so that a wrong pattern can be mended" {
-  with_server(() => {
-    load_mind(1, "[v1]-[v2]", "[v1]-[v2]", "[v1]-[v2]")
-    for library in members[1..3] {
+  with_mind(ash: "[v1]-[v2]", birch: "[v1]-[v2]", cedar: "[v1]-[v2]", () => {
+    for library in ["ash", "birch"] {
       expect review(library, "v2") == "OK go 1 stay 0 fill 0"
       expect send(library, "COMMIT") == "LIST 1\n{library} mind [v1]"
     }
@@ -379,7 +379,7 @@ test "the consortium can forget one library's withdrawals, so that a wrong patte
     expect send("consortium", "FORGET cedar mind lost") == "OK"
     expect send("ash", "FORGET ash mind") == "ERR denied only the consortium can do that"
     expect send("consortium", "FORGET ahs mind") == "ERR missing ahs has withdrawn nothing of mind"
-    for library in members[1..3] {
+    for library in ["ash", "birch"] {
       expect send("consortium", "PATTERN mind v1x4,v2x6")
         == "ERR held holdings depend on the pattern through v2"
       expect send("consortium", "FORGET {library} mind") == "OK"
@@ -391,8 +391,7 @@ test "the consortium can forget one library's withdrawals, so that a wrong patte
 }
 
 test "an old statement that's loaded during a commit doesn't undo it" {
-  with_server(() => {
-    load_mind(1, "[v1]-[v2]", "v1", "none")
+  with_mind(ash: "[v1]-[v2]", birch: "v1", () => {
     expect review("ash", "v1") == "OK go 1 stay 0 fill 0"
     requests = [("ash", "COMMIT"), ("consortium", "HOLD ash mind [v1]-[v3]")]
     replies = simulate(only: [], () => tasks.map(requests, ((name, line)) => send(name, line)))
@@ -405,8 +404,7 @@ test "an old statement that's loaded during a commit doesn't undo it" {
 }
 
 test "a commit that can't be saved can be sent again" {
-  with_server(() => {
-    load_mind(1, "[v1]", "[v1]", "none")
+  with_mind(ash: "[v1]", birch: "[v1]", () => {
     expect review("ash", "all") == "OK go 1 stay 0 fill 0"
     set_disk_fault(:full)
     expect send("ash", "COMMIT") == "ERR unsaved nothing was changed"
@@ -418,8 +416,7 @@ test "a commit that can't be saved can be sent again" {
 
 // This runs many times, with a crash, a power loss or a disk fault at each write and sync in turn.
 test "whatever fails, a commit happens whole or not at all, and a confirmed one is kept" {
-  with_server(() => {
-    load_mind(2, "[v1]-[v2]", "[v1]-[v2]", "[v1]-[v2]")
+  with_mind(ash: "[v1]-[v2]", birch: "[v1]-[v2]", cedar: "[v1]-[v2]", agreed: 2, () => {
     expect send("consortium", "PROPOSE ash mind v1") == "OK 4"
     expect send("consortium", "PROPOSE birch mind v2") == "OK 4"
     expect send("consortium", "REVIEW") == "OK go 2 stay 0 fill 0"
@@ -436,8 +433,7 @@ test "whatever fails, a commit happens whole or not at all, and a confirmed one 
 }
 
 test "a spare piece that would fill a gap is offered, withdrawn, and loaded by the partner" {
-  with_server(() => {
-    load_mind(1, "[v1]-[v4]", "v1:1-v2:3,v3", "v1,v3")
+  with_mind(ash: "[v1]-[v4]", birch: "v1:1-v2:3,v3", cedar: "v1,v3", () => {
     expect review("ash", "all") == "OK go 2 stay 2 fill 0"  // Only ash has all of v2.
 
     expect send("birch", "HOLD birch mind v1-4") == "OK v1-4"
@@ -449,8 +445,7 @@ test "a spare piece that would fill a gap is offered, withdrawn, and loaded by t
 }
 
 test "a silent stranger is dropped, while a librarian has time to read a review" {
-  with_server(() => {
-    load_mind(1, "[v1]", "[v1]", "none")
+  with_mind(ash: "[v1]", birch: "[v1]", () => {
     expect review("ash", "all") == "OK go 1 stay 0 fill 0"
     expect not write_bytes("stranger", "", 1s).is_closed()
     wait(50m, jumps: 10)
@@ -468,31 +463,17 @@ test "a line that's too long closes the connection" {
 
 // ## Losses
 
-// Starts from a quarterly of five volumes and one agreed copy.
-fn with_mind(ash: Str, birch: Str, cedar: Str, scenario: fn()) {
-  with_server(() => {
-    load_mind(1, ash, birch, cedar, volumes: 5)
-    scenario()
-  })
-}
-
-// Starts the server again with just these members' tokens, and signs them in.
-fn restart_with(names: [Text]) {
-  start([tokens_setting(names)])
-  for name in names { reconnect(name) }
-}
-
 test "an old statement can't bring back a lost volume, even after a restart" {
-  with_mind("v1-3", "v1-3", "none", () => {
+  with_mind(ash: "v1-3", birch: "v1-3", () => {
     expect send("consortium", "CORRECT ash mind v1,v3") == "OK v1,v3"
-    restart_with(members)
+    restart()
     expect send("ash", "HOLD ash mind v1-3") == "ERR lost v2:1 was lost"
     expect review("birch", "v2") == "OK go 0 stay 4 fill 0"
   })
 }
 
 test "a correction that restores a lost issue takes it off the record of losses" {
-  with_mind("v1-3", "v1-3", "none", () => {
+  with_mind(ash: "v1-3", birch: "v1-3", () => {
     expect send("consortium", "CORRECT ash mind v1,v3") == "OK v1,v3"
     expect send("consortium", "CORRECT ash mind v1-3 restoring v2") == "OK v1-3"
     expect send("ash", "HOLD ash mind v1-4") == "OK v1-4"
@@ -501,7 +482,7 @@ test "a correction that restores a lost issue takes it off the record of losses"
 }
 
 test "losses add up, and HOLD names the earliest unless it has another refusal" {
-  with_mind("[v1]-[v3]", "none", "none", () => {
+  with_mind(ash: "[v1]-[v3]", () => {
     expect send("consortium", "CORRECT ash mind [v1]-[v2]") == "OK [v1]-[v2]"
     expect send("consortium", "CORRECT ash mind [v1],v2:1-2") == "OK [v1],v2:1-2"
     expect send("consortium", "FORGET ash mind") == "ERR missing ash has withdrawn nothing of mind"
@@ -518,7 +499,7 @@ test "losses add up, and HOLD names the earliest unless it has another refusal" 
 }
 
 test "a lost volume is a gap, and the consortium records the piece that fills it" {
-  with_mind("v1-3", "v1-3", "[v2]", () => {
+  with_mind(ash: "v1-3", birch: "v1-3", cedar: "[v2]", () => {
     expect send("consortium", "CORRECT ash mind v1,v3") == "OK v1,v3"
     expect review("cedar", "all") == "OK go 0 stay 0 fill 1"
     expect send("cedar", "PAGE fill 1") == "LIST 1\ncedar mind [v2] ash v2"
@@ -529,7 +510,7 @@ test "a lost volume is a gap, and the consortium records the piece that fills it
 }
 
 test "a loss fixes the pattern until it's forgotten, which leaves the withdrawals on record" {
-  with_mind("v1-3", "v1", "none", () => {
+  with_mind(ash: "v1-3", birch: "v1", () => {
     expect review("ash", "v1") == "OK go 4 stay 0 fill 0"
     expect send("ash", "COMMIT") == "LIST 1\nash mind v2-3"
     expect send("consortium", "CORRECT ash mind v2") == "OK v2"
@@ -545,7 +526,7 @@ test "a loss fixes the pattern until it's forgotten, which leaves the withdrawal
 }
 
 test "an old statement that's loaded during a correction doesn't undo it" {
-  with_mind("v1-3", "v1-3", "none", () => {
+  with_mind(ash: "v1-3", birch: "v1-3", () => {
     requests = [("consortium", "CORRECT ash mind v1,v3"), ("ash", "HOLD ash mind v1-3")]
     _ = simulate(only: [], () => tasks.map(requests, ((name, line)) => send(name, line)))
     expect send("birch", "STATEMENT ash mind") == "OK v1,v3"
@@ -554,32 +535,30 @@ test "an old statement that's loaded during a correction doesn't undo it" {
 
 // ## Libraries that have left
 
-const all_but_birch: List<Text> = ["consortium", "ash", "cedar"]
-
 test "a library's copies count only while it has a token" {
-  with_mind("[v1]", "[v1]", "none", () => {
-    restart_with(all_but_birch)
+  with_mind(ash: "[v1]", birch: "[v1]", () => {
+    restart(without: "birch")
     expect review("ash", "all") == "OK go 0 stay 1 fill 0"
     expect send("ash", "PAGE stay 1") == "LIST 1\nash mind [v1] needed v1"
     expect send("ash", "STATEMENT birch mind") == "OK [v1]"
     expect send("consortium", "PROPOSE birch mind all") == "OK 0"
 
-    restart_with(members)
+    restart()
     expect review("ash", "all") == "OK go 1 stay 0 fill 0"
   })
 }
 
 test "a library that has left gets no offers" {
-  with_mind("[v2]", "v1,v3", "[v2]", () => {
+  with_mind(ash: "[v2]", birch: "v1,v3", cedar: "[v2]", () => {
     expect review("ash", "all") == "OK go 0 stay 0 fill 1"
-    restart_with(all_but_birch)
+    restart(without: "birch")
     expect review("ash", "all") == "OK go 1 stay 0 fill 0"
   })
 }
 
 test "a commit's recheck doesn't count a library that has left" {
-  with_mind("[v1]", "[v1]", "[v1]", () => {
-    restart_with(all_but_birch)
+  with_mind(ash: "[v1]", birch: "[v1]", cedar: "[v1]", () => {
+    restart(without: "birch")
     for library in ["ash", "cedar"] { expect review(library, "all") == "OK go 1 stay 0 fill 0" }
     expect send("ash", "COMMIT") == "LIST 1\nash mind none"
     expect send("cedar", "COMMIT") == "ERR stale cedar mind v1:1 is now needed"
@@ -587,8 +566,8 @@ test "a commit's recheck doesn't count a library that has left" {
 }
 
 test "a library that has left is still shown, fixes the pattern and can be struck off" {
-  with_mind("none", "[v1]", "none", () => {
-    restart_with(all_but_birch)
+  with_mind(birch: "[v1]", () => {
+    restart(without: "birch")
     expect send("ash", "JOURNAL mind") == "OK v1-5x4 1 birch"
     expect send("ash", "EXPAND birch mind 1") == "LIST 1\n[v1] v1:1 v1:2 v1:3 v1:4"
     expect send("consortium", "PATTERN mind v1-5x6")
@@ -601,7 +580,7 @@ test "a library that has left is still shown, fixes the pattern and can be struc
 // ## Who may change a pattern
 
 test "a library can't change the volume that another is about to load" {
-  with_mind("none", "none", "none", () => {
+  with_mind(() => {
     expect send("ash", "PATTERN mind v1-5x6") == pattern_denied
     expect send("birch", "HOLD birch mind [v1]") == "OK [v1]"
     expect send("birch", "EXPAND birch mind 1") == "LIST 1\n[v1] v1:1 v1:2 v1:3 v1:4"
@@ -609,7 +588,7 @@ test "a library can't change the volume that another is about to load" {
 }
 
 test "a library may add a journal, repeat a pattern or add volumes after the last, and no more" {
-  with_mind("none", "none", "none", () => {
+  with_mind(() => {
     for pattern in ["v1-5x6", "v1-4x4", "v1-4x4,v5x5", "v1-4x4,v6x4"] {
       expect send("ash", "PATTERN mind {pattern}") == pattern_denied
     }
@@ -623,7 +602,7 @@ test "a library may add a journal, repeat a pattern or add volumes after the las
 }
 
 test "when two libraries add the same volume at once, one can't replace the other's" {
-  with_mind("none", "none", "none", () => {
+  with_mind(() => {
     requests = [("ash", "PATTERN mind v1-6x4"), ("birch", "PATTERN mind v1-5x4,v6x6")]
     replies = simulate(only: [], () => tasks.map(requests, ((name, line)) => send(name, line)))
 
@@ -634,7 +613,7 @@ test "when two libraries add the same volume at once, one can't replace the othe
 }
 
 test "the README's steps give a held volume another issue, and no discarded copy can come back" {
-  with_mind("[v1]-[v4]", "[v1]-[v4]", "none", () => {
+  with_mind(ash: "[v1]-[v4]", birch: "[v1]-[v4]", () => {
     expect review("ash", "v4") == "OK go 1 stay 0 fill 0"
     expect send("ash", "COMMIT") == "LIST 1\nash mind [v1]-[v3]"
     steps = [
@@ -662,17 +641,6 @@ test "the README's steps give a held volume another issue, and no discarded copy
 
 // ## Offers
 
-const five_members: List<Text> = ["consortium", "ash", "birch", "cedar", "dale"]
-
-// Like `with_mind`, with a fourth library.
-fn with_partners(ash: Str, birch: Str, cedar: Str, dale: Str, scenario: fn()) {
-  with_members(five_members, () => {
-    load_mind(1, ash, birch, cedar, volumes: 5)
-    expect send("dale", "HOLD dale mind {dale}") == "OK {dale}"
-    scenario()
-  })
-}
-
 // Withdraws all that the library can spare.
 fn clear(library: Str) {
   expect review(library, "all").starts_with("OK")
@@ -685,12 +653,12 @@ fn offers(library: Str, status: Str) -> Text { send("consortium", "OFFERS {libra
 const first_offer = "LIST 1\n1 ash mind [v2] birch v2"
 
 test "a commit saves its fill as an offer, which any member can list by giver or partner" {
-  with_partners("[v2]", "v1,v3", "[v2]", "none", () => {
+  with_mind(ash: "[v2]", birch: "v1,v3", cedar: "[v2]", () => {
     expect review("ash", "all") == "OK go 0 stay 0 fill 1"
     expect offers("ash", "open") == "LIST 0"
     expect send("ash", "COMMIT") == "LIST 1\nash mind none"
     power_loss()
-    restart_with(five_members)
+    restart()
     for library in ["ash", "birch"] {
       expect send("dale", "OFFERS {library} open 1") == first_offer
     }
@@ -705,7 +673,7 @@ test "a commit saves its fill as an offer, which any member can list by giver or
 }
 
 test "offers are numbered across journals and restarts in the fill list's order, and are paged" {
-  with_partners("[v2],[v4]", "v1,v3,v5", "[v2],[v4]", "none", () => {
+  with_mind(ash: "[v2],[v4]", birch: "v1,v3,v5", cedar: "[v2],[v4]", () => {
     for line in [
       "PATTERN isis v1x102",
       "KEEP isis 1",
@@ -720,7 +688,7 @@ test "offers are numbered across journals and restarts in the fill list's order,
     expect send("consortium", "PROPOSE ash mind v4") == "OK 4"
     expect send("consortium", "REVIEW") == "OK go 0 stay 0 fill 101"
     expect send("consortium", "COMMIT").starts_with("LIST 2\n")
-    restart_with(five_members)
+    restart()
     clear("ash")
 
     lines = List.filled_by(100, at => "{at + 1} birch isis v1:{at + 2} ash v1:{at + 2}")
@@ -734,7 +702,7 @@ test "offers are numbered across journals and restarts in the fill list's order,
 }
 
 test "a piece that was reviewed as go isn't offered, even if it would now fill a gap" {
-  with_partners("[v2]", "v1", "[v2]", "none", () => {
+  with_mind(ash: "[v2]", birch: "v1", cedar: "[v2]", () => {
     expect review("ash", "all") == "OK go 1 stay 0 fill 0"
     expect send("birch", "HOLD birch mind v1,v3") == "OK v1,v3"
     expect send("ash", "COMMIT") == "LIST 1\nash mind none"
@@ -743,7 +711,7 @@ test "a piece that was reviewed as go isn't offered, even if it would now fill a
 }
 
 test "whatever fails, a commit's offers are saved just when its withdrawals are" {
-  with_partners("[v2],[v4]", "v1,v3,v5", "[v2],[v4]", "none", () => {
+  with_mind(ash: "[v2],[v4]", birch: "v1,v3,v5", cedar: "[v2],[v4]", () => {
     expect review("ash", "all") == "OK go 0 stay 0 fill 2"
     reply = simulate(() => send("ash", "COMMIT"))
 
@@ -759,7 +727,7 @@ test "whatever fails, a commit's offers are saved just when its withdrawals are"
 
 // Starts with `first_offer` open, and cedar holding the last copy of v2.
 fn with_offer(scenario: fn()) {
-  with_partners("[v2]", "v1,v3", "[v2]", "none", () => {
+  with_mind(ash: "[v2]", birch: "v1,v3", cedar: "[v2]", () => {
     clear("ash")
     scenario()
   })
@@ -795,14 +763,14 @@ test "an answer is refused for its syntax, a missing offer, its sender or the st
     expect send("birch", "DECLINE 1") == "OK"
     expect send("cedar", "{command} 1") == "ERR denied cedar can't act for birch"
 
-    restart_with(all_but_birch)
+    restart(without: "birch")
     expect send("consortium", "{command} 1") == "ERR state the offer is declined"
   })
 }
 
 test "an offer to a library that has left can be declined, but not accepted" {
   with_offer(() => {
-    restart_with(all_but_birch)
+    restart(without: "birch")
     expect send("consortium", "ACCEPT 1") == "ERR missing there's no library birch"
     expect offers("birch", "open") == first_offer
     expect send("ash", "DECLINE 1") == "OK"
@@ -828,7 +796,7 @@ test "a pending offer fixes the pattern through its piece, even after FORGET" {
 }
 
 test "a gap that has been offered a piece gets no other, until that offer is declined" {
-  with_partners("[v2]", "v1,v3", "[v2]", "[v2]", () => {
+  with_mind(ash: "[v2]", birch: "v1,v3", cedar: "[v2]", dale: "[v2]", () => {
     for library in ["ash", "cedar"] { expect review(library, "all") == "OK go 0 stay 0 fill 1" }
     expect send("ash", "COMMIT") == "LIST 1\nash mind none"
     if each(false, true) { expect send("birch", "ACCEPT 1") == "OK" }
@@ -842,7 +810,7 @@ test "a gap that has been offered a piece gets no other, until that offer is dec
 }
 
 test "when two libraries commit a fill for the same gap at once, only one withdraws" {
-  with_partners("[v2]", "v1,v3", "[v2]", "[v2]", () => {
+  with_mind(ash: "[v2]", birch: "v1,v3", cedar: "[v2]", dale: "[v2]", () => {
     givers = ["ash", "cedar"]
     for library in givers { expect review(library, "all") == "OK go 0 stay 0 fill 1" }
     replies = simulate(only: [], () => tasks.map(givers, library => send(library, "COMMIT")))
@@ -856,7 +824,7 @@ test "when two libraries commit a fill for the same gap at once, only one withdr
 }
 
 test "a commit saves nothing if its last fill's gap has closed, and uses up no number" {
-  with_partners("[v2],[v4]", "v1,v3,v5", "[v2],[v4]", "none", () => {
+  with_mind(ash: "[v2],[v4]", birch: "v1,v3,v5", cedar: "[v2],[v4]", () => {
     expect review("ash", "all") == "OK go 0 stay 0 fill 2"
     (change, issue) =
       each(("HOLD birch mind v1,v3,v4:4,v5", "v4:4"), ("CORRECT birch mind v1,v3", "v4:1"))
@@ -871,7 +839,7 @@ test "a commit saves nothing if its last fill's gap has closed, and uses up no n
 }
 
 test "a piece goes to a partner that it fits, and its commit is stale once it doesn't" {
-  with_partners("[v2]", "none", "v1:1-v2:3,v3", "[v2]", () => {
+  with_mind(ash: "[v2]", cedar: "v1:1-v2:3,v3", dale: "[v2]", () => {
     expect send("birch", "HOLD birch mind [v1+v2:1],v3") == "OK [v1:1-v2:1],v3"
     expect review("ash", "all") == "OK go 0 stay 0 fill 1"
     expect send("ash", "PAGE fill 1") == "LIST 1\nash mind [v2] cedar v2:4"
@@ -889,14 +857,14 @@ test "a piece goes to a partner that it fits, and its commit is stale once it do
 }
 
 test "a piece fits a partner whose own pieces lie inside it" {
-  with_partners("[v2]", "v1,v2:1/2,[v2:3],v3", "[v2]", "none", () => {
+  with_mind(ash: "[v2]", birch: "v1,v2:1/2,[v2:3],v3", cedar: "[v2]", () => {
     clear("ash")
     expect offers("birch", "open") == "LIST 1\n1 ash mind [v2] birch v2:4"
   })
 }
 
 test "a piece that no longer fits isn't accepted, and its offer stays open" {
-  with_partners("[v2]", "v1:1-v2:1,v3", "[v2]", "none", () => {
+  with_mind(ash: "[v2]", birch: "v1:1-v2:1,v3", cedar: "[v2]", () => {
     clear("ash")
     if each(true, false) {
       expect review("birch", "v2:1") == "OK go 1 stay 0 fill 0"
@@ -911,9 +879,9 @@ test "a piece that no longer fits isn't accepted, and its offer stays open" {
 
     // The other refusals come first.
     expect send("ash", "ACCEPT 1") == "ERR denied ash can't act for birch"
-    restart_with(all_but_birch)
+    restart(without: "birch")
     expect send("consortium", "ACCEPT 1") == "ERR missing there's no library birch"
-    restart_with(five_members)
+    restart()
     expect send("ash", "DECLINE 1") == "OK"
     expect send("birch", "ACCEPT 1") == "ERR state the offer is declined"
     expect send("ash", "REOPEN 1") == "OK"  // This doesn't check fit.
@@ -921,7 +889,7 @@ test "a piece that no longer fits isn't accepted, and its offer stays open" {
 }
 
 test "a partner can accept bindings that overlap, until it has received one" {
-  with_partners("[v2:1-2]", "v1,v2:2,v2:4-v3:4", "[v2:2-3]", "v2", () => {
+  with_mind(ash: "[v2:1-2]", birch: "v1,v2:2,v2:4-v3:4", cedar: "[v2:2-3]", dale: "v2", () => {
     for giver in ["ash", "cedar"] { clear(giver) }
     expect send("birch", "ACCEPT 1") == "OK"
     if each(true, false) {
@@ -934,7 +902,7 @@ test "a partner can accept bindings that overlap, until it has received one" {
 }
 
 test "a commit is stale if its fills have been bound together since the review" {
-  with_partners("v2:1-2", "v1,v2:2-v3:4", "v1:1-v2:1,v2:3-v3:4", "none", () => {
+  with_mind(ash: "v2:1-2", birch: "v1,v2:2-v3:4", cedar: "v1:1-v2:1,v2:3-v3:4", () => {
     expect review("ash", "all") == "OK go 0 stay 0 fill 2"
     expect send("ash", "HOLD ash mind [v2:1-2]") == "OK [v2:1-2]"
     expect send("ash", "COMMIT") == "ERR stale ash mind v2:1 has been rebound"
@@ -957,7 +925,7 @@ test "a commit is stale if a fill is bound or combined in any other way than was
     "[v2:1+v2:2/3]",
   ]
   (reviewed, now) = (each(forms), each(forms))
-  with_partners(reviewed, "v1,v3", "[v2]", "none", () => {
+  with_mind(ash: reviewed, birch: "v1,v3", cedar: "[v2]", () => {
     expect review("ash", "all").starts_with("OK go 0 stay 0")
     expect send("consortium", "CORRECT ash mind {now}") == "OK {now}"
     reply = send("ash", "COMMIT")
@@ -971,7 +939,7 @@ test "a commit is stale if a fill is bound or combined in any other way than was
 }
 
 test "pieces that just go may be bound after the review" {
-  with_partners("v2", "v2", "none", "none", () => {
+  with_mind(ash: "v2", birch: "v2", () => {
     expect review("ash", "all") == "OK go 4 stay 0 fill 0"
     expect send("ash", "HOLD ash mind [v2]") == "OK [v2]"
     expect send("ash", "COMMIT") == "LIST 1\nash mind none"
@@ -979,7 +947,7 @@ test "pieces that just go may be bound after the review" {
 }
 
 test "pieces that just go may be bound beside a fill, but not with it" {
-  with_partners("[v2:1],v2:2-4", "v1,v2:2-v3:4", "v2", "none", () => {
+  with_mind(ash: "[v2:1],v2:2-4", birch: "v1,v2:2-v3:4", cedar: "v2", () => {
     expect review("ash", "all") == "OK go 3 stay 0 fill 1"
     (held, reply) = each(
       ("[v2:1],[v2:2-4]", "LIST 1\nash mind none"),
@@ -994,7 +962,7 @@ test "pieces that just go may be bound beside a fill, but not with it" {
 
 test "an offer is accepted and then received, once, and by its partner" {
   with_offer(() => {
-    restart_with(five_members)
+    restart()
     expect offers("ash", "open") == first_offer and offers("birch", "open") == first_offer
     expect offers("cedar", "open") == "LIST 0"
     expect send("ash", "ACCEPT 1") == "ERR denied ash can't act for birch"
@@ -1023,7 +991,7 @@ test "an offer is no copy until it's received" {
 }
 
 test "a received piece replaces those inside it, and makes good a loss that HOLD can't" {
-  with_partners("[v2]", "v1-3", "[v2]", "none", () => {
+  with_mind(ash: "[v2]", birch: "v1-3", cedar: "[v2]", () => {
     expect send("consortium", "CORRECT birch mind v1,[v2:1-2],v2:4,v3").starts_with("OK")
     clear("ash")
     expect offers("ash", "open") == "LIST 1\n1 ash mind [v2] birch v2:3"
@@ -1037,7 +1005,7 @@ test "a received piece replaces those inside it, and makes good a loss that HOLD
 }
 
 test "a loose or combined issue arrives as it was, and other losses stay on record" {
-  with_partners("v2:1/2,v2:3", "v1-3", "[v2]", "none", () => {
+  with_mind(ash: "v2:1/2,v2:3", birch: "v1-3", cedar: "[v2]", () => {
     expect send("consortium", "CORRECT birch mind v1,v2:1,v3").starts_with("OK")
     clear("ash")
     for number in 1..=2 { expect send("birch", "ACCEPT {number}") == "OK" }
@@ -1048,7 +1016,7 @@ test "a loose or combined issue arrives as it was, and other losses stay on reco
 }
 
 test "a piece that no longer fits isn't received, and its offer stays accepted" {
-  with_partners("[v2]", "v1:1-v2:2,v3", "[v2]", "none", () => {
+  with_mind(ash: "[v2]", birch: "v1:1-v2:2,v3", cedar: "[v2]", () => {
     clear("ash")
     expect send("birch", "ACCEPT 1") == "OK"
     expect review("birch", "v2:2") == "OK go 1 stay 0 fill 0"
@@ -1061,7 +1029,7 @@ test "a piece that no longer fits isn't received, and its offer stays accepted" 
 }
 
 test "the giver can decline a piece that would split a binding, or that the partner withdrew from" {
-  with_partners("[v2]", "v1:1-v2:1,v3", "[v2]", "none", () => {
+  with_mind(ash: "[v2]", birch: "v1:1-v2:1,v3", cedar: "[v2]", () => {
     clear("ash")
     expect send("birch", "ACCEPT 1") == "OK"
     if each(true, false) {
@@ -1080,16 +1048,16 @@ test "the giver can decline a piece that would split a binding, or that the part
 
 test "a piece can be received once its giver has left, but not while its partner is away" {
   held = "[v2:1/2+v2:3-4],[v4]"
-  with_partners(held, "v1,v3,v5", held, "none", () => {
+  with_mind(ash: held, birch: "v1,v3,v5", cedar: held, () => {
     clear("ash")
     expect send("birch", "ACCEPT 1") == "OK"
-    restart_with(five_members.filter(name => name != "birch"))
+    restart(without: "birch")
     for request in ["RECEIVE 1", "ACCEPT 2"] {
       expect send("consortium", request) == "ERR missing there's no library birch"
     }
 
     expect send("consortium", "DECLINE 2") == "OK"
-    restart_with(five_members.filter(name => name != "ash"))
+    restart(without: "ash")
     expect send("birch", "RECEIVE 1") == "OK v1,[v2:1/2+v2:3-4],v3,v5"
   })
 }
@@ -1130,7 +1098,7 @@ test "whatever fails, a piece is on its partner's shelf just when its offer is r
 
 // Starts with `first_offer` declined, and cedar and dale each holding v2.
 fn with_declined_offer(scenario: fn()) {
-  with_partners("[v2]", "v1,v3", "[v2]", "[v2]", () => {
+  with_mind(ash: "[v2]", birch: "v1,v3", cedar: "[v2]", dale: "[v2]", () => {
     clear("ash")
     expect send("birch", "DECLINE 1") == "OK"
     scenario()
@@ -1152,7 +1120,7 @@ test "the giver reopens a declined offer, which survives a restart and changes n
 
     expect send("ash", "REOPEN 1") == "OK"
     power_loss()
-    restart_with(five_members)
+    restart()
     expect offers("birch", "open") == first_offer and offers("ash", "declined") == "LIST 0"
     expect send("ash", "STATEMENT ash mind") == "OK none"
     expect send("ash", "STATEMENT birch mind") == "OK v1,v3"
@@ -1187,11 +1155,11 @@ test "a reopened offer has its gap again, until it's declined again" {
 test "an offer can be reopened once its giver has left, but not while its partner is away" {
   with_offer(() => {
     expect send("birch", "DECLINE 1") == "OK"
-    restart_with(all_but_birch)
+    restart(without: "birch")
     expect send("ash", "REOPEN 1") == "ERR missing there's no library birch"
-    restart_with(five_members.filter(name => name != "ash"))
+    restart(without: "ash")
     expect send("consortium", "REOPEN 1") == "OK"
-    restart_with(all_but_birch)
+    restart(without: "birch")
     expect send("ash", "REOPEN 1") == "ERR state the offer is open"
   })
 }
@@ -1219,7 +1187,7 @@ test "an offer isn't reopened while another is pending for any of its gaps" {
 }
 
 test "an offer is reopened beside one that overlaps it, but is for other gaps" {
-  with_partners("[v2:1-2]", "v1,v2:2,v2:4-v3:4", "[v2:2-3]", "v2", () => {
+  with_mind(ash: "[v2:1-2]", birch: "v1,v2:2,v2:4-v3:4", cedar: "[v2:2-3]", dale: "v2", () => {
     for giver in ["ash", "cedar"] { clear(giver) }
     expect send("birch", "DECLINE 1") == "OK" and send("ash", "REOPEN 1") == "OK"
     expect offers("birch", "open")
@@ -1278,7 +1246,7 @@ test "an offer isn't reopened while its line names other issues than its piece h
     ("v2:4/v3:1", "v1x4,v2x5,v3x4"),
     ("[v2-3]", "v1x4,v2x3,v3x5"),  // This has the same positions.
   )
-  with_partners(piece, "v1,v5", piece, "none", () => {
+  with_mind(ash: piece, birch: "v1,v5", cedar: piece, () => {
     decline_and_mend(pattern)
     expect send("ash", "REOPEN 1") == pattern_changed
     expect send("consortium", "PATTERN mind v1-5x4") == "OK 20"
@@ -1295,7 +1263,7 @@ test "an offer is reopened under any pattern that leaves it the same issues, and
     ("[v2]", "v2x4"),
     ("[v2:1/2+v4]", "v1-2x4,v3x5,v4x4"),
   )
-  with_partners(piece, "v1,v5", piece, "none", () => {
+  with_mind(ash: piece, birch: "v1,v5", cedar: piece, () => {
     decline_and_mend(pattern)
     listed = offers("birch", "declined")
     expect send("ash", "REOPEN 1") == "OK" and offers("birch", "open") == listed
@@ -1305,7 +1273,7 @@ test "an offer is reopened under any pattern that leaves it the same issues, and
 }
 
 test "an offer of an annual's volume isn't reopened once that volume has two issues" {
-  with_partners("none", "none", "none", "none", () => {
+  with_mind(() => {
     for line in [
       "PATTERN mind v1-3x1",
       "HOLD ash mind v2",
@@ -1321,7 +1289,7 @@ test "an offer of an annual's volume isn't reopened once that volume has two iss
 }
 
 test "an offer whose issues a pattern has moved competes for the same gaps as before" {
-  with_partners("[v2]", "v1,v3", "[v2]", "none", () => {
+  with_mind(ash: "[v2]", birch: "v1,v3", cedar: "[v2]", () => {
     decline_and_mend("v1x9,v2-5x4")
     (held, reply) = each(
       ("v1,v3", "ERR stale birch mind v2:1 has another offer"),
@@ -1332,7 +1300,7 @@ test "an offer whose issues a pattern has moved competes for the same gaps as be
     }
 
     clear("cedar")
-    restart_with(five_members)
+    restart()
     expect send("ash", "REOPEN 1") == reply
   })
 }
@@ -1341,7 +1309,7 @@ test "an offer whose issues a pattern has moved competes for the same gaps as be
 
 // Starts with ash having withdrawn v1, so that birch has the last copy.
 fn with_withdrawal(scenario: fn()) {
-  with_partners("[v1]-[v5]", "[v1]-[v5]", "none", "none", () => {
+  with_mind(ash: "[v1]-[v5]", birch: "[v1]-[v5]", () => {
     expect review("ash", "v1") == "OK go 1 stay 0 fill 0"
     expect send("ash", "COMMIT") == "LIST 1\nash mind [v2]-[v5]"
     scenario()
@@ -1359,7 +1327,7 @@ test "a correction that's written from an old statement undoes no withdrawal or 
 }
 
 test "a correction that arrives during a commit doesn't undo it" {
-  with_mind("[v1]-[v5]", "[v1]-[v5]", "none", () => {
+  with_mind(ash: "[v1]-[v5]", birch: "[v1]-[v5]", () => {
     expect review("ash", "v1") == "OK go 1 stay 0 fill 0"
     requests = [("ash", "COMMIT"), ("consortium", "CORRECT ash mind [v1]-[v4]")]
     replies = simulate(only: [], () => tasks.map(requests, ((name, line)) => send(name, line)))
@@ -1405,7 +1373,7 @@ test "a correction's other refusals come first, and restoring adds nothing by it
     expect send("consortium", "CORRECT ash mind [v2]-[v5] restoring [v1]") == "OK [v2]-[v5]"
     expect send("ash", "HOLD ash mind [v1]-[v5]") == "ERR withdrawn v1:1 was withdrawn"
 
-    restart_with(five_members.filter(name => name != "ash"))
+    restart(without: "ash")
     expect send("consortium", "CORRECT ash mind v1") == "ERR missing there's no library ash"
     expect send("consortium", "CORRECT ash mind none restoring v1") == "OK none"
   })
@@ -1426,7 +1394,7 @@ test "an offer isn't reopened while its giver has the piece, even if the giver h
     restore_to_ash("[v2]")
     expect send("birch", "REOPEN 1") == "ERR denied birch can't act for ash"
     expect send("ash", "REOPEN 1") == still_held("v2:1")
-    restart_with(five_members.filter(name => name != "ash"))
+    restart(without: "ash")
     expect send("consortium", "REOPEN 1") == still_held("v2:1")
     expect offers("birch", "declined") == first_offer
     expect send("consortium", "CORRECT ash mind none") == "OK none"
@@ -1452,7 +1420,7 @@ test "an offer isn't accepted or received while its giver has any issue of the p
 }
 
 test "the giver's statement is checked where a mended pattern has put the piece" {
-  with_partners("[v2]", "v1,v3", "[v2]", "none", () => {
+  with_mind(ash: "[v2]", birch: "v1,v3", cedar: "[v2]", () => {
     decline_and_mend("v1x9,v2-5x4")
     (held, reply) = each(("v2:3", still_held("v2:3")), ("v1", "OK"))  // v1 is where v2 used to be.
     expect send("ash", "HOLD ash mind {held}") == "OK {held}"
@@ -1483,7 +1451,7 @@ test "a decline goes by today's agreed number and members, and the consortium's 
     expect send("consortium", "KEEP mind 2") == "OK"
     expect send("birch", "DECLINE 1") == "ERR needed v2:1 has fewer copies than agreed"
     expect send("consortium", "KEEP mind 1") == "OK"
-    restart_with(five_members.filter(name => name != "cedar"))
+    restart(without: "cedar")
     expect send("birch", "DECLINE 1") == "ERR needed v2:1 has fewer copies than agreed"
     expect send("consortium", "DECLINE 1") == "OK"
     expect send("birch", "DECLINE 1") == "ERR state the offer is declined"
@@ -1493,10 +1461,10 @@ test "a decline goes by today's agreed number and members, and the consortium's 
 // ## Reading the records
 
 test "any member can read what a library withdrew or lost, until it's forgotten" {
-  with_partners("v1-5", "none", "none", "[v1],[v3]", () => {
+  with_mind(ash: "v1-5", dale: "[v1],[v3]", () => {
     clear("dale")
     expect send("consortium", "CORRECT ash mind v1:1-v5:2") == "OK v1:1-v5:2"
-    restart_with(five_members)
+    restart()
     for (words, reply) in [
       ("dale mind withdrawn", "OK v1,v3"),
       ("ash mind lost", "OK v5:3-4"),
@@ -1517,7 +1485,7 @@ test "any member can read what a library withdrew or lost, until it's forgotten"
 
 test "the withdrawn record has pieces that are on offer, and outlasts the library's token" {
   with_offer(() => {
-    restart_with(five_members.filter(name => name != "ash"))
+    restart(without: "ash")
     expect send("birch", "STATEMENT ash mind withdrawn") == "OK v2"
   })
 }
@@ -1548,13 +1516,14 @@ fn joined(entries: [Text]) -> Text {
 }
 
 // Gives v3 a fifth issue by README.md's steps, knowing only the libraries' names and the replies.
-fn mend_v3(names: [Text], in_tokens: [Text]) {
+// `leaver` is a library that's no longer in TOKENS.
+fn mend_v3(leaver: Str? = none) {
   [_, agreed, ..] = ask_as_office("JOURNAL mind").words().list()[..] else panic("it has copies")
   _ = ask_as_office("KEEP mind 200")
-  if in_tokens != names { restart_with(names) }
+  if leaver is not none { restart() }
 
   var noted = List<(Text, List<Text>, List<Text>)>()
-  for library in names[1..] {
+  for library in members[1..] {
     held = spelled_out(ask_as_office("STATEMENT {library} mind"))
     withdrawn = spelled_out(ask_as_office("STATEMENT {library} mind withdrawn"))
     lost = spelled_out(ask_as_office("STATEMENT {library} mind lost"))
@@ -1582,7 +1551,7 @@ fn mend_v3(names: [Text], in_tokens: [Text]) {
     }
   }
 
-  if in_tokens != names { restart_with(in_tokens) }
+  if leaver is not none { restart(without: leaver) }
   _ = ask_as_office("KEEP mind {agreed}")
 }
 
@@ -1590,18 +1559,17 @@ type Fate = kept | withdrawn | lost
 
 test "mending a pattern from the replies alone keeps each copy, and lets none that's gone return" {
   volumes = [(1, each(Fate.all)), (3, each(Fate.all)), (5, each(Fate.all))]
-  has_left = each(false, true)
-  with_partners("v1-5", "none", "none", "[v1],[v3],[v5]", () => {
+  leaver: Str? = each(none, "dale")
+  with_mind(ash: "v1-5", dale: "[v1],[v3],[v5]", () => {
     withdrawn = volumes.filter(((_, fate)) => fate is :withdrawn).map(((volume, _)) => "v{volume}")
     expect review("dale", joined(withdrawn)).starts_with("OK")
     expect send("dale", "COMMIT").starts_with("LIST")
     kept = volumes.filter(((_, fate)) => fate is :kept).map(((volume, _)) => "[v{volume}:1-4]")
     _ = ask_as_office("CORRECT dale mind {joined(kept)}")
 
-    in_tokens = five_members.filter(name => name != "dale" or not has_left)
-    if has_left { restart_with(in_tokens) }
-    mend_v3(five_members, in_tokens)
-    if has_left { restart_with(five_members) }
+    if leaver is not none { restart(without: leaver) }
+    mend_v3(leaver)
+    if leaver is not none { restart() }
 
     expect send("ash", "STATEMENT ash mind") == "OK v1:1-v3:4,v4-5"
     expect send("ash", "STATEMENT dale mind")
@@ -1625,7 +1593,7 @@ test "mending a pattern from the replies alone keeps each copy, and lets none th
 // ## Answers that tidying has to keep
 
 test "FORGET takes no record's name but lost, needs a journal, and leaves the other record alone" {
-  with_partners("[v1]-[v3]", "v1", "none", "none", () => {
+  with_mind(ash: "[v1]-[v3]", birch: "v1", () => {
     expect review("ash", "v1") == "OK go 1 stay 0 fill 0"
     expect send("ash", "COMMIT") == "LIST 1\nash mind [v2]-[v3]"
     expect send("consortium", "CORRECT ash mind [v2]") == "OK [v2]"
@@ -1644,7 +1612,7 @@ test "FORGET takes no record's name but lost, needs a journal, and leaves the ot
 }
 
 test "a correction checks its library, its journal, its statement and then what it's restoring" {
-  with_partners("v1", "none", "none", "none", () => {
+  with_mind(ash: "v1", () => {
     for (words, reply) in [
       ("ash mind v9 restoring v1,v1", "ERR outside the pattern has no v9"),
       ("ash mind v1,v1 restoring v9", "ERR twice v1:1 is named twice"),
@@ -1658,7 +1626,7 @@ test "a correction checks its library, its journal, its statement and then what 
 }
 
 test "a review passes over the proposal of a library whose whole record has been erased" {
-  with_partners("[v2]", "none", "none", "none", () => {
+  with_mind(ash: "[v2]", () => {
     expect send("ash", "PROPOSE ash mind all") == "OK 4"
     erase_holding("ash")
     expect send("consortium", "PATTERN mind v1-5x3") == "OK 15"
@@ -1669,7 +1637,7 @@ test "a review passes over the proposal of a library whose whole record has been
 }
 
 test "a review that's refused as stale drops the earlier one" {
-  with_partners("[v2]", "[v2]", "none", "none", () => {
+  with_mind(ash: "[v2]", birch: "[v2]", () => {
     expect review("ash", "all") == "OK go 1 stay 0 fill 0"
     expect send("consortium", "CORRECT ash mind v1") == "OK v1"
     expect send("consortium", "FORGET ash mind lost") == "OK"
@@ -1683,7 +1651,7 @@ test "a review that's refused as stale drops the earlier one" {
 }
 
 test "a proposal that's sent again goes to the back" {
-  with_partners("[v1]", "[v1]", "none", "none", () => {
+  with_mind(ash: "[v1]", birch: "[v1]", () => {
     for library in ["ash", "birch", "ash"] {
       expect send("consortium", "PROPOSE {library} mind all") == "OK 4"
     }
@@ -1718,7 +1686,7 @@ test "RECEIVE checks fit before the giver's statement, and when it's refused mak
 }
 
 test "a blank line or a second LOGIN isn't a command, and closes the connection" {
-  with_partners("none", "none", "none", "none", () => {
+  with_mind(() => {
     for line in ["", "LOGIN {token_of("consortium")}"] {
       reply = write_bytes("ash", "{line}\n", 1s)
       expect reply.bytes() == "ERR unknown that isn't a command\n" and reply.is_closed()

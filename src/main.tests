@@ -62,6 +62,36 @@ fn send(connection: Str, request: Str) -> Text {
   write_bytes(connection, "{request}\n", 10s).bytes().utf8_lossy().trim_end()
 }
 
+// Sends a request of the consortium's that has to succeed, and returns what follows the OK.
+fn ask_as_office(request: Str) -> Text {
+  reply = send("consortium", request)
+  expect reply.starts_with("OK")
+  reply.trim_prefix("OK").trim()
+}
+
+// Sends each member's request at the same time, and returns the replies. The test is run again for
+// each order in which the server can take them.
+fn send_at_once(requests: [(Str, Str)]) -> List<Text> {
+  simulate(only: [], () => tasks.map(requests, ((name, request)) => send(name, request)))
+}
+
+// A request that only reads, and its replies before and after some change.
+data Probe { request: Text, before: Text, after: Text }
+
+// Sends a change, and expects all of it to be saved or none, as its reply says. The test is run
+// again with a crash, a power loss or a disk fault at each write and sync in turn.
+fn expect_all_or_nothing(name: Str, change: Str, probes: [Probe]) {
+  reply = simulate(() => send(name, change))
+
+  reconnect("consortium")
+  found = probes.map(probe => send("consortium", probe.request))
+  was_saved = found == probes.map(probe => probe.after)
+  was_dropped = found == probes.map(probe => probe.before)
+  expect was_saved or was_dropped
+  if reply.starts_with("OK") or reply.starts_with("LIST") { expect was_saved }
+  if reply.starts_with("ERR unsaved") { expect was_dropped }
+}
+
 test "a journal's pattern and agreed copies survive a power failure" {
   with_server(() => {
     expect send("ash", "JOURNAL mind") == "ERR missing there's no journal mind"
@@ -255,7 +285,7 @@ test "when three libraries commit at once, each counting on the others, only one
   with_mind(ash: "[v1]", birch: "[v1]", cedar: "[v1]", agreed: 2, () => {
     libraries = ["ash", "birch", "cedar"]
     for library in libraries { expect review(library, "all") == "OK go 1 stay 0 fill 0" }
-    replies = simulate(only: [], () => tasks.map(libraries, library => send(library, "COMMIT")))
+    replies = send_at_once([("ash", "COMMIT"), ("birch", "COMMIT"), ("cedar", "COMMIT")])
 
     expect replies.count(reply => reply.starts_with("LIST")) == 1
     for position, library in libraries {
@@ -270,8 +300,7 @@ test "libraries that commit at once both withdraw, if they don't count on each o
   with_mind(ash: "[v1]-[v2]", birch: "[v1]-[v2]", () => {
     expect review("ash", "v1") == "OK go 1 stay 0 fill 0"
       and review("birch", "v2") == "OK go 1 stay 0 fill 0"
-    replies =
-      simulate(only: [], () => tasks.map(["ash", "birch"], library => send(library, "COMMIT")))
+    replies = send_at_once([("ash", "COMMIT"), ("birch", "COMMIT")])
     expect replies == ["LIST 1\nash mind [v2]", "LIST 1\nbirch mind [v1]"]
   })
 }
@@ -290,7 +319,7 @@ test "a commit is refused whole if anything that it relied on has changed" {
       ("CORRECT ash mind none", "has been corrected"),
       ("HOLD ash mind [v1-2]", "v2:1 is now bound with what would go"),
     )
-    expect send("consortium", change).starts_with("OK")
+    _ = ask_as_office(change)
     expect send("ash", "COMMIT") == "ERR stale ash mind {why}"
     expect send("ash", "STATEMENT ash isis") == "OK v1"
   })
@@ -393,8 +422,7 @@ test "the consortium can forget one library's withdrawals, so that a wrong patte
 test "an old statement that's loaded during a commit doesn't undo it" {
   with_mind(ash: "[v1]-[v2]", birch: "v1", () => {
     expect review("ash", "v1") == "OK go 1 stay 0 fill 0"
-    requests = [("ash", "COMMIT"), ("consortium", "HOLD ash mind [v1]-[v3]")]
-    replies = simulate(only: [], () => tasks.map(requests, ((name, line)) => send(name, line)))
+    replies = send_at_once([("ash", "COMMIT"), ("consortium", "HOLD ash mind [v1]-[v3]")])
 
     held = send("birch", "STATEMENT ash mind")
     expect (replies == ["LIST 1\nash mind [v2]-[v3]", "OK [v1]-[v3]"] and held == "OK [v2]-[v3]")
@@ -414,21 +442,15 @@ test "a commit that can't be saved can be sent again" {
   })
 }
 
-// This runs many times, with a crash, a power loss or a disk fault at each write and sync in turn.
 test "whatever fails, a commit happens whole or not at all, and a confirmed one is kept" {
   with_mind(ash: "[v1]-[v2]", birch: "[v1]-[v2]", cedar: "[v1]-[v2]", agreed: 2, () => {
     expect send("consortium", "PROPOSE ash mind v1") == "OK 4"
     expect send("consortium", "PROPOSE birch mind v2") == "OK 4"
     expect send("consortium", "REVIEW") == "OK go 2 stay 0 fill 0"
-    reply = simulate(() => send("consortium", "COMMIT"))
-
-    reconnect("cedar")
-    held = (send("cedar", "STATEMENT ash mind"), send("cedar", "STATEMENT birch mind"))
-    was_saved = held == ("OK [v2]", "OK [v1]")
-    was_dropped = held == ("OK [v1]-[v2]", "OK [v1]-[v2]")
-    expect was_saved or was_dropped
-    if reply.starts_with("LIST") { expect was_saved }
-    if reply.starts_with("ERR unsaved") { expect was_dropped }
+    expect_all_or_nothing("consortium", "COMMIT", [
+      Probe { request: "STATEMENT ash mind", before: "OK [v1]-[v2]", after: "OK [v2]" },
+      Probe { request: "STATEMENT birch mind", before: "OK [v1]-[v2]", after: "OK [v1]" },
+    ])
   })
 }
 
@@ -527,8 +549,7 @@ test "a loss fixes the pattern until it's forgotten, which leaves the withdrawal
 
 test "an old statement that's loaded during a correction doesn't undo it" {
   with_mind(ash: "v1-3", birch: "v1-3", () => {
-    requests = [("consortium", "CORRECT ash mind v1,v3"), ("ash", "HOLD ash mind v1-3")]
-    _ = simulate(only: [], () => tasks.map(requests, ((name, line)) => send(name, line)))
+    _ = send_at_once([("consortium", "CORRECT ash mind v1,v3"), ("ash", "HOLD ash mind v1-3")])
     expect send("birch", "STATEMENT ash mind") == "OK v1,v3"
   })
 }
@@ -603,8 +624,7 @@ test "a library may add a journal, repeat a pattern or add volumes after the las
 
 test "when two libraries add the same volume at once, one can't replace the other's" {
   with_mind(() => {
-    requests = [("ash", "PATTERN mind v1-6x4"), ("birch", "PATTERN mind v1-5x4,v6x6")]
-    replies = simulate(only: [], () => tasks.map(requests, ((name, line)) => send(name, line)))
+    replies = send_at_once([("ash", "PATTERN mind v1-6x4"), ("birch", "PATTERN mind v1-5x4,v6x6")])
 
     journal = send("cedar", "JOURNAL mind")
     expect (replies == ["OK 24", pattern_denied] and journal == "OK v1-6x4 1")
@@ -630,7 +650,7 @@ test "the README's steps give a held volume another issue, and no discarded copy
       "CORRECT ash mind [v1]-[v2],[v3:1-4]",
       "KEEP mind 1",
     ]
-    for step in steps { expect send("consortium", step).starts_with("OK") }
+    for step in steps { _ = ask_as_office(step) }
 
     expect send("ash", "HOLD ash mind [v1]-[v4]") == "ERR lost v4:1 was lost"
     expect review("birch", "v3-4") == "OK go 0 stay 2 fill 0"
@@ -681,7 +701,7 @@ test "offers are numbered across journals and restarts in the fill list's order,
       "HOLD birch isis v1:2-101",
       "HOLD cedar isis v1",
     ] {
-      expect send("consortium", line).starts_with("OK")
+      _ = ask_as_office(line)
     }
 
     expect send("consortium", "PROPOSE birch isis all") == "OK 100"
@@ -713,15 +733,11 @@ test "a piece that was reviewed as go isn't offered, even if it would now fill a
 test "whatever fails, a commit's offers are saved just when its withdrawals are" {
   with_mind(ash: "[v2],[v4]", birch: "v1,v3,v5", cedar: "[v2],[v4]", () => {
     expect review("ash", "all") == "OK go 0 stay 0 fill 2"
-    reply = simulate(() => send("ash", "COMMIT"))
-
-    reconnect("consortium")
-    saved = (send("consortium", "STATEMENT ash mind"), offers("birch", "open"))
-    was_saved = saved == ("OK none", "LIST 2\n1 ash mind [v2] birch v2\n2 ash mind [v4] birch v4")
-    was_dropped = saved == ("OK [v2],[v4]", "LIST 0")
-    expect was_saved or was_dropped
-    if reply.starts_with("LIST") { expect was_saved }
-    if reply.starts_with("ERR unsaved") { expect was_dropped }
+    both_offers = "LIST 2\n1 ash mind [v2] birch v2\n2 ash mind [v4] birch v4"
+    expect_all_or_nothing("ash", "COMMIT", [
+      Probe { request: "STATEMENT ash mind", before: "OK [v2],[v4]", after: "OK none" },
+      Probe { request: "OFFERS birch open 1", before: "LIST 0", after: both_offers },
+    ])
   })
 }
 
@@ -813,7 +829,7 @@ test "when two libraries commit a fill for the same gap at once, only one withdr
   with_mind(ash: "[v2]", birch: "v1,v3", cedar: "[v2]", dale: "[v2]", () => {
     givers = ["ash", "cedar"]
     for library in givers { expect review(library, "all") == "OK go 0 stay 0 fill 1" }
-    replies = simulate(only: [], () => tasks.map(givers, library => send(library, "COMMIT")))
+    replies = send_at_once([("ash", "COMMIT"), ("cedar", "COMMIT")])
 
     (first, second) = if replies[0].starts_with("LIST") { (0, 1) } else { (1, 0) }
     expect replies[first] == "LIST 1\n{givers[first]} mind none"
@@ -828,7 +844,7 @@ test "a commit saves nothing if its last fill's gap has closed, and uses up no n
     expect review("ash", "all") == "OK go 0 stay 0 fill 2"
     (change, issue) =
       each(("HOLD birch mind v1,v3,v4:4,v5", "v4:4"), ("CORRECT birch mind v1,v3", "v4:1"))
-    expect send("consortium", change).starts_with("OK")
+    _ = ask_as_office(change)
     expect send("ash", "COMMIT") == "ERR stale birch mind {issue} is no longer a gap"
     expect send("ash", "STATEMENT ash mind") == "OK [v2],[v4]" and offers("ash", "open") == "LIST 0"
 
@@ -992,7 +1008,7 @@ test "an offer is no copy until it's received" {
 
 test "a received piece replaces those inside it, and makes good a loss that HOLD can't" {
   with_mind(ash: "[v2]", birch: "v1-3", cedar: "[v2]", () => {
-    expect send("consortium", "CORRECT birch mind v1,[v2:1-2],v2:4,v3").starts_with("OK")
+    _ = ask_as_office("CORRECT birch mind v1,[v2:1-2],v2:4,v3")
     clear("ash")
     expect offers("ash", "open") == "LIST 1\n1 ash mind [v2] birch v2:3"
     expect send("birch", "ACCEPT 1") == "OK"
@@ -1006,7 +1022,7 @@ test "a received piece replaces those inside it, and makes good a loss that HOLD
 
 test "a loose or combined issue arrives as it was, and other losses stay on record" {
   with_mind(ash: "v2:1/2,v2:3", birch: "v1-3", cedar: "[v2]", () => {
-    expect send("consortium", "CORRECT birch mind v1,v2:1,v3").starts_with("OK")
+    _ = ask_as_office("CORRECT birch mind v1,v2:1,v3")
     clear("ash")
     for number in 1..=2 { expect send("birch", "ACCEPT {number}") == "OK" }
     expect send("birch", "RECEIVE 1") == "OK v1,v2:1/2,v3"
@@ -1065,8 +1081,8 @@ test "a piece can be received once its giver has left, but not while its partner
 test "of several answers that arrive at once, just one settles the offer" {
   with_offer(() => {
     expect send("birch", "ACCEPT 1") == "OK"
-    requests = [("birch", "RECEIVE 1"), ("consortium", "RECEIVE 1"), ("ash", "DECLINE 1")]
-    replies = simulate(only: [], () => tasks.map(requests, ((name, line)) => send(name, line)))
+    replies =
+      send_at_once([("birch", "RECEIVE 1"), ("consortium", "RECEIVE 1"), ("ash", "DECLINE 1")])
 
     (status, reply, held) = if replies[2] == "OK" {
       ("declined", "OK", "OK v1,v3")
@@ -1082,15 +1098,11 @@ test "of several answers that arrive at once, just one settles the offer" {
 test "whatever fails, a piece is on its partner's shelf just when its offer is received" {
   with_offer(() => {
     expect send("birch", "ACCEPT 1") == "OK"
-    reply = simulate(() => send("birch", "RECEIVE 1"))
-
-    reconnect("consortium")
-    held = send("consortium", "STATEMENT birch mind")
-    was_saved = held == "OK v1,[v2],v3" and offers("birch", "received") == first_offer
-    was_dropped = held == "OK v1,v3" and offers("birch", "accepted") == first_offer
-    expect was_saved or was_dropped
-    if reply.starts_with("OK") { expect was_saved }
-    if reply.starts_with("ERR unsaved") { expect was_dropped }
+    expect_all_or_nothing("birch", "RECEIVE 1", [
+      Probe { request: "STATEMENT birch mind", before: "OK v1,v3", after: "OK v1,[v2],v3" },
+      Probe { request: "OFFERS birch accepted 1", before: first_offer, after: "LIST 0" },
+      Probe { request: "OFFERS birch received 1", before: "LIST 0", after: first_offer },
+    ])
   })
 }
 
@@ -1167,7 +1179,7 @@ test "an offer can be reopened once its giver has left, but not while its partne
 test "an offer is reopened even if its gap has closed" {
   with_declined_offer(() => {
     change = each("HOLD birch mind v1-3", "HOLD birch mind [v1-3]", "CORRECT birch mind none")
-    expect send("consortium", change).starts_with("OK")
+    _ = ask_as_office(change)
     expect send("ash", "REOPEN 1") == "OK" and offers("birch", "open") == first_offer
   })
 }
@@ -1198,8 +1210,7 @@ test "an offer is reopened beside one that overlaps it, but is for other gaps" {
 test "of a REOPEN and a commit that arrive at once for one gap, just one goes ahead" {
   with_declined_offer(() => {
     expect review("cedar", "all") == "OK go 0 stay 0 fill 1"
-    requests = [("ash", "REOPEN 1"), ("cedar", "COMMIT")]
-    replies = simulate(only: [], () => tasks.map(requests, ((name, line)) => send(name, line)))
+    replies = send_at_once([("ash", "REOPEN 1"), ("cedar", "COMMIT")])
 
     if replies[0] == "OK" {
       expect replies[1] == "ERR stale birch mind v2:1 is no longer a gap"
@@ -1213,15 +1224,10 @@ test "of a REOPEN and a commit that arrive at once for one gap, just one goes ah
 
 test "whatever fails, an offer is reopened or still declined, and a confirmed REOPEN is kept" {
   with_declined_offer(() => {
-    reply = simulate(() => send("ash", "REOPEN 1"))
-
-    reconnect("consortium")
-    saved = (offers("birch", "open"), offers("birch", "declined"))
-    was_saved = saved == (first_offer, "LIST 0")
-    was_dropped = saved == ("LIST 0", first_offer)
-    expect was_saved or was_dropped
-    if reply == "OK" { expect was_saved }
-    if reply.starts_with("ERR unsaved") { expect was_dropped }
+    expect_all_or_nothing("ash", "REOPEN 1", [
+      Probe { request: "OFFERS birch declined 1", before: first_offer, after: "LIST 0" },
+      Probe { request: "OFFERS birch open 1", before: "LIST 0", after: first_offer },
+    ])
   })
 }
 
@@ -1231,7 +1237,7 @@ fn decline_and_mend(pattern: Str) {
   expect send("birch", "DECLINE 1") == "OK"
   for library in ["birch", "cedar"] { erase_holding(library) }
   expect send("consortium", "FORGET ash mind") == "OK"
-  expect send("consortium", "PATTERN mind {pattern}").starts_with("OK")
+  _ = ask_as_office("PATTERN mind {pattern}")
 }
 
 const pattern_changed = "ERR stale the pattern has changed the offer's issues"
@@ -1280,7 +1286,7 @@ test "an offer of an annual's volume isn't reopened once that volume has two iss
       "HOLD birch mind v1,v3",
       "HOLD cedar mind v2",
     ] {
-      expect send("consortium", line).starts_with("OK")
+      _ = ask_as_office(line)
     }
 
     decline_and_mend("v1x1,v2x2")
@@ -1296,7 +1302,7 @@ test "an offer whose issues a pattern has moved competes for the same gaps as be
       ("v1:1,v2-3", "OK"),  // These gaps are where v2 used to be.
     )
     for line in ["HOLD birch mind {held}", "HOLD cedar mind v1-2", "HOLD dale mind v1-2"] {
-      expect send("consortium", line).starts_with("OK")
+      _ = ask_as_office(line)
     }
 
     clear("cedar")
@@ -1329,8 +1335,7 @@ test "a correction that's written from an old statement undoes no withdrawal or 
 test "a correction that arrives during a commit doesn't undo it" {
   with_mind(ash: "[v1]-[v5]", birch: "[v1]-[v5]", () => {
     expect review("ash", "v1") == "OK go 1 stay 0 fill 0"
-    requests = [("ash", "COMMIT"), ("consortium", "CORRECT ash mind [v1]-[v4]")]
-    replies = simulate(only: [], () => tasks.map(requests, ((name, line)) => send(name, line)))
+    replies = send_at_once([("ash", "COMMIT"), ("consortium", "CORRECT ash mind [v1]-[v4]")])
 
     held = send("birch", "STATEMENT ash mind")
     expect (replies == ["LIST 1\nash mind [v2]-[v4]", "OK [v1]-[v4]"] and held == "OK [v2]-[v4]")
@@ -1488,13 +1493,6 @@ test "the withdrawn record has pieces that are on offer, and outlasts the librar
     restart(without: "ash")
     expect send("birch", "STATEMENT ash mind withdrawn") == "OK v2"
   })
-}
-
-// Sends a request of the consortium's that has to succeed, and returns what follows the OK.
-fn ask_as_office(request: Str) -> Text {
-  reply = send("consortium", request)
-  expect reply.starts_with("OK")
-  reply.trim_prefix("OK").trim()
 }
 
 // Writes a statement of five quarterly volumes issue by issue, so that a new pattern can't add any.

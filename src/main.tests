@@ -632,33 +632,6 @@ test "when two libraries add the same volume at once, one can't replace the othe
   })
 }
 
-test "the README's steps give a held volume another issue, and no discarded copy can come back" {
-  with_mind(ash: "[v1]-[v4]", birch: "[v1]-[v4]", () => {
-    expect review("ash", "v4") == "OK go 1 stay 0 fill 0"
-    expect send("ash", "COMMIT") == "LIST 1\nash mind [v1]-[v3]"
-    steps = [
-      "KEEP mind 200",
-      "CORRECT ash mind [v1]-[v2]",
-      "CORRECT birch mind [v1]-[v2]",
-      "FORGET ash mind lost",
-      "FORGET birch mind lost",
-      "FORGET ash mind",
-      "PATTERN mind v1-2x4,v3x5,v4-5x4",
-      "CORRECT ash mind [v1]-[v2],[v3:1-4]",
-      "CORRECT birch mind [v1]-[v4]",
-      "CORRECT ash mind [v1]-[v2],[v3:1-4],v4",
-      "CORRECT ash mind [v1]-[v2],[v3:1-4]",
-      "KEEP mind 1",
-    ]
-    for step in steps { _ = ask_as_office(step) }
-
-    expect send("ash", "HOLD ash mind [v1]-[v4]") == "ERR lost v4:1 was lost"
-    expect review("birch", "v3-4") == "OK go 0 stay 2 fill 0"
-    expect send("birch", "PAGE stay 1")
-      == "LIST 2\nbirch mind [v3] needed v3:5\nbirch mind [v4] needed v4"
-  })
-}
-
 // ## Offers
 
 // Withdraws all that the library can spare.
@@ -1551,6 +1524,22 @@ fn mend_v3(leaver: Str? = none) {
 
   if leaver is not none { restart(without: leaver) }
   _ = ask_as_office("KEEP mind {agreed}")
+}
+
+test "a library adds a mended volume's new issue by HOLD, and no discarded copy can come back" {
+  with_mind(ash: "[v1]-[v4]", birch: "[v1]-[v4]", () => {
+    expect review("ash", "v4") == "OK go 1 stay 0 fill 0"
+    expect send("ash", "COMMIT") == "LIST 1\nash mind [v1]-[v3]"
+    mend_v3()
+    expect send("birch", "STATEMENT birch mind") == "OK [v1]-[v2],[v3:1-4],[v4]"
+
+    // An old statement would be taken in the same way, which README.md gives as a limit.
+    expect send("birch", "HOLD birch mind [v1]-[v4]") == "OK [v1]-[v4]"
+    expect send("ash", "HOLD ash mind [v1]-[v4]") == "ERR lost v4:1 was lost"
+    expect review("birch", "v3-4") == "OK go 0 stay 2 fill 0"
+    expect send("birch", "PAGE stay 1")
+      == "LIST 2\nbirch mind [v3] needed v3:5\nbirch mind [v4] needed v4"
+  })
 }
 
 type Fate = kept | withdrawn | lost

@@ -1,96 +1,13 @@
 // These tests run the real main on a simulated network, disk and clock.
-import tasks
-import server/scenarios { close, power_loss, set_disk_fault, start, wait, write_bytes }
+import server/scenarios { power_loss, set_disk_fault, wait, write_bytes }
 import ./plain_reader
+import ./scenes/helpers {
+  ask_as_office, clear, erase_holding, expect_all_or_nothing, first_offer, members, offers, Probe,
+  reconnect, restart, restore_to_ash, review, send, send_at_once, still_held, token_of, with_mind,
+  with_offer, with_server,
+}
 
 with scenarios
-
-const members: List<Text> = ["consortium", "ash", "birch", "cedar", "dale"]
-
-// Starts the server, and signs each member in on a connection of that name.
-fn with_server(scenario: fn()) {
-  scenarios.run(main, settings: ["--listen", "127.0.0.1:8090", tokens_setting(members)], () => {
-    for name in members { sign_in(name) }
-    scenario()
-  })
-}
-
-// The same, with a quarterly called mind and each library's statement of it.
-fn with_mind(
-  ash: Str = "none",
-  birch: Str = "none",
-  cedar: Str = "none",
-  dale: Str = "none",
-  agreed: Int = 1,
-  volumes: Int = 5,
-  scenario: fn(),
-) {
-  with_server(() => {
-    expect send("ash", "PATTERN mind v1-{volumes}x4") == "OK {4 * volumes}"
-    expect send("consortium", "KEEP mind {agreed}") == "OK"
-    for (library, held) in [("ash", ash), ("birch", birch), ("cedar", cedar), ("dale", dale)] {
-      expect send(library, "HOLD {library} mind {held}") == "OK {held}"
-    }
-
-    scenario()
-  })
-}
-
-// Starts the server again with every member's token, or all but one, and signs those members in.
-fn restart(without: Str? = none) {
-  names = members.filter(name => name != without)
-  start([tokens_setting(names)])
-  for name in names { reconnect(name) }
-}
-
-fn tokens_setting(names: [Text]) -> Text {
-  "TOKENS=" + names.map(name => "{name}:{token_of(name)}").join(",")
-}
-
-fn token_of(name: Str) -> Text { "the-secret-token-of-{name}" }
-
-fn sign_in(name: Str) { expect send(name, "LOGIN {token_of(name)}") == "OK {name}" }
-
-fn reconnect(name: Str) {
-  close(name)
-  sign_in(name)
-}
-
-// Sends a request on the named connection, which stays open. Returns the reply, which is empty if
-// there wasn't one.
-fn send(connection: Str, request: Str) -> Text {
-  write_bytes(connection, "{request}\n", 10s).bytes().utf8_lossy().trim_end()
-}
-
-// Sends a request of the consortium's that has to succeed, and returns what follows the OK.
-fn ask_as_office(request: Str) -> Text {
-  reply = send("consortium", request)
-  expect reply.starts_with("OK")
-  reply.trim_prefix("OK").trim()
-}
-
-// Sends each member's request at the same time, and returns the replies. The test is run again for
-// each order in which the server can take them.
-fn send_at_once(requests: [(Str, Str)]) -> List<Text> {
-  simulate(only: [], () => tasks.map(requests, ((name, request)) => send(name, request)))
-}
-
-// A request that only reads, and its replies before and after some change.
-data Probe { request: Text, before: Text, after: Text }
-
-// Sends a change, and expects all of it to be saved or none, as its reply says. The test is run
-// again with a crash, a power loss or a disk fault at each write and sync in turn.
-fn expect_all_or_nothing(name: Str, change: Str, probes: [Probe]) {
-  reply = simulate(() => send(name, change))
-
-  reconnect("consortium")
-  found = probes.map(probe => send("consortium", probe.request))
-  was_saved = found == probes.map(probe => probe.after)
-  was_dropped = found == probes.map(probe => probe.before)
-  expect was_saved or was_dropped
-  if reply.starts_with("OK") or reply.starts_with("LIST") { expect was_saved }
-  if reply.starts_with("ERR unsaved") { expect was_dropped }
-}
 
 test "a journal's pattern and agreed copies survive a power failure" {
   with_server(() => {
@@ -263,12 +180,6 @@ test "a library proposes only its own copies, and only once a number is agreed" 
   })
 }
 
-// Proposes and reviews a library's own withdrawal, and returns the review's counts.
-fn review(library: Str, selection: Str) -> Text {
-  expect send(library, "PROPOSE {library} mind {selection}").starts_with("OK")
-  send(library, "REVIEW")
-}
-
 test "a commit returns each library's rewritten statement, and ends the session" {
   with_mind(ash: "[v1]-[v5]", birch: "v2-3,v4:1/2", cedar: "v3:2", () => {
     expect send("consortium", "PROPOSE ash mind all") == "OK 20"
@@ -323,12 +234,6 @@ test "a commit is refused whole if anything that it relied on has changed" {
     expect send("ash", "COMMIT") == "ERR stale ash mind {why}"
     expect send("ash", "STATEMENT ash isis") == "OK v1"
   })
-}
-
-// Strikes off all that the library holds, and leaves no loss on record to fix the pattern.
-fn erase_holding(library: Str) {
-  expect send("consortium", "CORRECT {library} mind none") == "OK none"
-  expect send("consortium", "FORGET {library} mind lost") == "OK"
 }
 
 test "a commit is refused if its issues have been renumbered" {
@@ -634,17 +539,6 @@ test "when two libraries add the same volume at once, one can't replace the othe
 
 // ## Offers
 
-// Withdraws all that the library can spare.
-fn clear(library: Str) {
-  expect review(library, "all").starts_with("OK")
-  expect send(library, "COMMIT").starts_with("LIST 1\n")
-}
-
-// Returns the first page of a library's offers, as the consortium sees it.
-fn offers(library: Str, status: Str) -> Text { send("consortium", "OFFERS {library} {status} 1") }
-
-const first_offer = "LIST 1\n1 ash mind [v2] birch v2"
-
 test "a commit saves its fill as an offer, which any member can list by giver or partner" {
   with_mind(ash: "[v2]", birch: "v1,v3", cedar: "[v2]", () => {
     expect review("ash", "all") == "OK go 0 stay 0 fill 1"
@@ -711,14 +605,6 @@ test "whatever fails, a commit's offers are saved just when its withdrawals are"
       Probe { request: "STATEMENT ash mind", before: "OK [v2],[v4]", after: "OK none" },
       Probe { request: "OFFERS birch open 1", before: "LIST 0", after: both_offers },
     ])
-  })
-}
-
-// Starts with `first_offer` open, and cedar holding the last copy of v2.
-fn with_offer(scenario: fn()) {
-  with_mind(ash: "[v2]", birch: "v1,v3", cedar: "[v2]", () => {
-    clear("ash")
-    scenario()
   })
 }
 
@@ -1358,13 +1244,6 @@ test "a correction's other refusals come first, and restoring adds nothing by it
 }
 
 // ## A piece that's back in its giver's statement
-
-// Replaces ash's statement, which may then have the volume that it offered.
-fn restore_to_ash(held: Str) {
-  expect send("consortium", "CORRECT ash mind {held} restoring v2") == "OK {held}"
-}
-
-fn still_held(issue: Str) -> Text { "ERR stale ash mind {issue} is in the giver's statement" }
 
 test "an offer isn't reopened while its giver has the piece, even if the giver has left" {
   with_offer(() => {

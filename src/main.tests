@@ -1,4 +1,4 @@
-// These tests run the real main on a simulated network, disk and clock.
+// Scenes about connections and signing in. Each other subject has a file in scenes/.
 import server/scenarios { wait, write_bytes }
 import ./scenes/helpers { reconnect, review, send, token_of, with_mind, with_server }
 
@@ -20,6 +20,16 @@ test "a line that isn't a command closes the connection, and the lines after it 
     expect reply.bytes() == "ERR unknown that isn't a command\n"
     expect reply.is_closed()
     expect send("birch", "JOURNAL mind") == "ERR missing there's no journal mind"
+  })
+}
+
+test "a blank line or a second LOGIN isn't a command, and closes the connection" {
+  with_server(() => {
+    for line in ["", "LOGIN {token_of("consortium")}"] {
+      reply = write_bytes("ash", "{line}\n", 1s)
+      expect reply.bytes() == "ERR unknown that isn't a command\n" and reply.is_closed()
+      reconnect("ash")
+    }
   })
 }
 
@@ -46,17 +56,5 @@ test "a line that's too long closes the connection" {
   with_server(() => {
     reply = write_bytes("ash", "HOLD ash mind {"v1,".repeat(400_000)}v1\n", 10s)
     expect reply.bytes() == "ERR limit the line is too long\n"
-  })
-}
-
-// ## Answers that tidying has to keep
-
-test "a blank line or a second LOGIN isn't a command, and closes the connection" {
-  with_mind(() => {
-    for line in ["", "LOGIN {token_of("consortium")}"] {
-      reply = write_bytes("ash", "{line}\n", 1s)
-      expect reply.bytes() == "ERR unknown that isn't a command\n" and reply.is_closed()
-      reconnect("ash")
-    }
   })
 }

@@ -9,14 +9,11 @@ pub const members: List<Text> = ["consortium", "ash", "birch", "cedar", "dale"]
 
 // Starts the server, and signs each member in on a connection of that name.
 pub fn with_server(scenario: fn()) {
-  scenarios.run(
-    main.main,
-    settings: ["--listen", "127.0.0.1:8090", tokens_setting(members)],
-    () => {
-      for name in members { sign_in(name) }
-      scenario()
-    },
-  )
+  settings = ["--listen", "127.0.0.1:8090", tokens_setting(members)]
+  scenarios.run(main.main, settings: settings, () => {
+    for name in members { sign_in(name) }
+    scenario()
+  })
 }
 
 // The same, with a quarterly called mind and each library's statement of it.
@@ -75,8 +72,8 @@ pub fn ask_as_office(request: Str) -> Text {
   reply.trim_prefix("OK").trim()
 }
 
-// Sends each member's request at the same time, and returns the replies. The test is run again for
-// each order in which the server can take them.
+// Sends each member's request at the same time, and returns the replies. The test is run many
+// times, so that the server takes them in different orders.
 pub fn send_at_once(requests: [(Str, Str)]) -> List<Text> {
   simulate(only: [], () => tasks.map(requests, ((name, request)) => send(name, request)))
 }

@@ -231,34 +231,41 @@ test "two sessions that overlap agree with the model" (forms: [[Form; 3]; 3], st
   compare_with_model(forms, steps)
 }
 
-// Generated steps seldom get this far.
+// Generated steps seldom get as far as the tests below.
+
+// Cedar has v2 bound, so ash can spare its own. Birch has v1 and v3, so what it lacks of v2 is a
+// gap.
+fn gap_in_v2(birch: Form, ash: Form = :bound) -> [[Form; 3]; 3] {
+  [[:absent, ash, :absent], [:loose, birch, :loose], [:absent, :bound, :absent]]
+}
+
+const ash_withdraws_v2: List<Step> = [:propose(0, 0, 2, 3), :commit(0)]
+const birch_withdraws_v2_1: List<Step> = [:propose(0, 1, 2, 2), :commit(0)]
+
 test "the model agrees when a partner withdraws part of a piece that it has accepted" {
   compare_with_model(
-    [[:absent, :bound, :absent], [:loose, :first_only, :loose], [:absent, :bound, :absent]],
-    [
-      :propose(0, 0, 2, 3),
-      :commit(0),
-      :answer(0, :accept),
-      :propose(0, 1, 2, 2),
-      :commit(0),
-      :answer(0, :receive),
-    ],
+    gap_in_v2(birch: :first_only),
+    ash_withdraws_v2
+      + [Step.answer(0, :accept)]
+      + birch_withdraws_v2_1
+      + [Step.answer(0, :receive)],
   )
 }
 
 test "the model agrees when a partner withdraws part of a piece before accepting it" {
   compare_with_model(
-    [[:absent, :bound, :absent], [:loose, :first_only, :loose], [:absent, :bound, :absent]],
-    [:propose(0, 0, 2, 3), :commit(0), :propose(0, 1, 2, 2), :commit(0), :answer(0, :accept)],
+    gap_in_v2(birch: :first_only),
+    ash_withdraws_v2 + birch_withdraws_v2_1 + [Step.answer(0, :accept)],
   )
 }
 
 test "the model agrees however a giver's volume changes between its review and its commit" {
   (reviewed, now) = (each(Form.all), each(Form.all))
-  compare_with_model(
-    [[:absent, reviewed, :absent], [:loose, each(Form.all), :loose], [:absent, :bound, :absent]],
-    [:propose(0, 0, 2, 3), :correct(0, [:absent, now, :absent], [:absent; 3]), :commit(0)],
-  )
+  compare_with_model(gap_in_v2(birch: each(Form.all), ash: reviewed), [
+    :propose(0, 0, 2, 3),
+    :correct(0, [:absent, now, :absent], [:absent; 3]),
+    :commit(0),
+  ])
 }
 
 test "the model agrees on any correction of a volume that's partly withdrawn and partly lost" {
@@ -278,32 +285,26 @@ test "the model agrees on any answers to two offers for one volume" (
   partner: Form,
   answers: List<(Position, Answer)>,
 ) {
-  steps: List<Step> = [
-    :propose(0, 0, 2, 3),
-    :commit(0),
-    :answer(0, :decline),
-    :correct(0, [:absent, second, :absent], [:loose; 3]),
-    :propose(0, 0, 2, 3),
-    :commit(0),
-  ]
   compare_with_model(
-    [[:absent, :bound, :absent], [:loose, partner, :loose], [:absent, :bound, :absent]],
-    steps + answers.map(((position, answer)) => Step.answer(position, answer)),
+    gap_in_v2(birch: partner),
+    ash_withdraws_v2
+      + [Step.answer(0, :decline), Step.correct(0, [:absent, second, :absent], [:loose; 3])]
+      + ash_withdraws_v2
+      + answers.map(((position, answer)) => Step.answer(position, answer)),
   )
 }
 
 test "the model agrees on each answer, whatever its giver and partner have by then" {
   earlier: List<Answer> = each([], [:accept], [:decline])
-  changes: List<Step> =
-    each([], [:propose(0, 1, 2, 2), :commit(0)], [:leave_or_return(0)], [:leave_or_return(1)])
+  changes: List<Step> = each([], birch_withdraws_v2_1, [:leave_or_return(0)], [:leave_or_return(1)])
   given_back = each(
     [Form.loose, :absent, :loose],
     [:absent, :bound, :absent],
     [:absent, :second_only, :absent],
   )
   compare_with_model(
-    [[:absent, :bound, :absent], [:loose, :first_only, :loose], [:absent, :bound, :absent]],
-    [Step.propose(0, 0, 2, 3), Step.commit(0)]
+    gap_in_v2(birch: :first_only),
+    ash_withdraws_v2
       + earlier.map(answer => Step.answer(0, answer))
       + [Step.correct(0, given_back, [:loose; 3])]
       + changes
@@ -319,12 +320,8 @@ test "the model agrees on a library's decline, whatever has become of the other 
     :answer(0, :accept),
   )
   compare_with_model(
-    [
-      [:absent, :bound, :absent],
-      [:loose, each(:absent, :first_only), :loose],
-      [:absent, :bound, :absent],
-    ],
-    [:propose(0, 0, 2, 3), :commit(0), change, :decline_as(each(0, 1, 2), 0), :decline_as(1, 0)],
+    gap_in_v2(birch: each(:absent, :first_only)),
+    ash_withdraws_v2 + [change, Step.decline_as(each(0, 1, 2), 0), Step.decline_as(1, 0)],
   )
 }
 

@@ -24,7 +24,7 @@ type Step =
   | forget_lost(Library)
   | leave_or_return(Library)
   | answer(Position, Answer)  // to one of the offers so far, from the consortium
-  | decline_as(Library, Position)
+  | answer_as(Library, Position, Answer)
 
 // A piece of two issues that isn't bound is a combined issue.
 data ModelPiece { library: Int, issues: List<Int>, is_bound: Bool }
@@ -40,6 +40,219 @@ data ModelSession {
 
 // The members' pieces and each library's withdrawals once a session has committed, and the offers.
 data Outlook { pieces: List<ModelPiece>, withdrawn: List<List<Int>>, offers: List<ModelOffer> }
+
+data Model {
+  pieces: List<ModelPiece> = [],
+  withdrawn: List<List<Int>> = [[], [], []],  // for each library
+  lost: List<List<Int>> = [[], [], []],
+  is_member: List<Bool> = [true, true, true],
+  agreed: Int = 1,
+  offers: List<ModelOffer> = [],
+  sessions: List<ModelSession> = [ModelSession {}, ModelSession {}],
+}
+
+// What the model expects in reply to a change.
+type Reply =
+  | ok
+  | refused(reason: Text)
+  | statement(library: Int, pieces: List<ModelPiece>)
+  | statements(count: Int, pieces: List<ModelPiece>)
+
+// What it expects of a PROPOSE and the REVIEW after it. `going` includes the fills.
+data Verdicts {
+  proposed: Int,
+  going: List<ModelPiece>,
+  staying: List<ModelPiece>,
+  fills: List<ModelOffer>,
+}
+
+fn Model.pieces_of(self, library: Int) -> List<ModelPiece> {
+  @pieces.filter(piece => piece.library == library)
+}
+
+// Returns the pieces that count as copies.
+fn Model.counted(self) -> List<ModelPiece> { @pieces.filter(piece => @is_member[piece.library]) }
+
+fn Model.agree(edit self, copies: Int) -> Reply {
+  @agreed = copies
+  :ok
+}
+
+fn Model.leave_or_return(edit self, library: Int) { @is_member[library] = not @is_member[library] }
+
+fn Model.hold(edit self, library: Int, held: [ModelPiece]) -> Reply {
+  is_kept = @pieces_of(library)
+    .all(piece => held.any(now => piece.issues.all(issue => now.issues.has(issue))))
+  if not is_kept { return :refused("drops") }
+  if @refusal_to_bring_back(library, issues_of(held, library)) is some(refusal) { return refusal }
+
+  @replace_pieces(library, held)
+}
+
+fn Model.correct(edit self, library: Int, held: [ModelPiece], restoring: [ModelPiece]) -> Reply {
+  found = issues_of(held, library)
+  checked = found.filter(issue => not issues_of(restoring, library).has(issue))
+  if @refusal_to_bring_back(library, checked) is some(refusal) { return refusal }
+
+  @lost[library].extend(issues_of(@pieces, library))
+  @lost[library].retain(issue => not found.has(issue))
+  @withdrawn[library].retain(issue => not found.has(issue))
+  @replace_pieces(library, held)
+}
+
+fn Model.refusal_to_bring_back(self, library: Int, issues: [Int]) -> Reply? {
+  if issues.any(issue => @withdrawn[library].has(issue)) { return :refused("withdrawn") }
+  if issues.any(issue => @lost[library].has(issue)) { return :refused("lost") }
+  none
+}
+
+fn Model.replace_pieces(edit self, library: Int, held: [ModelPiece]) -> Reply {
+  @pieces = in_order(@pieces.filter(piece => piece.library != library) + held)
+  :statement(library, @pieces_of(library))
+}
+
+fn Model.forget(edit self, library: Int, record: Record) -> Reply {
+  edit issues = if record is :lost { @lost[library] } else { @withdrawn[library] }
+  if issues.is_empty() { return :refused("missing") }
+
+  issues.clear()
+  :ok
+}
+
+fn Model.propose_and_review(
+  edit self,
+  number: Int,
+  library: Int,
+  first: Int,
+  last: Int,
+) -> Verdicts {
+  issues = issues_of(@counted(), library).filter(issue => first <= issue <= last)
+  proposals = @sessions[number].proposals.filter(proposal => proposal.library != library)
+    + [ModelProposal { library, issues }]
+  (going, staying) = model_review(@counted(), proposals, @agreed)
+  fills = model_fills(@outlook_after(going), going)
+  @sessions[number] = ModelSession { proposals, going, fills }
+  Verdicts { proposed: issues.size, going: in_order(going), staying: in_order(staying), fills }
+}
+
+fn Model.commit(edit self, number: Int) -> Reply {
+  session = @sessions[number]
+  if session.proposals.is_empty() { return :refused("unreviewed") }
+
+  // What just goes may have been bound or split since, but has to be whole pieces.
+  going = @counted().filter(piece => issues_of(session.going, piece.library).has(piece.issues[0]))
+  is_as_reviewed =
+    [0, 1, 2].all(library => issues_of(going, library) == issues_of(session.going, library))
+  if not is_as_reviewed or not @can_spare(going) or not @can_offer(session.fills, going) {
+    return :refused("stale")
+  }
+
+  for piece in going { @withdrawn[piece.library].extend(piece.issues) }
+  @pieces.retain(piece => not going.has(piece))
+  @offers.extend(session.fills)
+  @sessions[number] = ModelSession {}
+  proposers = session.proposals.filter(each => not each.issues.is_empty()).map(each => each.library)
+  :statements(proposers.size, @pieces.filter(piece => proposers.has(piece.library)))
+}
+
+fn Model.can_spare(self, going: [ModelPiece]) -> Bool {
+  var left = @counted()
+  for piece in going {
+    if not model_withdraw(edit left, piece, @agreed) { return false }
+  }
+
+  true
+}
+
+fn Model.can_offer(self, fills: [ModelOffer], going: [ModelPiece]) -> Bool {
+  outlook = @outlook_after(going)
+  fills.all(
+    fill => @counted().has(fill.piece)
+      and outlook.fits(fill.partner, fill.piece.issues)
+      and fill.lacking.all(issue => outlook.is_gap(fill.partner, issue))
+  )
+}
+
+// `caller` is a library, or none for the consortium.
+fn Model.answer(edit self, caller: Int?, at: Int, answer: Answer) -> Reply {
+  if at >= @offers.size { return :refused("missing") }
+  match answer {
+    :accept => @accept(caller, at)
+    :receive => @receive(caller, at)
+    :decline => @decline(caller, at)
+    :reopen => @reopen(caller, at)
+  }
+}
+
+fn Model.accept(edit self, caller: Int?, at: Int) -> Reply {
+  if @refusal_to_take(caller, @offers[at], due: :open) is some(refusal) { return refusal }
+
+  @offers[at].status = :accepted
+  :ok
+}
+
+fn Model.receive(edit self, caller: Int?, at: Int) -> Reply {
+  if @refusal_to_take(caller, @offers[at], due: :accepted) is some(refusal) { return refusal }
+
+  @offers[at].status = :received
+  arriving = ModelPiece { ..@offers[at].piece, library: @offers[at].partner }
+  @lost[arriving.library].retain(issue => not arriving.issues.has(issue))
+  others = @pieces_of(arriving.library).filter(piece => not arriving.issues.has(piece.issues[0]))
+  @replace_pieces(arriving.library, others + [arriving])
+}
+
+// ACCEPT and RECEIVE differ only in the status that they're due in.
+fn Model.refusal_to_take(self, caller: Int?, offer: ModelOffer, due: Status) -> Reply? {
+  (partner, issues) = (offer.partner, offer.piece.issues)
+  if not is_one_of(caller, [partner]) { return :refused("denied") }
+  if offer.status != due { return :refused("state") }
+  if not @is_member[partner] { return :refused("missing") }
+  if would_split(@pieces, partner, issues) { return :refused("drops") }
+  if issues.any(issue => @withdrawn[partner].has(issue)) { return :refused("withdrawn") }
+  if @is_with_giver(offer) { return :refused("stale") }
+  none
+}
+
+fn Model.decline(edit self, caller: Int?, at: Int) -> Reply {
+  offer = @offers[at]
+  if not is_one_of(caller, [offer.partner, offer.piece.library]) { return :refused("denied") }
+  if offer.status is :received | :declined { return :refused("state") }
+  is_needed =
+    offer.piece.issues.any(issue => @counted().count(piece => piece.issues.has(issue)) < @agreed)
+  if caller is not none and is_needed { return :refused("needed") }
+
+  @offers[at].status = :declined
+  :ok
+}
+
+fn Model.reopen(edit self, caller: Int?, at: Int) -> Reply {
+  offer = @offers[at]
+  if not is_one_of(caller, [offer.piece.library]) { return :refused("denied") }
+  if offer.status is not :declined { return :refused("state") }
+  if not @is_member[offer.partner] { return :refused("missing") }
+  has_rival = offer.lacking.any(issue => is_promised(@offers, offer.partner, issue))
+  if has_rival or @is_with_giver(offer) { return :refused("stale") }
+
+  @offers[at].status = :open
+  :ok
+}
+
+// The consortium may act for any library.
+fn is_one_of(caller: Int?, allowed: [Int]) -> Bool {
+  caller is not some(library) or allowed.has(library)
+}
+
+fn Model.is_with_giver(self, offer: ModelOffer) -> Bool {
+  offer.piece.issues.any(issue => issues_of(@pieces, offer.piece.library).has(issue))
+}
+
+fn is_promised(offers: [ModelOffer], library: Int, issue: Int) -> Bool {
+  offers.any(
+    offer => offer.status is :open | :accepted
+      and offer.partner == library
+      and offer.lacking.has(issue)
+  )
+}
 
 fn model_label(issue: Int) -> Text { "v{issue / 2 + 1}:{issue % 2 + 1}" }
 
@@ -104,31 +317,21 @@ fn model_review(
   (going, staying)
 }
 
-fn outlook_after(
-  going: [ModelPiece],
-  pieces: [ModelPiece],
-  withdrawn: [List<Int>],
-  offers: [ModelOffer],
-) -> Outlook {
+fn Model.outlook_after(self, going: [ModelPiece]) -> Outlook {
   Outlook {
-    pieces: pieces.filter(piece => not going.has(piece)),
-    withdrawn: List.filled_by(3, library => withdrawn[library] + issues_of(going, library)),
-    offers,
+    pieces: @counted().filter(piece => not going.has(piece)),
+    withdrawn: List.filled_by(3, library => @withdrawn[library] + issues_of(going, library)),
+    offers: @offers,
   }
 }
 
 fn Outlook.is_gap(self, library: Int, issue: Int) -> Bool {
   kept = issues_of(@pieces, library)
-  is_promised = @offers.any(
-    offer => offer.status is :open | :accepted
-      and offer.partner == library
-      and offer.lacking.has(issue)
-  )
   kept.any(other => other < issue)
     and kept.any(other => other > issue)
     and not kept.has(issue)
     and not @withdrawn[library].has(issue)
-    and not is_promised
+    and not is_promised(@offers, library, issue)
 }
 
 fn Outlook.fits(self, library: Int, issues: [Int]) -> Bool {
@@ -207,24 +410,47 @@ fn in_order(pieces: [ModelPiece]) -> List<ModelPiece> {
   pieces.sorted_by(piece => (piece.library, piece.issues[0]))
 }
 
+// The code under test, without its connections or its store.
+data Server { state: State, members: Members, sessions: List<Session> }
+
+fn Server.new() -> Server {
+  var state = State.new()
+  state.set_pattern("mind", Pattern.read("v1-3x2"))
+  state.agree("mind", 1)
+  Server { state, members: Set.of(libraries), sessions: [Session(), Session()] }
+}
+
 // Makes a change as the store would, and checks that its rules allow it. Returns the reply, or
 // "ERR" and the reason.
-fn attempt(
-  edit state: State,
-  session: Session,
-  members: Members,
+fn Server.attempt(
+  edit self,
   change: Change,
   caller: Name = "consortium",
+  session: SessionNumber = 0,
 ) -> Text {
-  var draft = copy state, tx = saved_state.fake_tx("", Moment.epoch())
-  reply = apply(edit draft, edit tx, session, members, caller, change) catch refusal {
+  var draft = copy @state, tx = saved_state.fake_tx("", Moment.epoch())
+  reply = apply(edit draft, edit tx, @sessions[session], @members, caller, change) catch refusal {
     return "ERR {refusal.reason.name}"
   }
 
-  saved_state.run_rules(state, draft, edit tx)
+  saved_state.run_rules(@state, draft, edit tx)
   expect tx.broken_rule is none
-  state = draft
+  @state = draft
+  if change is :commit { @sessions[session] = Session() }
   reply
+}
+
+fn Server.propose_and_review(edit self, number: Int, library: Name, selection: Str) -> Verdicts {
+  edit session = @sessions[number]
+  proposed = session.propose(@state, @members, library, "mind", selection)
+  session.review_against(@state, @members)
+  review = session.latest_review()
+  Verdicts {
+    proposed,
+    going: named_pieces((review.lines_for(:go) + review.lines_for(:fill)).map(line => line.text())),
+    staying: named_pieces(review.lines_for(:stay).map(line => line.text())),
+    fills: review.lines_for(:fill).map(line => named_fill(line.text(), :open)),
+  }
 }
 
 test "two sessions that overlap agree with the model" (forms: [[Form; 3]; 3], steps: List<Step>) {
@@ -321,233 +547,117 @@ test "the model agrees on a library's decline, whatever has become of the other 
   )
   compare_with_model(
     gap_in_v2(birch: each(:absent, :first_only)),
-    ash_withdraws_v2 + [change, Step.decline_as(each(0, 1, 2), 0), Step.decline_as(1, 0)],
+    ash_withdraws_v2
+      + [change, Step.answer_as(each(0, 1, 2), 0, :decline), Step.answer_as(1, 0, :decline)],
+  )
+}
+
+test "the model agrees on who may give each answer" {
+  earlier: List<Answer> = each([], [:accept], [:decline])
+  compare_with_model(
+    gap_in_v2(birch: :absent),
+    ash_withdraws_v2
+      + earlier.map(answer => Step.answer(0, answer))
+      + [Step.answer_as(each(0, 1, 2), 0, each(Answer.all))],
   )
 }
 
 fn compare_with_model(forms: [[Form; 3]; 3], steps: [Step]) {
-  var state = State.new(), pieces = List<ModelPiece>(), agreed = 1, members = Set.of(libraries)
-  var withdrawn = List.filled(3, List<Int>()), lost = List.filled(3, List<Int>())
-  state.set_pattern("mind", Pattern.read("v1-3x2"))
-  state.agree("mind", 1)
-  for library, name in libraries {
-    (text, held) = model_holding(library, forms[library])
-    _ = state.load(name, "mind", text)
-    pieces.append(held)
+  var server = Server(), model = Model {}
+  for library in 0..3 {
+    take_step(edit server, edit model, :hold(library, forms[library]))
   }
 
-  var sessions = [Session(), Session()], models = [ModelSession {}, ModelSession {}]
-  var offers = List<ModelOffer>()
   for step in steps {
-    counted = pieces.filter(piece => members.has(libraries[piece.library]))
-    match step {
-      :agree(copies) => {
-        expect attempt(edit state, Session(), members, :keep("mind", copies)) == "OK"
-        agreed = copies
-      }
-      :hold(library, volumes) => {
-        (text, held) = model_holding(library, volumes)
-        reply = attempt(edit state, Session(), members, :hold(libraries[library], "mind", text))
-        is_kept = pieces
-          .filter(piece => piece.library == library)
-          .all(piece => held.any(now => piece.issues.all(issue => now.issues.has(issue))))
-        if not is_kept {
-          expect reply == "ERR drops"
-        } else if issues_of(held, library).any(issue => withdrawn[library].has(issue)) {
-          expect reply == "ERR withdrawn"
-        } else if issues_of(held, library).any(issue => lost[library].has(issue)) {
-          expect reply == "ERR lost"
-        } else {
-          expect named_pieces([reply.replace("OK", "{libraries[library]} mind")]) == held
-          pieces = pieces.filter(piece => piece.library != library) + held
-        }
-      }
-      :correct(library, volumes, restoring) => {
-        (text, held) = model_holding(library, volumes)
-        (named, excused) = model_holding(library, restoring)
-        change = Change.correct(libraries[library], "mind", text, named)
-        reply = attempt(edit state, Session(), members, change)
-        checked =
-          issues_of(held, library).filter(issue => not issues_of(excused, library).has(issue))
-        if checked.any(issue => withdrawn[library].has(issue)) {
-          expect reply == "ERR withdrawn"
-        } else if checked.any(issue => lost[library].has(issue)) {
-          expect reply == "ERR lost"
-        } else {
-          expect named_pieces([reply.replace("OK", "{libraries[library]} mind")]) == held
-          lost[library].extend(issues_of(pieces, library))
-          pieces = pieces.filter(piece => piece.library != library) + held
-          withdrawn[library].retain(issue => not issues_of(held, library).has(issue))
-          lost[library].retain(issue => not issues_of(held, library).has(issue))
-        }
-      }
-      :forget(library) => {
-        reply = attempt(edit state, Session(), members, :forget(libraries[library], "mind"))
-        expect reply == if withdrawn[library].is_empty() { "ERR missing" } else { "OK" }
-        withdrawn[library].clear()
-      }
-      :forget_lost(library) => {
-        reply = attempt(edit state, Session(), members, :forget_lost(libraries[library], "mind"))
-        expect reply == if lost[library].is_empty() { "ERR missing" } else { "OK" }
-        lost[library].clear()
-      }
-      :leave_or_return(library) => {
-        // This takes a restart, which ends the sessions. They go on here, to try the recheck too.
-        if not members.swap_remove(libraries[library]) { members.add(libraries[library]) }
-      }
-      :propose(number, library, a, b) => {
-        (first, last) = (min(a, b), max(a, b))
-        edit model = models[number]
-        issues = issues_of(counted, library).filter(issue => first <= issue <= last)
-        model.proposals.retain(proposal => proposal.library != library)
-        model.proposals.push(ModelProposal { library, issues })
-        (going, staying) = model_review(counted, model.proposals, agreed)
-        model.going = going
-        model.fills = model_fills(outlook_after(going, counted, withdrawn, offers), going)
+    take_step(edit server, edit model, step)
+    for library in 0..3 { expect_same_records(server.state, model, library) }
+  }
+}
 
-        selection = "{model_label(first)}-{model_label(last)}"
-        expect sessions[number].propose(state, members, libraries[library], "mind", selection)
-          == issues.size
-        sessions[number].review_against(state, members)
-        review = sessions[number].latest_review()
-        lines = (review.lines_for(:go) + review.lines_for(:fill)).map(line => line.text())
-        expect named_pieces(lines) == in_order(model.going)
-        expect named_pieces(review.lines_for(:stay).map(line => line.text())) == in_order(staying)
-        expect review.lines_for(:fill).map(line => named_fill(line.text(), :open)) == model.fills
-      }
-      :commit(number) => {
-        // What just goes may have been bound or split since, but has to be whole pieces.
-        model = models[number]
-        going =
-          counted.filter(piece => { issues_of(model.going, piece.library).has(piece.issues[0]) })
-
-        var left = copy counted, is_safe = true
-        for library in 0..3 {
-          if issues_of(going, library) != issues_of(model.going, library) { is_safe = false }
-        }
-
-        for piece in going {
-          if not model_withdraw(edit left, piece, agreed) { is_safe = false }
-        }
-
-        outlook = outlook_after(going, counted, withdrawn, offers)
-        for fill in model.fills {
-          if not counted.has(fill.piece) { is_safe = false }
-          if not outlook.fits(fill.partner, fill.piece.issues) { is_safe = false }
-          if not fill.lacking.all(issue => outlook.is_gap(fill.partner, issue)) { is_safe = false }
-        }
-
-        left.extend(pieces.filter(piece => not counted.has(piece)))
-        reply = attempt(edit state, sessions[number], members, :commit)
-        if model.proposals.is_empty() {
-          expect reply == "ERR unreviewed"
-        } else if is_safe {
-          proposers =
-            model.proposals.filter(each => not each.issues.is_empty()).map(each => each.library)
-          expect reply.lines()[0] == "LIST {proposers.size}"
-          expect named_pieces(reply.lines()[1..].map(line => "{line}"))
-            == in_order(left.filter(piece => proposers.has(piece.library)))
-          for piece in going { withdrawn[piece.library].extend(piece.issues) }
-          pieces = left
-          offers.extend(model.fills)
-          sessions[number] = Session()
-          models[number] = ModelSession {}
-        } else {
-          expect reply == "ERR stale"
-        }
-      }
-      :decline_as(library, position) => {
-        at = position % max(offers.size, 1)
-        change = Change.answer(at + 1, :decline)
-        reply = attempt(edit state, Session(), members, change, libraries[library])
-        edit offer = offers.get(at) else {
-          expect reply == "ERR missing"
-          continue
-        }
-
-        is_needed =
-          offer.piece.issues.any(issue => counted.count(piece => piece.issues.has(issue)) < agreed)
-        if library != offer.partner and library != offer.piece.library {
-          expect reply == "ERR denied"
-        } else if offer.status is :received | :declined {
-          expect reply == "ERR state"
-        } else if is_needed {
-          expect reply == "ERR needed"
-        } else {
-          expect reply == "OK"
-          offer.status = :declined
-        }
-      }
-      :answer(position, answer) => {
-        at = position % max(offers.size, 1)
-        reply = attempt(edit state, Session(), members, :answer(at + 1, answer))
-        pending = offers.filter(offer => offer.status is :open | :accepted)
-        edit offer = offers.get(at) else {
-          expect reply == "ERR missing"
-          continue
-        }
-
-        (is_due, next) = match answer {
-          :accept => (offer.status is :open, Status.accepted)
-          :receive => (offer.status is :accepted, Status.received)
-          :decline => (offer.status is :open | :accepted, Status.declined)
-          :reopen => (offer.status is :declined, Status.open)
-        }
-
-        (library, issues) = (offer.partner, offer.piece.issues)
-        has_rival = pending.any(
-          other => other.partner == library and other.lacking.any(issue => offer.lacking.has(issue))
-        )
-        is_with_giver = issues.any(issue => issues_of(pieces, offer.piece.library).has(issue))
-        needs_fit = answer is :accept | :receive
-        if not is_due {
-          expect reply == "ERR state"
-        } else if answer is not :decline and not members.has(libraries[library]) {
-          expect reply == "ERR missing"
-        } else if answer is :reopen and has_rival {
-          expect reply == "ERR stale"
-        } else if needs_fit and would_split(pieces, library, issues) {
-          expect reply == "ERR drops"
-        } else if needs_fit and issues.any(issue => withdrawn[library].has(issue)) {
-          expect reply == "ERR withdrawn"
-        } else if answer is not :decline and is_with_giver {
-          expect reply == "ERR stale"
-        } else if answer is not :receive {
-          expect reply == "OK"
-          offer.status = next
-        } else {
-          pieces.retain(piece => piece.library != library or not issues.has(piece.issues[0]))
-          pieces = in_order(pieces + [ModelPiece { ..offer.piece, library }])
-          expect named_pieces([reply.replace("OK", "{libraries[library]} mind")])
-            == pieces.filter(piece => piece.library == library)
-          lost[library].retain(issue => not issues.has(issue))
-          offer.status = next
-        }
-      }
+// Takes the step in both, and compares their replies.
+fn take_step(edit server: Server, edit model: Model, step: Step) {
+  match step {
+    :agree(copies) => expect_reply(server.attempt(:keep("mind", copies)), model.agree(copies))
+    :hold(library, volumes) => {
+      (text, held) = model_holding(library, volumes)
+      reply = server.attempt(:hold(libraries[library], "mind", text))
+      expect_reply(reply, model.hold(library, held))
     }
-
-    for library, name in libraries {
-      held = pieces.filter(piece => piece.library == library)
-      expect listed_pieces(state, name)
-        == held.map(piece => piece.issues.map(model_label).join(" "))
-      for (record, issues) in [
-        (Record.withdrawn, withdrawn[library]),
-        (Record.lost, lost[library]),
-      ] {
-        text = state.holding(name, "mind").statement_of(record)
-        expect named_pieces(["{name} mind {text}"])
-          == issues.sorted().map(issue => ModelPiece { library, issues: [issue], is_bound: false })
-      }
-
-      for status in Status.all {
-        expect listed_offers(state, name, status)
-          == List
-            .filled_by(offers.size, at => (some(at + 1), offers[at]))
-            .filter(
-              ((_, offer)) => offer.status == status
-                and [offer.piece.library, offer.partner].has(library)
-            )
-      }
+    :correct(library, volumes, restoring) => {
+      (text, held) = model_holding(library, volumes)
+      (named, excused) = model_holding(library, restoring)
+      reply = server.attempt(:correct(libraries[library], "mind", text, named))
+      expect_reply(reply, model.correct(library, held, excused))
     }
+    :forget(library) => {
+      reply = server.attempt(:forget(libraries[library], "mind"))
+      expect_reply(reply, model.forget(library, :withdrawn))
+    }
+    :forget_lost(library) => {
+      reply = server.attempt(:forget_lost(libraries[library], "mind"))
+      expect_reply(reply, model.forget(library, :lost))
+    }
+    :leave_or_return(library) => {
+      // This takes a restart, which ends the sessions. They go on here, to try the recheck too.
+      name = libraries[library]
+      if not server.members.swap_remove(name) { server.members.add(name) }
+      model.leave_or_return(library)
+    }
+    :propose(number, library, a, b) => {
+      (first, last) = (min(a, b), max(a, b))
+      selection = "{model_label(first)}-{model_label(last)}"
+      expect server.propose_and_review(number, libraries[library], selection)
+        == model.propose_and_review(number, library, first, last)
+    }
+    :commit(number) => expect_reply(server.attempt(:commit, session: number), model.commit(number))
+    :answer(position, answer) => answer_offer(edit server, edit model, none, position, answer)
+    :answer_as(library, position, answer) =>
+      answer_offer(edit server, edit model, library, position, answer)
+  }
+}
+
+// `caller` is a library, or none for the consortium.
+fn answer_offer(
+  edit server: Server,
+  edit model: Model,
+  caller: Int?,
+  position: Int,
+  answer: Answer,
+) {
+  at = position % max(model.offers.size, 1)
+  name: Name = if caller is some(library) { libraries[library] } else { "consortium" }
+  expect_reply(server.attempt(:answer(at + 1, answer), name), model.answer(caller, at, answer))
+}
+
+fn expect_reply(reply: Str, expected: Reply) {
+  match expected {
+    :ok => expect reply == "OK"
+    :refused(reason) => expect reply == "ERR {reason}"
+    :statement(library, pieces) =>
+      expect named_pieces([reply.replace("OK", "{libraries[library]} mind")]) == pieces
+    :statements(count, pieces) => {
+      expect reply.lines()[0] == "LIST {count}"
+      expect named_pieces(reply.lines()[1..].map(line => "{line}")) == pieces
+    }
+  }
+}
+
+// Compares all that a client can read of one library.
+fn expect_same_records(state: State, model: Model, library: Int) {
+  name = libraries[library]
+  expect listed_pieces(state, name)
+    == model.pieces_of(library).map(piece => piece.issues.map(model_label).join(" "))
+
+  for (record, issues) in [(Record.withdrawn, model.withdrawn), (Record.lost, model.lost)] {
+    text = state.holding(name, "mind").statement_of(record)
+    expect named_pieces(["{name} mind {text}"])
+      == issues[library].sorted()
+        .map(issue => ModelPiece { library, issues: [issue], is_bound: false })
+  }
+
+  numbered = List.filled_by(model.offers.size, at => (some(at + 1), model.offers[at]))
+  own = numbered.filter(((_, offer)) => [offer.piece.library, offer.partner].has(library))
+  for status in Status.all {
+    expect listed_offers(state, name, status) == own.filter(((_, offer)) => offer.status == status)
   }
 }

@@ -30,8 +30,7 @@ pub spec fn acts_for(caller: Name, library: Name) -> Bool {
 pub spec fn is_allowed(caller: Name, request: Request) -> Bool {
   match request {
     :change(:hold(library, _, _)) | :propose(library, _, _) => acts_for(caller, library)
-    :change(:keep(_, _) | :correct(_, _, _, _) | :forget(_, _) | :forget_lost(_, _)) =>
-      caller == consortium
+    :change(:keep(_, _) | :correct(_, _, _, _) | :forget(_, _, _)) => caller == consortium
     else => true
   }
 }
@@ -46,7 +45,7 @@ pub fn check_allowed(members: Members, caller: Name, request: Request) {
     // Each proposal was checked as it came.
     :review | :page(_, _) | :change(:commit) | :abort => {}
     :propose(library, _, _) => check_acts_for(caller, library)
-    :change(:keep(_, _) | :forget(_, _) | :forget_lost(_, _)) => check_is_consortium(caller)
+    :change(:keep(_, _) | :forget(_, _, _)) => check_is_consortium(caller)
     :change(:hold(library, _, _)) => {
       check_acts_for(caller, library)
       check_is_member(members, library)

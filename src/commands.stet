@@ -2,6 +2,7 @@
 import server/rules
 import server/saved_state
 import ./access
+import ./holding { Record }
 import ./listing { PageNumber }
 import ./names { Members, Name }
 import ./offer { OfferNumber, Status }
@@ -28,7 +29,8 @@ pub fn run(edit session: Session, members: Members, caller: Name, request: Reque
     :statement(library, journal, record) => {
       state = database.state()
       _ = state.journal(journal)
-      "OK {state.holding(library, journal).statement_of(record)}"
+      holding = state.holding(library, journal)
+      if record is some(asked) { "OK {holding.record(asked)}" } else { "OK {holding.statement}" }
     }
     :expand(library, journal, page) => list_pieces(database.state(), library, journal, page)
     :propose(library, journal, selection) =>
@@ -122,10 +124,10 @@ fn apply(
   claim if succeeds {
     every journal: Name {
       every library: Name {
-        (change == :forget(library, journal)
-            or state.forgets_no_withdrawal(old state, journal, library))
-          and (change == :forget_lost(library, journal)
-            or state.forgets_no_loss(old state, journal, library))
+        every record: Record {
+          change == :forget(library, journal, record)
+            or state.forgets_nothing_in(old state, journal, library, record)
+        }
       }
     }
   }
@@ -158,14 +160,9 @@ fn apply(
       tx.log_after_commit("corrected {library}'s holdings of {journal}")
       "OK {state.correct(library, journal, text, restoring)}"
     }
-    :forget(library, journal) => {
-      tx.log_after_commit("forgot what {library} withdrew of {journal}")
-      state.forget_withdrawn(library, journal)
-      "OK"
-    }
-    :forget_lost(library, journal) => {
-      tx.log_after_commit("forgot what {library} lost of {journal}")
-      state.forget_lost(library, journal)
+    :forget(library, journal, record) => {
+      tx.log_after_commit("forgot what {library} {record.verb} of {journal}")
+      state.forget(library, journal, record)
       "OK"
     }
     :commit => listing.whole(session.commit(edit state, members))

@@ -1,5 +1,4 @@
 // Takes the same steps in the server's commands and in plain_model.tests, and compares the results.
-import ./holding { Record }
 import ./offer { Answer }
 import ./pattern { Pattern }
 import ./plain_model { in_order, Model, ModelOffer, ModelPiece, Reply, Verdicts }
@@ -21,8 +20,7 @@ type Step =
   | agree(Agreed)
   | hold(Library, [Form; 3])
   | correct(Library, [Form; 3], restoring: [Form; 3])
-  | forget(Library)
-  | forget_lost(Library)
+  | forget(Library, Record)
   | leave_or_return(Library)
   | answer(Position, Answer)  // to one of the offers so far, from the consortium
   | answer_as(Library, Position, Answer)
@@ -164,13 +162,9 @@ fn take_step(edit server: Server, edit model: Model, step: Step) {
       reply = server.attempt(:correct(libraries[library], "mind", text, named))
       expect_reply(reply, model.correct(library, held, excused))
     }
-    :forget(library) => {
-      reply = server.attempt(:forget(libraries[library], "mind"))
-      expect_reply(reply, model.forget(library, :withdrawn))
-    }
-    :forget_lost(library) => {
-      reply = server.attempt(:forget_lost(libraries[library], "mind"))
-      expect_reply(reply, model.forget(library, :lost))
+    :forget(library, record) => {
+      reply = server.attempt(:forget(libraries[library], "mind", record))
+      expect_reply(reply, model.forget(library, record))
     }
     :leave_or_return(library) => {
       // This takes a restart, which ends the sessions. They go on here, to try the recheck too.
@@ -224,7 +218,7 @@ fn expect_same_records(state: State, model: Model, library: Int) {
     == model.pieces_of(library).map(piece => piece.issues.map(label_of).join(" "))
 
   for (record, issues) in [(Record.withdrawn, model.withdrawn), (Record.lost, model.lost)] {
-    text = state.holding(name, "mind").statement_of(record)
+    text = state.holding(name, "mind").record(record)
     expect named_pieces(["{name} mind {text}"])
       == issues[library].sorted()
         .map(issue => ModelPiece { library, issues: [issue], is_bound: false })

@@ -2,7 +2,7 @@
 import server/store
 import ./notation
 import ./pattern { Issue, Pattern }
-import ./refusal { Refusal }
+import ./refusal { Reason, Refusal }
 import ./shelf { Piece, Place, Shelf }
 import ./statement
 import ./stock { left_behind }
@@ -18,12 +18,16 @@ pub Holding is store.Row, Equal
 
 pub fn Holding.new() -> Holding { Holding {} }
 
-pub type Record = held | withdrawn | lost
+// The two records of what has left a library's shelf, in the order that they're checked. `reason`
+// refuses a statement that would bring one of their issues back.
+pub table Record | verb: Str  | reason: Reason {
+  withdrawn      | "withdrew" | :withdrawn
+  lost           | "lost"     | :lost
+}
 
-// What was withdrawn or lost is always saved as loose issues, in order.
-pub fn Holding.statement_of(self, record: Record) -> Str {
+// A record is always saved as loose issues, in order.
+pub fn Holding.record(self, record: Record) -> Str {
   match record {
-    :held => @statement
     :withdrawn => @withdrawn
     :lost => @lost
   }
@@ -45,6 +49,13 @@ pub spec fn Holding.has_lost(self, pattern: Pattern, issue: Issue) -> Bool {
   notation.names(pattern, @lost, issue)
 }
 
+pub spec fn Holding.has_on_record(self, pattern: Pattern, record: Record, issue: Issue) -> Bool {
+  match record {
+    :withdrawn => @has_withdrawn(pattern, issue)
+    :lost => @has_lost(pattern, issue)
+  }
+}
+
 pub fn Holding.shelf(self, pattern: Pattern) -> Shelf {
   claim every issue: Issue { result.place_of(issue) == @place_of(pattern, issue) }
   claim notation.is_statement(pattern, @statement)
@@ -52,18 +63,11 @@ pub fn Holding.shelf(self, pattern: Pattern) -> Shelf {
   expand_saved(pattern, @statement)
 }
 
-pub fn Holding.withdrawn_issues(self, pattern: Pattern) -> List<Issue> {
-  claim every issue: Issue { result.has(issue) == @has_withdrawn(pattern, issue) }
-  claim notation.is_statement(pattern, @withdrawn)
+pub fn Holding.issues_in(self, pattern: Pattern, record: Record) -> List<Issue> {
+  claim every issue: Issue { result.has(issue) == @has_on_record(pattern, record, issue) }
+  claim notation.is_statement(pattern, @record(record))
 
-  expand_saved(pattern, @withdrawn).issues()
-}
-
-pub fn Holding.lost_issues(self, pattern: Pattern) -> List<Issue> {
-  claim every issue: Issue { result.has(issue) == @has_lost(pattern, issue) }
-  claim notation.is_statement(pattern, @lost)
-
-  expand_saved(pattern, @lost).issues()
+  expand_saved(pattern, @record(record)).issues()
 }
 
 fn expand_saved(pattern: Pattern, text: Str) -> Shelf {
@@ -88,7 +92,7 @@ pub spec fn Holding.ends_by(self, pattern: Pattern, last: Issue?) -> Bool {
 pub fn Holding.last_issue(self, pattern: Pattern) -> Issue? {
   claim @ends_by(pattern, result)
 
-  (@shelf(pattern).issues() + @withdrawn_issues(pattern) + @lost_issues(pattern)).max()
+  (@shelf(pattern).issues() + @issues_in(pattern, :withdrawn) + @issues_in(pattern, :lost)).max()
 }
 
 // Returns whether nothing is on record but losses.
@@ -126,12 +130,10 @@ pub fn Holding.load(edit self, pattern: Pattern, loaded: Shelf) {
 
 // Fails for the earliest withdrawn issue that would come back, or else the earliest lost one.
 fn Holding.check_none_back(self, pattern: Pattern, comes_back: pure fn(Issue) -> Bool) {
-  if @withdrawn_issues(pattern).first_where(comes_back) is some(issue) {
-    fail Refusal(:withdrawn, "{pattern.label(issue)} was withdrawn")
-  }
-
-  if @lost_issues(pattern).first_where(comes_back) is some(issue) {
-    fail Refusal(:lost, "{pattern.label(issue)} was lost")
+  for record in Record.all {
+    if @issues_in(pattern, record).first_where(comes_back) is some(issue) {
+      fail Refusal(record.reason, "{pattern.label(issue)} was {record.name}")
+    }
   }
 }
 
@@ -173,7 +175,7 @@ pub fn Holding.check_fit(self, pattern: Pattern, piece: Piece) {
     fail Refusal(:drops, "it splits {statement.write_piece(pattern, split)}")
   }
 
-  if @withdrawn_issues(pattern).first_where(issue => arriving.has(issue)) is some(issue) {
+  if @issues_in(pattern, :withdrawn).first_where(issue => arriving.has(issue)) is some(issue) {
     fail Refusal(:withdrawn, "{pattern.label(issue)} was withdrawn")
   }
 }
@@ -214,7 +216,7 @@ pub fn Holding.receive(edit self, pattern: Pattern, piece: Piece) {
   arriving = Set.of(piece.issues())
   shelf.remove(arriving)
   shelf.add_piece(piece) catch _ { panic("a piece has each issue once") }
-  still_lost = @lost_issues(pattern).filter(issue => not arriving.has(issue))
+  still_lost = @issues_in(pattern, :lost).filter(issue => not arriving.has(issue))
   @lost = statement.record_issues(pattern, still_lost)
   @statement = statement.rewrite(pattern, shelf)
 }
@@ -248,16 +250,20 @@ pub fn Holding.correct(edit self, pattern: Pattern, found: Shelf, restoring: She
   }
 
   @check_none_back(pattern, issue => found.holds(issue) and not restoring.holds(issue))
-  lost = (@lost_issues(pattern) + @shelf(pattern).issues()).filter(issue => not found.holds(issue))
+  lost =
+    (@issues_in(pattern, :lost) + @shelf(pattern).issues()).filter(issue => not found.holds(issue))
   @lost = statement.record_issues(pattern, lost.sorted())
-  still_withdrawn = @withdrawn_issues(pattern).filter(issue => not found.holds(issue))
+  still_withdrawn = @issues_in(pattern, :withdrawn).filter(issue => not found.holds(issue))
   @withdrawn = statement.record_issues(pattern, still_withdrawn)
   @statement = statement.rewrite(pattern, found)
 }
 
-pub fn Holding.forget_withdrawn(edit self) { @withdrawn = "none" }
-
-pub fn Holding.forget_lost(edit self) { @lost = "none" }
+pub fn Holding.forget(edit self, record: Record) {
+  match record {
+    :withdrawn => @withdrawn = "none"
+    :lost => @lost = "none"
+  }
+}
 
 pub fn Holding.record_withdrawal(edit self, pattern: Pattern, gone: Set<Issue>, left: Shelf) {
   claim every issue: Issue { @place_of(pattern, issue) == left.place_of(issue) }
@@ -265,7 +271,7 @@ pub fn Holding.record_withdrawal(edit self, pattern: Pattern, gone: Set<Issue>, 
     @has_withdrawn(pattern, issue) == ((old self).has_withdrawn(pattern, issue) or gone.has(issue))
   }
 
-  withdrawn = @withdrawn_issues(pattern) + gone.keys()
+  withdrawn = @issues_in(pattern, :withdrawn) + gone.keys()
   @withdrawn = statement.record_issues(pattern, withdrawn.sorted())
   @statement = statement.rewrite(pattern, left)
 }

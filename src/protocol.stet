@@ -14,15 +14,14 @@ pub type Change =
   | keep(journal: Name, copies: Copies)
   | hold(library: Name, journal: Name, statement: Text)
   | correct(library: Name, journal: Name, statement: Text, restoring: Text)
-  | forget(library: Name, journal: Name)
-  | forget_lost(library: Name, journal: Name)
+  | forget(library: Name, journal: Name, record: Record)
   | commit
   | answer(number: OfferNumber, answer: Answer)
 
 pub type Request =
   | change(Change)
   | journal(journal: Name)
-  | statement(library: Name, journal: Name, record: Record)
+  | statement(library: Name, journal: Name, record: Record?)  // With none, it's what is held.
   | expand(library: Name, journal: Name, page: PageNumber)
   | propose(library: Name, journal: Name, selection: Text)
   | review
@@ -47,14 +46,13 @@ pub fn parse(line: [u8]) -> Request {
       :change(:correct(parse_name(library), parse_name(journal), held, "none"))
     ["CORRECT", library, journal, held, "restoring", issues] =>
       :change(:correct(parse_name(library), parse_name(journal), held, issues))
-    ["FORGET", library, journal] => :change(:forget(parse_name(library), parse_name(journal)))
+    ["FORGET", library, journal] =>
+      :change(:forget(parse_name(library), parse_name(journal), :withdrawn))
     ["FORGET", library, journal, "lost"] =>
-      :change(:forget_lost(parse_name(library), parse_name(journal)))
-    ["STATEMENT", library, journal] => :statement(parse_name(library), parse_name(journal), :held)
-    ["STATEMENT", library, journal, "withdrawn"] =>
-      :statement(parse_name(library), parse_name(journal), :withdrawn)
-    ["STATEMENT", library, journal, "lost"] =>
-      :statement(parse_name(library), parse_name(journal), :lost)
+      :change(:forget(parse_name(library), parse_name(journal), :lost))
+    ["STATEMENT", library, journal] => :statement(parse_name(library), parse_name(journal), none)
+    ["STATEMENT", library, journal, word] if Record.from_name(word) is some(record) =>
+      :statement(parse_name(library), parse_name(journal), record)
     ["EXPAND", library, journal, page] =>
       :expand(parse_name(library), parse_name(journal), parse_page(page))
     ["PROPOSE", library, journal, selection] =>

@@ -4,7 +4,7 @@ part state_offers, state_rules, state_terms, proofs/state
 import server/saved_state
 import server/store
 import ./gaps { Partner }
-import ./holding { Holding }
+import ./holding { Holding, Record }
 import ./names { Members, Name }
 import ./notation
 import ./offer { Answer, Contents, Fill, Offer, OfferNumber, Status }
@@ -167,9 +167,8 @@ pub fn State.correct(
   restoring: Str = "none",
 ) -> Text {
   claim @differs_only_at(old self, journal, library)
-    and @forgets_no_withdrawal(old self, journal, library)
-    and @forgets_no_loss(old self, journal, library)
     and @records_what_goes(old self, journal, library)
+  claim every record: Record { @forgets_nothing_in(old self, journal, library, record) }
   claim if succeeds {
     @is_stated_by(journal, library, text) and @is_stated_by(journal, library, result)
   }
@@ -187,39 +186,29 @@ pub fn State.correct(
   holding.statement
 }
 
-// The withdrawn issues then no longer fix the pattern, or keep the library's place in the journal.
-pub fn State.forget_withdrawn(edit self, library: Name, journal: Name) {
+// Erases a record. Its issues then no longer fix the pattern or keep the library's place in the
+// journal, and the library can load them again.
+pub fn State.forget(edit self, library: Name, journal: Name, record: Record) {
   claim @differs_only_at(old self, journal, library)
   claim every issue: Issue {
     @place_of(journal, library, issue) == (old self).place_of(journal, library, issue)
   }
 
-  _ = @journal(journal)
-  var holding = @holding(library, journal)
-  if holding.withdrawn == "none" {
-    fail Refusal(:missing, "{library} has withdrawn nothing of {journal}")
-  }
-
-  holding.forget_withdrawn()
-  @put_correction(library, journal, holding)
-}
-
-// The same for the lost issues, which the library can then load again.
-pub fn State.forget_lost(edit self, library: Name, journal: Name) {
-  claim @differs_only_at(old self, journal, library)
-  claim every issue: Issue {
-    @place_of(journal, library, issue) == (old self).place_of(journal, library, issue)
-      and @has_withdrawn(journal, library, issue)
-        == (old self).has_withdrawn(journal, library, issue)
+  claim every other: Record {
+    every issue: Issue {
+      other == record
+        or @has_on_record(journal, library, other, issue)
+          == (old self).has_on_record(journal, library, other, issue)
+    }
   }
 
   _ = @journal(journal)
   var holding = @holding(library, journal)
-  if holding.lost == "none" {
-    fail Refusal(:missing, "{library} has lost nothing of {journal}")
+  if holding.record(record) == "none" {
+    fail Refusal(:missing, "{library} has {record.name} nothing of {journal}")
   }
 
-  holding.forget_lost()
+  holding.forget(record)
   @put_correction(library, journal, holding)
 }
 

@@ -12,7 +12,7 @@ test "a library that holds nothing keeps its place until its withdrawals are for
   for number in 0..199 { _ = state.load("library-{number}", "mind", "v1") }
   overwrite(edit state, "fir", "none", withdrawn: "v1")
   expect state.load("one-more", "mind", "v1") fails Refusal { reason: :limit, .. }
-  state.forget_withdrawn("fir", "mind")
+  state.forget("fir", "mind", :withdrawn)
   expect state.load("one-more", "mind", "v1") == "v1"
 }
 
@@ -22,7 +22,7 @@ test "a library that holds nothing keeps its place until its losses are forgotte
   for number in 0..200 { _ = state.load("library-{number}", "mind", "v1") }
   _ = state.correct("library-0", "mind", "none")
   expect state.load("one-more", "mind", "v1") fails Refusal { reason: :limit, .. }
-  state.forget_lost("library-0", "mind")
+  state.forget("library-0", "mind", :lost)
   expect state.load("one-more", "mind", "v1") == "v1"
 }
 

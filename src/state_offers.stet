@@ -90,7 +90,7 @@ fn State.promised(self, journal: Name, library: Name) -> List<Issue> {
 
 // `kept` is what will be left of the library's shelf, once it has withdrawn what's `going`.
 pub fn State.partner(self, journal: Name, library: Name, kept: Shelf, going: [Issue]) -> Partner {
-  withdrawn = @holding(library, journal).withdrawn_issues(@journal(journal).pattern)
+  withdrawn = @holding(library, journal).issues_in(@journal(journal).pattern, :withdrawn)
   Partner(library, kept, withdrawn + going, @promised(journal, library))
 }
 

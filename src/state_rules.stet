@@ -138,11 +138,11 @@ fn changes_fairly(
   (was, now) = (before.holding(library, name), after.holding(library, name))
   (had, has) = (was.shelf(pattern), now.shelf(pattern))
   gone = had.issues().filter(issue => not has.holds(issue))
-  withdrawn = now.withdrawn_issues(pattern)
-  lost = now.lost_issues(pattern)
+  withdrawn = now.issues_in(pattern, :withdrawn)
+  lost = now.issues_in(pattern, :lost)
   if not keeps_pieces_whole(had, has)
-      or withdrawn != (was.withdrawn_issues(pattern) + gone).sorted()
-      or lost != was.lost_issues(pattern).filter(issue => not received.has(issue))
+      or withdrawn != (was.issues_in(pattern, :withdrawn) + gone).sorted()
+      or lost != was.issues_in(pattern, :lost).filter(issue => not received.has(issue))
       or (withdrawn + lost).any(issue => has.holds(issue)) {
     return false
   }

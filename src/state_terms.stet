@@ -25,6 +25,19 @@ pub spec fn State.has_lost(self, journal: Name, library: Name, issue: Issue) -> 
     and holding.has_lost(pattern, issue)
 }
 
+pub spec fn State.has_on_record(
+  self,
+  journal: Name,
+  library: Name,
+  record: Record,
+  issue: Issue,
+) -> Bool {
+  match record {
+    :withdrawn => @has_withdrawn(journal, library, issue)
+    :lost => @has_lost(journal, library, issue)
+  }
+}
+
 pub spec fn State.are_together(
   self,
   journal: Name,
@@ -164,21 +177,18 @@ pub spec fn State.remembers_losses(self, was: State, journal: Name, library: Nam
   }
 }
 
-// Whatever had been withdrawn is still on record, unless it's now known to be on the shelf. Even a
-// correction keeps to this.
-pub spec fn State.forgets_no_withdrawal(self, was: State, journal: Name, library: Name) -> Bool {
+// Whatever was in this record still is, unless it's now known to be on the shelf. Even a correction
+// keeps to this.
+pub spec fn State.forgets_nothing_in(
+  self,
+  was: State,
+  journal: Name,
+  library: Name,
+  record: Record,
+) -> Bool {
   every issue: Issue {
-    if was.has_withdrawn(journal, library, issue) {
-      @has_withdrawn(journal, library, issue) or @holds(journal, library, issue)
-    }
-  }
-}
-
-// The same, for whatever had been lost.
-pub spec fn State.forgets_no_loss(self, was: State, journal: Name, library: Name) -> Bool {
-  every issue: Issue {
-    if was.has_lost(journal, library, issue) {
-      @has_lost(journal, library, issue) or @holds(journal, library, issue)
+    if was.has_on_record(journal, library, record, issue) {
+      @has_on_record(journal, library, record, issue) or @holds(journal, library, issue)
     }
   }
 }

@@ -6,6 +6,7 @@ import ./pattern { Pattern }
 import ./protocol { Request }
 import ./refusal { Refusal }
 import ./state { State }
+import ./statement
 
 // The name in TOKENS that belongs to the consortium's office. Each other name is a library's.
 pub const consortium = "consortium"
@@ -50,11 +51,11 @@ pub fn check_allowed(members: Members, caller: Name, request: Request) {
       check_acts_for(caller, library)
       check_is_member(members, library)
     }
-    :change(:correct(library, _, statement, _)) => {
+    :change(:correct(library, _, text, _)) => {
       check_is_consortium(caller)
 
       // A library that has left has no token, and its copies still have to be struck off.
-      if statement != "none" { check_is_member(members, library) }
+      if not statement.is_empty(text) { check_is_member(members, library) }
     }
   }
 }

@@ -203,7 +203,7 @@ fn describe_journal(state: State, name: Name) -> Text {
   agreed = if journal.agreed is some(copies) { "{copies}" } else { "none" }
   var reply = "OK {journal.pattern.write()} {agreed}"
   for library, holding in state.holdings_of(name) {
-    if holding.statement != "none" { reply.add(" {library}") }
+    if not holding.holds_nothing() { reply.add(" {library}") }
   }
 
   reply

@@ -9,9 +9,10 @@ import ./stock { left_behind }
 
 // The fields are statements, which take far less room than their shelves would.
 pub type Holding {
-  pub readonly statement: Text = "none",
-  pub readonly withdrawn: Text = "none",  // so that an old statement can't bring these back
-  pub readonly lost: Text = "none",       // the same, for what a correction struck off
+  pub readonly statement: Text = statement.empty,
+  // so that an old statement can't bring these back
+  pub readonly withdrawn: Text = statement.empty,
+  pub readonly lost: Text = statement.empty,  // the same, for what a correction struck off
 }
 
 pub Holding is store.Row, Equal
@@ -95,8 +96,12 @@ pub fn Holding.last_issue(self, pattern: Pattern) -> Issue? {
   (@shelf(pattern).issues() + @issues_in(pattern, :withdrawn) + @issues_in(pattern, :lost)).max()
 }
 
+pub fn Holding.holds_nothing(self) -> Bool { statement.is_empty(@statement) }
+
+pub fn Holding.has_nothing_in(self, record: Record) -> Bool { statement.is_empty(@record(record)) }
+
 // Returns whether nothing is on record but losses.
-pub fn Holding.is_struck_off(self) -> Bool { @statement == "none" and @withdrawn == "none" }
+pub fn Holding.is_struck_off(self) -> Bool { @holds_nothing() and @has_nothing_in(:withdrawn) }
 
 // Takes a library's own statement, which may add issues and bind them. If it could drop an issue
 // or split a piece, it would be a withdrawal that nobody had checked.
@@ -260,8 +265,8 @@ pub fn Holding.correct(edit self, pattern: Pattern, found: Shelf, restoring: She
 
 pub fn Holding.forget(edit self, record: Record) {
   match record {
-    :withdrawn => @withdrawn = "none"
-    :lost => @lost = "none"
+    :withdrawn => @withdrawn = statement.empty
+    :lost => @lost = statement.empty
   }
 }
 

@@ -6,6 +6,7 @@ import ./offer { Answer, OfferNumber, Status }
 import ./pattern { Pattern }
 import ./refusal { Refusal }
 import ./review { Verdict }
+import ./statement
 import ./stock { Copies, max_libraries }
 
 // The requests that edit what's saved.
@@ -43,7 +44,7 @@ pub fn parse(line: [u8]) -> Request {
     ["HOLD", library, journal, held] =>
       :change(:hold(parse_name(library), parse_name(journal), held))
     ["CORRECT", library, journal, held] =>
-      :change(:correct(parse_name(library), parse_name(journal), held, "none"))
+      :change(:correct(parse_name(library), parse_name(journal), held, statement.empty))
     ["CORRECT", library, journal, held, "restoring", issues] =>
       :change(:correct(parse_name(library), parse_name(journal), held, issues))
     ["FORGET", library, journal] =>

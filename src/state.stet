@@ -159,13 +159,7 @@ pub fn State.load(edit self, library: Name, journal: Name, text: Str) -> Text {
 }
 
 // Returns the rewritten statement.
-pub fn State.correct(
-  edit self,
-  library: Name,
-  journal: Name,
-  text: Str,
-  restoring: Str = "none",
-) -> Text {
+pub fn State.correct(edit self, library: Name, journal: Name, text: Str, restoring: Str) -> Text {
   claim @differs_only_at(old self, journal, library)
     and @records_what_goes(old self, journal, library)
   claim every record: Record { @forgets_nothing_in(old self, journal, library, record) }
@@ -204,7 +198,7 @@ pub fn State.forget(edit self, library: Name, journal: Name, record: Record) {
 
   _ = @journal(journal)
   var holding = @holding(library, journal)
-  if holding.record(record) == "none" {
+  if holding.has_nothing_in(record) {
     fail Refusal(:missing, "{library} has {record.name} nothing of {journal}")
   }
 

@@ -20,7 +20,7 @@ test "a library that holds nothing keeps its place until its losses are forgotte
   var state = State {}
   state.set_pattern("mind", Pattern.read("v1-2x4"))
   for number in 0..200 { _ = state.load("library-{number}", "mind", "v1") }
-  _ = state.correct("library-0", "mind", "none")
+  _ = state.correct("library-0", "mind", "none", restoring: "none")
   expect state.load("one-more", "mind", "v1") fails Refusal { reason: :limit, .. }
   state.forget("library-0", "mind", :lost)
   expect state.load("one-more", "mind", "v1") == "v1"
@@ -48,8 +48,8 @@ fn is_allowed_after(
   before.set_pattern("mind", Pattern.read("v1-4x4"))
   before.agree("mind", 2)
   for library in ["ash", "birch"] { _ = before.load(library, "mind", "[v1]-[v2]") }
-  for found in ["v2", "none"] { _ = before.correct("gum", "mind", found) }
-  _ = before.correct("cedar", "mind", "v1")
+  for found in ["v2", "none"] { _ = before.correct("gum", "mind", found, restoring: "none") }
+  _ = before.correct("cedar", "mind", "v1", restoring: "none")
   overwrite(edit before, "fir", "none", withdrawn: "v3")
   prepare(edit before)
 
@@ -248,18 +248,18 @@ test "the store refuses a pattern that changes the piece of a pending offer" {
 }
 
 test "a correction can record a loss that leaves too few copies, or a withdrawal that wasn't" {
-  expect is_allowed(state => { _ = state.correct("ash", "mind", "none") })
+  expect is_allowed(state => { _ = state.correct("ash", "mind", "none", restoring: "none") })
   expect is_allowed(state => { _ = state.correct("fir", "mind", "v3", restoring: "v3") })
 }
 
 test "a correction excuses nothing but the holding that it corrects" {
   expect not is_allowed(state => {
-    _ = state.correct("cedar", "mind", "v1")
+    _ = state.correct("cedar", "mind", "v1", restoring: "none")
     overwrite(edit state, "ash", "[v1]", withdrawn: "v2")
   })
 
   expect not is_allowed(state => {
-    _ = state.correct("cedar", "mind", "v1")
+    _ = state.correct("cedar", "mind", "v1", restoring: "none")
     overwrite_pattern(edit state, "v2-5x4")
   })
 

@@ -5,6 +5,11 @@ import ./pattern { Issue, Pattern, Volume }
 import ./refusal { Refusal }
 import ./shelf { add_run, bound_place, HeldTwice, loose_place, Piece, Place, Run, Shelf }
 
+// The only statement that names no issue.
+pub const empty = "none"
+
+pub fn is_empty(text: Str) -> Bool { text == empty }
+
 // What stands between two commas.
 type Entry =
   | loose(Run)
@@ -32,7 +37,7 @@ pub fn expand(pattern: Pattern, text: Str) -> Shelf fails Refusal {
   }
 
   var shelf = Shelf.empty(pattern.issue_count())
-  if text == "none" { return shelf }
+  if is_empty(text) { return shelf }
 
   for position, entry in text.split(',').list() {
     invariant every issue: Issue {
@@ -268,7 +273,7 @@ fn write_pieces(pattern: Pattern, pieces: [Piece]) -> Text {
 }
 
 fn join_entries(entries: [Text]) -> Text {
-  if entries.is_empty() { "none" } else { entries.join(",") }
+  if entries.is_empty() { empty } else { entries.join(",") }
 }
 
 fn entry_for(pattern: Pattern, piece: Piece) -> Entry {

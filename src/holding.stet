@@ -7,12 +7,12 @@ import ./shelf { Piece, Place, Shelf }
 import ./statement
 import ./stock { left_behind }
 
-// The fields are statements, which take far less room than their shelves would.
+// The fields are statements, which take far less room than their shelves would. The last two are
+// the records, which keep an old statement from bringing back what has gone.
 pub type Holding {
   pub readonly statement: Text = statement.empty,
-  // so that an old statement can't bring these back
-  pub readonly withdrawn: Text = statement.empty,
-  pub readonly lost: Text = statement.empty,  // the same, for what a correction struck off
+  pub readonly withdrawn: Text = statement.empty,  // what commits took
+  pub readonly lost: Text = statement.empty,       // what corrections struck off
 }
 
 pub Holding is store.Row, Equal
@@ -100,7 +100,7 @@ pub fn Holding.holds_nothing(self) -> Bool { statement.is_empty(@statement) }
 
 pub fn Holding.has_nothing_in(self, record: Record) -> Bool { statement.is_empty(@record(record)) }
 
-// Returns whether nothing is on record but losses.
+// Returns whether nothing is on record but losses, so that no commit can have emptied the shelf.
 pub fn Holding.is_struck_off(self) -> Bool { @holds_nothing() and @has_nothing_in(:withdrawn) }
 
 // Takes a library's own statement, which may add issues and bind them. If it could drop an issue

@@ -276,6 +276,9 @@ pub fn State.withdraw(edit self, members: Members, plan: Plan) {
     }
 
     last = going.keys().max() else continue
+
+    // `is_struck_off` changes only the wording. The Stock would refuse that library too, but would
+    // name one issue as no longer held, when it's known that a correction took them all.
     if not stock.shelves.has(library)
         or @holding(library, plan.journal).is_struck_off()
         or not pattern.agrees_through(plan.pattern, last) {

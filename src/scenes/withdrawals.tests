@@ -1,7 +1,8 @@
 // A session, from PROPOSE to COMMIT. What a commit does with its fills is in fills.tests.
 import server/scenarios { set_disk_fault }
 import ./helpers {
-  ask_as_office, expect_all_or_nothing, Probe, review, send, send_at_once, with_mind, with_server,
+  ask_as_office, clear, expect_all_or_nothing, Probe, review, send, send_at_once, with_mind,
+  with_server,
 }
 
 with scenarios
@@ -96,6 +97,15 @@ test "a commit is refused whole if anything that it relied on has changed" {
     _ = ask_as_office(change)
     expect send("ash", "COMMIT") == "ERR stale ash mind {why}"
     expect send("ash", "STATEMENT ash isis") == "OK v1"
+  })
+}
+
+test "a commit doesn't blame a correction when another session has withdrawn all that was held" {
+  with_mind(ash: "[v1]", birch: "[v1]", () => {
+    expect send("consortium", "PROPOSE ash mind all") == "OK 4"
+    expect send("consortium", "REVIEW") == "OK go 1 stay 0 fill 0"
+    clear("ash")
+    expect send("consortium", "COMMIT") == "ERR stale ash mind v1:1 is no longer held"
   })
 }
 

@@ -1,7 +1,7 @@
 // Who may do what.
 import server/config
 import ./names { Members, Name }
-import ./offer { Answer, OfferNumber }
+import ./offer { OfferNumber }
 import ./pattern { Pattern }
 import ./protocol { Request }
 import ./refusal { Refusal }
@@ -42,7 +42,7 @@ pub fn check_allowed(members: Members, caller: Name, request: Request) {
   match request {
     :journal(_) | :statement(_, _, _) | :expand(_, _, _) | :offers(_, _, _) => {}
     :change(:pattern(_, _)) => {}  // This is left to `check_may_set_pattern`.
-    :change(:answer(_, _)) => {}   // This is left to `check_may_answer`.
+    :change(:answer(_, _)) => {}   // This is left to `State.answer`.
     // Each proposal was checked as it came.
     :review | :page(_, _) | :change(:commit) | :abort => {}
     :propose(library, _, _) => check_acts_for(caller, library)
@@ -68,25 +68,18 @@ pub fn check_may_set_pattern(state: State, caller: Name, journal: Name, pattern:
   }
 }
 
-// An offer is the partner's to answer, but the giver may decline it too, and alone may reopen it.
-pub fn check_may_answer(state: State, caller: Name, number: OfferNumber, answer: Answer) {
-  fill = state.offer(number).fill
-  if answer is :reopen { return check_acts_for(caller, fill.giver) }
-  if answer != :decline or caller != fill.giver { check_acts_for(caller, fill.partner) }
-}
-
 fn check_is_consortium(caller: Name) {
   if caller != consortium { fail Refusal(:denied, "only the consortium can do that") }
 }
 
-fn check_acts_for(caller: Name, library: Name) {
+pub fn check_acts_for(caller: Name, library: Name) {
   if caller != library and caller != consortium {
     fail Refusal(:denied, "{caller} can't act for {library}")
   }
 }
 
 // Holdings under a misspelled name would count as a copy that nobody has.
-fn check_is_member(members: Members, library: Name) {
+pub fn check_is_member(members: Members, library: Name) {
   if not members.has(library) { fail Refusal(:missing, "there's no library {library}") }
 }
 

@@ -167,14 +167,7 @@ fn apply(
     }
     :commit => listing.whole(session.commit(edit state, members))
     :answer(number, answer) => {
-      access.check_may_answer(state, caller, number, answer)
-      rewritten = state.answer(members, number, answer)
-
-      // The consortium has to be able to decline a piece that's lost, or can't be received.
-      if answer is :decline and caller != access.consortium {
-        state.check_not_needed(members, state.offer(number).fill)
-      }
-
+      rewritten = state.answer(members, caller, number, answer)
       if rewritten is some(text) { "OK {text}" } else { "OK" }
     }
   }

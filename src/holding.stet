@@ -159,7 +159,7 @@ fn check_kept(pattern: Pattern, piece: Piece, loaded: Shelf) {
 }
 
 // Whether the piece has nothing that was withdrawn, and all of each piece that it overlaps.
-spec fn Holding.has_room_for(self, pattern: Pattern, piece: Piece) -> Bool {
+pub spec fn Holding.has_room_for(self, pattern: Pattern, piece: Piece) -> Bool {
   every issue: Issue {
     if piece.has(issue) {
       not @has_withdrawn(pattern, issue) and every other: Issue {
@@ -185,38 +185,31 @@ pub fn Holding.check_fit(self, pattern: Pattern, piece: Piece) {
   }
 }
 
-// Shelves a partner's piece if it fits, in place of any pieces inside it. It makes good any losses
+// Shelves a partner's piece that fits, in place of any pieces inside it. It makes good any losses
 // among its issues.
 pub fn Holding.receive(edit self, pattern: Pattern, piece: Piece) {
-  claim succeeds == (old self).has_room_for(pattern, piece)
-  claim if succeeds {
-    every issue: Issue {
-      was = (old self).place_of(pattern, issue)
-      @place_of(pattern, issue) == if piece.has(issue) { piece.place_of(issue) } else { was }
-    }
+  proved require @has_room_for(pattern, piece)
+
+  claim every issue: Issue {
+    was = (old self).place_of(pattern, issue)
+    @place_of(pattern, issue) == if piece.has(issue) { piece.place_of(issue) } else { was }
   }
 
-  claim if succeeds {
-    every issue: Issue {
-      @has_lost(pattern, issue) == ((old self).has_lost(pattern, issue) and not piece.has(issue))
-    }
+  claim every issue: Issue {
+    @has_lost(pattern, issue) == ((old self).has_lost(pattern, issue) and not piece.has(issue))
   }
 
   claim @withdrawn == old @withdrawn
 
   // It arrives whole, and nothing is dropped or split.
-  claim if succeeds {
-    every issue: Issue {
-      every other: Issue {
-        if (piece.has(issue) and piece.has(other))
-            or (old self).are_together(pattern, issue, other) {
-          @are_together(pattern, issue, other)
-        }
+  claim every issue: Issue {
+    every other: Issue {
+      if (piece.has(issue) and piece.has(other)) or (old self).are_together(pattern, issue, other) {
+        @are_together(pattern, issue, other)
       }
     }
   }
 
-  @check_fit(pattern, piece)
   var shelf = @shelf(pattern)
   arriving = Set.of(piece.issues())
   shelf.remove(arriving)

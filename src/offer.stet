@@ -69,7 +69,7 @@ table next_status(answer: Answer, status: Status) -> Status? {
   _        | _                  => none
 }
 
-pub fn Offer.answer(edit self, answer: Answer) {
+pub fn Offer.advance(edit self, answer: Answer) {
   @status = next_status(answer, @status) else fail Refusal(:state, "the offer is {@status.name}")
 }
 

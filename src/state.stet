@@ -1,8 +1,9 @@
 // The stored data, and the changes that can be made to it.
-part state_offers, state_rules, state_terms, proofs/state
+part state_answers, state_offers, state_rules, state_terms, proofs/state
 
 import server/saved_state
 import server/store
+import ./access
 import ./gaps { Partner }
 import ./holding { Holding, Record }
 import ./names { Members, Name }
@@ -225,11 +226,14 @@ fn State.put_holding(edit self, library: Name, journal: Name, holding: Holding) 
   claim if fails { identical(self, old self) }
 
   if holding == Holding() { return @holdings.remove((journal, library)) }
+  @check_has_place(library, journal)
+  @holdings.put((journal, library), holding)
+}
+
+fn State.check_has_place(self, library: Name, journal: Name) {
   if not @holdings.has((journal, library)) and @holdings.count_under(journal) >= max_libraries {
     fail Refusal(:limit, "a journal has at most {max_libraries} libraries")
   }
-
-  @holdings.put((journal, library), holding)
 }
 
 // ## Withdrawals

@@ -182,7 +182,7 @@ test "the store refuses a change that reopens an offer as another piece" {
   expect (piece == "[v4]") == is_allowed_after(
     state => {
       overwrite_offer(edit state, "[v4]", if has_contents { :open } else { :declined })
-      if has_contents { _ = state.answer(Set(), 1, :decline) }
+      if has_contents { _ = state.answer(Set(), "consortium", 1, :decline) }
     },
     state => {
       overwrite_offer(edit state, piece, :open)
@@ -204,11 +204,11 @@ test "an offer that was declined with no record of its contents is reopened unle
   members: Members = Set.of(["gum"])
   for pattern in ["v1x4", "v1x4,v2x5", "v1x5,v2x4"] {
     state.set_pattern("mind", Pattern.read(pattern))
-    expect state.answer(members, 1, :reopen) fails Refusal { reason: :stale, .. }
+    expect state.answer(members, "consortium", 1, :reopen) fails Refusal { reason: :stale, .. }
   }
 
   state.set_pattern("mind", Pattern.read("v1-2x4,v3x6"))
-  _ = state.answer(members, 1, :reopen)
+  _ = state.answer(members, "consortium", 1, :reopen)
   expect state.offer(1) == Offer { fill, status: :open }
 }
 
@@ -218,7 +218,10 @@ test "a full journal refuses a piece before its giver's statement does" {
   for number in 0..199 { _ = state.load("library-{number}", "mind", "v1") }
   _ = state.load("fir", "mind", "[v2]")
   overwrite_offer(edit state, "[v2]", :accepted)
-  expect state.answer(Set.of(["gum"]), 1, :receive) fails Refusal { reason: :limit, .. }
+  expect state.answer(Set.of(["gum"]), "consortium", 1, :receive) fails Refusal {
+    reason: :limit,
+    ..,
+  }
 }
 
 test "the store lets a lost issue come back only in the piece that's received" {
@@ -231,7 +234,7 @@ test "the store lets a lost issue come back only in the piece that's received" {
     state => overwrite_offer(edit state, "[v2:1-2]", :accepted),
     state => {
       overwrite_offer(edit state, shelved, status)
-      _ = state.receive(state.offer(1).fill)
+      _ = state.shelve(state.offer(1).fill)
       overwrite_offer(edit state, "[v2:1-2]", status)
     },
   )

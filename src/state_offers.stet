@@ -164,83 +164,3 @@ pub fn State.make_offers(edit self, members: Members, fills: [Fill]) {
     @offers.insert(@offers.size() + 1, Offer { fill, status: :open })
   }
 }
-
-// Returns the partner's rewritten statement, if it has received the piece. An offer to a library
-// that has left can only be declined. If this fails, discard the State.
-pub fn State.answer(edit self, members: Members, number: OfferNumber, answer: Answer) -> Text? {
-  claim if succeeds { is_fair_change(old self, self) }
-
-  var offer = @offer(number)
-  offer.answer(answer)
-  if answer != :decline and not members.has(offer.fill.partner) {
-    fail Refusal(:missing, "there's no library {offer.fill.partner}")
-  }
-
-  pattern = @journal(offer.fill.journal).pattern
-  var rewritten: Text? = none
-  match answer {
-    :accept => @holding(offer.fill.partner, offer.fill.journal).check_fit(pattern, offer.fill.piece)
-    :receive => rewritten = @receive(offer.fill)
-    :decline => offer.declined_as = offer.fill.contents(pattern)
-    :reopen => {
-      offer.relocate(pattern)
-      @check_not_promised(pattern, offer.fill)
-    }
-  }
-
-  // This comes last, since every other refusal wins over it.
-  if answer != :decline { @check_given_up(pattern, offer.fill) }
-  @offers.put(number, offer)
-  rewritten
-}
-
-// A correction may have put the piece back in its giver's statement, where it already counts.
-fn State.check_given_up(self, pattern: Pattern, fill: Fill) {
-  shelf = @holding(fill.giver, fill.journal).shelf(pattern)
-  if fill.piece.issues().first_where(issue => shelf.holds(issue)) is some(issue) {
-    label = pattern.label(issue)
-    fail Refusal(:stale, "{fill.giver} {fill.journal} {label} is in the giver's statement")
-  }
-}
-
-// The piece could be spared at its commit, but the copies that it counted on may since have gone.
-pub fn State.check_not_needed(self, members: Members, fill: Fill) {
-  claim if succeeds {
-    every issue: Issue {
-      if fill.piece.has(issue) { @has_agreed_copies(members, fill.journal, issue) }
-    }
-  }
-
-  stock = @stock(members, fill.journal)
-  prove every issue: Issue {
-    @copies(members, fill.journal, issue) == stock.holder_count(issue)
-  } by {
-    counts_agree(self, members, fill.journal, stock, issue)
-  }
-
-  if fill.piece.issues().first_where(issue => stock.copies(issue) < stock.agreed) is some(issue) {
-    label = @journal(fill.journal).pattern.label(issue)
-    fail Refusal(:needed, "{label} has fewer copies than agreed")
-  }
-}
-
-// A declined offer's gaps may since have been offered another piece.
-fn State.check_not_promised(self, pattern: Pattern, fill: Fill) {
-  lacking = Set.of(fill.lacking)
-  promised = @promised(fill.journal, fill.partner)
-  if promised.first_where(issue => lacking.has(issue)) is some(issue) {
-    fail Refusal(:stale, "{fill.partner} {fill.journal} {pattern.label(issue)} has another offer")
-  }
-}
-
-// Returns the partner's rewritten statement.
-fn State.receive(edit self, fill: Fill) -> Text {
-  claim if succeeds {
-    @has_shelved(old self, fill) and @is_stated_by(fill.journal, fill.partner, result)
-  }
-
-  var holding = @holding(fill.partner, fill.journal)
-  holding.receive(@journal(fill.journal).pattern, fill.piece)
-  @put_holding(fill.partner, fill.journal, holding)
-  holding.statement
-}

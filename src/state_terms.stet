@@ -350,6 +350,13 @@ pub spec fn State.has_on_shelf(self, fill: Fill) -> Bool {
     }
 }
 
+// Whether the fill's piece fits its partner.
+spec fn State.has_room_for(self, fill: Fill) -> Bool {
+  holding = @holdings.row((fill.journal, fill.partner)) else Holding()
+  @journals.row(fill.journal)?.pattern is some(pattern)
+    and holding.has_room_for(pattern, fill.piece)
+}
+
 // An offer starts open, and stays received once it is, so it's received at most once.
 pub spec fn State.moves_offer_one_step(self, was: State, number: OfferNumber) -> Bool {
   now = @offers.row(number) else return was.offers.row(number) is none

@@ -1,4 +1,6 @@
 // Carries out a request that has been allowed. A refused change is discarded whole.
+part commands_terms
+
 import server/rules
 import server/saved_state
 import ./access
@@ -82,68 +84,14 @@ fn apply(
     access.may_change(caller, old state, state)
   }
 
-  // The store requires this of every change.
-  claim if succeeds { is_fair_change(old state, state) }
-
-  // Whatever a library withdraws still has the agreed number of copies among today's members.
-  claim if succeeds and change is not :correct(_, _, _, _) {
-    every journal: Name {
-      every library: Name {
-        state.keeps_agreed_copies(old state, members, journal, library)
-      }
-    }
-  }
-
-  // A declined piece is discarded too, so only the consortium can decline one that's needed.
-  claim if succeeds and caller != access.consortium {
-    every number: OfferNumber { state.can_spare_if_declined(old state, members, number) }
-  }
-
-  // An offer is no copy until it's received.
-  claim if succeeds and change is :commit | :answer(_, :accept | :decline) {
-    every journal: Name {
-      every library: Name {
-        every issue: Issue {
-          if state.holds(journal, library, issue) { (old state).holds(journal, library, issue) }
-        }
-      }
-    }
-  }
-
-  // REOPEN changes nothing that any library holds, withdrew or lost.
+  claim if succeeds { is_fair_change(old state, state) }  // The store requires this.
+  claim if succeeds { leaves_agreed_copies(change, members, old state, state) }
+  claim if succeeds { declines_only_spares(caller, members, old state, state) }
+  claim if succeeds { counts_no_offer_as_copy(change, old state, state) }
+  claim if succeeds { records_all_that_goes(old state, state) }
+  claim if succeeds { forgets_only_as_asked(change, old state, state) }
+  claim if succeeds { brings_back_only_as_asked(change, old state, state) }
   claim if change is :answer(_, :reopen) { state.differs_only_in_offers(old state) }
-
-  // If a copy went without a record, an old statement could pass it off as a spare.
-  claim if succeeds {
-    every journal: Name {
-      every library: Name { state.records_what_goes(old state, journal, library) }
-    }
-  }
-
-  // For the same reason, a record is erased only by the FORGET that names it.
-  claim if succeeds {
-    every journal: Name {
-      every library: Name {
-        every record: Record {
-          change == :forget(library, journal, record)
-            or state.forgets_nothing_in(old state, journal, library, record)
-        }
-      }
-    }
-  }
-
-  // Nothing that's on record comes back as a copy, unless the request asks for just that.
-  claim if succeeds {
-    every journal: Name {
-      every library: Name {
-        every issue: Issue {
-          if state.has_brought_back(old state, journal, library, issue) {
-            asks_back(change, old state, journal, library, issue)
-          }
-        }
-      }
-    }
-  }
 
   match change {
     :pattern(journal, pattern) => {
@@ -170,24 +118,6 @@ fn apply(
       rewritten = state.answer(members, caller, number, answer)
       if rewritten is some(text) { "OK {text}" } else { "OK" }
     }
-  }
-}
-
-spec fn asks_back(
-  change: Change,
-  state: State,
-  journal: Name,
-  library: Name,
-  issue: Issue,
-) -> Bool {
-  match change {
-    :correct(holder, title, _, restoring) =>
-      holder == library and title == journal and state.is_named_by(journal, restoring, issue)
-    :answer(number, :receive) => state.offer_at(number)?.fill is some(fill)
-      and fill.partner == library
-      and fill.journal == journal
-      and fill.piece.has(issue)
-    else => false
   }
 }
 

@@ -30,7 +30,7 @@ pub spec fn acts_for(caller: Name, library: Name) -> Bool {
 
 pub spec fn is_allowed(caller: Name, request: Request) -> Bool {
   match request {
-    :change(:hold(library, _, _)) | :propose(library, _, _) => acts_for(caller, library)
+    :change(:hold(_, library, _)) | :propose(_, library, _) => acts_for(caller, library)
     :change(:keep(_, _) | :correct(_, _, _, _) | :forget(_, _, _)) => caller == consortium
     else => true
   }
@@ -45,13 +45,13 @@ pub fn check_allowed(members: Members, caller: Name, request: Request) {
     :change(:answer(_, _)) => {}   // This is left to `State.answer`.
     // Each proposal was checked as it came.
     :review | :page(_, _) | :change(:commit) | :abort => {}
-    :propose(library, _, _) => check_acts_for(caller, library)
+    :propose(_, library, _) => check_acts_for(caller, library)
     :change(:keep(_, _) | :forget(_, _, _)) => check_is_consortium(caller)
-    :change(:hold(library, _, _)) => {
+    :change(:hold(_, library, _)) => {
       check_acts_for(caller, library)
       check_is_member(members, library)
     }
-    :change(:correct(library, _, text, _)) => {
+    :change(:correct(_, library, text, _)) => {
       check_is_consortium(caller)
 
       // A library that has left has no token, and its copies still have to be struck off.

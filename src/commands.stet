@@ -28,15 +28,15 @@ pub fn run(edit session: Session, members: Members, caller: Name, request: Reque
       reply
     }
     :journal(name) => describe_journal(database.state(), name)
-    :statement(library, journal, record) => {
+    :statement(journal, library, record) => {
       state = database.state()
       _ = state.journal(journal)
-      holding = state.holding(library, journal)
+      holding = state.holding(journal, library)
       if record is some(asked) { "OK {holding.record(asked)}" } else { "OK {holding.statement}" }
     }
-    :expand(library, journal, page) => list_pieces(database.state(), library, journal, page)
-    :propose(library, journal, selection) =>
-      "OK {session.propose(database.state(), members, library, journal, selection)}"
+    :expand(journal, library, page) => list_pieces(database.state(), journal, library, page)
+    :propose(journal, library, selection) =>
+      "OK {session.propose(database.state(), members, journal, library, selection)}"
     :review => {
       session.review_against(database.state(), members)
       review = session.latest_review()
@@ -103,14 +103,14 @@ fn apply(
       state.agree(journal, copies)
       "OK"
     }
-    :hold(library, journal, text) => "OK {state.load(library, journal, text)}"
-    :correct(library, journal, text, restoring) => {
+    :hold(journal, library, text) => "OK {state.load(journal, library, text)}"
+    :correct(journal, library, text, restoring) => {
       tx.log_after_commit("corrected {library}'s holdings of {journal}")
-      "OK {state.correct(library, journal, text, restoring)}"
+      "OK {state.correct(journal, library, text, restoring)}"
     }
-    :forget(library, journal, record) => {
+    :forget(journal, library, record) => {
       tx.log_after_commit("forgot what {library} {record.verb} of {journal}")
-      state.forget(library, journal, record)
+      state.forget(journal, library, record)
       "OK"
     }
     :commit => listing.whole(session.commit(edit state, members))
@@ -133,9 +133,9 @@ fn describe_journal(state: State, name: Name) -> Text {
 }
 
 // Each line has a piece, and then each of its issues.
-fn list_pieces(state: State, library: Name, journal: Name, page: PageNumber) -> Text {
+fn list_pieces(state: State, journal: Name, library: Name, page: PageNumber) -> Text {
   pattern = state.journal(journal).pattern
-  listing.page(state.holding(library, journal).shelf(pattern).pieces(), page, piece => {
+  listing.page(state.holding(journal, library).shelf(pattern).pieces(), page, piece => {
     labels = piece.issues().map(issue => pattern.label(issue))
     "{statement.write_piece(pattern, piece)} {labels.join(" ")}"
   })

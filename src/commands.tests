@@ -153,17 +153,17 @@ fn take_step(edit server: Server, edit model: Model, step: Step) {
     :agree(copies) => expect_reply(server.attempt(:keep("mind", copies)), model.agree(copies))
     :hold(library, volumes) => {
       (text, held) = write_holding(library, volumes)
-      reply = server.attempt(:hold(libraries[library], "mind", text))
+      reply = server.attempt(:hold("mind", libraries[library], text))
       expect_reply(reply, model.hold(library, held))
     }
     :correct(library, volumes, restoring) => {
       (text, held) = write_holding(library, volumes)
       (named, excused) = write_holding(library, restoring)
-      reply = server.attempt(:correct(libraries[library], "mind", text, named))
+      reply = server.attempt(:correct("mind", libraries[library], text, named))
       expect_reply(reply, model.correct(library, held, excused))
     }
     :forget(library, record) => {
-      reply = server.attempt(:forget(libraries[library], "mind", record))
+      reply = server.attempt(:forget("mind", libraries[library], record))
       expect_reply(reply, model.forget(library, record))
     }
     :leave_or_return(library) => {
@@ -218,7 +218,7 @@ fn expect_same_records(state: State, model: Model, library: Int) {
     == model.pieces_of(library).map(piece => piece.issues.map(label_of).join(" "))
 
   for (record, issues) in [(Record.withdrawn, model.withdrawn), (Record.lost, model.lost)] {
-    text = state.holding(name, "mind").record(record)
+    text = state.holding("mind", name).record(record)
     expect named_pieces(["{name} mind {text}"])
       == issues[library].sorted()
         .map(issue => ModelPiece { library, issues: [issue], is_bound: false })
@@ -265,7 +265,7 @@ fn Server.attempt(
 
 fn Server.propose_and_review(edit self, number: Int, library: Name, selection: Str) -> Verdicts {
   edit session = @sessions[number]
-  proposed = session.propose(@state, @members, library, "mind", selection)
+  proposed = session.propose(@state, @members, "mind", library, selection)
   session.review_against(@state, @members)
   review = session.latest_review()
   Verdicts {
@@ -337,7 +337,7 @@ fn named_fill(line: Str, status: Status) -> ModelOffer {
 
 // Returns a library's pieces as a client sees them.
 fn listed_pieces(state: State, library: Name) -> List<Text> {
-  list_pieces(state, library, "mind", 1).lines()[1..].map(line => "{line.cut(' ').1 else ""}")
+  list_pieces(state, "mind", library, 1).lines()[1..].map(line => "{line.cut(' ').1 else ""}")
 }
 
 // Returns the offers from or to a library as a client sees them, with their numbers.

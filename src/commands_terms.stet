@@ -44,7 +44,7 @@ spec fn forgets_only_as_asked(change: Change, before: State, after: State) -> Bo
   every journal: Name {
     every library: Name {
       every record: Record {
-        change == :forget(library, journal, record)
+        change == :forget(journal, library, record)
           or after.forgets_nothing_in(before, journal, library, record)
       }
     }
@@ -72,7 +72,7 @@ spec fn asks_back(
   issue: Issue,
 ) -> Bool {
   match change {
-    :correct(holder, title, _, restoring) =>
+    :correct(title, holder, _, restoring) =>
       holder == library and title == journal and state.is_named_by(journal, restoring, issue)
     :answer(number, :receive) => state.offer_at(number)?.fill is some(fill)
       and fill.partner == library

@@ -1,4 +1,7 @@
 // Parses a line into a request. README.md lists the commands.
+//
+// A line names its library first. From here on, the journal always comes first, as it does in the
+// key of a saved holding.
 import ./holding { Record }
 import ./listing { PageNumber }
 import ./names { Name }
@@ -13,18 +16,18 @@ import ./stock { Copies, max_libraries }
 pub type Change =
   | pattern(journal: Name, pattern: Pattern)
   | keep(journal: Name, copies: Copies)
-  | hold(library: Name, journal: Name, statement: Text)
-  | correct(library: Name, journal: Name, statement: Text, restoring: Text)
-  | forget(library: Name, journal: Name, record: Record)
+  | hold(journal: Name, library: Name, statement: Text)
+  | correct(journal: Name, library: Name, statement: Text, restoring: Text)
+  | forget(journal: Name, library: Name, record: Record)
   | commit
   | answer(number: OfferNumber, answer: Answer)
 
 pub type Request =
   | change(Change)
   | journal(journal: Name)
-  | statement(library: Name, journal: Name, record: Record?)  // With none, it's what is held.
-  | expand(library: Name, journal: Name, page: PageNumber)
-  | propose(library: Name, journal: Name, selection: Text)
+  | statement(journal: Name, library: Name, record: Record?)  // With none, it's what is held.
+  | expand(journal: Name, library: Name, page: PageNumber)
+  | propose(journal: Name, library: Name, selection: Text)
   | review
   | page(verdict: Verdict, page: PageNumber)
   | abort
@@ -42,22 +45,22 @@ pub fn parse(line: [u8]) -> Request {
     ["KEEP", journal, copies] => :change(:keep(parse_name(journal), parse_copies(copies)))
     ["JOURNAL", journal] => :journal(parse_name(journal))
     ["HOLD", library, journal, held] =>
-      :change(:hold(parse_name(library), parse_name(journal), held))
+      :change(:hold(parse_name(journal), parse_name(library), held))
     ["CORRECT", library, journal, held] =>
-      :change(:correct(parse_name(library), parse_name(journal), held, statement.empty))
+      :change(:correct(parse_name(journal), parse_name(library), held, statement.empty))
     ["CORRECT", library, journal, held, "restoring", issues] =>
-      :change(:correct(parse_name(library), parse_name(journal), held, issues))
+      :change(:correct(parse_name(journal), parse_name(library), held, issues))
     ["FORGET", library, journal] =>
-      :change(:forget(parse_name(library), parse_name(journal), :withdrawn))
+      :change(:forget(parse_name(journal), parse_name(library), :withdrawn))
     ["FORGET", library, journal, "lost"] =>
-      :change(:forget(parse_name(library), parse_name(journal), :lost))
-    ["STATEMENT", library, journal] => :statement(parse_name(library), parse_name(journal), none)
+      :change(:forget(parse_name(journal), parse_name(library), :lost))
+    ["STATEMENT", library, journal] => :statement(parse_name(journal), parse_name(library), none)
     ["STATEMENT", library, journal, word] if Record.from_name(word) is some(record) =>
-      :statement(parse_name(library), parse_name(journal), record)
+      :statement(parse_name(journal), parse_name(library), record)
     ["EXPAND", library, journal, page] =>
-      :expand(parse_name(library), parse_name(journal), parse_page(page))
+      :expand(parse_name(journal), parse_name(library), parse_page(page))
     ["PROPOSE", library, journal, selection] =>
-      :propose(parse_name(library), parse_name(journal), selection)
+      :propose(parse_name(journal), parse_name(library), selection)
     ["REVIEW"] => :review
     ["PAGE", list, page] if Verdict.from_name(list) is some(verdict) =>
       :page(verdict, parse_page(page))

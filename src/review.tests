@@ -6,8 +6,8 @@ fn consortium(holdings: [(Str, Str)]) -> State {
   var state = State.new()
   state.set_pattern("mind", Pattern.read("v1-5x4"))
   state.agree("mind", 1)
-  _ = state.load("elm", "mind", "v1-5")
-  for (library, held) in holdings { _ = state.load(library, "mind", held) }
+  _ = state.load("mind", "elm", "v1-5")
+  for (library, held) in holdings { _ = state.load("mind", library, held) }
   state
 }
 

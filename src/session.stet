@@ -32,8 +32,8 @@ pub fn Session.propose(
   edit self,
   state: State,
   members: Members,
-  library: Name,
   journal: Name,
+  library: Name,
   selection: Str,
 ) -> Size {
   // It proposes nothing but what was selected and is held.
@@ -46,7 +46,7 @@ pub fn Session.propose(
 
   _ = state.agreed_copies(journal)
   pattern = state.journal(journal).pattern
-  var issues = state.holding(library, journal).shelf(pattern).issues()
+  var issues = state.holding(journal, library).shelf(pattern).issues()
   if not members.has(library) { issues.clear() }
   if selection != "all" {
     selected = statement.expand(pattern, selection)
@@ -175,7 +175,7 @@ pub fn Session.commit(self, edit state: State, members: Members) -> List<Text> {
   // This has to follow the withdrawals, which refuse issues that have gone or been renumbered.
   at_start.check_not_rebound(@latest_review().fills)
   @proposals.map(proposal => {
-    holding = state.holding(proposal.library, proposal.journal)
+    holding = state.holding(proposal.journal, proposal.library)
     "{proposal.library} {proposal.journal} {holding.statement}"
   })
 }

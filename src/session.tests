@@ -8,7 +8,7 @@ fn journals(count: Int, pattern: Str) -> State {
   for number in 0..count {
     state.set_pattern("{number}", Pattern.read(pattern))
     state.agree("{number}", 1)
-    _ = state.load("ash", "{number}", "v1:1")
+    _ = state.load("{number}", "ash", "v1:1")
   }
 
   state
@@ -19,10 +19,10 @@ test "a session that's full refuses another proposal, and keeps the ones that it
   state = journals(room + 1, pattern)
   var session = Session()
   for number in 0..room {
-    _ = session.propose(state, just_ash, "ash", "{number}", "all")
+    _ = session.propose(state, just_ash, "{number}", "ash", "all")
   }
 
-  expect session.propose(state, just_ash, "ash", "{room}", "all") fails Refusal {
+  expect session.propose(state, just_ash, "{room}", "ash", "all") fails Refusal {
     reason: :limit,
     ..,
   }
@@ -34,7 +34,7 @@ test "a session that's full refuses another proposal, and keeps the ones that it
 test "a session can't outgrow its limit through longer patterns" {
   var state = journals(5, "v1x500"), session = Session()
   for number in 0..5 {
-    _ = session.propose(state, just_ash, "ash", "{number}", "all")
+    _ = session.propose(state, just_ash, "{number}", "ash", "all")
   }
 
   for number in 0..5 { state.set_pattern("{number}", Pattern.read("v1-100x500")) }

@@ -104,7 +104,7 @@ pub fn State.agreed_copies(self, name: Name) -> Copies {
 
 // ## Holdings
 
-pub fn State.holding(self, library: Name, journal: Name) -> Holding {
+pub fn State.holding(self, journal: Name, library: Name) -> Holding {
   claim if @journals.row(journal)?.pattern is some(pattern) {
     every issue: Issue {
       result.place_of(pattern, issue) == @place_of(journal, library, issue)
@@ -139,7 +139,7 @@ pub fn State.holdings_of(self, journal: Name) -> Map<Name, Holding> {
 }
 
 // Returns the rewritten statement.
-pub fn State.load(edit self, library: Name, journal: Name, text: Str) -> Text {
+pub fn State.load(edit self, journal: Name, library: Name, text: Str) -> Text {
   claim @differs_only_at(old self, journal, library) and @has_no_correction_since(old self)
   claim if succeeds {
     @is_stated_by(journal, library, text) and @is_stated_by(journal, library, result)
@@ -153,14 +153,14 @@ pub fn State.load(edit self, library: Name, journal: Name, text: Str) -> Text {
   }
 
   pattern = @journal(journal).pattern
-  var holding = @holding(library, journal)
+  var holding = @holding(journal, library)
   holding.load(pattern, statement.expand(pattern, text))
-  @put_holding(library, journal, holding)
+  @put_holding(journal, library, holding)
   holding.statement
 }
 
 // Returns the rewritten statement.
-pub fn State.correct(edit self, library: Name, journal: Name, text: Str, restoring: Str) -> Text {
+pub fn State.correct(edit self, journal: Name, library: Name, text: Str, restoring: Str) -> Text {
   claim @differs_only_at(old self, journal, library)
     and @records_what_goes(old self, journal, library)
   claim every record: Record { @forgets_nothing_in(old self, journal, library, record) }
@@ -175,15 +175,15 @@ pub fn State.correct(edit self, library: Name, journal: Name, text: Str, restori
   }
 
   pattern = @journal(journal).pattern
-  var holding = @holding(library, journal)
+  var holding = @holding(journal, library)
   holding.correct(pattern, statement.expand(pattern, text), statement.expand(pattern, restoring))
-  @put_correction(library, journal, holding)
+  @put_correction(journal, library, holding)
   holding.statement
 }
 
 // Erases a record. Its issues then no longer fix the pattern or keep the library's place in the
 // journal, and the library can load them again.
-pub fn State.forget(edit self, library: Name, journal: Name, record: Record) {
+pub fn State.forget(edit self, journal: Name, library: Name, record: Record) {
   claim @differs_only_at(old self, journal, library)
   claim every issue: Issue {
     @place_of(journal, library, issue) == (old self).place_of(journal, library, issue)
@@ -198,22 +198,22 @@ pub fn State.forget(edit self, library: Name, journal: Name, record: Record) {
   }
 
   _ = @journal(journal)
-  var holding = @holding(library, journal)
+  var holding = @holding(journal, library)
   if holding.has_nothing_in(record) {
     fail Refusal(:missing, "{library} has {record.name} nothing of {journal}")
   }
 
   holding.forget(record)
-  @put_correction(library, journal, holding)
+  @put_correction(journal, library, holding)
 }
 
-fn State.put_correction(edit self, library: Name, journal: Name, holding: Holding) {
+fn State.put_correction(edit self, journal: Name, library: Name, holding: Holding) {
   @corrections += 1
   @last_corrected = (journal, library)
-  @put_holding(library, journal, holding)
+  @put_holding(journal, library, holding)
 }
 
-fn State.put_holding(edit self, library: Name, journal: Name, holding: Holding) {
+fn State.put_holding(edit self, journal: Name, library: Name, holding: Holding) {
   claim @differs_only_at(old self, journal, library)
   claim if succeeds and @journals.row(journal)?.pattern is some(pattern) {
     every issue: Issue {
@@ -226,11 +226,11 @@ fn State.put_holding(edit self, library: Name, journal: Name, holding: Holding) 
   claim if fails { identical(self, old self) }
 
   if holding == Holding() { return @holdings.remove((journal, library)) }
-  @check_has_place(library, journal)
+  @check_has_place(journal, library)
   @holdings.put((journal, library), holding)
 }
 
-fn State.check_has_place(self, library: Name, journal: Name) {
+fn State.check_has_place(self, journal: Name, library: Name) {
   if not @holdings.has((journal, library)) and @holdings.count_under(journal) >= max_libraries {
     fail Refusal(:limit, "a journal has at most {max_libraries} libraries")
   }
@@ -284,14 +284,14 @@ pub fn State.withdraw(edit self, members: Members, plan: Plan) {
     // `is_struck_off` changes only the wording. The Stock would refuse that library too, but would
     // name one issue as no longer held, when it's known that a correction took them all.
     if not stock.shelves.has(library)
-        or @holding(library, plan.journal).is_struck_off()
+        or @holding(plan.journal, library).is_struck_off()
         or not pattern.agrees_through(plan.pattern, last) {
       fail Refusal(:stale, "{library} {plan.journal} has been corrected")
     }
 
     proof pattern.keeps_volumes(plan.pattern, last)
     spec before = self
-    @withdraw_from(edit stock, members, library, plan.journal, going)
+    @withdraw_from(edit stock, members, plan.journal, library, going)
     proof withdrawals_add_up(old self, before, self, members)
   }
 }
@@ -301,8 +301,8 @@ fn State.withdraw_from(
   edit self,
   edit stock: Stock,
   members: Members,
-  library: Name,
   journal: Name,
+  library: Name,
   going: Set<Issue>,
 ) {
   proved require @is_expanded_in(members, journal, stock) and stock.shelves.has(library)
@@ -323,9 +323,9 @@ fn State.withdraw_from(
     fail Refusal(:stale, "{library} {journal} {explain(pattern, obstacle)}")
   }
 
-  var holding = @holding(library, journal)
+  var holding = @holding(journal, library)
   holding.record_withdrawal(pattern, going, stock.shelves[library])
-  @put_holding(library, journal, holding)
+  @put_holding(journal, library, holding)
   prove @is_expanded_in(members, journal, stock)
 
   // The Stock counts the saved copies, before and after, so its claims are true of them too.

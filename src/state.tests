@@ -1,35 +1,35 @@
 test "a journal has room for 200 libraries, who can go on loading when it's full" {
   var state = State {}
   state.set_pattern("mind", Pattern.read("v1-2x4"))
-  for number in 0..200 { _ = state.load("library-{number}", "mind", "v1") }
-  expect state.load("one-more", "mind", "v1") fails Refusal { reason: :limit, .. }
-  expect state.load("library-0", "mind", "v1-2") == "v1-2"
+  for number in 0..200 { _ = state.load("mind", "library-{number}", "v1") }
+  expect state.load("mind", "one-more", "v1") fails Refusal { reason: :limit, .. }
+  expect state.load("mind", "library-0", "v1-2") == "v1-2"
 }
 
 test "a library that holds nothing keeps its place until its withdrawals are forgotten" {
   var state = State {}
   state.set_pattern("mind", Pattern.read("v1-2x4"))
-  for number in 0..199 { _ = state.load("library-{number}", "mind", "v1") }
+  for number in 0..199 { _ = state.load("mind", "library-{number}", "v1") }
   overwrite(edit state, "fir", "none", withdrawn: "v1")
-  expect state.load("one-more", "mind", "v1") fails Refusal { reason: :limit, .. }
-  state.forget("fir", "mind", :withdrawn)
-  expect state.load("one-more", "mind", "v1") == "v1"
+  expect state.load("mind", "one-more", "v1") fails Refusal { reason: :limit, .. }
+  state.forget("mind", "fir", :withdrawn)
+  expect state.load("mind", "one-more", "v1") == "v1"
 }
 
 test "a library that holds nothing keeps its place until its losses are forgotten" {
   var state = State {}
   state.set_pattern("mind", Pattern.read("v1-2x4"))
-  for number in 0..200 { _ = state.load("library-{number}", "mind", "v1") }
-  _ = state.correct("library-0", "mind", "none", restoring: "none")
-  expect state.load("one-more", "mind", "v1") fails Refusal { reason: :limit, .. }
-  state.forget("library-0", "mind", :lost)
-  expect state.load("one-more", "mind", "v1") == "v1"
+  for number in 0..200 { _ = state.load("mind", "library-{number}", "v1") }
+  _ = state.correct("mind", "library-0", "none", restoring: "none")
+  expect state.load("mind", "one-more", "v1") fails Refusal { reason: :limit, .. }
+  state.forget("mind", "library-0", :lost)
+  expect state.load("mind", "one-more", "v1") == "v1"
 }
 
 test "journals whose names begin alike don't share holdings" {
   var state = State {}
   for journal in ["mind", "mind-2"] { state.set_pattern(journal, Pattern.read("v1-2x4")) }
-  _ = state.load("ash", "mind-2", "v1")
+  _ = state.load("mind-2", "ash", "v1")
   expect state.holdings_of("mind").is_empty()
 }
 
@@ -47,9 +47,9 @@ fn is_allowed_after(
   var before = State {}
   before.set_pattern("mind", Pattern.read("v1-4x4"))
   before.agree("mind", 2)
-  for library in ["ash", "birch"] { _ = before.load(library, "mind", "[v1]-[v2]") }
-  for found in ["v2", "none"] { _ = before.correct("gum", "mind", found, restoring: "none") }
-  _ = before.correct("cedar", "mind", "v1", restoring: "none")
+  for library in ["ash", "birch"] { _ = before.load("mind", library, "[v1]-[v2]") }
+  for found in ["v2", "none"] { _ = before.correct("mind", "gum", found, restoring: "none") }
+  _ = before.correct("mind", "cedar", "v1", restoring: "none")
   overwrite(edit before, "fir", "none", withdrawn: "v3")
   prepare(edit before)
 
@@ -65,7 +65,7 @@ fn overwrite(edit state: State, library: Name, text: Str, withdrawn: Str) {
   gone = Set.of(statement.expand(pattern, withdrawn).issues())
   var holding = Holding()
   holding.record_withdrawal(pattern, gone, left: statement.expand(pattern, text))
-  state.put_holding(library, "mind", holding)
+  state.put_holding("mind", library, holding)
 }
 
 test "the store refuses a change that leaves too few copies" {
@@ -116,9 +116,9 @@ test "the store refuses a change that brings back a lost issue, or forgets one" 
   (held, is_fair) = each(("v1", true), ("v2:1", false))
   expect is_fair == is_allowed(state => {
     pattern = state.journal("mind").pattern
-    var holding = state.holding("gum", "mind")
+    var holding = state.holding("mind", "gum")
     holding.record_withdrawal(pattern, Set(), left: statement.expand(pattern, held))
-    state.put_holding("gum", "mind", holding)
+    state.put_holding("mind", "gum", holding)
   })
 }
 
@@ -215,8 +215,8 @@ test "an offer that was declined with no record of its contents is reopened unle
 test "a full journal refuses a piece before its giver's statement does" {
   var state = State {}
   state.set_pattern("mind", Pattern.read("v1-4x4"))
-  for number in 0..199 { _ = state.load("library-{number}", "mind", "v1") }
-  _ = state.load("fir", "mind", "[v2]")
+  for number in 0..199 { _ = state.load("mind", "library-{number}", "v1") }
+  _ = state.load("mind", "fir", "[v2]")
   overwrite_offer(edit state, "[v2]", :accepted)
   expect state.answer(Set.of(["gum"]), "consortium", 1, :receive) fails Refusal {
     reason: :limit,
@@ -251,18 +251,18 @@ test "the store refuses a pattern that changes the piece of a pending offer" {
 }
 
 test "a correction can record a loss that leaves too few copies, or a withdrawal that wasn't" {
-  expect is_allowed(state => { _ = state.correct("ash", "mind", "none", restoring: "none") })
-  expect is_allowed(state => { _ = state.correct("fir", "mind", "v3", restoring: "v3") })
+  expect is_allowed(state => { _ = state.correct("mind", "ash", "none", restoring: "none") })
+  expect is_allowed(state => { _ = state.correct("mind", "fir", "v3", restoring: "v3") })
 }
 
 test "a correction excuses nothing but the holding that it corrects" {
   expect not is_allowed(state => {
-    _ = state.correct("cedar", "mind", "v1", restoring: "none")
+    _ = state.correct("mind", "cedar", "v1", restoring: "none")
     overwrite(edit state, "ash", "[v1]", withdrawn: "v2")
   })
 
   expect not is_allowed(state => {
-    _ = state.correct("cedar", "mind", "v1", restoring: "none")
+    _ = state.correct("mind", "cedar", "v1", restoring: "none")
     overwrite_pattern(edit state, "v2-5x4")
   })
 

@@ -44,7 +44,7 @@ fn State.receive(edit self, members: Members, caller: Name, number: OfferNumber)
   offer.advance(:receive)                                   // state
   access.check_is_member(members, offer.fill.partner)       // missing
   @check_fit(offer.fill)                                    // drops, withdrawn
-  @check_has_place(offer.fill.partner, offer.fill.journal)  // limit
+  @check_has_place(offer.fill.journal, offer.fill.partner)  // limit
   @check_given_up(offer.fill)                               // stale
 
   // No offer is to its own giver, since what a library withdraws is no gap of its own. The proof
@@ -93,9 +93,9 @@ fn State.shelve(edit self, fill: Fill) -> Text {
     @has_shelved(old self, fill) and @is_stated_by(fill.journal, fill.partner, result)
   }
 
-  var holding = @holding(fill.partner, fill.journal)
+  var holding = @holding(fill.journal, fill.partner)
   holding.receive(@journal(fill.journal).pattern, fill.piece)
-  @put_holding(fill.partner, fill.journal, holding)
+  @put_holding(fill.journal, fill.partner, holding)
   holding.statement
 }
 
@@ -104,13 +104,13 @@ fn State.shelve(edit self, fill: Fill) -> Text {
 fn State.check_fit(self, fill: Fill) {
   claim succeeds == @has_room_for(fill)
 
-  @holding(fill.partner, fill.journal).check_fit(@journal(fill.journal).pattern, fill.piece)
+  @holding(fill.journal, fill.partner).check_fit(@journal(fill.journal).pattern, fill.piece)
 }
 
 // A correction may have put the piece back in its giver's statement, where it already counts.
 fn State.check_given_up(self, fill: Fill) {
   pattern = @journal(fill.journal).pattern
-  shelf = @holding(fill.giver, fill.journal).shelf(pattern)
+  shelf = @holding(fill.journal, fill.giver).shelf(pattern)
   if fill.piece.issues().first_where(issue => shelf.holds(issue)) is some(issue) {
     label = pattern.label(issue)
     fail Refusal(:stale, "{fill.giver} {fill.journal} {label} is in the giver's statement")

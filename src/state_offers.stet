@@ -90,7 +90,7 @@ fn State.promised(self, journal: Name, library: Name) -> List<Issue> {
 
 // `kept` is what will be left of the library's shelf, once it has withdrawn what's `going`.
 pub fn State.partner(self, journal: Name, library: Name, kept: Shelf, going: [Issue]) -> Partner {
-  withdrawn = @holding(library, journal).issues_in(@journal(journal).pattern, :withdrawn)
+  withdrawn = @holding(journal, library).issues_in(@journal(journal).pattern, :withdrawn)
   Partner(library, kept, withdrawn + going, @promised(journal, library))
 }
 
@@ -113,7 +113,7 @@ pub fn State.check_not_rebound(self, fills: [Fill]) {
     invariant every fill in fills { _rest.has((fill.journal, fill.giver)) or @has_on_shelf(fill) }
 
     pattern = @journal(journal).pattern
-    if @holding(giver, journal).shelf(pattern).first_missing(pieces) is some(piece) {
+    if @holding(journal, giver).shelf(pattern).first_missing(pieces) is some(piece) {
       name = statement.write_piece(pattern, piece)
       fail Refusal(:stale, "{giver} {journal} {name} has been rebound")
     }
@@ -145,7 +145,7 @@ pub fn State.make_offers(edit self, members: Members, fills: [Fill]) {
     if done > 0 and fills[done - 1].journal != journal { partners.clear() }
     if not partners.has((journal, library)) {
       if not members.has(library) { fail Refusal(:stale, "{library} has left") }
-      shelf = @holding(library, journal).shelf(@journal(journal).pattern)
+      shelf = @holding(journal, library).shelf(@journal(journal).pattern)
       partners[(journal, library)] = @partner(journal, library, shelf, going: [])
     }
 

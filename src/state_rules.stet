@@ -32,7 +32,7 @@ pub State is saved_state.Stored {
     received = received_by(before, after)
     is_safe = after.holdings.all_changes(before.holdings, ((journal, library), _, _) => {
       arrived = received.get((journal, library)) else Set()
-      corrected == (journal, library) or changes_fairly(before, after, library, journal, arrived)
+      corrected == (journal, library) or changes_fairly(before, after, journal, library, arrived)
     })
 
     tx.guard_rule("only whole spare pieces go, and nothing withdrawn or lost comes back", is_safe)
@@ -129,13 +129,13 @@ fn keeps_volumes_in_use(before: State, name: Name, was: Pattern, now: Pattern?) 
 fn changes_fairly(
   before: State,
   after: State,
-  library: Name,
   name: Name,
+  library: Name,
   received: Set<Issue>,
 ) -> Bool {
   journal = after.journal(name) catch _ { return false }
   pattern = journal.pattern
-  (was, now) = (before.holding(library, name), after.holding(library, name))
+  (was, now) = (before.holding(name, library), after.holding(name, library))
   (had, has) = (was.shelf(pattern), now.shelf(pattern))
   gone = had.issues().filter(issue => not has.holds(issue))
   withdrawn = now.issues_in(pattern, :withdrawn)

@@ -1,6 +1,6 @@
 // Who may do what.
 import server/config
-import ./names { Members, Name }
+import ./names { JournalName, Members, Name }
 import ./offer { OfferNumber }
 import ./pattern { Pattern }
 import ./protocol { Request }
@@ -61,7 +61,7 @@ pub fn check_allowed(members: Members, caller: Name, request: Request) {
 }
 
 // This has to be part of the change, or another library could add a volume after the check.
-pub fn check_may_set_pattern(state: State, caller: Name, journal: Name, pattern: Pattern) {
+pub fn check_may_set_pattern(state: State, caller: Name, journal: JournalName, pattern: Pattern) {
   current = state.pattern_of(journal) else return
   if caller != consortium and not pattern.extends(current) {
     fail Refusal(:denied, "a library can only add volumes after the last")
@@ -89,7 +89,7 @@ pub spec fn may_change(caller: Name, before: State, after: State) -> Bool {
   if caller == consortium { return true }
   answers_only_own_offers(caller, before, after)
     and after.has_no_correction_since(before)
-    and every journal: Name {
+    and every journal: JournalName {
       after.agreed(journal) == before.agreed(journal)
         and after.keeps_volumes(before, journal)
         and every library: Name {

@@ -6,7 +6,7 @@ import server/saved_state
 import ./access
 import ./holding { Record }
 import ./listing { PageNumber }
-import ./names { Members, Name }
+import ./names { JournalName, Members, Name }
 import ./offer { OfferNumber, Status }
 import ./pattern { Issue }
 import ./protocol { Change, Request }
@@ -121,7 +121,7 @@ fn apply(
   }
 }
 
-fn describe_journal(state: State, name: Name) -> Text {
+fn describe_journal(state: State, name: JournalName) -> Text {
   journal = state.journal(name)
   agreed = if journal.agreed is some(copies) { "{copies}" } else { "none" }
   var reply = "OK {journal.pattern.write()} {agreed}"
@@ -133,7 +133,7 @@ fn describe_journal(state: State, name: Name) -> Text {
 }
 
 // Each line has a piece, and then each of its issues.
-fn list_pieces(state: State, journal: Name, library: Name, page: PageNumber) -> Text {
+fn list_pieces(state: State, journal: JournalName, library: Name, page: PageNumber) -> Text {
   pattern = state.journal(journal).pattern
   listing.page(state.holding(journal, library).shelf(pattern).pieces(), page, piece => {
     labels = piece.issues().map(issue => pattern.label(issue))

@@ -9,7 +9,7 @@ spec fn leaves_agreed_copies(
   before: State,
   after: State,
 ) -> Bool {
-  change is :correct(_, _, _, _) or every journal: Name {
+  change is :correct(_, _, _, _) or every journal: JournalName {
     every library: Name { after.keeps_agreed_copies(before, members, journal, library) }
   }
 }
@@ -23,7 +23,7 @@ spec fn declines_only_spares(caller: Name, members: Members, before: State, afte
 // An offer is no copy until it's received.
 spec fn counts_no_offer_as_copy(change: Change, before: State, after: State) -> Bool {
   if change is not :commit | :answer(_, :accept | :decline) { return true }
-  every journal: Name {
+  every journal: JournalName {
     every library: Name {
       every issue: Issue {
         if after.holds(journal, library, issue) { before.holds(journal, library, issue) }
@@ -34,14 +34,14 @@ spec fn counts_no_offer_as_copy(change: Change, before: State, after: State) -> 
 
 // If a copy went without a record, an old statement could pass it off as a spare.
 spec fn records_all_that_goes(before: State, after: State) -> Bool {
-  every journal: Name {
+  every journal: JournalName {
     every library: Name { after.records_what_goes(before, journal, library) }
   }
 }
 
 // For the same reason, a record is erased only by the FORGET that names it.
 spec fn forgets_only_as_asked(change: Change, before: State, after: State) -> Bool {
-  every journal: Name {
+  every journal: JournalName {
     every library: Name {
       every record: Record {
         change == :forget(journal, library, record)
@@ -53,7 +53,7 @@ spec fn forgets_only_as_asked(change: Change, before: State, after: State) -> Bo
 
 // Nothing that's on record comes back as a copy, unless the request asks for just that.
 spec fn brings_back_only_as_asked(change: Change, before: State, after: State) -> Bool {
-  every journal: Name {
+  every journal: JournalName {
     every library: Name {
       every issue: Issue {
         if after.has_brought_back(before, journal, library, issue) {
@@ -67,7 +67,7 @@ spec fn brings_back_only_as_asked(change: Change, before: State, after: State) -
 spec fn asks_back(
   change: Change,
   state: State,
-  journal: Name,
+  journal: JournalName,
   library: Name,
   issue: Issue,
 ) -> Bool {

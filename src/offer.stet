@@ -1,5 +1,5 @@
 // A withdrawn piece on its way to a partner's shelf.
-import ./names { Name }
+import ./names { JournalName, Name }
 import ./pattern { Issue, Pattern }
 import ./refusal { Refusal }
 import ./shelf { Piece }
@@ -8,7 +8,7 @@ import ./statement
 // A piece that would fill a partner's gaps, which are the issues in `lacking`.
 pub data Fill {
   giver: Name,
-  journal: Name,
+  journal: JournalName,
   piece: Piece,
   partner: Name,
   lacking: List<Issue>,

@@ -4,7 +4,7 @@
 // key of a saved holding.
 import ./holding { Record }
 import ./listing { PageNumber }
-import ./names { Name }
+import ./names { JournalName, Name }
 import ./offer { Answer, OfferNumber, Status }
 import ./pattern { Pattern }
 import ./refusal { Refusal }
@@ -14,20 +14,20 @@ import ./stock { Copies, max_libraries }
 
 // The requests that edit what's saved.
 pub type Change =
-  | pattern(journal: Name, pattern: Pattern)
-  | keep(journal: Name, copies: Copies)
-  | hold(journal: Name, library: Name, statement: Text)
-  | correct(journal: Name, library: Name, statement: Text, restoring: Text)
-  | forget(journal: Name, library: Name, record: Record)
+  | pattern(journal: JournalName, pattern: Pattern)
+  | keep(journal: JournalName, copies: Copies)
+  | hold(journal: JournalName, library: Name, statement: Text)
+  | correct(journal: JournalName, library: Name, statement: Text, restoring: Text)
+  | forget(journal: JournalName, library: Name, record: Record)
   | commit
   | answer(number: OfferNumber, answer: Answer)
 
 pub type Request =
   | change(Change)
-  | journal(journal: Name)
-  | statement(journal: Name, library: Name, record: Record?)  // With none, it's what is held.
-  | expand(journal: Name, library: Name, page: PageNumber)
-  | propose(journal: Name, library: Name, selection: Text)
+  | journal(journal: JournalName)
+  | statement(journal: JournalName, library: Name, record: Record?)  // With none, it's the shelf.
+  | expand(journal: JournalName, library: Name, page: PageNumber)
+  | propose(journal: JournalName, library: Name, selection: Text)
   | review
   | page(verdict: Verdict, page: PageNumber)
   | abort
@@ -41,26 +41,27 @@ pub fn parse_login(line: [u8]) -> Str? {
 pub fn parse(line: [u8]) -> Request {
   text = line.utf8() else fail Refusal(:unknown, "that isn't a command")
   match text.words().list()[..] {
-    ["PATTERN", journal, pattern] => :change(:pattern(parse_name(journal), Pattern.read(pattern)))
-    ["KEEP", journal, copies] => :change(:keep(parse_name(journal), parse_copies(copies)))
-    ["JOURNAL", journal] => :journal(parse_name(journal))
+    ["PATTERN", journal, pattern] =>
+      :change(:pattern(parse_journal(journal), Pattern.read(pattern)))
+    ["KEEP", journal, copies] => :change(:keep(parse_journal(journal), parse_copies(copies)))
+    ["JOURNAL", journal] => :journal(parse_journal(journal))
     ["HOLD", library, journal, held] =>
-      :change(:hold(parse_name(journal), parse_name(library), held))
+      :change(:hold(parse_journal(journal), parse_name(library), held))
     ["CORRECT", library, journal, held] =>
-      :change(:correct(parse_name(journal), parse_name(library), held, statement.empty))
+      :change(:correct(parse_journal(journal), parse_name(library), held, statement.empty))
     ["CORRECT", library, journal, held, "restoring", issues] =>
-      :change(:correct(parse_name(journal), parse_name(library), held, issues))
+      :change(:correct(parse_journal(journal), parse_name(library), held, issues))
     ["FORGET", library, journal] =>
-      :change(:forget(parse_name(journal), parse_name(library), :withdrawn))
+      :change(:forget(parse_journal(journal), parse_name(library), :withdrawn))
     ["FORGET", library, journal, "lost"] =>
-      :change(:forget(parse_name(journal), parse_name(library), :lost))
-    ["STATEMENT", library, journal] => :statement(parse_name(journal), parse_name(library), none)
+      :change(:forget(parse_journal(journal), parse_name(library), :lost))
+    ["STATEMENT", library, journal] => :statement(parse_journal(journal), parse_name(library), none)
     ["STATEMENT", library, journal, word] if Record.from_name(word) is some(record) =>
-      :statement(parse_name(journal), parse_name(library), record)
+      :statement(parse_journal(journal), parse_name(library), record)
     ["EXPAND", library, journal, page] =>
-      :expand(parse_name(journal), parse_name(library), parse_page(page))
+      :expand(parse_journal(journal), parse_name(library), parse_page(page))
     ["PROPOSE", library, journal, selection] =>
-      :propose(parse_name(journal), parse_name(library), selection)
+      :propose(parse_journal(journal), parse_name(library), selection)
     ["REVIEW"] => :review
     ["PAGE", list, page] if Verdict.from_name(list) is some(verdict) =>
       :page(verdict, parse_page(page))
@@ -102,6 +103,8 @@ table usage(command: Str) -> Str? {
 fn parse_name(word: Str) -> Name {
   Name.of(word) else fail Refusal(:syntax, "a name has 1 to 64 of a-z, 0-9 and -")
 }
+
+fn parse_journal(word: Str) -> JournalName { JournalName(parse_name(word)) }
 
 fn parse_copies(word: Str) -> Copies {
   if word.parse_digits(10) is some(number) and Copies.of(number) is some(copies) { return copies }

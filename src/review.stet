@@ -1,7 +1,7 @@
 // Sorts the pieces that a session proposes into what can go, what must stay and what would fill a
 // partner's gap. It changes nothing.
 import ./gaps { Gaps, Taker }
-import ./names { Members, Name }
+import ./names { JournalName, Members, Name }
 import ./notation
 import ./offer { Fill }
 import ./pattern { Issue, Pattern }
@@ -12,9 +12,9 @@ import ./statement
 import ./stock { Stock }
 
 // `issues` is a statement of what the library would like to withdraw, which is read by `pattern`.
-pub data Proposal { library: Name, journal: Name, pattern: Pattern, issues: Text }
+pub data Proposal { library: Name, journal: JournalName, pattern: Pattern, issues: Text }
 
-pub spec fn Proposal.names(self, journal: Name, library: Name, issue: Issue) -> Bool {
+pub spec fn Proposal.names(self, journal: JournalName, library: Name, issue: Issue) -> Bool {
   @journal == journal and @library == library and notation.names(@pattern, @issues, issue)
 }
 
@@ -44,7 +44,7 @@ fn Proposal.issues_in(self, pattern: Pattern) -> Set<Issue> {
 pub type Verdict = go | stay | fill
 
 // One line of a page. `piece` is an entry of a statement.
-pub data Line { library: Name, journal: Name, piece: Text, note: Text? = none }
+pub data Line { library: Name, journal: JournalName, piece: Text, note: Text? = none }
 
 pub fn Line.text(self) -> Text {
   subject = "{@library} {@journal} {@piece}"
@@ -170,7 +170,12 @@ spec fn are_planned(spares: [Spare], plan: Plan) -> Bool {
   }
 }
 
-fn review_journal(state: State, members: Members, journal: Name, proposals: [Proposal]) -> Review {
+fn review_journal(
+  state: State,
+  members: Members,
+  journal: JournalName,
+  proposals: [Proposal],
+) -> Review {
   proved require every proposal in proposals { proposal.journal == journal }
 
   claim if succeeds {

@@ -1,7 +1,7 @@
 // One connection's proposals, and their latest review. A session reserves nothing, and isn't saved.
 import cores
 import ./access
-import ./names { Members, Name }
+import ./names { JournalName, Members, Name }
 import ./notation
 import ./pattern { Issue }
 import ./refusal { Refusal }
@@ -32,7 +32,7 @@ pub fn Session.propose(
   edit self,
   state: State,
   members: Members,
-  journal: Name,
+  journal: JournalName,
   library: Name,
   selection: Str,
 ) -> Size {
@@ -139,7 +139,7 @@ pub fn Session.commit(self, edit state: State, members: Members) -> List<Text> {
 
   // A holding that has no proposal, and so gets no line, is left alone.
   claim if succeeds {
-    every journal: Name {
+    every journal: JournalName {
       every library: Name {
         state.keeps_holding(old state, journal, library) or any proposal in @proposals {
           proposal.journal == journal and proposal.library == library

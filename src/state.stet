@@ -6,7 +6,7 @@ import server/store
 import ./access
 import ./gaps { Partner }
 import ./holding { Holding, Record }
-import ./names { Members, Name }
+import ./names { JournalName, Members, Name }
 import ./notation
 import ./offer { Answer, Contents, Fill, Offer, OfferNumber, Status }
 import ./pattern { Issue, Pattern, Volume }
@@ -19,10 +19,11 @@ import ./stock { Copies, max_libraries, Obstacle, Stock }
 pub data Journal { pattern: Pattern, agreed: Copies? }
 
 pub type State {
-  journals: store.Table<Name, Journal> = store.Table(),
-  holdings: store.Table<(Name, Name), Holding> = store.Table(),  // by journal, and then library
+  journals: store.Table<JournalName, Journal> = store.Table(),
+  holdings: store.Table<(JournalName, Name), Holding> = store.Table(),
   corrections: Int = 0,  // Lets the rules tell a correction from other changes.
-  last_corrected: (Name, Name)? = none,  // the key of the holding that the latest one replaced
+  // the key of the holding that the latest one replaced
+  last_corrected: (JournalName, Name)? = none,
   offers: store.Table<OfferNumber, Offer, store.InMemory, OfferIndexes> = store.Table(),
 }
 
@@ -34,15 +35,15 @@ pub fn State.new() -> State { State {} }
 
 // ## Journals
 
-pub fn State.journal(self, name: Name) -> Journal {
+pub fn State.journal(self, name: JournalName) -> Journal {
   @journals.get(name) else fail Refusal(:missing, "there's no journal {name}")
 }
 
-pub fn State.pattern_of(self, name: Name) -> Pattern? { @journals.get(name)?.pattern }
+pub fn State.pattern_of(self, name: JournalName) -> Pattern? { @journals.get(name)?.pattern }
 
 // A saved statement or a pending offer has to go on meaning the same issues, so only later volumes
 // may change.
-pub fn State.set_pattern(edit self, name: Name, pattern: Pattern) {
+pub fn State.set_pattern(edit self, name: JournalName, pattern: Pattern) {
   // Every statement names the same issues of the same volumes as it did.
   claim if (old @journals).row(name) is not none {
     every library: Name { @keeps_holding(old self, name, library) }
@@ -79,7 +80,7 @@ pub fn State.set_pattern(edit self, name: Name, pattern: Pattern) {
 }
 
 // Returns the latest issue that any library holds, withdrew or lost, or is being offered.
-fn State.last_issue(self, journal: Name, pattern: Pattern) -> Issue? {
+fn State.last_issue(self, journal: JournalName, pattern: Pattern) -> Issue? {
   claim every library: Name {
     if @holdings.row((journal, library)) is some(holding) { holding.ends_by(pattern, result) }
   }
@@ -94,17 +95,17 @@ fn State.last_issue(self, journal: Name, pattern: Pattern) -> Issue? {
   last
 }
 
-pub fn State.agree(edit self, name: Name, copies: Copies) {
+pub fn State.agree(edit self, name: JournalName, copies: Copies) {
   @journals.put(name, Journal { ..@journal(name), agreed: copies })
 }
 
-pub fn State.agreed_copies(self, name: Name) -> Copies {
+pub fn State.agreed_copies(self, name: JournalName) -> Copies {
   @journal(name).agreed else fail Refusal(:unagreed, "no number of copies is agreed for {name}")
 }
 
 // ## Holdings
 
-pub fn State.holding(self, journal: Name, library: Name) -> Holding {
+pub fn State.holding(self, journal: JournalName, library: Name) -> Holding {
   claim if @journals.row(journal)?.pattern is some(pattern) {
     every issue: Issue {
       result.place_of(pattern, issue) == @place_of(journal, library, issue)
@@ -117,7 +118,7 @@ pub fn State.holding(self, journal: Name, library: Name) -> Holding {
 }
 
 // Returns each library's holding, in the order of their names.
-pub fn State.holdings_of(self, journal: Name) -> Map<Name, Holding> {
+pub fn State.holdings_of(self, journal: JournalName) -> Map<Name, Holding> {
   claim every library: Name {
     identical(result.get(library), @holdings.row((journal, library)))
   }
@@ -139,7 +140,7 @@ pub fn State.holdings_of(self, journal: Name) -> Map<Name, Holding> {
 }
 
 // Returns the rewritten statement.
-pub fn State.load(edit self, journal: Name, library: Name, text: Str) -> Text {
+pub fn State.load(edit self, journal: JournalName, library: Name, text: Str) -> Text {
   claim @differs_only_at(old self, journal, library) and @has_no_correction_since(old self)
   claim if succeeds {
     @is_stated_by(journal, library, text) and @is_stated_by(journal, library, result)
@@ -160,7 +161,13 @@ pub fn State.load(edit self, journal: Name, library: Name, text: Str) -> Text {
 }
 
 // Returns the rewritten statement.
-pub fn State.correct(edit self, journal: Name, library: Name, text: Str, restoring: Str) -> Text {
+pub fn State.correct(
+  edit self,
+  journal: JournalName,
+  library: Name,
+  text: Str,
+  restoring: Str,
+) -> Text {
   claim @differs_only_at(old self, journal, library)
     and @records_what_goes(old self, journal, library)
   claim every record: Record { @forgets_nothing_in(old self, journal, library, record) }
@@ -183,7 +190,7 @@ pub fn State.correct(edit self, journal: Name, library: Name, text: Str, restori
 
 // Erases a record. Its issues then no longer fix the pattern or keep the library's place in the
 // journal, and the library can load them again.
-pub fn State.forget(edit self, journal: Name, library: Name, record: Record) {
+pub fn State.forget(edit self, journal: JournalName, library: Name, record: Record) {
   claim @differs_only_at(old self, journal, library)
   claim every issue: Issue {
     @place_of(journal, library, issue) == (old self).place_of(journal, library, issue)
@@ -207,13 +214,13 @@ pub fn State.forget(edit self, journal: Name, library: Name, record: Record) {
   @put_correction(journal, library, holding)
 }
 
-fn State.put_correction(edit self, journal: Name, library: Name, holding: Holding) {
+fn State.put_correction(edit self, journal: JournalName, library: Name, holding: Holding) {
   @corrections += 1
   @last_corrected = (journal, library)
   @put_holding(journal, library, holding)
 }
 
-fn State.put_holding(edit self, journal: Name, library: Name, holding: Holding) {
+fn State.put_holding(edit self, journal: JournalName, library: Name, holding: Holding) {
   claim @differs_only_at(old self, journal, library)
   claim if succeeds and @journals.row(journal)?.pattern is some(pattern) {
     every issue: Issue {
@@ -230,7 +237,7 @@ fn State.put_holding(edit self, journal: Name, library: Name, holding: Holding) 
   @holdings.put((journal, library), holding)
 }
 
-fn State.check_has_place(self, journal: Name, library: Name) {
+fn State.check_has_place(self, journal: JournalName, library: Name) {
   if not @holdings.has((journal, library)) and @holdings.count_under(journal) >= max_libraries {
     fail Refusal(:limit, "a journal has at most {max_libraries} libraries")
   }
@@ -239,10 +246,10 @@ fn State.check_has_place(self, journal: Name, library: Name) {
 // ## Withdrawals
 
 // What each library is to withdraw of one journal. The issues are positions in `pattern`.
-pub data Plan { journal: Name, pattern: Pattern, going: Map<Name, Set<Issue>> }
+pub data Plan { journal: JournalName, pattern: Pattern, going: Map<Name, Set<Issue>> }
 
 // A library that has left keeps its record, but its copies don't count.
-pub fn State.stock(self, members: Members, journal: Name) -> Stock {
+pub fn State.stock(self, members: Members, journal: JournalName) -> Stock {
   claim if succeeds { @is_expanded_in(members, journal, result) }
 
   pattern = @journal(journal).pattern
@@ -265,7 +272,7 @@ pub fn State.withdraw(edit self, members: Members, plan: Plan) {
   for library, going in plan.going {
     invariant @is_withdrawn_from(old self, members)
       and @is_expanded_in(members, plan.journal, stock)
-    invariant every journal: Name {
+    invariant every journal: JournalName {
       every other: Name {
         every issue: Issue {
           @has_given_up(old self, journal, other, issue)
@@ -301,7 +308,7 @@ fn State.withdraw_from(
   edit self,
   edit stock: Stock,
   members: Members,
-  journal: Name,
+  journal: JournalName,
   library: Name,
   going: Set<Issue>,
 ) {
@@ -337,7 +344,7 @@ fn State.withdraw_from(
     counts_agree(self, members, journal, stock, issue)          // after
   }
 
-  prove every other: Name {
+  prove every other: JournalName {
     every issue: Issue {
       if other != journal {
         @copies(members, other, issue) == (old self).copies(members, other, issue)

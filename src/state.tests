@@ -28,7 +28,8 @@ test "a library that holds nothing keeps its place until its losses are forgotte
 
 test "journals whose names begin alike don't share holdings" {
   var state = State {}
-  for journal in ["mind", "mind-2"] { state.set_pattern(journal, Pattern.read("v1-2x4")) }
+  journals: List<JournalName> = ["mind", "mind-2"]
+  for journal in journals { state.set_pattern(journal, Pattern.read("v1-2x4")) }
   _ = state.load("mind-2", "ash", "v1")
   expect state.holdings_of("mind").is_empty()
 }

@@ -2,8 +2,8 @@
 part of state
 
 data OfferIndexes {
-  party: store.Index<(Name, Text)>,    // by giver or partner, and status
-  pending: store.Index<(Name, Name)>,  // by journal and partner
+  party: store.Index<(Name, Text)>,           // by giver or partner, and status
+  pending: store.Index<(JournalName, Name)>,  // by journal and partner
 }
 
 OfferIndexes is store.Indexes<OfferNumber, Offer> {
@@ -47,7 +47,7 @@ pub fn State.offers_of(
 }
 
 // Returns the latest issue in the piece of any pending offer.
-fn State.last_offered(self, journal: Name) -> Issue? {
+fn State.last_offered(self, journal: JournalName) -> Issue? {
   claim @offers_end_by(journal, result)
 
   var last: Issue? = none
@@ -73,7 +73,7 @@ fn State.last_offered(self, journal: Name) -> Issue? {
 }
 
 // Returns the issues that pending offers name as lacking for this library.
-fn State.promised(self, journal: Name, library: Name) -> List<Issue> {
+fn State.promised(self, journal: JournalName, library: Name) -> List<Issue> {
   claim every number: OfferNumber {
     every issue: Issue {
       if @promises(number, journal, library, issue) { result.has(issue) }
@@ -89,7 +89,13 @@ fn State.promised(self, journal: Name, library: Name) -> List<Issue> {
 }
 
 // `kept` is what will be left of the library's shelf, once it has withdrawn what's `going`.
-pub fn State.partner(self, journal: Name, library: Name, kept: Shelf, going: [Issue]) -> Partner {
+pub fn State.partner(
+  self,
+  journal: JournalName,
+  library: Name,
+  kept: Shelf,
+  going: [Issue],
+) -> Partner {
   withdrawn = @holding(journal, library).issues_in(@journal(journal).pattern, :withdrawn)
   Partner(library, kept, withdrawn + going, @promised(journal, library))
 }
@@ -100,7 +106,7 @@ pub fn State.check_not_rebound(self, fills: [Fill]) {
     every fill in fills { @has_on_shelf(fill) }
   }
 
-  var offered = Map<(Name, Name), List<Piece>>()
+  var offered = Map<(JournalName, Name), List<Piece>>()
   for done, fill in fills {
     invariant every earlier in fills[..done] {
       offered.get((earlier.journal, earlier.giver)) is some(pieces) and pieces.has(earlier.piece)
@@ -126,7 +132,7 @@ pub fn State.make_offers(edit self, members: Members, fills: [Fill]) {
   claim if succeeds { @has_offered_just(old self, fills) }
   claim if succeeds and (old self).promises_each_gap_once() { @promises_each_gap_once() }
 
-  var partners = Map<(Name, Name), Partner>()
+  var partners = Map<(JournalName, Name), Partner>()
   for done, fill in fills {
     invariant @has_offered_just(old self, fills[..done])
       and @offers.size() == (old @offers).size() + done

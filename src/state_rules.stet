@@ -40,7 +40,7 @@ pub State is saved_state.Stored {
 }
 
 pub spec fn is_fair_change(before: State, after: State) -> Bool {
-  every journal: Name {
+  every journal: JournalName {
     every library: Name {
       is_corrected =
         after.corrections != before.corrections and after.last_corrected == (journal, library)
@@ -54,7 +54,7 @@ pub spec fn is_fair_change(before: State, after: State) -> Bool {
 }
 
 // `is_fair_to_offers` says what becomes of such a library's holding.
-spec fn is_receiver(before: State, after: State, journal: Name, library: Name) -> Bool {
+spec fn is_receiver(before: State, after: State, journal: JournalName, library: Name) -> Bool {
   any number: OfferNumber {
     after.received_since(before, number) is some(fill)
       and fill.journal == journal
@@ -79,7 +79,7 @@ pub proof fn starts_with_each_gap_once(state: State) {
 }
 
 // Returns the key of the holding that this change corrected, if any.
-fn corrected_by(before: State, after: State) -> (Name, Name)? {
+fn corrected_by(before: State, after: State) -> (JournalName, Name)? {
   if after.corrections != before.corrections { after.last_corrected } else { none }
 }
 
@@ -100,8 +100,8 @@ fn is_one_step(after: State, was: Offer?, now: Offer?) -> Bool {
 }
 
 // Returns the issues of the offers that this change received, by the key of the partner's holding.
-fn received_by(before: State, after: State) -> Map<(Name, Name), Set<Issue>> {
-  var received = Map<(Name, Name), Set<Issue>>()
+fn received_by(before: State, after: State) -> Map<(JournalName, Name), Set<Issue>> {
+  var received = Map<(JournalName, Name), Set<Issue>>()
   _ = after.offers.all_changes(before.offers, (_, _, now) => {
     if now is some(Offer { fill, status: :received, declined_as: _ }) {
       received.get_or_insert((fill.journal, fill.partner), Set()).extend(fill.piece.issues())
@@ -113,7 +113,7 @@ fn received_by(before: State, after: State) -> Map<(Name, Name), Set<Issue>> {
   received
 }
 
-fn keeps_volumes_in_use(before: State, name: Name, was: Pattern, now: Pattern?) -> Bool {
+fn keeps_volumes_in_use(before: State, name: JournalName, was: Pattern, now: Pattern?) -> Bool {
   volumes = now?.volumes else return false
   for position, volume in was.volumes {
     if volumes.get(position) == volume { continue }
@@ -129,7 +129,7 @@ fn keeps_volumes_in_use(before: State, name: Name, was: Pattern, now: Pattern?) 
 fn changes_fairly(
   before: State,
   after: State,
-  name: Name,
+  name: JournalName,
   library: Name,
   received: Set<Issue>,
 ) -> Bool {

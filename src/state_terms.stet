@@ -2,24 +2,26 @@
 // not through the code.
 part of state
 
-pub spec fn State.has_journal(self, journal: Name) -> Bool { @journals.row(journal) is not none }
+pub spec fn State.has_journal(self, journal: JournalName) -> Bool {
+  @journals.row(journal) is not none
+}
 
-pub spec fn State.place_of(self, journal: Name, library: Name, issue: Issue) -> Place? {
+pub spec fn State.place_of(self, journal: JournalName, library: Name, issue: Issue) -> Place? {
   pattern = try @journals.row(journal)?.pattern
   (try @holdings.row((journal, library))).place_of(pattern, issue)
 }
 
-pub spec fn State.holds(self, journal: Name, library: Name, issue: Issue) -> Bool {
+pub spec fn State.holds(self, journal: JournalName, library: Name, issue: Issue) -> Bool {
   @place_of(journal, library, issue) is not none
 }
 
-pub spec fn State.has_withdrawn(self, journal: Name, library: Name, issue: Issue) -> Bool {
+pub spec fn State.has_withdrawn(self, journal: JournalName, library: Name, issue: Issue) -> Bool {
   @journals.row(journal)?.pattern is some(pattern)
     and @holdings.row((journal, library)) is some(holding)
     and holding.has_withdrawn(pattern, issue)
 }
 
-pub spec fn State.has_lost(self, journal: Name, library: Name, issue: Issue) -> Bool {
+pub spec fn State.has_lost(self, journal: JournalName, library: Name, issue: Issue) -> Bool {
   @journals.row(journal)?.pattern is some(pattern)
     and @holdings.row((journal, library)) is some(holding)
     and holding.has_lost(pattern, issue)
@@ -27,7 +29,7 @@ pub spec fn State.has_lost(self, journal: Name, library: Name, issue: Issue) -> 
 
 pub spec fn State.has_on_record(
   self,
-  journal: Name,
+  journal: JournalName,
   library: Name,
   record: Record,
   issue: Issue,
@@ -40,7 +42,7 @@ pub spec fn State.has_on_record(
 
 pub spec fn State.are_together(
   self,
-  journal: Name,
+  journal: JournalName,
   library: Name,
   issue: Issue,
   other: Issue,
@@ -50,35 +52,42 @@ pub spec fn State.are_together(
 }
 
 // Whether this statement names just what the library holds, in the same pieces.
-pub spec fn State.is_stated_by(self, journal: Name, library: Name, statement: [u8]) -> Bool {
+pub spec fn State.is_stated_by(self, journal: JournalName, library: Name, statement: [u8]) -> Bool {
   @journals.row(journal)?.pattern is some(pattern) and every issue: Issue {
     notation.place_in(pattern, statement, issue) == @place_of(journal, library, issue)
   }
 }
 
-pub spec fn State.is_named_by(self, journal: Name, statement: [u8], issue: Issue) -> Bool {
+pub spec fn State.is_named_by(self, journal: JournalName, statement: [u8], issue: Issue) -> Bool {
   @journals.row(journal)?.pattern is some(pattern) and notation.names(pattern, statement, issue)
 }
 
 // Which issue of which volume this is.
-pub spec fn State.volume_of(self, journal: Name, issue: Issue) -> Volume? {
+pub spec fn State.volume_of(self, journal: JournalName, issue: Issue) -> Volume? {
   (try @journals.row(journal)?.pattern).containing(issue)
 }
 
 // The number of members whose statements name this issue.
-pub spec fn State.copies(self, members: Members, journal: Name, issue: Issue) -> Int {
+pub spec fn State.copies(self, members: Members, journal: JournalName, issue: Issue) -> Int {
   opaque
   members.keys().count(library => @holds(journal, library, issue))
 }
 
-pub spec fn State.agreed(self, journal: Name) -> Copies? { (try @journals.row(journal)).agreed }
+pub spec fn State.agreed(self, journal: JournalName) -> Copies? {
+  (try @journals.row(journal)).agreed
+}
 
-pub spec fn State.has_agreed_copies(self, members: Members, journal: Name, issue: Issue) -> Bool {
+pub spec fn State.has_agreed_copies(
+  self,
+  members: Members,
+  journal: JournalName,
+  issue: Issue,
+) -> Bool {
   @agreed(journal) is some(agreed) and @copies(members, journal, issue) >= agreed
 }
 
 // Whether the library holds, has withdrawn and has lost the same issues as in `was`.
-pub spec fn State.keeps_holding(self, was: State, journal: Name, library: Name) -> Bool {
+pub spec fn State.keeps_holding(self, was: State, journal: JournalName, library: Name) -> Bool {
   every issue: Issue {
     @place_of(journal, library, issue) == was.place_of(journal, library, issue)
       and @has_withdrawn(journal, library, issue) == was.has_withdrawn(journal, library, issue)
@@ -87,7 +96,7 @@ pub spec fn State.keeps_holding(self, was: State, journal: Name, library: Name) 
 }
 
 // Whether each issue that the library held, withdrew or lost is the same issue of the same volume.
-pub spec fn State.keeps_numbering(self, was: State, journal: Name, library: Name) -> Bool {
+pub spec fn State.keeps_numbering(self, was: State, journal: JournalName, library: Name) -> Bool {
   every issue: Issue {
     if was.holds(journal, library, issue)
         or was.has_withdrawn(journal, library, issue)
@@ -99,15 +108,15 @@ pub spec fn State.keeps_numbering(self, was: State, journal: Name, library: Name
 
 // Whether the pattern still has each volume that it had, with the same issues at the same
 // positions.
-pub spec fn State.keeps_volumes(self, was: State, journal: Name) -> Bool {
+pub spec fn State.keeps_volumes(self, was: State, journal: JournalName) -> Bool {
   earlier = was.journals.row(journal)?.pattern else return true
   @journals.row(journal)?.pattern is some(pattern)
     and every volume in earlier.volumes { pattern.volumes.has(volume) }
 }
 
 // Whether nothing but this one holding differs from `was`.
-pub spec fn State.differs_only_at(self, was: State, journal: Name, library: Name) -> Bool {
-  identical(@journals, was.journals) and every key: (Name, Name) {
+pub spec fn State.differs_only_at(self, was: State, journal: JournalName, library: Name) -> Bool {
+  identical(@journals, was.journals) and every key: (JournalName, Name) {
     key == (journal, library) or identical(@holdings.row(key), was.holdings.row(key))
   }
 }
@@ -118,7 +127,7 @@ pub spec fn State.has_no_correction_since(self, was: State) -> Bool {
 
 // ## The rules for one holding, between an earlier State and this one
 
-pub spec fn State.keeps_rules(self, was: State, journal: Name, library: Name) -> Bool {
+pub spec fn State.keeps_rules(self, was: State, journal: JournalName, library: Name) -> Bool {
   @keeps_copies_on_record(was, journal, library)
     and @keeps_pieces_whole(was, journal, library)
     and @remembers_withdrawals(was, journal, library)
@@ -130,7 +139,7 @@ pub spec fn State.keeps_agreed_copies(
   self,
   was: State,
   members: Members,
-  journal: Name,
+  journal: JournalName,
   library: Name,
 ) -> Bool {
   every issue: Issue {
@@ -139,7 +148,12 @@ pub spec fn State.keeps_agreed_copies(
 }
 
 // The same, among any libraries. This is for the store, which doesn't know who the members are.
-pub spec fn State.keeps_copies_on_record(self, was: State, journal: Name, library: Name) -> Bool {
+pub spec fn State.keeps_copies_on_record(
+  self,
+  was: State,
+  journal: JournalName,
+  library: Name,
+) -> Bool {
   every issue: Issue {
     if @has_given_up(was, journal, library, issue) {
       any libraries: Members { @has_agreed_copies(libraries, journal, issue) }
@@ -148,7 +162,12 @@ pub spec fn State.keeps_copies_on_record(self, was: State, journal: Name, librar
 }
 
 // Issues that were in one piece still are, or else have both gone.
-pub spec fn State.keeps_pieces_whole(self, was: State, journal: Name, library: Name) -> Bool {
+pub spec fn State.keeps_pieces_whole(
+  self,
+  was: State,
+  journal: JournalName,
+  library: Name,
+) -> Bool {
   every issue: Issue {
     every other: Issue {
       if was.are_together(journal, library, issue, other) and @holds(journal, library, issue) {
@@ -159,7 +178,12 @@ pub spec fn State.keeps_pieces_whole(self, was: State, journal: Name, library: N
 }
 
 // Just what goes is added to the record of withdrawals, and nothing in that record comes back.
-pub spec fn State.remembers_withdrawals(self, was: State, journal: Name, library: Name) -> Bool {
+pub spec fn State.remembers_withdrawals(
+  self,
+  was: State,
+  journal: JournalName,
+  library: Name,
+) -> Bool {
   every issue: Issue {
     (had, has) = (was.holds(journal, library, issue), @holds(journal, library, issue))
     was_withdrawn = was.has_withdrawn(journal, library, issue)
@@ -169,7 +193,7 @@ pub spec fn State.remembers_withdrawals(self, was: State, journal: Name, library
 }
 
 // The record of losses is the same, and nothing in it comes back.
-pub spec fn State.remembers_losses(self, was: State, journal: Name, library: Name) -> Bool {
+pub spec fn State.remembers_losses(self, was: State, journal: JournalName, library: Name) -> Bool {
   every issue: Issue {
     (had, has) = (was.holds(journal, library, issue), @holds(journal, library, issue))
     was_lost = was.has_lost(journal, library, issue)
@@ -182,7 +206,7 @@ pub spec fn State.remembers_losses(self, was: State, journal: Name, library: Nam
 pub spec fn State.forgets_nothing_in(
   self,
   was: State,
-  journal: Name,
+  journal: JournalName,
   library: Name,
   record: Record,
 ) -> Bool {
@@ -194,7 +218,7 @@ pub spec fn State.forgets_nothing_in(
 }
 
 // Whatever has left the library's statement is on record, as withdrawn or as lost.
-pub spec fn State.records_what_goes(self, was: State, journal: Name, library: Name) -> Bool {
+pub spec fn State.records_what_goes(self, was: State, journal: JournalName, library: Name) -> Bool {
   every issue: Issue {
     if @has_given_up(was, journal, library, issue) {
       @has_withdrawn(journal, library, issue) or @has_lost(journal, library, issue)
@@ -206,7 +230,7 @@ pub spec fn State.records_what_goes(self, was: State, journal: Name, library: Na
 pub spec fn State.has_brought_back(
   self,
   was: State,
-  journal: Name,
+  journal: JournalName,
   library: Name,
   issue: Issue,
 ) -> Bool {
@@ -217,35 +241,37 @@ pub spec fn State.has_brought_back(
 
 // ## Withdrawals
 
-pub spec fn Plan.takes(self, journal: Name, library: Name, issue: Issue) -> Bool {
+pub spec fn Plan.takes(self, journal: JournalName, library: Name, issue: Issue) -> Bool {
   @journal == journal and @going.get(library) is some(going) and going.has(issue)
 }
 
 // Whether `was` could have become this State by withdrawals alone, all within the rules.
 pub spec fn State.is_withdrawn_from(self, was: State, members: Members) -> Bool {
-  identical(@journals, was.journals) and @has_no_correction_since(was) and every journal: Name {
-    (every library: Name {
-      @keeps_rules(was, journal, library) and @keeps_agreed_copies(was, members, journal, library)
-    })
-      and (every library: Name {
-        every issue: Issue {
-          not @holds(journal, library, issue)
-            or @place_of(journal, library, issue) == was.place_of(journal, library, issue)
-        }
+  identical(@journals, was.journals)
+    and @has_no_correction_since(was)
+    and every journal: JournalName {
+      (every library: Name {
+        @keeps_rules(was, journal, library) and @keeps_agreed_copies(was, members, journal, library)
       })
-      and every issue: Issue {
-        if was.has_agreed_copies(members, journal, issue) {
-          @has_agreed_copies(members, journal, issue)
+        and (every library: Name {
+          every issue: Issue {
+            not @holds(journal, library, issue)
+              or @place_of(journal, library, issue) == was.place_of(journal, library, issue)
+          }
+        })
+        and every issue: Issue {
+          if was.has_agreed_copies(members, journal, issue) {
+            @has_agreed_copies(members, journal, issue)
+          }
         }
-      }
-  }
+    }
 }
 
 // Whether the library held this issue in `was`, and no longer does.
 pub spec fn State.has_given_up(
   self,
   was: State,
-  journal: Name,
+  journal: JournalName,
   library: Name,
   issue: Issue,
 ) -> Bool {
@@ -254,7 +280,7 @@ pub spec fn State.has_given_up(
 
 // Whether just the plans' issues have gone, and are numbered as they were when it was planned.
 pub spec fn State.has_given_up_just(self, was: State, plans: [Plan]) -> Bool {
-  every journal: Name {
+  every journal: JournalName {
     every library: Name {
       every issue: Issue {
         @has_given_up(was, journal, library, issue)
@@ -270,7 +296,12 @@ pub spec fn State.has_given_up_just(self, was: State, plans: [Plan]) -> Bool {
 }
 
 // Whether the Stock has the journal's agreed number, and just the members' shelves.
-pub spec fn State.is_expanded_in(self, members: Members, journal: Name, stock: Stock) -> Bool {
+pub spec fn State.is_expanded_in(
+  self,
+  members: Members,
+  journal: JournalName,
+  stock: Stock,
+) -> Bool {
   @agreed(journal) == stock.agreed and every library: Name {
     if members.has(library) {
       every issue: Issue {
@@ -300,7 +331,7 @@ spec fn State.pending_fill(self, number: OfferNumber) -> Fill? {
 spec fn State.promises(
   self,
   number: OfferNumber,
-  journal: Name,
+  journal: JournalName,
   library: Name,
   issue: Issue,
 ) -> Bool {
@@ -457,7 +488,7 @@ pub spec fn State.keeps_offer_numbering(self, was: State, number: OfferNumber) -
 }
 
 // Whether each pending offer of the journal has no issue after this one.
-spec fn State.offers_end_by(self, journal: Name, last: Issue?) -> Bool {
+spec fn State.offers_end_by(self, journal: JournalName, last: Issue?) -> Bool {
   every number: OfferNumber {
     every issue: Issue {
       if @pending_fill(number) is some(fill) and fill.journal == journal and fill.piece.has(issue) {

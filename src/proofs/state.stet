@@ -2,7 +2,7 @@
 // one another.
 part of state
 
-spec fn State.holders(self, members: Members, journal: Name, issue: Issue) -> List<Name> {
+spec fn State.holders(self, members: Members, journal: JournalName, issue: Issue) -> List<Name> {
   opaque
 
   claim result.size == @copies(members, journal, issue)
@@ -24,7 +24,13 @@ proof fn same_size(a: [Name], b: [Name]) {
   pigeonhole(b, name => name, a)
 }
 
-proof fn counts_agree(state: State, members: Members, journal: Name, stock: Stock, issue: Issue) {
+proof fn counts_agree(
+  state: State,
+  members: Members,
+  journal: JournalName,
+  stock: Stock,
+  issue: Issue,
+) {
   require state.is_expanded_in(members, journal, stock)
 
   claim state.copies(members, journal, issue) == stock.holder_count(issue)
@@ -45,7 +51,7 @@ proof fn counts_agree(state: State, members: Members, journal: Name, stock: Stoc
   same_size(state.holders(members, journal, issue), holders)
 }
 
-proof fn same_holders(was: State, now: State, members: Members, journal: Name) {
+proof fn same_holders(was: State, now: State, members: Members, journal: JournalName) {
   claim every issue: Issue {
     if every library: Name {
       now.holds(journal, library, issue) == was.holds(journal, library, issue)
@@ -66,7 +72,7 @@ pub proof fn offers_are_no_copies(first: State, second: State, third: State, mem
 
   claim third.is_withdrawn_from(first, members)
 
-  prove every journal: Name {
+  prove every journal: JournalName {
     every issue: Issue {
       third.copies(members, journal, issue) == second.copies(members, journal, issue)
     }

@@ -83,12 +83,12 @@ pub fn check_is_member(members: Members, library: Name) {
   if not members.has(library) { fail Refusal(:missing, "there's no library {library}") }
 }
 
-// A library can't change what another holds, withdrew or lost, make a correction, set the agreed
-// number of copies, change or remove a volume, or answer or reopen another's offer.
+// A library can't change what another holds, withdrew or lost, correct or erase a record, set the
+// agreed number of copies, change or remove a volume, or answer or reopen another's offer.
 pub spec fn may_change(caller: Name, before: State, after: State) -> Bool {
   if caller == consortium { return true }
   answers_only_own_offers(caller, before, after)
-    and after.has_no_correction_since(before)
+    and after.has_no_override_since(before)
     and every journal: JournalName {
       after.agreed(journal) == before.agreed(journal)
         and after.keeps_volumes(before, journal)

@@ -21,13 +21,16 @@ pub data Journal { pattern: Pattern, agreed: Copies? }
 pub type State {
   journals: store.Table<JournalName, Journal> = store.Table(),
   holdings: store.Table<(JournalName, Name), Holding> = store.Table(),
-  corrections: Int = 0,  // Lets the rules tell a correction from other changes.
-  // the key of the holding that the latest one replaced
-  last_corrected: (JournalName, Name)? = none,
+  // CORRECT and FORGET are overrides, which the store's rules let off for the one holding that they
+  // name. These two tell the rules whether a change was one, and which holding that was.
+  overrides: Int = 0,
+  last_overridden: (JournalName, Name)? = none,
   offers: store.Table<OfferNumber, Offer, store.InMemory, OfferIndexes> = store.Table(),
 }
 
-pub State is store.Tables
+pub State is store.Tables {
+  overrides as "corrections", last_overridden as "last_corrected"
+}
 
 pub const database = saved_state.Database<State>.new()
 
@@ -141,7 +144,7 @@ pub fn State.holdings_of(self, journal: JournalName) -> Map<Name, Holding> {
 
 // Returns the rewritten statement.
 pub fn State.load(edit self, journal: JournalName, library: Name, text: Str) -> Text {
-  claim @differs_only_at(old self, journal, library) and @has_no_correction_since(old self)
+  claim @differs_only_at(old self, journal, library) and @has_no_override_since(old self)
   claim if succeeds {
     @is_stated_by(journal, library, text) and @is_stated_by(journal, library, result)
   }
@@ -184,7 +187,7 @@ pub fn State.correct(
   pattern = @journal(journal).pattern
   var holding = @holding(journal, library)
   holding.correct(pattern, statement.expand(pattern, text), statement.expand(pattern, restoring))
-  @put_correction(journal, library, holding)
+  @put_override(journal, library, holding)
   holding.statement
 }
 
@@ -211,12 +214,13 @@ pub fn State.forget(edit self, journal: JournalName, library: Name, record: Reco
   }
 
   holding.forget(record)
-  @put_correction(journal, library, holding)
+  @put_override(journal, library, holding)
 }
 
-fn State.put_correction(edit self, journal: JournalName, library: Name, holding: Holding) {
-  @corrections += 1
-  @last_corrected = (journal, library)
+// Saves what a CORRECT or a FORGET has made of a holding.
+fn State.put_override(edit self, journal: JournalName, library: Name, holding: Holding) {
+  @overrides += 1
+  @last_overridden = (journal, library)
   @put_holding(journal, library, holding)
 }
 

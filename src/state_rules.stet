@@ -27,12 +27,12 @@ pub State is saved_state.Stored {
       after.offers.all_changes(before.offers, (_, was, now) => is_one_step(after, was, now))
     tx.guard_rule("an offer starts open, and only its status changes, by an answer", keeps_offers)
 
-    // A correction records a loss or a mistake that has already happened.
-    corrected = corrected_by(before, after)
+    // CORRECT and FORGET record what has already happened, or mend a mistake, so they're let off.
+    overridden = overridden_by(before, after)
     received = received_by(before, after)
     is_safe = after.holdings.all_changes(before.holdings, ((journal, library), _, _) => {
       arrived = received.get((journal, library)) else Set()
-      corrected == (journal, library) or changes_fairly(before, after, journal, library, arrived)
+      overridden == (journal, library) or changes_fairly(before, after, journal, library, arrived)
     })
 
     tx.guard_rule("only whole spare pieces go, and nothing withdrawn or lost comes back", is_safe)
@@ -42,9 +42,9 @@ pub State is saved_state.Stored {
 pub spec fn is_fair_change(before: State, after: State) -> Bool {
   every journal: JournalName {
     every library: Name {
-      is_corrected =
-        after.corrections != before.corrections and after.last_corrected == (journal, library)
-      if before.has_journal(journal) and not is_corrected {
+      is_overridden =
+        after.overrides != before.overrides and after.last_overridden == (journal, library)
+      if before.has_journal(journal) and not is_overridden {
         (after.keeps_rules(before, journal, library)
             or is_receiver(before, after, journal, library))
           and after.keeps_numbering(before, journal, library)
@@ -78,9 +78,9 @@ pub proof fn starts_with_each_gap_once(state: State) {
   claim state.promises_each_gap_once()
 }
 
-// Returns the key of the holding that this change corrected, if any.
-fn corrected_by(before: State, after: State) -> (JournalName, Name)? {
-  if after.corrections != before.corrections { after.last_corrected } else { none }
+// Returns the key of the holding that this change's CORRECT or FORGET named, if any.
+fn overridden_by(before: State, after: State) -> (JournalName, Name)? {
+  if after.overrides != before.overrides { after.last_overridden } else { none }
 }
 
 fn is_one_step(after: State, was: Offer?, now: Offer?) -> Bool {

@@ -121,9 +121,8 @@ pub spec fn State.differs_only_at(self, was: State, journal: JournalName, librar
   }
 }
 
-pub spec fn State.has_no_correction_since(self, was: State) -> Bool {
-  @corrections == was.corrections
-}
+// Whether there has been no CORRECT or FORGET.
+pub spec fn State.has_no_override_since(self, was: State) -> Bool { @overrides == was.overrides }
 
 // ## The rules for one holding, between an earlier State and this one
 
@@ -248,7 +247,7 @@ pub spec fn Plan.takes(self, journal: JournalName, library: Name, issue: Issue) 
 // Whether `was` could have become this State by withdrawals alone, all within the rules.
 pub spec fn State.is_withdrawn_from(self, was: State, members: Members) -> Bool {
   identical(@journals, was.journals)
-    and @has_no_correction_since(was)
+    and @has_no_override_since(was)
     and every journal: JournalName {
       (every library: Name {
         @keeps_rules(was, journal, library) and @keeps_agreed_copies(was, members, journal, library)

@@ -85,23 +85,24 @@ spec fn is_given_up_in(fill: Fill, plan: Plan) -> Bool {
   }
 }
 
+// `plans` and `fills` are what a commit carries out, and the lines are what a librarian reads.
 pub type Review {
   pub readonly plans: List<Plan> = [],
-  pub readonly fills: List<Fill> = [],  // one for each line of `fill`
-  go: List<Line> = [],
-  stay: List<Line> = [],
-  fill: List<Line> = [],
+  pub readonly fills: List<Fill> = [],
+  go_lines: List<Line> = [],
+  stay_lines: List<Line> = [],
+  fill_lines: List<Line> = [],
 }
   // Librarians discard from the go and fill pages, which name just what a commit would withdraw.
-  claim every line in @go + @fill {
+  claim every line in @go_lines + @fill_lines {
     any plan in @plans { line.is_planned_in(plan) }
   }
-  claim every plan in @plans { is_listed(plan, @go + @fill) }
+  claim every plan in @plans { is_listed(plan, @go_lines + @fill_lines) }
   // The offers that a commit would save have the fill page's lines, and pieces that it would
   // withdraw.
-  claim are_listed(@fills, @fill)
-  claim every each in @fills {
-    any plan in @plans { is_given_up_in(each, plan) }
+  claim are_listed(@fills, @fill_lines)
+  claim every fill in @fills {
+    any plan in @plans { is_given_up_in(fill, plan) }
   }
 
 // Whether every issue that the plan takes was proposed for that library, under the same volume and
@@ -138,20 +139,20 @@ pub fn Review.new(state: State, members: Members, proposals: [Proposal]) -> Revi
 fn Review.append(edit self, take more: Review) {
   claim identical(@plans, old @plans + (old more).plans)
 
-  Review { plans, fills, go, stay, fill } = take more
+  Review { plans, fills, go_lines, stay_lines, fill_lines } = take more
   @plans.append(plans)
   @fills.append(fills)
-  @go.append(go)
-  @stay.append(stay)
-  @fill.append(fill)
+  @go_lines.append(go_lines)
+  @stay_lines.append(stay_lines)
+  @fill_lines.append(fill_lines)
 }
 
 // Returns a line for each piece that got this verdict.
 pub fn Review.lines_for(self, verdict: Verdict) -> [Line] {
   match verdict {
-    :go => @go[..]
-    :stay => @stay[..]
-    :fill => @fill[..]
+    :go => @go_lines[..]
+    :stay => @stay_lines[..]
+    :fill => @fill_lines[..]
   }
 }
 
@@ -184,7 +185,7 @@ fn review_journal(
 
   pattern = state.journal(journal).pattern
   var stock = state.stock(members, journal), plan = Plan { journal, pattern, going: Map() }
-  var spares = List<Spare>(), stay = List<Line>()
+  var spares = List<Spare>(), stay_lines = List<Line>()
   for proposal in proposals {
     invariant plan.journal == journal and are_planned(spares, plan) and is_proposed(plan, proposals)
 
@@ -195,7 +196,8 @@ fn review_journal(
     for piece in stock.shelves[library].pieces() {
       if piece.issues().any(issue => proposed.has(issue)) {
         note = why_it_stays(pattern, stock, piece, proposed)
-        stay.push(Line { library, journal, piece: statement.write_piece(pattern, piece), note })
+        name = statement.write_piece(pattern, piece)
+        stay_lines.push(Line { library, journal, piece: name, note })
       }
     }
 
@@ -209,8 +211,7 @@ fn review_journal(
     gaps.add_partner(state.partner(journal, library, kept, going))
   }
 
-  (go, fill, fills) = offer_spares(plan, spares, edit gaps)
-  Review { plans: [plan], fills, go, stay, fill }
+  offer_spares(plan, spares, stay_lines, edit gaps)
 }
 
 // Withdraws what can be spared, so that later proposals don't count on those copies. Returns the
@@ -232,25 +233,23 @@ fn set_aside(edit stock: Stock, library: Name, proposed: Set<Issue>) -> (Set<Iss
   (going, pieces.map(piece => Spare { library, piece }))
 }
 
-// Returns the lines for the spares that just go, the lines for those that would fill a gap, and
-// those fills.
+// Completes a journal's review. Each spare fills a partner's gap if it can, or else just goes.
 fn offer_spares(
-  plan: Plan,
+  take plan: Plan,
   spares: [Spare],
+  take stay_lines: List<Line>,
   edit gaps: Gaps,
-) -> (List<Line>, List<Line>, List<Fill>) {
+) -> Review {
   proved require are_planned(spares, plan)
 
-  claim every line in result.0 + result.1 { line.is_planned_in(plan) }
-  claim is_listed(plan, result.0 + result.1)
-  claim are_listed(result.2, result.1) and every each in result.2 { is_given_up_in(each, plan) }
+  claim identical(result.plans, [old plan])
 
-  var go = List<Line>(), fill = List<Line>(), fills = List<Fill>()
+  var go_lines = List<Line>(), fill_lines = List<Line>(), fills = List<Fill>()
   for done, spare in spares {
     invariant every library: Name {
       every issue: Issue {
         if has_issue(spares[..done], library, issue) {
-          any line in go + fill { line.names(plan, library, issue) }
+          any line in go_lines + fill_lines { line.names(plan, library, issue) }
         }
       }
     }
@@ -268,13 +267,13 @@ fn offer_spares(
         line: noted.text(),
       })
 
-      fill.push(noted)
+      fill_lines.push(noted)
     } else {
-      go.push(line)
+      go_lines.push(line)
     }
   }
 
-  (go, fill, fills)
+  Review { plans: [plan], fills, go_lines, stay_lines, fill_lines }
 }
 
 fn why_it_stays(pattern: Pattern, stock: Stock, piece: Piece, proposed: Set<Issue>) -> Text {

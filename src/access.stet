@@ -91,7 +91,7 @@ pub spec fn may_change(caller: Name, before: State, after: State) -> Bool {
     and after.has_no_override_since(before)
     and every journal: JournalName {
       after.agreed(journal) == before.agreed(journal)
-        and after.keeps_volumes(before, journal)
+        and after.has_every_volume_of(before, journal)
         and every library: Name {
           if before.has_journal(journal) and library != caller {
             after.keeps_holding(before, journal, library)

@@ -63,7 +63,8 @@ pub proof fn Pattern.finds(self, volume: Volume) {
   @is_in_order()
 }
 
-pub proof fn Pattern.keeps_volumes(self, other: Pattern, last: Int) {
+// Patterns that agree through an issue put each issue up to it in the same volume.
+pub proof fn Pattern.same_volumes_through(self, other: Pattern, last: Int) {
   require @is_kept_through(other, last), other.is_kept_through(self, last)
 
   claim every issue in 0..=last { other.containing(issue) == @containing(issue) }

@@ -34,7 +34,7 @@ fn Proposal.issues_in(self, pattern: Pattern) -> Set<Issue> {
       fail Refusal(:stale, "{@library} {@journal} has been corrected")
     }
 
-    proof pattern.keeps_volumes(@pattern, last)
+    proof pattern.same_volumes_through(@pattern, last)
   }
 
   Set.of(issues)

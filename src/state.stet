@@ -78,7 +78,7 @@ pub fn State.set_pattern(edit self, name: JournalName, pattern: Pattern) {
       pattern.containing(issue) == journal.pattern.containing(issue)
     }
   } by {
-    if last is some(end) { journal.pattern.keeps_volumes(pattern, end) }
+    if last is some(end) { journal.pattern.same_volumes_through(pattern, end) }
   }
 }
 
@@ -300,7 +300,7 @@ pub fn State.withdraw(edit self, members: Members, plan: Plan) {
       fail Refusal(:stale, "{library} {plan.journal} has been corrected")
     }
 
-    proof pattern.keeps_volumes(plan.pattern, last)
+    proof pattern.same_volumes_through(plan.pattern, last)
     spec before = self
     @withdraw_from(edit stock, members, plan.journal, library, going)
     proof withdrawals_add_up(old self, before, self, members)

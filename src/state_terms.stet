@@ -108,7 +108,7 @@ pub spec fn State.keeps_numbering(self, was: State, journal: JournalName, librar
 
 // Whether the pattern still has each volume that it had, with the same issues at the same
 // positions.
-pub spec fn State.keeps_volumes(self, was: State, journal: JournalName) -> Bool {
+pub spec fn State.has_every_volume_of(self, was: State, journal: JournalName) -> Bool {
   earlier = was.journals.row(journal)?.pattern else return true
   @journals.row(journal)?.pattern is some(pattern)
     and every volume in earlier.volumes { pattern.volumes.has(volume) }

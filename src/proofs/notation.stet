@@ -74,7 +74,7 @@ proof fn entry_keeps_meaning(was: Pattern, now: Pattern, entry: [u8], end: Int) 
       prove place_in_entry(was, entry, last.last) is not none
       now.finds(first)
       now.finds(last)
-      was.keeps_volumes(now, end)
+      was.same_volumes_through(now, end)
     }
   }
 }

@@ -38,13 +38,10 @@ pub fn Stock.withdraw(edit self, library: Name, going: Set<Issue>) fails Obstacl
 
   spec before = old @shelves[library]
 
-  // **Copies.** An issue that loses a copy still has the agreed number, so the last never goes.
+  // **Copies.** An issue that loses a copy still has the agreed number. That's at least 1, so the
+  // last copy never goes.
   claim every issue: Issue {
     @holder_count(issue) >= min(@agreed, (old self).holder_count(issue))
-  }
-
-  claim every issue: Issue {
-    if (old self).holder_count(issue) > 0 { @holder_count(issue) > 0 }
   }
 
   // **Pieces.** Issues that are bound or combined stay together or go together.

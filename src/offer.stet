@@ -1,4 +1,14 @@
 // A withdrawn piece on its way to a partner's shelf.
+//
+// An offer keeps its issues in three forms, because the journal's pattern is fixed only while the
+// offer is pending, and a declined one can be reopened after that.
+// - Positions, in `piece` and `lacking`, are what the checks and the proofs work on. Under a new
+//   pattern they may be other issues, or none.
+// - The `line` is what staff reviewed, and OFFERS can list it whatever the pattern has become.
+//   REOPEN reads it again to find the new positions.
+// - `Contents`, which DECLINE saves, tell REOPEN whether those are still the same issues. The line
+//   can't, since `[v3]` reads as well once v3 has a fifth issue. Nor can the old positions, since
+//   they move when an earlier volume changes.
 import ./names { JournalName, Name }
 import ./pattern { Issue, Pattern }
 import ./refusal { Refusal }
@@ -12,7 +22,7 @@ pub data Fill {
   piece: Piece,
   partner: Name,
   lacking: List<Issue>,
-  line: Text,  // as it was reviewed, since the pattern may change once the offer is settled
+  line: Text,  // as it was reviewed
 }
 
 // Returns the fill that the line names under this pattern, if any.

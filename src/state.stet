@@ -354,8 +354,6 @@ fn State.withdraw_from(
         @copies(members, other, issue) == (old self).copies(members, other, issue)
       }
     }
-  } by {
-    same_holders(old self, self, members, other)
   }
 }
 
